@@ -1,0 +1,9 @@
+// What people may type. A form shows the message that follows each `where`.
+
+pub type Title = Text
+  where not it.is_blank() and it.char_count() <= 100, "Enter a title of up to 100 characters."
+
+pub type Note = Text where it.char_count() <= 2_000, "Keep this to 2,000 characters."
+
+pub type Topic = Text
+  where not it.is_blank() and it.char_count() <= 40, "Keep each topic to 40 characters."

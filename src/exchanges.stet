@@ -1,0 +1,60 @@
+// The circle's exchanges, which every member may see, and how a moderator sets one up.
+import calls
+import unicode
+import server/backend { Now, Staff, Tx, User }
+import ../share/texts { Note, Title, Topic }
+import ./rows { Exchange }
+import ./state { State }
+
+const max_topics = 40
+
+// What a moderator fills in.
+pub data Setup { title: Title, guidelines: Note, topics: List<Topic>, opens_at: Moment }
+
+pub data Overview { key id: Text, setup: Setup, has_opened: Bool }
+
+// Those that open soonest come first, and then those that have opened, from the latest.
+export query list(_: User, db: State, now: Now) -> List<Overview> {
+  all = db.exchanges.all().map(row => overview(row.key(), row.value(), now))
+  by_date = all.sorted_by(it => it.setup.opens_at)
+  by_date.filter(it => not it.has_opened) + by_date.filter(it => it.has_opened).reversed()
+}
+
+// Returns the new exchange's id.
+export mutation start(_: Staff, edit db: State, edit tx: Tx, setup: Setup) -> Text {
+  id = tx.new_id()
+  db.exchanges.insert(id, checked(setup, tx.now))
+  id
+}
+
+fn overview(id: Str, exchange: Exchange, now: Moment) -> Overview {
+  Overview { id, setup: setup_of(exchange), has_opened: exchange.has_opened(now) }
+}
+
+fn setup_of(exchange: Exchange) -> Setup {
+  Exchange { title, guidelines, topics, opens_at } = exchange
+  Setup { title, guidelines, topics, opens_at }
+}
+
+fn checked(setup: Setup, now: Moment) -> Exchange {
+  Setup { title, guidelines, topics, opens_at } = setup
+  if opens_at <= now {
+    fail calls.invalid("Choose an opening day that's still to come.", field: "opens_at")
+  }
+
+  check_topics(topics)
+  Exchange { title, guidelines, topics, opens_at }
+}
+
+fn check_topics(topics: [Topic]) {
+  if topics.is_empty() or topics.size > max_topics {
+    fail calls.invalid("List from 1 to {max_topics} topics.", field: "topics")
+  }
+
+  var listed = Set<Text>()
+  for topic in topics {
+    if not listed.add(unicode.name_key(topic)) {
+      fail calls.invalid("“{topic}” is listed twice.", field: "topics")
+    }
+  }
+}

@@ -1,0 +1,47 @@
+import test_tabs { css, open_tab }
+import server/scenarios { anonymous, wait }
+import ./account { join_by_form, joined, signed_in }
+import ./circle { march, spring }
+import ./main { play }
+
+test "only a moderator can start an exchange, and only members see it" with scenarios {
+  play(() => {
+    ann = joined("ann")
+    expect ann.send(Server.exchanges.start(spring())) fails e and e.kind is :forbidden
+    _ = signed_in("admin").send(Server.exchanges.start(spring()))
+    expect ann.send(Server.exchanges.list()).map(it => it.setup) == [spring()]
+    expect anonymous().send(Server.exchanges.list()) fails e and e.kind is :signed_out
+  })
+}
+
+test "an exchange needs an opening day that's still to come, and topics that differ" {
+  expect checked(spring(), march(20)) fails e and e.message.contains("still to come")
+  expect check_topics([]) fails e and e.message == "List from 1 to 40 topics."
+  expect check_topics(["Ghosts", "ghosts "]) fails e and e.message.contains("is listed twice")
+}
+
+test "coming exchanges are listed from the soonest, and opened ones from the latest"
+    with scenarios, test_tabs {
+  play(() => {
+    admin = signed_in("admin")
+    for day in [20, 2, 10, 3] {
+      setup = Setup { ..spring(), title: "Day {day}", opens_at: march(day) }
+      _ = admin.send(Server.exchanges.start(setup))
+    }
+
+    wait(72h)
+    expect admin.open_tab("/").texts(css(".exchange-card h3"))
+      == ["Day 10", "Day 20", "Day 3", "Day 2"]
+  })
+}
+
+test "a newcomer is told that there's no exchange yet, and a sign-out clears every tab"
+    with scenarios, test_tabs {
+  play(() => {
+    tab = open_tab("/")
+    join_by_form(tab, "ann")
+    expect tab.has_text(css(".empty"), "There are no exchanges yet.")
+    open_tab("/account").click("Sign out")
+    expect tab.is_visible("Sign in") and not tab.is_visible(css(".empty"))
+  })
+}

@@ -1,34 +1,73 @@
 // The circle's exchanges, which every member may see, and how a moderator sets one up.
-import calls
+import calls { Edit }
 import unicode
 import server/backend { Now, Staff, Tx, User }
 import ../share/texts { Note, Title, Topic }
-import ./rows { Exchange }
-import ./state { State }
+import ./account
+import ./rows { Exchange, Seat }
+import ./state { DeskAccess, State }
 
 const max_topics = 40
 
 // What a moderator fills in.
 pub data Setup { title: Title, guidelines: Note, topics: List<Topic>, opens_at: Moment }
 
-pub data Overview { key id: Text, setup: Setup, has_opened: Bool }
+pub data Overview {
+  key id: Text,
+  setup: Setup,
+  has_opened: Bool,
+  moderators: List<Text>,
+  desk: DeskAccess,
+}
 
 // Those that open soonest come first, and then those that have opened, from the latest.
-export query list(_: User, db: State, now: Now) -> List<Overview> {
-  all = db.exchanges.all().map(row => overview(row.key(), row.value(), now))
+export query list(user: User, db: State, now: Now) -> List<Overview> {
+  all = db.exchanges.all().keys().map(id => one(user, db, now, id))
   by_date = all.sorted_by(it => it.setup.opens_at)
   by_date.filter(it => not it.has_opened) + by_date.filter(it => it.has_opened).reversed()
 }
 
-// Returns the new exchange's id.
+export query one(user: User, db: State, now: Now, id: Text) -> Overview {
+  exchange = db.exchange(id)
+  Overview {
+    id,
+    setup: setup_of(exchange),
+    has_opened: exchange.has_opened(now),
+    moderators: db.seats.all().under(id).keys().map(place => account.name_of(db, place.1)),
+    desk: db.desk_access(user, id),
+  }
+}
+
+// Whoever starts an exchange runs it. Returns its id.
 export mutation start(_: Staff, edit db: State, edit tx: Tx, setup: Setup) -> Text {
   id = tx.new_id()
   db.exchanges.insert(id, checked(setup, tx.now))
+  db.seats.insert((id, tx.user_id), Seat { taken_at: tx.now })
   id
 }
 
-fn overview(id: Str, exchange: Exchange, now: Moment) -> Overview {
-  Overview { id, setup: setup_of(exchange), has_opened: exchange.has_opened(now) }
+export mutation update(
+  user: User,
+  edit db: State,
+  now: Now,
+  id: Text,
+  change: Edit<Setup>,
+) -> Setup {
+  desk = db.desk(user, id)
+  if desk.exchange.has_opened(now) {
+    fail calls.invalid("This exchange has opened, so it can't be changed.")
+  }
+
+  setup = change.over(setup_of(desk.exchange))
+  db.exchanges.put(id, checked(setup, now))
+  setup
+}
+
+export mutation join_desk(_: Staff, edit db: State, edit tx: Tx, id: Text) {
+  _ = db.exchange(id)
+  if not db.seats.has((id, tx.user_id)) {
+    db.seats.insert((id, tx.user_id), Seat { taken_at: tx.now })
+  }
 }
 
 fn setup_of(exchange: Exchange) -> Setup {

@@ -3,6 +3,7 @@ import server/scenarios { anonymous, wait }
 import ./account { join_by_form, joined, signed_in }
 import ./circle { march, spring }
 import ./main { play }
+import ./people { invited }
 
 test "only a moderator can start an exchange, and only members see it" with scenarios {
   play(() => {
@@ -43,5 +44,35 @@ test "a newcomer is told that there's no exchange yet, and a sign-out clears eve
     expect tab.has_text(css(".empty"), "There are no exchanges yet.")
     open_tab("/account").click("Sign out")
     expect tab.is_visible("Sign in") and not tab.is_visible(css(".empty"))
+  })
+}
+
+test "a second moderator can change an exchange once they've joined its desk" with scenarios {
+  play(() => {
+    (admin, (mo, mo_id)) = (signed_in("admin"), invited("mo", :moderator))
+    id = admin.send(Server.exchanges.start(spring()))
+    postpone =
+      Server.exchanges.update(id, Edit.of(spring(), Setup { ..spring(), opens_at: march(25) }))
+    expect mo.send(postpone) fails e and e.message.contains("who run this exchange")
+    expect joined("ann").send(Server.exchanges.join_desk(id)) fails e and e.kind is :forbidden
+
+    mo.send(Server.exchanges.join_desk(id))
+    _ = mo.send(postpone)
+    shown = admin.send(Server.exchanges.one(id))
+    expect shown.setup.opens_at == march(25) and shown.moderators.sorted() == ["Admin", "mo"]
+
+    admin.send(Server.people.set_role(mo_id, :member))
+    expect mo.send(postpone) fails e and e.kind is :forbidden
+    expect mo.send(Server.exchanges.one(id)).desk is :retired
+  })
+}
+
+test "an exchange that has opened can't be closed again" with scenarios {
+  play(() => {
+    (admin, soon) = (signed_in("admin"), Setup { ..spring(), opens_at: march(1) })
+    id = admin.send(Server.exchanges.start(soon))
+    wait(3h)
+    expect admin.send(Server.exchanges.update(id, Edit.of(soon, spring()))) fails e
+      and e.message == "This exchange has opened, so it can't be changed."
   })
 }

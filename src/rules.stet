@@ -9,14 +9,25 @@ pub State is saved_state.Stored {
 
   fn rules(before: State, after: State, edit tx: Tx) {
     // A new table won't compile until it's listed here, as a reminder to give it rules.
-    State { names, exchanges } = after
+    State { names, exchanges, seats } = after
     is_moderator = tx.role >= Role.moderator.rank()
 
     only_own_name = names.all_changes(before.names, (member_id, _, _) => member_id == tx.user_id)
     tx.guard_rule("only a moderator can set someone else's name", only_own_name or is_moderator)
 
-    by_moderator = exchanges.all_changes(before.exchanges, (_, _, _) => is_moderator)
-    kept_by_moderator = tx.keeps_rule("only a moderator can start an exchange", by_moderator)
-    proved require kept_by_moderator
+    own_seats = seats.all_changes(before.seats, (place, old_seat, _) => {
+      old_seat is none and place.1 == tx.user_id and is_moderator
+    })
+
+    kept_seats = tx.keeps_rule("only a moderator joins a desk, and nobody leaves one", own_seats)
+    proved require kept_seats
+
+    from_desk = exchanges.all_changes(before.exchanges, (id, _, _) => seats.has((id, tx.user_id)))
+    kept_exchanges = tx.keeps_rule("only those at its desk can change an exchange", from_desk)
+    proved require kept_exchanges
+
+    stays_open = exchanges.all_old_rows(before.exchanges, exchange => tx.now < exchange.opens_at)
+    kept_open = tx.keeps_rule("an exchange that has opened stays open", stays_open)
+    proved require kept_open
   }
 }

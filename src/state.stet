@@ -1,12 +1,15 @@
 // What the server saves. Rows are held in memory, and each change is synced to a log on disk before
 // the reply is sent.
+part access
 part rules
 
+import calls
+import server/backend { User }
 import server/members
 import server/saved_state { Tx }
 import server/store
 import ./roles { Role }
-import ./rows { Exchange }
+import ./rows { Exchange, Place, Seat }
 
 // A form shows the message that follows each `where`.
 pub type UserName = Text
@@ -16,6 +19,7 @@ pub type State {
   // By user id. Show these to others, and not email addresses.
   pub names: store.Table<Text, UserName> = store.Table(),
   pub exchanges: store.Table<Text, Exchange> = store.Table(),  // by id
+  pub seats: store.Table<Place, Seat> = store.Table(),
 }
 
 pub State is store.Tables

@@ -2,6 +2,8 @@
 // would notice if a rule were weakened or removed.
 import ./circle { march }
 
+const seat = Seat { taken_at: Moment.epoch() }
+
 fn sample_exchange(opening_day: Int = 20) -> Exchange {
   Exchange {
     title: "Spring",
@@ -14,6 +16,7 @@ fn sample_exchange(opening_day: Int = 20) -> Exchange {
 fn sample_state() -> State {
   var sample = State {}
   sample.exchanges.put("spring", sample_exchange())
+  sample.seats.put(("spring", "mo"), seat)
   sample
 }
 
@@ -33,7 +36,24 @@ test "only a moderator can set someone else's name" {
   expect not is_allowed("bo", db => db.names.put("ann", "Ann"))
 }
 
-test "only a moderator can start an exchange" {
-  expect is_allowed("max", db => db.exchanges.put("fall", sample_exchange()))
-  expect not is_allowed("ann", db => db.exchanges.put("fall", sample_exchange()))
+test "only a moderator joins a desk, and nobody leaves one" {
+  expect is_allowed("max", db => db.seats.put(("spring", "max"), seat))
+  expect not is_allowed(each("di", "mo"), db => db.seats.put(("spring", "di"), seat))
+  expect not is_allowed("mo", db => db.seats.remove(("spring", "mo")))
+}
+
+test "only those at its desk can change an exchange" {
+  expect is_allowed("mo", db => db.exchanges.put("spring", sample_exchange(opening_day: 25)))
+  expect not is_allowed(
+    each("ann", "max"),
+    db => db.exchanges.put("spring", sample_exchange(opening_day: 2)),
+  )
+}
+
+test "an exchange that has opened stays open" {
+  expect not is_allowed(
+    "mo",
+    day: 20,
+    db => db.exchanges.put("spring", sample_exchange(opening_day: 25)),
+  )
 }

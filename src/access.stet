@@ -1,0 +1,36 @@
+// Who may see and do what. The tables that could spoil a surprise are private to this module, so
+// queries and mutations get their rows from these functions, and don't test the caller themselves.
+part of state
+
+// ## The desk
+
+// Shows that the caller runs this exchange. Only this module can make one, so nothing that takes a
+// Desk can be reached without the check.
+pub check Desk { pub readonly exchange_id: Text, pub readonly exchange: Exchange }
+
+pub fn State.desk(self, user: User, exchange_id: Str) -> Desk {
+  exchange = @exchange(exchange_id)
+  if @desk_access(user, exchange_id) is not :seated {
+    fail calls.forbidden("Only the moderators who run this exchange can do that.")
+  }
+
+  Desk { exchange_id, exchange }
+}
+
+// Every member may see every exchange.
+pub fn State.exchange(self, id: Str) -> Exchange {
+  @exchanges.get(id) else fail calls.not_found("There's no such exchange.")
+}
+
+// Where someone stands with an exchange's desk. A seat is `retired` once its holder has been
+// demoted.
+pub type DeskAccess = outside | may_join | seated | retired
+
+pub fn State.desk_access(self, user: User, exchange_id: Str) -> DeskAccess {
+  is_moderator = user.role >= Role.moderator.rank()
+  if @seats.has((exchange_id, user.id)) {
+    return if is_moderator { :seated } else { :retired }
+  }
+
+  if is_moderator { :may_join } else { :outside }
+}

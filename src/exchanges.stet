@@ -10,7 +10,7 @@ import ./state { DeskAccess, State }
 const max_topics = 40
 
 // What a moderator fills in.
-pub data Setup { title: Title, guidelines: Note, topics: List<Topic>, opens_at: Moment }
+pub data Setup { title: Title, guidelines: Note, topics: List<Text>, opens_at: Moment }
 
 pub data Overview {
   key id: Text,
@@ -72,7 +72,7 @@ export mutation join_desk(_: Staff, edit db: State, edit tx: Tx, id: Text) {
 
 fn setup_of(exchange: Exchange) -> Setup {
   Exchange { title, guidelines, topics, opens_at } = exchange
-  Setup { title, guidelines, topics, opens_at }
+  Setup { title, guidelines, topics: topics.map(topic => Text(topic)), opens_at }
 }
 
 fn checked(setup: Setup, now: Moment) -> Exchange {
@@ -81,11 +81,10 @@ fn checked(setup: Setup, now: Moment) -> Exchange {
     fail calls.invalid("Choose an opening day that's still to come.", field: "opens_at")
   }
 
-  check_topics(topics)
-  Exchange { title, guidelines, topics, opens_at }
+  Exchange { title, guidelines, topics: checked_topics(topics), opens_at }
 }
 
-fn check_topics(topics: [Topic]) {
+fn checked_topics(topics: [Text]) -> List<Topic> {
   if topics.is_empty() or topics.size > max_topics {
     fail calls.invalid("List from 1 to {max_topics} topics.", field: "topics")
   }
@@ -96,4 +95,9 @@ fn check_topics(topics: [Topic]) {
       fail calls.invalid("“{topic}” is listed twice.", field: "topics")
     }
   }
+
+  topics.map(topic => {
+    Topic.of(unicode.trim(topic))
+      else fail calls.invalid("Give each topic 1 to 40 characters.", field: "topics")
+  })
 }

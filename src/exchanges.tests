@@ -1,6 +1,6 @@
-import test_tabs { css, open_tab }
+import test_tabs { css, open_blank_tab, open_tab }
 import server/scenarios { anonymous, wait }
-import ./account { join_by_form, joined, signed_in }
+import ./account { join_by_form, joined, sign_in_by_form, signed_in }
 import ./circle { march, spring }
 import ./main { play }
 import ./people { invited }
@@ -17,8 +17,9 @@ test "only a moderator can start an exchange, and only members see it" with scen
 
 test "an exchange needs an opening day that's still to come, and topics that differ" {
   expect checked(spring(), march(20)) fails e and e.message.contains("still to come")
-  expect check_topics([]) fails e and e.message == "List from 1 to 40 topics."
-  expect check_topics(["Ghosts", "ghosts "]) fails e and e.message.contains("is listed twice")
+  expect checked_topics([]) fails e and e.message == "List from 1 to 40 topics."
+  expect checked_topics(["Ghosts", "ghosts "]) fails e and e.message.contains("is listed twice")
+  expect checked_topics(["a".repeat(41)]) fails e and e.message.contains("1 to 40 characters")
 }
 
 test "coming exchanges are listed from the soonest, and opened ones from the latest"
@@ -74,5 +75,29 @@ test "an exchange that has opened can't be closed again" with scenarios {
     wait(3h)
     expect admin.send(Server.exchanges.update(id, Edit.of(soon, spring()))) fails e
       and e.message == "This exchange has opened, so it can't be changed."
+  })
+}
+
+test "a moderator starts an exchange in their own time zone, and then edits it"
+    with scenarios, test_tabs {
+  play(() => {
+    admin = signed_in("admin")
+    tab = open_blank_tab()
+    tab.set_time_zone("America/New_York")
+    tab.visit("/")
+    sign_in_by_form(tab, "admin", "a-password")
+    tab.click("Start an exchange")
+    tab.type("Title", "Spring Exchange")
+    tab.type("Opening day", "2027-03-20T08:00")  // The clocks go forward on the 14th.
+    tab.click("Start the exchange")
+    expect tab.is_visible("List from 1 to 40 topics.")
+
+    tab.paste("Topics", "Ghosts, Heists, Romance,")
+    tab.click("Start the exchange")
+    tab.click("Settings")
+    tab.type("Guidelines", "At least 500 words.")
+    tab.click("Save changes")
+    expect admin.send(Server.exchanges.list()).map(it => it.setup) == [spring()]
+    expect tab.has_text(css("hgroup"), "Opens March 20, 2027")
   })
 }

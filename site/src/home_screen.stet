@@ -1,13 +1,19 @@
 // The first screen, which lists the circle's exchanges.
-import locale
+import icons { Icon }
 import ../../src/exchanges { Overview }
 import ./layout { Shell }
+import ./parts { OpeningDay, TopicBadges }
+import ../../src/account
 
 view Home() at "/" in Shell {
   live overviews = await Server.exchanges.list()
+  live is_moderator = await Server.account.is_moderator()
 
   <header>
     <hgroup><h1>"Exchanges"</h1><p>"Write a story for someone, and get one back."</p></hgroup>
+    if @is_moderator {
+      <a class="button primary" href="/new"><Icon name={icons.plus}/>"Start an exchange"</a>
+    }
   </header>
   if @overviews.is_empty() {
     <p class="empty">"There are no exchanges yet. Once a moderator starts one, it will be here."</p>
@@ -18,11 +24,9 @@ view Home() at "/" in Shell {
 }
 
 view ExchangeCard(exchange: Overview) {
-  <div class="card exchange-card">
+  <a class="card exchange-card" class.opened={exchange.has_opened} href="/exchanges/{exchange.id}">
     <h3>{exchange.setup.title}</h3>
-    <p class="muted">
-      if exchange.has_opened { "Opened " } else { "Opens " }
-      {locale.moment_date(exchange.setup.opens_at, :long)}
-    </p>
-  </div>
+    <p class="muted"><OpeningDay exchange={exchange}/></p>
+    <TopicBadges topics={exchange.setup.topics}/>
+  </a>
 }

@@ -1,0 +1,22 @@
+// Small views that several screens share.
+import locale
+import widgets/relative_time { RelativeTime }
+import ../../src/exchanges { Overview }
+
+pub view OpeningDay(exchange: Overview) {
+  live opens_at = exchange.setup.opens_at
+
+  if exchange.has_opened {
+    "Opened {locale.moment_date(@opens_at, :long)}"
+  } else {
+    "Opens {locale.date_time(@opens_at, :long)} (" <RelativeTime at={@opens_at}/> ")"
+  }
+}
+
+pub view TopicBadge(topic: Str) { <span class="badge topic">{topic}</span> }
+
+pub view TopicBadges(topics: [Text]) {
+  <div class="badges">
+    for topic in topics { <TopicBadge topic={topic}/> }
+  </div>
+}

@@ -32,5 +32,18 @@ pub fn State.desk_access(self, user: User, exchange_id: Str) -> DeskAccess {
     return if is_moderator { :seated } else { :retired }
   }
 
-  if is_moderator { :may_join } else { :outside }
+  if is_moderator and @request_at((exchange_id, user.id)) is none { :may_join } else { :outside }
 }
+
+// Everyone's entries, each with its member's id.
+pub fn State.all_entries(self, desk: Desk) -> List<(Text, Entry)> {
+  @entries.all().under(desk.exchange_id).map(row => (row.key().1, row.value()))
+}
+
+// ## A member's own rows
+
+pub fn State.own_entry(self, user: User, exchange_id: Str) -> Entry? {
+  @entries.get((exchange_id, user.id))
+}
+
+fn State.request_at(self, place: Place) -> Request? { @entries.get(place)?.request }

@@ -1,3 +1,4 @@
+import calls { Edit }
 import server/access_test { Customer }
 import server/scenarios { anonymous }
 import server/two_worlds
@@ -5,6 +6,7 @@ import ./account { joined, signed_in }
 import ./circle { spring }
 import ./main { play }
 import ./people { invited }
+import ./entries
 import ./exchanges
 
 // This fails if a user can see or change what's another's, or use what's only for staff. It finds
@@ -16,6 +18,7 @@ test "each route keeps users apart" with scenarios {
     :shared("/_calls/account/join"),
     :shared("/_calls/reset/*"),
     :shared("/_calls/exchanges/list /_calls/exchanges/one"),
+    :shared_input("/_calls/*", "exchange_id"),  // Every member may take part in every exchange.
   ])
 }
 
@@ -48,7 +51,13 @@ fn set_up_users(name: Str) -> Customer {
   expect signed_out.post("/_calls/sign_out", "").status() == 204
   ((clerk, _), (leaver, leaver_id)) =
     (invited("clerk-{name}", :moderator), invited("left-{name}", :moderator))
-  _ = admin.send(Server.exchanges.start(spring()))
+  exchange_id = admin.send(Server.exchanges.start(spring()))
+  entry = entries.Entry {
+    request: entries.Request { topic: "Ghosts", wishes: "{name}'s wish" },
+    willing: ["Ghosts"],
+  }
+
+  _ = user.send(Server.entries.save(exchange_id, Edit.of(entries.Entry {}, entry)))
   Customer {
     people: [user],
     staff: [copy admin, copy clerk],  // They may see every user's data.

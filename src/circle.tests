@@ -1,6 +1,12 @@
 // What the scenes share: a calendar, and a circle of people to play them with.
+import calls { Edit, Seen }
 import time
+import server/scenarios { TestClient }
+import ../share/texts { Topic }
+import ./entries { Entry, Request }
 import ./exchanges { Setup }
+import ./people { invited }
+import ./roles { Role }
 
 // Noon in UTC on that day of March 2027. Each scene starts on the morning of the 1st.
 pub fn march(day: Int) -> Moment {
@@ -14,4 +20,50 @@ pub fn spring() -> Setup {
     topics: ["Ghosts", "Heists", "Romance"],
     opens_at: march(20),
   }
+}
+
+pub fn asking(topic: Topic, willing: List<Topic>) -> Entry {
+  Entry { request: Request { topic, wishes: "Something with {topic}, please." }, willing }
+}
+
+pub fn offering(willing: List<Topic>) -> Entry { Entry { willing } }
+
+// Someone who is signed in, and the exchange that they act in.
+pub data Player { client: TestClient, id: Text, exchange_id: Text }
+
+pub data Circle { id: Text, mo: Player, ann: Player, bo: Player, cy: Player, di: Player }
+
+// Mo runs the spring exchange. Ann, Bo and Cy ask for a story each, and Di only offers to write.
+pub fn gather(opening_day: Int = 20) -> Circle {
+  (client, mo_id) = invited("Mo", :moderator)
+  id = client.send(Server.exchanges.start(Setup { ..spring(), opens_at: march(opening_day) }))
+  Circle {
+    id,
+    mo: Player { client, id: mo_id, exchange_id: id },
+    ann: entrant(id, "Ann", asking("Ghosts", ["Ghosts", "Heists"])),
+    bo: entrant(id, "Bo", asking("Heists", ["Ghosts", "Romance"])),
+    cy: entrant(id, "Cy", asking("Romance", ["Ghosts", "Heists"])),
+    di: entrant(id, "Di", offering(["Ghosts"])),
+  }
+}
+
+pub fn Circle.add(self, name: Str, entry: Entry, role: Role = :member) -> Player {
+  entrant(@id, name, entry, role: role)
+}
+
+fn entrant(exchange_id: Str, name: Str, entry: Entry, role: Role = :member) -> Player {
+  (client, id) = invited(name, role)
+  player = Player { client, id, exchange_id }
+  player.enter(entry)
+  player
+}
+
+pub fn Player.entry(self) -> Entry { @client.send(Server.entries.mine(@exchange_id)) }
+
+pub fn Player.enter(self, entry: Entry) {
+  _ = @client.send(Server.entries.save(@exchange_id, Edit.of(@entry(), entry)))
+}
+
+pub fn Player.withdraw(self) {
+  @client.send(Server.entries.withdraw(@exchange_id, Seen.of(@entry())))
 }

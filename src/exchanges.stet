@@ -4,8 +4,8 @@ import unicode
 import server/backend { Now, Staff, Tx, User }
 import ../share/texts { Note, Title, Topic }
 import ./account
-import ./rows { Exchange, Seat }
-import ./state { DeskAccess, State }
+import ./rows { Exchange }
+import ./state { Desk, DeskAccess, State }
 
 const max_topics = 40
 
@@ -42,7 +42,7 @@ export query one(user: User, db: State, now: Now, id: Text) -> Overview {
 export mutation start(_: Staff, edit db: State, edit tx: Tx, setup: Setup) -> Text {
   id = tx.new_id()
   db.exchanges.insert(id, checked(setup, tx.now))
-  db.seats.insert((id, tx.user_id), Seat { taken_at: tx.now })
+  db.take_seat(tx, id)
   id
 }
 
@@ -58,16 +58,15 @@ export mutation update(
     fail calls.invalid("This exchange has opened, so it can't be changed.")
   }
 
-  setup = change.over(setup_of(desk.exchange))
-  db.exchanges.put(id, checked(setup, now))
-  setup
+  changed = checked(change.over(setup_of(desk.exchange)), now)
+  check_topics_in_use(db, desk, changed)
+  db.exchanges.put(id, changed)
+  setup_of(changed)
 }
 
 export mutation join_desk(_: Staff, edit db: State, edit tx: Tx, id: Text) {
   _ = db.exchange(id)
-  if not db.seats.has((id, tx.user_id)) {
-    db.seats.insert((id, tx.user_id), Seat { taken_at: tx.now })
-  }
+  db.take_seat(tx, id)
 }
 
 fn setup_of(exchange: Exchange) -> Setup {
@@ -100,4 +99,12 @@ fn checked_topics(topics: [Text]) -> List<Topic> {
     Topic.of(unicode.trim(topic))
       else fail calls.invalid("Give each topic 1 to 40 characters.", field: "topics")
   })
+}
+
+fn check_topics_in_use(db: State, desk: Desk, changed: Exchange) {
+  for topic in db.all_entries(desk).flat_map(((_, entry)) => entry.topics()) {
+    if not changed.topics.has(topic) {
+      fail calls.invalid("Someone has chosen “{topic}”, so it has to stay.", field: "topics")
+    }
+  }
 }

@@ -10,3 +10,16 @@ pub fn Exchange.has_opened(self, now: Moment) -> Bool { @opens_at <= now }
 
 // A moderator's place at an exchange's desk, from which they see who writes for whom.
 pub data Seat { taken_at: Moment }
+
+pub data Request { topic: Topic, wishes: Note }
+
+// Someone with no request only offers to write. Its member fills in every field, so the page uses
+// this type too.
+pub data Entry { request: Request? = none, willing: List<Topic> = [] }
+
+// Every topic that the entry names.
+pub fn Entry.topics(self) -> List<Topic> {
+  var named = @willing
+  if @request is some(request) { named.push(request.topic) }
+  named
+}

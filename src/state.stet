@@ -1,6 +1,7 @@
 // What the server saves. Rows are held in memory, and each change is synced to a log on disk before
 // the reply is sent.
 part access
+part changes
 part rules
 
 import calls
@@ -9,17 +10,20 @@ import server/members
 import server/saved_state { Tx }
 import server/store
 import ./roles { Role }
-import ./rows { Exchange, Place, Seat }
+import ./rows { Entry, Exchange, Place, Request, Seat }
 
 // A form shows the message that follows each `where`.
 pub type UserName = Text
   where not it.is_blank() and it.char_count() <= 100, "Enter a name of up to 100 characters."
 
+// Every member may see the public tables. The others are read through access.stet, and changed
+// through changes.stet.
 pub type State {
   // By user id. Show these to others, and not email addresses.
   pub names: store.Table<Text, UserName> = store.Table(),
   pub exchanges: store.Table<Text, Exchange> = store.Table(),  // by id
   pub seats: store.Table<Place, Seat> = store.Table(),
+  entries: store.Table<Place, Entry> = store.Table(),
 }
 
 pub State is store.Tables

@@ -1,5 +1,6 @@
 // These tests break each rule in rules.stet on purpose. The mutations never do, so nothing else
 // would notice if a rule were weakened or removed.
+import ../share/texts { Topic }
 import ./circle { march }
 
 const seat = Seat { taken_at: Moment.epoch() }
@@ -13,10 +14,17 @@ fn sample_exchange(opening_day: Int = 20) -> Exchange {
   }
 }
 
+// The entry of someone who asks for this topic, and ticks no other.
+fn fan_of(topic: Topic) -> Entry {
+  Entry { request: Request { topic, wishes: "" }, willing: [topic] }
+}
+
 fn sample_state() -> State {
   var sample = State {}
   sample.exchanges.put("spring", sample_exchange())
   sample.seats.put(("spring", "mo"), seat)
+  sample.entries.put(("spring", "ann"), fan_of("Ghosts"))
+  sample.entries.put(("spring", "max"), fan_of("Heists"))
   sample
 }
 
@@ -37,7 +45,7 @@ test "only a moderator can set someone else's name" {
 }
 
 test "only a moderator joins a desk, and nobody leaves one" {
-  expect is_allowed("max", db => db.seats.put(("spring", "max"), seat))
+  expect is_allowed("max", db => db.seats.put(("fall", "max"), seat))
   expect not is_allowed(each("di", "mo"), db => db.seats.put(("spring", "di"), seat))
   expect not is_allowed("mo", db => db.seats.remove(("spring", "mo")))
 }
@@ -56,4 +64,15 @@ test "an exchange that has opened stays open" {
     day: 20,
     db => db.exchanges.put("spring", sample_exchange(opening_day: 25)),
   )
+}
+
+test "only a member can change their own entry" {
+  expect is_allowed("di", db => db.entries.put(("spring", "di"), fan_of("Ghosts")))
+  expect not is_allowed("mo", db => db.entries.put(("spring", "di"), fan_of("Ghosts")))
+  expect not is_allowed("mo", db => db.entries.remove(("spring", "max")))
+}
+
+test "nobody at an exchange's desk has a request in it" {
+  expect not is_allowed("max", db => db.seats.put(("spring", "max"), seat))
+  expect not is_allowed("mo", db => db.entries.put(("spring", "mo"), fan_of("Ghosts")))
 }

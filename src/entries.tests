@@ -1,0 +1,76 @@
+import server/scenarios { wait }
+import ./account { joined }
+import ./circle { asking, gather, march, offering, spring }
+import ./exchanges { Setup }
+import ./main { play }
+import ./people { invited }
+
+with scenarios
+
+test "an entry needs a tick, and may only use the exchange's topics" {
+  exchange = Exchange {
+    title: "A",
+    guidelines: "",
+    topics: ["Ghosts", "Heists"],
+    opens_at: march(2),
+  }
+
+  expect checked(asking("Ghosts", []), exchange) fails e and e.message.contains("Tick at least one")
+  expect checked(each(asking("Cats", ["Ghosts"]), offering(["Cats"])), exchange) fails e
+    and e.message == "“Cats” isn't one of this exchange's topics."
+  expect checked(offering(["Heists", "Ghosts", "Heists"]), exchange).willing == ["Ghosts", "Heists"]
+}
+
+test "each member has their own entry, and an old screen can't overwrite or withdraw it" {
+  play(() => {
+    circle = gather()
+    (first, second) = (circle.ann.entry(), asking("Romance", ["Ghosts"]))
+    circle.ann.enter(second)
+    expect circle.ann.client.send(Server.entries.save(circle.id, Edit.of(first, offering([
+      "Heists",
+    ])))) fails e and e.code == "changed_elsewhere"
+    expect circle.ann.client.send(Server.entries.withdraw(circle.id, Seen.of(first))) fails e
+      and e.code == "changed_elsewhere"
+    expect circle.ann.entry() == second
+
+    circle.ann.withdraw()
+    expect circle.ann.entry() == Entry {} and circle.bo.entry().request?.topic == "Heists"
+  })
+}
+
+test "a moderator can either ask for a story or join the desk, but never both" {
+  play(() => {
+    circle = gather()
+    expect circle.mo.enter(asking("Ghosts", ["Heists"])) fails e
+      and e.message.contains("You've seen this exchange's desk")
+    circle.mo.enter(offering(["Heists"]))
+
+    max = circle.add("Max", asking("Ghosts", ["Heists"]), role: :admin).client
+    expect max.send(Server.exchanges.one(circle.id)).desk is :outside
+    expect max.send(Server.exchanges.join_desk(circle.id)) fails e
+      and e.message.contains("would spoil the surprise")
+  })
+}
+
+test "after opening day a member can still offer to write, but can't make a request" {
+  play(() => {
+    circle = gather(opening_day: 1)
+    wait(3h)
+    expect circle.di.enter(asking("Ghosts", ["Heists"])) fails e
+      and e.message.contains("isn't taking requests")
+    circle.ann.enter(Entry { ..circle.ann.entry(), willing: ["Romance"] })
+  })
+}
+
+test "a topic can't be removed while someone has asked for it or ticked it" {
+  play(() => {
+    (mo, _) = invited("mo", :moderator)
+    id = mo.send(Server.exchanges.start(spring()))
+    _ = joined("ann").send(Server.entries.save(id, Edit.of(Entry {}, asking("Ghosts", ["Heists"]))))
+    for topic in ["Ghosts", "Heists", "Romance"] {
+      without = Setup { ..spring(), topics: spring().topics.filter(it => it != topic) }
+      reply = mo.post_call(Server.exchanges.update(id, Edit.of(spring(), without)))
+      expect if topic == "Romance" { reply.status() == 200 } else { reply.contains("has to stay") }
+    }
+  })
+}

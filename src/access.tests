@@ -54,7 +54,7 @@ fn set_up_users(name: Str) -> Customer {
   exchange_id = admin.send(Server.exchanges.start(spring()))
   entry = entries.Entry {
     request: entries.Request { topic: "Ghosts", wishes: "{name}'s wish" },
-    willing: ["Ghosts"],
+    willing: ["Ghosts", "Heists"],
   }
 
   _ = user.send(Server.entries.save(exchange_id, Edit.of(entries.Entry {}, entry)))

@@ -7,12 +7,13 @@ part of state
 // Saves the caller's entry, or removes it if that's none.
 pub fn State.set_entry(edit self, tx: Tx, exchange_id: Str, take entry: Entry?) {
   place: Place = (exchange_id, tx.user_id)
-  if entry?.request != @request_at(place) and entry?.request is not none {
-    if @seats.has(place) {
-      fail calls.invalid("You've seen this exchange's desk, so you can't ask for a story in it.")
-    }
+  request = entry?.request
+  if request is not none and @seats.has(place) {
+    fail calls.invalid("You've seen this exchange's desk, so you can't ask for a story in it.")
+  }
 
-    if @exchange(exchange_id).has_opened(tx.now) {
+  if request != @request_at(place) {
+    if request is not none and @exchange(exchange_id).has_opened(tx.now) {
       fail calls.invalid("This exchange has opened, so it isn't taking requests.")
     }
   }

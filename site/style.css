@@ -49,3 +49,13 @@ fieldset[name=code] { display: contents }
 .sections a[aria-current] { border-color: var(--primary) }
 .guidelines { max-width: 46rem; font-family: var(--font-serif); font-size: 1.1rem; white-space: pre-line }
 .setup { max-width: 42rem }
+
+/* A member's part */
+.banner { display: flex; flex-wrap: wrap; align-items: center; gap: 1rem 2rem; padding: 1.5rem clamp(1rem, 3vw, 2rem); border-radius: var(--radius); background: var(--parchment) }
+.banner > .stack { flex: 1 1 16rem; --gap: .75rem }
+.banner .button { align-self: start; justify-self: start }
+.banner .badge.topic { background: var(--card) }
+.wishes { margin: 0; padding-inline-start: .9rem; border-inline-start: 2px solid #c9b286; color: var(--foreground); font: italic 1.1rem/1.45 var(--font-serif); white-space: pre-line }
+.ticks { display: flex; flex-wrap: wrap; gap: .5rem }
+.ticks label { padding: .45rem .8rem; border: 1px solid var(--border); border-radius: 2rem; cursor: pointer }
+.ticks label:has(:checked) { border-color: var(--primary); background: color-mix(in srgb, var(--primary) 10%, transparent) }

@@ -1,3 +1,4 @@
+import test_tabs { css }
 import server/scenarios { wait }
 import ./account { joined }
 import ./circle { asking, gather, march, offering, spring }
@@ -72,5 +73,46 @@ test "a topic can't be removed while someone has asked for it or ticked it" {
       reply = mo.post_call(Server.exchanges.update(id, Edit.of(spring(), without)))
       expect if topic == "Romance" { reply.status() == 200 } else { reply.contains("has to stay") }
     }
+  })
+}
+
+// ## Through the page
+
+test "a member takes part, drops their request, and withdraws" with test_tabs {
+  play(() => {
+    id = invited("mo", :moderator).0.send(Server.exchanges.start(spring()))
+    tab = joined("ann").open_tab("/exchanges/{id}")
+    tab.click("Take part")
+    tab.type("Topic", "Heists")
+    tab.type("A note for your writer", "No guns.")
+    tab.click("Save my entry")
+    expect tab.is_visible("Tick at least one topic that you're willing to write.")
+    tab.click("Romance")
+    tab.click("Ghosts")
+    tab.click("Save my entry")
+    expect tab.is_visible("You asked for Heists") and tab.is_visible("No guns.")
+    expect tab.texts(css(".entry .badges .topic")) == ["Ghosts", "Romance"]
+
+    tab.click("Change my entry")
+    tab.click("I'd like a story")
+    tab.click("Save my entry")
+    expect tab.has_text(css(".entry"), "in reserve for rescues")
+    tab.click("Withdraw")
+    tab.click("Withdraw my entry")
+    expect tab.is_visible("Take part")
+  })
+}
+
+test "a moderator who joins the desk is only asked what they'd write" with test_tabs {
+  play(() => {
+    id = invited("mo", :moderator).0.send(Server.exchanges.start(spring()))
+    tab = invited("max", :moderator).0.open_tab("/exchanges/{id}")
+    tab.click("Help to run it")
+    tab.click("Join the desk")
+    tab.click("Offer to write")
+    expect not tab.is_visible("I'd like a story")
+    tab.click("Ghosts")
+    tab.click("Save my entry")
+    expect tab.texts(css(".entry .topic")) == ["Ghosts"]
   })
 }

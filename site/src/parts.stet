@@ -20,3 +20,8 @@ pub view TopicBadges(topics: [Text]) {
     for topic in topics { <TopicBadge topic={topic}/> }
   </div>
 }
+
+// What a recipient has told their writer.
+pub view Wishes(text: Str) {
+  if not text.is_blank() { <blockquote class="wishes">{text}</blockquote> }
+}

@@ -1,0 +1,90 @@
+// Where a member asks for a story, and ticks what they'd write.
+import editing { Draft }
+import router
+import ../../src/entries { Entry }
+import ../../src/exchanges
+import ./exchange_layout { ExchangeLayout }
+
+view EntryScreen(id: Text) at "/exchanges/{id}/entry" in ExchangeLayout {
+  live exchange = await Server.exchanges.one(id)
+  live entry = await Server.entries.mine(id)
+  live lock = why_locked(@exchange)
+
+  // Most people want a story, so a newcomer's form starts with that switched on.
+  var draft = Draft.of(@entry).preset((edit new) => {
+    if @entry.willing.is_empty() and @lock is none { new.request.switch(true) }
+  })
+
+  <form
+    class="card setup"
+    edits={edit @draft}
+    key={id}
+    on.submit={
+      await Server.entries.save(id, form)
+      router.push("/exchanges/{id}")
+    }
+  >
+    <h2>"What would you like to read?"</h2>
+    if @lock is some(reason) {
+      <p class="muted">{reason}</p>
+    } else {
+      <RequestFields entry={edit @draft} topics={@exchange.setup.topics}/>
+    }
+    <h2 id="willing">"What are you willing to write?"</h2>
+    <div class="hinted">
+      <div class="ticks" role="group" aria-labelledby="willing">
+        for topic in @exchange.setup.topics {
+          <label><input type="checkbox" value={topic} checked={edit @draft.willing}/>{topic}</label>
+        }
+      </div>
+      <small>"You'll only be given topics that you tick. More ticks make a rescue easier."</small>
+    </div>
+    <footer>
+      <button type="button" on.click={router.push("/exchanges/{id}")}>"Cancel"</button>
+      <button class="primary">"Save my entry"</button>
+    </footer>
+  </form>
+}
+
+// Returns why the request can't be changed, or none if it can.
+fn why_locked(exchange: exchanges.Overview) -> Text? {
+  if exchange.desk is :seated | :retired {
+    return "You've seen this exchange's desk, so you can't ask for a story in it."
+  }
+
+  if exchange.has_opened {
+    return "This exchange has opened, so it isn't taking requests."
+  }
+
+  none
+}
+
+view RequestFields(edit entry: Draft<Entry>, topics: [Text]) {
+  <label>
+    <input type="checkbox" role="switch" checked={edit @entry.request}/>
+    "I'd like a story"
+  </label>
+  if @entry.request.is_on() {
+    <div>
+      <label>
+        "Topic"
+        <select value={edit @entry.request.topic} required>
+          <option value="">"Choose one"</option>
+          for topic in topics { <option value={topic}>{topic}</option> }
+        </select>
+      </label>
+    </div>
+    <div>
+      <label>
+        "A note for your writer"
+        <textarea
+          rows="4"
+          placeholder="What you love, and what you'd rather not read"
+          value={edit @entry.request.wishes}
+        ></textarea>
+      </label>
+    </div>
+  } else {
+    <p class="muted">"You'll be in reserve, to step in if someone's writer can't finish."</p>
+  }
+}

@@ -1,0 +1,59 @@
+// Who will be left without a story, and who could step in. These rules work on plain values.
+
+// How a request is getting on. The most pressing come first.
+pub type Standing = overdue | writer_left | handed_back | unassigned | writing | delivered
+
+pub fn Standing.is_uncovered(self) -> Bool { self is not :writing | :delivered }
+
+// What's known about a request that has a writer.
+pub data Progress { due: Moment, is_delivered: Bool, has_writer_left: Bool }
+
+pub fn standing(progress: Progress?, was_handed_back: Bool, now: Moment) -> Standing {
+  // A recipient is only covered by a story, or by a writer who is still here and still has time.
+  claim result.is_uncovered()
+    == not (progress is some(it) and (it.is_delivered or (now < it.due and not it.has_writer_left)))
+
+  current = progress else return if was_handed_back { :handed_back } else { :unassigned }
+  if current.is_delivered { return :delivered }
+  if current.has_writer_left { return :writer_left }
+  if current.due <= now { :overdue } else { :writing }
+}
+
+// Someone who has ticked topics in an exchange, with counts of their assignments in it. `dropped`
+// are those that they handed back, or in which they were replaced.
+pub data Writer {
+  key id: Text,
+  name: Text,
+  willing: List<Text>,
+  has_request: Bool = true,
+  unfinished: Int = 0,
+  delivered: Int = 0,
+  dropped: Int = 0,
+}
+
+// A request to find a writer for. `passed_over` has its present writer, and any who handed it back.
+pub data Need { recipient_id: Text, topic: Text, passed_over: List<Text> = [] }
+
+pub fn Writer.can_take(self, need: Need) -> Bool {
+  @id != need.recipient_id and @willing.has(need.topic) and not need.passed_over.has(@id)
+}
+
+// Of those with equally few unfinished, it favors whoever has dropped fewest, and then whoever has
+// written fewest.
+pub fn suggest(writers: [Writer], need: Need) -> List<Writer> {
+  // Nobody is suggested for their own request, or for a topic that they didn't tick.
+  claim every writer in result {
+    writer.id != need.recipient_id and writer.willing.has(need.topic)
+  }
+
+  // Those with the fewest unfinished assignments come first.
+  claim every i in 1..result.size { result[i - 1].unfinished <= result[i].unfinished }
+
+  // Nobody goes without a story because a willing writer was overlooked.
+  claim is_permutation(result, writers.filter(it => {
+    it.willing.has(need.topic) and it.id != need.recipient_id and not need.passed_over.has(it.id)
+  }))
+
+  willing = writers.filter(writer => writer.can_take(need))
+  willing.sorted_by(writer => (writer.unfinished, writer.dropped, writer.delivered))
+}

@@ -40,6 +40,18 @@ pub fn State.all_entries(self, desk: Desk) -> List<(Text, Entry)> {
   @entries.all().under(desk.exchange_id).map(row => (row.key().1, row.value()))
 }
 
+// What the desk may know about one request.
+pub data CaseFile { request: Request, assignment: Assignment?, handovers: List<Handover> }
+
+pub fn State.case_file(self, desk: Desk, recipient_id: Str) -> CaseFile? {
+  place: Place = (desk.exchange_id, recipient_id)
+  CaseFile {
+    request: try @request_at(place),
+    assignment: @assignments.get(place),
+    handovers: @handovers.all_with_key(it => it.place, place).values(),
+  }
+}
+
 // ## A member's own rows
 
 pub fn State.own_entry(self, user: User, exchange_id: Str) -> Entry? {

@@ -13,6 +13,10 @@ pub fn State.set_entry(edit self, tx: Tx, exchange_id: Str, take entry: Entry?) 
   }
 
   if request != @request_at(place) {
+    if @assignments.has(place) {
+      fail calls.invalid("Your request has a writer now, so it can't be changed or withdrawn.")
+    }
+
     if request is not none and @exchange(exchange_id).has_opened(tx.now) {
       fail calls.invalid("This exchange has opened, so it isn't taking requests.")
     }
@@ -30,4 +34,43 @@ pub fn State.take_seat(edit self, tx: Tx, exchange_id: Str) {
   }
 
   if not @seats.has(place) { @seats.insert(place, Seat { taken_at: tx.now }) }
+}
+
+// Makes this the request's only writer, in place of any that it had.
+pub fn State.assign(
+  edit self,
+  edit tx: Tx,
+  desk: Desk,
+  recipient_id: Str,
+  writer_id: Str,
+  due: Moment,
+) {
+  place: Place = (desk.exchange_id, recipient_id)
+  request = @request_at(place) else fail calls.not_found("That request has been withdrawn.")
+  if writer_id == recipient_id { fail calls.invalid("Nobody can write their own story.") }
+  if not (@entries.get((desk.exchange_id, writer_id)) is some(entry)
+      and entry.willing.has(request.topic)) {
+    fail calls.invalid("That writer hasn't ticked “{request.topic}”.")
+  }
+
+  check_deadline(desk.exchange, due, tx.now)
+  @end_assignment(place, :replaced)
+  @assignments.put(place, Assignment { id: tx.new_id(), writer_id, due })
+}
+
+// A rescue may go on after opening day, and its deadline is then later.
+fn check_deadline(exchange: Exchange, due: Moment, now: Moment) {
+  if due <= now {
+    fail calls.invalid("Choose a deadline that's still to come.", field: "due")
+  }
+
+  if due > exchange.opens_at and not exchange.has_opened(now) {
+    fail calls.invalid("Choose a deadline no later than opening day.", field: "due")
+  }
+}
+
+fn State.end_assignment(edit self, place: Place, reason: HandoverReason) {
+  ended = @assignments.get(place) else return
+  @assignments.remove(place)
+  @handovers.put(ended.id, Handover { place, writer_id: ended.writer_id, reason })
 }

@@ -1,8 +1,10 @@
 // What the scenes share: a calendar, and a circle of people to play them with.
-import calls { Edit, Seen }
+import calls { Edit, ExportCall, Seen }
 import time
 import server/scenarios { TestClient }
 import ../share/texts { Topic }
+import ./board { Board, Case }
+import ./desk
 import ./entries { Entry, Request }
 import ./exchanges { Setup }
 import ./people { invited }
@@ -66,4 +68,25 @@ pub fn Player.enter(self, entry: Entry) {
 
 pub fn Player.withdraw(self) {
   @client.send(Server.entries.withdraw(@exchange_id, Seen.of(@entry())))
+}
+
+pub fn Circle.board(self) -> Board { @mo.client.send(Server.desk.survey(@id)) }
+
+pub fn Circle.case_of(self, recipient: Player) -> Case {
+  @board().cases.first_where(it => it.slot.recipient_id == recipient.id)
+    else panic("no such request")
+}
+
+// The call that a moderator's screen would make, if it were drawn now.
+pub fn Circle.assigning(
+  self,
+  recipient: Player,
+  writer: Player,
+  due: Moment = march(10),
+) -> ExportCall<()> {
+  Server.desk.assign(@id, Seen.of(@case_of(recipient).slot), writer.id, due)
+}
+
+pub fn Circle.assign(self, recipient: Player, writer: Player, due: Moment = march(10)) {
+  @mo.client.send(@assigning(recipient, writer, due: due))
 }

@@ -1,4 +1,5 @@
 // The rows that the server saves. state.stet has their tables.
+import server/store
 import ../share/texts { Note, Title, Topic }
 
 // An exchange's id, and then a member's.
@@ -22,4 +23,19 @@ pub fn Entry.topics(self) -> List<Topic> {
   var named = @willing
   if @request is some(request) { named.push(request.topic) }
   named
+}
+
+// A request's active writer. Each assignment has an id of its own, so a screen that was opened for
+// an earlier one is never taken for this one.
+pub data Assignment { id: Text, writer_id: Text, due: Moment }
+
+pub type HandoverReason = replaced | handed_back
+
+// What's left of an assignment that ended without a story.
+pub data Handover { place: Place, writer_id: Text, reason: HandoverReason }
+
+pub data HandoverIndexes { place: store.Index<Place> }
+
+pub HandoverIndexes is store.Indexes<Text, Handover> {
+  fn add_keys(edit self, _id: Text, handover: Handover) { @place.add(handover.place) }
 }

@@ -9,7 +9,7 @@ pub State is saved_state.Stored {
 
   fn rules(before: State, after: State, edit tx: Tx) {
     // A new table won't compile until it's listed here, as a reminder to give it rules.
-    State { names, exchanges, seats, entries } = after
+    State { names, exchanges, seats, entries, assignments, handovers: _ } = after
     is_moderator = tx.role >= Role.moderator.rank()
 
     only_own_name = names.all_changes(before.names, (member_id, _, _) => member_id == tx.user_id)
@@ -38,9 +38,37 @@ pub State is saved_state.Stored {
       and entries.all_changes(before.entries, (place, _, _) => not after.is_spoiled(place))
     kept_apart = tx.keeps_rule("nobody at an exchange's desk has a request in it", are_apart)
     proved require kept_apart
+
+    are_fixed = entries.all_changes(before.entries, (place, old_entry, new_entry) => {
+      old_entry?.request == new_entry?.request or not assignments.has(place)
+    })
+
+    kept_fixed = tx.keeps_rule("a request doesn't change while it has a writer", are_fixed)
+    proved require kept_fixed
+
+    by_desk =
+      assignments.all_changes(before.assignments, (place, _, _) => seats.has((place.0, tx.user_id)))
+    kept_by_desk = tx.keeps_rule("only the desk assigns writers and deadlines", by_desk)
+    proved require kept_by_desk
+
+    are_willing = assignments.all_changes(before.assignments, (place, previous, next) => {
+      assignment = next else return true
+      previous?.writer_id == assignment.writer_id or after.is_willing(assignment.writer_id, place)
+    })
+
+    kept_willing =
+      tx.keeps_rule("nobody is given their own request or an unticked topic", are_willing)
+    proved require kept_willing
   }
 }
 
 fn State.is_spoiled(self, place: Place) -> Bool {
   @seats.has(place) and @entries.get(place)?.request is not none
+}
+
+fn State.is_willing(self, writer_id: Str, place: Place) -> Bool {
+  (exchange_id, recipient_id) = place
+  request = @entries.get(place)?.request else return false
+  entry = @entries.get((exchange_id, writer_id)) else return false
+  writer_id != recipient_id and entry.willing.has(request.topic)
 }

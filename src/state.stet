@@ -10,7 +10,9 @@ import server/members
 import server/saved_state { Tx }
 import server/store
 import ./roles { Role }
-import ./rows { Entry, Exchange, Place, Request, Seat }
+import ./rows {
+  Assignment, Entry, Exchange, Handover, HandoverIndexes, HandoverReason, Place, Request, Seat,
+}
 
 // A form shows the message that follows each `where`.
 pub type UserName = Text
@@ -24,6 +26,12 @@ pub type State {
   pub exchanges: store.Table<Text, Exchange> = store.Table(),  // by id
   pub seats: store.Table<Place, Seat> = store.Table(),
   entries: store.Table<Place, Entry> = store.Table(),
+
+  // These are by recipient, so no recipient can have two active writers.
+  assignments: store.Table<Place, Assignment> = store.Table(),
+
+  // These are by the id of the assignment that ended.
+  handovers: store.Table<Text, Handover, store.InMemory, HandoverIndexes> = store.Table(),
 }
 
 pub State is store.Tables

@@ -19,12 +19,20 @@ fn fan_of(topic: Topic) -> Entry {
   Entry { request: Request { topic, wishes: "" }, willing: [topic] }
 }
 
+fn written_by(writer_id: Str) -> Assignment {
+  Assignment { id: "by {writer_id}", writer_id, due: march(10) }
+}
+
+// Mo runs the exchange, and Bo is writing for Ann. Max likes heists, and the rest like ghosts.
 fn sample_state() -> State {
   var sample = State {}
   sample.exchanges.put("spring", sample_exchange())
   sample.seats.put(("spring", "mo"), seat)
   sample.entries.put(("spring", "ann"), fan_of("Ghosts"))
   sample.entries.put(("spring", "max"), fan_of("Heists"))
+  sample.entries.put(("spring", "bo"), fan_of("Ghosts"))
+  sample.entries.put(("spring", "cy"), fan_of("Ghosts"))
+  sample.assignments.put(("spring", "ann"), written_by("bo"))
   sample
 }
 
@@ -75,4 +83,25 @@ test "only a member can change their own entry" {
 test "nobody at an exchange's desk has a request in it" {
   expect not is_allowed("max", db => db.seats.put(("spring", "max"), seat))
   expect not is_allowed("mo", db => db.entries.put(("spring", "mo"), fan_of("Ghosts")))
+}
+
+test "a request doesn't change while it has a writer" {
+  expect is_allowed("bo", db => db.entries.put(("spring", "bo"), fan_of("Heists")))
+  expect not is_allowed("ann", db => db.entries.put(("spring", "ann"), fan_of("Heists")))
+  expect not is_allowed("ann", db => db.entries.remove(("spring", "ann")))
+}
+
+test "only the desk assigns writers and deadlines" {
+  expect is_allowed("mo", db => db.assignments.put(("spring", "ann"), written_by("cy")))
+  expect not is_allowed(
+    each("cy", "max"),
+    db => db.assignments.put(("spring", "ann"), written_by("cy")),
+  )
+  extended = Assignment { ..written_by("bo"), due: march(11) }
+  expect not is_allowed("bo", db => db.assignments.put(("spring", "ann"), extended))
+}
+
+test "nobody is given their own request or an unticked topic" {
+  unfit = written_by(each("ann", "max", "stranger"))
+  expect not is_allowed("mo", db => db.assignments.put(("spring", "ann"), unfit))
 }

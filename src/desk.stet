@@ -1,0 +1,47 @@
+// What an exchange's moderators do: look over its requests, assign writers and set deadlines.
+import calls { Seen }
+import server/backend { Now, Tx, User }
+import ./board { Board, Case, Slot }
+import ./rescue { Writer }
+import ./state { Desk, State }
+
+export query survey(user: User, db: State, now: Now, exchange_id: Text) -> Board {
+  board.survey(db, db.desk(user, exchange_id), now)
+}
+
+// Everyone who could take this request, with the best choice first.
+export query suggestions(
+  user: User,
+  db: State,
+  now: Now,
+  exchange_id: Text,
+  recipient_id: Text,
+) -> List<Writer> {
+  desk = db.desk(user, exchange_id)
+  rescue.suggest(board.survey(db, desk, now).writers, find_case(db, desk, recipient_id, now).need())
+}
+
+// Gives a request its first writer, or a substitute.
+export mutation assign(
+  user: User,
+  edit db: State,
+  edit tx: Tx,
+  exchange_id: Text,
+  seen: Seen<Slot>,
+  writer_id: Text,
+  due: Moment,
+) {
+  desk = db.desk(user, exchange_id)
+  case = find_case(db, desk, seen.value.recipient_id, tx.now)
+  seen.check_unchanged(case.slot)
+  if case.need().passed_over.has(writer_id) {
+    fail calls.invalid("That writer has this request already, or has handed it back.")
+  }
+
+  db.assign(edit tx, desk, case.slot.recipient_id, writer_id, due)
+}
+
+fn find_case(db: State, desk: Desk, recipient_id: Str, now: Moment) -> Case {
+  board.case_of(db, desk, recipient_id, now)
+    else fail calls.not_found("That request has been withdrawn.")
+}

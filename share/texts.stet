@@ -7,3 +7,7 @@ pub type Note = Text where it.char_count() <= 2_000, "Keep this to 2,000 charact
 
 pub type Topic = Text
   where not it.is_blank() and it.char_count() <= 40, "Keep each topic to 40 characters."
+
+pub type Prose = Text
+  where not it.is_blank() and it.char_count() <= 150_000,
+    "Paste in a story of up to 150,000 characters."

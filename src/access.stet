@@ -40,14 +40,20 @@ pub fn State.all_entries(self, desk: Desk) -> List<(Text, Entry)> {
   @entries.all().under(desk.exchange_id).map(row => (row.key().1, row.value()))
 }
 
-// What the desk may know about one request.
-pub data CaseFile { request: Request, assignment: Assignment?, handovers: List<Handover> }
+// What the desk may know about one request. That doesn't include its story.
+pub data CaseFile {
+  request: Request,
+  assignment: Assignment?,
+  is_delivered: Bool,
+  handovers: List<Handover>,
+}
 
 pub fn State.case_file(self, desk: Desk, recipient_id: Str) -> CaseFile? {
   place: Place = (desk.exchange_id, recipient_id)
   CaseFile {
     request: try @request_at(place),
     assignment: @assignments.get(place),
+    is_delivered: @stories.has(place),
     handovers: @handovers.all_with_key(it => it.place, place).values(),
   }
 }
@@ -59,3 +65,44 @@ pub fn State.own_entry(self, user: User, exchange_id: Str) -> Entry? {
 }
 
 fn State.request_at(self, place: Place) -> Request? { @entries.get(place)?.request }
+
+// ## What a writer sees
+
+pub data OwnAssignment {
+  place: Place,
+  assignment: Assignment,
+  request: Request,
+  is_delivered: Bool,
+}
+
+pub fn State.own_assignments(self, user: User) -> List<OwnAssignment> {
+  @assignments.all_with_key(it => it.writer, user.id).map(row => OwnAssignment {
+    place: row.key(),
+    assignment: row.value(),
+    request: @request_at(row.key()) else panic("a request stays while it has a writer"),
+    is_delivered: @stories.has(row.key()),
+  })
+}
+
+// Each comes with the id of the assignment that ended.
+pub fn State.own_handovers(self, user: User) -> List<(Text, Handover)> {
+  @handovers.all_with_key(it => it.writer, user.id).to_list()
+}
+
+pub fn State.story_by(self, user: User, assignment_id: Str) -> Story? {
+  place = try @active_place(user.id, assignment_id)
+  stored = try @stories.get(place)
+  copy stored.read(private_rows.read_as(place.1))
+}
+
+// Returns whom this assignment is for, but only while it's active and is this writer's.
+fn State.active_place(self, writer_id: Str, assignment_id: Str) -> Place? {
+  claim if result is some(found) {
+    @assignments.row(found) is some(active)
+      and active.id == assignment_id
+      and active.writer_id == writer_id
+  }
+
+  (place, assignment) = try @assignments.find(it => it.id, assignment_id)
+  if assignment.writer_id == writer_id { place } else { none }
+}

@@ -1,13 +1,15 @@
-import calls { Edit }
+import calls { Edit, Seen }
 import server/access_test { Customer }
-import server/scenarios { anonymous }
+import server/scenarios { TestClient, anonymous }
 import server/two_worlds
 import ./account { joined, signed_in }
-import ./circle { spring }
+import ./circle { march, spring, tale }
 import ./main { play }
 import ./people { invited }
 import ./entries
 import ./exchanges
+import ./desk
+import ./writing
 
 // This fails if a user can see or change what's another's, or use what's only for staff. It finds
 // each export by itself. If the app is meant to share
@@ -51,13 +53,7 @@ fn set_up_users(name: Str) -> Customer {
   expect signed_out.post("/_calls/sign_out", "").status() == 204
   ((clerk, _), (leaver, leaver_id)) =
     (invited("clerk-{name}", :moderator), invited("left-{name}", :moderator))
-  exchange_id = admin.send(Server.exchanges.start(spring()))
-  entry = entries.Entry {
-    request: entries.Request { topic: "Ghosts", wishes: "{name}'s wish" },
-    willing: ["Ghosts", "Heists"],
-  }
-
-  _ = user.send(Server.entries.save(exchange_id, Edit.of(entries.Entry {}, entry)))
+  swap_stories(name, admin, [copy user, copy leaver])
   Customer {
     people: [user],
     staff: [copy admin, copy clerk],  // They may see every user's data.
@@ -68,5 +64,24 @@ fn set_up_users(name: Str) -> Customer {
     ],
     refused: [(signed_out, "/_calls/account/my_name"), (clerk, only_for_admins)],
     leavers: [(leaver, admin.new_call(Server.people.set_disabled(leaver_id, true)))],
+  }
+}
+
+// Starts an exchange in which two members write for each other.
+fn swap_stories(name: Str, admin: TestClient, pair: [TestClient]) {
+  id = admin.send(Server.exchanges.start(spring()))
+  request = entries.Request { topic: "Ghosts", wishes: "{name}'s wish" }
+  entry = entries.Entry { request, willing: ["Ghosts", "Heists"] }
+  for member in pair {
+    _ = member.send(Server.entries.save(id, Edit.of(entries.Entry {}, entry)))
+  }
+
+  for case in admin.send(Server.desk.survey(id)).cases {
+    admin.send(Server.desk.assign(id, Seen.of(case.slot), case.shortlist[0].id, march(10)))
+  }
+
+  for member in pair {
+    commission = member.send(Server.writing.mine())[0].id
+    _ = member.send(Server.writing.deliver(commission, Edit.of(none, some(tale("{name}'s tale")))))
   }
 }

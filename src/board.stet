@@ -56,8 +56,12 @@ pub fn survey(db: State, desk: Desk, now: Moment) -> Board {
 pub fn case_of(db: State, desk: Desk, recipient_id: Str, now: Moment) -> Case? {
   file = try db.case_file(desk, recipient_id)
   assignment = file.assignment
-  progress =
-    assignment.map(it => Progress { due: it.due, is_delivered: false, has_writer_left: false })
+  progress = assignment.map(it => Progress {
+    due: it.due,
+    is_delivered: file.is_delivered,
+    has_writer_left: false,
+  })
+
   Case {
     slot: Slot {
       recipient_id,

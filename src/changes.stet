@@ -47,6 +47,7 @@ pub fn State.assign(
 ) {
   place: Place = (desk.exchange_id, recipient_id)
   request = @request_at(place) else fail calls.not_found("That request has been withdrawn.")
+  @check_undelivered(place)
   if writer_id == recipient_id { fail calls.invalid("Nobody can write their own story.") }
   if not (@entries.get((desk.exchange_id, writer_id)) is some(entry)
       and entry.willing.has(request.topic)) {
@@ -73,4 +74,29 @@ fn State.end_assignment(edit self, place: Place, reason: HandoverReason) {
   ended = @assignments.get(place) else return
   @assignments.remove(place)
   @handovers.put(ended.id, Handover { place, writer_id: ended.writer_id, reason })
+}
+
+fn State.check_undelivered(self, place: Place) {
+  if @stories.has(place) {
+    fail calls.invalid("That story has been delivered, so there's no need.")
+  }
+}
+
+// ## Writers
+
+pub fn State.deliver(edit self, tx: Tx, assignment_id: Str, take story: Story) {
+  // A story is accepted from an assignment only while that's active, and is the caller's.
+  claim succeeds == ((old self).active_place(tx.user_id, assignment_id) is not none)
+
+  place = @place_to_write(tx.user_id, assignment_id)
+  @stories.put(place, Private(place.1, story))
+}
+
+fn State.place_to_write(self, writer_id: Str, assignment_id: Str) -> Place {
+  if @active_place(writer_id, assignment_id) is some(place) { return place }
+  if @handovers.get(assignment_id)?.writer_id == writer_id {
+    fail calls.invalid("This assignment has ended, and its request is for another writer now.")
+  }
+
+  fail calls.not_found("You have no such assignment.")
 }

@@ -2,13 +2,14 @@
 import calls { Edit, ExportCall, Seen }
 import time
 import server/scenarios { TestClient }
-import ../share/texts { Topic }
+import ../share/texts { Title, Topic }
 import ./board { Board, Case }
 import ./desk
 import ./entries { Entry, Request }
 import ./exchanges { Setup }
 import ./people { invited }
 import ./roles { Role }
+import ./writing { Commission, Manuscript }
 
 // Noon in UTC on that day of March 2027. Each scene starts on the morning of the 1st.
 pub fn march(day: Int) -> Moment {
@@ -90,3 +91,21 @@ pub fn Circle.assigning(
 pub fn Circle.assign(self, recipient: Player, writer: Player, due: Moment = march(10)) {
   @mo.client.send(@assigning(recipient, writer, due: due))
 }
+
+pub fn tale(title: Title) -> Manuscript {
+  Manuscript { title, body: "This is {title}.\n\nThe end." }
+}
+
+// Their most pressing assignment, which the helpers below act on.
+pub fn Player.commission(self) -> Commission { copy @client.send(Server.writing.mine())[0] }
+
+pub fn Player.manuscript(self) -> Manuscript? {
+  @client.send(Server.writing.manuscript(@commission().id))
+}
+
+// The call that the writer's screen would make, if it were drawn now.
+pub fn Player.delivering(self, title: Title) -> ExportCall<Manuscript?> {
+  Server.writing.deliver(@commission().id, Edit.of(@manuscript(), some(tale(title))))
+}
+
+pub fn Player.deliver(self, title: Title) { _ = @client.send(@delivering(title)) }

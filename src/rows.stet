@@ -1,6 +1,6 @@
 // The rows that the server saves. state.stet has their tables.
 import server/store
-import ../share/texts { Note, Title, Topic }
+import ../share/texts { Note, Prose, Title, Topic }
 
 // An exchange's id, and then a member's.
 pub type Place = (Text, Text)
@@ -29,13 +29,27 @@ pub fn Entry.topics(self) -> List<Topic> {
 // an earlier one is never taken for this one.
 pub data Assignment { id: Text, writer_id: Text, due: Moment }
 
+pub data AssignmentIndexes { id: store.Index<Text>, writer: store.Index<Text> }
+
+pub AssignmentIndexes is store.Indexes<Place, Assignment> {
+  fn add_keys(edit self, _place: Place, assignment: Assignment) {
+    @id.add_unique(assignment.id)
+    @writer.add(assignment.writer_id)
+  }
+}
+
 pub type HandoverReason = replaced | handed_back
 
 // What's left of an assignment that ended without a story.
 pub data Handover { place: Place, writer_id: Text, reason: HandoverReason }
 
-pub data HandoverIndexes { place: store.Index<Place> }
+pub data HandoverIndexes { place: store.Index<Place>, writer: store.Index<Text> }
 
 pub HandoverIndexes is store.Indexes<Text, Handover> {
-  fn add_keys(edit self, _id: Text, handover: Handover) { @place.add(handover.place) }
+  fn add_keys(edit self, _id: Text, handover: Handover) {
+    @place.add(handover.place)
+    @writer.add(handover.writer_id)
+  }
 }
+
+pub data Story { title: Title, body: Prose }

@@ -9,7 +9,7 @@ pub State is saved_state.Stored {
 
   fn rules(before: State, after: State, edit tx: Tx) {
     // A new table won't compile until it's listed here, as a reminder to give it rules.
-    State { names, exchanges, seats, entries, assignments, handovers: _ } = after
+    State { names, exchanges, seats, entries, assignments, handovers: _, stories } = after
     is_moderator = tx.role >= Role.moderator.rank()
 
     only_own_name = names.all_changes(before.names, (member_id, _, _) => member_id == tx.user_id)
@@ -59,6 +59,19 @@ pub State is saved_state.Stored {
     kept_willing =
       tx.keeps_rule("nobody is given their own request or an unticked topic", are_willing)
     proved require kept_willing
+
+    by_writer = stories.all_changes(before.stories, (place, _, story) => {
+      story is not none and before.assignments.get(place)?.writer_id == tx.user_id
+    })
+
+    kept_stories =
+      tx.keeps_rule("only the active writer delivers, and no story is removed", by_writer)
+    proved require kept_stories
+
+    are_settled =
+      assignments.all_changes(before.assignments, (place, _, _) => not stories.has(place))
+    kept_settled = tx.keeps_rule("a delivered story's writer is never replaced", are_settled)
+    proved require kept_settled
   }
 }
 

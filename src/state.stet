@@ -7,11 +7,13 @@ part rules
 import calls
 import server/backend { User }
 import server/members
+import server/private_rows { Private }
 import server/saved_state { Tx }
 import server/store
 import ./roles { Role }
 import ./rows {
-  Assignment, Entry, Exchange, Handover, HandoverIndexes, HandoverReason, Place, Request, Seat,
+  Assignment, AssignmentIndexes, Entry, Exchange, Handover, HandoverIndexes, HandoverReason, Place,
+  Request, Seat, Story,
 }
 
 // A form shows the message that follows each `where`.
@@ -28,10 +30,13 @@ pub type State {
   entries: store.Table<Place, Entry> = store.Table(),
 
   // These are by recipient, so no recipient can have two active writers.
-  assignments: store.Table<Place, Assignment> = store.Table(),
+  assignments: store.Table<Place, Assignment, store.InMemory, AssignmentIndexes> = store.Table(),
 
   // These are by the id of the assignment that ended.
   handovers: store.Table<Text, Handover, store.InMemory, HandoverIndexes> = store.Table(),
+
+  // Each belongs to its recipient. A request has been delivered if it has a row here.
+  stories: store.Table<Place, Private<Story>> = store.Table(),
 }
 
 pub State is store.Tables

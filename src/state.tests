@@ -23,7 +23,12 @@ fn written_by(writer_id: Str) -> Assignment {
   Assignment { id: "by {writer_id}", writer_id, due: march(10) }
 }
 
-// Mo runs the exchange, and Bo is writing for Ann. Max likes heists, and the rest like ghosts.
+fn story_to(recipient_id: Str) -> Private<Story> {
+  Private(recipient_id, Story { title: "Boo", body: "Boo!" })
+}
+
+// Mo runs the exchange, Bo is writing for Ann, and Ann has delivered to Cy. Max likes heists, and
+// the rest like ghosts.
 fn sample_state() -> State {
   var sample = State {}
   sample.exchanges.put("spring", sample_exchange())
@@ -33,6 +38,8 @@ fn sample_state() -> State {
   sample.entries.put(("spring", "bo"), fan_of("Ghosts"))
   sample.entries.put(("spring", "cy"), fan_of("Ghosts"))
   sample.assignments.put(("spring", "ann"), written_by("bo"))
+  sample.assignments.put(("spring", "cy"), written_by("ann"))
+  sample.stories.put(("spring", "cy"), story_to("cy"))
   sample
 }
 
@@ -102,6 +109,21 @@ test "only the desk assigns writers and deadlines" {
 }
 
 test "nobody is given their own request or an unticked topic" {
-  unfit = written_by(each("ann", "max", "stranger"))
+  unfit = Assignment { ..written_by("bo"), writer_id: each("ann", "max", "stranger") }
   expect not is_allowed("mo", db => db.assignments.put(("spring", "ann"), unfit))
+}
+
+test "only the active writer delivers, and no story is removed" {
+  expect is_allowed("bo", db => db.stories.put(("spring", "ann"), story_to("ann")))
+  expect not is_allowed(
+    each("ann", "cy", "mo"),
+    db => db.stories.put(("spring", "ann"), story_to("ann")),
+  )
+  expect not is_allowed("ann", db => db.stories.remove(("spring", "cy")))
+}
+
+test "a delivered story's writer is never replaced" {
+  expect not is_allowed("mo", db => db.assignments.remove(("spring", "cy")))
+  usurper = Assignment { ..written_by("ann"), writer_id: "bo" }
+  expect not is_allowed("mo", db => db.assignments.put(("spring", "cy"), usurper))
 }

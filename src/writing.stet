@@ -1,0 +1,81 @@
+// A writer's own assignments, and the stories that they deliver.
+import calls { Edit }
+import server/backend { Now, Tx, User }
+import ../share/texts { Prose, Title }
+import ./account { name_of }
+import ./rows { Assignment, Handover, Place, Story }
+import ./state { State }
+
+// The most pressing come first.
+pub type Stage = overdue | to_write | delivered | replaced | handed_back
+
+pub data Brief { topic: Text, wishes: Text, due: Moment }
+
+// An assignment as its writer sees it. Once it has ended, they no longer get its `brief`.
+pub data Commission {
+  key id: Text,
+  exchange_id: Text,
+  exchange_title: Text,
+  recipient: Text,
+  stage: Stage,
+  brief: Brief? = none,
+}
+
+pub data Manuscript { title: Title, body: Prose }
+
+// The caller's assignments in every exchange, with the most pressing first.
+export query mine(user: User, db: State, now: Now) -> List<Commission> {
+  active = db.own_assignments(user).map(own => {
+    due = own.assignment.due
+    stage: Stage = if own.is_delivered {
+      :delivered
+    } else if due <= now {
+      :overdue
+    } else {
+      :to_write
+    }
+
+    brief = Brief { topic: own.request.topic, wishes: own.request.wishes, due }
+    Commission { ..commission(db, own.assignment.id, own.place, stage), brief }
+  })
+
+  ended = db.own_handovers(user).map(((id, handover)) => {
+    commission(
+      db,
+      id,
+      handover.place,
+      if handover.reason is :replaced { :replaced } else { :handed_back },
+    )
+  })
+
+  (active + ended).sorted_by(it => (Int(it.stage), it.brief?.due else now))
+}
+
+export query one(user: User, db: State, now: Now, id: Text) -> Commission {
+  mine(user, db, now).first_where(it => it.id == id)
+    else fail calls.not_found("You have no such assignment.")
+}
+
+// This is none until the story has been delivered.
+export query manuscript(user: User, db: State, id: Text) -> Manuscript? {
+  db.story_by(user, id).map(story => Manuscript { title: story.title, body: story.body })
+}
+
+// Delivers a story, or revises one.
+export mutation deliver(
+  user: User,
+  edit db: State,
+  edit tx: Tx,
+  id: Text,
+  change: Edit<Manuscript?>,
+) -> Manuscript? {
+  sent = change.over(manuscript(user, db, id)) else fail calls.invalid("Paste in your story first.")
+  db.deliver(tx, id, Story { title: sent.title, body: sent.body })
+  sent
+}
+
+fn commission(db: State, id: Str, place: Place, stage: Stage) -> Commission {
+  (exchange_id, recipient_id) = place
+  exchange_title = db.exchange(exchange_id).title
+  Commission { id, exchange_id, exchange_title, recipient: name_of(db, recipient_id), stage }
+}

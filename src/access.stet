@@ -9,6 +9,11 @@ part of state
 pub check Desk { pub readonly exchange_id: Text, pub readonly exchange: Exchange }
 
 pub fn State.desk(self, user: User, exchange_id: Str) -> Desk {
+  // Only a moderator who has a seat there is let in.
+  claim if succeeds {
+    user.role >= Role.moderator.rank() and @seats.has((result.exchange_id, user.id))
+  }
+
   exchange = @exchange(exchange_id)
   if @desk_access(user, exchange_id) is not :seated {
     fail calls.forbidden("Only the moderators who run this exchange can do that.")
@@ -66,6 +71,35 @@ pub fn State.own_entry(self, user: User, exchange_id: Str) -> Entry? {
 
 fn State.request_at(self, place: Place) -> Request? { @entries.get(place)?.request }
 
+// ## What a recipient sees
+
+pub fn State.has_writer(self, user: User, exchange_id: Str) -> Bool {
+  @assignments.has((exchange_id, user.id))
+}
+
+// Returns the story that was written for the user, and its writer's id.
+pub fn State.story_for(self, user: User, exchange_id: Str, now: Moment) -> (Story, Text)? {
+  // Neither is given out before opening day.
+  claim if result is not none {
+    @exchanges.row(exchange_id) is some(it) and it.opens_at <= now
+  }
+
+  // From then on, a delivered story is never held back.
+  claim if @exchanges.row(exchange_id) is some(it)
+      and it.opens_at <= now
+      and @stories.row((exchange_id, user.id))?.owner == user.id
+      and @assignments.row((exchange_id, user.id)) is some(assignment) {
+    result is some(gift) and gift.1 == assignment.writer_id
+  }
+
+  exchange = try @exchanges.get(exchange_id)
+  if not exchange.has_opened(now) { return none }
+  place: Place = (exchange_id, user.id)
+  stored = try @stories.get(place)
+  story = try stored.read(private_rows.read_as(user.id))
+  (story, try @assignments.get(place)?.writer_id)
+}
+
 // ## What a writer sees
 
 pub data OwnAssignment {
@@ -90,6 +124,13 @@ pub fn State.own_handovers(self, user: User) -> List<(Text, Handover)> {
 }
 
 pub fn State.story_by(self, user: User, assignment_id: Str) -> Story? {
+  // Only the story's own writer gets it this way.
+  claim if result is not none {
+    any written: Place {
+      @assignments.row(written) is some(it) and it.id == assignment_id and it.writer_id == user.id
+    }
+  }
+
   place = try @active_place(user.id, assignment_id)
   stored = try @stories.get(place)
   copy stored.read(private_rows.read_as(place.1))

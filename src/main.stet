@@ -17,7 +17,7 @@ import ./routes
 import ./state { database }
 
 // No other code can look inside a saved story.
-claim never uses private_rows.read_as except [state.State.story_by]
+claim never uses private_rows.read_as except [state.State.story_by, state.State.story_for]
 
 fn main() {
   system.private_file_modes()  // so that this machine's other users can't read what it saves

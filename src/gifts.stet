@@ -1,0 +1,25 @@
+// What a recipient is told about the story that they asked for.
+import calls
+import server/backend { Now, User }
+import ./account { name_of }
+import ./state { State }
+
+// Before opening day a request that has a writer is `sealed`, whether or not it has been delivered.
+pub type GiftStatus = not_asked | waiting | sealed | late | ready
+
+pub data Gift { title: Text, body: Text, writer: Text }
+
+export query status(user: User, db: State, now: Now, exchange_id: Text) -> GiftStatus {
+  if db.own_entry(user, exchange_id)?.request is none { return :not_asked }
+  if db.exchange(exchange_id).has_opened(now) {
+    if db.story_for(user, exchange_id, now) is none { :late } else { :ready }
+  } else {
+    if db.has_writer(user, exchange_id) { :sealed } else { :waiting }
+  }
+}
+
+export query open(user: User, db: State, now: Now, exchange_id: Text) -> Gift {
+  (story, writer_id) = db.story_for(user, exchange_id, now)
+    else fail calls.not_found("There's no story for you to open yet.")
+  Gift { title: story.title, body: story.body, writer: name_of(db, writer_id) }
+}

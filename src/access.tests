@@ -1,6 +1,6 @@
 import calls { Edit, Seen }
 import server/access_test { Customer }
-import server/scenarios { TestClient, anonymous }
+import server/scenarios { TestClient, anonymous, wait }
 import server/two_worlds
 import ./account { joined, signed_in }
 import ./circle { march, spring, tale }
@@ -53,7 +53,11 @@ fn set_up_users(name: Str) -> Customer {
   expect signed_out.post("/_calls/sign_out", "").status() == 204
   ((clerk, _), (leaver, leaver_id)) =
     (invited("clerk-{name}", :moderator), invited("left-{name}", :moderator))
-  swap_stories(name, admin, [copy user, copy leaver])
+  for opens_at in [Clock.now() + 1m, march(20)] {
+    swap_stories(name, admin, [copy user, copy leaver], opens_at)
+  }
+
+  wait(1m)
   Customer {
     people: [user],
     staff: [copy admin, copy clerk],  // They may see every user's data.
@@ -68,8 +72,8 @@ fn set_up_users(name: Str) -> Customer {
 }
 
 // Starts an exchange in which two members write for each other.
-fn swap_stories(name: Str, admin: TestClient, pair: [TestClient]) {
-  id = admin.send(Server.exchanges.start(spring()))
+fn swap_stories(name: Str, admin: TestClient, pair: [TestClient], opens_at: Moment) {
+  id = admin.send(Server.exchanges.start(exchanges.Setup { ..spring(), opens_at }))
   request = entries.Request { topic: "Ghosts", wishes: "{name}'s wish" }
   entry = entries.Entry { request, willing: ["Ghosts", "Heists"] }
   for member in pair {
@@ -77,7 +81,7 @@ fn swap_stories(name: Str, admin: TestClient, pair: [TestClient]) {
   }
 
   for case in admin.send(Server.desk.survey(id)).cases {
-    admin.send(Server.desk.assign(id, Seen.of(case.slot), case.shortlist[0].id, march(10)))
+    admin.send(Server.desk.assign(id, Seen.of(case.slot), case.shortlist[0].id, opens_at))
   }
 
   for member in pair {

@@ -43,6 +43,7 @@ fieldset[name=code] { display: contents }
 /* Exchanges */
 .exchange-card { border-inline-start: .5rem solid var(--primary) }
 .exchange-card.opened { border-inline-start-color: #c9b286 }
+.exchange-card .status { margin-top: auto; padding-top: .4rem }
 .sections { display: flex; gap: 1.5rem; overflow-x: auto; border-bottom: 1px solid var(--border) }
 .sections a { padding-block: .5rem; border-bottom: 2px solid transparent; color: var(--muted-foreground); font-weight: 500; text-decoration: none; white-space: nowrap }
 .sections a:hover, .sections a[aria-current] { color: var(--foreground) }
@@ -59,3 +60,10 @@ fieldset[name=code] { display: contents }
 .ticks { display: flex; flex-wrap: wrap; gap: .5rem }
 .ticks label { padding: .45rem .8rem; border: 1px solid var(--border); border-radius: 2rem; cursor: pointer }
 .ticks label:has(:checked) { border-color: var(--primary); background: color-mix(in srgb, var(--primary) 10%, transparent) }
+
+/* Reading */
+.story { width: 100%; max-width: 46rem; margin-inline: auto; padding: clamp(1.25rem, 6vw, 4rem); border: 1px solid var(--border); border-radius: 3px; background: var(--card); box-shadow: 0 8px 30px #0000000f }
+.story hgroup { text-align: center }
+.story hgroup::after { content: "❦"; display: block; margin-block: 1.25rem; color: var(--primary-text); font-size: 1.4rem }
+.story .byline { font: italic 1.15rem var(--font-serif) }
+.story-text { font: 1.2rem/1.65 var(--font-serif); white-space: pre-wrap; tab-size: 4 }

@@ -4,6 +4,7 @@ import unicode
 import server/backend { Now, Staff, Tx, User }
 import ../share/texts { Note, Title, Topic }
 import ./account
+import ./gifts { GiftStatus }
 import ./rows { Exchange }
 import ./state { Desk, DeskAccess, State }
 
@@ -12,12 +13,15 @@ const max_topics = 40
 // What a moderator fills in.
 pub data Setup { title: Title, guidelines: Note, topics: List<Text>, opens_at: Moment }
 
+// An exchange, and how things stand in it for the caller.
 pub data Overview {
   key id: Text,
   setup: Setup,
   has_opened: Bool,
   moderators: List<Text>,
   desk: DeskAccess,
+  gift: GiftStatus,
+  has_writer: Bool,
 }
 
 // Those that open soonest come first, and then those that have opened, from the latest.
@@ -35,6 +39,8 @@ export query one(user: User, db: State, now: Now, id: Text) -> Overview {
     has_opened: exchange.has_opened(now),
     moderators: db.seats.all().under(id).keys().map(place => account.name_of(db, place.1)),
     desk: db.desk_access(user, id),
+    gift: gifts.status(user, db, now, id),
+    has_writer: db.has_writer(user, id),
   }
 }
 

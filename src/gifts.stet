@@ -9,7 +9,7 @@ pub type GiftStatus = not_asked | waiting | sealed | late | ready
 
 pub data Gift { title: Text, body: Text, writer: Text }
 
-export query status(user: User, db: State, now: Now, exchange_id: Text) -> GiftStatus {
+pub fn status(user: User, db: State, now: Moment, exchange_id: Str) -> GiftStatus {
   if db.own_entry(user, exchange_id)?.request is none { return :not_asked }
   if db.exchange(exchange_id).has_opened(now) {
     if db.story_for(user, exchange_id, now) is none { :late } else { :ready }

@@ -10,6 +10,7 @@ import ./home_screen
 import ./people_screen
 import ./reset_screens
 import ./setup_screens
+import ./story_screen
 import ./welcome { Welcome }
 
 // The page's settings, which an ordinary app leaves as they are.

@@ -52,6 +52,10 @@ fn why_locked(exchange: exchanges.Overview) -> Text? {
     return "You've seen this exchange's desk, so you can't ask for a story in it."
   }
 
+  if exchange.has_writer {
+    return "Your request has a writer now, so it can't be changed."
+  }
+
   if exchange.has_opened {
     return "This exchange has opened, so it isn't taking requests."
   }

@@ -2,45 +2,26 @@
 import calls
 import widgets/dialog
 import ../../src/entries { Entry }
-import ../../src/exchanges { Overview }
-import ./envelope { Envelope }
+import ../../src/exchanges
 import ./exchange_layout { ExchangeLayout }
+import ./gift_banner { GiftBanner }
 import ./parts { TopicBadge, TopicBadges, Wishes }
 
 view YourPart(id: Text) at "/exchanges/{id}" in ExchangeLayout {
   live exchange = await Server.exchanges.one(id)
   live entry = await Server.entries.mine(id)
+  live has_entered = not @entry.willing.is_empty()
 
   if not @exchange.setup.guidelines.is_blank() {
     <p class="guidelines">{@exchange.setup.guidelines}</p>
   }
-  if @entry.willing.is_empty() {
-    <Invitation exchange={@exchange}/>
-  } else {
-    <EntryCard id={id} entry={@entry}/>
+  <GiftBanner exchange={@exchange} has_entered={@has_entered}/>
+  if @has_entered {
+    <EntryCard id={id} entry={@entry} may_withdraw={not @exchange.has_writer}/>
   }
 }
 
-view Invitation(exchange: Overview) {
-  live may_ask = not exchange.has_opened and exchange.desk is :outside | :may_join
-
-  <div class="banner">
-    <Envelope is_open={true}/>
-    <div class="stack">
-      if @may_ask {
-        <h2>"Ask for a story, and write one in return"</h2>
-      } else {
-        <h2>"Could you step in if a writer can't finish?"</h2>
-      }
-      <TopicBadges topics={exchange.setup.topics}/>
-      <a class="button primary" href="/exchanges/{exchange.id}/entry">
-        if @may_ask { "Take part" } else { "Offer to write" }
-      </a>
-    </div>
-  </div>
-}
-
-view EntryCard(id: Str, entry: Entry) {
+view EntryCard(id: Str, entry: Entry, may_withdraw: Bool) {
   live decision = calls.deciding_on(entry)
 
   <section class="card stack entry">
@@ -57,20 +38,22 @@ view EntryCard(id: Str, entry: Entry) {
     </div>
     <div class="row">
       <a class="button" href="/exchanges/{id}/entry">"Change my entry"</a>
-      <button
-        class="ghost"
-        on.click={
-          if await dialog.confirm(
-            "Withdraw from this exchange?",
-            accept: "Withdraw my entry",
-            is_destructive: true,
-          ) {
-            await Server.entries.withdraw(id, @decision.seen)
+      if may_withdraw {
+        <button
+          class="ghost"
+          on.click={
+            if await dialog.confirm(
+              "Withdraw from this exchange?",
+              accept: "Withdraw my entry",
+              is_destructive: true,
+            ) {
+              await Server.entries.withdraw(id, @decision.seen)
+            }
           }
-        }
-      >
-        "Withdraw"
-      </button>
+        >
+          "Withdraw"
+        </button>
+      }
     </div>
   </section>
 }

@@ -28,5 +28,14 @@ view ExchangeCard(exchange: Overview) {
     <h3>{exchange.setup.title}</h3>
     <p class="muted"><OpeningDay exchange={exchange}/></p>
     <TopicBadges topics={exchange.setup.topics}/>
+    match exchange.gift {
+      :not_asked => if exchange.desk is :seated {
+        <p class="status primary">"You run this exchange"</p>
+      }
+      :waiting => <p class="status">"Your request is waiting for a writer"</p>
+      :sealed => <p class="status primary">"Your story is sealed until opening day"</p>
+      :late => <p class="status warning">"Your story is running late"</p>
+      :ready => <p class="status success">"Your story is ready to read"</p>
+    }
   </a>
 }

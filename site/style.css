@@ -67,3 +67,11 @@ fieldset[name=code] { display: contents }
 .story hgroup::after { content: "❦"; display: block; margin-block: 1.25rem; color: var(--primary-text); font-size: 1.4rem }
 .story .byline { font: italic 1.15rem var(--font-serif) }
 .story-text { font: 1.2rem/1.65 var(--font-serif); white-space: pre-wrap; tab-size: 4 }
+
+/* Writing */
+.writing { display: flex; flex-wrap: wrap; align-items: start; gap: 1.25rem }
+.brief { flex: 1 1 17rem; padding: 1.25rem; border-radius: var(--radius); background: var(--parchment) }
+.brief .badge.topic { background: var(--card) }
+.brief .lines { white-space: pre-line }
+.manuscript { flex: 3 1 28rem; min-width: 0 }
+.manuscript textarea { min-height: 18rem; max-height: 60vh; font: 1.1rem/1.55 var(--font-serif) }

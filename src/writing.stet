@@ -9,7 +9,7 @@ import ./state { State }
 // The most pressing come first.
 pub type Stage = overdue | to_write | delivered | replaced | handed_back
 
-pub data Brief { topic: Text, wishes: Text, due: Moment }
+pub data Brief { topic: Text, wishes: Text, guidelines: Text, due: Moment }
 
 // An assignment as its writer sees it. Once it has ended, they no longer get its `brief`.
 pub data Commission {
@@ -35,7 +35,13 @@ export query mine(user: User, db: State, now: Now) -> List<Commission> {
       :to_write
     }
 
-    brief = Brief { topic: own.request.topic, wishes: own.request.wishes, due }
+    brief = Brief {
+      topic: own.request.topic,
+      wishes: own.request.wishes,
+      guidelines: db.exchange(own.place.0).guidelines,
+      due,
+    }
+
     Commission { ..commission(db, own.assignment.id, own.place, stage), brief }
   })
 

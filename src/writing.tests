@@ -1,7 +1,9 @@
 import tasks
-import server/scenarios { kill, start, wait }
-import ./circle { gather, march, tale }
+import test_tabs { css }
+import server/scenarios { becomes_true, kill, start, wait }
+import ./circle { asking, gather, march, spring, tale }
 import ./main { play }
+import ./exchanges
 
 with scenarios
 
@@ -99,5 +101,71 @@ test "a delivery that's sent again after a crash is saved, and lasts through a r
     kill()
     start([])
     expect circle.bo.manuscript() == tale("Kept")
+  })
+}
+
+// ## Through the page
+
+test "a writer sees what they owe, with the most pressing first" with test_tabs {
+  play(() => {
+    circle = gather()
+    eve = circle.add("Eve", asking("Ghosts", ["Ghosts"]))
+    circle.assign(circle.bo, circle.cy)
+    circle.cy.deliver("The Vault")
+    circle.assign(circle.ann, circle.cy, due: march(5))
+    circle.assign(eve, circle.cy, due: march(1))
+    wait(3h)
+
+    tab = circle.cy.client.open_tab("/")
+    expect tab.texts(css(".commission h3")) == ["For Eve", "For Ann"]
+    expect tab.is_visible("Due Mar 5, 2027, 12:00 PM")
+    tab.visit("/exchanges/{circle.id}")
+    expect tab.texts(css(".commission .row .badge")) == ["Overdue", "To write", "Delivered"]
+    tab.visit("/exchanges/{circle.mo.client.send(Server.exchanges.start(spring()))}")
+    expect tab.count(css(".commission")) == 0
+  })
+}
+
+test "a story is delivered once whatever the network does, and can then be revised" with test_tabs {
+  play(() => {
+    circle = gather()
+    circle.assign(circle.ann, circle.bo)
+    tab = circle.bo.client.open_tab("/")
+    tab.click(css(".commission"))
+    expect tab.is_visible("Something with Ghosts, please.")
+      and tab.is_visible("At least 500 words.")
+    tab.type("Title", "The Attic")
+    tab.type("Story", " ")
+    tab.click("Deliver the story")
+    expect tab.is_visible("Paste in a story of up to 150,000 characters.")
+
+    tab.type("Story", "It was dark.\n\nThe end.")
+    expect tab.is_visible("5 words")
+    tab.set_network(each(:ok, :lost_request(1), :lost_reply(1)))
+    tab.click("Deliver the story")
+    expect becomes_true(45s, () => tab.is_visible("Delivered"))
+    wait(45s)
+    tab.type("Title", "The Loft")
+    tab.click("Save my revisions")
+    expect circle.bo.manuscript()
+      == Manuscript { title: "The Loft", body: "It was dark.\n\nThe end." }
+  })
+}
+
+test "a writer who is replaced as they press Deliver is told, and keeps their words"
+    with test_tabs {
+  play(() => {
+    circle = gather()
+    circle.assign(circle.ann, circle.bo)
+    tab = circle.bo.client.open_tab("/assignments/{circle.bo.commission().id}")
+    tab.type("Title", "The Attic")
+    tab.type("Story", "Three weeks of work.")
+    tab.set_network(:late_request(2s))
+    tab.click("Deliver the story")
+    circle.assign(circle.ann, circle.di)
+    wait(10s)
+    expect tab.is_visible("This request has gone to another writer, so you can't deliver to it.")
+    expect tab.screen().contains("Three weeks of work.") and not tab.is_visible("Deliver the story")
+    expect circle.case_of(circle.ann).standing is :writing
   })
 }

@@ -12,6 +12,7 @@ import ./reset_screens
 import ./setup_screens
 import ./story_screen
 import ./welcome { Welcome }
+import ./writing_screen
 
 // The page's settings, which an ordinary app leaves as they are.
 const config = site.Config {}

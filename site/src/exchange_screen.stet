@@ -3,6 +3,8 @@ import calls
 import widgets/dialog
 import ../../src/entries { Entry }
 import ../../src/exchanges
+import ../../src/writing
+import ./commission_cards { CommissionCards }
 import ./exchange_layout { ExchangeLayout }
 import ./gift_banner { GiftBanner }
 import ./parts { TopicBadge, TopicBadges, Wishes }
@@ -10,12 +12,17 @@ import ./parts { TopicBadge, TopicBadges, Wishes }
 view YourPart(id: Text) at "/exchanges/{id}" in ExchangeLayout {
   live exchange = await Server.exchanges.one(id)
   live entry = await Server.entries.mine(id)
+  live commissions = await Server.writing.mine()
   live has_entered = not @entry.willing.is_empty()
 
   if not @exchange.setup.guidelines.is_blank() {
     <p class="guidelines">{@exchange.setup.guidelines}</p>
   }
   <GiftBanner exchange={@exchange} has_entered={@has_entered}/>
+  <CommissionCards
+    title="Your assignments"
+    commissions={@commissions.filter(it => it.exchange_id == id)}
+  />
   if @has_entered {
     <EntryCard id={id} entry={@entry} may_withdraw={not @exchange.has_writer}/>
   }

@@ -1,12 +1,16 @@
 // The first screen, which lists the circle's exchanges.
 import icons { Icon }
 import ../../src/exchanges { Overview }
+import ../../src/writing
+import ./commission_cards { CommissionCards }
 import ./layout { Shell }
 import ./parts { OpeningDay, TopicBadges }
 import ../../src/account
 
 view Home() at "/" in Shell {
   live overviews = await Server.exchanges.list()
+  live commissions = await Server.writing.mine()
+  live unfinished = @commissions.filter(it => it.stage is :overdue | :to_write)
   live is_moderator = await Server.account.is_moderator()
 
   <header>
@@ -18,9 +22,19 @@ view Home() at "/" in Shell {
   if @overviews.is_empty() {
     <p class="empty">"There are no exchanges yet. Once a moderator starts one, it will be here."</p>
   }
-  <ul class="tiles">
-    for exchange in @overviews { <li><ExchangeCard exchange={exchange}/></li> }
-  </ul>
+  <CommissionCards title="Stories for you to write" commissions={@unfinished}/>
+  <ExchangeCards title="Coming up" overviews={@overviews.filter(it => not it.has_opened)}/>
+  <ExchangeCards title="Opened" overviews={@overviews.filter(it => it.has_opened)}/>
+}
+
+view ExchangeCards(title: Str, overviews: [Overview]) {
+  if overviews.is_empty() { return }
+  <div class="stack">
+    <h2>{title}</h2>
+    <ul class="tiles">
+      for exchange in overviews { <li><ExchangeCard exchange={exchange}/></li> }
+    </ul>
+  </div>
 }
 
 view ExchangeCard(exchange: Overview) {

@@ -1,0 +1,99 @@
+// Where a writer reads a request, and delivers their story.
+import drafts
+import editing { Draft }
+import locale
+import widgets/relative_time { RelativeTime }
+import widgets/toasts
+import ../../share/prose
+import ../../src/writing { Brief, Commission, Manuscript, Stage }
+import ./commission_cards { StageBadge }
+import ./layout { Field, Shell }
+import ./parts { TopicBadge, Wishes }
+
+view WritingScreen(id: Text) at "/assignments/{id}" in Shell {
+  live commission = await Server.writing.one(id)
+  live manuscript = await Server.writing.manuscript(id)
+
+  <title>"Your assignment"</title>
+  <nav aria-label="Back">
+    <a href="/exchanges/{@commission.exchange_id}">"← {@commission.exchange_title}"</a>
+  </nav>
+  <header>
+    <h1>"A story for {@commission.recipient}"</h1><StageBadge stage={@commission.stage}/>
+  </header>
+  <StageNotice stage={@commission.stage}/>
+  if @commission.brief is some(brief) {
+    <div class="writing">
+      <BriefCard commission={@commission} brief={brief}/>
+      <ManuscriptForm id={id} saved={@manuscript}/>
+    </div>
+  }
+
+  // Someone who is replaced while they're typing can still copy their words from here.
+  <drafts.UnsavedDrafts/>
+}
+
+view StageNotice(stage: Stage) {
+  match stage {
+    :to_write => {}
+    :overdue => <p class="alert warning">
+      "The deadline has passed. You can still deliver, until a substitute is chosen."
+    </p>
+    :delivered => <p class="alert success">
+      "Your story is delivered. You can still revise it below."
+    </p>
+    :replaced => <p class="alert">
+      "This request has gone to another writer, so you can't deliver to it."
+    </p>
+    :handed_back => <p class="alert">
+      "You handed this request back. Thank you for letting the desk know."
+    </p>
+  }
+}
+
+view BriefCard(commission: Commission, brief: Brief) {
+  <aside class="stack brief">
+    <h2>"The request"</h2>
+    <p><TopicBadge topic={brief.topic}/></p>
+    <Wishes text={brief.wishes}/>
+    if commission.stage is not :delivered {
+      <p>"Due {locale.date_time(brief.due)} (" <RelativeTime at={brief.due}/> ")"</p>
+    }
+    if not brief.guidelines.is_blank() { <p class="muted lines">{brief.guidelines}</p> }
+  </aside>
+}
+
+view ManuscriptForm(id: Str, saved: Manuscript?) {
+  var draft = Draft.of(saved)
+  live words = prose.word_count(@draft.body.text())
+
+  <form
+    class="card manuscript"
+    edits={edit @draft}
+    key={id}
+    on.submit={
+      await Server.writing.deliver(id, form)
+      toasts.show("Your story is saved.", kind: :success)
+    }
+  >
+    <Field label="Title" value={edit @draft.title} required/>
+    <div>
+      <label>
+        "Story"
+        <textarea
+          dir="auto"
+          placeholder="Paste in your finished story"
+          value={edit @draft.body}
+          required
+        ></textarea>
+      </label>
+    </div>
+    <drafts.Autosave name="story"/>
+    <div class="row">
+      <span class="muted">{@words.with_noun("word", "words")}</span>
+      <button class="primary end">
+        if saved is none { "Deliver the story" } else { "Save my revisions" }
+      </button>
+    </div>
+  </form>
+}

@@ -75,3 +75,28 @@ fieldset[name=code] { display: contents }
 .brief .lines { white-space: pre-line }
 .manuscript { flex: 3 1 28rem; min-width: 0 }
 .manuscript textarea { min-height: 18rem; max-height: 60vh; font: 1.1rem/1.55 var(--font-serif) }
+
+/* The desk. A book on the shelf is an empty outline while its request is uncovered. */
+.coverage { display: flex; flex-wrap: wrap; align-items: end; justify-content: space-between; gap: 1rem 3rem; padding: 1.25rem clamp(1rem, 3vw, 1.5rem); border-radius: var(--radius); background: var(--parchment); --edge: dashed var(--destructive); --fill: transparent }
+.coverage .delivered { --fill: light-dark(#37795a, #5fb088); --edge: solid var(--fill) }
+.coverage .in-hand { --fill: light-dark(#cfc6ec, #4a3f73); --edge: solid var(--primary-text) }
+.coverage dl { display: flex; flex-wrap: wrap; gap: .5rem clamp(1rem, 4vw, 3rem) }
+.coverage dt { color: var(--muted-foreground); font-size: .875rem }
+.coverage dt::before { content: ""; display: inline-block; width: .6rem; height: .8rem; margin-inline-end: .4rem; border: 1.5px var(--edge); background: var(--fill) }
+.coverage dd { margin: 0; font: 600 1.9rem var(--font-serif) }
+.shelf { display: flex; flex-wrap: wrap; align-items: end; gap: 3px; padding-inline: .6rem; border-bottom: 4px solid #a98f5f }
+.shelf span { width: 1.15rem; height: 3.4rem; border: 1.5px var(--edge); border-radius: 2px 2px 0 0; background: linear-gradient(#0000 15%, #fff6 0 20%, #0000 0 80%, #fff6 0 85%, #0000 0) var(--fill) }
+.shelf span:nth-child(2n) { height: 3rem }
+.shelf span:nth-child(3n) { height: 3.7rem }
+.cases { display: grid; gap: 1rem; padding: 0; list-style: none }
+.case { display: flex; flex-wrap: wrap; align-items: start; gap: 1rem 3rem }
+.case > .stack { flex: 3 1 20rem; --gap: .75rem }
+.shortlist { flex: 2 1 19rem }
+.shortlist h4 { color: var(--muted-foreground); font-size: .8rem; font-weight: 500 }
+.shortlist ol { display: grid; gap: .5rem; margin-block: .6rem; padding: 0 }
+.shortlist li, .candidates label { display: flex; align-items: center; gap: .6rem; margin: 0 }
+.writer { display: grid; flex: 1; line-height: 1.3 }
+.writer small { color: var(--muted-foreground); font-weight: 400 }
+.candidates { display: grid; gap: .15rem; max-height: 17rem; overflow-y: auto }
+.candidates label { width: 100%; padding: .4rem .6rem; border-radius: var(--radius); cursor: pointer }
+.candidates label:has(:checked) { background: var(--parchment) }

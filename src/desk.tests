@@ -1,7 +1,8 @@
 import tasks
-import server/scenarios { anonymous, wait }
+import test_tabs { css }
+import server/scenarios { anonymous, becomes_true, wait }
 import ./account { signed_in }
-import ./circle { asking, gather, march }
+import ./circle { asking, gather, march, offering }
 import ./main { play }
 import ./exchanges
 
@@ -103,5 +104,64 @@ test "the desk is closed to visitors, to members, and to an admin who hasn't joi
       expect outsider.send(circle.assigning(circle.ann, circle.bo)) fails e
         and e.kind is :forbidden | :signed_out
     }
+  })
+}
+
+// ## Through the page
+
+test "the desk notices a missed deadline by itself, and a moderator picks a substitute"
+    with test_tabs {
+  play(() => {
+    circle = gather()
+    eve = circle.add("Eve", asking("Ghosts", ["Ghosts", "Heists"]))
+    _ = circle.add("Flo", offering(["Ghosts"]))
+    circle.assign(circle.bo, eve)
+    eve.deliver("The Vault")
+    circle.assign(eve, circle.cy)
+    circle.assign(circle.ann, circle.bo, due: Clock.now() + 20s)
+
+    tab = circle.mo.client.open_tab("/")
+    tab.click(css(".exchange-card"))
+    expect tab.texts(css(".coverage dd")) == ["1 of 4", "2", "1"]
+    expect (tab.count(css(".shelf .delivered")), tab.count(css(".shelf .in-hand"))) == (1, 2)
+    expect tab.texts(css(".case h3")) == ["Cy"]
+
+    wait(30s)
+    expect tab.texts(css(".coverage dd")) == ["1 of 4", "1", "2"]
+    expect tab.texts(css("h2, .case h3"))
+      == ["In need of rescue", "Ann", "Waiting for a first writer", "Cy"]
+    expect tab.is_visible("Bo was due on Mar 1, 2027, 9:00 AM.")
+    expect tab.texts(css(".shortlist .writer")) == [
+      "Di 0 unfinished · in reserve",
+      "Flo 0 unfinished · in reserve",
+      "Eve 0 unfinished · 1 delivered",
+      "Bo 1 unfinished",
+    ]
+
+    tab.click("See all 4 willing writers")
+    expect tab.texts(css(".candidates strong")) == ["Di", "Flo", "Eve", "Cy"]
+    tab.click("Cancel")
+    tab.click("Assign Flo to Ann")
+    expect tab.is_visible("This replaces Bo, who will no longer be able to deliver.")
+    tab.type("Deadline", "2027-03-21T12:00")
+    tab.click("Assign this writer")
+    expect tab.is_visible("Choose a deadline no later than opening day.")
+    tab.type("Deadline", "2027-03-15T12:00")
+    tab.click("Assign this writer")
+    expect tab.texts(css(".case h3")) == ["Cy"] and tab.is_visible("Ann has a writer.")
+    rescued = circle.case_of(circle.ann)
+    expect rescued.writer == "Flo" and rescued.slot.due == march(15)
+  })
+}
+
+test "the desk says when nobody is willing, and a member is turned away from it" with test_tabs {
+  play(() => {
+    circle = gather()
+    circle.bo.enter(asking("Heists", ["Ghosts"]))
+    address = "/exchanges/{circle.id}/desk"
+    expect circle.mo.client.open_tab(address)
+      .has_text(css(".alert"), "Nobody else is willing to write “Romance”.")
+    expect circle.ann.client.open_tab(address)
+      .is_visible("Only the moderators who run this exchange can do that.")
   })
 }

@@ -8,6 +8,7 @@ import ./entry_screen
 import ./exchange_screen
 import ./home_screen
 import ./people_screen
+import ./rescue_screen
 import ./reset_screens
 import ./setup_screens
 import ./story_screen

@@ -25,6 +25,9 @@ view DeskLinks(id: Str, has_opened: Bool) {
   live section = copy (router.segments().get(2) else "")
 
   <nav class="sections" aria-label="This exchange">
+    <a href="/exchanges/{id}/desk" aria-current={if @section == "desk" { "page" }}>
+      "Rescue desk"
+    </a>
     <a href="/exchanges/{id}" aria-current={if @section == "" { "page" }}>
       "Your part"
     </a>

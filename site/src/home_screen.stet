@@ -38,7 +38,17 @@ view ExchangeCards(title: Str, overviews: [Overview]) {
 }
 
 view ExchangeCard(exchange: Overview) {
-  <a class="card exchange-card" class.opened={exchange.has_opened} href="/exchanges/{exchange.id}">
+  <a
+    class="card exchange-card"
+    class.opened={exchange.has_opened}
+    href={
+      if exchange.desk is :seated {
+        "/exchanges/{exchange.id}/desk"
+      } else {
+        "/exchanges/{exchange.id}"
+      }
+    }
+  >
     <h3>{exchange.setup.title}</h3>
     <p class="muted"><OpeningDay exchange={exchange}/></p>
     <TopicBadges topics={exchange.setup.topics}/>

@@ -21,7 +21,7 @@ view NewExchange() at "/new" in Shell {
     key={1}
     on.submit={
       id = await Server.exchanges.start(form)
-      router.push("/exchanges/{id}")
+      router.push("/exchanges/{id}/desk")
     }
   >
     <SetupFields setup={edit @draft}/>

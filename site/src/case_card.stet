@@ -1,0 +1,90 @@
+// An uncovered request, beside the writers who could take it.
+import calls
+import locale
+import widgets/toasts
+import ../../src/board { Case }
+import ../../src/desk
+import ./assign_dialog { AssignDialog, NobodyWilling }
+import ./desk_parts { StandingBadge, WriterSummary }
+import ./parts { TopicBadge, Wishes }
+
+pub view CaseCard(id: Text, opens_at: Moment, case: Case) {
+  live decision = calls.deciding_on(case.slot)
+  var proposed_id: Text? = none
+
+  <li class="card case">
+    <div class="stack">
+      <div class="row">
+        <h3>{case.recipient}</h3>
+        <TopicBadge topic={case.slot.topic}/>
+        <StandingBadge standing={case.standing}/>
+      </div>
+      <Wishes text={case.wishes}/>
+      <History case={case}/>
+    </div>
+    <Shortlist case={case} on.propose={@proposed_id = value}/>
+    if @proposed_id is some(proposed_id) {
+      <AssignDialog
+        id={id}
+        opens_at={opens_at}
+        case={case}
+        proposed_id={proposed_id}
+        on.choose={
+          await Server.desk.assign(id, @decision.seen, value.writer_id, value.due)
+          toasts.show("{case.recipient} has a writer.", kind: :success)
+          @proposed_id = none
+        }
+        on.close={@proposed_id = none}
+      />
+    }
+  </li>
+}
+
+view History(case: Case) {
+  <p class="muted history">
+    for i, former in case.former_writers key i {
+      if former.reason is :replaced {
+        "{former.name} was replaced. "
+      } else {
+        "{former.name} handed it back. "
+      }
+    }
+    if case.writer is some(name) and case.slot.due is some(due) {
+      if case.standing is :writer_left {
+        "{name} has left the circle."
+      } else {
+        "{name} was due on {locale.date_time(due)}."
+      }
+    }
+  </p>
+}
+
+view Shortlist(case: Case, on.propose: Text) {
+  <div class="shortlist">
+    if case.shortlist.first() is some(best) {
+      <h4>"Willing writers, least busy first"</h4>
+      <ol>
+        for writer in case.shortlist {
+          <li>
+            <WriterSummary writer={writer}/>
+            <button
+              class="small"
+              class.primary={writer.id == best.id}
+              aria-label="Assign {writer.name} to {case.recipient}"
+              on.click={on.propose(writer.id)}
+            >
+              "Assign"
+            </button>
+          </li>
+        }
+      </ol>
+      if case.willing_count > case.shortlist.size {
+        <button class="link" on.click={on.propose(best.id)}>
+          "See all {case.willing_count} willing writers"
+        </button>
+      }
+    } else {
+      <NobodyWilling topic={case.slot.topic}/>
+    }
+  </div>
+}

@@ -1,0 +1,64 @@
+// The rescue desk, which lists everyone who will be left without a story as things stand.
+import ../../src/board { Case }
+import ../../src/desk
+import ../../src/exchanges
+import ./case_card { CaseCard }
+import ./exchange_layout { ExchangeLayout }
+
+view RescueDesk(id: Text) at "/exchanges/{id}/desk" in ExchangeLayout {
+  live exchange = await Server.exchanges.one(id)
+  live survey = await Server.desk.survey(id)
+  live opens_at = @exchange.setup.opens_at
+  live stranded = @survey.cases.filter(it => it.standing is :overdue | :writer_left | :handed_back)
+  live unassigned = @survey.cases.filter(it => it.standing is :unassigned)
+
+  if @survey.cases.is_empty() {
+    <p class="empty">
+      "Nobody has asked for a story yet. Members will find this exchange when they sign in."
+    </p>
+    return
+  }
+  <Coverage cases={@survey.cases}/>
+  if @stranded.is_empty() and @unassigned.is_empty() {
+    <p class="empty">"Everyone is covered. If a deadline passes, that request will appear here."</p>
+  }
+  if not @stranded.is_empty() {
+    <h2>"In need of rescue"</h2>
+    <CaseCards id={id} opens_at={@opens_at} cases={@stranded}/>
+  }
+  if not @unassigned.is_empty() {
+    <h2>"Waiting for a first writer"</h2>
+    <CaseCards id={id} opens_at={@opens_at} cases={@unassigned}/>
+  }
+}
+
+view CaseCards(id: Text, opens_at: Moment, cases: [Case]) {
+  <ul class="cases">
+    for case in cases key case.slot.recipient_id {
+      <CaseCard id={id} opens_at={opens_at} case={case}/>
+    }
+  </ul>
+}
+
+// The figures, and then a shelf with a book for each request.
+view Coverage(cases: [Case]) {
+  live delivered = cases.count(it => it.standing is :delivered)
+  live writing = cases.count(it => it.standing is :writing)
+
+  <div class="coverage">
+    <dl>
+      <div class="delivered"><dt>"Delivered"</dt><dd>"{@delivered} of {cases.size}"</dd></div>
+      <div class="in-hand"><dt>"Being written"</dt><dd>"{@writing}"</dd></div>
+      <div><dt>"Uncovered"</dt><dd>"{cases.size - @delivered - @writing}"</dd></div>
+    </dl>
+    <div class="shelf" aria-hidden="true">
+      for case in cases.reversed() key case.slot.recipient_id {
+        <span
+          class.delivered={case.standing is :delivered}
+          class.in-hand={case.standing is :writing}
+          title={case.recipient}
+        ></span>
+      }
+    </div>
+  </div>
+}

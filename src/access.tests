@@ -53,11 +53,19 @@ fn set_up_users(name: Str) -> Customer {
   expect signed_out.post("/_calls/sign_out", "").status() == 204
   ((clerk, _), (leaver, leaver_id)) =
     (invited("clerk-{name}", :moderator), invited("left-{name}", :moderator))
-  for opens_at in [Clock.now() + 1m, march(20)] {
-    swap_stories(name, admin, [copy user, copy leaver], opens_at)
+  pair = [copy user, copy leaver]
+
+  // The pair have stories to read, and the user has one assignment that has ended and one to write.
+  pair_up(name, admin, pair, Clock.now() + 1m)
+  story = Edit.of(none, some(tale("{name}'s tale")))
+  for member in pair {
+    _ = member.send(Server.writing.deliver(next_assignment(member), story))
   }
 
   wait(1m)
+  pair_up(name, admin, pair, march(20))
+  user.send(Server.writing.hand_back(next_assignment(user)))
+  pair_up(name, admin, pair, march(20))
   Customer {
     people: [user],
     staff: [copy admin, copy clerk],  // They may see every user's data.
@@ -72,7 +80,7 @@ fn set_up_users(name: Str) -> Customer {
 }
 
 // Starts an exchange in which two members write for each other.
-fn swap_stories(name: Str, admin: TestClient, pair: [TestClient], opens_at: Moment) {
+fn pair_up(name: Str, admin: TestClient, pair: [TestClient], opens_at: Moment) {
   id = admin.send(Server.exchanges.start(exchanges.Setup { ..spring(), opens_at }))
   request = entries.Request { topic: "Ghosts", wishes: "{name}'s wish" }
   entry = entries.Entry { request, willing: ["Ghosts", "Heists"] }
@@ -83,9 +91,6 @@ fn swap_stories(name: Str, admin: TestClient, pair: [TestClient], opens_at: Mome
   for case in admin.send(Server.desk.survey(id)).cases {
     admin.send(Server.desk.assign(id, Seen.of(case.slot), case.shortlist[0].id, opens_at))
   }
-
-  for member in pair {
-    commission = member.send(Server.writing.mine())[0].id
-    _ = member.send(Server.writing.deliver(commission, Edit.of(none, some(tale("{name}'s tale")))))
-  }
 }
+
+fn next_assignment(member: TestClient) -> Text { member.send(Server.writing.mine())[0].id }

@@ -77,9 +77,7 @@ fn State.end_assignment(edit self, place: Place, reason: HandoverReason) {
 }
 
 fn State.check_undelivered(self, place: Place) {
-  if @stories.has(place) {
-    fail calls.invalid("That story has been delivered, so there's no need.")
-  }
+  if @stories.has(place) { fail calls.invalid("That story has been delivered already.") }
 }
 
 // ## Writers
@@ -92,11 +90,26 @@ pub fn State.deliver(edit self, tx: Tx, assignment_id: Str, take story: Story) {
   @stories.put(place, Private(place.1, story))
 }
 
+pub fn State.hand_back(edit self, tx: Tx, assignment_id: Str) {
+  place = @place_to_write(tx.user_id, assignment_id)
+  @check_undelivered(place)
+  @end_assignment(place, :handed_back)
+}
+
+pub fn State.offer_again(edit self, tx: Tx, assignment_id: Str) {
+  var handover = @handovers.get(assignment_id) else fail no_such_assignment()
+  if handover.writer_id != tx.user_id { fail no_such_assignment() }
+  if handover.reason is :handed_back { handover.reason = :offered_again }
+  @handovers.put(assignment_id, handover)
+}
+
+pub fn no_such_assignment() -> calls.CallError { calls.not_found("You have no such assignment.") }
+
 fn State.place_to_write(self, writer_id: Str, assignment_id: Str) -> Place {
   if @active_place(writer_id, assignment_id) is some(place) { return place }
   if @handovers.get(assignment_id)?.writer_id == writer_id {
     fail calls.invalid("This assignment has ended, and its request is for another writer now.")
   }
 
-  fail calls.not_found("You have no such assignment.")
+  fail no_such_assignment()
 }

@@ -37,6 +37,10 @@ export mutation withdraw(
   seen: Seen<Entry>,
 ) {
   seen.check_unchanged(mine(user, db, exchange_id))
+  if db.own_assignments(user).any(it => it.place.0 == exchange_id and not it.is_delivered) {
+    fail calls.invalid("You have a story to write. Deliver it or hand it back before you withdraw.")
+  }
+
   db.set_entry(tx, exchange_id, none)
 }
 

@@ -38,7 +38,8 @@ pub AssignmentIndexes is store.Indexes<Place, Assignment> {
   }
 }
 
-pub type HandoverReason = replaced | handed_back
+// A writer who handed a request back isn't suggested for it, until they've `offered_again`.
+pub type HandoverReason = replaced | handed_back | offered_again
 
 // What's left of an assignment that ended without a story.
 pub data Handover { place: Place, writer_id: Text, reason: HandoverReason }

@@ -46,9 +46,11 @@ pub State is saved_state.Stored {
     kept_fixed = tx.keeps_rule("a request doesn't change while it has a writer", are_fixed)
     proved require kept_fixed
 
-    by_desk =
-      assignments.all_changes(before.assignments, (place, _, _) => seats.has((place.0, tx.user_id)))
-    kept_by_desk = tx.keeps_rule("only the desk assigns writers and deadlines", by_desk)
+    by_desk = assignments.all_changes(before.assignments, (place, previous, next) => {
+      seats.has((place.0, tx.user_id)) or (next is none and previous?.writer_id == tx.user_id)
+    })
+
+    kept_by_desk = tx.keeps_rule("only the desk assigns, though a writer may hand back", by_desk)
     proved require kept_by_desk
 
     are_willing = assignments.all_changes(before.assignments, (place, previous, next) => {

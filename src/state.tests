@@ -98,7 +98,9 @@ test "a request doesn't change while it has a writer" {
   expect not is_allowed("ann", db => db.entries.remove(("spring", "ann")))
 }
 
-test "only the desk assigns writers and deadlines" {
+test "only the desk assigns, though a writer may hand back" {
+  expect is_allowed("bo", db => db.assignments.remove(("spring", "ann")))
+  expect not is_allowed(each("ann", "cy"), db => db.assignments.remove(("spring", "ann")))
   expect is_allowed("mo", db => db.assignments.put(("spring", "ann"), written_by("cy")))
   expect not is_allowed(
     each("cy", "max"),

@@ -3,11 +3,11 @@ import calls { Edit }
 import server/backend { Now, Tx, User }
 import ../share/texts { Prose, Title }
 import ./account { name_of }
-import ./rows { Assignment, Handover, Place, Story }
+import ./rows { HandoverReason, Place, Story }
 import ./state { State }
 
 // The most pressing come first.
-pub type Stage = overdue | to_write | delivered | replaced | handed_back
+pub type Stage = overdue | to_write | delivered | replaced | handed_back | offered_again
 
 pub data Brief { topic: Text, wishes: Text, guidelines: Text, due: Moment }
 
@@ -45,21 +45,13 @@ export query mine(user: User, db: State, now: Now) -> List<Commission> {
     Commission { ..commission(db, own.assignment.id, own.place, stage), brief }
   })
 
-  ended = db.own_handovers(user).map(((id, handover)) => {
-    commission(
-      db,
-      id,
-      handover.place,
-      if handover.reason is :replaced { :replaced } else { :handed_back },
-    )
-  })
-
+  ended =
+    db.own_handovers(user).map(((id, it)) => commission(db, id, it.place, stage_after(it.reason)))
   (active + ended).sorted_by(it => (Int(it.stage), it.brief?.due else now))
 }
 
 export query one(user: User, db: State, now: Now, id: Text) -> Commission {
-  mine(user, db, now).first_where(it => it.id == id)
-    else fail calls.not_found("You have no such assignment.")
+  mine(user, db, now).first_where(it => it.id == id) else fail state.no_such_assignment()
 }
 
 // This is none until the story has been delivered.
@@ -78,6 +70,17 @@ export mutation deliver(
   sent = change.over(manuscript(user, db, id)) else fail calls.invalid("Paste in your story first.")
   db.deliver(tx, id, Story { title: sent.title, body: sent.body })
   sent
+}
+
+// For a writer who can't finish. The request is uncovered at once, with no wait for its deadline.
+export mutation hand_back(edit db: State, edit tx: Tx, id: Text) { db.hand_back(tx, id) }
+
+export mutation offer_again(edit db: State, edit tx: Tx, id: Text) { db.offer_again(tx, id) }
+
+table stage_after(reason: HandoverReason) -> Stage {
+  :replaced      => :replaced
+  :handed_back   => :handed_back
+  :offered_again => :offered_again
 }
 
 fn commission(db: State, id: Str, place: Place, stage: Stage) -> Commission {

@@ -104,6 +104,26 @@ test "a delivery that's sent again after a crash is saved, and lasts through a r
   })
 }
 
+test "only its writer can hand a request back, which they must do before they withdraw" {
+  play(() => {
+    circle = gather()
+    circle.assign(circle.ann, circle.di)
+    (id, from_old_screen) = (circle.di.commission().id, circle.di.delivering("Too Late"))
+    expect circle.di.withdraw() fails e and e.message.contains("You have a story to write.")
+    expect circle.ann.client.send(Server.writing.hand_back(id)) fails e and e.kind is :not_found
+    circle.di.client.send(Server.writing.hand_back(id))
+    expect circle.mo.client.send(Server.writing.offer_again(id)) fails e and e.kind is :not_found
+    expect circle.assign(circle.ann, circle.di) fails e and e.message.contains("has handed it back")
+    expect circle.di.client.send(from_old_screen) fails e and e.message.contains("has ended")
+    circle.di.withdraw()
+
+    circle.assign(circle.ann, circle.bo)
+    circle.bo.deliver("The Attic")
+    expect circle.bo.client.send(Server.writing.hand_back(circle.bo.commission().id)) fails e
+      and e.message == "That story has been delivered already."
+  })
+}
+
 // ## Through the page
 
 test "a writer sees what they owe, with the most pressing first" with test_tabs {
@@ -167,5 +187,23 @@ test "a writer who is replaced as they press Deliver is told, and keeps their wo
     expect tab.is_visible("This request has gone to another writer, so you can't deliver to it.")
     expect tab.screen().contains("Three weeks of work.") and not tab.is_visible("Deliver the story")
     expect circle.case_of(circle.ann).standing is :writing
+  })
+}
+
+test "a writer who hands a request back isn't suggested for it until they offer again"
+    with test_tabs {
+  play(() => {
+    circle = gather()
+    circle.assign(circle.ann, circle.bo)
+    tab = circle.bo.client.open_tab("/assignments/{circle.bo.commission().id}")
+    tab.click("I can't finish this")
+    tab.click("Hand it back")
+    case = circle.case_of(circle.ann)
+    expect case.standing is :handed_back and case.shortlist.map(it => it.name) == ["Cy", "Di"]
+
+    tab.click("I could write it after all")
+    desk = circle.mo.client.open_tab("/exchanges/{circle.id}/desk")
+    expect desk.is_visible("Bo handed it back.")
+    expect desk.texts(css(".shortlist .writer"))[2] == "Bo 0 unfinished · 1 dropped"
   })
 }

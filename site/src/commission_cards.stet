@@ -36,6 +36,6 @@ pub view StageBadge(stage: Stage) {
     :to_write => <span class="badge end primary">"To write"</span>
     :delivered => <span class="badge end success">"Delivered"</span>
     :replaced => <span class="badge end">"Reassigned"</span>
-    :handed_back => <span class="badge end">"Handed back"</span>
+    :handed_back | :offered_again => <span class="badge end">"Handed back"</span>
   }
 }

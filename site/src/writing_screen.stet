@@ -2,6 +2,7 @@
 import drafts
 import editing { Draft }
 import locale
+import widgets/dialog
 import widgets/relative_time { RelativeTime }
 import widgets/toasts
 import ../../share/prose
@@ -21,7 +22,7 @@ view WritingScreen(id: Text) at "/assignments/{id}" in Shell {
   <header>
     <h1>"A story for {@commission.recipient}"</h1><StageBadge stage={@commission.stage}/>
   </header>
-  <StageNotice stage={@commission.stage}/>
+  <StageNotice id={id} stage={@commission.stage}/>
   if @commission.brief is some(brief) {
     <div class="writing">
       <BriefCard commission={@commission} brief={brief}/>
@@ -33,7 +34,7 @@ view WritingScreen(id: Text) at "/assignments/{id}" in Shell {
   <drafts.UnsavedDrafts/>
 }
 
-view StageNotice(stage: Stage) {
+view StageNotice(id: Text, stage: Stage) {
   match stage {
     :to_write => {}
     :overdue => <p class="alert warning">
@@ -45,8 +46,14 @@ view StageNotice(stage: Stage) {
     :replaced => <p class="alert">
       "This request has gone to another writer, so you can't deliver to it."
     </p>
-    :handed_back => <p class="alert">
-      "You handed this request back. Thank you for letting the desk know."
+    :handed_back => <div class="alert row">
+      <p>"You handed this request back, so you won't be suggested for it."</p>
+      <button class="end" on.click={await Server.writing.offer_again(id)}>
+        "I could write it after all"
+      </button>
+    </div>
+    :offered_again => <p class="alert">
+      "The moderators may give you this request again, if it still needs a writer."
     </p>
   }
 }
@@ -60,7 +67,26 @@ view BriefCard(commission: Commission, brief: Brief) {
       <p>"Due {locale.date_time(brief.due)} (" <RelativeTime at={brief.due}/> ")"</p>
     }
     if not brief.guidelines.is_blank() { <p class="muted lines">{brief.guidelines}</p> }
+    if commission.stage is not :delivered { <HandBackButton id={commission.id}/> }
   </aside>
+}
+
+view HandBackButton(id: Text) {
+  <button
+    on.click={
+      detail = "The moderators will look for a substitute. The sooner they know, the better."
+      if await dialog.confirm(
+        "Hand this request back?",
+        detail: detail,
+        accept: "Hand it back",
+        is_destructive: true,
+      ) {
+        await Server.writing.hand_back(id)
+      }
+    }
+  >
+    "I can't finish this"
+  </button>
 }
 
 view ManuscriptForm(id: Str, saved: Manuscript?) {

@@ -59,6 +59,14 @@ pub fn State.assign(
   @assignments.put(place, Assignment { id: tx.new_id(), writer_id, due })
 }
 
+pub fn State.move_deadline(edit self, desk: Desk, recipient_id: Str, due: Moment, now: Moment) {
+  place: Place = (desk.exchange_id, recipient_id)
+  assignment = @assignments.get(place) else fail calls.invalid("That request has no writer.")
+  @check_undelivered(place)
+  check_deadline(desk.exchange, due, now)
+  @assignments.put(place, Assignment { ..assignment, due })
+}
+
 // A rescue may go on after opening day, and its deadline is then later.
 fn check_deadline(exchange: Exchange, due: Moment, now: Moment) {
   if due <= now {

@@ -32,13 +32,30 @@ export mutation assign(
   due: Moment,
 ) {
   desk = db.desk(user, exchange_id)
-  case = find_case(db, desk, seen.value.recipient_id, tx.now)
-  seen.check_unchanged(case.slot)
+  case = unchanged_case(db, desk, seen, tx.now)
   if case.need().passed_over.has(writer_id) {
     fail calls.invalid("That writer has this request already, or has handed it back.")
   }
 
   db.assign(edit tx, desk, case.slot.recipient_id, writer_id, due)
+}
+
+export mutation move_deadline(
+  user: User,
+  edit db: State,
+  now: Now,
+  exchange_id: Text,
+  seen: Seen<Slot>,
+  due: Moment,
+) {
+  desk = db.desk(user, exchange_id)
+  db.move_deadline(desk, unchanged_case(db, desk, seen, now).slot.recipient_id, due, now)
+}
+
+fn unchanged_case(db: State, desk: Desk, seen: Seen<Slot>, now: Moment) -> Case {
+  case = find_case(db, desk, seen.value.recipient_id, now)
+  seen.check_unchanged(case.slot)
+  case
 }
 
 fn find_case(db: State, desk: Desk, recipient_id: Str, now: Moment) -> Case {

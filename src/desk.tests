@@ -2,7 +2,7 @@ import tasks
 import test_tabs { css }
 import server/scenarios { anonymous, becomes_true, wait }
 import ./account { signed_in }
-import ./circle { asking, gather, march, offering }
+import ./circle { asking, gather, march, offering, spring }
 import ./main { play }
 import ./exchanges
 
@@ -107,6 +107,25 @@ test "the desk is closed to visitors, to members, and to an admin who hasn't joi
   })
 }
 
+test "opening day can't be moved ahead of a deadline, and only the desk moves deadlines" {
+  play(() => {
+    circle = gather()
+    circle.assign(circle.ann, circle.bo, due: march(10))
+    sooner = Server.exchanges.update(circle.id, calls.Edit.of(spring(), exchanges.Setup {
+      ..spring(),
+      opens_at: march(9),
+    }))
+
+    expect circle.mo.client.send(sooner) fails e and e.message.contains("Ann is due after that")
+
+    moving =
+      Server.desk.move_deadline(circle.id, Seen.of(circle.case_of(circle.ann).slot), march(9))
+    expect circle.bo.client.send(moving) fails e and e.kind is :forbidden
+    circle.mo.client.send(moving)
+    _ = circle.mo.client.send(sooner)
+  })
+}
+
 // ## Through the page
 
 test "the desk notices a missed deadline by itself, and a moderator picks a substitute"
@@ -163,5 +182,24 @@ test "the desk says when nobody is willing, and a member is turned away from it"
       .has_text(css(".alert"), "Nobody else is willing to write “Romance”.")
     expect circle.ann.client.open_tab(address)
       .is_visible("Only the moderators who run this exchange can do that.")
+  })
+}
+
+test "a writer who is given more time keeps their assignment, whatever an old screen says"
+    with test_tabs {
+  play(() => {
+    circle = gather()
+    circle.assign(circle.ann, circle.bo, due: march(1))
+    wait(3h)
+    (replacing, delivering) =
+      (circle.assigning(circle.ann, circle.di), circle.bo.delivering("The Attic"))
+
+    tab = circle.mo.client.open_tab("/exchanges/{circle.id}/desk")
+    tab.click("Give Bo more time")
+    tab.type("Deadline", "2027-03-04T12:00")
+    tab.click("Set the deadline")
+    expect not tab.is_visible("In need of rescue") and circle.bo.commission().brief?.due == march(4)
+    expect circle.mo.client.send(replacing) fails e and e.code == "changed_elsewhere"
+    _ = circle.bo.client.send(delivering)
   })
 }

@@ -1,16 +1,13 @@
 // An uncovered request, beside the writers who could take it.
-import calls
 import locale
-import widgets/toasts
 import ../../src/board { Case }
-import ../../src/desk
-import ./assign_dialog { AssignDialog, NobodyWilling }
+import ./assign_dialog { NobodyWilling }
+import ./case_dialogs { CaseDialogs, Question }
 import ./desk_parts { StandingBadge, WriterSummary }
 import ./parts { TopicBadge, Wishes }
 
 pub view CaseCard(id: Text, opens_at: Moment, case: Case) {
-  live decision = calls.deciding_on(case.slot)
-  var proposed_id: Text? = none
+  var asking: Question? = none
 
   <li class="card case">
     <div class="stack">
@@ -21,22 +18,14 @@ pub view CaseCard(id: Text, opens_at: Moment, case: Case) {
       </div>
       <Wishes text={case.wishes}/>
       <History case={case}/>
+      if case.standing is :overdue and case.writer is some(name) {
+        <div>
+          <button class="small" on.click={@asking = :deadline}>"Give {name} more time"</button>
+        </div>
+      }
     </div>
-    <Shortlist case={case} on.propose={@proposed_id = value}/>
-    if @proposed_id is some(proposed_id) {
-      <AssignDialog
-        id={id}
-        opens_at={opens_at}
-        case={case}
-        proposed_id={proposed_id}
-        on.choose={
-          await Server.desk.assign(id, @decision.seen, value.writer_id, value.due)
-          toasts.show("{case.recipient} has a writer.", kind: :success)
-          @proposed_id = none
-        }
-        on.close={@proposed_id = none}
-      />
-    }
+    <Shortlist case={case} on.propose={@asking = :writer(value)}/>
+    <CaseDialogs id={id} opens_at={opens_at} case={case} asking={edit @asking}/>
   </li>
 }
 

@@ -1,5 +1,5 @@
 import tasks
-import test_tabs { css }
+import test_tabs { BrowserTab, css }
 import server/scenarios { anonymous, becomes_true, wait }
 import ./account { signed_in }
 import ./circle { asking, gather, march, offering, spring }
@@ -202,4 +202,41 @@ test "a writer who is given more time keeps their assignment, whatever an old sc
     expect circle.mo.client.send(replacing) fails e and e.code == "changed_elsewhere"
     _ = circle.bo.client.send(delivering)
   })
+}
+
+test "the tables show who writes for whom and how busy each is, and a writer is replaced from there"
+    with test_tabs {
+  play(() => {
+    circle = gather()
+    circle.assign(circle.bo, circle.cy, due: march(8))
+    circle.cy.deliver("The Vault")
+    circle.assign(circle.ann, circle.bo)
+    tab = circle.mo.client.open_tab("/exchanges/{circle.id}/requests")
+    expect not tab.is_visible("Actions for Bo")
+    tab.click("Actions for Ann")
+    tab.click("Replace the writer")
+    tab.click(css(".candidates strong", text: "Di"))
+    tab.type("Deadline", "2027-03-15T12:00")
+    tab.click("Assign this writer")
+    expect table_rows(tab, columns: 6) == [
+      "Cy|Romance|||No writer yet|",
+      "Ann|Ghosts|Di|Mar 15, 2027, 12:00 PM|Being written|",
+      "Bo|Heists|Cy|Mar 8, 2027, 12:00 PM|Delivered|",
+    ]
+
+    tab.click("All writers")
+    expect table_rows(tab, columns: 5) == [
+      "Ann|Ghosts, Heists|0|0|0",
+      "Bo|Ghosts, Romance|0|0|1",
+      "Cy|Ghosts, Heists|0|1|0",
+      "Di In reserve|Ghosts|1|0|0",
+    ]
+  })
+}
+
+fn table_rows(tab: BrowserTab, columns: Int = 1) -> List<Text> {
+  cells = tab.texts(css("tbody :is(th, td)"))
+  var lines = List<Text>()
+  for row in cells.chunks(columns) { lines.push(row.join("|")) }
+  lines
 }

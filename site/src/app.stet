@@ -8,11 +8,13 @@ import ./entry_screen
 import ./exchange_screen
 import ./home_screen
 import ./people_screen
+import ./requests_screen
 import ./rescue_screen
 import ./reset_screens
 import ./setup_screens
 import ./story_screen
 import ./welcome { Welcome }
+import ./writers_screen
 import ./writing_screen
 
 // The page's settings, which an ordinary app leaves as they are.

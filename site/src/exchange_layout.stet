@@ -22,21 +22,23 @@ pub view ExchangeLayout(id: Text, children: view()) at "/exchanges/{id}" in Shel
 }
 
 view DeskLinks(id: Str, has_opened: Bool) {
-  live section = copy (router.segments().get(2) else "")
-
   <nav class="sections" aria-label="This exchange">
-    <a href="/exchanges/{id}/desk" aria-current={if @section == "desk" { "page" }}>
-      "Rescue desk"
-    </a>
-    <a href="/exchanges/{id}" aria-current={if @section == "" { "page" }}>
+    <SectionLink id={id} section="desk" label="Rescue desk"/>
+    <SectionLink id={id} section="requests" label="All requests"/>
+    <SectionLink id={id} section="writers" label="All writers"/>
+    if not has_opened { <SectionLink id={id} section="settings" label="Settings"/> }
+    <a href="/exchanges/{id}" aria-current={if router.segments().size == 2 { "page" }}>
       "Your part"
     </a>
-    if not has_opened {
-      <a href="/exchanges/{id}/settings" aria-current={if @section == "settings" { "page" }}>
-        "Settings"
-      </a>
-    }
   </nav>
+}
+
+view SectionLink(id: Str, section: Str, label: Str) {
+  live is_current = router.segments().get(2) == section
+
+  <a href="/exchanges/{id}/{section}" aria-current={if @is_current { "page" }}>
+    {label}
+  </a>
 }
 
 view JoinDeskButton(id: Str) {

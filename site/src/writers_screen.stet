@@ -1,0 +1,45 @@
+// Everyone who has offered to write in an exchange, with how busy they are.
+import fields
+import extra/data_table { DataTable }
+import ../../src/desk
+import ../../src/rescue { Writer }
+import ./exchange_layout { ExchangeLayout }
+
+data Row {
+  id: Text,
+  name: Text,
+  has_request: Bool,
+  topics: Text,
+  unfinished: Int,
+  delivered: Int,
+  dropped: Int,
+}
+
+Row is fields.Fields
+
+fn row_of(writer: Writer) -> Row {
+  Writer { id, name, has_request, willing, unfinished, delivered, dropped } = writer
+  Row { id, name, has_request, topics: willing.join(", "), unfinished, delivered, dropped }
+}
+
+view AllWriters(id: Text) at "/exchanges/{id}/writers" in ExchangeLayout {
+  live survey = await Server.desk.survey(id)
+  live columns = [
+    data_table.column("name", "Writer"),
+    data_table.column("topics", "Willing to write", sortable: false, cell_class: "wrap"),
+    data_table.column("unfinished", "Unfinished"),
+    data_table.column("delivered", "Delivered"),
+    data_table.column("dropped", "Dropped"),
+  ]
+  live table = data_table.table(@survey.writers.map(row_of), row => row.id, @columns)
+
+  <DataTable table={@table} label="Writers" empty="Nobody has offered to write yet.">
+    view cell(row, field) {
+      "{@table.cell_text(row, field)}"
+      if field == "name" and not row.has_request { " " <span class="badge">"In reserve"</span> }
+    }
+  </DataTable>
+  <p class="muted">
+    "An assignment counts as dropped if its writer handed it back or was replaced."
+  </p>
+}

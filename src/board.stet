@@ -36,7 +36,7 @@ pub fn Case.need(self) -> Need {
 }
 
 pub fn survey(db: State, desk: Desk, now: Moment) -> Board {
-  entries = db.all_entries(desk)
+  entries = db.all_entries(desk).filter(((id, _)) => not db.departed.has(id))
   var cases = entries.filter_map(((id, _)) => case_of(db, desk, id, now))
   var writers = entries.map(((id, entry)) => writer_of(id, name_of(db, id), entry, cases))
   writers.sort_by(it => unicode.name_key(it.name))
@@ -59,7 +59,7 @@ pub fn case_of(db: State, desk: Desk, recipient_id: Str, now: Moment) -> Case? {
   progress = assignment.map(it => Progress {
     due: it.due,
     is_delivered: file.is_delivered,
-    has_writer_left: false,
+    has_writer_left: db.departed.has(it.writer_id),
   })
 
   Case {

@@ -48,6 +48,10 @@ pub fn State.assign(
   place: Place = (desk.exchange_id, recipient_id)
   request = @request_at(place) else fail calls.not_found("That request has been withdrawn.")
   @check_undelivered(place)
+  if @departed.has(writer_id) or @departed.has(recipient_id) {
+    fail calls.invalid("One of those two has left the circle.")
+  }
+
   if writer_id == recipient_id { fail calls.invalid("Nobody can write their own story.") }
   if not (@entries.get((desk.exchange_id, writer_id)) is some(entry)
       and entry.willing.has(request.topic)) {

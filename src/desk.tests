@@ -5,6 +5,7 @@ import ./account { signed_in }
 import ./circle { asking, gather, march, offering, spring }
 import ./main { play }
 import ./exchanges
+import ./people
 
 with scenarios
 
@@ -239,4 +240,28 @@ fn table_rows(tab: BrowserTab, columns: Int = 1) -> List<Text> {
   var lines = List<Text>()
   for row in cells.chunks(columns) { lines.push(row.join("|")) }
   lines
+}
+
+test "someone who has left isn't suggested, and what they were writing needs a rescue"
+    with test_tabs {
+  play(() => {
+    circle = gather()
+    circle.assign(circle.ann, circle.bo)
+    circle.assign(circle.bo, circle.cy)
+    from_old_screen = circle.assigning(circle.cy, circle.bo)
+    circle.mo.client.send(Server.people.set_disabled(circle.bo.id, true))
+    expect circle.board().cases.map(it => (it.recipient, it.standing, it.willing_count))
+      == [("Ann", :writer_left, 2), ("Cy", :unassigned, 0)]
+    expect circle.mo.client.send(from_old_screen) fails e
+      and e.message.contains("has left the circle")
+    expect circle.mo.client.open_tab("/exchanges/{circle.id}/desk")
+      .is_visible("Bo has left the circle.")
+    tab = circle.cy.client.open_tab("/assignments/{circle.cy.commission().id}")
+    expect tab.is_visible("Bo has left the circle, and may never read this.")
+
+    circle.mo.client.send(Server.people.set_disabled(circle.bo.id, false))
+    expect circle.case_of(circle.ann).standing is :writing
+    signed_in("admin").send(Server.people.set_disabled(circle.mo.id, true))
+    expect circle.mo.client.send(from_old_screen) fails e and e.kind is :signed_out
+  })
 }

@@ -80,16 +80,19 @@ export mutation set_role(staff: Staff, edit _db: State, edit tx: Tx, id: Text, r
 }
 
 // For someone who has left. They're signed out and can't sign in, and their rows stay.
+// The desks stop listing them, and whatever they were writing needs a rescue.
 export mutation set_disabled(
   staff: Staff,
-  edit _db: State,
+  edit db: State,
   edit tx: Tx,
   id: Text,
   is_disabled: Bool,
 ) {
   if is_disabled {
     members.disable(edit tx, id, members.as_staff(staff), database)
+    db.departed.put(id, tx.now)
   } else {
     members.enable(edit tx, id, members.as_staff(staff), database)
+    db.departed.remove(id)
   }
 }

@@ -9,11 +9,14 @@ pub State is saved_state.Stored {
 
   fn rules(before: State, after: State, edit tx: Tx) {
     // A new table won't compile until it's listed here, as a reminder to give it rules.
-    State { names, exchanges, seats, entries, assignments, handovers: _, stories } = after
+    State { names, departed, exchanges, seats, entries, assignments, handovers: _, stories } = after
     is_moderator = tx.role >= Role.moderator.rank()
 
     only_own_name = names.all_changes(before.names, (member_id, _, _) => member_id == tx.user_id)
     tx.guard_rule("only a moderator can set someone else's name", only_own_name or is_moderator)
+
+    by_moderator = departed.all_changes(before.departed, (_, _, _) => is_moderator)
+    tx.guard_rule("only a moderator can say who has left", by_moderator)
 
     own_seats = seats.all_changes(before.seats, (place, old_seat, _) => {
       old_seat is none and place.1 == tx.user_id and is_moderator

@@ -25,6 +25,7 @@ pub type UserName = Text
 pub type State {
   // By user id. Show these to others, and not email addresses.
   pub names: store.Table<Text, UserName> = store.Table(),
+  pub departed: store.Table<Text, Moment> = store.Table(),     // when each account was disabled
   pub exchanges: store.Table<Text, Exchange> = store.Table(),  // by id
   pub seats: store.Table<Place, Seat> = store.Table(),
   entries: store.Table<Place, Entry> = store.Table(),

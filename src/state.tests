@@ -59,6 +59,11 @@ test "only a moderator can set someone else's name" {
   expect not is_allowed("bo", db => db.names.put("ann", "Ann"))
 }
 
+test "only a moderator can say who has left" {
+  expect is_allowed("mo", db => db.departed.put("ann", march(1)))
+  expect not is_allowed("bo", db => db.departed.put("ann", march(1)))
+}
+
 test "only a moderator joins a desk, and nobody leaves one" {
   expect is_allowed("max", db => db.seats.put(("fall", "max"), seat))
   expect not is_allowed(each("di", "mo"), db => db.seats.put(("spring", "di"), seat))

@@ -9,7 +9,13 @@ import ./state { State }
 // The most pressing come first.
 pub type Stage = overdue | to_write | delivered | replaced | handed_back | offered_again
 
-pub data Brief { topic: Text, wishes: Text, guidelines: Text, due: Moment }
+pub data Brief {
+  topic: Text,
+  wishes: Text,
+  guidelines: Text,
+  due: Moment,
+  has_recipient_left: Bool,
+}
 
 // An assignment as its writer sees it. Once it has ended, they no longer get its `brief`.
 pub data Commission {
@@ -40,6 +46,7 @@ export query mine(user: User, db: State, now: Now) -> List<Commission> {
       wishes: own.request.wishes,
       guidelines: db.exchange(own.place.0).guidelines,
       due,
+      has_recipient_left: db.departed.has(own.place.1),
     }
 
     Commission { ..commission(db, own.assignment.id, own.place, stage), brief }

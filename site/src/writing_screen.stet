@@ -24,6 +24,11 @@ view WritingScreen(id: Text) at "/assignments/{id}" in Shell {
   </header>
   <StageNotice id={id} stage={@commission.stage}/>
   if @commission.brief is some(brief) {
+    if brief.has_recipient_left {
+      <p class="alert warning">
+        "{@commission.recipient} has left the circle, and may never read this."
+      </p>
+    }
     <div class="writing">
       <BriefCard commission={@commission} brief={brief}/>
       <ManuscriptForm id={id} saved={@manuscript}/>

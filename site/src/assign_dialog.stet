@@ -19,6 +19,7 @@ pub view AssignDialog(
   live suggestions = Server.desk.suggestions(id, case.slot.recipient_id)
 
   <Dialog aria-label="Choose a writer" on.close={on.close()}>
+    // allow(unchecked-edit): its values are only suggestions, and the call checks what was seen.
     <form on.submit={await on.choose(form)}>
       <h2>"A writer for {case.recipient}"</h2>
       if @suggestions is some(writers) {

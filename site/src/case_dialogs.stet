@@ -45,6 +45,7 @@ view DeadlineDialog(opens_at: Moment, case: Case, on.choose: Moment, on.close) {
   fn choose(due: Moment) { await on.choose(due) }
 
   <Dialog aria-label="Move a deadline" on.close={on.close()}>
+    // allow(unchecked-edit): its values are only suggestions, and the call checks what was seen.
     <form on.submit={await choose(form)}>
       <h2>"When should {case.writer else "the writer"} deliver to {case.recipient}?"</h2>
       <DeadlineField opens_at={opens_at}/>

@@ -30,3 +30,16 @@ Writers:
 Requests:
 - Only a member can change their own request and ticks.
 - A request doesn't change, and isn't withdrawn, while it has a writer.
+
+## Other rules that a user would notice
+- An exchange has 1 to 40 topics. One that someone has asked for or ticked can't be removed.
+- Each entry has at least one tick and at most one request. Someone with no request is in reserve.
+- Unticking a topic doesn't end an assignment on it. A writer can't withdraw while they have an unfinished one.
+- Before opening day a recipient is told whether their request has a writer, but not whether the story has come.
+- A writer can hand back an undelivered request, which is uncovered at once. They aren't suggested for it or assigned to it until they offer again.
+- A replaced writer can be suggested again. That's a new assignment, and their old screen still can't deliver.
+- Among substitutes with equally few unfinished assignments, those who have dropped fewest come first, then those who have delivered fewest, and then it goes by name.
+- A deadline is in the future and no later than opening day. Opening day can't be moved ahead of an unfinished story's deadline.
+- After opening day there are no new requests, but people can still offer to write, and rescues go on with later deadlines. A late story can be read as soon as it comes.
+- A story is plain text of up to 150,000 characters. Its writer can revise it at any time, even after opening day.
+- A disabled member isn't listed or suggested, and their undelivered assignments are uncovered at once. Enabling them undoes that.

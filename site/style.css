@@ -36,8 +36,10 @@ fieldset[name=code] { display: contents }
 .badge.topic { background: var(--parchment); color: var(--foreground); font-family: var(--font-sans) }
 .hinted { display: grid; gap: .35rem }
 .hinted > small { color: var(--muted-foreground) }
-.tiles { display: grid; grid-template-columns: repeat(auto-fill, minmax(min(22rem, 100%), 1fr)); gap: 1rem; padding: 0; list-style: none }
+.tiles { display: grid; grid-template-columns: repeat(auto-fill, minmax(min(26rem, 100%), 1fr)); gap: 1rem; padding: 0; list-style: none }
 .tiles > li > a { display: flex; flex-direction: column; gap: .6rem; height: 100%; color: inherit; text-decoration: none }
+.tiles p, .hinted p, .coverage dl { margin-block: 0 }
+.shell > main > .stack { margin-top: 2rem }
 .tiles > li > a:hover { border-color: var(--primary) }
 
 /* Exchanges */
@@ -71,7 +73,7 @@ fieldset[name=code] { display: contents }
 /* Writing */
 .writing { display: flex; flex-wrap: wrap; align-items: start; gap: 1.25rem }
 .brief { flex: 1 1 17rem; padding: 1.25rem; border-radius: var(--radius); background: var(--parchment) }
-.brief .badge.topic { background: var(--card) }
+.brief :is(.badge.topic, button) { background: var(--card) }
 .brief .lines { white-space: pre-line }
 .manuscript { flex: 3 1 28rem; min-width: 0 }
 .manuscript textarea { min-height: 18rem; max-height: 60vh; font: 1.1rem/1.55 var(--font-serif) }
@@ -95,6 +97,7 @@ fieldset[name=code] { display: contents }
 .shortlist h4 { color: var(--muted-foreground); font-size: .8rem; font-weight: 500 }
 .shortlist ol { display: grid; gap: .5rem; margin-block: .6rem; padding: 0 }
 .shortlist li, .candidates label { display: flex; align-items: center; gap: .6rem; margin: 0 }
+td dialog { text-align: start; white-space: normal }
 .writer { display: grid; flex: 1; line-height: 1.3 }
 .writer small { color: var(--muted-foreground); font-weight: 400 }
 .candidates { display: grid; gap: .15rem; max-height: 17rem; overflow-y: auto }

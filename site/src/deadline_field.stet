@@ -19,16 +19,16 @@ pub view DeadlineField(opens_at: Moment) {
   </div>
 }
 
-// This is on the hour, and leaves a third of the time before opening day for a rescue.
+// This is at the same time of day as the opening. It leaves a third of the days before that for a
+// rescue, or allows about a week once it has passed.
 fn suggested_deadline(opens_at: Moment, now: Moment) -> Moment {
-  exact = if opens_at <= now { now + 168h } else { opens_at - (opens_at - now) / 3 }
-  on_the_hour = exact - Duration.from_ms(exact.ms().floor_mod(1h.ms()))
-  if on_the_hour <= now { opens_at } else { on_the_hour }
+  days_left = (opens_at - now).ms() / 24h.ms()
+  if now < opens_at { opens_at - 24h * (days_left / 3) } else { opens_at + 24h * (7 - days_left) }
 }
 
 test "the suggested deadline is one that the server accepts" {
   start = Moment.epoch()
-  expect suggested_deadline(start + 90h, start + 10m) == start + 60h
+  expect suggested_deadline(start + 240h, start + 10m) == start + 168h
   expect suggested_deadline(start + 50m, start + 10m) == start + 50m
-  expect suggested_deadline(start, start + 10m) == start + 168h
+  expect suggested_deadline(start, start + 250h) == start + 240h + 168h
 }

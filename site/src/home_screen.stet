@@ -55,6 +55,8 @@ view ExchangeCard(exchange: Overview) {
     match exchange.gift {
       :not_asked => if exchange.desk is :seated {
         <p class="status primary">"You run this exchange"</p>
+      } else {
+        <p class="status">"You haven't asked for a story"</p>
       }
       :waiting => <p class="status">"Your request is waiting for a writer"</p>
       :sealed => <p class="status primary">"Your story is sealed until opening day"</p>

@@ -1,6 +1,6 @@
 # Story Exchange Rescue Desk
 
-A writing circle's gift exchange. Members ask for a story on a topic, and tick the topics that they'd write. A moderator assigns writers and deadlines, writers paste in their stories, and recipients read them on opening day. When a deadline passes or a writer hands a request back, the rescue desk lists who is uncovered, beside the willing substitutes, with the least busy first.
+A writing circle's gift exchange. Members ask for a story on a topic, and tick the topics that they'd write. A moderator assigns writers and deadlines, one by one or all at once, writers paste in their stories, and recipients read them on opening day. When a deadline passes or a writer hands a request back, the rescue desk lists who is uncovered, beside the willing substitutes, with the least busy first.
 
 ## Starting it
 
@@ -29,6 +29,7 @@ A recipient can't have two active writers, because assignments are stored by rec
 
 ## What's only tested
 - That no other reply gives away a story or its writer. src/gifts.tests plays scenes twice with different secrets, and compares every reply. A recipient does learn whether their request has a writer.
+- That matching everyone at once covers as many requests as can be. It's compared with a search of every pairing, in small circles.
 - Old screens, races, lost replies, crashes and restarts.
 - Accounts, mail, the limits on deadlines, and everything that the page shows.
 

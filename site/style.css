@@ -39,7 +39,7 @@ fieldset[name=code] { display: contents }
 .tiles { display: grid; grid-template-columns: repeat(auto-fill, minmax(min(26rem, 100%), 1fr)); gap: 1rem; padding: 0; list-style: none }
 .tiles > li > a { display: flex; flex-direction: column; gap: .6rem; height: 100%; color: inherit; text-decoration: none }
 .tiles p, .hinted p, .coverage dl { margin-block: 0 }
-.shell > main > .stack { margin-top: 2rem }
+.shell > main > :is(.stack, .row) { margin-top: 2rem }
 .tiles > li > a:hover { border-color: var(--primary) }
 
 /* Exchanges */
@@ -103,3 +103,4 @@ td dialog { text-align: start; white-space: normal }
 .candidates { display: grid; gap: .15rem; max-height: 17rem; overflow-y: auto }
 .candidates label { width: 100%; padding: .4rem .6rem; border-radius: var(--radius); cursor: pointer }
 .candidates label:has(:checked) { background: var(--parchment) }
+.pairs { max-height: 17rem; overflow-y: auto }

@@ -72,6 +72,7 @@ fn set_up_users(name: Str) -> Customer {
     staff_only: [
       "/_calls/people/*",
       "/_calls/desk/*",
+      "/_calls/first_round/*",
       "/_calls/exchanges/* except /_calls/exchanges/list /_calls/exchanges/one",
     ],
     refused: [(signed_out, "/_calls/account/my_name"), (clerk, only_for_admins)],

@@ -6,6 +6,7 @@ import ./account_mail
 import ./desk
 import ./entries
 import ./exchanges
+import ./first_round
 import ./gifts
 import ./people
 import ./reset
@@ -25,6 +26,7 @@ pub fn add(edit router: backend.Router) {
   desk.add_routes(edit router)
   entries.add_routes(edit router)
   exchanges.add_routes(edit router)
+  first_round.add_routes(edit router)
   gifts.add_routes(edit router)
   people.add_routes(edit router)
   reset.add_routes(edit router)

@@ -4,6 +4,7 @@ import ../../src/desk
 import ../../src/exchanges
 import ./case_card { CaseCard }
 import ./exchange_layout { ExchangeLayout }
+import ./match_dialog { MatchDialog }
 
 view RescueDesk(id: Text) at "/exchanges/{id}/desk" in ExchangeLayout {
   live exchange = await Server.exchanges.one(id)
@@ -27,8 +28,20 @@ view RescueDesk(id: Text) at "/exchanges/{id}/desk" in ExchangeLayout {
     <CaseCards id={id} opens_at={@opens_at} cases={@stranded}/>
   }
   if not @unassigned.is_empty() {
-    <h2>"Waiting for a first writer"</h2>
+    <FirstRoundHeading id={id} opens_at={@opens_at} waiting={@unassigned.size}/>
     <CaseCards id={id} opens_at={@opens_at} cases={@unassigned}/>
+  }
+}
+
+view FirstRoundHeading(id: Text, opens_at: Moment, waiting: Int) {
+  var is_matching = false
+
+  <div class="row">
+    <h2>"Waiting for a first writer"</h2>
+    <button class="primary end" on.click={@is_matching = true}>"Match them up"</button>
+  </div>
+  if @is_matching {
+    <MatchDialog id={id} opens_at={opens_at} waiting={waiting} on.close={@is_matching = false}/>
   }
 }
 

@@ -1,0 +1,41 @@
+import test_tabs { css }
+import server/scenarios
+import ./circle { asking, gather, march }
+import ./main { play }
+
+with scenarios
+
+test "a moderator matches everyone at once, and the reserve is kept for rescues" with test_tabs {
+  play(() => {
+    circle = gather()
+    circle.cy.enter(asking("Romance", ["Ghosts"]))
+    tab = circle.mo.client.open_tab("/exchanges/{circle.id}/desk")
+    tab.click("Match them up")
+    expect tab.texts(css(".pairs p"))
+      == ["Cy writes for Ann", "Ann writes for Bo", "Bo writes for Cy"]
+    expect tab.has_text(css("dialog"), "This covers 3 of 3 requests")
+    tab.type("Deadline", "2027-03-12T12:00")
+    tab.click("Assign 3 writers")
+    expect tab.has_text(css(".empty"), "Everyone is covered.")
+    expect circle.ann.commission().recipient == "Bo"
+      and circle.ann.commission().brief?.due == march(12)
+  })
+}
+
+test "a proposal is only for the desk, and none of it is saved once it's out of date" {
+  play(() => {
+    circle = gather()
+    proposing = Server.first_round.proposal(circle.id, 7)
+    accepting =
+      Server.first_round.accept(circle.id, 7, Seen.of(circle.mo.client.send(proposing)), march(10))
+    expect circle.ann.client.send(proposing) fails e and e.kind is :forbidden
+    expect circle.ann.client.send(accepting) fails e and e.kind is :forbidden
+
+    circle.assign(circle.ann, circle.bo)
+    expect circle.mo.client.send(accepting) fails e and e.code == "changed_elsewhere"
+    expect circle.board().cases.count(it => it.standing is :writing) == 1
+
+    // Only Bo would write Cy's romance, and Bo is busy now.
+    expect circle.mo.client.send(proposing).map(it => it.recipient) == ["Bo"]
+  })
+}

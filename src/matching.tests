@@ -1,0 +1,34 @@
+type Genre = ghosts | heists | romance
+data Member { wants: Genre, writes: List<Genre> }
+type SmallCircle = List<Member> where it.size <= 6
+
+// Tries every way of giving out the needs.
+fn most_covered(writers: [Writer], needs: [Need]) -> Int {
+  need = needs.first() else return 0
+  var most = most_covered(writers, needs[1..])
+  for writer in writers {
+    if writer.id != need.recipient_id and writer.willing.has(need.topic) {
+      most = max(most, 1 + most_covered(writers.filter(it => it.id != writer.id), needs[1..]))
+    }
+  }
+
+  most
+}
+
+test "it covers as many requests as any pairing could, each with one willing writer" (
+  circle: SmallCircle,
+) {
+  var writers = List<Writer>(), needs = List<Need>()
+  for i, member in circle {
+    writers.push(Writer { id: "{i}", name: "", willing: member.writes.map(it => Text(it.name)) })
+    needs.push(Need { recipient_id: "{i}", topic: member.wants.name })
+  }
+
+  var covered = Set<Int>()
+  for writer, taken in pair_up(writers, needs) {
+    need = taken else continue
+    expect covered.add(need) and need != writer and circle[writer].writes.has(circle[need].wants)
+  }
+
+  expect covered.size == most_covered(writers, needs)
+}

@@ -10,6 +10,7 @@ import ./entries
 import ./exchanges
 import ./desk
 import ./writing
+import ./first_round
 
 // This fails if a user can see or change what's another's, or use what's only for staff. It finds
 // each export by itself. If the app is meant to share
@@ -89,9 +90,11 @@ fn pair_up(name: Str, admin: TestClient, pair: [TestClient], opens_at: Moment) {
     _ = member.send(Server.entries.save(id, Edit.of(entries.Entry {}, entry)))
   }
 
-  for case in admin.send(Server.desk.survey(id)).cases {
-    admin.send(Server.desk.assign(id, Seen.of(case.slot), case.shortlist[0].id, opens_at))
-  }
+  // One writer is assigned by hand and the other by matching, so that both routes are tried.
+  case = copy admin.send(Server.desk.survey(id)).cases[0]
+  admin.send(Server.desk.assign(id, Seen.of(case.slot), case.shortlist[0].id, opens_at))
+  pairs = admin.send(Server.first_round.proposal(id, 1))
+  admin.send(Server.first_round.accept(id, 1, Seen.of(pairs), opens_at))
 }
 
 fn next_assignment(member: TestClient) -> Text { member.send(Server.writing.mine())[0].id }

@@ -14,6 +14,7 @@ pub fn pair_up(writers: [Writer], needs: [Need]) -> List<Int?> {
 }
 
 // Gives the need to a writer who is free, or whose own need can be passed on to someone else.
+// allow(may-not-terminate): each call first adds a writer to `asked`, and nobody is asked twice.
 fn find_writer(
   writers: [Writer],
   needs: [Need],

@@ -44,3 +44,4 @@ Requests:
 - A story is plain text of up to 150,000 characters. Its writer can revise it at any time, even after opening day.
 - A disabled member isn't listed or suggested, and their undelivered assignments are uncovered at once. Enabling them undoes that.
 - "Match them up" proposes one request for each member who has asked for a story and has never had an assignment, covering as many as it can. It leaves the reserve alone, and nothing is saved until a moderator accepts.
+- A writer is mailed when they're assigned or replaced, and when their deadline moves. Nobody is mailed when a deadline passes, so moderators have to look at the desk.

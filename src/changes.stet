@@ -59,16 +59,23 @@ pub fn State.assign(
   }
 
   check_deadline(desk.exchange, due, tx.now)
+  if @assignments.get(place) is some(replaced) {
+    letters.post(edit tx, replaced.writer_id, replaced.id, :replaced)
+  }
+
+  id = tx.new_id()
   @end_assignment(place, :replaced)
-  @assignments.put(place, Assignment { id: tx.new_id(), writer_id, due })
+  @assignments.put(place, Assignment { id, writer_id, due })
+  letters.post(edit tx, writer_id, id, :assigned)
 }
 
-pub fn State.move_deadline(edit self, desk: Desk, recipient_id: Str, due: Moment, now: Moment) {
+pub fn State.move_deadline(edit self, edit tx: Tx, desk: Desk, recipient_id: Str, due: Moment) {
   place: Place = (desk.exchange_id, recipient_id)
   assignment = @assignments.get(place) else fail calls.invalid("That request has no writer.")
   @check_undelivered(place)
-  check_deadline(desk.exchange, due, now)
+  check_deadline(desk.exchange, due, tx.now)
   @assignments.put(place, Assignment { ..assignment, due })
+  letters.post(edit tx, assignment.writer_id, assignment.id, :deadline_moved)
 }
 
 // A rescue may go on after opening day, and its deadline is then later.

@@ -43,13 +43,14 @@ export mutation assign(
 export mutation move_deadline(
   user: User,
   edit db: State,
-  now: Now,
+  edit tx: Tx,
   exchange_id: Text,
   seen: Seen<Slot>,
   due: Moment,
 ) {
   desk = db.desk(user, exchange_id)
-  db.move_deadline(desk, unchanged_case(db, desk, seen, now).slot.recipient_id, due, now)
+  case = unchanged_case(db, desk, seen, tx.now)
+  db.move_deadline(edit tx, desk, case.slot.recipient_id, due)
 }
 
 fn unchanged_case(db: State, desk: Desk, seen: Seen<Slot>, now: Moment) -> Case {

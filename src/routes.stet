@@ -8,6 +8,7 @@ import ./entries
 import ./exchanges
 import ./first_round
 import ./gifts
+import ./letters
 import ./people
 import ./reset
 import ./state { database }
@@ -34,6 +35,7 @@ pub fn add(edit router: backend.Router) {
   backend.add_sign_out(edit router, database)
   router.background(() => account_mail.send_codes(database))
   router.background(() => account_mail.send_links(database))
+  router.background(() => letters.send_all())
 }
 
 // Says who sent each request.

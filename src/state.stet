@@ -10,6 +10,7 @@ import server/members
 import server/private_rows { Private }
 import server/saved_state { Tx }
 import server/store
+import ./letters
 import ./roles { Role }
 import ./rows {
   Assignment, AssignmentIndexes, Entry, Exchange, Handover, HandoverIndexes, HandoverReason, Place,

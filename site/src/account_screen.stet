@@ -1,5 +1,6 @@
 // A user's own account.
-import ../../src/account
+import editing { Draft }
+import ../../src/account { UserName }
 import ./layout { Field, Shell }
 
 view AccountScreen() at "/account" in Shell {
@@ -11,8 +12,9 @@ view AccountScreen() at "/account" in Shell {
     <hgroup><h1>"Your account"</h1><p>"The circle knows you as {@name}."</p></hgroup>
     <button on.click={Server.sign_out("/")}>"Sign out"</button>
   </header>
+  <NameForm name={@name}/>
   <form
-    class="card"
+    class="card setup"
     on.submit={
       @is_changed = false
       await Server.account.change_password(form)
@@ -38,5 +40,19 @@ view AccountScreen() at "/account" in Shell {
     <p role="status">
       if @is_changed { "Your password has been changed." }
     </p>
+  </form>
+}
+
+view NameForm(name: UserName) {
+  var draft = Draft.of(name)
+
+  <form
+    class="card setup"
+    edits={edit @draft}
+    key={1}
+    on.submit={await Server.account.rename(form)}
+  >
+    <Field label="Name or pen name" value={edit @draft} required/>
+    <button>"Change my name"</button>
   </form>
 }

@@ -30,7 +30,7 @@ A recipient can't have two active writers, because assignments are stored by rec
 ## What's only tested
 - That no other reply gives away a story or its writer. src/gifts.tests plays scenes twice with different secrets, and compares every reply. A recipient does learn whether their request has a writer.
 - That matching everyone at once covers as many requests as can be. It's compared with a search of every pairing, in small circles.
-- Old screens, races, lost replies, crashes and restarts.
+- Old screens, races, lost replies, crashes, restarts, and the largest story.
 - Accounts, mail, the limits on deadlines, and everything that the page shows.
 
 Whoever can read the server's disk can read everything.

@@ -46,7 +46,7 @@ fieldset[name=code] { display: contents }
 .exchange-card { border-inline-start: .5rem solid var(--primary) }
 .exchange-card.opened { border-inline-start-color: #c9b286 }
 .exchange-card .status { margin-top: auto; padding-top: .4rem }
-.sections { display: flex; gap: 1.5rem; overflow-x: auto; border-bottom: 1px solid var(--border) }
+.sections { display: flex; flex-wrap: wrap; gap: 0 clamp(.75rem, 3vw, 1.5rem); border-bottom: 1px solid var(--border) }
 .sections a { padding-block: .5rem; border-bottom: 2px solid transparent; color: var(--muted-foreground); font-weight: 500; text-decoration: none; white-space: nowrap }
 .sections a:hover, .sections a[aria-current] { color: var(--foreground) }
 .sections a[aria-current] { border-color: var(--primary) }
@@ -87,7 +87,8 @@ fieldset[name=code] { display: contents }
 .coverage dt::before { content: ""; display: inline-block; width: .6rem; height: .8rem; margin-inline-end: .4rem; border: 1.5px var(--edge); background: var(--fill) }
 .coverage dd { margin: 0; font: 600 1.9rem var(--font-serif) }
 .shelf { display: flex; flex-wrap: wrap; align-items: end; gap: 3px; padding-inline: .6rem; border-bottom: 4px solid #a98f5f }
-.shelf span { width: 1.15rem; height: 3.4rem; border: 1.5px var(--edge); border-radius: 2px 2px 0 0; background: linear-gradient(#0000 15%, #fff6 0 20%, #0000 0 80%, #fff6 0 85%, #0000 0) var(--fill) }
+.shelf span { width: 1.15rem; height: 3.4rem; border: 1.5px var(--edge); border-radius: 2px 2px 0 0 }
+.shelf :is(.delivered, .in-hand) { background: linear-gradient(#0000 15%, #fff6 0 20%, #0000 0 80%, #fff6 0 85%, #0000 0) var(--fill) }
 .shelf span:nth-child(2n) { height: 3rem }
 .shelf span:nth-child(3n) { height: 3.7rem }
 .cases { display: grid; gap: 1rem; padding: 0; list-style: none }
@@ -97,6 +98,7 @@ fieldset[name=code] { display: contents }
 .shortlist h4 { color: var(--muted-foreground); font-size: .8rem; font-weight: 500 }
 .shortlist ol { display: grid; gap: .5rem; margin-block: .6rem; padding: 0 }
 .shortlist li, .candidates label { display: flex; align-items: center; gap: .6rem; margin: 0 }
+.badge.reserve { margin-inline-start: .25rem }
 td dialog { text-align: start; white-space: normal }
 .writer { display: grid; flex: 1; line-height: 1.3 }
 .writer small { color: var(--muted-foreground); font-weight: 400 }

@@ -225,7 +225,7 @@ test "the tables show who writes for whom and how busy each is, and a writer is 
       "Bo|Heists|Cy|Mar 8, 2027, 12:00 PM|Delivered|",
     ]
 
-    tab.click("All writers")
+    tab.click("Writers")
     expect table_rows(tab, columns: 5) == [
       "Ann|Ghosts, Heists|0|0|0",
       "Bo|Ghosts, Romance|0|0|1",

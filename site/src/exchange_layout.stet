@@ -24,8 +24,8 @@ pub view ExchangeLayout(id: Text, children: view()) at "/exchanges/{id}" in Shel
 view DeskLinks(id: Str, has_opened: Bool) {
   <nav class="sections" aria-label="This exchange">
     <SectionLink id={id} section="desk" label="Rescue desk"/>
-    <SectionLink id={id} section="requests" label="All requests"/>
-    <SectionLink id={id} section="writers" label="All writers"/>
+    <SectionLink id={id} section="requests" label="Requests"/>
+    <SectionLink id={id} section="writers" label="Writers"/>
     if not has_opened { <SectionLink id={id} section="settings" label="Settings"/> }
     <a href="/exchanges/{id}" aria-current={if router.segments().size == 2 { "page" }}>
       "Your part"

@@ -36,7 +36,9 @@ view AllWriters(id: Text) at "/exchanges/{id}/writers" in ExchangeLayout {
   <DataTable table={@table} label="Writers" empty="Nobody has offered to write yet.">
     view cell(row, field) {
       "{@table.cell_text(row, field)}"
-      if field == "name" and not row.has_request { " " <span class="badge">"In reserve"</span> }
+      if field == "name" and not row.has_request {
+        " " <span class="badge reserve">"In reserve"</span>
+      }
     }
   </DataTable>
   <p class="muted">

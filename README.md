@@ -20,8 +20,8 @@ For every mutation, including any that's added later (src/rules.stet):
 - An exchange that has opened stays open.
 
 For the functions that decide (src/access.stet, src/changes.stet and src/rescue.stet):
-- The function that gives a recipient their story and its writer gives neither before opening day. The only other one that can open a story gives it to its active writer alone.
-- A delivery is accepted exactly when it names an assignment that's still active and is the caller's.
+- The function that gives a recipient their story and its writer gives neither before opening day. The only other one that can open a story answers only someone who names an active assignment of their own. That each picks the right story is only tested.
+- A delivery is accepted only when it names an assignment that's still active and is the caller's.
 - From a given list of writers, the suggestions are all those who ticked the topic, except the recipient and any who are passed over, with the fewest unfinished first. Making that list, and counting their assignments, is only tested.
 - Given a request's deadline and whether it's delivered, it counts as covered only if it has a story, or a writer who is still here and still has time. Looking those up is only tested.
 
@@ -33,7 +33,7 @@ A recipient can't have two active writers, because assignments are stored by rec
 - Old screens, races, lost replies, crashes, restarts, and the largest story.
 - Accounts, mail, the limits on deadlines, and everything that the page shows.
 
-Whoever can read the server's disk can read everything.
+The rules are about accounts, so an admin who gives a second account of their own a moderator's role can use it to look at a desk. Whoever can read the server's disk can read everything.
 
 ## Reading the code
 Start with src/rows.stet and src/state.stet, which are what's saved. The State's three parts are rules.stet, access.stet for who sees what, and changes.stet. src/rescue.stet ranks substitutes. The files that src/routes.stet lists export what the screens in site/src/ call.

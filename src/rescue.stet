@@ -10,9 +10,8 @@ pub data Progress { due: Moment, is_delivered: Bool, has_writer_left: Bool }
 
 pub fn standing(progress: Progress?, was_handed_back: Bool, now: Moment) -> Standing {
   // A recipient is only covered by a story, or by a writer who is still here and still has time.
-  claim result.is_uncovered()
-    == not (progress is some(it) and (it.is_delivered or (now < it.due and not it.has_writer_left)))
-  claim result.is_uncovered() == (result != :writing and result != :delivered)
+  claim (result is :writing | :delivered)
+    == (progress is some(it) and (it.is_delivered or (now < it.due and not it.has_writer_left)))
 
   current = progress else return if was_handed_back { :handed_back } else { :unassigned }
   if current.is_delivered { return :delivered }

@@ -39,3 +39,29 @@ test "a proposal is only for the desk, and none of it is saved once it's out of 
     expect circle.mo.client.send(proposing).map(it => it.recipient) == ["Bo"]
   })
 }
+
+test "the dialog says how many requests would be left over" with test_tabs {
+  play(() => {
+    circle = gather()
+    circle.assign(circle.ann, circle.bo)
+    tab = circle.mo.client.open_tab("/exchanges/{circle.id}/desk")
+    tab.click("Match them up")
+    tab.click("Shuffle")
+    expect tab.has_text(css("dialog"), "This covers 1 of 2 requests")
+    tab.click("Assign 1 writer")
+    expect tab.texts(css(".case h3")) == ["Cy"]
+  })
+}
+
+test "shuffling can give a request to any of its willing writers" {
+  play(() => {
+    circle = gather()
+    circle.assign(circle.ann, circle.bo)
+    var writers = Set<Text>()
+    for shuffle in 0..20 {
+      writers.add(circle.mo.client.send(Server.first_round.proposal(circle.id, shuffle))[0].writer)
+    }
+
+    expect writers.size == 2 and writers.has("Ann") and writers.has("Cy")
+  })
+}

@@ -28,7 +28,7 @@ For the functions that decide (src/access.stet, src/changes.stet and src/rescue.
 A recipient can't have two active writers, because assignments are stored by recipient.
 
 ## What's only tested
-- That no other reply gives away a story or its writer. src/gifts.tests plays scenes twice with different secrets, and compares every reply. A recipient does learn whether their request has a writer.
+- That no other reply gives away a story or its writer. src/gifts.tests plays scenes twice with different secrets, and compares the replies, though it can't make up arguments for a few writes, which it lists. A recipient does learn whether their request has a writer.
 - That matching everyone at once covers as many requests as can be. It's compared with a search of every pairing, in small circles.
 - Old screens, races, lost replies, crashes, restarts, and the largest story.
 - Accounts, mail, the limits on deadlines, and everything that the page shows.

@@ -5,6 +5,7 @@
 - **Which unfinished assignments count?** Those in the same exchange. Counting other exchanges would give a moderator clues about who is writing for them there.
 - **May a writer deliver after the deadline?** Yes, until they're replaced. A late story is better than none.
 - **When does opening day begin?** At a date and time that the moderator picks. It's the same instant for everyone, and is shown in each person's time zone. So are deadlines.
+- **Does a story for someone who has left hold up opening day?** Yes, since they may be enabled again. The desk doesn't list them, so to move opening day ahead of that deadline, a moderator has to enable them, move it, and disable them again.
 - **Who else may read a story?** Nobody but its writer and its recipient, even after opening day.
 
 ## Rules that always hold
@@ -24,6 +25,7 @@ Writers:
 - Only the active writer can deliver or revise a story. A replaced writer can't, even from an old screen.
 - Nobody is suggested for, or assigned to, their own request or a topic that they didn't tick.
 - Substitutes with the fewest unfinished assignments are suggested first.
+- A new deadline is in the future. Until opening day, no unfinished story is due after it, whichever of the two is moved.
 - Once a deadline passes with no story, the recipient is listed as uncovered.
 - A delivered story is never removed, and its writer is never replaced.
 
@@ -39,7 +41,6 @@ Requests:
 - A writer can hand back an undelivered request, which is uncovered at once. They aren't suggested for it or assigned to it until they offer again.
 - A replaced writer can be suggested again. That's a new assignment, and their old screen still can't deliver.
 - Among substitutes with equally few unfinished assignments, those who have dropped fewest come first, then those who have delivered fewest, and then it goes by name.
-- A deadline is in the future and no later than opening day. Opening day can't be moved ahead of an unfinished story's deadline.
 - After opening day there are no new requests, but people can still offer to write, and rescues go on with later deadlines. A late story can be read as soon as it comes.
 - A story is plain text of up to 150,000 characters. Its writer can revise it at any time, even after opening day.
 - A disabled member isn't listed or suggested, and their undelivered assignments are uncovered at once. Enabling them undoes that.

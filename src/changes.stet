@@ -36,6 +36,30 @@ pub fn State.take_seat(edit self, tx: Tx, exchange_id: Str) {
   if not @seats.has(place) { @seats.insert(place, Seat { taken_at: tx.now }) }
 }
 
+// If a story could be due after opening day, its recipient would count as covered then, and have
+// nothing to read. That goes for one who has left too, since they may be enabled again.
+pub fn State.set_exchange(edit self, desk: Desk, take changed: Exchange) {
+  if @first_due_after(desk.exchange_id, changed.opens_at) is some((_, recipient_id)) {
+    name = @names.get(recipient_id) else "someone"
+    message = if @departed.has(recipient_id) {
+      "The story for {name}, who has left the circle, is due after that. "
+        + "Enable them while you move its deadline."
+    } else {
+      "The story for {name} is due after that. Move its deadline first."
+    }
+
+    fail calls.invalid(message, field: "opens_at")
+  }
+
+  @exchanges.put(desk.exchange_id, changed)
+}
+
+fn State.first_due_after(self, exchange_id: Str, moment: Moment) -> Place? {
+  @assignments.keys_in(:under(exchange_id)).first_where(place => {
+    @assignments.get(place) is some(it) and it.due > moment and not @stories.has(place)
+  })
+}
+
 // Makes this the request's only writer, in place of any that it had.
 pub fn State.assign(
   edit self,

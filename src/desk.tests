@@ -127,6 +127,29 @@ test "opening day can't be moved ahead of a deadline, and only the desk moves de
   })
 }
 
+test "opening day can't be moved ahead of a deadline that the desk doesn't list" {
+  play(() => {
+    circle = gather()
+    circle.assign(circle.ann, circle.bo, due: march(10))
+    circle.mo.client.send(Server.people.set_disabled(circle.ann.id, true))
+    sooner = calls.Edit.of(spring(), exchanges.Setup { ..spring(), opens_at: march(9) })
+    expect circle.mo.client.send(Server.exchanges.update(circle.id, sooner)) fails e
+      and e.message.contains("Ann, who has left the circle, is due after that")
+  })
+}
+
+test "a delivered story's deadline doesn't hold up opening day, and nor does another exchange's" {
+  play(() => {
+    circle = gather()
+    circle.assign(circle.ann, circle.bo, due: march(10))
+    sooner = calls.Edit.of(spring(), exchanges.Setup { ..spring(), opens_at: march(9) })
+    other_id = circle.mo.client.send(Server.exchanges.start(spring()))
+    _ = circle.mo.client.send(Server.exchanges.update(other_id, sooner))
+    circle.bo.deliver("The Attic")
+    expect circle.mo.client.send(Server.exchanges.update(circle.id, sooner)).opens_at == march(9)
+  })
+}
+
 // ## Through the page
 
 test "the desk notices a missed deadline by itself, and a moderator picks a substitute"

@@ -4,7 +4,6 @@ import unicode
 import server/backend { Now, Staff, Tx, User }
 import ../share/texts { Note, Title, Topic }
 import ./account
-import ./board
 import ./gifts { GiftStatus }
 import ./rows { Exchange }
 import ./state { Desk, DeskAccess, State }
@@ -67,8 +66,7 @@ export mutation update(
 
   changed = checked(change.over(setup_of(desk.exchange)), now)
   check_topics_in_use(db, desk, changed)
-  check_deadlines(db, desk, changed, now)
-  db.exchanges.put(id, changed)
+  db.set_exchange(desk, changed)
   setup_of(changed)
 }
 
@@ -113,18 +111,6 @@ fn check_topics_in_use(db: State, desk: Desk, changed: Exchange) {
   for topic in db.all_entries(desk).flat_map(((_, entry)) => entry.topics()) {
     if not changed.topics.has(topic) {
       fail calls.invalid("Someone has chosen “{topic}”, so it has to stay.", field: "topics")
-    }
-  }
-}
-
-// Otherwise a recipient could count as covered on opening day, and have nothing to read.
-fn check_deadlines(db: State, desk: Desk, changed: Exchange, now: Moment) {
-  for case in board.survey(db, desk, now).cases {
-    if case.standing is not :delivered and case.slot.due is some(due) and due > changed.opens_at {
-      fail calls.invalid(
-        "The story for {case.recipient} is due after that. Move its deadline first.",
-        field: "opens_at",
-      )
     }
   }
 }

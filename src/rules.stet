@@ -77,6 +77,28 @@ pub State is saved_state.Stored {
       assignments.all_changes(before.assignments, (place, _, _) => not stories.has(place))
     kept_settled = tx.keeps_rule("a delivered story's writer is never replaced", are_settled)
     proved require kept_settled
+
+    // This could be broken by setting a deadline, or by moving opening day. A new exchange has no
+    // assignments, since `is_in_time` refuses any that lacks its exchange.
+    set_in_time =
+      assignments.all_changes(before.assignments, (place, _, _) => after.is_in_time(place, tx.now))
+    left_in_time = exchanges.all_changes(before.exchanges, (id, previous, _) => {
+      previous is none or assignments.keys_in(:under(id)).all(it => after.is_in_time(it, tx.now))
+    })
+
+    kept_in_time = tx.keeps_rule(
+      "no unfinished story is due after a coming opening day",
+      set_in_time and left_in_time,
+    )
+    proved require kept_in_time
+
+    are_to_come = assignments.all_new_values(
+      before.assignments,
+      it => (it.id, it.due),
+      ((_, due)) => due > tx.now,
+    )
+    kept_to_come = tx.keeps_rule("a new deadline is still to come", are_to_come)
+    proved require kept_to_come
   }
 }
 
@@ -89,4 +111,10 @@ fn State.is_willing(self, writer_id: Str, place: Place) -> Bool {
   request = @entries.get(place)?.request else return false
   entry = @entries.get((exchange_id, writer_id)) else return false
   writer_id != recipient_id and entry.willing.has(request.topic)
+}
+
+fn State.is_in_time(self, place: Place, now: Moment) -> Bool {
+  assignment = @assignments.get(place) else return true
+  exchange = @exchanges.get(place.0) else return false
+  assignment.due <= exchange.opens_at or exchange.opens_at <= now or @stories.has(place)
 }

@@ -134,3 +134,18 @@ test "a delivered story's writer is never replaced" {
   usurper = Assignment { ..written_by("ann"), writer_id: "bo" }
   expect not is_allowed("mo", db => db.assignments.put(("spring", "cy"), usurper))
 }
+
+test "no unfinished story is due after a coming opening day" {
+  due_on = each(20, 21)
+  moved = Assignment { ..written_by("bo"), due: march(due_on) }
+  expect is_allowed("mo", db => db.assignments.put(("spring", "ann"), moved)) == (due_on == 20)
+  expect is_allowed("mo", db => db.exchanges.put("spring", sample_exchange(opening_day: 10)))
+  expect not is_allowed("mo", db => db.exchanges.put("spring", sample_exchange(opening_day: 9)))
+  expect not is_allowed("mo", db => db.exchanges.remove("spring"))
+}
+
+test "a new deadline is still to come, though after opening day it may be as late as it likes" {
+  moved = Assignment { ..written_by("bo"), due: march(21) }
+  expect is_allowed("mo", day: 20, db => db.assignments.put(("spring", "ann"), moved))
+  expect not is_allowed("mo", day: 21, db => db.assignments.put(("spring", "ann"), moved))
+}

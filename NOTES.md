@@ -23,6 +23,8 @@ The surprise:
 Writers:
 - Each recipient has at most one active writer.
 - Only the active writer can deliver or revise a story. A replaced writer can't, even from an old screen.
+- An assignment that has ended is never active again, and its record is never removed.
+- A writer who handed a request back isn't suggested for it or assigned to it until they offer again.
 - Nobody is suggested for, or assigned to, their own request or a topic that they didn't tick.
 - Substitutes with the fewest unfinished assignments are suggested first.
 - A new deadline is in the future. Until opening day, no unfinished story is due after it, whichever of the two is moved.
@@ -38,7 +40,7 @@ Requests:
 - Each entry has at least one tick and at most one request. Someone with no request is in reserve.
 - Unticking a topic doesn't end an assignment on it. A writer can't withdraw while they have an unfinished one.
 - Before opening day a recipient is told whether their request has a writer, but not whether the story has come.
-- A writer can hand back an undelivered request, which is uncovered at once. They aren't suggested for it or assigned to it until they offer again.
+- A writer can hand back an undelivered request, which is uncovered at once.
 - A replaced writer can be suggested again. That's a new assignment, and their old screen still can't deliver.
 - Among substitutes with equally few unfinished assignments, those who have dropped fewest come first, then those who have delivered fewest, and then it goes by name.
 - After opening day there are no new requests, but people can still offer to write, and rescues go on with later deadlines. A late story can be read as soon as it comes.

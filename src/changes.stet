@@ -69,9 +69,31 @@ pub fn State.assign(
   writer_id: Str,
   due: Moment,
 ) {
+  if @assignments.get((desk.exchange_id, recipient_id)) is some(replaced) {
+    if replaced.writer_id == writer_id {
+      fail calls.invalid("That writer has this request already.")
+    }
+
+    letters.post(edit tx, replaced.writer_id, replaced.id, :replaced)
+    @end_assignment(replaced.id, :replaced)
+  }
+
+  @fill_vacancy(edit tx, desk, recipient_id, writer_id, due)
+}
+
+// Gives a writer to a request that has none.
+pub fn State.fill_vacancy(
+  edit self,
+  edit tx: Tx,
+  desk: Desk,
+  recipient_id: Str,
+  writer_id: Str,
+  due: Moment,
+) {
   place: Place = (desk.exchange_id, recipient_id)
   request = @request_at(place) else fail calls.not_found("That request has been withdrawn.")
   @check_undelivered(place)
+  if @assignments.has(place) { fail calls.invalid("That request has a writer already.") }
   if @departed.has(writer_id) or @departed.has(recipient_id) {
     fail calls.invalid("One of those two has left the circle.")
   }
@@ -82,14 +104,12 @@ pub fn State.assign(
     fail calls.invalid("That writer hasn't ticked “{request.topic}”.")
   }
 
+  if @has_handed_back(writer_id, place) { fail calls.invalid("That writer has handed it back.") }
   check_deadline(desk.exchange, due, tx.now)
-  if @assignments.get(place) is some(replaced) {
-    letters.post(edit tx, replaced.writer_id, replaced.id, :replaced)
-  }
 
   id = tx.new_id()
-  @end_assignment(place, :replaced)
-  @assignments.put(place, Assignment { id, writer_id, due })
+  if @handovers.has(id) { panic("a new id has never been used") }
+  @assignments.insert(place, Assignment { id, writer_id, due })
   letters.post(edit tx, writer_id, id, :assigned)
 }
 
@@ -113,10 +133,10 @@ fn check_deadline(exchange: Exchange, due: Moment, now: Moment) {
   }
 }
 
-fn State.end_assignment(edit self, place: Place, reason: HandoverReason) {
-  ended = @assignments.get(place) else return
+fn State.end_assignment(edit self, id: Str, reason: HandoverReason) {
+  (place, ended) = @assignments.find(it => it.id, id) else panic("only an active one is ended")
   @assignments.remove(place)
-  @handovers.put(ended.id, Handover { place, writer_id: ended.writer_id, reason })
+  @handovers.insert(id, Handover { place, writer_id: ended.writer_id, reason })
 }
 
 fn State.check_undelivered(self, place: Place) {
@@ -136,7 +156,7 @@ pub fn State.deliver(edit self, tx: Tx, assignment_id: Str, take story: Story) {
 pub fn State.hand_back(edit self, tx: Tx, assignment_id: Str) {
   place = @place_to_write(tx.user_id, assignment_id)
   @check_undelivered(place)
-  @end_assignment(place, :handed_back)
+  @end_assignment(assignment_id, :handed_back)
 }
 
 pub fn State.offer_again(edit self, tx: Tx, assignment_id: Str) {

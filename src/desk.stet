@@ -33,10 +33,6 @@ export mutation assign(
 ) {
   desk = db.desk(user, exchange_id)
   case = unchanged_case(db, desk, seen, tx.now)
-  if case.need().passed_over.has(writer_id) {
-    fail calls.invalid("That writer has this request already, or has handed it back.")
-  }
-
   db.assign(edit tx, desk, case.slot.recipient_id, writer_id, due)
 }
 

@@ -9,7 +9,7 @@ pub State is saved_state.Stored {
 
   fn rules(before: State, after: State, edit tx: Tx) {
     // A new table won't compile until it's listed here, as a reminder to give it rules.
-    State { names, departed, exchanges, seats, entries, assignments, handovers: _, stories } = after
+    State { names, departed, exchanges, seats, entries, assignments, handovers, stories } = after
     is_moderator = tx.role >= Role.moderator.rank()
 
     only_own_name = names.all_changes(before.names, (member_id, _, _) => member_id == tx.user_id)
@@ -99,6 +99,62 @@ pub State is saved_state.Stored {
     )
     kept_to_come = tx.keeps_rule("a new deadline is still to come", are_to_come)
     proved require kept_to_come
+
+    // An assignment can't end unrecorded, or pass to another writer under the same id.
+    are_recorded = assignments.all_changes(before.assignments, (place, previous, next) => {
+      was = previous else return true
+      if next is some(it) and it.id == was.id { return it.writer_id == was.writer_id }
+      reason: HandoverReason = if next is none { :handed_back } else { :replaced }
+      handovers.get(was.id) == Handover { place, writer_id: was.writer_id, reason }
+    })
+
+    kept_recorded = tx.keeps_rule("an assignment that ends leaves a handover", are_recorded)
+    proved require kept_recorded
+
+    are_real = handovers.all_changes(before.handovers, (id, previous, next) => {
+      (none, some(added)) = (previous, next) else return true
+      ended = before.assignments.get(added.place) else return false
+      ended.id == id and (added.reason is :replaced or added.writer_id == tx.user_id)
+    })
+
+    kept_real = tx.keeps_rule("no handover is made up, and only its writer hands back", are_real)
+    proved require kept_real
+
+    are_lasting = handovers.all_changes(before.handovers, (_, previous, next) => {
+      was = previous else return true
+      was.reason is :handed_back
+        and was.writer_id == tx.user_id
+        and next == Handover { ..was, reason: :offered_again }
+    })
+
+    kept_lasting = tx.keeps_rule("a handover stays, though its writer may offer again", are_lasting)
+    proved require kept_lasting
+
+    are_spared = assignments.all_changes(before.assignments, (place, previous, next) => {
+      assignment = next else return true
+      previous?.id == assignment.id or not after.has_handed_back(assignment.writer_id, place)
+    })
+
+    kept_spared = tx.keeps_rule("nobody is given a request that they've handed back", are_spared)
+    proved require kept_spared
+  }
+
+  // These are true of the rows whoever saved them, so a new release also tests the ones it finds.
+  fn invariants(before: State, after: State, edit checks: saved_state.Checks) {
+    State { assignments, handovers, .. } = after
+
+    // This is what stops an old screen, since every ended assignment has a handover for good.
+    stay_ended = assignments.all_new_values(
+      before.assignments,
+      it => it.id,
+      id => not handovers.has(id),
+    )
+      and handovers.all_changes(before.handovers, (id, previous, _) => {
+        previous is not none or assignments.count_by(it => it.id, id) == 0
+      })
+
+    kept_ended = checks.keeps_rule("an assignment that has ended is never active again", stay_ended)
+    proved require kept_ended
   }
 }
 
@@ -117,4 +173,16 @@ fn State.is_in_time(self, place: Place, now: Moment) -> Bool {
   assignment = @assignments.get(place) else return true
   exchange = @exchanges.get(place.0) else return false
   assignment.due <= exchange.opens_at or exchange.opens_at <= now or @stories.has(place)
+}
+
+fn State.has_handed_back(self, writer_id: Str, place: Place) -> Bool {
+  claim result == any id: Text {
+    @handovers.row(id) is some(it)
+      and it.place == place
+      and it.writer_id == writer_id
+      and it.reason is :handed_back
+  }
+
+  handovers = @handovers.all_with_key(it => it.place, place).values()
+  handovers.any(it => it.writer_id == writer_id and it.reason is :handed_back)
 }

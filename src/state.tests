@@ -1,8 +1,10 @@
 // These tests break each rule in rules.stet on purpose. The mutations never do, so nothing else
-// would notice if a rule were weakened or removed.
+// would notice if a rule were weakened or removed. Each names the rule that it expects, so that
+// another can't stand in for it.
 import ../share/texts { Topic }
 import ./circle { march }
 
+const anns: Place = ("spring", "ann")
 const seat = Seat { taken_at: Moment.epoch() }
 
 fn sample_exchange(opening_day: Int = 20) -> Exchange {
@@ -23,12 +25,16 @@ fn written_by(writer_id: Str) -> Assignment {
   Assignment { id: "by {writer_id}", writer_id, due: march(10) }
 }
 
+fn left_by(writer_id: Str, reason: HandoverReason) -> Handover {
+  Handover { place: anns, writer_id, reason }
+}
+
 fn story_to(recipient_id: Str) -> Private<Story> {
   Private(recipient_id, Story { title: "Boo", body: "Boo!" })
 }
 
-// Mo runs the exchange, Bo is writing for Ann, and Ann has delivered to Cy. Max likes heists, and
-// the rest like ghosts.
+// Mo runs the exchange. Bo is writing for Ann, since Eve handed that back, and Ann has delivered to
+// Cy. Max likes heists, and the rest like ghosts.
 fn sample_state() -> State {
   var sample = State {}
   sample.exchanges.put("spring", sample_exchange())
@@ -37,115 +43,171 @@ fn sample_state() -> State {
   sample.entries.put(("spring", "max"), fan_of("Heists"))
   sample.entries.put(("spring", "bo"), fan_of("Ghosts"))
   sample.entries.put(("spring", "cy"), fan_of("Ghosts"))
+  sample.entries.put(("spring", "eve"), fan_of("Ghosts"))
+  sample.handovers.put("by eve", left_by("eve", :handed_back))
   sample.assignments.put(("spring", "ann"), written_by("bo"))
   sample.assignments.put(("spring", "cy"), written_by("ann"))
   sample.stories.put(("spring", "cy"), story_to("cy"))
   sample
 }
 
-// Returns whether the rules let `user_id` make this edit to the sample on that day of March. Mo and
-// Max are moderators.
-fn is_allowed(user_id: Str, day: Int = 1, make_edit: fn(edit State)) -> Bool {
+// Returns the first rule that `user_id` would break by making this edit to the sample on that day
+// of March. Mo and Max are moderators.
+fn broken_by(user_id: Str, day: Int = 1, make_edit: fn(edit State)) -> Text? {
   before = sample_state()
   role = if user_id is "mo" | "max" { Role.moderator } else { Role.member }
   var after = copy before, tx = saved_state.fake_tx(user_id, march(day), role.rank())
   make_edit(edit after)
   saved_state.run_rules(before, after, edit tx)
-  tx.broken_rule is none
+  tx.broken_rule.map(it => Text(it.text()))
 }
 
-test "only a moderator can set someone else's name" {
-  expect is_allowed(each("ann", "mo"), db => db.names.put("ann", "Ann"))
-  expect not is_allowed("bo", db => db.names.put("ann", "Ann"))
+// Ends Bo's assignment, and leaves a handover with this reason.
+fn end_bos(edit db: State, reason: HandoverReason) {
+  db.assignments.remove(anns)
+  db.handovers.put("by bo", left_by("bo", reason))
 }
 
-test "only a moderator can say who has left" {
-  expect is_allowed("mo", db => db.departed.put("ann", march(1)))
-  expect not is_allowed("bo", db => db.departed.put("ann", march(1)))
+fn replace_bo(edit db: State, take assignment: Assignment) {
+  end_bos(edit db, :replaced)
+  db.assignments.put(anns, assignment)
 }
 
-test "only a moderator joins a desk, and nobody leaves one" {
-  expect is_allowed("max", db => db.seats.put(("fall", "max"), seat))
-  expect not is_allowed(each("di", "mo"), db => db.seats.put(("spring", "di"), seat))
-  expect not is_allowed("mo", db => db.seats.remove(("spring", "mo")))
+fn move_bos_deadline(edit db: State, day: Int) {
+  db.assignments.put(anns, Assignment { ..written_by("bo"), due: march(day) })
 }
 
-test "only those at its desk can change an exchange" {
-  expect is_allowed("mo", db => db.exchanges.put("spring", sample_exchange(opening_day: 25)))
-  expect not is_allowed(
-    each("ann", "max"),
-    db => db.exchanges.put("spring", sample_exchange(opening_day: 2)),
-  )
+fn move_opening(edit db: State, day: Int) {
+  db.exchanges.put("spring", sample_exchange(opening_day: day))
 }
 
-test "an exchange that has opened stays open" {
-  expect not is_allowed(
-    "mo",
-    day: 20,
-    db => db.exchanges.put("spring", sample_exchange(opening_day: 25)),
-  )
+test "who may set a name" {
+  expect broken_by(each("ann", "mo"), db => db.names.put("ann", "Ann")) is none
+  expect broken_by("bo", db => db.names.put("ann", "Ann"))
+    == "only a moderator can set someone else's name"
 }
 
-test "only a member can change their own entry" {
-  expect is_allowed("di", db => db.entries.put(("spring", "di"), fan_of("Ghosts")))
-  expect not is_allowed("mo", db => db.entries.put(("spring", "di"), fan_of("Ghosts")))
-  expect not is_allowed("mo", db => db.entries.remove(("spring", "max")))
+test "who may say that someone has left" {
+  expect broken_by("mo", db => db.departed.put("ann", march(1))) is none
+  expect broken_by("bo", db => db.departed.put("ann", march(1)))
+    == "only a moderator can say who has left"
 }
 
-test "nobody at an exchange's desk has a request in it" {
-  expect not is_allowed("max", db => db.seats.put(("spring", "max"), seat))
-  expect not is_allowed("mo", db => db.entries.put(("spring", "mo"), fan_of("Ghosts")))
+test "joining and leaving a desk" {
+  rule = "only a moderator joins a desk, and nobody leaves one"
+  expect broken_by("max", db => db.seats.put(("fall", "max"), seat)) is none
+  expect broken_by(each("di", "mo"), db => db.seats.put(("spring", "di"), seat)) == rule
+  expect broken_by("mo", db => db.seats.remove(("spring", "mo"))) == rule
 }
 
-test "a request doesn't change while it has a writer" {
-  expect is_allowed("bo", db => db.entries.put(("spring", "bo"), fan_of("Heists")))
-  expect not is_allowed("ann", db => db.entries.put(("spring", "ann"), fan_of("Heists")))
-  expect not is_allowed("ann", db => db.entries.remove(("spring", "ann")))
+test "who may change an exchange" {
+  expect broken_by("mo", db => move_opening(edit db, 25)) is none
+  expect broken_by(each("ann", "max"), db => move_opening(edit db, 2))
+    == "only those at its desk can change an exchange"
 }
 
-test "only the desk assigns, though a writer may hand back" {
-  expect is_allowed("bo", db => db.assignments.remove(("spring", "ann")))
-  expect not is_allowed(each("ann", "cy"), db => db.assignments.remove(("spring", "ann")))
-  expect is_allowed("mo", db => db.assignments.put(("spring", "ann"), written_by("cy")))
-  expect not is_allowed(
-    each("cy", "max"),
-    db => db.assignments.put(("spring", "ann"), written_by("cy")),
-  )
-  extended = Assignment { ..written_by("bo"), due: march(11) }
-  expect not is_allowed("bo", db => db.assignments.put(("spring", "ann"), extended))
+test "closing an exchange again" {
+  expect broken_by("mo", day: 20, db => move_opening(edit db, 25))
+    == "an exchange that has opened stays open"
 }
 
-test "nobody is given their own request or an unticked topic" {
-  unfit = Assignment { ..written_by("bo"), writer_id: each("ann", "max", "stranger") }
-  expect not is_allowed("mo", db => db.assignments.put(("spring", "ann"), unfit))
+test "who may change an entry" {
+  rule = "only a member can change their own entry"
+  expect broken_by("di", db => db.entries.put(("spring", "di"), fan_of("Ghosts"))) is none
+  expect broken_by("mo", db => db.entries.put(("spring", "di"), fan_of("Ghosts"))) == rule
+  expect broken_by("mo", db => db.entries.remove(("spring", "max"))) == rule
 }
 
-test "only the active writer delivers, and no story is removed" {
-  expect is_allowed("bo", db => db.stories.put(("spring", "ann"), story_to("ann")))
-  expect not is_allowed(
-    each("ann", "cy", "mo"),
-    db => db.stories.put(("spring", "ann"), story_to("ann")),
-  )
-  expect not is_allowed("ann", db => db.stories.remove(("spring", "cy")))
+test "having both a seat and a request" {
+  rule = "nobody at an exchange's desk has a request in it"
+  expect broken_by("max", db => db.seats.put(("spring", "max"), seat)) == rule
+  expect broken_by("mo", db => db.entries.put(("spring", "mo"), fan_of("Ghosts"))) == rule
 }
 
-test "a delivered story's writer is never replaced" {
-  expect not is_allowed("mo", db => db.assignments.remove(("spring", "cy")))
+test "changing a request" {
+  rule = "a request doesn't change while it has a writer"
+  expect broken_by("bo", db => db.entries.put(("spring", "bo"), fan_of("Heists"))) is none
+  expect broken_by("ann", db => db.entries.put(anns, fan_of("Heists"))) == rule
+  expect broken_by("ann", db => db.entries.remove(anns)) == rule
+}
+
+test "who may change an assignment" {
+  rule = "only the desk assigns, though a writer may hand back"
+  expect broken_by("bo", db => end_bos(edit db, :handed_back)) is none
+  expect broken_by(each("ann", "cy"), db => end_bos(edit db, :handed_back)) == rule
+  expect broken_by("mo", db => replace_bo(edit db, written_by("cy"))) is none
+  expect broken_by(each("cy", "max"), db => replace_bo(edit db, written_by("cy"))) == rule
+  expect broken_by("bo", db => move_bos_deadline(edit db, 11)) == rule
+}
+
+test "assigning someone who is unfit" {
+  unfit = Assignment { ..written_by(each("ann", "max", "stranger")), id: "new" }
+  expect broken_by("mo", db => replace_bo(edit db, unfit))
+    == "nobody is given their own request or an unticked topic"
+}
+
+test "saving and removing a story" {
+  rule = "only the active writer delivers, and no story is removed"
+  expect broken_by("bo", db => db.stories.put(anns, story_to("ann"))) is none
+  expect broken_by(each("ann", "cy", "eve", "mo"), db => db.stories.put(anns, story_to("ann")))
+    == rule
+  expect broken_by("ann", db => db.stories.remove(("spring", "cy"))) == rule
+}
+
+test "replacing a writer who has delivered" {
+  rule = "a delivered story's writer is never replaced"
+  expect broken_by("mo", db => db.assignments.remove(("spring", "cy"))) == rule
   usurper = Assignment { ..written_by("ann"), writer_id: "bo" }
-  expect not is_allowed("mo", db => db.assignments.put(("spring", "cy"), usurper))
+  expect broken_by("mo", db => db.assignments.put(("spring", "cy"), usurper)) == rule
 }
 
-test "no unfinished story is due after a coming opening day" {
-  due_on = each(20, 21)
-  moved = Assignment { ..written_by("bo"), due: march(due_on) }
-  expect is_allowed("mo", db => db.assignments.put(("spring", "ann"), moved)) == (due_on == 20)
-  expect is_allowed("mo", db => db.exchanges.put("spring", sample_exchange(opening_day: 10)))
-  expect not is_allowed("mo", db => db.exchanges.put("spring", sample_exchange(opening_day: 9)))
-  expect not is_allowed("mo", db => db.exchanges.remove("spring"))
+test "moving a deadline and opening day past each other" {
+  rule = "no unfinished story is due after a coming opening day"
+  expect broken_by("mo", db => move_bos_deadline(edit db, 20)) is none
+  expect broken_by("mo", db => move_bos_deadline(edit db, 21)) == rule
+  expect broken_by("mo", db => move_opening(edit db, 10)) is none
+  expect broken_by("mo", db => move_opening(edit db, 9)) == rule
+  expect broken_by("mo", db => db.exchanges.remove("spring")) == rule
 }
 
-test "a new deadline is still to come, though after opening day it may be as late as it likes" {
-  moved = Assignment { ..written_by("bo"), due: march(21) }
-  expect is_allowed("mo", day: 20, db => db.assignments.put(("spring", "ann"), moved))
-  expect not is_allowed("mo", day: 21, db => db.assignments.put(("spring", "ann"), moved))
+test "setting a deadline once the exchange has opened" {
+  expect broken_by("mo", day: 20, db => move_bos_deadline(edit db, 21)) is none
+  expect broken_by("mo", day: 21, db => move_bos_deadline(edit db, 21))
+    == "a new deadline is still to come"
+}
+
+test "ending an assignment with no handover, or the wrong one" {
+  rule = "an assignment that ends leaves a handover"
+  expect broken_by("bo", db => db.assignments.remove(anns)) == rule
+  expect broken_by("mo", db => db.assignments.put(anns, written_by("cy"))) == rule
+  expect broken_by("bo", db => end_bos(edit db, :offered_again)) == rule
+  same_id = Assignment { ..written_by("bo"), writer_id: "cy" }
+  expect broken_by("mo", db => db.assignments.put(anns, same_id)) == rule
+}
+
+test "making up a handover" {
+  rule = "no handover is made up, and only its writer hands back"
+  expect broken_by("cy", db => db.handovers.put("new", left_by("cy", :handed_back))) == rule
+  expect broken_by("mo", db => end_bos(edit db, :handed_back)) == rule
+}
+
+test "changing and removing a handover" {
+  rule = "a handover stays, though its writer may offer again"
+  offer = left_by("eve", :offered_again)
+  expect broken_by("eve", db => db.handovers.put("by eve", offer)) is none
+  expect broken_by("mo", db => db.handovers.put("by eve", offer)) == rule
+  expect broken_by("eve", db => db.handovers.put("by eve", left_by("cy", :offered_again))) == rule
+  expect broken_by(each("eve", "mo"), db => db.handovers.remove("by eve")) == rule
+}
+
+test "assigning someone who handed the request back" {
+  expect broken_by("mo", db => replace_bo(edit db, Assignment { ..written_by("eve"), id: "new" }))
+    == "nobody is given a request that they've handed back"
+}
+
+test "an id that's both ended and active" {
+  rule = "an assignment that has ended is never active again"
+  expect broken_by("mo", db => replace_bo(edit db, Assignment { ..written_by("cy"), id: "by eve" }))
+    == rule
+  expect broken_by("mo", db => db.handovers.put("by bo", left_by("bo", :replaced))) == rule
 }

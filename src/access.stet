@@ -84,12 +84,18 @@ pub fn State.story_for(self, user: User, exchange_id: Str, now: Moment) -> (Stor
     @exchanges.row(exchange_id) is some(it) and it.opens_at <= now
   }
 
-  // From then on, a delivered story is never held back.
+  // It's the story that was saved for this user in this exchange, with that request's writer.
+  claim if result is some((given, writer_id)) {
+    @holds_story((exchange_id, user.id), given)
+      and @assignments.row((exchange_id, user.id))?.writer_id == writer_id
+  }
+
+  // From opening day, a delivered story is never held back.
   claim if @exchanges.row(exchange_id) is some(it)
       and it.opens_at <= now
       and @stories.row((exchange_id, user.id))?.owner == user.id
-      and @assignments.row((exchange_id, user.id)) is some(assignment) {
-    result is some(gift) and gift.1 == assignment.writer_id
+      and @assignments.row((exchange_id, user.id)) is not none {
+    result is not none
   }
 
   exchange = try @exchanges.get(exchange_id)
@@ -124,10 +130,17 @@ pub fn State.own_handovers(self, user: User) -> List<(Text, Handover)> {
 }
 
 pub fn State.story_by(self, user: User, assignment_id: Str) -> Story? {
-  // Only the story's own writer gets it this way.
-  claim if result is not none {
+  // It's the story of the assignment that was named, which is active and is the user's.
+  claim if result is some(given) {
     any written: Place {
-      @assignments.row(written) is some(it) and it.id == assignment_id and it.writer_id == user.id
+      @is_active(written, user.id, assignment_id) and @holds_story(written, given)
+    }
+  }
+
+  // A writer can always read back what they delivered.
+  claim every written: Place {
+    if @is_active(written, user.id, assignment_id) and @stories.row(written)?.owner == written.1 {
+      result is not none
     }
   }
 
@@ -138,12 +151,22 @@ pub fn State.story_by(self, user: User, assignment_id: Str) -> Story? {
 
 // Returns whom this assignment is for, but only while it's active and is this writer's.
 fn State.active_place(self, writer_id: Str, assignment_id: Str) -> Place? {
-  claim if result is some(found) {
-    @assignments.row(found) is some(active)
-      and active.id == assignment_id
-      and active.writer_id == writer_id
+  claim if result is some(found) { @is_active(found, writer_id, assignment_id) }
+  claim every other: Place {
+    if @is_active(other, writer_id, assignment_id) { result == other }
   }
 
   (place, assignment) = try @assignments.find(it => it.id, assignment_id)
   if assignment.writer_id == writer_id { place } else { none }
+}
+
+// ## For claims
+
+pub spec fn State.is_active(self, place: Place, writer_id: Str, assignment_id: Str) -> Bool {
+  @assignments.row(place) is some(it) and it.id == assignment_id and it.writer_id == writer_id
+}
+
+// Whether this is the story that's saved for that request, in its recipient's name.
+pub spec fn State.holds_story(self, place: Place, story: Story) -> Bool {
+  @stories.row(place) == Private(place.1, story)
 }

@@ -147,7 +147,16 @@ fn State.check_undelivered(self, place: Place) {
 
 pub fn State.deliver(edit self, tx: Tx, assignment_id: Str, take story: Story) {
   // A story is accepted from an assignment only while that's active, and is the caller's.
-  claim succeeds == ((old self).active_place(tx.user_id, assignment_id) is not none)
+  claim succeeds == any active: Place { (old self).is_active(active, tx.user_id, assignment_id) }
+
+  // It's saved for that assignment's recipient, and no other row changes.
+  claim every active: Place {
+    if (old self).is_active(active, tx.user_id, assignment_id) {
+      @holds_story(active, old story) and @stories.differs_only_at(old @stories, active)
+    }
+  }
+
+  claim identical(self, State { ..old self, stories: @stories })
 
   place = @place_to_write(tx.user_id, assignment_id)
   @stories.put(place, Private(place.1, story))

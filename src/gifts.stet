@@ -19,6 +19,12 @@ pub fn status(user: User, db: State, now: Moment, exchange_id: Str) -> GiftStatu
 }
 
 export query open(user: User, db: State, now: Now, exchange_id: Text) -> Gift {
+  // It's the user's own story, under its writer's name, and opening day has come.
+  claim if succeeds {
+    db.story_for(user, exchange_id, now) is some((saved, by))
+      and result == Gift { title: saved.title, body: saved.body, writer: name_of(db, by) }
+  }
+
   (story, writer_id) = db.story_for(user, exchange_id, now)
     else fail calls.not_found("There's no story for you to open yet.")
   Gift { title: story.title, body: story.body, writer: name_of(db, writer_id) }

@@ -141,7 +141,7 @@ pub State is saved_state.Stored {
 
   // These are true of the rows whoever saved them, so a new release also tests the ones it finds.
   fn invariants(before: State, after: State, edit checks: saved_state.Checks) {
-    State { assignments, handovers, .. } = after
+    State { assignments, handovers, stories, .. } = after
 
     // This is what stops an old screen, since every ended assignment has a handover for good.
     stay_ended = assignments.all_new_values(
@@ -155,6 +155,13 @@ pub State is saved_state.Stored {
 
     kept_ended = checks.keeps_rule("an assignment that has ended is never active again", stay_ended)
     proved require kept_ended
+
+    // Without either, a story would count as delivered, and its recipient couldn't open it.
+    are_addressed = stories.all_changes(before.stories, (place, _, _) => after.is_addressed(place))
+      and assignments.all_changes(before.assignments, (place, _, _) => after.is_addressed(place))
+    kept_addressed =
+      checks.keeps_rule("a story belongs to its recipient, and has a writer", are_addressed)
+    proved require kept_addressed
   }
 }
 
@@ -185,4 +192,9 @@ fn State.has_handed_back(self, writer_id: Str, place: Place) -> Bool {
 
   handovers = @handovers.all_with_key(it => it.place, place).values()
   handovers.any(it => it.writer_id == writer_id and it.reason is :handed_back)
+}
+
+fn State.is_addressed(self, place: Place) -> Bool {
+  story = @stories.get(place) else return true
+  story.owner == place.1 and @assignments.has(place)
 }

@@ -211,3 +211,8 @@ test "an id that's both ended and active" {
     == rule
   expect broken_by("mo", db => db.handovers.put("by bo", left_by("bo", :replaced))) == rule
 }
+
+test "saving a story in someone else's name" {
+  expect broken_by("bo", db => db.stories.put(anns, story_to(each("bo", "cy"))))
+    == "a story belongs to its recipient, and has a writer"
+}

@@ -74,6 +74,14 @@ export mutation deliver(
   id: Text,
   change: Edit<Manuscript?>,
 ) -> Manuscript? {
+  // What the writer is told has been saved is what their recipient will get.
+  claim if succeeds {
+    result is some(saved) and any place: Place {
+      db.is_active(place, tx.user_id, id)
+        and db.holds_story(place, Story { title: saved.title, body: saved.body })
+    }
+  }
+
   sent = change.over(manuscript(user, db, id)) else fail calls.invalid("Paste in your story first.")
   db.deliver(tx, id, Story { title: sent.title, body: sent.body })
   sent

@@ -2,7 +2,7 @@
 
 ## Open questions about the spec
 - **May a moderator receive a story?** Not in an exchange that they run. Hiding their own row wouldn't be enough, since they could find their writer by elimination. They may still write in it, and they're an ordinary member of any exchange that others run.
-- **Which unfinished assignments count?** Those in the same exchange. Counting other exchanges would give a moderator clues about who is writing for them there.
+- **Which unfinished assignments count?** All those in the same exchange, even for a recipient who has left, since the writer still holds it. Counting other exchanges would give a moderator clues about who is writing for them there.
 - **May a writer deliver after the deadline?** Yes, until they're replaced. A late story is better than none.
 - **When does opening day begin?** At a date and time that the moderator picks. It's the same instant for everyone, and is shown in each person's time zone. So are deadlines.
 - **Does a story for someone who has left hold up opening day?** Yes, since they may be enabled again. The desk doesn't list them, so to move opening day ahead of that deadline, a moderator has to enable them, move it, and disable them again.

@@ -42,7 +42,16 @@ pub fn State.desk_access(self, user: User, exchange_id: Str) -> DeskAccess {
 
 // Everyone's entries, each with its member's id.
 pub fn State.all_entries(self, desk: Desk) -> List<(Text, Entry)> {
-  @entries.all().under(desk.exchange_id).map(row => (row.key().1, row.value()))
+  claim every (id, entry) in result { identical(@entry_row((desk.exchange_id, id)), some(entry)) }
+  claim every id: Text {
+    if @entry_row((desk.exchange_id, id)) is not none {
+      any it in result { it.0 == id }
+    }
+  }
+
+  claim result.all_distinct(it => it.0)
+
+  @entries.all().under(desk.exchange_id).to_list().map(((place, entry)) => (place.1, entry))
 }
 
 // What the desk may know about one request. That doesn't include its story.
@@ -54,6 +63,19 @@ pub data CaseFile {
 }
 
 pub fn State.case_file(self, desk: Desk, recipient_id: Str) -> CaseFile? {
+  spec at = (desk.exchange_id, Text(recipient_id))
+  claim identical(result?.request, @entry_row(at)?.request)
+  claim if result is some(file) {
+    identical(file.assignment, @assignment_row(at)) and file.is_delivered == @has_story(at)
+  }
+
+  claim if result is some(file) {
+    every id: Text {
+      @has_handed_back(id, at)
+        == any it in file.handovers { it.writer_id == id and it.reason is :handed_back }
+    }
+  }
+
   place: Place = (desk.exchange_id, recipient_id)
   CaseFile {
     request: try @request_at(place),
@@ -61,6 +83,34 @@ pub fn State.case_file(self, desk: Desk, recipient_id: Str) -> CaseFile? {
     is_delivered: @stories.has(place),
     handovers: @handovers.all_with_key(it => it.place, place).values(),
   }
+}
+
+// Counts of a writer's assignments in one exchange, including any whose recipient has left.
+pub data Workload { unfinished: Int, delivered: Int, dropped: Int }
+
+pub fn State.workload(self, desk: Desk, writer_id: Str) -> Workload {
+  claim result.unfinished == @unfinished_count(desk.exchange_id, writer_id)
+
+  places = @assigned_to(writer_id).map(row => row.0)
+  handovers = @handovers.all_with_key(it => it.writer, writer_id).values()
+  Workload {
+    unfinished: places.count(it => it.0 == desk.exchange_id and not @stories.has(it)),
+    delivered: places.count(it => it.0 == desk.exchange_id and @stories.has(it)),
+    dropped: handovers.count(it => it.place.0 == desk.exchange_id),
+  }
+}
+
+fn State.assigned_to(self, writer_id: Str) -> List<(Place, Assignment)> {
+  claim identical(result, @assignments.entries().filter(row => row.1.writer_id == writer_id))
+
+  found = @assignments.all_with_key(it => it.writer, writer_id).to_list()
+  spec wanted = @assignments.entries().filter(row => row.1.writer_id == writer_id)
+  prove found.strictly_sorted((a, b) => a.0 < b.0)
+  prove wanted.strictly_sorted((a, b) => a.0 < b.0)
+  prove every row in found { wanted.has(row) }
+  prove every row in wanted { found.has(row) }
+  proof same_members_sorted(found, wanted, (a, b) => a.0 < b.0)
+  found
 }
 
 // ## A member's own rows
@@ -169,4 +219,14 @@ pub spec fn State.is_active(self, place: Place, writer_id: Str, assignment_id: S
 // Whether this is the story that's saved for that request, in its recipient's name.
 pub spec fn State.holds_story(self, place: Place, story: Story) -> Bool {
   @stories.row(place) == Private(place.1, story)
+}
+
+pub spec fn State.entry_row(self, place: Place) -> Entry? { @entries.row(place) }
+pub spec fn State.assignment_row(self, place: Place) -> Assignment? { @assignments.row(place) }
+pub spec fn State.has_story(self, place: Place) -> Bool { @stories.row(place) is not none }
+
+pub spec fn State.unfinished_count(self, exchange_id: Str, writer_id: Str) -> Int {
+  @assignments.entries().count(((place, it)) => {
+    place.0 == exchange_id and it.writer_id == writer_id and not @has_story(place)
+  })
 }

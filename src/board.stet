@@ -3,7 +3,7 @@ import unicode
 import ./account { name_of }
 import ./rescue { Need, Progress, Standing, Writer }
 import ./rows { Entry, Handover, HandoverReason, Request }
-import ./state { Desk, State }
+import ./state { Desk, State, Workload }
 
 const shortlist_size = 3
 
@@ -38,7 +38,7 @@ pub fn Case.need(self) -> Need {
 pub fn survey(db: State, desk: Desk, now: Moment) -> Board {
   entries = db.all_entries(desk).filter(((id, _)) => not db.departed.has(id))
   var cases = entries.filter_map(((id, _)) => case_of(db, desk, id, now))
-  var writers = entries.map(((id, entry)) => writer_of(id, name_of(db, id), entry, cases))
+  var writers = entries.map(((id, entry)) => writer_of(db, desk, id, entry))
   writers.sort_by(it => unicode.name_key(it.name))
   cases.sort_by(it => (Int(it.standing), it.slot.due else now, unicode.name_key(it.recipient)))
 
@@ -80,14 +80,15 @@ pub fn case_of(db: State, desk: Desk, recipient_id: Str, now: Moment) -> Case? {
   }
 }
 
-fn writer_of(id: Str, name: Str, entry: Entry, cases: [Case]) -> Writer {
+fn writer_of(db: State, desk: Desk, id: Str, entry: Entry) -> Writer {
+  Workload { unfinished, delivered, dropped } = db.workload(desk, id)
   Writer {
     id,
-    name,
+    name: name_of(db, id),
     willing: entry.willing.map(topic => Text(topic)),
     has_request: entry.request is not none,
-    unfinished: cases.count(it => it.writer_id == id and it.standing is not :delivered),
-    delivered: cases.count(it => it.writer_id == id and it.standing is :delivered),
-    dropped: cases.count(it => it.former_writers.any(former => former.id == id)),
+    unfinished,
+    delivered,
+    dropped,
   }
 }

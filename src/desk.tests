@@ -150,6 +150,21 @@ test "a delivered story's deadline doesn't hold up opening day, and nor does ano
   })
 }
 
+test "a writer's assignments count even when the desk doesn't list their recipients" {
+  play(() => {
+    circle = gather()
+    eve = circle.add("Eve", asking("Ghosts", ["Romance"]))
+    for writer in [copy circle.cy, copy circle.di, copy circle.cy, copy circle.bo] {
+      circle.assign(circle.ann, writer)
+    }
+
+    circle.mo.client.send(Server.people.set_disabled(circle.ann.id, true))
+    expect circle.bo.commission().stage is :to_write
+    expect circle.case_of(eve).shortlist.map(it => (it.name, it.unfinished, it.dropped))
+      == [("Di", 0, 1), ("Cy", 0, 2), ("Bo", 1, 0)]
+  })
+}
+
 // ## Through the page
 
 test "the desk notices a missed deadline by itself, and a moderator picks a substitute"

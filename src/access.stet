@@ -71,7 +71,7 @@ pub fn State.case_file(self, desk: Desk, recipient_id: Str) -> CaseFile? {
 
   claim if result is some(file) {
     every id: Text {
-      @has_handed_back(id, at)
+      @was_handed_back(at, id)
         == any it in file.handovers { it.writer_id == id and it.reason is :handed_back }
     }
   }
@@ -229,4 +229,14 @@ pub spec fn State.unfinished_count(self, exchange_id: Str, writer_id: Str) -> In
   @assignments.entries().count(((place, it)) => {
     place.0 == exchange_id and it.writer_id == writer_id and not @has_story(place)
   })
+}
+
+// Whether this writer has handed the request back, and hasn't offered again.
+pub spec fn State.was_handed_back(self, place: Place, writer_id: Str) -> Bool {
+  any id: Text {
+    @handovers.row(id) is some(it)
+      and it.place == place
+      and it.writer_id == writer_id
+      and it.reason is :handed_back
+  }
 }

@@ -1,8 +1,12 @@
 // What the desk shows: how each request is getting on, and how busy each writer is.
 import unicode
 import ./account { name_of }
+import ./board_spec {
+  is_full_ranking, is_roster, could_step_in, is_ranked, has_true_need, has_true_shortlist,
+  has_true_standing, lists_everyone, passes_over,
+}
 import ./rescue { Need, Progress, Standing, Writer }
-import ./rows { Entry, Handover, HandoverReason, Request }
+import ./rows { Entry, Handover, HandoverReason, Place, Request }
 import ./state { Desk, State, Workload }
 
 const shortlist_size = 3
@@ -30,30 +34,86 @@ pub data Case {
 pub data Board { cases: List<Case>, writers: List<Writer> }
 
 pub fn Case.need(self) -> Need {
+  claim every other: Text { result.passed_over.has(other) == passes_over(self, other) }
+
   var passed_over = @former_writers.filter(it => it.reason is :handed_back).map(it => it.id)
   if @writer_id is some(id) { passed_over.push(id) }
   Need { recipient_id: @slot.recipient_id, topic: @slot.topic, passed_over }
 }
 
 pub fn survey(db: State, desk: Desk, now: Moment) -> Board {
-  entries = db.all_entries(desk).filter(((id, _)) => not db.departed.has(id))
-  var cases = entries.filter_map(((id, _)) => case_of(db, desk, id, now))
-  var writers = entries.map(((id, entry)) => writer_of(db, desk, id, entry))
-  writers.sort_by(it => unicode.name_key(it.name))
-  cases.sort_by(it => (Int(it.standing), it.slot.due else now, unicode.name_key(it.recipient)))
+  claim lists_everyone(db, desk.exchange_id, result.cases)
+  claim every it in result.cases { has_true_standing(db, desk.exchange_id, now, it) }
+  claim every it in result.cases { has_true_shortlist(db, desk.exchange_id, it) }
+  claim is_roster(db, desk.exchange_id, result.writers)
 
-  for edit case in cases {
-    if not case.standing.is_uncovered() { continue }
-    case.shortlist = rescue.suggest(writers, case.need())
-    case.willing_count = case.shortlist.size
-    case.shortlist.truncate(shortlist_size)
+  writers = roster(db, desk)
+  Board {
+    cases: all_cases(db, desk, now).map(it => with_shortlist(db, desk, it, writers)),
+    writers,
   }
+}
 
-  Board { cases, writers }
+pub fn roster(db: State, desk: Desk) -> List<Writer> {
+  claim is_roster(db, desk.exchange_id, result)
+
+  entries = present_entries(db, desk)
+  prove entries.all_distinct(it => it.0)
+  writers = entries.map(((id, entry)) => writer_of(db, desk, id, entry))
+  prove writers.all_distinct(it => it.id)
+  writers.sorted_by(it => unicode.name_key(it.name))
+}
+
+fn all_cases(db: State, desk: Desk, now: Moment) -> List<Case> {
+  claim lists_everyone(db, desk.exchange_id, result)
+  claim every it in result { has_true_standing(db, desk.exchange_id, now, it) }
+  claim every it in result { has_true_need(db, desk.exchange_id, it) }
+
+  entries = present_entries(db, desk)
+  prove entries.all_distinct(it => it.0)
+  cases = entries.filter_map(((id, _)) => case_of(db, desk, id, now))
+  prove cases.all_distinct(it => it.slot.recipient_id)
+  cases.sorted_by(it => (Int(it.standing), it.slot.due else now, unicode.name_key(it.recipient)))
+}
+
+fn present_entries(db: State, desk: Desk) -> List<(Text, Entry)> {
+  db.all_entries(desk).filter(((id, _)) => not db.departed.has(id))
+}
+
+fn with_shortlist(db: State, desk: Desk, case: Case, writers: [Writer]) -> Case {
+  proved require is_roster(db, desk.exchange_id, writers), has_true_need(db, desk.exchange_id, case)
+  claim result.slot == case.slot and result.standing == case.standing
+  claim has_true_shortlist(db, desk.exchange_id, result)
+
+  if not case.standing.is_uncovered() { return case }
+  var shortlist = substitutes(db, desk, case, writers)
+  willing_count = shortlist.size
+  shortlist.truncate(shortlist_size)
+  Case { ..case, shortlist, willing_count }
+}
+
+// `writers` is the roster, which a survey makes once for all of its cases.
+pub fn substitutes(db: State, desk: Desk, case: Case, writers: [Writer]) -> List<Writer> {
+  proved require is_roster(db, desk.exchange_id, writers), has_true_need(db, desk.exchange_id, case)
+  claim is_full_ranking(db, (desk.exchange_id, case.slot.recipient_id), result)
+
+  need = case.need()
+  spec place: Place = (desk.exchange_id, case.slot.recipient_id)
+  prove every it in writers { it.can_take(need) == could_step_in(db, place, it.id) }
+  ranked = rescue.suggest(writers, need)
+  prove is_ranked(db, place, ranked)
+  ranked
 }
 
 // Returns none if that member hasn't asked for a story.
 pub fn case_of(db: State, desk: Desk, recipient_id: Str, now: Moment) -> Case? {
+  claim (result is none) == (db.entry_row((desk.exchange_id, recipient_id))?.request is none)
+  claim if result is some(case) {
+    case.slot.recipient_id == recipient_id
+      and has_true_standing(db, desk.exchange_id, now, case)
+      and has_true_need(db, desk.exchange_id, case)
+  }
+
   file = try db.case_file(desk, recipient_id)
   assignment = file.assignment
   progress = assignment.map(it => Progress {
@@ -81,6 +141,9 @@ pub fn case_of(db: State, desk: Desk, recipient_id: Str, now: Moment) -> Case? {
 }
 
 fn writer_of(db: State, desk: Desk, id: Str, entry: Entry) -> Writer {
+  claim result.id == id and result.willing == entry.willing
+  claim result.unfinished == db.unfinished_count(desk.exchange_id, id)
+
   Workload { unfinished, delivered, dropped } = db.workload(desk, id)
   Writer {
     id,

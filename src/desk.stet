@@ -2,10 +2,25 @@
 import calls { Seen }
 import server/backend { Now, Tx, User }
 import ./board { Board, Case, Slot }
+import ./board_spec {
+  is_full_ranking, is_roster, has_true_shortlist, has_true_standing, lists_everyone,
+}
 import ./rescue { Writer }
 import ./state { Desk, State }
 
 export query survey(user: User, db: State, now: Now, exchange_id: Text) -> Board {
+  // Nobody who will be left without a story is missing from the desk, or shown as covered.
+  claim if succeeds {
+    lists_everyone(db, exchange_id, result.cases)
+      and every case in result.cases { has_true_standing(db, exchange_id, now, case) }
+  }
+
+  claim if succeeds {
+    every case in result.cases { has_true_shortlist(db, exchange_id, case) }
+  }
+
+  claim if succeeds { is_roster(db, exchange_id, result.writers) }
+
   board.survey(db, db.desk(user, exchange_id), now)
 }
 
@@ -17,8 +32,10 @@ export query suggestions(
   exchange_id: Text,
   recipient_id: Text,
 ) -> List<Writer> {
+  claim if succeeds { is_full_ranking(db, (exchange_id, recipient_id), result) }
+
   desk = db.desk(user, exchange_id)
-  rescue.suggest(board.survey(db, desk, now).writers, find_case(db, desk, recipient_id, now).need())
+  board.substitutes(db, desk, find_case(db, desk, recipient_id, now), board.roster(db, desk))
 }
 
 // Gives a request its first writer, or a substitute.

@@ -54,6 +54,9 @@ pub fn suggest(writers: [Writer], need: Need) -> List<Writer> {
     it.willing.has(need.topic) and it.id != need.recipient_id and not need.passed_over.has(it.id)
   }))
 
+  // Nobody is suggested twice.
+  claim if writers.all_distinct(it => it.id) { result.all_distinct(it => it.id) }
+
   willing = writers.filter(writer => writer.can_take(need))
   willing.sorted_by(writer => (writer.unfinished, writer.dropped, writer.delivered))
 }

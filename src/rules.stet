@@ -183,12 +183,7 @@ fn State.is_in_time(self, place: Place, now: Moment) -> Bool {
 }
 
 fn State.has_handed_back(self, writer_id: Str, place: Place) -> Bool {
-  claim result == any id: Text {
-    @handovers.row(id) is some(it)
-      and it.place == place
-      and it.writer_id == writer_id
-      and it.reason is :handed_back
-  }
+  claim result == @was_handed_back(place, writer_id)
 
   handovers = @handovers.all_with_key(it => it.place, place).values()
   handovers.any(it => it.writer_id == writer_id and it.reason is :handed_back)

@@ -81,7 +81,7 @@ pub fn State.case_file(self, desk: Desk, recipient_id: Str) -> CaseFile? {
     request: try @request_at(place),
     assignment: @assignments.get(place),
     is_delivered: @stories.has(place),
-    handovers: @handovers.all_with_key(it => it.place, place).values(),
+    handovers: @handovers_at(place).map(row => row.1),
   }
 }
 
@@ -90,13 +90,14 @@ pub data Workload { unfinished: Int, delivered: Int, dropped: Int }
 
 pub fn State.workload(self, desk: Desk, writer_id: Str) -> Workload {
   claim result.unfinished == @unfinished_count(desk.exchange_id, writer_id)
+  claim result.delivered == @delivered_count(desk.exchange_id, writer_id)
+  claim result.dropped == @dropped_count(desk.exchange_id, writer_id)
 
-  places = @assigned_to(writer_id).map(row => row.0)
-  handovers = @handovers.all_with_key(it => it.writer, writer_id).values()
+  held = @assigned_to(writer_id)
   Workload {
-    unfinished: places.count(it => it.0 == desk.exchange_id and not @stories.has(it)),
-    delivered: places.count(it => it.0 == desk.exchange_id and @stories.has(it)),
-    dropped: handovers.count(it => it.place.0 == desk.exchange_id),
+    unfinished: held.count(((place, _)) => place.0 == desk.exchange_id and not @stories.has(place)),
+    delivered: held.count(((place, _)) => place.0 == desk.exchange_id and @stories.has(place)),
+    dropped: @dropped_by(writer_id).count(((_, it)) => it.place.0 == desk.exchange_id),
   }
 }
 
@@ -109,6 +110,24 @@ fn State.assigned_to(self, writer_id: Str) -> List<(Place, Assignment)> {
   prove wanted.strictly_sorted((a, b) => a.0 < b.0)
   prove every row in found { wanted.has(row) }
   prove every row in wanted { found.has(row) }
+  proof same_members_sorted(found, wanted, (a, b) => a.0 < b.0)
+  found
+}
+
+fn State.dropped_by(self, writer_id: Str) -> List<(Text, Handover)> {
+  claim identical(result, @handovers.entries().filter(row => row.1.writer_id == writer_id))
+
+  found = @handovers.all_with_key(it => it.writer, writer_id).to_list()
+  spec wanted = @handovers.entries().filter(row => row.1.writer_id == writer_id)
+  proof same_members_sorted(found, wanted, (a, b) => a.0 < b.0)
+  found
+}
+
+fn State.handovers_at(self, place: Place) -> List<(Text, Handover)> {
+  claim identical(result, @handovers.entries().filter(row => row.1.place == place))
+
+  found = @handovers.all_with_key(it => it.place, place).to_list()
+  spec wanted = @handovers.entries().filter(row => row.1.place == place)
   proof same_members_sorted(found, wanted, (a, b) => a.0 < b.0)
   found
 }
@@ -166,18 +185,16 @@ pub data OwnAssignment {
 }
 
 pub fn State.own_assignments(self, user: User) -> List<OwnAssignment> {
-  @assignments.all_with_key(it => it.writer, user.id).map(row => OwnAssignment {
-    place: row.key(),
-    assignment: row.value(),
-    request: @request_at(row.key()) else panic("a request stays while it has a writer"),
-    is_delivered: @stories.has(row.key()),
+  @assigned_to(user.id).map(((place, assignment)) => OwnAssignment {
+    place,
+    assignment,
+    request: @request_at(place) else panic("a request stays while it has a writer"),
+    is_delivered: @stories.has(place),
   })
 }
 
 // Each comes with the id of the assignment that ended.
-pub fn State.own_handovers(self, user: User) -> List<(Text, Handover)> {
-  @handovers.all_with_key(it => it.writer, user.id).to_list()
-}
+pub fn State.own_handovers(self, user: User) -> List<(Text, Handover)> { @dropped_by(user.id) }
 
 pub fn State.story_by(self, user: User, assignment_id: Str) -> Story? {
   // It's the story of the assignment that was named, which is active and is the user's.
@@ -229,6 +246,16 @@ pub spec fn State.unfinished_count(self, exchange_id: Str, writer_id: Str) -> In
   @assignments.entries().count(((place, it)) => {
     place.0 == exchange_id and it.writer_id == writer_id and not @has_story(place)
   })
+}
+
+pub spec fn State.delivered_count(self, exchange_id: Str, writer_id: Str) -> Int {
+  @assignments.entries().count(((place, it)) => {
+    place.0 == exchange_id and it.writer_id == writer_id and @has_story(place)
+  })
+}
+
+pub spec fn State.dropped_count(self, exchange_id: Str, writer_id: Str) -> Int {
+  @handovers.entries().count(((_, it)) => it.place.0 == exchange_id and it.writer_id == writer_id)
 }
 
 // Whether this writer has handed the request back, and hasn't offered again.

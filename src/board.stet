@@ -1,4 +1,6 @@
 // What the desk shows: how each request is getting on, and how busy each writer is.
+part board_lemmas
+
 import unicode
 import ./account { name_of }
 import ./board_spec {
@@ -48,10 +50,7 @@ pub fn survey(db: State, desk: Desk, now: Moment) -> Board {
   claim is_roster(db, desk.exchange_id, result.writers)
 
   writers = roster(db, desk)
-  Board {
-    cases: all_cases(db, desk, now).map(it => with_shortlist(db, desk, it, writers)),
-    writers,
-  }
+  Board { cases: all_cases(db, desk, now).map(it => with_shortlist(it, writers)), writers }
 }
 
 pub fn roster(db: State, desk: Desk) -> List<Writer> {
@@ -69,9 +68,9 @@ fn all_cases(db: State, desk: Desk, now: Moment) -> List<Case> {
   claim every it in result { has_true_standing(db, desk.exchange_id, now, it) }
   claim every it in result { has_true_need(db, desk.exchange_id, it) }
 
-  entries = present_entries(db, desk)
+  entries = present_entries(db, desk).filter(((_, entry)) => entry.request is not none)
   prove entries.all_distinct(it => it.0)
-  cases = entries.filter_map(((id, _)) => case_of(db, desk, id, now))
+  cases = entries.map(((id, _)) => case_of(db, desk, id, now) else panic("they have a request"))
   prove cases.all_distinct(it => it.slot.recipient_id)
   cases.sorted_by(it => (Int(it.standing), it.slot.due else now, unicode.name_key(it.recipient)))
 }
@@ -80,28 +79,48 @@ fn present_entries(db: State, desk: Desk) -> List<(Text, Entry)> {
   db.all_entries(desk).filter(((id, _)) => not db.departed.has(id))
 }
 
-fn with_shortlist(db: State, desk: Desk, case: Case, writers: [Writer]) -> Case {
-  proved require is_roster(db, desk.exchange_id, writers), has_true_need(db, desk.exchange_id, case)
+fn with_shortlist(case: Case, writers: [Writer]) -> Case {
   claim result.slot == case.slot and result.standing == case.standing
-  claim has_true_shortlist(db, desk.exchange_id, result)
+  claim every db: State {
+    every id: Text {
+      if is_roster(db, id, writers) and has_true_need(db, id, case) {
+        has_true_shortlist(db, id, result)
+      }
+    }
+  }
 
   if not case.standing.is_uncovered() { return case }
-  var shortlist = substitutes(db, desk, case, writers)
+  var shortlist = substitutes(case, writers)
   willing_count = shortlist.size
   shortlist.truncate(shortlist_size)
   Case { ..case, shortlist, willing_count }
 }
 
-// `writers` is the roster, which a survey makes once for all of its cases.
-pub fn substitutes(db: State, desk: Desk, case: Case, writers: [Writer]) -> List<Writer> {
-  proved require is_roster(db, desk.exchange_id, writers), has_true_need(db, desk.exchange_id, case)
-  claim is_full_ranking(db, (desk.exchange_id, case.slot.recipient_id), result)
+pub fn substitutes(case: Case, writers: [Writer]) -> List<Writer> {
+  claim every db: State {
+    every id: Text {
+      if is_roster(db, id, writers) and has_true_need(db, id, case) {
+        is_full_ranking(db, (id, case.slot.recipient_id), result)
+      }
+    }
+  }
 
   need = case.need()
-  spec place: Place = (desk.exchange_id, case.slot.recipient_id)
-  prove every it in writers { it.can_take(need) == could_step_in(db, place, it.id) }
   ranked = rescue.suggest(writers, need)
-  prove is_ranked(db, place, ranked)
+  prove every db: State {
+    every id: Text {
+      if is_roster(db, id, writers) and has_true_need(db, id, case) {
+        is_full_ranking(db, (id, case.slot.recipient_id), ranked)
+      }
+    }
+  } by {
+    prove every it in writers {
+      it.can_take(need) == could_step_in(db, (id, case.slot.recipient_id), it.id)
+    }
+
+    prove is_ranked(db, (id, case.slot.recipient_id), ranked)
+  }
+
   ranked
 }
 

@@ -35,7 +35,7 @@ export query suggestions(
   claim if succeeds { is_full_ranking(db, (exchange_id, recipient_id), result) }
 
   desk = db.desk(user, exchange_id)
-  board.substitutes(db, desk, find_case(db, desk, recipient_id, now), board.roster(db, desk))
+  board.substitutes(find_case(db, desk, recipient_id, now), board.roster(db, desk))
 }
 
 // Gives a request its first writer, or a substitute.

@@ -26,20 +26,23 @@ pub data Overview {
 
 // Those that open soonest come first, and then those that have opened, from the latest.
 export query list(user: User, db: State, now: Now) -> List<Overview> {
-  all = db.exchanges.all().keys().map(id => one(user, db, now, id))
+  all = db.exchanges.all().to_list().map(((id, exchange)) => overview(user, db, now, id, exchange))
   by_date = all.sorted_by(it => it.setup.opens_at)
   by_date.filter(it => not it.has_opened) + by_date.filter(it => it.has_opened).reversed()
 }
 
 export query one(user: User, db: State, now: Now, id: Text) -> Overview {
-  exchange = db.exchange(id)
+  overview(user, db, now, id, db.exchange(id))
+}
+
+pub fn overview(user: User, db: State, now: Moment, id: Str, exchange: Exchange) -> Overview {
   Overview {
     id,
     setup: setup_of(exchange),
     has_opened: exchange.has_opened(now),
     moderators: db.seats.all().under(id).keys().map(place => account.name_of(db, place.1)),
     desk: db.desk_access(user, id),
-    gift: gifts.status(user, db, now, id),
+    gift: gifts.status(user, db, now, id, exchange),
     has_writer: db.has_writer(user, id),
   }
 }

@@ -2,7 +2,7 @@
 import calls { Seen }
 import random
 import server/backend { Now, Tx, User }
-import ./board { Slot }
+import ./board { Board, Slot }
 import ./matching
 import ./state { State }
 
@@ -18,7 +18,10 @@ export query proposal(
   exchange_id: Text,
   shuffle: Int,
 ) -> List<Pair> {
-  survey = board.survey(db, db.desk(user, exchange_id), now)
+  pair_off(board.survey(db, db.desk(user, exchange_id), now), shuffle)
+}
+
+fn pair_off(survey: Board, shuffle: Int) -> List<Pair> {
   cases = survey.cases.filter(it => it.standing is :unassigned)
   var writers =
     survey.writers.filter(it => it.has_request and it.unfinished + it.delivered + it.dropped == 0)

@@ -2,6 +2,7 @@
 import calls
 import server/backend { Now, User }
 import ./account { name_of }
+import ./rows { Exchange }
 import ./state { State }
 
 // Before opening day a request that has a writer is `sealed`, whether or not it has been delivered.
@@ -9,9 +10,15 @@ pub type GiftStatus = not_asked | waiting | sealed | late | ready
 
 pub data Gift { title: Text, body: Text, writer: Text }
 
-pub fn status(user: User, db: State, now: Moment, exchange_id: Str) -> GiftStatus {
+pub fn status(
+  user: User,
+  db: State,
+  now: Moment,
+  exchange_id: Str,
+  exchange: Exchange,
+) -> GiftStatus {
   if db.own_entry(user, exchange_id)?.request is none { return :not_asked }
-  if db.exchange(exchange_id).has_opened(now) {
+  if exchange.has_opened(now) {
     if db.story_for(user, exchange_id, now) is none { :late } else { :ready }
   } else {
     if db.has_writer(user, exchange_id) { :sealed } else { :waiting }

@@ -14,6 +14,7 @@ import server/private_rows
 import server/saved_state
 import ./people
 import ./routes
+import ./secrecy
 import ./state { database }
 
 // No other code can look inside a saved story.

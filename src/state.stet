@@ -2,7 +2,9 @@
 // the reply is sent.
 part access
 part changes
+part knowledge
 part rules
+part state_lemmas
 
 import calls
 import server/backend { User }

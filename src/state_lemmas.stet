@@ -1,0 +1,104 @@
+// Lemmas for secrecy.stet: a walk finds the same rows in two states that look alike.
+part of state
+
+// If two states agree on the rows that a test picks, they list and count them alike.
+proof fn same_assignments(a: State, b: State, picks: fn((Place, Assignment)) -> Bool) {
+  spec in_a = a.assignments.entries()
+  spec in_b = b.assignments.entries()
+
+  require every row in a.assignments.entries() {
+    if picks(row) { identical(b.assignments.row(row.0), some(row.1)) }
+  }
+
+  require every row in b.assignments.entries() {
+    if picks(row) { identical(a.assignments.row(row.0), some(row.1)) }
+  }
+
+  claim identical(in_a.filter(picks), in_b.filter(picks)) and in_a.count(picks) == in_b.count(picks)
+
+  same_members_sorted(in_a.filter(picks), in_b.filter(picks), (x, y) => x.0 < y.0)
+  filter_is(in_a, picks)
+  filter_is(in_b, picks)
+}
+
+proof fn same_handovers(a: State, b: State, picks: fn((Text, Handover)) -> Bool) {
+  spec in_a = a.handovers.entries()
+  spec in_b = b.handovers.entries()
+
+  require every row in a.handovers.entries() {
+    if picks(row) { identical(b.handovers.row(row.0), some(row.1)) }
+  }
+
+  require every row in b.handovers.entries() {
+    if picks(row) { identical(a.handovers.row(row.0), some(row.1)) }
+  }
+
+  claim identical(in_a.filter(picks), in_b.filter(picks)) and in_a.count(picks) == in_b.count(picks)
+
+  same_members_sorted(in_a.filter(picks), in_b.filter(picks), (x, y) => x.0 < y.0)
+  filter_is(in_a, picks)
+  filter_is(in_b, picks)
+}
+
+pub proof fn same_own_rows(a: State, b: State, user: User, now: Moment) {
+  require look_alike(a, b, user.id, now)
+  claim if a.own_assignments(user) returns first {
+    if b.own_assignments(user) returns second { identical(first, second) }
+  }
+
+  claim identical(a.own_handovers(user), b.own_handovers(user))
+
+  same_assignments(a, b, row => row.1.writer_id == user.id)
+  same_handovers(a, b, row => row.1.writer_id == user.id)
+}
+
+// Whether two states have the same rows, as far as this exchange's desk is concerned.
+pub spec fn desks_look_alike(a: State, b: State, exchange_id: Text) -> Bool {
+  identical(a.entries, b.entries)
+    and identical(a.names, b.names)
+    and identical(a.departed, b.departed)
+    and (every place: Place {
+      if place.0 == exchange_id {
+        identical(a.assignments.row(place), b.assignments.row(place))
+          and a.has_story(place) == b.has_story(place)
+      }
+    })
+    and every id: Text {
+      if a.handovers.row(id)?.place.0 == exchange_id
+          or b.handovers.row(id)?.place.0 == exchange_id {
+        identical(a.handovers.row(id), b.handovers.row(id))
+      }
+    }
+}
+
+pub proof fn same_desk_rows(a: State, b: State, desk: Desk, id: Text) {
+  require desks_look_alike(a, b, desk.exchange_id)
+  claim identical(a.case_file(desk, id), b.case_file(desk, id))
+  claim identical(a.workload(desk, id), b.workload(desk, id))
+
+  same_handovers(a, b, row => row.1.place == (desk.exchange_id, id))
+  same_assignments(
+    a,
+    b,
+    ((place, it)) => place.0 == desk.exchange_id and it.writer_id == id and a.has_story(place),
+  )
+  same_assignments(
+    a,
+    b,
+    ((place, it)) => place.0 == desk.exchange_id and it.writer_id == id and not a.has_story(place),
+  )
+  same_handovers(a, b, ((_, it)) => it.place.0 == desk.exchange_id and it.writer_id == id)
+  count_same(
+    b.assignments.entries(),
+    ((place, it)) => place.0 == desk.exchange_id and it.writer_id == id and a.has_story(place),
+    ((place, it)) => place.0 == desk.exchange_id and it.writer_id == id and b.has_story(place),
+  )
+  count_same(
+    b.assignments.entries(),
+    ((place, it)) => place.0 == desk.exchange_id and it.writer_id == id and not a.has_story(place),
+    ((place, it)) => place.0 == desk.exchange_id and it.writer_id == id and not b.has_story(place),
+  )
+  prove a.unfinished_count(desk.exchange_id, id) == b.unfinished_count(desk.exchange_id, id)
+  prove a.delivered_count(desk.exchange_id, id) == b.delivered_count(desk.exchange_id, id)
+  prove a.dropped_count(desk.exchange_id, id) == b.dropped_count(desk.exchange_id, id)
+}

@@ -55,9 +55,11 @@ pub fn State.set_exchange(edit self, desk: Desk, take changed: Exchange) {
 }
 
 fn State.first_due_after(self, exchange_id: Str, moment: Moment) -> Place? {
-  @assignments.keys_in(:under(exchange_id)).first_where(place => {
-    @assignments.get(place) is some(it) and it.due > moment and not @stories.has(place)
-  })
+  @assignments.keys_in(:under(exchange_id)).filter(place => @is_due_after(place, moment)).first()
+}
+
+fn State.is_due_after(self, place: Place, moment: Moment) -> Bool {
+  @assignments.get(place) is some(it) and it.due > moment and not @stories.has(place)
 }
 
 // Makes this the request's only writer, in place of any that it had.

@@ -1,9 +1,15 @@
+import calls { Edit, Seen }
 import test_tabs { css }
-import server/scenarios { anonymous, becomes_true, wait }
+import server/scenarios { Reply, TestClient, anonymous, becomes_true, wait }
 import server/two_worlds
-import ./circle { asking, gather, march, tale }
-import ./main { play }
+import ./account { signed_in }
+import ./circle { Circle, Player, asking, gather, march, tale }
+import ./desk
 import ./exchanges
+import ./first_round
+import ./main { play }
+import ./people
+import ./writing
 
 with scenarios
 
@@ -71,19 +77,109 @@ test "a recipient's envelope opens by itself on opening day" with test_tabs {
 // Each of these plays its scene twice, changing only the secret. The outsiders then make every call
 // that the server has, and the test fails if any reply differs.
 
-test "no call tells a recipient who their writer is, even if the recipient is a moderator" {
-  set_time_limit(10m)
+// These are the calls for which two_worlds can't make up arguments. Each outsider sends them as if
+// they had guessed the request's true assignment and deadline.
+fn pry(circle: Circle, recipient: Player, outsiders: [TestClient]) {
+  slot = circle.case_of(recipient).slot
+  id = slot.assignment_id else "none"
+  for outsider in outsiders {
+    name = outsider.send(Server.account.my_name()) catch _ { "Nobody" }
+    _ = outsider.post_call(Server.account.rename(Edit.of(name, "Cy")))
+    _ = outsider.post_call(Server.desk.suggestions(circle.id, recipient.id))
+    _ = outsider.post_call(Server.desk.move_deadline(circle.id, Seen.of(slot), march(9)))
+    _ = outsider.post_call(Server.desk.assign(circle.id, Seen.of(slot), circle.cy.id, march(9)))
+    _ = outsider.post_call(
+      Server.writing.deliver(id, Edit.of(some(tale("The Attic")), some(tale("Forged"))))
+    )
+    _ = outsider.post_call(Server.writing.hand_back(id))
+    _ = outsider.post_call(Server.writing.offer_again(id))
+    _ = outsider.post_call(Server.people.withdraw(circle.cy.id))
+  }
+}
+
+// Max is a moderator, though not at this desk, and is writing for Bo.
+fn add_max(circle: Circle) -> Player {
+  max = circle.add("Max", asking("Ghosts", ["Heists"]), role: :moderator)
+  circle.assign(circle.bo, max)
+  max
+}
+
+// What becomes of the secret writer, who is Cy in one world and Di in the other.
+type Fate = stays | steps_in | is_replaced | hands_back | leaves
+
+test "no call tells a recipient who their writer is or was, even if the recipient is a moderator" {
+  set_time_limit(20m)
+  fate: Fate = each(:stays, :steps_in, :is_replaced, :hands_back, :leaves)
   two_worlds.run(play, worlds => {
     circle = gather()
-    max = circle.add("Max", asking("Ghosts", ["Heists"]), role: :moderator)
-    circle.assign(circle.bo, max)
+    max = add_max(circle)
+    if fate is :steps_in { circle.assign(max, circle.ann) }
     (to_cy, to_di) = (circle.assigning(max, circle.cy), circle.assigning(max, circle.di))
+    outsiders = [copy max.client, copy circle.ann.client]
     _ = worlds.secretly_either(
       owner: circle.mo.client,
-      outsiders: [copy max.client, copy circle.ann.client],
+      outsiders: outsiders,
       () => circle.mo.client.post_call(to_cy),
       () => circle.mo.client.post_call(to_di),
     )
+
+    match fate {
+      :stays | :steps_in => {}
+      :is_replaced => circle.assign(max, circle.ann)
+      :hands_back => {
+        writer = if circle.case_of(max).writer == "Cy" { circle.cy } else { circle.di }
+        writer.client.send(Server.writing.hand_back(writer.commission().id))
+      }
+      :leaves => max.client.send(Server.people.set_disabled(circle.cy.id, true))
+    }
+
+    pry(circle, max, outsiders)
+  })
+}
+
+test "no call tells a recipient that their writer has been replaced" {
+  set_time_limit(10m)
+  two_worlds.run(play, worlds => {
+    circle = gather()
+    circle.assign(circle.ann, circle.bo)
+    (replacing, outsiders) =
+      (circle.assigning(circle.ann, circle.di, due: march(15)), [copy circle.ann.client])
+    _ = worlds.secretly(
+      owner: circle.mo.client,
+      outsiders: outsiders,
+      () => circle.mo.client.post_call(replacing),
+    )
+    pry(circle, circle.ann, outsiders)
+  })
+}
+
+// The call that accepts the first shuffle in which this writer gets this request.
+fn matching(circle: Circle, recipient: Player, writer: Player) -> calls.ExportCall<()> {
+  for shuffle in 0..20 {
+    pairs = circle.mo.client.send(Server.first_round.proposal(circle.id, shuffle))
+    if pairs.any(it => it.slot.recipient_id == recipient.id and it.writer_id == writer.id) {
+      return Server.first_round.accept(circle.id, shuffle, Seen.of(pairs), march(10))
+    }
+  }
+
+  panic("no shuffle pairs them")
+}
+
+test "no call tells a recipient whom they were matched with" {
+  set_time_limit(10m)
+  two_worlds.run(play, worlds => {
+    circle = gather()
+    max = add_max(circle)
+    eve = circle.add("Eve", asking("Ghosts", ["Ghosts"]))
+    (to_cy, to_eve) = (matching(circle, max, circle.cy), matching(circle, max, eve))
+    _ = worlds.secretly_either(
+      owner: circle.mo.client,
+      outsiders: [copy max.client],
+      () => circle.mo.client.post_call(to_cy),
+      () => circle.mo.client.post_call(to_eve),
+    )
+
+    pry(circle, max, [copy max.client])
   })
 }
 
@@ -98,6 +194,8 @@ test "no call tells a recipient anything about their story before opening day" {
       outsiders: [copy circle.ann.client, anonymous()],
       () => circle.bo.client.post_call(delivering),
     )
+
+    pry(circle, circle.ann, [copy circle.ann.client, anonymous()])
   })
 }
 
@@ -114,5 +212,7 @@ test "no call shows the desk what's in a story, even after opening day" {
       () => circle.bo.client.post_call(attic),
       () => circle.bo.client.post_call(cellar),
     )
+
+    pry(circle, circle.ann, [copy circle.mo.client])
   })
 }

@@ -1,7 +1,8 @@
 // Proves that a user's replies depend only on what knowledge.stet says they may know. Each function
 // makes the same call on any two states that look alike to the user, and compares the outcomes.
 // Nothing calls this code. Add a function for each new export that reads the private tables.
-import server/backend { Now, User }
+import calls { Edit, Seen }
+import server/backend { Now, Staff, Tx, User }
 import ./board
 import ./desk
 import ./entries
@@ -119,4 +120,187 @@ pub fn proposal(a: State, b: State, user: User, now: Now, id: Text, shuffle: Int
   }
 
   agree(a, b, db => first_round.proposal(user, db, now, id, shuffle))
+}
+
+// ## Mutations
+
+type Write<T, E> = fn(edit State, edit Tx) -> T fails E
+
+fn run<T, E>(take db: State, take tx: Tx, write: Write<T, E>) -> (Outcome<T, E>, State) {
+  // allow(lost-edit): this is a dry run, and nothing is meant to be saved.
+  reply = write(edit db, edit tx) catch refusal { return (:refused(refusal), db) }
+  (:replied(reply), db)
+}
+
+// The states have to look alike afterward too, or a write could copy a secret to where a query
+// shows it. A write that's refused saves nothing.
+fn stay_alike<T, E>(a: State, b: State, tx: Tx, write: Write<T, E>) -> Proof {
+  ((first, next_a), (second, next_b)) = (run(copy a, copy tx, write), run(copy b, copy tx, write))
+  proof_only(
+    identical(first, second)
+      and (first is :refused(_) or look_alike(next_a, next_b, tx.user_id, tx.now))
+  )
+}
+
+pub fn saving_entry(
+  a: State,
+  b: State,
+  user: User,
+  tx: Tx,
+  id: Text,
+  change: Edit<entries.Entry>,
+) -> Proof fails nothing {
+  proved require tx.user_id == user.id, look_alike(a, b, user.id, tx.now)
+  claim result
+
+  stay_alike(a, b, tx, (db, own_tx) => entries.save(user, edit db, edit own_tx, id, change))
+}
+
+pub fn withdrawing(
+  a: State,
+  b: State,
+  user: User,
+  tx: Tx,
+  id: Text,
+  seen: Seen<entries.Entry>,
+) -> Proof fails nothing {
+  proved require tx.user_id == user.id, look_alike(a, b, user.id, tx.now)
+  claim result
+
+  proof state.same_own_rows(a, b, user, tx.now)
+  stay_alike(a, b, tx, (db, own_tx) => entries.withdraw(user, edit db, edit own_tx, id, seen))
+}
+
+pub fn delivering(
+  a: State,
+  b: State,
+  user: User,
+  tx: Tx,
+  id: Text,
+  change: Edit<writing.Manuscript?>,
+) -> Proof fails nothing {
+  proved require tx.user_id == user.id, look_alike(a, b, user.id, tx.now)
+  claim result
+
+  stay_alike(a, b, tx, (db, own_tx) => writing.deliver(user, edit db, edit own_tx, id, change))
+}
+
+pub fn handing_back(a: State, b: State, user: User, tx: Tx, id: Text) -> Proof fails nothing {
+  proved require tx.user_id == user.id, look_alike(a, b, user.id, tx.now)
+  claim result
+
+  stay_alike(a, b, tx, (db, own_tx) => writing.hand_back(edit db, edit own_tx, id))
+}
+
+pub fn offering_again(a: State, b: State, user: User, tx: Tx, id: Text) -> Proof fails nothing {
+  proved require tx.user_id == user.id, look_alike(a, b, user.id, tx.now)
+  claim result
+
+  stay_alike(a, b, tx, (db, own_tx) => writing.offer_again(edit db, edit own_tx, id))
+}
+
+pub fn moving_deadline(
+  a: State,
+  b: State,
+  user: User,
+  tx: Tx,
+  id: Text,
+  seen: Seen<board.Slot>,
+  due: Moment,
+) -> Proof fails nothing {
+  proved require tx.user_id == user.id, look_alike(a, b, user.id, tx.now)
+  claim result
+
+  if outcome(() => a.desk(user, id)) is :replied(seat) {
+    proof board.same_case(a, b, seat, seen.value.recipient_id, tx.now)
+  }
+
+  stay_alike(
+    a,
+    b,
+    tx,
+    (db, own_tx) => desk.move_deadline(user, edit db, edit own_tx, id, seen, due),
+  )
+}
+
+pub fn updating(
+  a: State,
+  b: State,
+  user: User,
+  tx: Tx,
+  now: Now,
+  id: Text,
+  change: Edit<exchanges.Setup>,
+) -> Proof fails nothing {
+  proved require tx.user_id == user.id, tx.now <= now, look_alike(a, b, user.id, tx.now)
+  claim result
+
+  if outcome(() => a.desk(user, id)) is :replied(seat) {
+    proof state.same_deadlines(a, b, seat.exchange_id)
+  }
+
+  stay_alike(a, b, tx, (db, _) => exchanges.update(user, edit db, now, id, change))
+}
+
+// For the rest, only the replies are compared. A seat rightly shows its holder more, and a new
+// assignment has a random id.
+fn reply_alike<T, E>(a: State, b: State, tx: Tx, write: Write<T, E>) -> Proof {
+  ((first, _), (second, _)) = (run(copy a, copy tx, write), run(copy b, copy tx, write))
+  proof_only(identical(first, second))
+}
+
+pub fn joining_desk(a: State, b: State, user: User, tx: Tx, staff: Staff, id: Text) -> Proof
+    fails nothing {
+  proved require tx.user_id == user.id, look_alike(a, b, user.id, tx.now)
+  claim result
+
+  reply_alike(a, b, tx, (db, own_tx) => exchanges.join_desk(staff, edit db, edit own_tx, id))
+}
+
+pub fn assigning(
+  a: State,
+  b: State,
+  user: User,
+  tx: Tx,
+  id: Text,
+  seen: Seen<board.Slot>,
+  writer_id: Text,
+  due: Moment,
+) -> Proof fails nothing {
+  proved require tx.user_id == user.id, look_alike(a, b, user.id, tx.now)
+  claim result
+
+  if outcome(() => a.desk(user, id)) is :replied(seat) {
+    proof board.same_case(a, b, seat, seen.value.recipient_id, tx.now)
+  }
+
+  reply_alike(
+    a,
+    b,
+    tx,
+    (db, own_tx) => desk.assign(user, edit db, edit own_tx, id, seen, writer_id, due),
+  )
+}
+
+// This leaves out a caller who is at that exchange's desk.
+pub fn accepting(
+  a: State,
+  b: State,
+  user: User,
+  tx: Tx,
+  id: Text,
+  shuffle: Int,
+  seen: Seen<List<first_round.Pair>>,
+  due: Moment,
+) -> Proof fails nothing {
+  proved require tx.user_id == user.id, look_alike(a, b, user.id, tx.now)
+  claim result
+
+  if a.seats.has((id, user.id)) { return proof_only(true) }
+  reply_alike(
+    a,
+    b,
+    tx,
+    (db, own_tx) => first_round.accept(user, edit db, edit own_tx, id, shuffle, seen, due),
+  )
 }

@@ -102,3 +102,32 @@ pub proof fn same_desk_rows(a: State, b: State, desk: Desk, id: Text) {
   prove a.delivered_count(desk.exchange_id, id) == b.delivered_count(desk.exchange_id, id)
   prove a.dropped_count(desk.exchange_id, id) == b.dropped_count(desk.exchange_id, id)
 }
+
+pub proof fn same_deadlines(a: State, b: State, exchange_id: Text) {
+  require desks_look_alike(a, b, exchange_id)
+  claim every moment: Moment {
+    if a.first_due_after(exchange_id, moment) returns first {
+      if b.first_due_after(exchange_id, moment) returns second { identical(first, second) }
+    }
+  } by {
+    same_deadline(a, b, exchange_id, moment)
+  }
+}
+
+proof fn same_deadline(a: State, b: State, exchange_id: Text, moment: Moment) {
+  require desks_look_alike(a, b, exchange_id)
+  claim if a.first_due_after(exchange_id, moment) returns first {
+    if b.first_due_after(exchange_id, moment) returns second { identical(first, second) }
+  }
+
+  places = a.assignments.keys_in(:under(exchange_id))
+  same_members_sorted(places, b.assignments.keys_in(:under(exchange_id)), (x, y) => x < y)
+  prove every place in places { place.0 == exchange_id }
+  prove every place: Place {
+    if place.0 == exchange_id {
+      a.is_due_after(place, moment) == b.is_due_after(place, moment)
+    }
+  }
+
+  filter_same(places, it => a.is_due_after(it, moment), it => b.is_due_after(it, moment))
+}

@@ -101,15 +101,13 @@ pub fn State.workload(self, desk: Desk, writer_id: Str) -> Workload {
   }
 }
 
+// ## Walks by index, each with a claim that says which rows it finds
+
 fn State.assigned_to(self, writer_id: Str) -> List<(Place, Assignment)> {
   claim identical(result, @assignments.entries().filter(row => row.1.writer_id == writer_id))
 
   found = @assignments.all_with_key(it => it.writer, writer_id).to_list()
   spec wanted = @assignments.entries().filter(row => row.1.writer_id == writer_id)
-  prove found.strictly_sorted((a, b) => a.0 < b.0)
-  prove wanted.strictly_sorted((a, b) => a.0 < b.0)
-  prove every row in found { wanted.has(row) }
-  prove every row in wanted { found.has(row) }
   proof same_members_sorted(found, wanted, (a, b) => a.0 < b.0)
   found
 }

@@ -4,11 +4,11 @@ part board_lemmas
 import unicode
 import ./account { name_of }
 import ./board_spec {
-  is_full_ranking, is_roster, could_step_in, is_ranked, has_true_need, has_true_shortlist,
-  has_true_standing, lists_everyone, passes_over,
+  could_step_in, has_true_need, has_true_shortlist, has_true_standing, is_full_ranking, is_ranked,
+  is_roster, lists_everyone, passes_over,
 }
 import ./rescue { Need, Progress, Standing, Writer }
-import ./rows { Entry, Handover, HandoverReason, Place, Request }
+import ./rows { Entry, HandoverReason }
 import ./state { Desk, State, Workload }
 
 const shortlist_size = 3

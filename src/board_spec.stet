@@ -1,6 +1,6 @@
 // What the desk has to show, in terms of the saved rows. The claims in board.stet and desk.stet use
 // these. They share no helper with the code that they judge.
-import ./board { Board, Case }
+import ./board { Case }
 import ./rescue { Writer }
 import ./rows { Place }
 import ./state { State }

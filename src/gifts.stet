@@ -26,6 +26,8 @@ pub fn status(
 }
 
 export query open(user: User, db: State, now: Now, exchange_id: Text) -> Gift {
+  claim succeeds == (db.story_for(user, exchange_id, now) is not none)
+
   // It's the user's own story, under its writer's name, and opening day has come.
   claim if succeeds {
     db.story_for(user, exchange_id, now) is some((saved, by))

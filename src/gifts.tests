@@ -1,8 +1,8 @@
 import calls { Edit, Seen }
 import test_tabs { css }
-import server/scenarios { Reply, TestClient, anonymous, becomes_true, wait }
+import server/scenarios { TestClient, anonymous, becomes_true, wait }
 import server/two_worlds
-import ./account { signed_in }
+import ./account
 import ./circle { Circle, Player, asking, gather, march, tale }
 import ./desk
 import ./exchanges

@@ -223,6 +223,7 @@ pub fn moving_deadline(
   )
 }
 
+// `now` is the time of the change, so it's never before `tx.now`.
 pub fn updating(
   a: State,
   b: State,

@@ -42,7 +42,7 @@ Requests:
 - Before opening day a recipient is told whether their request has a writer, but not whether the story has come.
 - A writer can hand back an undelivered request, which is uncovered at once.
 - A replaced writer can be suggested again. That's a new assignment, and their old screen still can't deliver.
-- Among substitutes with equally few unfinished assignments, those who have dropped fewest come first, then those who have delivered fewest, and then it goes by name.
+- Among substitutes with equally few unfinished assignments, those who have dropped fewest come first, then those who have delivered fewest, and then it goes by name. Each assignment that was handed back or replaced counts as dropped, even if its request has since gone.
 - After opening day there are no new requests, but people can still offer to write, and rescues go on with later deadlines. A late story can be read as soon as it comes.
 - A story is plain text of up to 150,000 characters. Its writer can revise it at any time, even after opening day.
 - A disabled member isn't listed or suggested, and their undelivered assignments are uncovered at once. Enabling them undoes that.

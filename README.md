@@ -11,32 +11,50 @@ Sign in as that admin and start an exchange. Others join with a code that's mail
 `stet prove` proves the claims, and `stet test --scripts` runs the tests. Those and `stet run --watch` need Node 22.15 or later.
 
 ## What's proved
-For every mutation, including any that's added later (src/rules.stet):
-- Only a request's active writer can save its story. A delivered story is never removed, and its writer is never replaced.
-- Nobody is assigned their own request, or a topic that they haven't ticked at the time.
-- Only those at an exchange's desk change it, assign writers or set deadlines. A writer can only hand a request back.
+The proofs take the store's word for its tables, and trust sign-in to say who is calling. They say nothing of a call that panics, or of the page.
+
+**Every mutation keeps these rules,** including any that's added later (src/rules.stet):
+- Only a request's active writer can save its story, which is saved in its recipient's name. A delivered story is never removed, and its writer is never replaced.
+- Nobody is assigned their own request, a topic that they haven't ticked at the time, or a request that they've handed back and not offered to take again.
+- Only those at an exchange's desk change it, assign writers or set deadlines. Only its own writer hands a request back, or offers again.
+- An assignment that ends leaves a record of its request and writer, which is never removed or made up, and its id is never active again. That a new id is unused is checked on every call.
+- A new deadline is in the future. No change puts an unfinished story's deadline after an opening day that's still to come, whichever of the two it moves.
 - Only a moderator joins a desk, nobody leaves one, and nobody there has a request in that exchange.
 - Only a member changes their own entry, and a request doesn't change while it has a writer.
 - An exchange that has opened stays open.
 
-For the functions that decide (src/access.stet, src/changes.stet and src/rescue.stet):
-- The function that gives a recipient their story and its writer gives neither before opening day. The only other one that can open a story answers only someone who names an active assignment of their own. That each picks the right story is only tested.
-- A delivery is accepted only when it names an assignment that's still active and is the caller's.
-- From a given list of writers, the suggestions are all those who ticked the topic, except the recipient and any who are passed over, with the fewest unfinished first. Making that list, and counting their assignments, is only tested.
-- Given a request's deadline and whether it's delivered, it counts as covered only if it has a story, or a writer who is still here and still has time. Looking those up is only tested.
-
 A recipient can't have two active writers, because assignments are stored by recipient.
 
+**Stories reach the right person** (src/access.stet, changes.stet, writing.stet and gifts.stet):
+- A delivery is accepted only when it names an assignment that's still active and is the caller's. The story in its reply is then saved for that assignment's recipient. That this is the text that was sent is only tested.
+- From opening day and not before, a recipient can open the story that was saved for them in that exchange, and is told that request's writer. Looking up the writer's name is only tested.
+- The function that reads a story for its writer gives just the story of the active assignment that they name. No other code can look inside one.
+
+**The desk is true to the saved rows** (src/desk.stet, in the terms of src/board_spec.stet):
+- It lists every request once, apart from those of members who have left. One is shown as covered just when it has a story, or a writer who is still here and still has time.
+- A request's suggestions are all the present members who ticked its topic, except its recipient, its writer, and any who handed it back and haven't offered again. Each has their true count of unfinished assignments, and the fewest come first.
+- An uncovered request's shortlist follows the same rules, and only leaves someone out for three who are no busier.
+
+**Replies don't give away a story or its writer** (src/secrecy.stet). src/knowledge.stet says what each person may know. Before opening day, a recipient only knows whether they have a writer, and a desk never knows what's in a story.
+- No reply or refusal from the exports in desk, entries, exchanges, first_round, gifts and writing depends on anything else about assignments, former writers or stories. That leaves out starting an exchange, and accepting a match at one's own desk.
+- Nor does a write move such a secret to where its caller could read it. That leaves out starting an exchange, joining a desk, assigning and accepting a match.
+- An export that's added later needs its own lines there. Timing and mail aren't covered, and nor is what someone can work out for themselves, as in a circle of two.
+
+## What's checked at run time
+- Only a moderator sets someone else's name, or says who has left.
+- A new release tests the rows that it finds for two things: no ended assignment is active, and each story has its recipient's name and a writer. The other rules only judge new changes.
+
 ## What's only tested
-- That no other reply gives away a story or its writer. src/gifts.tests plays scenes twice with different secrets, and compares the replies, though it can't make up arguments for a few writes, which it lists. A recipient does learn whether their request has a writer.
+- That a fair request is accepted. src/model.tests plays generated histories on the server and on a plain model. It also compares why each request is uncovered, how ties are broken, and the other counts.
+- That the whole running server keeps the secrets, on every route. src/gifts.tests plays scenes twice with different secrets, and compares the replies. They include a writer who steps in, is replaced, hands back, leaves or is matched.
 - That matching everyone at once covers as many requests as can be. It's compared with a search of every pairing, in small circles.
-- Old screens, races, lost replies, crashes, restarts, and the largest story.
-- Accounts, mail, the limits on deadlines, and everything that the page shows.
+- That a decision or a revision from an out-of-date screen is refused. Also races, lost replies, crashes, restarts, and the largest story.
+- Accounts, mail, the rules on topics and withdrawing, and everything that the page shows.
 
 The rules are about accounts, so an admin who gives a second account of their own a moderator's role can use it to look at a desk. Whoever can read the server's disk can read everything.
 
 ## Reading the code
-Start with src/rows.stet and src/state.stet, which are what's saved. The State's three parts are rules.stet, access.stet for who sees what, and changes.stet. src/rescue.stet ranks substitutes. The files that src/routes.stet lists export what the screens in site/src/ call.
+Start with src/rows.stet and src/state.stet, which are what's saved. The State's main parts are rules.stet, access.stet for who sees what, and changes.stet. src/board.stet works out what the desk shows, and src/rescue.stet ranks substitutes. The files that src/routes.stet lists export what the screens in site/src/ call. board_spec.stet, knowledge.stet, secrecy.stet and the two files of lemmas are only for proofs.
 
 The page uses Stet's look, data tables, dialogs, menus, toasts, MultiSelect, avatars and icons. It leaves out widgets/tabs, since each of the desk's sections has an address and so is a link. Members tick topics with checkboxes and not a MultiSelect, and substitutes are radio buttons and not a combobox, so that every choice and its rank is in view.
 

@@ -116,3 +116,47 @@ test "a moderator who joins the desk is only asked what they'd write" with test_
     expect tab.texts(css(".entry .topic")) == ["Ghosts"]
   })
 }
+
+test "a member who is given a writer while changing their entry can still save their ticks"
+    with test_tabs {
+  play(() => {
+    circle = gather()
+    tab = circle.ann.client.open_tab("/exchanges/{circle.id}/entry")
+    tab.type("A note for your writer", "No clowns.")
+    tab.click("Romance")
+    circle.assign(circle.ann, circle.bo)
+    wait(5s)
+    expect tab.screen().contains("No clowns.")
+    tab.click("Save my entry")
+    expect circle.ann.entry() == asking("Ghosts", ["Ghosts", "Heists", "Romance"])
+  })
+}
+
+test "a newcomer whose form is open when the exchange opens can still offer to write"
+    with test_tabs {
+  play(() => {
+    (circle, eve) = (gather(opening_day: 1), joined("eve"))
+    wait(march(1) - Clock.now() - 10s)
+    tab = eve.open_tab("/exchanges/{circle.id}/entry")
+    tab.click("Ghosts")
+    wait(20s)
+    tab.click("Save my entry")
+    expect eve.send(Server.entries.mine(circle.id)) == offering(["Ghosts"])
+  })
+}
+
+test "a tick on a topic that's then removed doesn't stop the form" with test_tabs {
+  play(() => {
+    (mo, _) = invited("mo", :moderator)
+    (id, ann) = (mo.send(Server.exchanges.start(spring())), joined("ann"))
+    tab = ann.open_tab("/exchanges/{id}/entry")
+    tab.type("Topic", "Heists")
+    tab.click("Ghosts")
+    tab.click("Romance")
+    fewer = Setup { ..spring(), topics: ["Ghosts", "Heists"] }
+    _ = mo.send(Server.exchanges.update(id, Edit.of(spring(), fewer)))
+    wait(5s)
+    tab.click("Save my entry")
+    expect ann.send(Server.entries.mine(id)).willing == ["Ghosts"]
+  })
+}

@@ -55,10 +55,15 @@ pub fn Circle.add(self, name: Str, entry: Entry, role: Role = :member) -> Player
 }
 
 fn entrant(exchange_id: Str, name: Str, entry: Entry, role: Role = :member) -> Player {
-  (client, id) = invited(name, role)
-  player = Player { client, id, exchange_id }
+  player = newcomer(exchange_id, name, role: role)
   player.enter(entry)
   player
+}
+
+// Someone who has no entry yet.
+pub fn newcomer(exchange_id: Str, name: Str, role: Role = :member) -> Player {
+  (client, id) = invited(name, role)
+  Player { client, id, exchange_id }
 }
 
 pub fn Player.entry(self) -> Entry { @client.send(Server.entries.mine(@exchange_id)) }

@@ -1,10 +1,12 @@
-import test_tabs { css }
-import server/scenarios { wait }
+import test_tabs { BrowserTab, css }
+import server/scenarios { TestClient, wait }
 import ./account { joined }
-import ./circle { asking, gather, march, offering, spring }
+import ./circle { Player, asking, gather, march, newcomer, offering, spring }
+import ./desk
 import ./exchanges { Setup }
 import ./main { play }
 import ./people { invited }
+import ./writing
 
 with scenarios
 
@@ -159,4 +161,89 @@ test "a tick on a topic that's then removed doesn't stop the form" with test_tab
     tab.click("Save my entry")
     expect ann.send(Server.entries.mine(id)).willing == ["Ghosts"]
   })
+}
+
+// What a member does in their entry form, and what happens elsewhere while it's open.
+type Event =
+  | switch_request
+  | choose(Genre)
+  | write_note
+  | tick(Genre)
+  | get_writer
+  | lose_writer
+  | set_last_topic(Genre)
+  | join_desk
+  | reach_opening_day
+
+table Genre | label: Str {
+  ghosts    | "Ghosts"
+  heists    | "Heists"
+  romance   | "Romance"
+}
+
+type Events = List<Event> where it.size <= 8
+
+test "whatever happens while an entry form is open, it saves just what it shows" (
+  has_entered: Bool,
+  events: Events,
+) with test_tabs {
+  set_time_limit(5m)
+  play(() => {
+    mo = invited("mo", :moderator).0
+    id = mo.send(Server.exchanges.start(Setup { ..spring(), opens_at: Clock.now() + 1m }))
+    (ann, bo) = (newcomer(id, "Ann", role: :moderator), newcomer(id, "Bo"))
+    bo.enter(offering(["Ghosts"]))
+    if has_entered { ann.enter(asking("Ghosts", ["Ghosts"])) }
+    tab = ann.client.open_tab("/exchanges/{id}/entry")
+    for event in events {
+      make_happen(event, tab, mo, ann, bo)
+      wait(3s)
+    }
+
+    // She fills in whatever is missing, as far as she can see.
+    if not tab.is_checked("Ghosts") { tab.click("Ghosts") }
+    if tab.is_visible("Topic") { tab.type("Topic", "Ghosts") }
+    shown = shown_entry(tab, ann.entry())
+    tab.click("Save my entry")
+
+    // If what's saved has changed under the form, the first press only points that out.
+    if tab.is_visible("Save my entry") { tab.click("Save my entry") }
+    expect ann.entry() == shown and tab.address() == "/exchanges/{id}"
+  })
+}
+
+// Does nothing if that isn't possible just now.
+fn make_happen(event: Event, tab: BrowserTab, mo: TestClient, ann: Player, bo: Player) {
+  id = ann.exchange_id
+  setup = mo.send(Server.exchanges.one(id)).setup
+  match event {
+    :switch_request => if tab.is_visible("I'd like a story") { tab.click("I'd like a story") }
+    :choose(genre) => if tab.is_visible("Topic") and setup.topics.has(genre.label) {
+      tab.type("Topic", genre.label)
+    }
+    :write_note => if tab.is_visible("Topic") { tab.type("A note for your writer", "No clowns.") }
+    :tick(genre) => if setup.topics.has(genre.label) { tab.click(genre.label) }
+    :get_writer => for case in mo.send(Server.desk.survey(id)).cases {
+      _ = mo.post_call(Server.desk.assign(id, Seen.of(case.slot), bo.id, setup.opens_at))
+    }
+    :lose_writer => for it in bo.client.send(Server.writing.mine()) {
+      _ = bo.client.post_call(Server.writing.hand_back(it.id))
+    }
+    :set_last_topic(genre) => {
+      topics = spring().topics[..Int(genre) + 1].map(it => Text(it))
+      _ = mo.post_call(Server.exchanges.update(id, Edit.of(setup, Setup { ..setup, topics })))
+    }
+    :join_desk => _ = ann.client.post_call(Server.exchanges.join_desk(id))
+    :reach_opening_day => wait(1m)
+  }
+}
+
+// A request that the form has no fields for stays as it was saved.
+fn shown_entry(tab: BrowserTab, saved: Entry) -> Entry {
+  ticked = tab.texts(css(".ticks label")).filter(it => tab.is_checked(it))
+  willing = ticked.filter_map(it => Topic.of(it))
+  if not tab.is_visible("I'd like a story") { return Entry { ..saved, willing } }
+  if not tab.is_checked("I'd like a story") { return Entry { willing } }
+  request = Request { topic: tab.value("Topic"), wishes: tab.value("A note for your writer") }
+  Entry { request, willing }
 }

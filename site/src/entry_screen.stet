@@ -15,6 +15,20 @@ view EntryScreen(id: Text) at "/exchanges/{id}/entry" in ExchangeLayout {
     if @entry.willing.is_empty() and @lock is none { new.request.switch(true) }
   })
 
+  // A draft keeps what was entered in a field that has since gone. The server would refuse that,
+  // and the member would have no way to take it back.
+  task drop_what_is_not_shown {
+    restart on @lock, @exchange.setup.topics
+
+    topics = @exchange.setup.topics
+    @draft.willing.retain(tick => topics.has(tick.text()))
+    if @lock is not none {
+      @draft.request.set(@entry.request)
+    } else if @draft.request.value() is some(request) and not topics.has(request.topic) {
+      editing.enter(edit @draft.request.topic, "")
+    }
+  }
+
   <form
     class="card setup"
     edits={edit @draft}

@@ -2,6 +2,7 @@ import tasks
 import test_tabs { css }
 import server/scenarios { becomes_true, kill, start, wait }
 import ./circle { asking, gather, march, spring, tale }
+import ./entries { Entry, Request }
 import ./main { play }
 import ./exchanges
 
@@ -121,6 +122,30 @@ test "only its writer can hand a request back, which they must do before they wi
     circle.bo.deliver("The Attic")
     expect circle.bo.client.send(Server.writing.hand_back(circle.bo.commission().id)) fails e
       and e.message == "That story has been delivered already."
+  })
+}
+
+test "a writer who handed back one topic is suggested if its recipient asks for another" {
+  play(() => {
+    circle = gather()
+    circle.assign(circle.ann, circle.bo)
+    circle.bo.client.send(Server.writing.hand_back(circle.bo.commission().id))
+
+    // Only Bo has ticked Romance.
+    circle.ann.enter(asking("Romance", ["Ghosts"]))
+    case = circle.case_of(circle.ann)
+    expect case.shortlist.map(it => it.name) == ["Bo"]
+    expect case.standing is :unassigned and case.former_writers.is_empty()
+
+    // Going back to the first topic doesn't get round his refusal, even with a new note.
+    circle.ann.enter(Entry {
+      request: Request { topic: "Ghosts", wishes: "" },
+      willing: ["Ghosts"],
+    })
+
+    expect circle.assign(circle.ann, circle.bo) fails e and e.message.contains("has handed it back")
+    circle.ann.enter(asking("Romance", ["Ghosts"]))
+    circle.assign(circle.ann, circle.bo)
   })
 }
 

@@ -256,11 +256,12 @@ pub spec fn State.dropped_count(self, exchange_id: Str, writer_id: Str) -> Int {
   @handovers.entries().count(((_, it)) => it.place.0 == exchange_id and it.writer_id == writer_id)
 }
 
-// Whether this writer has handed the request back, and hasn't offered again.
+// Whether this writer has handed back the request that's there now, and hasn't offered again.
 pub spec fn State.was_handed_back(self, place: Place, writer_id: Str) -> Bool {
   any id: Text {
     @handovers.row(id) is some(it)
       and it.place == place
+      and (it.topic is none or it.topic == @entry_row(place)?.request?.topic)
       and it.writer_id == writer_id
       and it.reason is :handed_back
   }

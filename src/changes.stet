@@ -138,7 +138,8 @@ fn check_deadline(exchange: Exchange, due: Moment, now: Moment) {
 fn State.end_assignment(edit self, id: Str, reason: HandoverReason) {
   (place, ended) = @assignments.find(it => it.id, id) else panic("only an active one is ended")
   @assignments.remove(place)
-  @handovers.insert(id, Handover { place, writer_id: ended.writer_id, reason })
+  topic = @request_at(place)?.topic
+  @handovers.insert(id, Handover { place, writer_id: ended.writer_id, reason, topic })
 }
 
 fn State.check_undelivered(self, place: Place) {

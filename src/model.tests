@@ -4,8 +4,9 @@ import calls { Edit, Seen }
 import server/scenarios { TestClient, move_clock }
 import ./account { signed_in }
 import ./board { Slot }
-import ./circle { Circle, Player, gather, march, spring, tale }
+import ./circle { Circle, Player, asking, gather, march, spring, tale }
 import ./desk
+import ./entries
 import ./exchanges { Setup }
 import ./gifts
 import ./main { play }
@@ -31,6 +32,7 @@ type Step =
   | assign(recipient: Member, writer: Member, due: Hour)
   | move_deadline(recipient: Member, due: Hour)
   | move_opening(Hour)
+  | ask_like(recipient: Member, other: Member)
   | deliver(u8)
   | hand_back(u8)
   | offer_again(u8)
@@ -40,8 +42,30 @@ type Step =
 type Steps = List<Step> where it.size <= 24
 
 type Status = active | delivered | replaced | handed_back | offered_again
-data Job { id: Text, recipient: Member, writer: Member, due: Int, status: Status = :active }
-data Model { jobs: List<Job> = [], gone: Set<Member> = Set(), hour: Int = 0, opening: Int = 3 }
+
+data Job {
+  id: Text,
+  recipient: Member,
+  topic: Text,
+  writer: Member,
+  due: Int,
+  status: Status = :active,
+}
+
+data Model {
+  jobs: List<Job> = [],
+  topics: List<Text> = Member.all.map(it => Text(it.asks)),
+  gone: Set<Member> = Set(),
+  hour: Int = 0,
+  opening: Int = 3,
+}
+
+fn Model.topic(self, recipient: Member) -> Text { @topics[Int(recipient)] }
+
+// The jobs for what they ask for now.
+fn Model.jobs_for(self, recipient: Member) -> List<Job> {
+  @jobs.filter(it => it.recipient == recipient and it.topic == @topic(recipient))
+}
 
 fn Model.current(self, recipient: Member) -> Int? {
   @jobs.find_where(it => it.recipient == recipient and it.status is :active | :delivered)
@@ -50,7 +74,7 @@ fn Model.current(self, recipient: Member) -> Int? {
 fn Model.allows(self, due: Int) -> Bool { due > @hour and (due <= @opening or @opening <= @hour) }
 
 fn Model.standing(self, recipient: Member) -> Standing {
-  job = @jobs.last_where(it => it.recipient == recipient) else return :unassigned
+  job = copy @jobs_for(recipient).last() else return :unassigned
   match job.status {
     :delivered => :delivered
     :active if @gone.has(job.writer) => :writer_left
@@ -60,12 +84,11 @@ fn Model.standing(self, recipient: Member) -> Standing {
 }
 
 fn Model.could_write(self, writer: Member, recipient: Member) -> Bool {
-  is_passed_over = @jobs.any(it => {
-    it.recipient == recipient and it.writer == writer and it.status is :active | :handed_back
-  })
+  is_passed_over =
+    @jobs_for(recipient).any(it => it.writer == writer and it.status is :active | :handed_back)
 
   writer != recipient
-    and writer.ticks.contains(recipient.asks)
+    and writer.ticks.contains(@topic(recipient))
     and not @gone.has(writer)
     and not is_passed_over
 }
@@ -94,7 +117,7 @@ fn Run.slot(self, recipient: Member) -> Seen<Slot> {
   recipient_id = player(@circle, recipient).id
   Seen.of(Slot {
     recipient_id,
-    topic: recipient.asks,
+    topic: @model.topic(recipient),
     assignment_id: job?.id,
     due: job.map(it => at(it.due)),
   })
@@ -123,7 +146,7 @@ fn Run.take_step(edit self, step: Step) {
       if @model.current(recipient) is some(i) { @model.jobs[i].status = :replaced }
       new_id = @circle.case_of(player(@circle, recipient)).slot.assignment_id
         else panic("it was just assigned")
-      @model.jobs.push(Job { id: new_id, recipient, writer, due })
+      @model.jobs.push(Job { id: new_id, recipient, topic: @model.topic(recipient), writer, due })
     }
     :move_deadline(recipient, due) => {
       i = @model.current(recipient) else return
@@ -141,6 +164,9 @@ fn Run.take_step(edit self, step: Step) {
         and not @model.jobs.any(it => it.status is :active and it.due > hour)
       if tries(mo, Server.exchanges.update(id, change), is_fair) { @model.opening = hour }
     }
+    :ask_like(recipient, other) => if recipient is not :di and other is not :di {
+      @change_topic(recipient, other.asks)
+    }
     :deliver(pick) | :hand_back(pick) | :offer_again(pick) => if not @model.jobs.is_empty() {
       @act_as_writer(step, Int(pick) % @model.jobs.size)
     }
@@ -155,6 +181,16 @@ fn Run.take_step(edit self, step: Step) {
       move_clock(1h)
       @model.hour += 1
     }
+  }
+}
+
+fn Run.change_topic(edit self, recipient: Member, topic: Str) {
+  if @model.gone.has(recipient) or @model.topic(recipient) == topic { return }
+  client = copy @clients[Int(recipient)]
+  was = client.send(Server.entries.mine(@circle.id))
+  call = Server.entries.save(@circle.id, Edit.of(was, asking(topic, was.willing)))
+  if tries(client, call, @model.current(recipient) is none and @model.hour < @model.opening) {
+    @model.topics[Int(recipient)] = topic
   }
 }
 

@@ -105,7 +105,8 @@ pub State is saved_state.Stored {
       was = previous else return true
       if next is some(it) and it.id == was.id { return it.writer_id == was.writer_id }
       reason: HandoverReason = if next is none { :handed_back } else { :replaced }
-      handovers.get(was.id) == Handover { place, writer_id: was.writer_id, reason }
+      topic = before.entries.get(place)?.request?.topic
+      handovers.get(was.id) == Handover { place, writer_id: was.writer_id, reason, topic }
     })
 
     kept_recorded = tx.keeps_rule("an assignment that ends leaves a handover", are_recorded)

@@ -26,7 +26,7 @@ fn written_by(writer_id: Str) -> Assignment {
 }
 
 fn left_by(writer_id: Str, reason: HandoverReason) -> Handover {
-  Handover { place: anns, writer_id, reason }
+  Handover { place: anns, writer_id, reason, topic: "Ghosts" }
 }
 
 fn story_to(recipient_id: Str) -> Private<Story> {
@@ -181,6 +181,14 @@ test "ending an assignment with no handover, or the wrong one" {
   expect broken_by("bo", db => db.assignments.remove(anns)) == rule
   expect broken_by("mo", db => db.assignments.put(anns, written_by("cy"))) == rule
   expect broken_by("bo", db => end_bos(edit db, :offered_again)) == rule
+  expect broken_by("bo", db => {
+    db.assignments.remove(anns)
+    db.handovers.put("by bo", Handover {
+      ..left_by("bo", :handed_back),
+      topic: each(none, some("Heists")),
+    })
+  }) == rule
+
   same_id = Assignment { ..written_by("bo"), writer_id: "cy" }
   expect broken_by("mo", db => db.assignments.put(anns, same_id)) == rule
 }

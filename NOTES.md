@@ -40,7 +40,7 @@ Requests:
 - Each entry has at least one tick and at most one request. Someone with no request is in reserve.
 - Unticking a topic doesn't end an assignment on it. A writer can't withdraw while they have an unfinished one.
 - Before opening day a recipient is told whether their request has a writer, but not whether the story has come.
-- A writer can hand back an undelivered request, which is uncovered at once.
+- A writer can hand back an undelivered request, which is uncovered at once. If its recipient then asks for another topic, that's a new request, which the same writer can be given. A new note on the same topic isn't one.
 - A replaced writer can be suggested again. That's a new assignment, and their old screen still can't deliver.
 - Among substitutes with equally few unfinished assignments, those who have dropped fewest come first, then those who have delivered fewest, and then it goes by name. Each assignment that was handed back or replaced counts as dropped, even if its request has since gone.
 - After opening day there are no new requests, but people can still offer to write, and rescues go on with later deadlines. A late story can be read as soon as it comes.

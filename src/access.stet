@@ -81,8 +81,14 @@ pub fn State.case_file(self, desk: Desk, recipient_id: Str) -> CaseFile? {
     request: try @request_at(place),
     assignment: @assignments.get(place),
     is_delivered: @stories.has(place),
-    handovers: @handovers_at(place).map(row => row.1),
+    handovers: @request_handovers(place),
   }
+}
+
+// The handovers of the request that's there now, and not those of another topic that it once had.
+fn State.request_handovers(self, place: Place) -> List<Handover> {
+  topic = @request_at(place)?.topic
+  @handovers_at(place).map(row => row.1).filter(it => it.topic is none or it.topic == topic)
 }
 
 // Counts of a writer's assignments in one exchange, including any whose recipient has left.

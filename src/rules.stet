@@ -186,8 +186,7 @@ fn State.is_in_time(self, place: Place, now: Moment) -> Bool {
 fn State.has_handed_back(self, writer_id: Str, place: Place) -> Bool {
   claim result == @was_handed_back(place, writer_id)
 
-  handovers = @handovers.all_with_key(it => it.place, place).values()
-  handovers.any(it => it.writer_id == writer_id and it.reason is :handed_back)
+  @request_handovers(place).any(it => it.writer_id == writer_id and it.reason is :handed_back)
 }
 
 fn State.is_addressed(self, place: Place) -> Bool {

@@ -213,6 +213,14 @@ test "assigning someone who handed the request back" {
     == "nobody is given a request that they've handed back"
 }
 
+test "a hand-back is about its own topic, or about any if an earlier release saved it" {
+  var sample = sample_state()
+  sample.entries.put(anns, fan_of("Heists"))
+  expect not sample.has_handed_back("eve", anns)
+  sample.handovers.put("by eve", Handover { place: anns, writer_id: "eve", reason: :handed_back })
+  expect sample.has_handed_back("eve", anns)
+}
+
 test "an id that's both ended and active" {
   rule = "an assignment that has ended is never active again"
   expect broken_by("mo", db => replace_bo(edit db, Assignment { ..written_by("cy"), id: "by eve" }))

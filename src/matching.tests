@@ -1,3 +1,5 @@
+import tasks
+
 type Genre = ghosts | heists | romance
 data Member { wants: Genre, writes: List<Genre> }
 type SmallCircle = List<Member> where it.size <= 6
@@ -31,4 +33,15 @@ test "it covers as many requests as any pairing could, each with one willing wri
   }
 
   expect covered.size == most_covered(writers, needs)
+}
+
+test "a large circle is matched in seconds, even if half of its requests are left over" {
+  set_time_limit(2m)
+  writers = List.filled_by(3_000, i => {
+    Writer { id: "{i}", name: "", willing: if i % 2 == 0 { ["Ghosts"] } else { ["Heists"] } }
+  })
+
+  needs = writers.map(it => Need { recipient_id: it.id, topic: "Ghosts" })
+  taken = tasks.isolated(limits: tasks.Limits { cpu: :total(10s) }, () => pair_up(writers, needs))
+  expect taken.count(it => it is not none) == 1_500
 }

@@ -4,6 +4,16 @@ type Genre = ghosts | heists | romance
 data Member { wants: Genre, writes: List<Genre> }
 type SmallCircle = List<Member> where it.size <= 6
 
+fn writers_and_needs(circle: [Member]) -> (List<Writer>, List<Need>) {
+  var writers = List<Writer>(), needs = List<Need>()
+  for i, member in circle {
+    writers.push(Writer { id: "{i}", name: "", willing: member.writes.map(it => Text(it.name)) })
+    needs.push(Need { recipient_id: "{i}", topic: member.wants.name })
+  }
+
+  (writers, needs)
+}
+
 // Tries every way of giving out the needs.
 fn most_covered(writers: [Writer], needs: [Need]) -> Int {
   need = needs.first() else return 0
@@ -20,12 +30,7 @@ fn most_covered(writers: [Writer], needs: [Need]) -> Int {
 test "it covers as many requests as any pairing could, each with one willing writer" (
   circle: SmallCircle,
 ) {
-  var writers = List<Writer>(), needs = List<Need>()
-  for i, member in circle {
-    writers.push(Writer { id: "{i}", name: "", willing: member.writes.map(it => Text(it.name)) })
-    needs.push(Need { recipient_id: "{i}", topic: member.wants.name })
-  }
-
+  (writers, needs) = writers_and_needs(circle)
   var covered = Set<Int>()
   for writer, taken in pair_up(writers, needs) {
     need = taken else continue
@@ -44,4 +49,10 @@ test "a large circle is matched in seconds, even if half of its requests are lef
   needs = writers.map(it => Need { recipient_id: it.id, topic: "Ghosts" })
   taken = tasks.isolated(limits: tasks.Limits { cpu: :total(10s) }, () => pair_up(writers, needs))
   expect taken.count(it => it is not none) == 1_500
+}
+
+test "a thousand members are matched quickly, whatever they ask for and tick" (kinds: SmallCircle) {
+  set_time_limit(2m)
+  (writers, needs) = writers_and_needs(kinds.flat_map(it => List.filled(1_000 / kinds.size, it)))
+  _ = tasks.isolated(limits: tasks.Limits { cpu: :total(1s) }, () => pair_up(writers, needs))
 }

@@ -90,10 +90,11 @@ fn with_shortlist(case: Case, writers: [Writer]) -> Case {
   }
 
   if not case.standing.is_uncovered() { return case }
-  var shortlist = substitutes(case, writers)
-  willing_count = shortlist.size
-  shortlist.truncate(shortlist_size)
-  Case { ..case, shortlist, willing_count }
+  ranked = substitutes(case, writers)
+
+  // This is a copy, since a list that's cut short keeps its room, and there's one for each request.
+  shortlist: List<Writer> = ranked[..min(shortlist_size, ranked.size)]
+  Case { ..case, shortlist, willing_count: ranked.size }
 }
 
 pub fn substitutes(case: Case, writers: [Writer]) -> List<Writer> {

@@ -7,7 +7,8 @@ type SmallCircle = List<Member> where it.size <= 6
 fn writers_and_needs(circle: [Member]) -> (List<Writer>, List<Need>) {
   var writers = List<Writer>(), needs = List<Need>()
   for i, member in circle {
-    writers.push(Writer { id: "{i}", name: "", willing: member.writes.map(it => Text(it.name)) })
+    willing = Genre.all.filter(it => member.writes.has(it)).map(it => Text(it.name))
+    writers.push(Writer { id: "{i}", name: "", willing })
     needs.push(Need { recipient_id: "{i}", topic: member.wants.name })
   }
 

@@ -21,8 +21,9 @@ pub spec fn expects_story(db: State, place: Place) -> Bool {
 }
 
 pub spec fn has_true_standing(db: State, exchange_id: Text, now: Moment, case: Case) -> Bool {
-  (case.standing is :writing | :delivered)
-    == is_covered(db, (exchange_id, case.slot.recipient_id), now)
+  place: Place = (exchange_id, case.slot.recipient_id)
+  (case.standing is :writing | :delivered) == is_covered(db, place, now)
+    and (case.standing is :delivered) == (is_covered(db, place, now) and db.has_story(place))
 }
 
 pub spec fn is_covered(db: State, place: Place, now: Moment) -> Bool {

@@ -25,13 +25,21 @@ pub State is saved_state.Stored {
     kept_seats = tx.keeps_rule("only a moderator joins a desk, and nobody leaves one", own_seats)
     proved require kept_seats
 
-    from_desk = exchanges.all_changes(before.exchanges, (id, _, _) => seats.has((id, tx.user_id)))
+    from_desk = exchanges.all_changes(
+      before.exchanges,
+      (id, _, _) => is_moderator and seats.has((id, tx.user_id)),
+    )
     kept_exchanges = tx.keeps_rule("only those at its desk can change an exchange", from_desk)
     proved require kept_exchanges
 
     stays_open = exchanges.all_old_rows(before.exchanges, exchange => tx.now < exchange.opens_at)
     kept_open = tx.keeps_rule("an exchange that has opened stays open", stays_open)
     proved require kept_open
+
+    // Or every story would be unsealed at once, and for good.
+    opens_later = exchanges.all_new_values(before.exchanges, it => it.opens_at, at => at > tx.now)
+    kept_later = tx.keeps_rule("a new opening day is still to come", opens_later)
+    proved require kept_later
 
     own_entries = entries.all_changes(before.entries, (place, _, _) => place.1 == tx.user_id)
     kept_entries = tx.keeps_rule("only a member can change their own entry", own_entries)
@@ -50,7 +58,8 @@ pub State is saved_state.Stored {
     proved require kept_fixed
 
     by_desk = assignments.all_changes(before.assignments, (place, previous, next) => {
-      seats.has((place.0, tx.user_id)) or (next is none and previous?.writer_id == tx.user_id)
+      (is_moderator and seats.has((place.0, tx.user_id)))
+        or (next is none and previous?.writer_id == tx.user_id)
     })
 
     kept_by_desk = tx.keeps_rule("only the desk assigns, though a writer may hand back", by_desk)
@@ -58,12 +67,21 @@ pub State is saved_state.Stored {
 
     are_willing = assignments.all_changes(before.assignments, (place, previous, next) => {
       assignment = next else return true
-      previous?.writer_id == assignment.writer_id or after.is_willing(assignment.writer_id, place)
+      previous?.id == assignment.id or after.is_willing(assignment.writer_id, place)
     })
 
     kept_willing =
       tx.keeps_rule("nobody is given their own request or an unticked topic", are_willing)
     proved require kept_willing
+
+    are_present = assignments.all_changes(before.assignments, (place, previous, next) => {
+      assignment = next else return true
+      previous?.id == assignment.id
+        or not (departed.has(assignment.writer_id) or departed.has(place.1))
+    })
+
+    kept_present = tx.keeps_rule("nobody who has left is assigned, or given a writer", are_present)
+    proved require kept_present
 
     by_writer = stories.all_changes(before.stories, (place, _, story) => {
       story is not none and before.assignments.get(place)?.writer_id == tx.user_id

@@ -39,6 +39,7 @@ fn sample_state() -> State {
   var sample = State {}
   sample.exchanges.put("spring", sample_exchange())
   sample.seats.put(("spring", "mo"), seat)
+  sample.seats.put(("spring", "ex"), seat)
   sample.entries.put(("spring", "ann"), fan_of("Ghosts"))
   sample.entries.put(("spring", "max"), fan_of("Heists"))
   sample.entries.put(("spring", "bo"), fan_of("Ghosts"))
@@ -52,7 +53,7 @@ fn sample_state() -> State {
 }
 
 // Returns the first rule that `user_id` would break by making this edit to the sample on that day
-// of March. Mo and Max are moderators.
+// of March. Mo and Max are moderators, and Ex used to be one.
 fn broken_by(user_id: Str, day: Int = 1, make_edit: fn(edit State)) -> Text? {
   before = sample_state()
   role = if user_id is "mo" | "max" { Role.moderator } else { Role.member }
@@ -102,13 +103,19 @@ test "joining and leaving a desk" {
 
 test "who may change an exchange" {
   expect broken_by("mo", db => move_opening(edit db, 25)) is none
-  expect broken_by(each("ann", "max"), db => move_opening(edit db, 2))
+  expect broken_by(each("ann", "max", "ex"), db => move_opening(edit db, 2))
     == "only those at its desk can change an exchange"
 }
 
 test "closing an exchange again" {
   expect broken_by("mo", day: 20, db => move_opening(edit db, 25))
     == "an exchange that has opened stays open"
+}
+
+test "opening an exchange on the spot" {
+  expect broken_by("mo", day: 15, db => move_opening(edit db, 16)) is none
+  expect broken_by("mo", day: 15, db => move_opening(edit db, 15))
+    == "a new opening day is still to come"
 }
 
 test "who may change an entry" {
@@ -136,7 +143,7 @@ test "who may change an assignment" {
   expect broken_by("bo", db => end_bos(edit db, :handed_back)) is none
   expect broken_by(each("ann", "cy"), db => end_bos(edit db, :handed_back)) == rule
   expect broken_by("mo", db => replace_bo(edit db, written_by("cy"))) is none
-  expect broken_by(each("cy", "max"), db => replace_bo(edit db, written_by("cy"))) == rule
+  expect broken_by(each("cy", "max", "ex"), db => replace_bo(edit db, written_by("cy"))) == rule
   expect broken_by("bo", db => move_bos_deadline(edit db, 11)) == rule
 }
 
@@ -144,6 +151,23 @@ test "assigning someone who is unfit" {
   unfit = Assignment { ..written_by(each("ann", "max", "stranger")), id: "new" }
   expect broken_by("mo", db => replace_bo(edit db, unfit))
     == "nobody is given their own request or an unticked topic"
+}
+
+test "assigning a writer afresh, who has unticked the topic since" {
+  var before = sample_state(), tx = saved_state.fake_tx("mo", march(1), Role.moderator.rank())
+  before.entries.put(("spring", "bo"), fan_of("Heists"))
+  var after = copy before
+  replace_bo(edit after, Assignment { ..written_by("bo"), id: "new" })
+  saved_state.run_rules(before, after, edit tx)
+  expect tx.broken_rule?.text() == "nobody is given their own request or an unticked topic"
+}
+
+test "assigning someone who has left, or to someone who has" {
+  leaver = each("ann", "cy")
+  expect broken_by("mo", db => {
+    db.departed.put(leaver, march(1))
+    replace_bo(edit db, written_by("cy"))
+  }) == "nobody who has left is assigned, or given a writer"
 }
 
 test "saving and removing a story" {

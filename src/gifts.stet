@@ -17,6 +17,12 @@ pub fn status(
   exchange_id: Str,
   exchange: Exchange,
 ) -> GiftStatus {
+  // The page only links to a story that's `ready`.
+  claim if db.exchanges.row(exchange_id) == exchange
+      and db.own_entry(user, exchange_id)?.request is not none {
+    (result is :ready) == (db.story_for(user, exchange_id, now) is not none)
+  }
+
   if db.own_entry(user, exchange_id)?.request is none { return :not_asked }
   if exchange.has_opened(now) {
     if db.story_for(user, exchange_id, now) is none { :late } else { :ready }

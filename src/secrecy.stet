@@ -250,6 +250,20 @@ fn reply_alike<T, E>(a: State, b: State, tx: Tx, write: Write<T, E>) -> Proof {
   proof_only(identical(first, second))
 }
 
+pub fn starting(
+  a: State,
+  b: State,
+  user: User,
+  tx: Tx,
+  staff: Staff,
+  setup: exchanges.Setup,
+) -> Proof fails nothing {
+  proved require tx.user_id == user.id, look_alike(a, b, user.id, tx.now)
+  claim result
+
+  reply_alike(a, b, tx, (db, own_tx) => exchanges.start(staff, edit db, edit own_tx, setup))
+}
+
 pub fn joining_desk(a: State, b: State, user: User, tx: Tx, staff: Staff, id: Text) -> Proof
     fails nothing {
   proved require tx.user_id == user.id, look_alike(a, b, user.id, tx.now)

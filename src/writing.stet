@@ -82,6 +82,11 @@ export mutation deliver(
     }
   }
 
+  // That's the text that they sent, and not an earlier one.
+  claim if succeeds {
+    change.over(manuscript(user, old db, id)) returns typed and result == typed
+  }
+
   sent = change.over(manuscript(user, db, id)) else fail calls.invalid("Paste in your story first.")
   db.deliver(tx, id, Story { title: sent.title, body: sent.body })
   sent

@@ -2,9 +2,10 @@ import tasks
 import test_tabs { BrowserTab, css }
 import server/scenarios { anonymous, becomes_true, wait }
 import ./account { signed_in }
-import ./circle { asking, gather, march, offering, spring }
+import ./circle { asking, gather, march, newcomer, offering, spring }
 import ./main { play }
 import ./exchanges
+import ./first_round
 import ./people
 
 with scenarios
@@ -105,6 +106,42 @@ test "the desk is closed to visitors, to members, and to an admin who hasn't joi
       expect outsider.send(circle.assigning(circle.ann, circle.bo)) fails e
         and e.kind is :forbidden | :signed_out
     }
+  })
+}
+
+// access.tests can't try `assign` and `accept` as everyone, since each only works once.
+test "a desk's decisions are refused from anyone else, even one who used to sit there" {
+  play(() => {
+    (circle, admin) = (gather(), signed_in("admin"))
+    circle.assign(circle.ann, circle.bo)
+    (demoted, disabled) =
+      (newcomer(circle.id, "Ex", role: :moderator), newcomer(circle.id, "Gone", role: :moderator))
+    for it in [copy demoted, copy disabled] {
+      it.client.send(Server.exchanges.join_desk(circle.id))
+    }
+
+    admin.send(Server.people.set_role(demoted.id, :member))
+    admin.send(Server.people.set_disabled(disabled.id, true))
+
+    pairs = circle.mo.client.send(Server.first_round.proposal(circle.id, 1))
+    decision = each(
+      circle.assigning(circle.ann, circle.di),
+      Server.desk.move_deadline(circle.id, Seen.of(circle.case_of(circle.ann).slot), march(9)),
+      Server.first_round.accept(circle.id, 1, Seen.of(pairs), march(10)),
+    )
+
+    before = circle.board()
+    for outsider in [copy circle.bo.client, admin, copy demoted.client] {
+      expect outsider.send(decision) fails e and e.kind is :forbidden
+    }
+
+    for outsider in [anonymous(), copy disabled.client] {
+      expect outsider.send(decision) fails e and e.kind is :signed_out
+    }
+
+    expect circle.board() == before
+    circle.mo.client.send(decision)
+    expect circle.board() != before
   })
 }
 

@@ -3,7 +3,7 @@ import test_tabs { css }
 import server/scenarios { TestClient, anonymous, becomes_true, wait }
 import server/two_worlds
 import ./account
-import ./circle { Circle, Player, asking, gather, march, tale }
+import ./circle { Circle, Player, asking, gather, march, spring, tale }
 import ./desk
 import ./exchanges
 import ./first_round
@@ -179,6 +179,31 @@ test "no call tells a recipient whom they were matched with" {
       () => circle.mo.client.post_call(to_eve),
     )
 
+    pry(circle, max, [copy max.client])
+  })
+}
+
+test "a recipient learns nothing by matching the same writers at a desk of their own" {
+  set_time_limit(10m)
+  two_worlds.run(play, worlds => {
+    circle = gather()
+    max = add_max(circle)
+    own_id = max.client.send(Server.exchanges.start(spring()))
+    for writer in [copy circle.cy, copy circle.di] {
+      Player { ..writer, exchange_id: own_id }.enter(asking("Ghosts", ["Ghosts"]))
+    }
+
+    (to_cy, to_di) = (circle.assigning(max, circle.cy), circle.assigning(max, circle.di))
+    _ = worlds.secretly_either(
+      owner: circle.mo.client,
+      outsiders: [copy max.client],
+      () => circle.mo.client.post_call(to_cy),
+      () => circle.mo.client.post_call(to_di),
+    )
+
+    pairs = max.client.send(Server.first_round.proposal(own_id, 1))
+    expect pairs.size == 2
+    max.client.send(Server.first_round.accept(own_id, 1, Seen.of(pairs), march(10)))
     pry(circle, max, [copy max.client])
   })
 }

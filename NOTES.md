@@ -1,11 +1,16 @@
 # Notes
 
 ## Open questions about the spec
+- **Should the desk be able to undo a delivery?** It can't today. A writer who delivers one word, or something hurtful, has covered that request for good: the desk can't read the story or replace them, even once they're disabled. A writer can also overwrite a story after it has been read. The alternative is to let the recipient send it back for rescue.
+- **Should anyone be able to join?** They can today. A stranger who ticks every topic has no unfinished assignments, so is suggested ahead of busier members. A moderator can also ask for a story from a second account, and see its writer at their own desk. Allowing only invitations stops the first, but not the second.
+- **Should names be unique?** They aren't. Anyone can take another's name, and the desk can't tell the two apart.
+- **Who takes over a desk whose moderators have all been disabled or demoted?** Any moderator with no request in it may, but nobody is told, and it still says that they run it. If every moderator has a request there, an admin has to appoint another. The alternative is to refuse to remove a desk's last moderator.
+- **Does a hand-back refuse the topic, or the person?** The topic. If the recipient asks for another, the same writer can be suggested for it, but not if they only change their note.
 - **May a moderator receive a story?** Not in an exchange that they run. Hiding their own row wouldn't be enough, since they could find their writer by elimination. They may still write in it, and they're an ordinary member of any exchange that others run.
 - **Which unfinished assignments count?** All those in the same exchange, even for a recipient who has left, since the writer still holds it. Counting other exchanges would give a moderator clues about who is writing for them there.
 - **May a writer deliver after the deadline?** Yes, until they're replaced. A late story is better than none.
 - **When does opening day begin?** At a date and time that the moderator picks. It's the same instant for everyone, and is shown in each person's time zone. So are deadlines.
-- **Does a story for someone who has left hold up opening day?** Yes, since they may be enabled again. The desk doesn't list them, so to move opening day ahead of that deadline, a moderator has to enable them, move it, and disable them again.
+- **Does a story for someone who has left hold up opening day?** Yes, since they may be enabled again. The desk doesn't list them, so to move opening day ahead of that deadline, a moderator has to enable them, move it, and disable them again. They can sign in meanwhile, and if they're a moderator or an admin, only an admin can do it. The alternative is to let the desk end that assignment.
 - **Who else may read a story?** Nobody but its writer and its recipient, even after opening day.
 
 ## Rules that always hold
@@ -18,7 +23,7 @@ Who may see and do what:
 The surprise:
 - Nobody sees their story, or learns who is writing it, before opening day.
 - Nobody at an exchange's desk has a request in it, and nobody leaves a desk.
-- An exchange that has opened stays open.
+- A new opening day is in the future, and an exchange that has opened stays open.
 
 Writers:
 - Each recipient has at most one active writer.
@@ -38,6 +43,7 @@ Requests:
 ## Other rules that a user would notice
 - An exchange has 1 to 40 topics. One that someone has asked for or ticked can't be removed.
 - Each entry has at least one tick and at most one request. Someone with no request is in reserve.
+- If a request is locked or a topic is removed while a member's entry form is open, their changes to that part are dropped, and the rest can still be saved.
 - Unticking a topic doesn't end an assignment on it. A writer can't withdraw while they have an unfinished one.
 - Before opening day a recipient is told whether their request has a writer, but not whether the story has come.
 - A writer can hand back an undelivered request, which is uncovered at once. If its recipient then asks for another topic, that's a new request, which the same writer can be given. A new note on the same topic isn't one.

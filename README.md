@@ -8,17 +8,17 @@ A writing circle's gift exchange. Members ask for a story on a topic, and tick t
 
 Sign in as that admin and start an exchange. Others join with a code that's mailed to them, which `stet run` prints, or you can invite them from People. To allow only invitations, edit share/joining.stet. Admins give out roles, and can demote or disable each other. Whoever runs an exchange can't receive a story in it, so let moderators take turns. NOTES.md has the rules.
 
-`stet prove` proves the claims, and `stet test --scripts` runs the tests. Those and `stet run --watch` need Node 22.15 or later.
+`stet prove` proves the claims, `stet test --scripts` runs the tests, and slow/large_circle.sh tries circles of 2,500. Those and `stet run --watch` need Node 22.15 or later.
 
 ## What's proved
 The proofs take the store's word for its tables, and trust sign-in to say who is calling. They say nothing of a call that panics, or of the page.
 
 **Every mutation keeps these rules,** including any that's added later (src/rules.stet):
 - Only a request's active writer can save its story, which is saved in its recipient's name. A delivered story is never removed, and its writer is never replaced.
-- Nobody is assigned their own request, a topic that they haven't ticked at the time, or a request that they've handed back and not offered to take again.
-- Only those at an exchange's desk change it, assign writers or set deadlines. Only its own writer hands a request back, or offers again.
+- Nobody is assigned their own request, a topic that they haven't ticked at the time, or a request that they've handed back and not offered to take again. A request with a different topic counts as a new one. Nobody who has left is assigned, or given a writer.
+- Only those at an exchange's desk change it, assign writers or set deadlines, and only while they're moderators. Only its own writer hands a request back, or offers again.
 - An assignment that ends leaves a record of its request and writer, which is never removed or made up, and its id is never active again. That a new id is unused is checked on every call.
-- A new deadline is in the future. No change puts an unfinished story's deadline after an opening day that's still to come, whichever of the two it moves.
+- A new deadline or opening day is in the future. No change puts an unfinished story's deadline after an opening day that's still to come, whichever of the two it moves.
 - Only a moderator joins a desk, nobody leaves one, and nobody there has a request in that exchange.
 - Only a member changes their own entry, and a request doesn't change while it has a writer.
 - An exchange that has opened stays open.
@@ -26,17 +26,17 @@ The proofs take the store's word for its tables, and trust sign-in to say who is
 A recipient can't have two active writers, because assignments are stored by recipient.
 
 **Stories reach the right person** (src/access.stet, changes.stet, writing.stet and gifts.stet):
-- A delivery is accepted only when it names an assignment that's still active and is the caller's. The story in its reply is then saved for that assignment's recipient. That this is the text that was sent is only tested.
+- A delivery is accepted only when it names an assignment that's still active and is the caller's. The text that was sent is then saved for that assignment's recipient.
 - From opening day and not before, a recipient can open the story that was saved for them in that exchange, and is told that request's writer. Looking up the writer's name is only tested.
 - The function that reads a story for its writer gives just the story of the active assignment that they name. No other code can look inside one.
 
 **The desk is true to the saved rows** (src/desk.stet, in the terms of src/board_spec.stet):
-- It lists every request once, apart from those of members who have left. One is shown as covered just when it has a story, or a writer who is still here and still has time.
+- It lists every request once, apart from those of members who have left. One is shown as covered just when it has a story, or a writer who is still here and still has time, and as delivered just when it has the story.
 - A request's suggestions are all the present members who ticked its topic, except its recipient, its writer, and any who handed it back and haven't offered again. Each has their true count of unfinished assignments, and the fewest come first.
 - An uncovered request's shortlist follows the same rules, and only leaves someone out for three who are no busier.
 
 **Replies don't give away a story or its writer** (src/secrecy.stet). src/knowledge.stet says what each person may know. Before opening day, a recipient only knows whether they have a writer, and a desk never knows what's in a story.
-- No reply or refusal from the exports in desk, entries, exchanges, first_round, gifts and writing depends on anything else about assignments, former writers or stories. That leaves out starting an exchange, and accepting a match at one's own desk.
+- No reply or refusal from the exports in desk, entries, exchanges, first_round, gifts and writing depends on anything else about assignments, former writers or stories. That leaves out accepting a match at one's own desk.
 - Nor does a write move such a secret to where its caller could read it. That leaves out starting an exchange, joining a desk, assigning and accepting a match.
 - An export that's added later needs its own lines there. Timing and mail aren't covered, and nor is what someone can work out for themselves, as in a circle of two.
 
@@ -46,12 +46,14 @@ A recipient can't have two active writers, because assignments are stored by rec
 
 ## What's only tested
 - That a fair request is accepted. src/model.tests plays generated histories on the server and on a plain model. It also compares why each request is uncovered, how ties are broken, and the other counts.
-- That the whole running server keeps the secrets, on every route. src/gifts.tests plays scenes twice with different secrets, and compares the replies. They include a writer who steps in, is replaced, hands back, leaves or is matched.
+- That the whole running server keeps the secrets, on every route. src/gifts.tests plays scenes twice with different secrets, and compares the replies. They include a writer who steps in, is replaced, hands back, leaves or is matched, and a recipient who runs another exchange.
+- That only the desk sees other people's requests and ticks.
 - That matching everyone at once covers as many requests as can be. It's compared with a search of every pairing, in small circles.
+- That the desk and matching stay within the server's limits for 2,500 members. Their time still grows with the square of the circle.
 - That a decision or a revision from an out-of-date screen is refused. Also races, lost replies, crashes, restarts, and the largest story.
 - Accounts, mail, the rules on topics and withdrawing, and everything that the page shows.
 
-The rules are about accounts, so an admin who gives a second account of their own a moderator's role can use it to look at a desk. Whoever can read the server's disk can read everything.
+The rules are about accounts, so someone who has two can ask for a story with one, and sit at the desk with the other. Whoever can read the server's disk can read everything.
 
 ## Reading the code
 Start with src/rows.stet and src/state.stet, which are what's saved. The State's main parts are rules.stet, access.stet for who sees what, and changes.stet. src/board.stet works out what the desk shows, and src/rescue.stet ranks substitutes. The files that src/routes.stet lists export what the screens in site/src/ call. board_spec.stet, knowledge.stet, secrecy.stet and the two files of lemmas are only for proofs.

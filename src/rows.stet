@@ -14,8 +14,7 @@ pub data Seat { taken_at: Moment }
 
 pub data Request { topic: Topic, wishes: Note }
 
-// Someone with no request only offers to write. Its member fills in every field, so the page uses
-// this type too.
+// Someone with no request only offers to write.
 pub data Entry { request: Request? = none, willing: List<Topic> = [] }
 
 // Every topic that the entry names.

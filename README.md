@@ -47,7 +47,7 @@ A recipient can't have two active writers, because assignments are stored by rec
 ## What's only tested
 - That a fair request is accepted. src/model.tests plays generated histories on the server and on a plain model. It also compares why each request is uncovered, how ties are broken, and the other counts.
 - That the whole running server keeps the secrets, on every route. src/gifts.tests plays scenes twice with different secrets, and compares the replies. They include a writer who steps in, is replaced, hands back, leaves or is matched, and a recipient who runs another exchange.
-- That only the desk sees other people's requests and ticks.
+- That other members can't read a request unless they're at its desk or writing it.
 - That matching everyone at once covers as many requests as can be. It's compared with a search of every pairing, in small circles.
 - That the desk and matching stay within the server's limits for 2,500 members. Their time still grows with the square of the circle.
 - That a decision or a revision from an out-of-date screen is refused. Also races, lost replies, crashes, restarts, and the largest story.

@@ -50,6 +50,18 @@ pub fn gather(opening_day: Int = 20) -> Circle {
   }
 }
 
+// Ann's is the only request, for Ghosts. Only Bo and Cy have ticked that, and Bo is writing it.
+// Opening day is three hours away.
+pub fn gather_for_ann() -> Circle {
+  circle = gather(opening_day: 1)
+  circle.ann.enter(asking("Ghosts", ["Heists"]))
+  circle.bo.enter(offering(["Ghosts"]))
+  circle.cy.enter(offering(["Ghosts"]))
+  circle.di.withdraw()
+  circle.assign(circle.ann, circle.bo, due: march(1))
+  circle
+}
+
 pub fn Circle.add(self, name: Str, entry: Entry, role: Role = :member) -> Player {
   entrant(@id, name, entry, role: role)
 }

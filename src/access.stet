@@ -150,17 +150,17 @@ pub fn State.has_writer(self, user: User, exchange_id: Str) -> Bool {
   @assignments.has((exchange_id, user.id))
 }
 
-// Returns the story that was written for the user, and its writer's id.
-pub fn State.story_for(self, user: User, exchange_id: Str, now: Moment) -> (Story, Text)? {
+// Returns the story that was written for the user, and the assignment that it came from.
+pub fn State.story_for(self, user: User, exchange_id: Str, now: Moment) -> (Story, Assignment)? {
   // Neither is given out before opening day.
   claim if result is not none {
     @exchanges.row(exchange_id) is some(it) and it.opens_at <= now
   }
 
   // It's the story that was saved for this user in this exchange, with that request's writer.
-  claim if result is some((given, writer_id)) {
+  claim if result is some((given, assignment)) {
     @holds_story((exchange_id, user.id), given)
-      and @assignments.row((exchange_id, user.id))?.writer_id == writer_id
+      and @assignments.row((exchange_id, user.id)) == assignment
   }
 
   // From opening day, a delivered story is never held back.
@@ -176,7 +176,7 @@ pub fn State.story_for(self, user: User, exchange_id: Str, now: Moment) -> (Stor
   place: Place = (exchange_id, user.id)
   stored = try @stories.get(place)
   story = try stored.read(private_rows.read_as(user.id))
-  (story, try @assignments.get(place)?.writer_id)
+  (story, try @assignments.get(place))
 }
 
 // ## What a writer sees

@@ -1,6 +1,6 @@
 // What a recipient is told about the story that they asked for.
-import calls
-import server/backend { Now, User }
+import calls { Seen }
+import server/backend { Now, Tx, User }
 import ./account { name_of }
 import ./rows { Exchange }
 import ./state { State }
@@ -8,7 +8,10 @@ import ./state { State }
 // Before opening day a request that has a writer is `sealed`, whether or not it has been delivered.
 pub type GiftStatus = not_asked | waiting | sealed | late | ready
 
-pub data Gift { title: Text, body: Text, writer: Text }
+pub data Gift { assignment_id: Text, title: Text, body: Text, writer: Text }
+
+// All that sending a story back depends on. Its writer may change their name meanwhile.
+pub data Version { assignment_id: Text, title: Text, body: Text }
 
 pub fn status(
   user: User,
@@ -37,10 +40,35 @@ export query open(user: User, db: State, now: Now, exchange_id: Text) -> Gift {
   // It's the user's own story, under its writer's name, and opening day has come.
   claim if succeeds {
     db.story_for(user, exchange_id, now) is some((saved, by))
-      and result == Gift { title: saved.title, body: saved.body, writer: name_of(db, by) }
+      and result == Gift {
+        assignment_id: by.id,
+        title: saved.title,
+        body: saved.body,
+        writer: name_of(db, by.writer_id),
+      }
   }
 
-  (story, writer_id) = db.story_for(user, exchange_id, now)
+  (story, assignment) = db.story_for(user, exchange_id, now)
     else fail calls.not_found("There's no story for you to open yet.")
-  Gift { title: story.title, body: story.body, writer: name_of(db, writer_id) }
+  writer = name_of(db, assignment.writer_id)
+  Gift { assignment_id: assignment.id, title: story.title, body: story.body, writer }
+}
+
+// Only its recipient can judge a story, so they're the one who asks for a rescue.
+export mutation send_back(
+  user: User,
+  edit db: State,
+  edit tx: Tx,
+  exchange_id: Text,
+  seen: Seen<Version>,
+) {
+  spec place = (exchange_id, user.id)
+  spec is_reading = (old db).story_for(user, exchange_id, (old tx).now) is some((saved, by))
+    and seen.value == Version { assignment_id: by.id, title: saved.title, body: saved.body }
+
+  // Nobody is stuck with a story that they can open, and nobody loses one that they haven't seen.
+  claim succeeds == is_reading
+  claim if succeeds { not db.has_story(place) and db.assignment_row(place) is none }
+
+  fail calls.invalid("That story has been delivered already.")
 }

@@ -30,7 +30,7 @@ test "a story is sealed until opening day, and then only its recipient can open 
     wait(1s)
     expect ann.send(checking).gift is :ready
     expect ann.send(opening)
-      == Gift { title: "The Attic", body: tale("The Attic").body, writer: "Bo" }
+      == Gift { assignment_id: circle.bo.commission().id, title: "The Attic", body: tale("The Attic").body, writer: "Bo" }
     for other in [copy circle.cy, copy circle.mo] { expect other.client.send(opening) fails _ }
   })
 }

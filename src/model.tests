@@ -8,7 +8,7 @@ import ./circle { Circle, Player, asking, gather, march, spring, tale }
 import ./desk
 import ./entries
 import ./exchanges { Setup }
-import ./gifts
+import ./gifts { Version }
 import ./main { play }
 import ./people
 import ./rescue { Standing }
@@ -36,12 +36,13 @@ type Step =
   | deliver(u8)
   | hand_back(u8)
   | offer_again(u8)
+  | send_back(u8)
   | leave_or_return(Member)
   | pass_an_hour
 
 type Steps = List<Step> where it.size <= 24
 
-type Status = active | delivered | replaced | handed_back | offered_again
+type Status = active | delivered | replaced | handed_back | offered_again | sent_back
 
 data Job {
   id: Text,
@@ -79,8 +80,13 @@ fn Model.standing(self, recipient: Member) -> Standing {
     :delivered => :delivered
     :active if @gone.has(job.writer) => :writer_left
     :active => if job.due <= @hour { :overdue } else { :writing }
+    :sent_back => :sent_back
     else => :handed_back
   }
+}
+
+fn Model.is_barred(self, writer: Member, recipient: Member) -> Bool {
+  @jobs.any(it => it.writer == writer and it.recipient == recipient and it.status is :sent_back)
 }
 
 fn Model.could_write(self, writer: Member, recipient: Member) -> Bool {
@@ -91,6 +97,7 @@ fn Model.could_write(self, writer: Member, recipient: Member) -> Bool {
     and writer.ticks.contains(@topic(recipient))
     and not @gone.has(writer)
     and not is_passed_over
+    and not @is_barred(writer, recipient)
 }
 
 // Their unfinished, dropped and delivered assignments.
@@ -170,6 +177,7 @@ fn Run.take_step(edit self, step: Step) {
     :deliver(pick) | :hand_back(pick) | :offer_again(pick) => if not @model.jobs.is_empty() {
       @act_as_writer(step, Int(pick) % @model.jobs.size)
     }
+    :send_back(pick) => @send_back(Int(pick) % @model.jobs.size)
     :leave_or_return(member) => {
       is_leaving = @model.gone.add(member)
       mo.send(Server.people.set_disabled(player(@circle, member).id, is_leaving))
@@ -194,8 +202,20 @@ fn Run.change_topic(edit self, recipient: Member, topic: Str) {
   }
 }
 
+// Its recipient sends that job's story back, as if it were on their screen.
+fn Run.send_back(edit self, i: Int) {
+  Job { id, recipient, status, .. } = copy @model.jobs[i]
+  story = tale("Tale {i}")
+  seen = Seen.of(Version { assignment_id: id, title: story.title, body: story.body })
+  is_fair =
+    status is :delivered and @model.opening <= @model.hour and not @model.gone.has(recipient)
+  if tries(@clients[Int(recipient)], Server.gifts.send_back(@circle.id, seen), is_fair) {
+    @model.jobs[i].status = :sent_back
+  }
+}
+
 fn Run.act_as_writer(edit self, step: Step, i: Int) {
-  Job { id, writer, status, .. } = copy @model.jobs[i]
+  Job { id, recipient, writer, status, .. } = copy @model.jobs[i]
   (client, is_here) = (copy @clients[Int(writer)], not @model.gone.has(writer))
   match step {
     :deliver(_) => {
@@ -215,7 +235,8 @@ fn Run.act_as_writer(edit self, step: Step, i: Int) {
       @model.jobs[i].status = :handed_back
     }
     else => {
-      is_fair = is_here and status is not :active | :delivered
+      is_fair =
+        is_here and status is not :active | :delivered and not @model.is_barred(writer, recipient)
       if tries(client, Server.writing.offer_again(id), is_fair) and status is :handed_back {
         @model.jobs[i].status = :offered_again
       }
@@ -254,13 +275,20 @@ fn Run.compare_gifts(self) {
   }
 }
 
-test "the server agrees with a plain model" (steps: Steps) with scenarios {
-  set_time_limit(10m)
+// A writer can read just what they delivered, even if it was sent back.
+fn Run.compare_manuscripts(self) {
+  for i, job in @model.jobs {
+    if @model.gone.has(job.writer) { continue }
+    expect @clients[Int(job.writer)].send(Server.writing.manuscript(job.id))
+      == (if job.status is :delivered | :sent_back { some(tale("Tale {i}")) } else { none })
+  }
+}
+
+// A history starts with assignments to act on, and ends after any opening day.
+fn play_history(steps: List<Step>) {
   play(() => {
     circle = gather(opening_day: 1)
     var run = Run { circle, clients: Member.all.map(it => player(circle, it).client) }
-
-    // It starts with assignments to act on, and ends after any opening day.
     first: List<Step> = [:assign(:ann, :bo, 2), :assign(:bo, :cy, 1)]
     for step in first + steps {
       run.take_step(step)
@@ -270,5 +298,18 @@ test "the server agrees with a plain model" (steps: Steps) with scenarios {
     run.compare_gifts()
     for _ in 0..5 { run.take_step(:pass_an_hour) }
     run.compare_gifts()
+    run.compare_manuscripts()
   })
+}
+
+test "the server agrees with a plain model" (steps: Steps) with scenarios {
+  set_time_limit(10m)
+  play_history(steps)
+}
+
+// Few histories would get this far by themselves.
+test "it agrees once there are stories to read and to send back" (steps: Steps) with scenarios {
+  set_time_limit(10m)
+  opening: List<Step> = [:deliver(0), :deliver(1), :move_opening(1), :pass_an_hour]
+  play_history(opening + steps)
 }

@@ -1,7 +1,7 @@
 // Who will be left without a story, and who could step in. These rules work on plain values.
 
 // How a request is getting on. The most pressing come first.
-pub type Standing = overdue | writer_left | handed_back | unassigned | writing | delivered
+pub type Standing = overdue | writer_left | sent_back | handed_back | unassigned | writing | delivered
 
 pub fn Standing.is_uncovered(self) -> Bool { self is not :writing | :delivered }
 

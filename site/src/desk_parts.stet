@@ -5,6 +5,7 @@ import ../../src/rescue { Standing, Writer }
 pub table standing_label(standing: Standing) -> Str {
   :overdue     => "Overdue"
   :writer_left => "Writer has left"
+  :sent_back   => "Sent back"
   :handed_back => "Handed back"
   :unassigned  => "No writer yet"
   :writing     => "Being written"
@@ -12,7 +13,7 @@ pub table standing_label(standing: Standing) -> Str {
 }
 
 table standing_tone(standing: Standing) -> Literal {
-  :overdue or :writer_left or :handed_back => "danger"
+  :overdue or :writer_left or :sent_back or :handed_back => "danger"
   :unassigned                              => "warning"
   :writing                                 => "primary"
   :delivered                               => "success"

@@ -76,6 +76,13 @@ pub fn State.case_file(self, desk: Desk, recipient_id: Str) -> CaseFile? {
     }
   }
 
+  claim if result is some(file) {
+    every id: Text {
+      @was_sent_back(at, id)
+        == any it in file.handovers { it.writer_id == id and it.reason is :sent_back }
+    }
+  }
+
   place: Place = (desk.exchange_id, recipient_id)
   CaseFile {
     request: try @request_at(place),
@@ -85,10 +92,13 @@ pub fn State.case_file(self, desk: Desk, recipient_id: Str) -> CaseFile? {
   }
 }
 
-// The handovers of the request that's there now, and not those of another topic that it once had.
+// The handovers of the request that's there now, from the oldest, and not those of another topic
+// that it once had. A story that was sent back counts whatever the topic.
 fn State.request_handovers(self, place: Place) -> List<Handover> {
   topic = @request_at(place)?.topic
-  @handovers_at(place).map(row => row.1).filter(it => it.topic is none or it.topic == topic)
+  @handovers_at(place).map(row => row.1).filter(it => {
+    it.topic is none or it.topic == topic or it.reason is :sent_back
+  })
 }
 
 // Counts of a writer's assignments in one exchange, including any whose recipient has left.
@@ -220,6 +230,28 @@ pub fn State.story_by(self, user: User, assignment_id: Str) -> Story? {
   copy stored.read(private_rows.read_as(place.1))
 }
 
+pub fn State.returned_story_by(self, user: User, assignment_id: Str) -> Story? {
+  // It's the story that was sent back from the assignment that was named, which was the user's.
+  claim if result is some(given) {
+    @handovers.row(assignment_id) is some(it)
+      and it.writer_id == user.id
+      and @returned_stories.row(assignment_id) == Private(it.place.1, given)
+  }
+
+  // Its writer can always read it.
+  claim if @handovers.row(assignment_id) is some(it)
+      and it.writer_id == user.id
+      and it.reason is :sent_back
+      and @returned_stories.row(assignment_id)?.owner == it.place.1 {
+    result is not none
+  }
+
+  handover = try @handovers.get(assignment_id)
+  if handover.writer_id != user.id or handover.reason is not :sent_back { return none }
+  stored = try @returned_stories.get(assignment_id)
+  copy stored.read(private_rows.read_as(handover.place.1))
+}
+
 // Returns whom this assignment is for, but only while it's active and is this writer's.
 fn State.active_place(self, writer_id: Str, assignment_id: Str) -> Place? {
   claim if result is some(found) { @is_active(found, writer_id, assignment_id) }
@@ -270,5 +302,15 @@ pub spec fn State.was_handed_back(self, place: Place, writer_id: Str) -> Bool {
       and (it.topic is none or it.topic == @entry_row(place)?.request?.topic)
       and it.writer_id == writer_id
       and it.reason is :handed_back
+  }
+}
+
+// Whether this recipient has ever sent back a story of this writer's, in this exchange.
+pub spec fn State.was_sent_back(self, place: Place, writer_id: Str) -> Bool {
+  any id: Text {
+    @handovers.row(id) is some(it)
+      and it.place == place
+      and it.writer_id == writer_id
+      and it.reason is :sent_back
   }
 }

@@ -38,7 +38,7 @@ pub data Board { cases: List<Case>, writers: List<Writer> }
 pub fn Case.need(self) -> Need {
   claim every other: Text { result.passed_over.has(other) == passes_over(self, other) }
 
-  var passed_over = @former_writers.filter(it => it.reason is :handed_back).map(it => it.id)
+  var passed_over = @former_writers.filter(it => it.reason is :handed_back | :sent_back).map(it => it.id)
   if @writer_id is some(id) { passed_over.push(id) }
   Need { recipient_id: @slot.recipient_id, topic: @slot.topic, passed_over }
 }
@@ -151,7 +151,7 @@ pub fn case_of(db: State, desk: Desk, recipient_id: Str, now: Moment) -> Case? {
     },
     recipient: name_of(db, recipient_id),
     wishes: file.request.wishes,
-    standing: rescue.standing(progress, not file.handovers.is_empty(), now),
+    standing: rescue.standing(progress, file.handovers.last()?.reason, now),
     writer_id: assignment?.writer_id,
     writer: assignment.map(it => name_of(db, it.writer_id)),
     former_writers: file.handovers.map(it => {

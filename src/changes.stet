@@ -107,6 +107,7 @@ pub fn State.fill_vacancy(
   }
 
   if @has_handed_back(writer_id, place) { fail calls.invalid("That writer has handed it back.") }
+  if @is_barred(writer_id, place) { fail calls.invalid("That writer's story was sent back.") }
   check_deadline(desk.exchange, due, tx.now)
 
   id = tx.new_id()
@@ -146,6 +147,22 @@ fn State.check_undelivered(self, place: Place) {
   if @stories.has(place) { fail calls.invalid("That story has been delivered already.") }
 }
 
+// ## Recipients
+
+// Ends the assignment behind the story that the user can open, and moves the story to its writer.
+pub fn State.send_back(edit self, user: User, edit tx: Tx, exchange_id: Str) {
+  (_, ended) = @story_for(user, exchange_id, tx.now) else fail no_story_yet()
+  place: Place = (exchange_id, user.id)
+  @returned_stories.insert(ended.id, @stories.get(place) else panic("it was just read"))
+  @stories.remove(place)
+  @end_assignment(ended.id, :sent_back)
+  letters.post(edit tx, ended.writer_id, ended.id, :sent_back)
+}
+
+pub fn no_story_yet() -> calls.CallError {
+  calls.not_found("There's no story for you to open yet.")
+}
+
 // ## Writers
 
 pub fn State.deliver(edit self, tx: Tx, assignment_id: Str, take story: Story) {
@@ -174,15 +191,21 @@ pub fn State.hand_back(edit self, tx: Tx, assignment_id: Str) {
 pub fn State.offer_again(edit self, tx: Tx, assignment_id: Str) {
   var handover = @handovers.get(assignment_id) else fail no_such_assignment()
   if handover.writer_id != tx.user_id { fail no_such_assignment() }
+  if @is_barred(tx.user_id, handover.place) { fail story_was_sent_back() }
   if handover.reason is :handed_back { handover.reason = :offered_again }
   @handovers.put(assignment_id, handover)
 }
 
 pub fn no_such_assignment() -> calls.CallError { calls.not_found("You have no such assignment.") }
 
+fn story_was_sent_back() -> calls.CallError {
+  calls.invalid("Your story was sent back, so this request is for another writer now.")
+}
+
 fn State.place_to_write(self, writer_id: Str, assignment_id: Str) -> Place {
   if @active_place(writer_id, assignment_id) is some(place) { return place }
-  if @handovers.get(assignment_id)?.writer_id == writer_id {
+  if @handovers.get(assignment_id) is some(handover) and handover.writer_id == writer_id {
+    if handover.reason is :sent_back { fail story_was_sent_back() }
     fail calls.invalid("This assignment has ended, and its request is for another writer now.")
   }
 

@@ -48,8 +48,7 @@ export query open(user: User, db: State, now: Now, exchange_id: Text) -> Gift {
       }
   }
 
-  (story, assignment) = db.story_for(user, exchange_id, now)
-    else fail calls.not_found("There's no story for you to open yet.")
+  (story, assignment) = db.story_for(user, exchange_id, now) else fail state.no_story_yet()
   writer = name_of(db, assignment.writer_id)
   Gift { assignment_id: assignment.id, title: story.title, body: story.body, writer }
 }
@@ -70,5 +69,7 @@ export mutation send_back(
   claim succeeds == is_reading
   claim if succeeds { not db.has_story(place) and db.assignment_row(place) is none }
 
-  fail calls.invalid("That story has been delivered already.")
+  Gift { assignment_id, title, body, .. } = open(user, db, tx.now, exchange_id)
+  seen.check_unchanged(Version { assignment_id, title, body })
+  db.send_back(user, edit tx, exchange_id)
 }

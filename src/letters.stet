@@ -13,6 +13,7 @@ pub table News   | subject: Str {
   assigned       | "You have a story to write"
   replaced       | "Your assignment has gone to another writer"
   deadline_moved | "Your story's deadline has moved"
+  sent_back      | "Your story has been sent back"
 }
 
 data Letter { email: Text, assignment_id: Text, news: News }

@@ -1,26 +1,40 @@
 // Who will be left without a story, and who could step in. These rules work on plain values.
+import ./rows { HandoverReason }
 
 // How a request is getting on. The most pressing come first.
-pub type Standing = overdue | writer_left | sent_back | handed_back | unassigned | writing | delivered
+pub type Standing =
+  | overdue
+  | writer_left
+  | sent_back
+  | handed_back
+  | unassigned
+  | writing
+  | delivered
 
 pub fn Standing.is_uncovered(self) -> Bool { self is not :writing | :delivered }
 
 // What's known about a request that has a writer.
 pub data Progress { due: Moment, is_delivered: Bool, has_writer_left: Bool }
 
-pub fn standing(progress: Progress?, was_handed_back: Bool, now: Moment) -> Standing {
+// `last_ending` is how the request's last assignment ended, if any has.
+pub fn standing(progress: Progress?, last_ending: HandoverReason?, now: Moment) -> Standing {
   // A recipient is only covered by a story, or by a writer who is still here and still has time.
   claim (result is :writing | :delivered)
     == (progress is some(it) and (it.is_delivered or (now < it.due and not it.has_writer_left)))
 
-  current = progress else return if was_handed_back { :handed_back } else { :unassigned }
+  current = progress else return match last_ending {
+    none => :unassigned
+    some(:sent_back) => :sent_back
+    some(_) => :handed_back
+  }
+
   if current.is_delivered { return :delivered }
   if current.has_writer_left { return :writer_left }
   if current.due <= now { :overdue } else { :writing }
 }
 
 // Someone who has ticked topics in an exchange, with counts of their assignments in it. `dropped`
-// are those that they handed back, or in which they were replaced.
+// are those that they handed back, in which they were replaced, or whose story was sent back.
 pub data Writer {
   key id: Text,
   name: Text,
@@ -31,7 +45,8 @@ pub data Writer {
   dropped: Int = 0,
 }
 
-// A request to find a writer for. `passed_over` has its present writer, and any who handed it back.
+// A request to find a writer for. `passed_over` has its present writer, and any who handed it back
+// or whose story was sent back.
 pub data Need { recipient_id: Text, topic: Text, passed_over: List<Text> = [] }
 
 pub fn Writer.can_take(self, need: Need) -> Bool {

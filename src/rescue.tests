@@ -3,12 +3,13 @@ fn ghost_writer(id: Str) -> Writer { Writer { id, name: id, willing: ["Ghosts"] 
 test "a request is overdue from the very moment of its deadline, unless it's delivered" {
   due = Moment.epoch() + 24h
   progress = Progress { due, is_delivered: false, has_writer_left: false }
-  expect standing(progress, true, due - 1ms) is :writing
-  expect standing(progress, false, due) is :overdue
-  expect standing(Progress { ..progress, has_writer_left: true }, false, due - 1h) is :writer_left
-  expect standing(Progress { due, is_delivered: true, has_writer_left: true }, false, due)
+  expect standing(progress, :sent_back, due - 1ms) is :writing
+  expect standing(progress, none, due) is :overdue
+  expect standing(Progress { ..progress, has_writer_left: true }, none, due - 1h) is :writer_left
+  expect standing(Progress { due, is_delivered: true, has_writer_left: true }, none, due)
     is :delivered
-  expect standing(none, false, due) is :unassigned and standing(none, true, due) is :handed_back
+  expect standing(none, none, due) is :unassigned and standing(none, :sent_back, due) is :sent_back
+  expect standing(none, each(:handed_back, :offered_again), due) is :handed_back
 }
 
 test "the least busy come first, and ties go to the reliable and then to the rested" {

@@ -37,12 +37,12 @@ pub AssignmentIndexes is store.Indexes<Place, Assignment> {
   }
 }
 
-// A writer who handed a request back isn't suggested for it, until they've `offered_again`.
-pub type HandoverReason = replaced | handed_back | offered_again
+// A writer who handed a request back isn't suggested for it, until they've `offered_again`. One
+// whose story was `sent_back` never writes for that recipient in that exchange again.
+pub type HandoverReason = replaced | handed_back | offered_again | sent_back
 
-// What's left of an assignment that ended without a story. Its recipient may then ask for another
-// topic, which makes a new request. A row with no topic is from an earlier release, and stands for
-// any.
+// What's left of an assignment that ended. Its recipient may then ask for another topic, which
+// makes a new request. A row with no topic is from an earlier release, and stands for any.
 pub data Handover { place: Place, writer_id: Text, reason: HandoverReason, topic: Topic? = none }
 
 pub data HandoverIndexes { place: store.Index<Place>, writer: store.Index<Text> }

@@ -9,7 +9,18 @@ pub State is saved_state.Stored {
 
   fn rules(before: State, after: State, edit tx: Tx) {
     // A new table won't compile until it's listed here, as a reminder to give it rules.
-    State { names, departed, exchanges, seats, entries, assignments, handovers, stories } = after
+    State {
+      names,
+      departed,
+      exchanges,
+      seats,
+      entries,
+      assignments,
+      handovers,
+      stories,
+      returned_stories,
+    } = after
+
     is_moderator = tx.role >= Role.moderator.rank()
 
     only_own_name = names.all_changes(before.names, (member_id, _, _) => member_id == tx.user_id)
@@ -60,9 +71,11 @@ pub State is saved_state.Stored {
     by_desk = assignments.all_changes(before.assignments, (place, previous, next) => {
       (is_moderator and seats.has((place.0, tx.user_id)))
         or (next is none and previous?.writer_id == tx.user_id)
+        or (next is none and before.may_send_back(tx.user_id, place, tx.now))
     })
 
-    kept_by_desk = tx.keeps_rule("only the desk assigns, though a writer may hand back", by_desk)
+    kept_by_desk =
+      tx.keeps_rule("only the desk assigns, though others may hand or send back", by_desk)
     proved require kept_by_desk
 
     are_willing = assignments.all_changes(before.assignments, (place, previous, next) => {
@@ -84,16 +97,43 @@ pub State is saved_state.Stored {
     proved require kept_present
 
     by_writer = stories.all_changes(before.stories, (place, _, story) => {
-      story is not none and before.assignments.get(place)?.writer_id == tx.user_id
+      story is none or before.assignments.get(place)?.writer_id == tx.user_id
     })
 
-    kept_stories =
-      tx.keeps_rule("only the active writer delivers, and no story is removed", by_writer)
+    kept_stories = tx.keeps_rule("only the active writer delivers", by_writer)
     proved require kept_stories
+
+    by_recipient = stories.all_changes(before.stories, (place, _, story) => {
+      story is not none or before.may_send_back(tx.user_id, place, tx.now)
+    })
+
+    kept_gifts = tx.keeps_rule("only its recipient removes a story, from opening day", by_recipient)
+    proved require kept_gifts
+
+    are_returned = stories.all_changes(before.stories, (place, previous, next) => {
+      if next is not none { return true }
+      ended = before.assignments.get(place) else return false
+      not assignments.has(place) and returned_stories.get(ended.id) == previous
+    })
+
+    kept_returned =
+      tx.keeps_rule("a story that's sent back ends its assignment, and is kept", are_returned)
+    proved require kept_returned
+
+    are_originals = returned_stories.all_changes(before.returned_stories, (id, previous, next) => {
+      handover = handovers.get(id) else return false
+      previous is none
+        and handover.reason is :sent_back
+        and before.assignments.get(handover.place)?.id == id
+        and before.stories.get(handover.place) == next
+    })
+
+    kept_originals = tx.keeps_rule("a returned story stays as its writer left it", are_originals)
+    proved require kept_originals
 
     are_settled =
       assignments.all_changes(before.assignments, (place, _, _) => not stories.has(place))
-    kept_settled = tx.keeps_rule("a delivered story's writer is never replaced", are_settled)
+    kept_settled = tx.keeps_rule("a story's writer isn't replaced while it stays", are_settled)
     proved require kept_settled
 
     // This could be broken by setting a deadline, or by moving opening day. A new exchange has no
@@ -122,7 +162,14 @@ pub State is saved_state.Stored {
     are_recorded = assignments.all_changes(before.assignments, (place, previous, next) => {
       was = previous else return true
       if next is some(it) and it.id == was.id { return it.writer_id == was.writer_id }
-      reason: HandoverReason = if next is none { :handed_back } else { :replaced }
+      reason: HandoverReason = if before.stories.has(place) {
+        :sent_back
+      } else if next is none {
+        :handed_back
+      } else {
+        :replaced
+      }
+
       topic = before.entries.get(place)?.request?.topic
       handovers.get(was.id) == Handover { place, writer_id: was.writer_id, reason, topic }
     })
@@ -133,7 +180,11 @@ pub State is saved_state.Stored {
     are_real = handovers.all_changes(before.handovers, (id, previous, next) => {
       (none, some(added)) = (previous, next) else return true
       ended = before.assignments.get(added.place) else return false
-      ended.id == id and (added.reason is :replaced or added.writer_id == tx.user_id)
+      ended.id == id and match added.reason {
+        :replaced => true
+        :handed_back | :offered_again => added.writer_id == tx.user_id
+        :sent_back => before.may_send_back(tx.user_id, added.place, tx.now)
+      }
     })
 
     kept_real = tx.keeps_rule("no handover is made up, and only its writer hands back", are_real)
@@ -156,6 +207,16 @@ pub State is saved_state.Stored {
 
     kept_spared = tx.keeps_rule("nobody is given a request that they've handed back", are_spared)
     proved require kept_spared
+
+    // This follows from the last of the invariants, and says what that is for.
+    are_welcome = stories.all_changes(before.stories, (place, _, story) => {
+      story is none or not before.is_barred(tx.user_id, place)
+    })
+
+    tx.guard_rule("nobody delivers to a recipient who sent their story back", are_welcome)
+    if not tx.skips_proof {
+      proved require if before.has_no_barred_writer() { are_welcome }
+    }
   }
 
   // These are true of the rows whoever saved them, so a new release also tests the ones it finds.
@@ -181,7 +242,39 @@ pub State is saved_state.Stored {
     kept_addressed =
       checks.keeps_rule("a story belongs to its recipient, and has a writer", are_addressed)
     proved require kept_addressed
+
+    stay_barred = assignments.all_changes(before.assignments, (place, previous, next) => {
+      assignment = next else return true
+      previous?.writer_id == assignment.writer_id
+        or not after.is_barred(assignment.writer_id, place)
+    })
+      and handovers.all_changes(before.handovers, (_, _, next) => {
+        added = next else return true
+        added.reason is not :sent_back or assignments.get(added.place)?.writer_id != added.writer_id
+      })
+
+    kept_barred =
+      checks.keeps_rule("nobody writes for a recipient who sent their story back", stay_barred)
+    proved require kept_barred
+    proved require if before.has_no_barred_writer() and checks.have_passed() {
+      after.has_no_barred_writer()
+    }
   }
+}
+
+spec fn State.has_no_barred_writer(self) -> Bool {
+  every id: Text {
+    if @handovers.row(id) is some(it) and it.reason is :sent_back {
+      @assignments.row(it.place)?.writer_id != it.writer_id
+    }
+  }
+}
+
+pub proof fn new_state_has_no_barred_writer() { claim State {}.has_no_barred_writer() }
+
+fn State.may_send_back(self, user_id: Str, place: Place, now: Moment) -> Bool {
+  exchange = @exchanges.get(place.0) else return false
+  user_id == place.1 and exchange.opens_at <= now and @stories.has(place)
 }
 
 fn State.is_spoiled(self, place: Place) -> Bool {
@@ -205,6 +298,12 @@ fn State.has_handed_back(self, writer_id: Str, place: Place) -> Bool {
   claim result == @was_handed_back(place, writer_id)
 
   @request_handovers(place).any(it => it.writer_id == writer_id and it.reason is :handed_back)
+}
+
+fn State.is_barred(self, writer_id: Str, place: Place) -> Bool {
+  claim result == @was_sent_back(place, writer_id)
+
+  @handovers_at(place).any(((_, it)) => it.writer_id == writer_id and it.reason is :sent_back)
 }
 
 fn State.is_addressed(self, place: Place) -> Bool {

@@ -41,6 +41,9 @@ pub type State {
 
   // Each belongs to its recipient. A request has been delivered if it has a row here.
   stories: store.Table<Place, Private<Story>> = store.Table(),
+
+  // A story that's sent back moves here for its writer to read, under its handover's id.
+  returned_stories: store.Table<Text, Private<Story>> = store.Table(),
 }
 
 pub State is store.Tables

@@ -5,6 +5,7 @@ import ../share/texts { Topic }
 import ./circle { march }
 
 const anns: Place = ("spring", "ann")
+const cys: Place = ("spring", "cy")
 const seat = Seat { taken_at: Moment.epoch() }
 
 fn sample_exchange(opening_day: Int = 20) -> Exchange {
@@ -55,7 +56,17 @@ fn sample_state() -> State {
 // Returns the first rule that `user_id` would break by making this edit to the sample on that day
 // of March. Mo and Max are moderators, and Ex used to be one.
 fn broken_by(user_id: Str, day: Int = 1, make_edit: fn(edit State)) -> Text? {
-  before = sample_state()
+  broken_in(sample_state(), user_id, day, make_edit)
+}
+
+// The same, on opening day, once Cy has sent Ann's story back.
+fn broken_after_return(user_id: Str, make_edit: fn(edit State)) -> Text? {
+  var before = sample_state()
+  return_anns(edit before)
+  broken_in(before, user_id, 20, make_edit)
+}
+
+fn broken_in(before: State, user_id: Str, day: Int, make_edit: fn(edit State)) -> Text? {
   role = if user_id is "mo" | "max" { Role.moderator } else { Role.member }
   var after = copy before, tx = saved_state.fake_tx(user_id, march(day), role.rank())
   make_edit(edit after)
@@ -139,7 +150,7 @@ test "changing a request" {
 }
 
 test "who may change an assignment" {
-  rule = "only the desk assigns, though a writer may hand back"
+  rule = "only the desk assigns, though others may hand or send back"
   expect broken_by("bo", db => end_bos(edit db, :handed_back)) is none
   expect broken_by(each("ann", "cy"), db => end_bos(edit db, :handed_back)) == rule
   expect broken_by("mo", db => replace_bo(edit db, written_by("cy"))) is none
@@ -171,15 +182,75 @@ test "assigning someone who has left, or to someone who has" {
 }
 
 test "saving and removing a story" {
-  rule = "only the active writer delivers, and no story is removed"
+  rule = "only the active writer delivers"
   expect broken_by("bo", db => db.stories.put(anns, story_to("ann"))) is none
   expect broken_by(each("ann", "cy", "eve", "mo"), db => db.stories.put(anns, story_to("ann")))
     == rule
-  expect broken_by("ann", db => db.stories.remove(("spring", "cy"))) == rule
+  expect broken_by("ann", db => db.stories.remove(cys))
+    == "only its recipient removes a story, from opening day"
+}
+
+// Sends back the story that Ann wrote for Cy.
+fn return_anns(edit db: State) {
+  db.stories.remove(cys)
+  db.assignments.remove(cys)
+  db.handovers.put("by ann", Handover { ..left_by("ann", :sent_back), place: cys })
+  db.returned_stories.put("by ann", story_to("cy"))
+}
+
+test "who may send a story back, and when" {
+  expect broken_by("cy", day: 20, db => return_anns(edit db)) is none
+  rule = "only the desk assigns, though others may hand or send back"
+  expect broken_by("cy", day: 19, db => return_anns(edit db)) == rule
+  expect broken_by(each("bo", "max"), day: 20, db => return_anns(edit db)) == rule
+  expect broken_by("ann", day: 20, db => end_bos(edit db, :sent_back)) == rule
+  expect broken_by(each("ann", "mo"), day: 20, db => return_anns(edit db))
+    == "only its recipient removes a story, from opening day"
+}
+
+test "sending a story back by halves" {
+  rule = "a story that's sent back ends its assignment, and is kept"
+  expect broken_by("cy", day: 20, db => {
+    db.stories.remove(cys)
+    db.returned_stories.put("by ann", story_to("cy"))
+  }) == rule
+
+  expect broken_by("cy", day: 20, db => {
+    return_anns(edit db)
+    db.returned_stories.remove("by ann")
+  }) == rule
+}
+
+test "making up, changing or removing a returned story" {
+  rule = "a returned story stays as its writer left it"
+  expect broken_by("eve", db => db.returned_stories.put("by eve", story_to("ann"))) == rule
+  expect broken_after_return("ann", db => db.returned_stories.put("by ann", story_to("bo"))) == rule
+  expect broken_after_return("ann", db => db.returned_stories.remove("by ann")) == rule
+}
+
+test "writing again for someone who sent a story back" {
+  again = Assignment { id: "again", writer_id: "ann", due: march(25) }
+  expect broken_after_return("mo", db => db.assignments.put(cys, Assignment {
+    ..again,
+    writer_id: "bo",
+  })) is none
+
+  expect broken_after_return("mo", db => db.assignments.put(cys, again))
+    == "nobody writes for a recipient who sent their story back"
+  expect broken_after_return("ann", db => {
+    db.handovers.put("by ann", Handover { ..left_by("ann", :offered_again), place: cys })
+  }) == "a handover stays, though its writer may offer again"
+
+  // No change can lead to this, and it's refused even so.
+  var before = sample_state()
+  return_anns(edit before)
+  before.assignments.put(cys, again)
+  expect broken_in(before, "ann", 20, db => db.stories.put(cys, story_to("cy")))
+    == "nobody delivers to a recipient who sent their story back"
 }
 
 test "replacing a writer who has delivered" {
-  rule = "a delivered story's writer is never replaced"
+  rule = "a story's writer isn't replaced while it stays"
   expect broken_by("mo", db => db.assignments.remove(("spring", "cy"))) == rule
   usurper = Assignment { ..written_by("ann"), writer_id: "bo" }
   expect broken_by("mo", db => db.assignments.put(("spring", "cy"), usurper)) == rule
@@ -204,7 +275,7 @@ test "ending an assignment with no handover, or the wrong one" {
   rule = "an assignment that ends leaves a handover"
   expect broken_by("bo", db => db.assignments.remove(anns)) == rule
   expect broken_by("mo", db => db.assignments.put(anns, written_by("cy"))) == rule
-  expect broken_by("bo", db => end_bos(edit db, :offered_again)) == rule
+  expect broken_by("bo", db => end_bos(edit db, each(:offered_again, :sent_back))) == rule
   expect broken_by("bo", db => {
     db.assignments.remove(anns)
     db.handovers.put("by bo", Handover {

@@ -7,7 +7,7 @@ import ./rows { HandoverReason, Place, Story }
 import ./state { State }
 
 // The most pressing come first.
-pub type Stage = overdue | to_write | delivered | replaced | handed_back | offered_again
+pub type Stage = overdue | to_write | delivered | sent_back | replaced | handed_back | offered_again
 
 pub data Brief {
   topic: Text,
@@ -61,9 +61,10 @@ export query one(user: User, db: State, now: Now, id: Text) -> Commission {
   mine(user, db, now).first_where(it => it.id == id) else fail state.no_such_assignment()
 }
 
-// This is none until the story has been delivered.
+// This is none until the story has been delivered, and stays if it's sent back.
 export query manuscript(user: User, db: State, id: Text) -> Manuscript? {
-  db.story_by(user, id).map(story => Manuscript { title: story.title, body: story.body })
+  story = db.story_by(user, id) else try db.returned_story_by(user, id)
+  Manuscript { title: story.title, body: story.body }
 }
 
 // Delivers a story, or revises one.
@@ -101,6 +102,7 @@ table stage_after(reason: HandoverReason) -> Stage {
   :replaced      => :replaced
   :handed_back   => :handed_back
   :offered_again => :offered_again
+  :sent_back     => :sent_back
 }
 
 fn commission(db: State, id: Str, place: Place, stage: Stage) -> Commission {

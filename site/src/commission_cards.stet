@@ -35,6 +35,7 @@ pub view StageBadge(stage: Stage) {
     :overdue => <span class="badge end danger">"Overdue"</span>
     :to_write => <span class="badge end primary">"To write"</span>
     :delivered => <span class="badge end success">"Delivered"</span>
+    :sent_back => <span class="badge end warning">"Sent back"</span>
     :replaced => <span class="badge end">"Reassigned"</span>
     :handed_back | :offered_again => <span class="badge end">"Handed back"</span>
   }

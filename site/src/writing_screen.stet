@@ -48,6 +48,9 @@ view StageNotice(id: Text, stage: Stage) {
     :delivered => <p class="alert success">
       "Your story is delivered. You can still revise it below."
     </p>
+    :sent_back => <p class="alert warning">
+      "Your story was sent back, so this request is for another writer now. Only you can still read it."
+    </p>
     :replaced => <p class="alert">
       "This request has gone to another writer, so you can't deliver to it."
     </p>

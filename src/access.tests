@@ -3,7 +3,7 @@ import server/access_test { Customer }
 import server/scenarios { TestClient, anonymous, wait }
 import server/two_worlds
 import ./account { joined, signed_in }
-import ./circle { march, spring, tale }
+import ./circle { Player, march, spring, tale }
 import ./main { play }
 import ./people { invited }
 import ./entries
@@ -57,16 +57,12 @@ fn set_up_users(name: Str) -> Customer {
   pair = [copy user, copy leaver]
 
   // The pair have stories to read, and the user has one assignment that has ended and one to write.
-  pair_up(name, admin, pair, Clock.now() + 1m)
-  story = Edit.of(none, some(tale("{name}'s tale")))
-  for member in pair {
-    _ = member.send(Server.writing.deliver(next_assignment(member), story))
-  }
-
-  wait(1m)
-  pair_up(name, admin, pair, march(20))
+  // Last, the user sends a story back.
+  _ = trade_stories(name, admin, pair)
+  _ = pair_up(name, admin, pair, march(20))
   user.send(Server.writing.hand_back(next_assignment(user)))
-  pair_up(name, admin, pair, march(20))
+  _ = pair_up(name, admin, pair, march(20))
+  Player { client: user, id: "", exchange_id: trade_stories(name, admin, pair) }.send_back()
   Customer {
     people: [user],
     staff: [copy admin, copy clerk],  // They may see every user's data.
@@ -81,8 +77,20 @@ fn set_up_users(name: Str) -> Customer {
   }
 }
 
-// Starts an exchange in which two members write for each other.
-fn pair_up(name: Str, admin: TestClient, pair: [TestClient], opens_at: Moment) {
+// Returns the id of an exchange that has opened, in which two members have delivered to each other.
+fn trade_stories(name: Str, admin: TestClient, pair: [TestClient]) -> Text {
+  id = pair_up(name, admin, pair, Clock.now() + 1m)
+  story = Edit.of(none, some(tale("{name}'s tale")))
+  for member in pair {
+    _ = member.send(Server.writing.deliver(next_assignment(member), story))
+  }
+
+  wait(1m)
+  id
+}
+
+// Starts an exchange in which two members write for each other, and returns its id.
+fn pair_up(name: Str, admin: TestClient, pair: [TestClient], opens_at: Moment) -> Text {
   id = admin.send(Server.exchanges.start(exchanges.Setup { ..spring(), opens_at }))
   request = entries.Request { topic: "Ghosts", wishes: "{name}'s wish" }
   entry = entries.Entry { request, willing: ["Ghosts", "Heists"] }
@@ -95,6 +103,7 @@ fn pair_up(name: Str, admin: TestClient, pair: [TestClient], opens_at: Moment) {
   admin.send(Server.desk.assign(id, Seen.of(case.slot), case.shortlist[0].id, opens_at))
   pairs = admin.send(Server.first_round.proposal(id, 1))
   admin.send(Server.first_round.accept(id, 1, Seen.of(pairs), opens_at))
+  id
 }
 
 fn next_assignment(member: TestClient) -> Text { member.send(Server.writing.mine())[0].id }

@@ -38,7 +38,8 @@ pub data Board { cases: List<Case>, writers: List<Writer> }
 pub fn Case.need(self) -> Need {
   claim every other: Text { result.passed_over.has(other) == passes_over(self, other) }
 
-  var passed_over = @former_writers.filter(it => it.reason is :handed_back | :sent_back).map(it => it.id)
+  var passed_over =
+    @former_writers.filter(it => it.reason is :handed_back | :sent_back).map(it => it.id)
   if @writer_id is some(id) { passed_over.push(id) }
   Need { recipient_id: @slot.recipient_id, topic: @slot.topic, passed_over }
 }

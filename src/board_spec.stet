@@ -41,7 +41,9 @@ pub spec fn could_step_in(db: State, place: Place, writer_id: Text) -> Bool {
 }
 
 pub spec fn is_passed_over(db: State, place: Place, writer_id: Text) -> Bool {
-  db.assignment_row(place)?.writer_id == writer_id or db.was_handed_back(place, writer_id) or db.was_sent_back(place, writer_id)
+  db.assignment_row(place)?.writer_id == writer_id
+    or db.was_handed_back(place, writer_id)
+    or db.was_sent_back(place, writer_id)
 }
 
 // They could all step in, and come in order of how many unfinished assignments they really have.
@@ -104,6 +106,7 @@ pub spec fn has_true_need(db: State, exchange_id: Text, case: Case) -> Bool {
 }
 
 pub spec fn passes_over(case: Case, writer_id: Text) -> Bool {
-  case.writer_id == writer_id
-    or any it in case.former_writers { it.id == writer_id and it.reason is :handed_back | :sent_back }
+  case.writer_id == writer_id or any it in case.former_writers {
+    it.id == writer_id and it.reason is :handed_back | :sent_back
+  }
 }

@@ -7,6 +7,7 @@ import ./board { Board, Case }
 import ./desk
 import ./entries { Entry, Request }
 import ./exchanges { Setup }
+import ./gifts { Gift, Version }
 import ./people { invited }
 import ./roles { Role }
 import ./writing { Commission, Manuscript }
@@ -126,3 +127,13 @@ pub fn Player.delivering(self, title: Title) -> ExportCall<Manuscript?> {
 }
 
 pub fn Player.deliver(self, title: Title) { _ = @client.send(@delivering(title)) }
+
+pub fn Player.gift(self) -> Gift { @client.send(Server.gifts.open(@exchange_id)) }
+
+// The call that the recipient's screen would make, if it were drawn now.
+pub fn Player.sending_back(self) -> ExportCall<()> {
+  Gift { assignment_id, title, body, .. } = @gift()
+  Server.gifts.send_back(@exchange_id, Seen.of(Version { assignment_id, title, body }))
+}
+
+pub fn Player.send_back(self) { @client.send(@sending_back()) }

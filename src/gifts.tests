@@ -29,8 +29,13 @@ test "a story is sealed until opening day, and then only its recipient can open 
 
     wait(1s)
     expect ann.send(checking).gift is :ready
-    expect ann.send(opening)
-      == Gift { assignment_id: circle.bo.commission().id, title: "The Attic", body: tale("The Attic").body, writer: "Bo" }
+    expect ann.send(opening) == Gift {
+      assignment_id: circle.bo.commission().id,
+      title: "The Attic",
+      body: tale("The Attic").body,
+      writer: "Bo",
+    }
+
     for other in [copy circle.cy, copy circle.mo] { expect other.client.send(opening) fails _ }
   })
 }
@@ -78,10 +83,11 @@ test "a recipient's envelope opens by itself on opening day" with test_tabs {
 // that the server has, and the test fails if any reply differs.
 
 // These are the calls for which two_worlds can't make up arguments. Each outsider sends them as if
-// they had guessed the request's true assignment and deadline.
+// they had guessed the request's true assignment, deadline and story.
 fn pry(circle: Circle, recipient: Player, outsiders: [TestClient]) {
   slot = circle.case_of(recipient).slot
   id = slot.assignment_id else "none"
+  guess = Version { assignment_id: id, title: "The Attic", body: tale("The Attic").body }
   for outsider in outsiders {
     name = outsider.send(Server.account.my_name()) catch _ { "Nobody" }
     _ = outsider.post_call(Server.account.rename(Edit.of(name, "Cy")))
@@ -91,6 +97,7 @@ fn pry(circle: Circle, recipient: Player, outsiders: [TestClient]) {
     _ = outsider.post_call(
       Server.writing.deliver(id, Edit.of(some(tale("The Attic")), some(tale("Forged"))))
     )
+    _ = outsider.post_call(Server.gifts.send_back(circle.id, Seen.of(guess)))
     _ = outsider.post_call(Server.writing.hand_back(id))
     _ = outsider.post_call(Server.writing.offer_again(id))
     _ = outsider.post_call(Server.people.withdraw(circle.cy.id))
@@ -224,8 +231,9 @@ test "no call tells a recipient anything about their story before opening day" {
   })
 }
 
-test "no call shows the desk what's in a story, even after opening day" {
+test "no call shows the desk what's in a story, even after opening day or once it's sent back" {
   set_time_limit(10m)
+  is_sent_back = each(false, true)
   two_worlds.run(play, worlds => {
     circle = gather(opening_day: 1)
     wait(3h)
@@ -238,6 +246,7 @@ test "no call shows the desk what's in a story, even after opening day" {
       () => circle.bo.client.post_call(cellar),
     )
 
+    if is_sent_back { circle.ann.send_back() }
     pry(circle, circle.ann, [copy circle.mo.client])
   })
 }

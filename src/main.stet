@@ -18,7 +18,11 @@ import ./secrecy
 import ./state { database }
 
 // No other code can look inside a saved story.
-claim never uses private_rows.read_as except [state.State.story_by, state.State.returned_story_by, state.State.story_for]
+claim never uses private_rows.read_as except [
+  state.State.story_by,
+  state.State.returned_story_by,
+  state.State.story_for,
+]
 
 fn main() {
   system.private_file_modes()  // so that this machine's other users can't read what it saves

@@ -14,9 +14,9 @@ pub table standing_label(standing: Standing) -> Str {
 
 table standing_tone(standing: Standing) -> Literal {
   :overdue or :writer_left or :sent_back or :handed_back => "danger"
-  :unassigned                              => "warning"
-  :writing                                 => "primary"
-  :delivered                               => "success"
+  :unassigned => "warning"
+  :writing    => "primary"
+  :delivered  => "success"
 }
 
 pub view StandingBadge(standing: Standing) {

@@ -69,6 +69,7 @@ fieldset[name=code] { display: contents }
 .story hgroup::after { content: "❦"; display: block; margin-block: 1.25rem; color: var(--primary-text); font-size: 1.4rem }
 .story .byline { font: italic 1.15rem var(--font-serif) }
 .story-text { font: 1.2rem/1.65 var(--font-serif); white-space: pre-wrap; tab-size: 4 }
+.send-back { width: 100%; max-width: 46rem; margin-inline: auto }
 
 /* Writing */
 .writing { display: flex; flex-wrap: wrap; align-items: start; gap: 1.25rem }

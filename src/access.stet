@@ -160,6 +160,12 @@ pub fn State.has_writer(self, user: User, exchange_id: Str) -> Bool {
   @assignments.has((exchange_id, user.id))
 }
 
+pub fn State.has_sent_back(self, user: User, exchange_id: Str, now: Moment) -> Bool {
+  exchange = @exchanges.get(exchange_id) else return false
+  exchange.has_opened(now)
+    and @handovers_at((exchange_id, user.id)).any(((_, it)) => it.reason is :sent_back)
+}
+
 // Returns the story that was written for the user, and the assignment that it came from.
 pub fn State.story_for(self, user: User, exchange_id: Str, now: Moment) -> (Story, Assignment)? {
   // Neither is given out before opening day.

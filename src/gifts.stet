@@ -6,7 +6,7 @@ import ./rows { Exchange }
 import ./state { State }
 
 // Before opening day a request that has a writer is `sealed`, whether or not it has been delivered.
-pub type GiftStatus = not_asked | waiting | sealed | late | ready
+pub type GiftStatus = not_asked | waiting | sealed | late | sent_back | ready
 
 pub data Gift { assignment_id: Text, title: Text, body: Text, writer: Text }
 
@@ -28,7 +28,8 @@ pub fn status(
 
   if db.own_entry(user, exchange_id)?.request is none { return :not_asked }
   if exchange.has_opened(now) {
-    if db.story_for(user, exchange_id, now) is none { :late } else { :ready }
+    if db.story_for(user, exchange_id, now) is not none { return :ready }
+    if db.has_sent_back(user, exchange_id, now) { :sent_back } else { :late }
   } else {
     if db.has_writer(user, exchange_id) { :sealed } else { :waiting }
   }
@@ -48,7 +49,11 @@ export query open(user: User, db: State, now: Now, exchange_id: Text) -> Gift {
       }
   }
 
-  (story, assignment) = db.story_for(user, exchange_id, now) else fail state.no_story_yet()
+  (story, assignment) = db.story_for(user, exchange_id, now) else {
+    if not db.has_sent_back(user, exchange_id, now) { fail state.no_story_yet() }
+    fail calls.not_found("You sent your story back, and your request is with the moderators.")
+  }
+
   writer = name_of(db, assignment.writer_id)
   Gift { assignment_id: assignment.id, title: story.title, body: story.body, writer }
 }

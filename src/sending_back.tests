@@ -4,7 +4,7 @@ import tasks
 import test_tabs { css }
 import server/scenarios { checkpoint, kill, last_as_reply, start, wait }
 import ./account { signed_in }
-import ./circle { Circle, Player, asking, gather_for_ann, offering, spring, tale }
+import ./circle { Circle, Player, asking, gather_for_ann, march, offering, spring, tale }
 import ./exchanges
 import ./gifts { Version }
 import ./main { play }
@@ -215,12 +215,16 @@ test "a recipient sends a placeholder back, and reads a substitute's story" with
     tab.click("Send it back")
     expect tab.is_visible("Your request is back with the moderators")
     expect not tab.is_visible("Read your story")
+    expect circle.ann.client.open_tab("/").texts(css(".exchange-card .status"))
+      == ["Your request is back with the moderators"]
+    expect circle.ann.client.open_tab("/exchanges/{circle.id}/story")
+      .is_visible("You sent your story back, and your request is with the moderators.")
 
     desk = circle.mo.client.open_tab("/exchanges/{circle.id}/desk")
     expect desk.texts(css("h2, .case h3, .case .badge"))
       == ["In need of rescue", "Ann", "Ghosts", "Sent back"]
     expect desk.texts(css(".coverage dd")) == ["0 of 1", "0", "1"]
-    expect desk.texts(css(".history")) == ["Bo's story was sent back."]
+    expect desk.texts(css(".history")) == ["The story by Bo was sent back."]
     expect desk.texts(css(".shortlist strong")) == ["Cy"]
     desk.click("Assign Cy to Ann")
     desk.type("Deadline", "2027-03-10T12:00")
@@ -230,5 +234,50 @@ test "a recipient sends a placeholder back, and reads a substitute's story" with
     wait(2s)
     tab.click("Read your story")
     expect tab.texts(css(".story h1, .byline")) == ["The Lantern", "Written for you by Cy"]
+  })
+}
+
+test "a story that's revised while its recipient is confirming isn't sent back" with test_tabs {
+  play(() => {
+    circle = open_placeholder()
+    tab = circle.ann.client.open_tab("/exchanges/{circle.id}/story")
+    tab.click("Send this story back")
+    circle.bo.deliver("The Attic")
+    wait(5s)
+    tab.click("Send it back")
+    expect circle.case_of(circle.ann).standing is :delivered
+    expect tab.texts(css(".story h1")) == ["The Attic"]
+  })
+}
+
+test "a writer sees that their story was sent back, and can only read it" with test_tabs {
+  play(() => {
+    circle = open_placeholder()
+    tab = circle.bo.client.open_tab("/assignments/{circle.bo.commission().id}")
+    circle.ann.send_back()
+    wait(5s)
+    expect tab.texts(css("header .badge, .story h2")) == ["Sent back", "TBD"]
+    expect tab.has_text(css(".story-text"), "This is TBD.") and tab.count(css("main button")) == 0
+  })
+}
+
+test "a writer whose story was sent back can't offer again by an earlier hand-back" with test_tabs {
+  play(() => {
+    circle = gather_for_ann()
+    earlier = circle.bo.commission().id
+    circle.bo.client.send(Server.writing.hand_back(earlier))
+    if each(false, true) { circle.bo.client.send(Server.writing.offer_again(earlier)) }
+    circle.ann.enter(asking("Romance", ["Heists"]))
+    circle.bo.enter(offering(["Ghosts", "Romance"]))
+    circle.assign(circle.ann, circle.bo, due: march(1))
+    circle.bo.deliver("TBD")
+    wait(3h)
+    circle.ann.send_back()
+
+    expect circle.bo.client.send(Server.writing.offer_again(earlier)) fails e
+      and e.message.contains("was sent back")
+    tab = circle.bo.client.open_tab("/assignments/{earlier}")
+    expect tab.texts(css("main .alert"))
+      == ["You handed this request back, and it's for another writer now."]
   })
 }

@@ -6,8 +6,17 @@ import ./account { name_of }
 import ./rows { HandoverReason, Place, Story }
 import ./state { State }
 
-// The most pressing come first.
-pub type Stage = overdue | to_write | delivered | sent_back | replaced | handed_back | offered_again
+// The most pressing come first. A hand-back is `closed` once a later story of the same writer's has
+// been sent back by its recipient.
+pub type Stage =
+  | overdue
+  | to_write
+  | delivered
+  | sent_back
+  | replaced
+  | handed_back
+  | offered_again
+  | closed
 
 pub data Brief {
   topic: Text,
@@ -52,8 +61,12 @@ export query mine(user: User, db: State, now: Now) -> List<Commission> {
     Commission { ..commission(db, own.assignment.id, own.place, stage), brief }
   })
 
-  ended =
-    db.own_handovers(user).map(((id, it)) => commission(db, id, it.place, stage_after(it.reason)))
+  handovers = db.own_handovers(user)
+  barred = handovers.filter(row => row.1.reason is :sent_back).map(row => row.1.place)
+  ended = handovers.map(((id, it)) => {
+    commission(db, id, it.place, stage_after(it.reason, barred.has(it.place)))
+  })
+
   (active + ended).sorted_by(it => (Int(it.stage), it.brief?.due else now))
 }
 
@@ -98,11 +111,12 @@ export mutation hand_back(edit db: State, edit tx: Tx, id: Text) { db.hand_back(
 
 export mutation offer_again(edit db: State, edit tx: Tx, id: Text) { db.offer_again(tx, id) }
 
-table stage_after(reason: HandoverReason) -> Stage {
-  :replaced      => :replaced
-  :handed_back   => :handed_back
-  :offered_again => :offered_again
-  :sent_back     => :sent_back
+table stage_after(reason: HandoverReason, is_barred: Bool) -> Stage {
+  :sent_back     | _     => :sent_back
+  :replaced      | _     => :replaced
+  :handed_back   | false => :handed_back
+  :offered_again | false => :offered_again
+  _              | true  => :closed
 }
 
 fn commission(db: State, id: Str, place: Place, stage: Stage) -> Commission {

@@ -32,10 +32,10 @@ pub view CaseCard(id: Text, opens_at: Moment, case: Case) {
 view History(case: Case) {
   <p class="muted history">
     for i, former in case.former_writers key i {
-      if former.reason is :replaced {
-        "{former.name} was replaced. "
-      } else {
-        "{former.name} handed it back. "
+      match former.reason {
+        :replaced => "{former.name} was replaced. "
+        :handed_back | :offered_again => "{former.name} handed it back. "
+        :sent_back => "The story by {former.name} was sent back. "
       }
     }
     if case.writer is some(name) and case.slot.due is some(due) {

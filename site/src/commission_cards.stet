@@ -37,6 +37,6 @@ pub view StageBadge(stage: Stage) {
     :delivered => <span class="badge end success">"Delivered"</span>
     :sent_back => <span class="badge end warning">"Sent back"</span>
     :replaced => <span class="badge end">"Reassigned"</span>
-    :handed_back | :offered_again => <span class="badge end">"Handed back"</span>
+    :handed_back | :offered_again | :closed => <span class="badge end">"Handed back"</span>
   }
 }

@@ -18,6 +18,9 @@ pub view GiftBanner(exchange: Overview, has_entered: Bool) {
     :late => <Banner title="Your story is running late">
       <p>"It's on the moderators' desk, and you can read it as soon as it arrives."</p>
     </Banner>
+    :sent_back => <Banner title="Your request is back with the moderators">
+      <p>"You sent your story back. You can read a substitute's as soon as it arrives."</p>
+    </Banner>
     :ready => <Banner title="A story has been written for you" is_open={true}>
       <a class="button primary" href="/exchanges/{exchange.id}/story">"Read your story"</a>
     </Banner>

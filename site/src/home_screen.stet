@@ -61,6 +61,7 @@ view ExchangeCard(exchange: Overview) {
       :waiting => <p class="status">"Your request is waiting for a writer"</p>
       :sealed => <p class="status primary">"Your story is sealed until opening day"</p>
       :late => <p class="status warning">"Your story is running late"</p>
+      :sent_back => <p class="status warning">"Your request is back with the moderators"</p>
       :ready => <p class="status success">"Your story is ready to read"</p>
     }
   </a>

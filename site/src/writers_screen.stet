@@ -42,6 +42,6 @@ view AllWriters(id: Text) at "/exchanges/{id}/writers" in ExchangeLayout {
     }
   </DataTable>
   <p class="muted">
-    "An assignment counts as dropped if its writer handed it back or was replaced."
+    "An assignment counts as dropped if its writer handed it back or was replaced, or if its story was sent back."
   </p>
 }

@@ -33,6 +33,11 @@ view WritingScreen(id: Text) at "/assignments/{id}" in Shell {
       <BriefCard commission={@commission} brief={brief}/>
       <ManuscriptForm id={id} saved={@manuscript}/>
     </div>
+  } else if @manuscript is some(returned) {
+    <article class="story">
+      <hgroup><h2>{returned.title}</h2></hgroup>
+      <div class="story-text" dir="auto">{returned.body}</div>
+    </article>
   }
 
   // Someone who is replaced while they're typing can still copy their words from here.
@@ -63,6 +68,7 @@ view StageNotice(id: Text, stage: Stage) {
     :offered_again => <p class="alert">
       "The moderators may give you this request again, if it still needs a writer."
     </p>
+    :closed => <p class="alert">"You handed this request back, and it's for another writer now."</p>
   }
 }
 

@@ -3,6 +3,7 @@ import calls { Edit, ExportCall, Seen }
 import time
 import server/scenarios { TestClient }
 import ../share/texts { Title, Topic }
+import ./account { UserName }
 import ./board { Board, Case }
 import ./desk
 import ./entries { Entry, Request }
@@ -77,6 +78,10 @@ fn entrant(exchange_id: Str, name: Str, entry: Entry, role: Role = :member) -> P
 pub fn newcomer(exchange_id: Str, name: Str, role: Role = :member) -> Player {
   (client, id) = invited(name, role)
   Player { client, id, exchange_id }
+}
+
+pub fn Player.rename(self, name: UserName) {
+  _ = @client.send(Server.account.rename(Edit.of(@client.send(Server.account.my_name()), name)))
 }
 
 pub fn Player.entry(self) -> Entry { @client.send(Server.entries.mine(@exchange_id)) }

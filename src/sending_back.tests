@@ -99,7 +99,7 @@ test "a revision stops an old screen, and a change of its writer's name doesn't"
     expect circle.ann.gift().body == "A full story."
 
     from_new_screen = circle.ann.sending_back()
-    _ = circle.bo.client.send(Server.account.rename(Edit.of("Bo", "Beau")))
+    circle.bo.rename("Beau")
     circle.ann.client.send(from_new_screen)
   })
 }

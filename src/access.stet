@@ -40,6 +40,16 @@ pub fn State.desk_access(self, user: User, exchange_id: Str) -> DeskAccess {
   if is_moderator and @request_at((exchange_id, user.id)) is none { :may_join } else { :outside }
 }
 
+// How the desk names someone. It adds their address if another account has the same name, or if the
+// name could pass for one that has had an address added.
+pub fn State.desk_name(self, _: Desk, accounts: Members, id: Str) -> Text {
+  name = @names.get(id) else ""
+  is_shared = @names.count_by(it => it.key, unicode.name_key(name)) > 1
+  if not (is_shared or (name.has('(') and name.has('@'))) { return name }
+  account = accounts.get(id) else panic("everyone at a desk has an account")
+  "{name} ({account.name})"
+}
+
 // Everyone's entries, each with its member's id.
 pub fn State.all_entries(self, desk: Desk) -> List<(Text, Entry)> {
   claim every (id, entry) in result { identical(@entry_row((desk.exchange_id, id)), some(entry)) }

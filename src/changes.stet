@@ -38,9 +38,9 @@ pub fn State.take_seat(edit self, tx: Tx, exchange_id: Str) {
 
 // If a story could be due after opening day, its recipient would count as covered then, and have
 // nothing to read. That goes for one who has left too, since they may be enabled again.
-pub fn State.set_exchange(edit self, desk: Desk, take changed: Exchange) {
+pub fn State.set_exchange(edit self, tx: Tx, desk: Desk, take changed: Exchange) {
   if @first_due_after(desk.exchange_id, changed.opens_at) is some((_, recipient_id)) {
-    name = @names.get(recipient_id) else "someone"
+    name = @desk_name(desk, tx.members, recipient_id)
     message = if @departed.has(recipient_id) {
       "The story for {name}, who has left the circle, is due after that. "
         + "Enable them while you move its deadline."

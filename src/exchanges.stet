@@ -58,6 +58,7 @@ export mutation start(_: Staff, edit db: State, edit tx: Tx, setup: Setup) -> Te
 export mutation update(
   user: User,
   edit db: State,
+  edit tx: Tx,
   now: Now,
   id: Text,
   change: Edit<Setup>,
@@ -69,7 +70,7 @@ export mutation update(
 
   changed = checked(change.over(setup_of(desk.exchange)), now)
   check_topics_in_use(db, desk, changed)
-  db.set_exchange(desk, changed)
+  db.set_exchange(tx, desk, changed)
   setup_of(changed)
 }
 

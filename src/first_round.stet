@@ -1,10 +1,11 @@
 // Gives out the first assignments all at once, so that everyone who asks for a story writes one.
 import calls { Seen }
 import random
-import server/backend { Now, Tx, User }
+import server/backend { Now, Request, Tx, User }
+import server/members { Members }
 import ./board { Board, Slot }
 import ./matching
-import ./state { State }
+import ./state { State, read_with_accounts }
 
 pub data Pair { slot: Slot, recipient: Text, writer_id: Text, writer: Text }
 
@@ -13,12 +14,25 @@ pub data Pair { slot: Slot, recipient: Text, writer_id: Text, writer: Text }
 // names.
 export query proposal(
   user: User,
-  db: State,
+  request: Request,
   now: Now,
   exchange_id: Text,
   shuffle: Int,
 ) -> List<Pair> {
-  pair_off(board.survey(db, db.desk(user, exchange_id), now), shuffle)
+  read_with_accounts(request, (db, accounts) => {
+    proposal_in(user, db, accounts, now, exchange_id, shuffle)
+  })
+}
+
+pub fn proposal_in(
+  user: User,
+  db: State,
+  accounts: Members,
+  now: Moment,
+  exchange_id: Text,
+  shuffle: Int,
+) -> List<Pair> {
+  pair_off(board.survey(db, accounts, db.desk(user, exchange_id), now), shuffle)
 }
 
 fn pair_off(survey: Board, shuffle: Int) -> List<Pair> {
@@ -53,7 +67,7 @@ export mutation accept(
   due: Moment,
 ) {
   desk = db.desk(user, exchange_id)
-  pairs = proposal(user, db, tx.now, exchange_id, shuffle)
+  pairs = proposal_in(user, db, tx.members, tx.now, exchange_id, shuffle)
   seen.check_unchanged(pairs)
   for pair in pairs {
     db.fill_vacancy(edit tx, desk, pair.slot.recipient_id, pair.writer_id, due)

@@ -19,6 +19,7 @@ test "the desk sees the addresses of two Anns, and their writer sees neither" {
     tab = circle.mo.client.open_tab("/exchanges/{circle.id}/desk")
     expect tab.texts(css(".case h3")) == ["Ann (ann@example.com)"]
     expect tab.texts(css(".shortlist strong")) == ["ann (ann2@example.com)", "Cy"]
+    expect tab.texts(css(".shortlist .avatar")) == ["a", "C"]
     expect tab.is_visible("Give Bo more time")
 
     bo = circle.bo.client

@@ -3,6 +3,7 @@
 // Nothing calls this code. Add a function for each new export that reads the private tables.
 import calls { Edit, Seen }
 import server/backend { Now, Staff, Tx, User }
+import server/members { Members }
 import ./board
 import ./desk
 import ./entries
@@ -86,40 +87,55 @@ pub fn manuscript(a: State, b: State, user: User, now: Now, id: Text) -> Proof f
   agree(a, b, db => writing.manuscript(user, db, id))
 }
 
-pub fn survey(a: State, b: State, user: User, now: Now, id: Text) -> Proof fails nothing {
-  proved require look_alike(a, b, user.id, now)
-  claim result
-
-  if outcome(() => a.desk(user, id)) is :replied(seat) {
-    proof board.same_survey(a, b, seat, now)
-  }
-
-  agree(a, b, db => desk.survey(user, db, now, id))
-}
-
-pub fn suggestions(a: State, b: State, user: User, now: Now, id: Text, recipient_id: Text) -> Proof
+pub fn survey(a: State, b: State, accounts: Members, user: User, now: Now, id: Text) -> Proof
     fails nothing {
   proved require look_alike(a, b, user.id, now)
   claim result
 
   if outcome(() => a.desk(user, id)) is :replied(seat) {
-    proof board.same_case(a, b, seat, recipient_id, now)
-    proof board.same_roster(a, b, seat)
+    proof board.same_survey(a, b, accounts, seat, now)
   }
 
-  agree(a, b, db => desk.suggestions(user, db, now, id, recipient_id))
+  agree(a, b, db => desk.survey_in(user, db, accounts, now, id))
 }
 
-pub fn proposal(a: State, b: State, user: User, now: Now, id: Text, shuffle: Int) -> Proof
-    fails nothing {
+pub fn suggestions(
+  a: State,
+  b: State,
+  accounts: Members,
+  user: User,
+  now: Now,
+  id: Text,
+  recipient_id: Text,
+) -> Proof fails nothing {
   proved require look_alike(a, b, user.id, now)
   claim result
 
   if outcome(() => a.desk(user, id)) is :replied(seat) {
-    proof board.same_survey(a, b, seat, now)
+    proof board.same_case(a, b, accounts, seat, recipient_id, now)
+    proof board.same_roster(a, b, accounts, seat)
   }
 
-  agree(a, b, db => first_round.proposal(user, db, now, id, shuffle))
+  agree(a, b, db => desk.suggestions_in(user, db, accounts, now, id, recipient_id))
+}
+
+pub fn proposal(
+  a: State,
+  b: State,
+  accounts: Members,
+  user: User,
+  now: Now,
+  id: Text,
+  shuffle: Int,
+) -> Proof fails nothing {
+  proved require look_alike(a, b, user.id, now)
+  claim result
+
+  if outcome(() => a.desk(user, id)) is :replied(seat) {
+    proof board.same_survey(a, b, accounts, seat, now)
+  }
+
+  agree(a, b, db => first_round.proposal_in(user, db, accounts, now, id, shuffle))
 }
 
 // ## Mutations
@@ -212,7 +228,7 @@ pub fn moving_deadline(
   claim result
 
   if outcome(() => a.desk(user, id)) is :replied(seat) {
-    proof board.same_case(a, b, seat, seen.value.recipient_id, tx.now)
+    proof board.same_case(a, b, tx.members, seat, seen.value.recipient_id, tx.now)
   }
 
   stay_alike(
@@ -240,7 +256,12 @@ pub fn updating(
     proof state.same_deadlines(a, b, seat.exchange_id)
   }
 
-  stay_alike(a, b, tx, (db, _) => exchanges.update(user, edit db, now, id, change))
+  stay_alike(
+    a,
+    b,
+    tx,
+    (db, own_tx) => exchanges.update(user, edit db, edit own_tx, now, id, change),
+  )
 }
 
 // For the rest, only the replies are compared. A seat rightly shows its holder more, and a new
@@ -286,7 +307,7 @@ pub fn assigning(
   claim result
 
   if outcome(() => a.desk(user, id)) is :replied(seat) {
-    proof board.same_case(a, b, seat, seen.value.recipient_id, tx.now)
+    proof board.same_case(a, b, tx.members, seat, seen.value.recipient_id, tx.now)
   }
 
   reply_alike(

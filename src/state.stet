@@ -7,8 +7,9 @@ part rules
 part state_lemmas
 
 import calls
+import unicode
 import server/backend { User }
-import server/members
+import server/members { Members }
 import server/private_rows { Private }
 import server/saved_state { Tx }
 import server/store
@@ -23,11 +24,18 @@ import ./rows {
 pub type UserName = Text
   where not it.is_blank() and it.char_count() <= 100, "Enter a name of up to 100 characters."
 
+// Names that differ only in their capitals have the same key.
+pub data NameIndexes { key: store.Index<Text> }
+
+pub NameIndexes is store.Indexes<Text, UserName> {
+  fn add_keys(edit self, _id: Text, name: UserName) { @key.add(unicode.name_key(name)) }
+}
+
 // Every member may see the public tables. The others are read through access.stet, and changed
 // through changes.stet.
 pub type State {
   // By user id. Show these to others, and not email addresses.
-  pub names: store.Table<Text, UserName> = store.Table(),
+  pub names: store.Table<Text, UserName, store.InMemory, NameIndexes> = store.Table(),
   pub departed: store.Table<Text, Moment> = store.Table(),     // when each account was disabled
   pub exchanges: store.Table<Text, Exchange> = store.Table(),  // by id
   pub seats: store.Table<Place, Seat> = store.Table(),
@@ -49,6 +57,16 @@ pub type State {
 pub State is store.Tables
 
 pub const database = saved_state.Database<State>.new()
+
+// For a query that needs addresses or roles, which are in the accounts and not in the State. The
+// State is taken first, so that the accounts have everyone whom it names.
+pub fn read_with_accounts<T: Copy + Owned, E: Copy>(
+  request: backend.Request,
+  query: pure fn(State, Members) -> T fails E,
+) -> T {
+  (saved, accounts) = (database.state(), database.members())
+  saved_state.read(request, saved, db => query(db, accounts))
+}
 
 // Users sign in with an email address that they've shown is theirs. Their session is in a cookie.
 pub const store_options: saved_state.Options = saved_state.Options {

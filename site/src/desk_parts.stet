@@ -25,7 +25,7 @@ pub view StandingBadge(standing: Standing) {
 
 // A writer's name, over the figures by which they're ranked.
 pub view WriterSummary(writer: Writer) {
-  <Avatar name={writer.name} aria-hidden="true"/>
+  <Avatar name={without_address(writer.name)} aria-hidden="true"/>
   <span class="writer">
     <strong>{writer.name}</strong>
     " "
@@ -37,3 +37,11 @@ pub view WriterSummary(writer: Writer) {
     </small>
   </span>
 }
+
+// The address after a shared name would give its bracket as an initial.
+fn without_address(name: Str) -> Str {
+  if name.has('@') { name.cut_last('(').0.trim() } else { name }
+}
+
+expect without_address("Ann (Jr) (ann@example.com)") == "Ann (Jr)"
+expect without_address("Ann (Jr)") == "Ann (Jr)" and without_address("@ann") == "@ann"

@@ -10,7 +10,8 @@ view RescueDesk(id: Text) at "/exchanges/{id}/desk" in ExchangeLayout {
   live exchange = await Server.exchanges.one(id)
   live survey = await Server.desk.survey(id)
   live opens_at = @exchange.setup.opens_at
-  live stranded = @survey.cases.filter(it => it.standing is :overdue | :writer_left | :sent_back | :handed_back)
+  live stranded =
+    @survey.cases.filter(it => it.standing is :overdue | :writer_left | :sent_back | :handed_back)
   live unassigned = @survey.cases.filter(it => it.standing is :unassigned)
 
   if @survey.cases.is_empty() {

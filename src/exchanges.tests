@@ -1,7 +1,7 @@
 import test_tabs { css, open_blank_tab, open_tab }
 import server/scenarios { anonymous, wait }
 import ./account { join_by_form, joined, sign_in_by_form, signed_in }
-import ./circle { march, spring }
+import ./circle { asking, gather, march, newcomer, spring }
 import ./main { play }
 import ./people { invited }
 
@@ -99,5 +99,33 @@ test "a moderator starts an exchange in their own time zone, and then edits it"
     tab.click("Save changes")
     expect admin.send(Server.exchanges.list()).map(it => it.setup) == [spring()]
     expect tab.has_text(css("hgroup"), "Opens March 20, 2027")
+  })
+}
+
+test "an exchange names those who can run it, or says that nobody does" with scenarios, test_tabs {
+  play(() => {
+    (circle, admin) = (gather(), signed_in("admin"))
+    max = newcomer(circle.id, "Max", role: :moderator)
+    max.client.send(Server.exchanges.join_desk(circle.id))
+    (page, home) =
+      (circle.ann.client.open_tab("/exchanges/{circle.id}"), circle.ann.client.open_tab("/"))
+    expect page.has_text(css("hgroup"), "Run by Mo and Max")
+
+    admin.send(Server.people.set_role(circle.mo.id, :member))
+    wait(5s)
+    expect page.texts(css("hgroup p"))[0].ends_with("· Run by Max")
+    expect not home.screen().contains("Nobody")
+
+    admin.send(Server.people.set_disabled(max.id, true))
+    wait(5s)
+    expect page.texts(css("hgroup p"))[0].ends_with("· Nobody is running this exchange")
+    expect home.has_text(css(".exchange-card"), "Nobody is running this exchange")
+    expect circle.mo.enter(asking("Ghosts", ["Ghosts"])) fails e
+      and e.message.contains("You've seen this exchange's desk")
+
+    admin.send(Server.people.set_disabled(max.id, false))
+    wait(5s)
+    expect page.texts(css("hgroup p"))[0].ends_with("· Run by Max")
+    expect not home.screen().contains("Nobody")
   })
 }

@@ -2,8 +2,10 @@ import test_tabs { css, open_blank_tab, open_tab }
 import server/scenarios { anonymous, wait }
 import ./account { join_by_form, joined, sign_in_by_form, signed_in }
 import ./circle { asking, gather, march, newcomer, spring }
+import ./desk
 import ./main { play }
 import ./people { invited }
+import ./roles { Role }
 
 test "only a moderator can start an exchange, and only members see it" with scenarios {
   play(() => {
@@ -127,5 +129,38 @@ test "an exchange names those who can run it, or says that nobody does" with sce
     wait(5s)
     expect page.texts(css("hgroup p"))[0].ends_with("· Run by Max")
     expect not home.screen().contains("Nobody")
+  })
+}
+
+type Colleague = mo | max
+type Event = takes_role(Role) | is_disabled | is_enabled | joins_desk
+type Events = List<(Colleague, Event)> where it.size <= 12
+
+test "an exchange is run by just those who can open its desk" (events: Events) with scenarios {
+  set_time_limit(10m)
+  play(() => {
+    (admin, ann) = (signed_in("admin"), joined("ann"))
+    ((mo, mo_id), (max, max_id)) = (invited("mo", :moderator), invited("max", :moderator))
+    id = mo.send(Server.exchanges.start(spring()))
+    ids = [mo_id, max_id]
+    var clients = [mo, max]
+    for (who, event) in events {
+      i = Int(who)
+      match event {
+        :takes_role(role) => admin.send(Server.people.set_role(ids[i], role))
+        :is_disabled => admin.send(Server.people.set_disabled(ids[i], true))
+        :is_enabled => {
+          admin.send(Server.people.set_disabled(ids[i], false))
+          clients[i] = signed_in(who.name)
+        }
+        :joins_desk => _ = clients[i].post_call(Server.exchanges.join_desk(id))
+      }
+
+      able = Colleague.all
+        .filter(it => clients[Int(it)].post_call(Server.desk.survey(id)).status() == 200)
+        .map(it => Text(it.name))
+      expect ann.send(Server.exchanges.one(id)).moderators == able
+      expect ann.send(Server.exchanges.list())[0].moderators == able
+    }
   })
 }

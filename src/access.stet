@@ -40,6 +40,13 @@ pub fn State.desk_access(self, user: User, exchange_id: Str) -> DeskAccess {
   if is_moderator and @request_at((exchange_id, user.id)) is none { :may_join } else { :outside }
 }
 
+// The ids of those who can run an exchange today. A seat outlasts its holder's role and account.
+pub fn State.runner_ids(self, accounts: Members, exchange_id: Str) -> List<Text> {
+  @seats.all().under(exchange_id).keys().map(place => place.1).filter(id => {
+    accounts.get(id) is some(it) and not it.disabled and it.role >= Role.moderator.rank()
+  })
+}
+
 // How the desk names someone. It adds their address if another account has the same name, or if the
 // name could pass for one that has had an address added.
 pub fn State.desk_name(self, _: Desk, accounts: Members, id: Str) -> Text {

@@ -1,12 +1,13 @@
 // The circle's exchanges, which every member may see, and how a moderator sets one up.
 import calls { Edit }
 import unicode
-import server/backend { Now, Staff, Tx, User }
+import server/backend { Now, Request, Staff, Tx, User }
+import server/members { Members }
 import ../share/texts { Note, Title, Topic }
 import ./account
 import ./gifts { GiftStatus }
 import ./rows { Exchange }
-import ./state { Desk, DeskAccess, State }
+import ./state { Desk, DeskAccess, State, read_with_accounts }
 
 const max_topics = 40
 
@@ -18,29 +19,46 @@ pub data Overview {
   key id: Text,
   setup: Setup,
   has_opened: Bool,
-  moderators: List<Text>,
+  moderators: List<Text>,  // those who can run it today, who may be nobody
   desk: DeskAccess,
   gift: GiftStatus,
   has_writer: Bool,
 }
 
 // Those that open soonest come first, and then those that have opened, from the latest.
-export query list(user: User, db: State, now: Now) -> List<Overview> {
-  all = db.exchanges.all().to_list().map(((id, exchange)) => overview(user, db, now, id, exchange))
+export query list(user: User, request: Request, now: Now) -> List<Overview> {
+  read_with_accounts(request, (db, accounts) => list_in(user, db, accounts, now))
+}
+
+pub fn list_in(user: User, db: State, accounts: Members, now: Moment) -> List<Overview> {
+  all = db.exchanges.all()
+    .to_list()
+    .map(((id, exchange)) => overview(user, db, accounts, now, id, exchange))
   by_date = all.sorted_by(it => it.setup.opens_at)
   by_date.filter(it => not it.has_opened) + by_date.filter(it => it.has_opened).reversed()
 }
 
-export query one(user: User, db: State, now: Now, id: Text) -> Overview {
-  overview(user, db, now, id, db.exchange(id))
+export query one(user: User, request: Request, now: Now, id: Text) -> Overview {
+  read_with_accounts(request, (db, accounts) => one_in(user, db, accounts, now, id))
 }
 
-pub fn overview(user: User, db: State, now: Moment, id: Str, exchange: Exchange) -> Overview {
+pub fn one_in(user: User, db: State, accounts: Members, now: Moment, id: Text) -> Overview {
+  overview(user, db, accounts, now, id, db.exchange(id))
+}
+
+pub fn overview(
+  user: User,
+  db: State,
+  accounts: Members,
+  now: Moment,
+  id: Str,
+  exchange: Exchange,
+) -> Overview {
   Overview {
     id,
     setup: setup_of(exchange),
     has_opened: exchange.has_opened(now),
-    moderators: db.seats.all().under(id).keys().map(place => account.name_of(db, place.1)),
+    moderators: db.runner_ids(accounts, id).map(it => account.name_of(db, it)),
     desk: db.desk_access(user, id),
     gift: gifts.status(user, db, now, id, exchange),
     has_writer: db.has_writer(user, id),

@@ -43,25 +43,29 @@ pub fn entry(a: State, b: State, user: User, now: Now, id: Text) -> Proof fails 
   agree(a, b, db => entries.mine(user, db, id))
 }
 
-pub fn overview(a: State, b: State, user: User, now: Now, id: Text) -> Proof fails nothing {
+pub fn overview(a: State, b: State, accounts: Members, user: User, now: Now, id: Text) -> Proof
+    fails nothing {
   proved require look_alike(a, b, user.id, now)
   claim result
 
-  agree(a, b, db => exchanges.one(user, db, now, id))
+  agree(a, b, db => exchanges.one_in(user, db, accounts, now, id))
 }
 
-pub fn overviews(a: State, b: State, user: User, now: Now) -> Proof fails nothing {
+pub fn overviews(a: State, b: State, accounts: Members, user: User, now: Now) -> Proof
+    fails nothing {
   proved require look_alike(a, b, user.id, now)
   claim result
 
   rows = a.exchanges.all().to_list()
   prove every (id, exchange) in rows {
-    if exchanges.overview(user, a, now, id, exchange) returns first {
-      if exchanges.overview(user, b, now, id, exchange) returns second { identical(first, second) }
+    if exchanges.overview(user, a, accounts, now, id, exchange) returns first {
+      if exchanges.overview(user, b, accounts, now, id, exchange) returns second {
+        identical(first, second)
+      }
     }
   }
 
-  agree(a, b, db => exchanges.list(user, db, now))
+  agree(a, b, db => exchanges.list_in(user, db, accounts, now))
 }
 
 pub fn commissions(a: State, b: State, user: User, now: Now) -> Proof fails nothing {

@@ -4,7 +4,7 @@ import router
 import widgets/dialog
 import ../../src/exchanges
 import ./layout { Shell }
-import ./parts { OpeningDay }
+import ./parts { NobodyRunning, OpeningDay }
 
 pub view ExchangeLayout(id: Text, children: view()) at "/exchanges/{id}" in Shell {
   live exchange = await Server.exchanges.one(id)
@@ -13,7 +13,15 @@ pub view ExchangeLayout(id: Text, children: view()) at "/exchanges/{id}" in Shel
   <header>
     <hgroup>
       <h1>{@exchange.setup.title}</h1>
-      <p><OpeningDay exchange={@exchange}/> " · Run by {locale.list(@exchange.moderators)}"</p>
+      <p>
+        <OpeningDay exchange={@exchange}/>
+        " · "
+        if @exchange.moderators.is_empty() {
+          <NobodyRunning/>
+        } else {
+          "Run by {locale.list(@exchange.moderators)}"
+        }
+      </p>
     </hgroup>
     if @exchange.desk is :may_join { <JoinDeskButton id={id}/> }
   </header>

@@ -4,7 +4,7 @@ import ../../src/exchanges { Overview }
 import ../../src/writing
 import ./commission_cards { CommissionCards }
 import ./layout { Shell }
-import ./parts { OpeningDay, TopicBadges }
+import ./parts { NobodyRunning, OpeningDay, TopicBadges }
 import ../../src/account
 
 view Home() at "/" in Shell {
@@ -51,6 +51,7 @@ view ExchangeCard(exchange: Overview) {
   >
     <h3>{exchange.setup.title}</h3>
     <p class="muted"><OpeningDay exchange={exchange}/></p>
+    if exchange.moderators.is_empty() { <p><NobodyRunning/></p> }
     <TopicBadges topics={exchange.setup.topics}/>
     match exchange.gift {
       :not_asked => if exchange.desk is :seated {

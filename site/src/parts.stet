@@ -13,6 +13,10 @@ pub view OpeningDay(exchange: Overview) {
   }
 }
 
+pub view NobodyRunning() {
+  <strong class="danger">"Nobody is running this exchange"</strong>
+}
+
 pub view TopicBadge(topic: Str) { <span class="badge topic">{topic}</span> }
 
 pub view TopicBadges(topics: [Text]) {

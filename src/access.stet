@@ -112,6 +112,15 @@ pub fn State.case_file(self, desk: Desk, recipient_id: Str) -> CaseFile? {
 // The handovers of the request that's there now, from the oldest, and not those of another topic
 // that it once had. A story that was sent back counts whatever the topic.
 fn State.request_handovers(self, place: Place) -> List<Handover> {
+  claim every id: Text {
+    @was_handed_back(place, id)
+      == any it in result { it.writer_id == id and it.reason is :handed_back }
+  }
+
+  claim every id: Text {
+    @was_sent_back(place, id) == any it in result { it.writer_id == id and it.reason is :sent_back }
+  }
+
   topic = @request_at(place)?.topic
   @handovers_at(place).map(row => row.1).filter(it => {
     it.topic is none or it.topic == topic or it.reason is :sent_back
@@ -178,6 +187,12 @@ pub fn State.has_writer(self, user: User, exchange_id: Str) -> Bool {
 }
 
 pub fn State.has_sent_back(self, user: User, exchange_id: Str, now: Moment) -> Bool {
+  spec place = (Text(exchange_id), user.id)
+  claim result
+    == (@exchanges.row(exchange_id) is some(it) and it.opens_at <= now and any id: Text {
+      @handovers.row(id) is some(ended) and ended.place == place and ended.reason is :sent_back
+    })
+
   exchange = @exchanges.get(exchange_id) else return false
   exchange.has_opened(now)
     and @handovers_at((exchange_id, user.id)).any(((_, it)) => it.reason is :sent_back)

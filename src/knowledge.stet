@@ -9,11 +9,17 @@ pub spec fn look_alike(a: State, b: State, user_id: Text, now: Moment) -> Bool {
     assignments: b.assignments,
     handovers: b.handovers,
     stories: b.stories,
+    returned_stories: b.returned_stories,
   })
     and (every place: Place { requests_look_alike(a, b, user_id, now, place) })
-    and every id: Text {
-      if a.knows_handover(user_id, id) or b.knows_handover(user_id, id) {
+    and (every id: Text {
+      if a.knows_handover(user_id, now, id) or b.knows_handover(user_id, now, id) {
         identical(a.handovers.row(id), b.handovers.row(id))
+      }
+    })
+    and every id: Text {
+      if a.knows_returned_story(user_id, id) {
+        identical(a.returned_stories.row(id), b.returned_stories.row(id))
       }
     }
 }
@@ -35,7 +41,16 @@ spec fn requests_look_alike(a: State, b: State, user_id: Text, now: Moment, plac
   }
 }
 
-spec fn State.knows_handover(self, user_id: Text, id: Text) -> Bool {
-  @handovers.row(id) is some(it)
-    and (it.writer_id == user_id or @seats.row((it.place.0, user_id)) is not none)
+// A recipient only knows of those that they brought about, by sending a story back.
+spec fn State.knows_handover(self, user_id: Text, now: Moment, id: Text) -> Bool {
+  it = @handovers.row(id) else return false
+  has_opened = @exchanges.row(it.place.0) is some(exchange) and exchange.opens_at <= now
+  it.writer_id == user_id
+    or @seats.row((it.place.0, user_id)) is not none
+    or (it.reason is :sent_back and it.place.1 == user_id and has_opened)
+}
+
+// Once a story has been sent back, only its writer knows what's in it.
+spec fn State.knows_returned_story(self, user_id: Text, id: Text) -> Bool {
+  @handovers.row(id) is some(it) and it.reason is :sent_back and it.writer_id == user_id
 }

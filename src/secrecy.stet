@@ -219,6 +219,20 @@ pub fn offering_again(a: State, b: State, user: User, tx: Tx, id: Text) -> Proof
   stay_alike(a, b, tx, (db, own_tx) => writing.offer_again(edit db, edit own_tx, id))
 }
 
+pub fn sending_back(
+  a: State,
+  b: State,
+  user: User,
+  tx: Tx,
+  id: Text,
+  seen: Seen<gifts.Version>,
+) -> Proof fails nothing {
+  proved require tx.user_id == user.id, look_alike(a, b, user.id, tx.now)
+  claim result
+
+  stay_alike(a, b, tx, (db, own_tx) => gifts.send_back(user, edit db, edit own_tx, id, seen))
+}
+
 pub fn moving_deadline(
   a: State,
   b: State,

@@ -13,8 +13,9 @@ async function inBatches(items, work) {
   return results;
 }
 
-async function invite(mo, name) {
-  const email = `${name}@example.com`, member = client();
+// They all have the same name, so the desk has to show every address.
+async function invite(mo, login) {
+  const name = "Annabel Lee", email = `${login}@example.com`, member = client();
   await mo("people/invite", { name, email, role: "member" });
   const [, code] = await logged(new RegExp(`to "${email}"[^]*?/reset#(\\w+)"`));
   await member("reset/set_password", { code, password });
@@ -31,8 +32,8 @@ const shapes = {
 };
 
 await play(async mo => {
-  const names = Array.from({ length: size }, (_, i) => `member-${String(i).padStart(4, "0")}`);
-  const members = await inBatches(names, name => invite(mo, name));
+  const logins = Array.from({ length: size }, (_, i) => `member-${String(i).padStart(4, "0")}`);
+  const members = await inBatches(logins, login => invite(mo, login));
   for (const [title, [entryOf, matchable]] of Object.entries(shapes)) {
     const setup = { title, guidelines: "", topics, opens_at: new Date(Date.now() + 3_600_000) };
     const exchange_id = await mo("exchanges/start", { setup });
@@ -48,7 +49,7 @@ await play(async mo => {
     }
 
     const { cases } = await timed("desk/survey");
-    assert.equal(cases.length, size);
+    assert.equal(new Set(cases.map(it => it.recipient)).size, size);
     const suggested = await timed("desk/suggestions", { recipient_id: cases[0].slot.recipient_id });
     assert.equal(suggested.length, cases[0].willing_count);
     const seen = await timed("first_round/proposal", { shuffle: 1 });

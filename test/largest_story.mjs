@@ -1,4 +1,5 @@
 import assert from "node:assert/strict";
+import { setTimeout as sleep } from "node:timers/promises";
 import { client, logged, password, play, start, stop } from "./server.mjs";
 
 await play(async mo => {
@@ -27,4 +28,15 @@ await play(async mo => {
   await stop();
   await start();
   assert((await mo("writing/manuscript", { id })).body === second.body, "The story didn't come back whole.");
+
+  const { setup: was } = await mo("exchanges/one", { id: exchange_id });
+  await mo("exchanges/update", { id: exchange_id, change: { was, now: { ...was, opens_at: new Date(Date.now() + 5_000) } } });
+  await sleep(5_100);
+  const { writer, ...seen } = await ann("gifts/open", { exchange_id });
+  await ann("gifts/send_back", { exchange_id, seen });
+
+  await stop();
+  await start();
+  await assert.rejects(ann("gifts/open", { exchange_id }), /You sent your story back/);
+  assert((await mo("writing/manuscript", { id })).body === second.body, "The returned story wasn't kept whole.");
 });

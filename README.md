@@ -1,6 +1,6 @@
 # Story Exchange Rescue Desk
 
-A writing circle's gift exchange. Members ask for a story on a topic, and tick the topics that they'd write. A moderator assigns writers and deadlines, one by one or all at once, writers paste in their stories, and recipients read them on opening day. When a deadline passes or a writer hands a request back, the rescue desk lists who is uncovered, beside the willing substitutes, with the least busy first.
+A writing circle's gift exchange. Members ask for a story on a topic, and tick the topics that they'd write. A moderator assigns writers and deadlines, one by one or all at once, writers paste in their stories, and recipients read them on opening day. When a deadline passes, a writer hands a request back or a recipient sends a story back, the rescue desk lists who is uncovered, beside the willing substitutes, with the least busy first.
 
 ## Starting it
 
@@ -11,10 +11,12 @@ Sign in as that admin and start an exchange. Others join with a code that's mail
 `stet prove` proves the claims, `stet test --scripts` runs the tests, and slow/large_circle.sh tries circles of 2,500. Those and `stet run --watch` need Node 22.15 or later.
 
 ## What's proved
-The proofs take the store's word for its tables, and trust sign-in to say who is calling. They say nothing of a call that panics, or of the page.
+The proofs take the store's word for its tables, and trust sign-in to say who is calling. They say nothing of a call that panics, or of the page. Five queries read the accounts as well as the State. What's proved of each is its function that ends in `_in`, and the line that calls that is only tested.
 
 **Every mutation keeps these rules,** including any that's added later (src/rules.stet):
-- Only a request's active writer can save its story, which is saved in its recipient's name. A delivered story is never removed, and its writer is never replaced.
+- Only a request's active writer can save its story, which is saved in its recipient's name.
+- A delivered story stays, and so does its writer, unless its recipient sends it back from opening day on. That ends its assignment, and its text is kept unchanged.
+- A writer whose story was sent back is never again assigned to that recipient in that exchange, and never again saves a story for them there.
 - Nobody is assigned their own request, a topic that they haven't ticked at the time, or a request that they've handed back and not offered to take again. A request with a different topic counts as a new one. Nobody who has left is assigned, or given a writer.
 - Only those at an exchange's desk change it, assign writers or set deadlines, and only while they're moderators. Only its own writer hands a request back, or offers again.
 - An assignment that ends leaves a record of its request and writer, which is never removed or made up, and its id is never active again. That a new id is unused is checked on every call.
@@ -28,26 +30,29 @@ A recipient can't have two active writers, because assignments are stored by rec
 **Stories reach the right person** (src/access.stet, changes.stet, writing.stet and gifts.stet):
 - A delivery is accepted only when it names an assignment that's still active and is the caller's. The text that was sent is then saved for that assignment's recipient.
 - From opening day and not before, a recipient can open the story that was saved for them in that exchange, and is told that request's writer. Looking up the writer's name is only tested.
-- The function that reads a story for its writer gives just the story of the active assignment that they name. No other code can look inside one.
+- Sending back is accepted just when the caller can open a story, and it's the text and the assignment that they name. Their request then has no story and no writer.
+- The two functions that read a story for its writer give just the story of the assignment that they name, which is theirs, and is active or was sent back. No other code can look inside one, apart from opening it for its recipient.
 
 **The desk is true to the saved rows** (src/desk.stet, in the terms of src/board_spec.stet):
 - It lists every request once, apart from those of members who have left. One is shown as covered just when it has a story, or a writer who is still here and still has time, and as delivered just when it has the story.
-- A request's suggestions are all the present members who ticked its topic, except its recipient, its writer, and any who handed it back and haven't offered again. Each has their true count of unfinished assignments, and the fewest come first.
+- A request's suggestions are all the present members who ticked its topic, except its recipient, its writer, any whose story for it was sent back, and any who handed it back and haven't offered again. Each has their true count of unfinished assignments, and the fewest come first.
 - An uncovered request's shortlist follows the same rules, and only leaves someone out for three who are no busier.
 
-**Replies don't give away a story or its writer** (src/secrecy.stet). src/knowledge.stet says what each person may know. Before opening day, a recipient only knows whether they have a writer, and a desk never knows what's in a story.
-- No reply or refusal from the exports in desk, entries, exchanges, first_round, gifts and writing depends on anything else about assignments, former writers or stories. That leaves out accepting a match at one's own desk.
+**Replies don't give away a story or its writer** (src/secrecy.stet). src/knowledge.stet says what each person may know. Before opening day, a recipient only knows whether they have a writer, and a desk never knows what's in a story. Nor does a recipient who has sent it back.
+- No reply or refusal from the exports in desk, entries, exchanges, first_round, gifts and writing depends on anything else about assignments, former writers or stories, even a refusal to send one back. That leaves out accepting a match at one's own desk.
 - Nor does a write move such a secret to where its caller could read it. That leaves out starting an exchange, joining a desk, assigning and accepting a match.
 - An export that's added later needs its own lines there. Timing and mail aren't covered, and nor is what someone can work out for themselves, as in a circle of two.
 
 ## What's checked at run time
 - Only a moderator sets someone else's name, or says who has left.
-- A new release tests the rows that it finds for two things: no ended assignment is active, and each story has its recipient's name and a writer. The other rules only judge new changes.
+- A new release tests the rows that it finds for three things: no ended assignment is active, each story has its recipient's name and a writer, and nobody is writing for a recipient who sent their story back. The other rules only judge new changes.
 
 ## What's only tested
-- That a fair request is accepted. src/model.tests plays generated histories on the server and on a plain model. It also compares why each request is uncovered, how ties are broken, and the other counts.
+- That any other fair request is accepted. src/model.tests plays generated histories on the server and on a plain model. It also compares why each request is uncovered, how ties are broken, and the other counts.
 - That the whole running server keeps the secrets, on every route. src/gifts.tests plays scenes twice with different secrets, and compares the replies. They include a writer who steps in, is replaced, hands back, leaves or is matched, and a recipient who runs another exchange.
 - That other members can't read a request unless they're at its desk or writing it.
+- That the desk shows an address beside just the shared names, and that members are shown none. src/namesakes.tests draws names, and reads each of the desk's screens and dialogs.
+- That "Run by" names just those who can open the desk, through generated changes of role and account.
 - That matching everyone at once covers as many requests as can be. It's compared with a search of every pairing, in small circles.
 - That the desk and matching stay within the server's limits for 2,500 members. Their time still grows with the square of the circle.
 - That a decision or a revision from an out-of-date screen is refused. Also races, lost replies, crashes, restarts, and the largest story.
@@ -56,7 +61,7 @@ A recipient can't have two active writers, because assignments are stored by rec
 The rules are about accounts, so someone who has two can ask for a story with one, and sit at the desk with the other. Whoever can read the server's disk can read everything.
 
 ## Reading the code
-Start with src/rows.stet and src/state.stet, which are what's saved. The State's main parts are rules.stet, access.stet for who sees what, and changes.stet. src/board.stet works out what the desk shows, and src/rescue.stet ranks substitutes. The files that src/routes.stet lists export what the screens in site/src/ call. board_spec.stet, knowledge.stet, secrecy.stet and the two files of lemmas are only for proofs.
+Start with src/rows.stet and src/state.stet, which are what's saved. The State's main parts are rules.stet, access.stet for who sees what, and changes.stet. src/board.stet works out what the desk shows, and src/rescue.stet ranks substitutes. Addresses and roles are in the accounts, which a query gets from `read_with_accounts`. The files that src/routes.stet lists export what the screens in site/src/ call. board_spec.stet, knowledge.stet, secrecy.stet and the two files of lemmas are only for proofs.
 
 The page uses Stet's look, data tables, dialogs, menus, toasts, MultiSelect, avatars and icons. It leaves out widgets/tabs, since each of the desk's sections has an address and so is a link. Members tick topics with checkboxes and not a MultiSelect, and substitutes are radio buttons and not a combobox, so that every choice and its rank is in view.
 
@@ -67,5 +72,6 @@ For a hosting service, run `stet release --verify --target x86_64-linux-gnu` and
 - HOST=0.0.0.0 serves other machines, and PORT is 8080 by default. HOSTS lists the names that people call it by, separated by commas, such as notes.example.com or a router's nas.lan or nas.fritz.box. The server refuses any other, apart from an address or a local name such as localhost.
 - STET_BEHIND_PROXY=https says that a proxy in front of it handles TLS. With no proxy, as on a local network, set it to `none`. Passwords and cookies then travel unencrypted.
 - DATA is the folder that it saves in, which has to be on a disk that lasts. After the first start, set DATA_THERE=1, so that it won't start empty if that disk is missing. Back it up with `out/backup --from FOLDER --to NEW_FOLDER`, and never with cp.
+- An account's use of the disk has no limit. Each revision of a story is written to it, and a story that's sent back is kept, so watch the free space.
 - ADMIN_EMAIL and ADMIN_PASSWORD add an admin. Use an address that's yours, since its mail can reset the password. If no admin can sign in, a new address adds another.
 - SMTP is the mail relay's HOST:PORT, and SMTP_LOGIN is user:password@HOST if it needs a login. MAIL_FROM is the sender's address, and SITE_URL is where a mail's links lead.

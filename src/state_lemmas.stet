@@ -121,8 +121,16 @@ proof fn same_deadline(a: State, b: State, exchange_id: Text, moment: Moment) {
   }
 
   places = a.assignments.keys_in(:under(exchange_id))
-  same_members_sorted(places, b.assignments.keys_in(:under(exchange_id)), (x, y) => x < y)
-  prove every place in places { place.0 == exchange_id }
+  others = b.assignments.keys_in(:under(exchange_id))
+  prove every place in places {
+    place.0 == exchange_id and b.assignments.row(place) is not none
+  }
+
+  prove every place in others {
+    place.0 == exchange_id and a.assignments.row(place) is not none
+  }
+
+  same_members_sorted(places, others, (x, y) => x < y)
   prove every place: Place {
     if place.0 == exchange_id {
       a.is_due_after(place, moment) == b.is_due_after(place, moment)

@@ -6,8 +6,8 @@ None.
 ## Rules that always hold
 Who may see and do what:
 - A **visitor** can only join, sign in or reset a password. Anyone may join, even though an idle stranger is then suggested ahead of busier members.
-- A **member** sees every exchange, their own entry, their own assignments, and from opening day the story that was written for them.
-- A **moderator** can also start an exchange, join the desk of one in which they have no request, and invite or disable members. Only those at an exchange's desk see its requests and who writes for whom, and only they change it, assign writers and set deadlines.
+- A **member** sees every exchange, their own entry, their own assignments, the open calls that they may see, and from opening day the story that was written for them.
+- A **moderator** can also start an exchange, join the desk of one in which they have no request, and invite or disable members. Only those at an exchange's desk see its requests and who writes for whom, and only they change it, assign writers, set deadlines, and post or withdraw calls.
 - An **admin** is a moderator who also gives out roles. That shows them no more of any exchange.
 - Only its writer and its recipient may read a story, even after opening day. Once it's sent back, only its writer may.
 - Only moderators and admins are shown email addresses.
@@ -25,10 +25,18 @@ Writers:
 - A writer who handed a request back isn't suggested for it or assigned to it until they offer again.
 - Nobody is suggested for, or assigned to, their own request or a topic that they didn't tick.
 - Substitutes with the fewest unfinished assignments are suggested first.
-- A new deadline is in the future. Until opening day, no unfinished story is due after it, whichever of the two is moved.
+- A new deadline is in the future. Until opening day, no unfinished story or open call is due after it, whichever of the two is moved.
 - Once a deadline passes with no story, the recipient is listed as uncovered.
 - A delivered story stays with its recipient, and its writer isn't replaced, unless that recipient sends it back from opening day on. Nobody else can send it back, and that can't be undone.
 - A writer whose story was sent back can never again put a story in front of that recipient in that exchange. They aren't suggested or assigned, and can't deliver, revise or offer again.
+
+Calls for volunteers:
+- Nobody becomes a writer except by the desk, or by taking an open call that they may take. A call is taken once at most.
+- Nobody comes by a third unfinished story in an exchange by taking a call, or takes one while they have a story overdue there. The desk's own assigning has no such limit.
+- A recipient is never told of a call for their own request, by any list, count, letter or refusal, and a call never says whose request it is, or who had it.
+- A call is also hidden from its request's present writer, from anyone who handed it back and hasn't offered again, and from anyone whose story that recipient sent back in that exchange. Taking one that's closed, hidden or unknown gets the same refusal, "That call has closed".
+- Only an uncovered request has an open call, and it has one at most. A call isn't cover.
+- A call closes for good when it's taken or withdrawn, when its deadline comes, when its request is covered in any way, changed or withdrawn, or when its recipient is disabled. A new call is a different one.
 
 Requests:
 - Only a member can change their own request and ticks.
@@ -55,4 +63,11 @@ Requests:
 - A story is plain text of up to 150,000 characters. Its writer can revise it until it's sent back, even after opening day and after it has been read.
 - A disabled member isn't listed or suggested, and their undelivered assignments are uncovered at once. Enabling them undoes that.
 - "Match them up" proposes one request for each member who has asked for a story and has never had an assignment, covering as many as it can. It leaves the reserve alone, and nothing is saved until a moderator accepts.
+- "Call for all" posts a call for each request under "In need of rescue" that has none, with one deadline. It's refused, and posts nothing, if those aren't the requests that the screen showed. A request that has never had a writer only gets a call by itself.
+- A call shows its topic, wishes and deadline, and the entry form warns of that. Calls are listed by deadline, and then by topic and wishes, since the order of posting would hint at whose they are. Members with no entry see them too, and so does the desk.
+- To take a call, a member has to have ticked its topic, and confirms first. The page lists all that's in the way. They become its writer with the call's deadline, and both writers are mailed as if the desk had done it.
+- An unfinished or overdue story for someone who has left still counts against taking a call.
+- Enabling a writer who still has time covers their request, and so closes its call. Moving the deadline of a writer who has left doesn't.
+- The desk says that a request's last call went unanswered if its deadline came while it was open. It says so whenever that request is uncovered, until there's a new call or its recipient asks for another topic.
+- Each member who could take any of a posting's calls at that moment gets one letter, which doesn't say how many there are. Nobody is mailed if they can only take a call later, or when one closes.
 - A writer is mailed when they're assigned or replaced, when their deadline moves, and when their story is sent back, unless they're disabled. A letter names nobody. Moderators aren't mailed when a deadline passes or a story is sent back, so they have to look at the desk.

@@ -8,10 +8,10 @@ A writing circle's gift exchange. Members ask for a story on a topic, and tick t
 
 Sign in as that admin and start an exchange. Others join with a code that's mailed to them, which `stet run` prints, or you can invite them from People. To allow only invitations, edit share/joining.stet. Admins give out roles, and can demote or disable each other. Whoever runs an exchange can't receive a story in it, so let moderators take turns. NOTES.md has the rules.
 
-`stet prove` proves the claims, `stet test --scripts` runs the tests, and slow/large_circle.sh tries circles of 2,500. Those and `stet run --watch` need Node 22.15 or later.
+`stet prove` proves the claims, `stet test --scripts` runs the tests, slow/large_circle.sh tries circles of 2,500, and slow/upgrade.sh opens an earlier release's data. Those and `stet run --watch` need Node 22.15 or later.
 
 ## What's proved
-The proofs take the store's word for its tables, and trust sign-in to say who is calling. They say nothing of a call that panics, or of the page. Five queries read the accounts as well as the State. What's proved of each is its function that ends in `_in`, and the line that calls that is only tested.
+The proofs take the store's word for its tables, and trust sign-in to say who is calling. They say nothing of a call that panics, or of the page.
 
 **Every mutation keeps these rules,** including any that's added later (src/rules.stet):
 - Only a request's active writer can save its story, which is saved in its recipient's name.
@@ -45,6 +45,7 @@ A recipient can't have two active writers, because assignments are stored by rec
 
 ## What's checked at run time
 - Only a moderator sets someone else's name, or says who has left.
+- An address and a role are truly copied from their account, whenever that copy or its name changes.
 - A new release tests the rows that it finds for three things: no ended assignment is active, each story has its recipient's name and a writer, and nobody is writing for a recipient who sent their story back. The other rules only judge new changes.
 
 ## What's only tested
@@ -61,7 +62,7 @@ A recipient can't have two active writers, because assignments are stored by rec
 The rules are about accounts, so someone who has two can ask for a story with one, and sit at the desk with the other. Whoever can read the server's disk can read everything.
 
 ## Reading the code
-Start with src/rows.stet and src/state.stet, which are what's saved. The State's main parts are rules.stet, access.stet for who sees what, and changes.stet. src/board.stet works out what the desk shows, and src/rescue.stet ranks substitutes. Addresses and roles are in the accounts, which a query gets from `read_with_accounts`. The files that src/routes.stet lists export what the screens in site/src/ call. board_spec.stet, knowledge.stet, secrecy.stet and the two files of lemmas are only for proofs.
+Start with src/rows.stet and src/state.stet, which are what's saved. The State's main parts are rules.stet, access.stet for who sees what, and changes.stet. src/board.stet works out what the desk shows, and src/rescue.stet ranks substitutes. The State has a copy of each account's address and role, so that a query needs nothing else. The files that src/routes.stet lists export what the screens in site/src/ call. board_spec.stet, knowledge.stet, secrecy.stet and the two files of lemmas are only for proofs.
 
 The page uses Stet's look, data tables, dialogs, menus, toasts, MultiSelect, avatars and icons. It leaves out widgets/tabs, since each of the desk's sections has an address and so is a link. Members tick topics with checkboxes and not a MultiSelect, and substitutes are radio buttons and not a combobox, so that every choice and its rank is in view.
 

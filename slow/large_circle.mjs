@@ -1,5 +1,5 @@
 import assert from "node:assert/strict";
-import { client, logged, password, play } from "../test/server.mjs";
+import { invite, play } from "../test/server.mjs";
 
 const size = 2_500;
 const topics = Array.from({ length: 20 }, (_, i) => `Topic ${i}`);
@@ -13,16 +13,6 @@ async function inBatches(items, work) {
   return results;
 }
 
-// They all have the same name, so the desk has to show every address.
-async function invite(mo, login) {
-  const name = "Annabel Lee", email = `${login}@example.com`, member = client();
-  await mo("people/invite", { name, email, role: "member" });
-  const [, code] = await logged(new RegExp(`to "${email}"[^]*?/reset#(\\w+)"`));
-  await member("reset/set_password", { code, password });
-  await member("account/sign_in", { email, password });
-  return member;
-}
-
 // Each gives a member's topic and ticks, and then how many of the requests can be matched.
 const shapes = {
   "everyone ticks everything": [i => [topics[i % 20], topics], size],
@@ -33,7 +23,9 @@ const shapes = {
 
 await play(async mo => {
   const logins = Array.from({ length: size }, (_, i) => `member-${String(i).padStart(4, "0")}`);
-  const members = await inBatches(logins, login => invite(mo, login));
+
+  // They all have the same name, so the desk has to show every address.
+  const members = await inBatches(logins, login => invite(mo, "Annabel Lee", login));
   for (const [title, [entryOf, matchable]] of Object.entries(shapes)) {
     const setup = { title, guidelines: "", topics, opens_at: new Date(Date.now() + 3_600_000) };
     const exchange_id = await mo("exchanges/start", { setup });

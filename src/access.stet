@@ -41,20 +41,20 @@ pub fn State.desk_access(self, user: User, exchange_id: Str) -> DeskAccess {
 }
 
 // The ids of those who can run an exchange today. A seat outlasts its holder's role and account.
-pub fn State.runner_ids(self, accounts: Members, exchange_id: Str) -> List<Text> {
+pub fn State.runner_ids(self, exchange_id: Str) -> List<Text> {
   @seats.all().under(exchange_id).keys().map(place => place.1).filter(id => {
-    accounts.get(id) is some(it) and not it.disabled and it.role >= Role.moderator.rank()
+    @accounts.get(id) is some(it) and it.role >= Role.moderator.rank() and not @departed.has(id)
   })
 }
 
 // How the desk names someone. It adds their address if another account has the same name, or if the
 // name could pass for one that has had an address added.
-pub fn State.desk_name(self, _: Desk, accounts: Members, id: Str) -> Text {
+pub fn State.desk_name(self, _: Desk, id: Str) -> Text {
   name = @names.get(id) else ""
   is_shared = @names.count_by(it => it.key, unicode.name_key(name)) > 1
   if not (is_shared or (name.has('(') and name.has('@'))) { return name }
-  account = accounts.get(id) else panic("everyone at a desk has an account")
-  "{name} ({account.name})"
+  account = @accounts.get(id) else panic("everyone at a desk has an account")
+  "{name} ({account.email})"
 }
 
 // Everyone's entries, each with its member's id.

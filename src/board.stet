@@ -3,7 +3,6 @@
 part board_lemmas
 
 import unicode
-import server/members { Members }
 import ./board_spec {
   could_step_in, has_true_need, has_true_shortlist, has_true_standing, is_full_ranking, is_ranked,
   is_roster, lists_everyone, passes_over,
@@ -45,38 +44,34 @@ pub fn Case.need(self) -> Need {
   Need { recipient_id: @slot.recipient_id, topic: @slot.topic, passed_over }
 }
 
-pub fn survey(db: State, accounts: Members, desk: Desk, now: Moment) -> Board {
+pub fn survey(db: State, desk: Desk, now: Moment) -> Board {
   claim lists_everyone(db, desk.exchange_id, result.cases)
   claim every it in result.cases { has_true_standing(db, desk.exchange_id, now, it) }
   claim every it in result.cases { has_true_shortlist(db, desk.exchange_id, it) }
   claim is_roster(db, desk.exchange_id, result.writers)
 
-  writers = roster(db, accounts, desk)
-  Board {
-    cases: all_cases(db, accounts, desk, now).map(it => with_shortlist(it, writers)),
-    writers,
-  }
+  writers = roster(db, desk)
+  Board { cases: all_cases(db, desk, now).map(it => with_shortlist(it, writers)), writers }
 }
 
-pub fn roster(db: State, accounts: Members, desk: Desk) -> List<Writer> {
+pub fn roster(db: State, desk: Desk) -> List<Writer> {
   claim is_roster(db, desk.exchange_id, result)
 
   entries = present_entries(db, desk)
   prove entries.all_distinct(it => it.0)
-  writers = entries.map(((id, entry)) => writer_of(db, accounts, desk, id, entry))
+  writers = entries.map(((id, entry)) => writer_of(db, desk, id, entry))
   prove writers.all_distinct(it => it.id)
   writers.sorted_by(it => unicode.name_key(it.name))
 }
 
-fn all_cases(db: State, accounts: Members, desk: Desk, now: Moment) -> List<Case> {
+fn all_cases(db: State, desk: Desk, now: Moment) -> List<Case> {
   claim lists_everyone(db, desk.exchange_id, result)
   claim every it in result { has_true_standing(db, desk.exchange_id, now, it) }
   claim every it in result { has_true_need(db, desk.exchange_id, it) }
 
   entries = present_entries(db, desk).filter(((_, entry)) => entry.request is not none)
   prove entries.all_distinct(it => it.0)
-  cases =
-    entries.map(((id, _)) => case_of(db, accounts, desk, id, now) else panic("they have a request"))
+  cases = entries.map(((id, _)) => case_of(db, desk, id, now) else panic("they have a request"))
   prove cases.all_distinct(it => it.slot.recipient_id)
   cases.sorted_by(it => (Int(it.standing), it.slot.due else now, unicode.name_key(it.recipient)))
 }
@@ -132,7 +127,7 @@ pub fn substitutes(case: Case, writers: [Writer]) -> List<Writer> {
 }
 
 // Returns none if that member hasn't asked for a story.
-pub fn case_of(db: State, accounts: Members, desk: Desk, recipient_id: Str, now: Moment) -> Case? {
+pub fn case_of(db: State, desk: Desk, recipient_id: Str, now: Moment) -> Case? {
   claim (result is none) == (db.entry_row((desk.exchange_id, recipient_id))?.request is none)
   claim if result is some(case) {
     case.slot.recipient_id == recipient_id
@@ -155,29 +150,25 @@ pub fn case_of(db: State, accounts: Members, desk: Desk, recipient_id: Str, now:
       assignment_id: assignment?.id,
       due: assignment?.due,
     },
-    recipient: db.desk_name(desk, accounts, recipient_id),
+    recipient: db.desk_name(desk, recipient_id),
     wishes: file.request.wishes,
     standing: rescue.standing(progress, file.handovers.last()?.reason, now),
     writer_id: assignment?.writer_id,
-    writer: assignment.map(it => db.desk_name(desk, accounts, it.writer_id)),
+    writer: assignment.map(it => db.desk_name(desk, it.writer_id)),
     former_writers: file.handovers.map(it => {
-      FormerWriter {
-        id: it.writer_id,
-        name: db.desk_name(desk, accounts, it.writer_id),
-        reason: it.reason,
-      }
+      FormerWriter { id: it.writer_id, name: db.desk_name(desk, it.writer_id), reason: it.reason }
     }),
   }
 }
 
-fn writer_of(db: State, accounts: Members, desk: Desk, id: Str, entry: Entry) -> Writer {
+fn writer_of(db: State, desk: Desk, id: Str, entry: Entry) -> Writer {
   claim result.id == id and result.willing == entry.willing
   claim result.unfinished == db.unfinished_count(desk.exchange_id, id)
 
   Workload { unfinished, delivered, dropped } = db.workload(desk, id)
   Writer {
     id,
-    name: db.desk_name(desk, accounts, id),
+    name: db.desk_name(desk, id),
     willing: entry.willing.map(topic => Text(topic)),
     has_request: entry.request is not none,
     unfinished,

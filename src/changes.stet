@@ -2,6 +2,24 @@
 // person would understand.
 part of state
 
+// ## Accounts
+
+// Call this in each change that adds or removes an account, or changes its address or role.
+pub fn State.copy_account(edit self, originals: Members, id: Str) {
+  if account_in(originals, id) is some(it) { @accounts.put(id, it) } else { @accounts.remove(id) }
+}
+
+// For the accounts that were saved by a release that didn't copy them.
+pub fn State.copy_missing_accounts(edit self, originals: Members) {
+  for id in @names.all().keys() {
+    if @accounts.get(id) != account_in(originals, id) { @copy_account(originals, id) }
+  }
+}
+
+fn account_in(originals: Members, id: Str) -> Account? {
+  originals.get(id).map(it => Account { email: it.name, role: it.role })
+}
+
 // ## Entries
 
 // Saves the caller's entry, or removes it if that's none.
@@ -38,9 +56,9 @@ pub fn State.take_seat(edit self, tx: Tx, exchange_id: Str) {
 
 // If a story could be due after opening day, its recipient would count as covered then, and have
 // nothing to read. That goes for one who has left too, since they may be enabled again.
-pub fn State.set_exchange(edit self, tx: Tx, desk: Desk, take changed: Exchange) {
+pub fn State.set_exchange(edit self, desk: Desk, take changed: Exchange) {
   if @first_due_after(desk.exchange_id, changed.opens_at) is some((_, recipient_id)) {
-    name = @desk_name(desk, tx.members, recipient_id)
+    name = @desk_name(desk, recipient_id)
     message = if @departed.has(recipient_id) {
       "The story for {name}, who has left the circle, is due after that. "
         + "Enable them while you move its deadline."

@@ -1,25 +1,14 @@
 // What an exchange's moderators do: look over its requests, assign writers and set deadlines.
 import calls { Seen }
-import server/backend { Now, Request, Tx, User }
-import server/members { Members }
+import server/backend { Now, Tx, User }
 import ./board { Board, Case, Slot }
 import ./board_spec {
   is_full_ranking, is_roster, has_true_shortlist, has_true_standing, lists_everyone,
 }
 import ./rescue { Writer }
-import ./state { Desk, State, read_with_accounts }
+import ./state { Desk, State }
 
-export query survey(user: User, request: Request, now: Now, exchange_id: Text) -> Board {
-  read_with_accounts(request, (db, accounts) => survey_in(user, db, accounts, now, exchange_id))
-}
-
-pub fn survey_in(
-  user: User,
-  db: State,
-  accounts: Members,
-  now: Moment,
-  exchange_id: Text,
-) -> Board {
+export query survey(user: User, db: State, now: Now, exchange_id: Text) -> Board {
   // Nobody who will be left without a story is missing from the desk, or shown as covered.
   claim if succeeds {
     lists_everyone(db, exchange_id, result.cases)
@@ -32,37 +21,21 @@ pub fn survey_in(
 
   claim if succeeds { is_roster(db, exchange_id, result.writers) }
 
-  board.survey(db, accounts, db.desk(user, exchange_id), now)
+  board.survey(db, db.desk(user, exchange_id), now)
 }
 
 // Everyone who could take this request, with the best choice first.
 export query suggestions(
   user: User,
-  request: Request,
-  now: Now,
-  exchange_id: Text,
-  recipient_id: Text,
-) -> List<Writer> {
-  read_with_accounts(request, (db, accounts) => {
-    suggestions_in(user, db, accounts, now, exchange_id, recipient_id)
-  })
-}
-
-pub fn suggestions_in(
-  user: User,
   db: State,
-  accounts: Members,
-  now: Moment,
+  now: Now,
   exchange_id: Text,
   recipient_id: Text,
 ) -> List<Writer> {
   claim if succeeds { is_full_ranking(db, (exchange_id, recipient_id), result) }
 
   desk = db.desk(user, exchange_id)
-  board.substitutes(
-    find_case(db, accounts, desk, recipient_id, now),
-    board.roster(db, accounts, desk),
-  )
+  board.substitutes(find_case(db, desk, recipient_id, now), board.roster(db, desk))
 }
 
 // Gives a request its first writer, or a substitute.
@@ -76,7 +49,7 @@ export mutation assign(
   due: Moment,
 ) {
   desk = db.desk(user, exchange_id)
-  case = unchanged_case(db, tx, desk, seen)
+  case = unchanged_case(db, desk, seen, tx.now)
   db.assign(edit tx, desk, case.slot.recipient_id, writer_id, due)
 }
 
@@ -89,17 +62,17 @@ export mutation move_deadline(
   due: Moment,
 ) {
   desk = db.desk(user, exchange_id)
-  case = unchanged_case(db, tx, desk, seen)
+  case = unchanged_case(db, desk, seen, tx.now)
   db.move_deadline(edit tx, desk, case.slot.recipient_id, due)
 }
 
-fn unchanged_case(db: State, tx: Tx, desk: Desk, seen: Seen<Slot>) -> Case {
-  case = find_case(db, tx.members, desk, seen.value.recipient_id, tx.now)
+fn unchanged_case(db: State, desk: Desk, seen: Seen<Slot>, now: Moment) -> Case {
+  case = find_case(db, desk, seen.value.recipient_id, now)
   seen.check_unchanged(case.slot)
   case
 }
 
-fn find_case(db: State, accounts: Members, desk: Desk, recipient_id: Str, now: Moment) -> Case {
-  board.case_of(db, accounts, desk, recipient_id, now)
+fn find_case(db: State, desk: Desk, recipient_id: Str, now: Moment) -> Case {
+  board.case_of(db, desk, recipient_id, now)
     else fail calls.not_found("That request has been withdrawn.")
 }

@@ -1,13 +1,12 @@
 // The circle's exchanges, which every member may see, and how a moderator sets one up.
 import calls { Edit }
 import unicode
-import server/backend { Now, Request, Staff, Tx, User }
-import server/members { Members }
+import server/backend { Now, Staff, Tx, User }
 import ../share/texts { Note, Title, Topic }
 import ./account
 import ./gifts { GiftStatus }
 import ./rows { Exchange }
-import ./state { Desk, DeskAccess, State, read_with_accounts }
+import ./state { Desk, DeskAccess, State }
 
 const max_topics = 40
 
@@ -26,39 +25,22 @@ pub data Overview {
 }
 
 // Those that open soonest come first, and then those that have opened, from the latest.
-export query list(user: User, request: Request, now: Now) -> List<Overview> {
-  read_with_accounts(request, (db, accounts) => list_in(user, db, accounts, now))
-}
-
-pub fn list_in(user: User, db: State, accounts: Members, now: Moment) -> List<Overview> {
-  all = db.exchanges.all()
-    .to_list()
-    .map(((id, exchange)) => overview(user, db, accounts, now, id, exchange))
+export query list(user: User, db: State, now: Now) -> List<Overview> {
+  all = db.exchanges.all().to_list().map(((id, exchange)) => overview(user, db, now, id, exchange))
   by_date = all.sorted_by(it => it.setup.opens_at)
   by_date.filter(it => not it.has_opened) + by_date.filter(it => it.has_opened).reversed()
 }
 
-export query one(user: User, request: Request, now: Now, id: Text) -> Overview {
-  read_with_accounts(request, (db, accounts) => one_in(user, db, accounts, now, id))
+export query one(user: User, db: State, now: Now, id: Text) -> Overview {
+  overview(user, db, now, id, db.exchange(id))
 }
 
-pub fn one_in(user: User, db: State, accounts: Members, now: Moment, id: Text) -> Overview {
-  overview(user, db, accounts, now, id, db.exchange(id))
-}
-
-pub fn overview(
-  user: User,
-  db: State,
-  accounts: Members,
-  now: Moment,
-  id: Str,
-  exchange: Exchange,
-) -> Overview {
+pub fn overview(user: User, db: State, now: Moment, id: Str, exchange: Exchange) -> Overview {
   Overview {
     id,
     setup: setup_of(exchange),
     has_opened: exchange.has_opened(now),
-    moderators: db.runner_ids(accounts, id).map(it => account.name_of(db, it)),
+    moderators: db.runner_ids(id).map(it => account.name_of(db, it)),
     desk: db.desk_access(user, id),
     gift: gifts.status(user, db, now, id, exchange),
     has_writer: db.has_writer(user, id),
@@ -76,7 +58,6 @@ export mutation start(_: Staff, edit db: State, edit tx: Tx, setup: Setup) -> Te
 export mutation update(
   user: User,
   edit db: State,
-  edit tx: Tx,
   now: Now,
   id: Text,
   change: Edit<Setup>,
@@ -88,7 +69,7 @@ export mutation update(
 
   changed = checked(change.over(setup_of(desk.exchange)), now)
   check_topics_in_use(db, desk, changed)
-  db.set_exchange(tx, desk, changed)
+  db.set_exchange(desk, changed)
   setup_of(changed)
 }
 

@@ -1,11 +1,10 @@
 // Gives out the first assignments all at once, so that everyone who asks for a story writes one.
 import calls { Seen }
 import random
-import server/backend { Now, Request, Tx, User }
-import server/members { Members }
+import server/backend { Now, Tx, User }
 import ./board { Board, Slot }
 import ./matching
-import ./state { State, read_with_accounts }
+import ./state { State }
 
 pub data Pair { slot: Slot, recipient: Text, writer_id: Text, writer: Text }
 
@@ -14,25 +13,12 @@ pub data Pair { slot: Slot, recipient: Text, writer_id: Text, writer: Text }
 // names.
 export query proposal(
   user: User,
-  request: Request,
+  db: State,
   now: Now,
   exchange_id: Text,
   shuffle: Int,
 ) -> List<Pair> {
-  read_with_accounts(request, (db, accounts) => {
-    proposal_in(user, db, accounts, now, exchange_id, shuffle)
-  })
-}
-
-pub fn proposal_in(
-  user: User,
-  db: State,
-  accounts: Members,
-  now: Moment,
-  exchange_id: Text,
-  shuffle: Int,
-) -> List<Pair> {
-  pair_off(board.survey(db, accounts, db.desk(user, exchange_id), now), shuffle)
+  pair_off(board.survey(db, db.desk(user, exchange_id), now), shuffle)
 }
 
 fn pair_off(survey: Board, shuffle: Int) -> List<Pair> {
@@ -67,7 +53,7 @@ export mutation accept(
   due: Moment,
 ) {
   desk = db.desk(user, exchange_id)
-  pairs = proposal_in(user, db, tx.members, tx.now, exchange_id, shuffle)
+  pairs = proposal(user, db, tx.now, exchange_id, shuffle)
   seen.check_unchanged(pairs)
   for pair in pairs {
     db.fill_vacancy(edit tx, desk, pair.slot.recipient_id, pair.writer_id, due)

@@ -5,6 +5,9 @@ import ../share/texts { Note, Prose, Title, Topic }
 // An exchange's id, and then a member's.
 pub type Place = (Text, Text)
 
+// A copy of what the screens need from someone's account. `role` is a rank.
+pub data Account { email: Text, role: Int }
+
 pub data Exchange { title: Title, guidelines: Note, topics: List<Topic>, opens_at: Moment }
 
 pub fn Exchange.has_opened(self, now: Moment) -> Bool { @opens_at <= now }

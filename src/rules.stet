@@ -15,6 +15,7 @@ pub State is saved_state.Stored {
       exchanges,
       seats,
       entries,
+      accounts,
       assignments,
       handovers,
       stories,
@@ -28,6 +29,11 @@ pub State is saved_state.Stored {
 
     by_moderator = departed.all_changes(before.departed, (_, _, _) => is_moderator)
     tx.guard_rule("only a moderator can say who has left", by_moderator)
+
+    // Every account has a name, so this also finds one that's added or removed and isn't copied.
+    are_copied = accounts.all_changes(before.accounts, (id, _, _) => after.has_copied(tx, id))
+      and names.all_changes(before.names, (id, _, _) => after.has_copied(tx, id))
+    tx.guard_rule("an account's address and role are truly copied", are_copied)
 
     own_seats = seats.all_changes(before.seats, (place, old_seat, _) => {
       old_seat is none and place.1 == tx.user_id and is_moderator
@@ -271,6 +277,10 @@ spec fn State.has_no_barred_writer(self) -> Bool {
 }
 
 pub proof fn new_state_has_no_barred_writer() { claim State {}.has_no_barred_writer() }
+
+fn State.has_copied(self, tx: Tx, id: Str) -> Bool {
+  @accounts.get(id) == account_in(tx.members, id)
+}
 
 fn State.may_send_back(self, user_id: Str, place: Place, now: Moment) -> Bool {
   exchange = @exchanges.get(place.0) else return false

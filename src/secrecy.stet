@@ -3,7 +3,6 @@
 // Nothing calls this code. Add a function for each new export that reads the private tables.
 import calls { Edit, Seen }
 import server/backend { Now, Staff, Tx, User }
-import server/members { Members }
 import ./board
 import ./desk
 import ./entries
@@ -43,29 +42,25 @@ pub fn entry(a: State, b: State, user: User, now: Now, id: Text) -> Proof fails 
   agree(a, b, db => entries.mine(user, db, id))
 }
 
-pub fn overview(a: State, b: State, accounts: Members, user: User, now: Now, id: Text) -> Proof
-    fails nothing {
+pub fn overview(a: State, b: State, user: User, now: Now, id: Text) -> Proof fails nothing {
   proved require look_alike(a, b, user.id, now)
   claim result
 
-  agree(a, b, db => exchanges.one_in(user, db, accounts, now, id))
+  agree(a, b, db => exchanges.one(user, db, now, id))
 }
 
-pub fn overviews(a: State, b: State, accounts: Members, user: User, now: Now) -> Proof
-    fails nothing {
+pub fn overviews(a: State, b: State, user: User, now: Now) -> Proof fails nothing {
   proved require look_alike(a, b, user.id, now)
   claim result
 
   rows = a.exchanges.all().to_list()
   prove every (id, exchange) in rows {
-    if exchanges.overview(user, a, accounts, now, id, exchange) returns first {
-      if exchanges.overview(user, b, accounts, now, id, exchange) returns second {
-        identical(first, second)
-      }
+    if exchanges.overview(user, a, now, id, exchange) returns first {
+      if exchanges.overview(user, b, now, id, exchange) returns second { identical(first, second) }
     }
   }
 
-  agree(a, b, db => exchanges.list_in(user, db, accounts, now))
+  agree(a, b, db => exchanges.list(user, db, now))
 }
 
 pub fn commissions(a: State, b: State, user: User, now: Now) -> Proof fails nothing {
@@ -91,55 +86,40 @@ pub fn manuscript(a: State, b: State, user: User, now: Now, id: Text) -> Proof f
   agree(a, b, db => writing.manuscript(user, db, id))
 }
 
-pub fn survey(a: State, b: State, accounts: Members, user: User, now: Now, id: Text) -> Proof
+pub fn survey(a: State, b: State, user: User, now: Now, id: Text) -> Proof fails nothing {
+  proved require look_alike(a, b, user.id, now)
+  claim result
+
+  if outcome(() => a.desk(user, id)) is :replied(seat) {
+    proof board.same_survey(a, b, seat, now)
+  }
+
+  agree(a, b, db => desk.survey(user, db, now, id))
+}
+
+pub fn suggestions(a: State, b: State, user: User, now: Now, id: Text, recipient_id: Text) -> Proof
     fails nothing {
   proved require look_alike(a, b, user.id, now)
   claim result
 
   if outcome(() => a.desk(user, id)) is :replied(seat) {
-    proof board.same_survey(a, b, accounts, seat, now)
+    proof board.same_case(a, b, seat, recipient_id, now)
+    proof board.same_roster(a, b, seat)
   }
 
-  agree(a, b, db => desk.survey_in(user, db, accounts, now, id))
+  agree(a, b, db => desk.suggestions(user, db, now, id, recipient_id))
 }
 
-pub fn suggestions(
-  a: State,
-  b: State,
-  accounts: Members,
-  user: User,
-  now: Now,
-  id: Text,
-  recipient_id: Text,
-) -> Proof fails nothing {
+pub fn proposal(a: State, b: State, user: User, now: Now, id: Text, shuffle: Int) -> Proof
+    fails nothing {
   proved require look_alike(a, b, user.id, now)
   claim result
 
   if outcome(() => a.desk(user, id)) is :replied(seat) {
-    proof board.same_case(a, b, accounts, seat, recipient_id, now)
-    proof board.same_roster(a, b, accounts, seat)
+    proof board.same_survey(a, b, seat, now)
   }
 
-  agree(a, b, db => desk.suggestions_in(user, db, accounts, now, id, recipient_id))
-}
-
-pub fn proposal(
-  a: State,
-  b: State,
-  accounts: Members,
-  user: User,
-  now: Now,
-  id: Text,
-  shuffle: Int,
-) -> Proof fails nothing {
-  proved require look_alike(a, b, user.id, now)
-  claim result
-
-  if outcome(() => a.desk(user, id)) is :replied(seat) {
-    proof board.same_survey(a, b, accounts, seat, now)
-  }
-
-  agree(a, b, db => first_round.proposal_in(user, db, accounts, now, id, shuffle))
+  agree(a, b, db => first_round.proposal(user, db, now, id, shuffle))
 }
 
 // ## Mutations
@@ -246,7 +226,7 @@ pub fn moving_deadline(
   claim result
 
   if outcome(() => a.desk(user, id)) is :replied(seat) {
-    proof board.same_case(a, b, tx.members, seat, seen.value.recipient_id, tx.now)
+    proof board.same_case(a, b, seat, seen.value.recipient_id, tx.now)
   }
 
   stay_alike(
@@ -274,12 +254,7 @@ pub fn updating(
     proof state.same_deadlines(a, b, seat.exchange_id)
   }
 
-  stay_alike(
-    a,
-    b,
-    tx,
-    (db, own_tx) => exchanges.update(user, edit db, edit own_tx, now, id, change),
-  )
+  stay_alike(a, b, tx, (db, _) => exchanges.update(user, edit db, now, id, change))
 }
 
 // For the rest, only the replies are compared. A seat rightly shows its holder more, and a new
@@ -325,7 +300,7 @@ pub fn assigning(
   claim result
 
   if outcome(() => a.desk(user, id)) is :replied(seat) {
-    proof board.same_case(a, b, tx.members, seat, seen.value.recipient_id, tx.now)
+    proof board.same_case(a, b, seat, seen.value.recipient_id, tx.now)
   }
 
   reply_alike(

@@ -16,8 +16,8 @@ import server/store
 import ./letters
 import ./roles { Role }
 import ./rows {
-  Assignment, AssignmentIndexes, Entry, Exchange, Handover, HandoverIndexes, HandoverReason, Place,
-  Request, Seat, Story,
+  Account, Assignment, AssignmentIndexes, Entry, Exchange, Handover, HandoverIndexes,
+  HandoverReason, Place, Request, Seat, Story,
 }
 
 // A form shows the message that follows each `where`.
@@ -41,6 +41,9 @@ pub type State {
   pub seats: store.Table<Place, Seat> = store.Table(),
   entries: store.Table<Place, Entry> = store.Table(),
 
+  // By user id. A query that read the accounts themselves couldn't have its reply proved.
+  accounts: store.Table<Text, Account> = store.Table(),
+
   // These are by recipient, so no recipient can have two active writers.
   assignments: store.Table<Place, Assignment, store.InMemory, AssignmentIndexes> = store.Table(),
 
@@ -57,16 +60,6 @@ pub type State {
 pub State is store.Tables
 
 pub const database = saved_state.Database<State>.new()
-
-// For a query that needs addresses or roles, which are in the accounts and not in the State. The
-// State is taken first, so that the accounts have everyone whom it names.
-pub fn read_with_accounts<T: Copy + Owned, E: Copy>(
-  request: backend.Request,
-  query: pure fn(State, Members) -> T fails E,
-) -> T {
-  (saved, accounts) = (database.state(), database.members())
-  saved_state.read(request, saved, db => query(db, accounts))
-}
 
 // Users sign in with an email address that they've shown is theirs. Their session is in a cookie.
 pub const store_options: saved_state.Options = saved_state.Options {

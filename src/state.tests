@@ -105,6 +105,11 @@ test "who may say that someone has left" {
     == "only a moderator can say who has left"
 }
 
+test "making up an address or a role" {
+  expect broken_by("mo", db => db.accounts.put("ann", Account { email: "a@example.com", role: 1 }))
+    == "an account's address and role are truly copied"
+}
+
 test "joining and leaving a desk" {
   rule = "only a moderator joins a desk, and nobody leaves one"
   expect broken_by("max", db => db.seats.put(("fall", "max"), seat)) is none

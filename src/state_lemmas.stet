@@ -56,6 +56,7 @@ pub proof fn same_own_rows(a: State, b: State, user: User, now: Moment) {
 pub spec fn desks_look_alike(a: State, b: State, exchange_id: Text) -> Bool {
   identical(a.entries, b.entries)
     and identical(a.names, b.names)
+    and identical(a.accounts, b.accounts)
     and identical(a.departed, b.departed)
     and (every place: Place {
       if place.0 == exchange_id {

@@ -30,9 +30,9 @@ async function until(attempt) {
   throw new Error(`Gave up waiting. The server logged:\n${log}`);
 }
 
-export async function start() {
+export async function start(program = process.env.PROGRAM) {
   const env = { PORT: port, DATA: `${folder}/data`, SMTP: "log", ADMIN_EMAIL: "mo@example.com", ADMIN_PASSWORD: password };
-  server = spawn(process.env.PROGRAM, { env, timeout: 300_000 });
+  server = spawn(program, { env, timeout: 300_000 });
   for (const stream of [server.stdout, server.stderr]) stream.on("data", text => log += text);
   await until(() => fetch(`${origin}/healthz`).then(reply => reply.ok, () => false));
 }
@@ -56,6 +56,16 @@ export function client() {
 
 // Returns the first match in what the server has logged, which includes its mail.
 export const logged = pattern => until(() => log.match(pattern));
+
+// Returns a client for a new account, whose address begins with `login`.
+export async function invite(staff, name, login, role = "member") {
+  const email = `${login}@example.com`, member = client();
+  await staff("people/invite", { name, email, role });
+  const [, code] = await logged(new RegExp(`to "${email}"[^]*?/reset#(\\w+)"`));
+  await member("reset/set_password", { code, password });
+  await member("account/sign_in", { email, password });
+  return member;
+}
 
 // Starts the server, and calls `scene` with a client for its admin.
 export async function play(scene) {

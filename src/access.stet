@@ -77,6 +77,7 @@ pub data CaseFile {
   assignment: Assignment?,
   is_delivered: Bool,
   handovers: List<Handover>,
+  call: Call?,
 }
 
 pub fn State.case_file(self, desk: Desk, recipient_id: Str) -> CaseFile? {
@@ -106,6 +107,7 @@ pub fn State.case_file(self, desk: Desk, recipient_id: Str) -> CaseFile? {
     assignment: @assignments.get(place),
     is_delivered: @stories.has(place),
     handovers: @request_handovers(place),
+    call: @latest_calls.get(place),
   }
 }
 

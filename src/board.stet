@@ -8,7 +8,7 @@ import ./board_spec {
   is_roster, lists_everyone, passes_over,
 }
 import ./rescue { Need, Progress, Standing, Writer }
-import ./rows { Entry, HandoverReason }
+import ./rows { Call, Entry, HandoverReason }
 import ./state { Desk, State, Workload }
 
 const shortlist_size = 3
@@ -19,6 +19,9 @@ pub data Slot { recipient_id: Text, topic: Text, assignment_id: Text?, due: Mome
 
 pub data FormerWriter { id: Text, name: Text, reason: HandoverReason }
 
+// A request's last call for volunteers, unless that closed before its deadline.
+pub type LastCall = open(id: Text, due: Moment) | unanswered(due: Moment)
+
 // `shortlist` has the best suggestions for an uncovered request, out of `willing_count`.
 pub data Case {
   slot: Slot,
@@ -28,6 +31,7 @@ pub data Case {
   writer_id: Text?,
   writer: Text?,
   former_writers: List<FormerWriter>,
+  call: LastCall? = none,
   shortlist: List<Writer> = [],
   willing_count: Int = 0,
 }
@@ -158,7 +162,14 @@ pub fn case_of(db: State, desk: Desk, recipient_id: Str, now: Moment) -> Case? {
     former_writers: file.handovers.map(it => {
       FormerWriter { id: it.writer_id, name: db.desk_name(desk, it.writer_id), reason: it.reason }
     }),
+    call: last_call(file.call, now),
   }
+}
+
+fn last_call(latest: Call?, now: Moment) -> LastCall? {
+  call = try latest
+  if call.is_open(now) { return some(:open(call.id, call.due)) }
+  if call.went_unanswered(now) { some(:unanswered(call.due)) } else { none }
 }
 
 fn writer_of(db: State, desk: Desk, id: Str, entry: Entry) -> Writer {

@@ -69,7 +69,20 @@ pub fn State.set_exchange(edit self, desk: Desk, take changed: Exchange) {
     fail calls.invalid(message, field: "opens_at")
   }
 
+  if @has_call_due_after(desk.exchange_id, changed.opens_at) {
+    fail calls.invalid(
+      "A call for volunteers is due after that. Withdraw it first.",
+      field: "opens_at",
+    )
+  }
+
   @exchanges.put(desk.exchange_id, changed)
+}
+
+// A new opening day is still to come, so a call that's due after it hasn't run out of time.
+fn State.has_call_due_after(self, exchange_id: Str, moment: Moment) -> Bool {
+  @latest_calls.keys_in(:under(exchange_id))
+    .any(place => { @latest_calls.get(place) is some(it) and it.is_open(moment) })
 }
 
 fn State.first_due_after(self, exchange_id: Str, moment: Moment) -> Place? {
@@ -164,6 +177,43 @@ fn State.end_assignment(edit self, id: Str, reason: HandoverReason) {
 fn State.check_undelivered(self, place: Place) {
   if @stories.has(place) { fail calls.invalid("That story has been delivered already.") }
 }
+
+// ## Calls for volunteers
+
+pub fn State.post_call(edit self, tx: Tx, desk: Desk, recipient_id: Str, due: Moment) {
+  place: Place = (desk.exchange_id, recipient_id)
+  if @request_at(place) is none { fail calls.not_found("That request has been withdrawn.") }
+  if @departed.has(recipient_id) { fail calls.invalid("That member has left the circle.") }
+  if @is_covered(place, tx.now) { fail calls.invalid("That request is covered already.") }
+  last = @latest_calls.get(place)
+  if last?.is_open(tx.now) == true { fail calls.invalid("That request has an open call already.") }
+  check_deadline(desk.exchange, due, tx.now)
+
+  // The ids from `tx.new_id` count up. Their order would hint at whose each call is, and a gap
+  // would show a recipient that there's one for them.
+  id = codec.hex(Random.bytes(16))
+  if last?.id == id { panic("a new id has never been used") }
+  @latest_calls.put(place, Call { id, due })
+}
+
+pub fn State.withdraw_call(edit self, tx: Tx, desk: Desk, id: Str) {
+  (place, call) = @latest_calls.find(it => it.id, id) else fail call_has_closed()
+  if place.0 != desk.exchange_id or not call.is_open(tx.now) { fail call_has_closed() }
+  @close_call(place, tx.now)
+}
+
+fn State.close_call(edit self, place: Place, now: Moment) {
+  if @latest_calls.get(place) is some(call) and call.closed_at is none {
+    @latest_calls.put(place, Call { ..call, closed_at: now })
+  }
+}
+
+fn State.is_covered(self, place: Place, now: Moment) -> Bool {
+  @stories.has(place)
+    or (@assignments.get(place) is some(it) and now < it.due and not @departed.has(it.writer_id))
+}
+
+pub fn call_has_closed() -> calls.CallError { calls.not_found("That call has closed") }
 
 // ## Recipients
 

@@ -115,6 +115,18 @@ pub fn Circle.assign(self, recipient: Player, writer: Player, due: Moment = marc
   @mo.client.send(@assigning(recipient, writer, due: due))
 }
 
+// The call that a moderator's screen would make, if it were drawn now.
+pub fn Circle.calling_for(self, recipient: Player, due: Moment = march(15)) -> ExportCall<()> {
+  Server.desk.call_for(@id, Seen.of(@case_of(recipient).slot), due)
+}
+
+// Posts a call for volunteers, and returns its id.
+pub fn Circle.call_for(self, recipient: Player, due: Moment = march(15)) -> Text {
+  @mo.client.send(@calling_for(recipient, due: due))
+  some(:open(id, _)) = @case_of(recipient).call else panic("it was just posted")
+  id
+}
+
 pub fn tale(title: Title) -> Manuscript {
   Manuscript { title, body: "This is {title}.\n\nThe end." }
 }

@@ -1,4 +1,5 @@
-// What an exchange's moderators do: look over its requests, assign writers and set deadlines.
+// What an exchange's moderators do: look over its requests, assign writers, set deadlines and call
+// for volunteers.
 import calls { Seen }
 import server/backend { Now, Tx, User }
 import ./board { Board, Case, Slot }
@@ -64,6 +65,24 @@ export mutation move_deadline(
   desk = db.desk(user, exchange_id)
   case = unchanged_case(db, desk, seen, tx.now)
   db.move_deadline(edit tx, desk, case.slot.recipient_id, due)
+}
+
+export mutation call_for(
+  user: User,
+  edit db: State,
+  edit tx: Tx,
+  exchange_id: Text,
+  seen: Seen<Slot>,
+  due: Moment,
+) {
+  desk = db.desk(user, exchange_id)
+  case = unchanged_case(db, desk, seen, tx.now)
+  db.post_call(tx, desk, case.slot.recipient_id, due)
+}
+
+// A call never changes while it's open, so its id says all that the moderator saw.
+export mutation withdraw_call(user: User, edit db: State, edit tx: Tx, exchange_id: Text, id: Text) {
+  db.withdraw_call(tx, db.desk(user, exchange_id), id)
 }
 
 fn unchanged_case(db: State, desk: Desk, seen: Seen<Slot>, now: Moment) -> Case {

@@ -57,4 +57,17 @@ pub HandoverIndexes is store.Indexes<Text, Handover> {
   }
 }
 
+// The desk's latest call for a volunteer to write one request. Nothing is saved when its deadline
+// comes, so `closed_at` is when something else would have closed it, which may be later.
+pub data Call { id: Text, due: Moment, closed_at: Moment? = none }
+
+pub fn Call.is_open(self, now: Moment) -> Bool { @closed_at is none and now < @due }
+pub fn Call.went_unanswered(self, now: Moment) -> Bool { @due <= (@closed_at else now) }
+
+pub data CallIndexes { id: store.Index<Text> }
+
+pub CallIndexes is store.Indexes<Place, Call> {
+  fn add_keys(edit self, _place: Place, call: Call) { @id.add_unique(call.id) }
+}
+
 pub data Story { title: Title, body: Prose }

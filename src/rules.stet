@@ -18,6 +18,7 @@ pub State is saved_state.Stored {
       accounts,
       assignments,
       handovers,
+      latest_calls,
       stories,
       returned_stories,
     } = after
@@ -223,6 +224,38 @@ pub State is saved_state.Stored {
     if not tx.skips_proof {
       proved require if before.has_no_barred_writer() { are_welcome }
     }
+
+    are_posted = latest_calls.all_changes(before.latest_calls, (place, previous, next) => {
+      call = next else return true
+      previous?.id == call.id
+        or (is_moderator
+          and seats.has((place.0, tx.user_id))
+          and call.is_open(tx.now)
+          and previous?.is_open(tx.now) != true)
+    })
+
+    kept_posted = tx.keeps_rule("only the desk posts a call, and one at a time", are_posted)
+    proved require kept_posted
+
+    only_close = latest_calls.all_changes(before.latest_calls, (_, previous, next) => {
+      (some(was), some(call)) = (previous, next) else return true
+      was.id != call.id or (was.closed_at is none and call == Call { ..was, closed_at: tx.now })
+    })
+
+    kept_closed = tx.keeps_rule("a call only changes by closing, for good", only_close)
+    proved require kept_closed
+
+    called_in_time = latest_calls.all_changes(
+      before.latest_calls,
+      (place, _, _) => after.is_call_in_time(place, tx.now),
+    )
+      and exchanges.all_changes(before.exchanges, (id, previous, _) => {
+        previous is none
+          or latest_calls.keys_in(:under(id)).all(it => after.is_call_in_time(it, tx.now))
+      })
+
+    kept_called = tx.keeps_rule("no open call is due after a coming opening day", called_in_time)
+    proved require kept_called
   }
 
   // These are true of the rows whoever saved them, so a new release also tests the ones it finds.
@@ -302,6 +335,13 @@ fn State.is_in_time(self, place: Place, now: Moment) -> Bool {
   assignment = @assignments.get(place) else return true
   exchange = @exchanges.get(place.0) else return false
   assignment.due <= exchange.opens_at or exchange.opens_at <= now or @stories.has(place)
+}
+
+fn State.is_call_in_time(self, place: Place, now: Moment) -> Bool {
+  call = @latest_calls.get(place) else return true
+  if not call.is_open(now) { return true }
+  exchange = @exchanges.get(place.0) else return false
+  call.due <= exchange.opens_at or exchange.opens_at <= now
 }
 
 fn State.has_handed_back(self, writer_id: Str, place: Place) -> Bool {

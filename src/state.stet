@@ -7,6 +7,7 @@ part rules
 part state_lemmas
 
 import calls
+import codec
 import unicode
 import server/backend { User }
 import server/members { Members }
@@ -16,8 +17,8 @@ import server/store
 import ./letters
 import ./roles { Role }
 import ./rows {
-  Account, Assignment, AssignmentIndexes, Entry, Exchange, Handover, HandoverIndexes,
-  HandoverReason, Place, Request, Seat, Story,
+  Account, Assignment, AssignmentIndexes, Call, CallIndexes, Entry, Exchange, Handover,
+  HandoverIndexes, HandoverReason, Place, Request, Seat, Story,
 }
 
 // A form shows the message that follows each `where`.
@@ -49,6 +50,9 @@ pub type State {
 
   // These are by the id of the assignment that ended.
   handovers: store.Table<Text, Handover, store.InMemory, HandoverIndexes> = store.Table(),
+
+  // These are by recipient too, so no request can have two open calls.
+  latest_calls: store.Table<Place, Call, store.InMemory, CallIndexes> = store.Table(),
 
   // Each belongs to its recipient. A request has been delivered if it has a row here.
   stories: store.Table<Place, Private<Story>> = store.Table(),

@@ -332,3 +332,54 @@ test "saving a story in someone else's name" {
   expect broken_by("bo", db => db.stories.put(anns, story_to(each("bo", "cy"))))
     == "a story belongs to its recipient, and has a writer"
 }
+
+// ## Calls for volunteers
+
+const anns_call = Call { id: "for ann", due: march(15) }
+
+// It's the 11th, so Bo is overdue, and there's an open call for Ann.
+fn called_state() -> State {
+  var sample = sample_state()
+  sample.latest_calls.put(anns, anns_call)
+  sample
+}
+
+fn broken_in_call(user_id: Str, day: Int = 11, make_edit: fn(edit State)) -> Text? {
+  broken_in(called_state(), user_id, day, make_edit)
+}
+
+fn close_anns(edit db: State, day: Int = 11) {
+  db.latest_calls.put(anns, Call { ..anns_call, closed_at: march(day) })
+}
+
+test "who may post a call, and when" {
+  rule = "only the desk posts a call, and one at a time"
+  expect broken_by("mo", day: 11, db => db.latest_calls.put(anns, anns_call)) is none
+  expect broken_by(each("ann", "max", "ex"), day: 11, db => db.latest_calls.put(anns, anns_call))
+    == rule
+  expect broken_by("mo", day: 15, db => db.latest_calls.put(anns, anns_call)) == rule
+
+  second = Call { id: "second", due: march(18) }
+  expect broken_in_call("mo", day: 14, db => db.latest_calls.put(anns, second)) == rule
+  expect broken_in_call("mo", day: 15, db => db.latest_calls.put(anns, second)) is none
+}
+
+test "changing a call, or opening it again" {
+  rule = "a call only changes by closing, for good"
+  expect broken_in_call("mo", db => close_anns(edit db)) is none
+  expect broken_in_call("mo", db => db.latest_calls.put(anns, Call { ..anns_call, due: march(16) }))
+    == rule
+
+  var before = called_state()
+  close_anns(edit before)
+  expect broken_in(before, "mo", 12, db => db.latest_calls.put(anns, anns_call)) == rule
+}
+
+test "moving a call's deadline and opening day past each other" {
+  rule = "no open call is due after a coming opening day"
+  late = Call { ..anns_call, due: march(21) }
+  expect broken_by("mo", day: 11, db => db.latest_calls.put(anns, late)) == rule
+  expect broken_by("mo", day: 20, db => db.latest_calls.put(anns, late)) is none
+  expect broken_in_call("mo", db => move_opening(edit db, 15)) is none
+  expect broken_in_call("mo", db => move_opening(edit db, 14)) == rule
+}

@@ -1,0 +1,102 @@
+// The desk calls for volunteers, and members answer.
+import calls { Edit, Seen }
+import server/scenarios { move_clock }
+import ./account { signed_in }
+import ./circle { Circle, Player, asking, gather, march, offering, spring }
+import ./desk
+import ./exchanges { Setup }
+import ./main { play }
+import ./people
+
+with scenarios
+
+// Ann's is the only request, for Ghosts, which Ann, Bo, Cy and Di have ticked. Bo was due on the
+// 10th, and it's noon on the 11th.
+fn bo_is_overdue() -> Circle {
+  circle = gather()
+  circle.bo.enter(offering(["Ghosts"]))
+  circle.cy.enter(offering(["Ghosts"]))
+  circle.assign(circle.ann, circle.bo)
+  move_clock(march(11) - Clock.now())
+  circle
+}
+
+fn move_opening(circle: Circle, day: Int) {
+  change = Edit.of(spring(), Setup { ..spring(), opens_at: march(day) })
+  _ = circle.mo.client.send(Server.exchanges.update(circle.id, change))
+}
+
+fn withdraw(circle: Circle, call_id: Str) {
+  circle.mo.client.send(Server.desk.withdraw_call(circle.id, call_id))
+}
+
+// ## Posting
+
+test "a request has one open call, which is due in time and holds up opening day" {
+  play(() => {
+    circle = bo_is_overdue()
+    expect circle.call_for(circle.ann, due: march(21)) fails e
+      and e.message == "Choose a deadline no later than opening day."
+    expect circle.call_for(circle.ann, due: march(10)) fails e
+      and e.message == "Choose a deadline that's still to come."
+
+    first = circle.call_for(circle.ann)
+    expect circle.case_of(circle.ann).standing is :overdue
+    expect circle.call_for(circle.ann) fails e and e.message.contains("has an open call")
+    expect move_opening(circle, 14) fails e and e.message.contains("A call for volunteers is due")
+
+    withdraw(circle, first)
+    expect circle.case_of(circle.ann).call is none
+    second = circle.call_for(circle.ann, due: march(13))
+    expect withdraw(circle, first) fails e and e.message == "That call has closed"
+    expect circle.case_of(circle.ann).call == some(:open(second, march(13)))
+    move_opening(circle, 13)
+  })
+}
+
+test "a call that nobody takes by its deadline went unanswered, and another can follow it" {
+  play(() => {
+    circle = bo_is_overdue()
+    id = circle.call_for(circle.ann, due: march(13))
+    move_clock(48h)
+    case = circle.case_of(circle.ann)
+    expect case.standing is :overdue and case.call == some(:unanswered(march(13)))
+    expect withdraw(circle, id) fails e and e.message == "That call has closed"
+    expect circle.call_for(circle.ann) != id
+  })
+}
+
+test "only those at its own desk post or withdraw a call" {
+  play(() => {
+    (circle, admin) = (bo_is_overdue(), signed_in("admin"))
+    (posting, outsiders) = (circle.calling_for(circle.ann), [copy circle.cy.client, copy admin])
+    for it in outsiders { expect it.send(posting) fails e and e.kind is :forbidden }
+
+    id = circle.call_for(circle.ann)
+    for it in outsiders {
+      expect it.send(Server.desk.withdraw_call(circle.id, id)) fails e and e.kind is :forbidden
+    }
+
+    own_exchange = admin.send(Server.exchanges.start(spring()))
+    expect admin.send(Server.desk.withdraw_call(own_exchange, id)) fails e and e.kind is :not_found
+    expect circle.case_of(circle.ann).call is some(:open(_, _))
+  })
+}
+
+test "there's no call from an old screen, for a covered request, or for someone who has left" {
+  play(() => {
+    circle = bo_is_overdue()
+    from_old_screen = circle.calling_for(circle.ann)
+    circle.mo.client.send(Server.people.set_disabled(circle.ann.id, true))
+    expect circle.mo.client.send(from_old_screen) fails e and e.message.contains("has left")
+    circle.mo.client.send(Server.people.set_disabled(circle.ann.id, false))
+
+    circle.assign(circle.ann, circle.cy, due: march(12))
+    expect circle.call_for(circle.ann) fails e and e.message.contains("is covered")
+    move_clock(24h)
+    expect circle.mo.client.send(from_old_screen) fails e and e.code == "changed_elsewhere"
+    circle.cy.deliver("The Attic")
+    expect circle.call_for(circle.ann) fails e and e.message.contains("is covered")
+    expect circle.case_of(circle.ann).call is none
+  })
+}

@@ -16,6 +16,14 @@ pub fn State.copy_missing_accounts(edit self, originals: Members) {
   }
 }
 
+// Leaving ends the need for a member's story, and coming back may cover those that they're writing.
+pub fn State.set_departed(edit self, tx: Tx, id: Str, has_left: Bool) {
+  if has_left { @departed.put(id, tx.now) } else { @departed.remove(id) }
+  for place in @latest_calls.keys_in(:all) {
+    if @departed.has(place.1) or @is_covered(place, tx.now) { @close_call(place, tx.now) }
+  }
+}
+
 fn account_in(originals: Members, id: Str) -> Account? {
   originals.get(id).map(it => Account { email: it.name, role: it.role })
 }
@@ -37,6 +45,13 @@ pub fn State.set_entry(edit self, tx: Tx, exchange_id: Str, take entry: Entry?) 
 
     if request is not none and @exchange(exchange_id).has_opened(tx.now) {
       fail calls.invalid("This exchange has opened, so it isn't taking requests.")
+    }
+
+    // Another topic makes a new request, for which no call has gone unanswered.
+    if request?.topic == @request_at(place)?.topic {
+      @close_call(place, tx.now)
+    } else {
+      @latest_calls.remove(place)
     }
   }
 
@@ -144,6 +159,7 @@ pub fn State.fill_vacancy(
   id = tx.new_id()
   if @handovers.has(id) { panic("a new id has never been used") }
   @assignments.insert(place, Assignment { id, writer_id, due })
+  @close_call(place, tx.now)
   letters.post(edit tx, writer_id, id, :assigned)
 }
 
@@ -153,6 +169,7 @@ pub fn State.move_deadline(edit self, edit tx: Tx, desk: Desk, recipient_id: Str
   @check_undelivered(place)
   check_deadline(desk.exchange, due, tx.now)
   @assignments.put(place, Assignment { ..assignment, due })
+  if @is_covered(place, tx.now) { @close_call(place, tx.now) }
   letters.post(edit tx, assignment.writer_id, assignment.id, :deadline_moved)
 }
 
@@ -237,17 +254,20 @@ pub fn State.deliver(edit self, tx: Tx, assignment_id: Str, take story: Story) {
   // A story is accepted from an assignment only while that's active, and is the caller's.
   claim succeeds == any active: Place { (old self).is_active(active, tx.user_id, assignment_id) }
 
-  // It's saved for that assignment's recipient, and no other row changes.
+  // It's saved for that assignment's recipient, and no other row changes but that request's call.
   claim every active: Place {
     if (old self).is_active(active, tx.user_id, assignment_id) {
-      @holds_story(active, old story) and @stories.differs_only_at(old @stories, active)
+      @holds_story(active, old story)
+        and @stories.differs_only_at(old @stories, active)
+        and @latest_calls.differs_only_at(old @latest_calls, active)
     }
   }
 
-  claim identical(self, State { ..old self, stories: @stories })
+  claim identical(self, State { ..old self, stories: @stories, latest_calls: @latest_calls })
 
   place = @place_to_write(tx.user_id, assignment_id)
   @stories.put(place, Private(place.1, story))
+  @close_call(place, tx.now)
 }
 
 pub fn State.hand_back(edit self, tx: Tx, assignment_id: Str) {

@@ -101,9 +101,9 @@ export mutation set_disabled(
 ) {
   if is_disabled {
     members.disable(edit tx, id, members.as_staff(staff), database)
-    db.departed.put(id, tx.now)
   } else {
     members.enable(edit tx, id, members.as_staff(staff), database)
-    db.departed.remove(id)
   }
+
+  db.set_departed(tx, id, is_disabled)
 }

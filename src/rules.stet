@@ -256,6 +256,49 @@ pub State is saved_state.Stored {
 
     kept_called = tx.keeps_rule("no open call is due after a coming opening day", called_in_time)
     proved require kept_called
+
+    are_uncovered = latest_calls.all_changes(
+      before.latest_calls,
+      (place, _, _) => after.is_call_needed(place, tx.now),
+    )
+      and assignments.all_changes(
+        before.assignments,
+        (place, _, _) => not after.is_covered_and_called(place, tx.now),
+      )
+      and stories.all_changes(
+        before.stories,
+        (place, _, _) => not after.is_covered_and_called(place, tx.now),
+      )
+    kept_uncovered = tx.keeps_rule("only an uncovered request has an open call", are_uncovered)
+    proved require kept_uncovered
+
+    are_current = entries.all_changes(before.entries, (place, old_entry, new_entry) => {
+      old_entry?.request == new_entry?.request or not after.has_open_call(place, tx.now)
+    })
+
+    kept_current = tx.keeps_rule("a call closes when its request changes", are_current)
+    proved require kept_current
+
+    are_awaited = departed.all_changes(before.departed, (_, _, _) => {
+      latest_calls.keys_in(:all).all(place => {
+        not (after.has_open_call(place, tx.now)
+          and (departed.has(place.1) or after.is_covered(place, tx.now)))
+      })
+    })
+
+    kept_awaited =
+      tx.keeps_rule("leaving or coming back closes the calls that it settles", are_awaited)
+    proved require kept_awaited
+
+    have_cause = latest_calls.all_changes(before.latest_calls, (place, _, _) => {
+      (is_moderator and seats.has((place.0, tx.user_id)))
+        or before.request_at(place) != after.request_at(place)
+        or departed.has(place.1)
+        or after.is_covered(place, tx.now)
+    })
+
+    kept_cause = tx.keeps_rule("only the desk closes a call that's still needed", have_cause)
+    proved require kept_cause
   }
 
   // These are true of the rows whoever saved them, so a new release also tests the ones it finds.
@@ -335,6 +378,21 @@ fn State.is_in_time(self, place: Place, now: Moment) -> Bool {
   assignment = @assignments.get(place) else return true
   exchange = @exchanges.get(place.0) else return false
   assignment.due <= exchange.opens_at or exchange.opens_at <= now or @stories.has(place)
+}
+
+fn State.has_open_call(self, place: Place, now: Moment) -> Bool {
+  @latest_calls.get(place) is some(it) and it.is_open(now)
+}
+
+fn State.is_covered_and_called(self, place: Place, now: Moment) -> Bool {
+  @has_open_call(place, now) and @is_covered(place, now)
+}
+
+fn State.is_call_needed(self, place: Place, now: Moment) -> Bool {
+  not @has_open_call(place, now)
+    or (@request_at(place) is not none
+      and not @departed.has(place.1)
+      and not @is_covered(place, now))
 }
 
 fn State.is_call_in_time(self, place: Place, now: Moment) -> Bool {

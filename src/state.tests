@@ -383,3 +383,43 @@ test "moving a call's deadline and opening day past each other" {
   expect broken_in_call("mo", db => move_opening(edit db, 15)) is none
   expect broken_in_call("mo", db => move_opening(edit db, 14)) == rule
 }
+
+test "a call for a request that's covered, missing or for someone who has left" {
+  rule = "only an uncovered request has an open call"
+  expect broken_by("mo", day: 9, db => db.latest_calls.put(anns, anns_call)) == rule
+  expect broken_by("mo", day: 11, db => {
+    db.latest_calls.put(("spring", each("cy", "stranger")), anns_call)
+  }) == rule
+
+  expect broken_by("mo", day: 11, db => {
+    db.departed.put("ann", march(11))
+    db.latest_calls.put(anns, anns_call)
+  }) == rule
+
+  expect broken_in_call("mo", db => move_bos_deadline(edit db, 12)) == rule
+  expect broken_in_call("bo", db => db.stories.put(anns, story_to("ann"))) == rule
+  expect broken_in_call("bo", db => end_bos(edit db, :handed_back)) is none
+}
+
+test "changing a request under its call" {
+  var before = called_state()
+  end_bos(edit before, :handed_back)
+  expect broken_in(before, "ann", 11, db => db.entries.put(anns, fan_of("Heists")))
+    == "a call closes when its request changes"
+}
+
+test "leaving or coming back, with a call left open" {
+  rule = "leaving or coming back closes the calls that it settles"
+  expect broken_in_call("max", db => db.departed.put("bo", march(11))) is none
+  expect broken_in_call("max", db => db.departed.put("ann", march(11))) == rule
+
+  var before = called_state()
+  before.departed.put("bo", march(1))
+  expect broken_in(before, "max", 9, db => db.departed.remove("bo")) == rule
+}
+
+test "closing a call for no reason" {
+  rule = "only the desk closes a call that's still needed"
+  expect broken_in_call(each("ann", "bo", "max", "ex"), db => close_anns(edit db)) == rule
+  expect broken_in_call("ann", db => db.latest_calls.remove(anns)) == rule
+}

@@ -4,9 +4,12 @@ import server/scenarios { move_clock }
 import ./account { signed_in }
 import ./circle { Circle, Player, asking, gather, march, offering, spring }
 import ./desk
+import ./entries { Entry, Request }
 import ./exchanges { Setup }
+import ./first_round
 import ./main { play }
 import ./people
+import ./writing
 
 with scenarios
 
@@ -28,6 +31,19 @@ fn move_opening(circle: Circle, day: Int) {
 
 fn withdraw(circle: Circle, call_id: Str) {
   circle.mo.client.send(Server.desk.withdraw_call(circle.id, call_id))
+}
+
+fn give_time(circle: Circle, recipient: Player, day: Int) {
+  seen = Seen.of(circle.case_of(recipient).slot)
+  circle.mo.client.send(Server.desk.move_deadline(circle.id, seen, march(day)))
+}
+
+fn set_disabled(circle: Circle, member: Player, is_disabled: Bool) {
+  circle.mo.client.send(Server.people.set_disabled(member.id, is_disabled))
+}
+
+fn hand_back(writer: Player) {
+  writer.client.send(Server.writing.hand_back(writer.commission().id))
 }
 
 // ## Posting
@@ -87,9 +103,9 @@ test "there's no call from an old screen, for a covered request, or for someone 
   play(() => {
     circle = bo_is_overdue()
     from_old_screen = circle.calling_for(circle.ann)
-    circle.mo.client.send(Server.people.set_disabled(circle.ann.id, true))
+    set_disabled(circle, circle.ann, true)
     expect circle.mo.client.send(from_old_screen) fails e and e.message.contains("has left")
-    circle.mo.client.send(Server.people.set_disabled(circle.ann.id, false))
+    set_disabled(circle, circle.ann, false)
 
     circle.assign(circle.ann, circle.cy, due: march(12))
     expect circle.call_for(circle.ann) fails e and e.message.contains("is covered")
@@ -97,6 +113,97 @@ test "there's no call from an old screen, for a covered request, or for someone 
     expect circle.mo.client.send(from_old_screen) fails e and e.code == "changed_elsewhere"
     circle.cy.deliver("The Attic")
     expect circle.call_for(circle.ann) fails e and e.message.contains("is covered")
+    expect circle.case_of(circle.ann).call is none
+  })
+}
+
+// ## Closing
+
+test "a call closes for good once its request has a writer with time, or its recipient leaves" {
+  play(() => {
+    circle = bo_is_overdue()
+    _ = circle.call_for(circle.ann)
+    match each("more time", "substitute", "leaves") {
+      "more time" => give_time(circle, circle.ann, 12)
+      "substitute" => circle.assign(circle.ann, circle.cy, due: march(12))
+      else => {
+        set_disabled(circle, circle.ann, true)
+        set_disabled(circle, circle.ann, false)
+      }
+    }
+
+    // It's overdue again on the 13th, and on the 15th the call's own deadline has come.
+    for _ in 0..2 {
+      move_clock(48h)
+      case = circle.case_of(circle.ann)
+      expect case.standing is :overdue and case.call is none
+    }
+  })
+}
+
+test "a call for a writer who has left stays open until they come back with time to write" {
+  play(() => {
+    circle = bo_is_overdue()
+    id = circle.call_for(circle.ann)
+    for is_disabled in [true, false, true] { set_disabled(circle, circle.bo, is_disabled) }
+    give_time(circle, circle.ann, 12)
+    expect circle.case_of(circle.ann).call == some(:open(id, march(15)))
+
+    set_disabled(circle, circle.bo, false)
+    expect circle.case_of(circle.ann).standing is :writing
+    set_disabled(circle, circle.bo, true)
+    expect circle.case_of(circle.ann).call is none
+  })
+}
+
+test "matching closes the calls of the requests that it covers, and no others" {
+  play(() => {
+    circle = gather()
+    circle.bo.enter(asking("Heists", ["Ghosts"]))
+    for it in [copy circle.ann, copy circle.cy] { _ = circle.call_for(it) }
+    pairs = circle.mo.client.send(Server.first_round.proposal(circle.id, 1))
+    circle.mo.client.send(Server.first_round.accept(circle.id, 1, Seen.of(pairs), march(10)))
+    expect circle.case_of(circle.ann).call is none
+    expect circle.case_of(circle.cy).call is some(:open(_, _))
+  })
+}
+
+test "a call outlasts a hand-back and new ticks, but not a change to its request" {
+  play(() => {
+    circle = bo_is_overdue()
+    id = circle.call_for(circle.ann)
+    hand_back(circle.bo)
+    entry = asking("Ghosts", ["Romance"])
+    circle.ann.enter(entry)
+    expect circle.case_of(circle.ann).call == some(:open(id, march(15)))
+
+    match each("wishes", "topic", "reserve", "withdraws") {
+      "wishes" =>
+        circle.ann.enter(Entry { ..entry, request: Request { topic: "Ghosts", wishes: "" } })
+      "topic" => circle.ann.enter(asking("Heists", ["Romance"]))
+      "reserve" => circle.ann.enter(offering(["Romance"]))
+      else => circle.ann.withdraw()
+    }
+
+    circle.ann.enter(entry)
+    expect circle.case_of(circle.ann).call is none
+  })
+}
+
+test "the desk remembers an unanswered call until its recipient asks for another topic" {
+  play(() => {
+    circle = bo_is_overdue()
+    _ = circle.call_for(circle.ann, due: march(12))
+    move_clock(24h)
+    give_time(circle, circle.ann, 15)
+    hand_back(circle.bo)
+    circle.ann.enter(Entry {
+      request: Request { topic: "Ghosts", wishes: "" },
+      willing: ["Ghosts"],
+    })
+
+    expect circle.case_of(circle.ann).call == some(:unanswered(march(12)))
+    circle.ann.enter(asking("Heists", ["Ghosts"]))
     expect circle.case_of(circle.ann).call is none
   })
 }

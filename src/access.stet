@@ -303,6 +303,50 @@ fn State.active_place(self, writer_id: Str, assignment_id: Str) -> Place? {
   if assignment.writer_id == writer_id { place } else { none }
 }
 
+// ## What a volunteer sees
+
+// Each comes with its request, and not with whose that is.
+pub fn State.open_calls(self, user: User, exchange_id: Str, now: Moment) -> List<(Call, Request)> {
+  @called_places(user.id, exchange_id, now).map(place => {
+    (@latest_calls.get(place) else panic("it was just found"), @called_request(place))
+  })
+}
+
+pub fn State.open_call_count(self, user: User, exchange_id: Str, now: Moment) -> Int {
+  @called_places(user.id, exchange_id, now).size
+}
+
+fn State.called_places(self, member_id: Str, exchange_id: Str, now: Moment) -> List<Place> {
+  @latest_calls.keys_in(:under(exchange_id)).filter(place => @may_see_call(member_id, place, now))
+}
+
+fn State.may_see_call(self, member_id: Str, place: Place, now: Moment) -> Bool {
+  member_id != place.1
+    and @has_open_call(place, now)
+    and @assignments.get(place)?.writer_id != member_id
+    and not @has_handed_back(member_id, place)
+    and not @is_barred(member_id, place)
+}
+
+fn State.called_request(self, place: Place) -> Request {
+  @request_at(place) else panic("a request stays while it has an open call")
+}
+
+pub fn State.own_readiness(self, user: User, exchange_id: Str, now: Moment) -> Readiness {
+  @readiness(user.id, exchange_id, now)
+}
+
+fn State.readiness(self, member_id: Str, exchange_id: Str, now: Moment) -> Readiness {
+  entry = @entries.get((exchange_id, member_id)) else Entry {}
+  unfinished = @assigned_to(member_id)
+    .filter(((place, _)) => place.0 == exchange_id and not @stories.has(place))
+  Readiness {
+    willing: entry.willing.map(topic => Text(topic)),
+    unfinished: unfinished.size,
+    is_overdue: unfinished.any(((_, it)) => it.due <= now),
+  }
+}
+
 // ## For claims
 
 pub spec fn State.is_active(self, place: Place, writer_id: Str, assignment_id: Str) -> Bool {

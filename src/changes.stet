@@ -108,7 +108,6 @@ fn State.is_due_after(self, place: Place, moment: Moment) -> Bool {
   @assignments.get(place) is some(it) and it.due > moment and not @stories.has(place)
 }
 
-// Makes this the request's only writer, in place of any that it had.
 pub fn State.assign(
   edit self,
   edit tx: Tx,
@@ -117,16 +116,7 @@ pub fn State.assign(
   writer_id: Str,
   due: Moment,
 ) {
-  if @assignments.get((desk.exchange_id, recipient_id)) is some(replaced) {
-    if replaced.writer_id == writer_id {
-      fail calls.invalid("That writer has this request already.")
-    }
-
-    letters.post(edit tx, replaced.writer_id, replaced.id, :replaced)
-    @end_assignment(replaced.id, :replaced)
-  }
-
-  @fill_vacancy(edit tx, desk, recipient_id, writer_id, due)
+  @make_writer(edit tx, (desk.exchange_id, recipient_id), writer_id, due)
 }
 
 // Gives a writer to a request that has none.
@@ -138,7 +128,25 @@ pub fn State.fill_vacancy(
   writer_id: Str,
   due: Moment,
 ) {
-  place: Place = (desk.exchange_id, recipient_id)
+  @start_assignment(edit tx, (desk.exchange_id, recipient_id), writer_id, due)
+}
+
+// Makes this the request's only writer, in place of any that it had.
+fn State.make_writer(edit self, edit tx: Tx, place: Place, writer_id: Str, due: Moment) {
+  if @assignments.get(place) is some(replaced) {
+    if replaced.writer_id == writer_id {
+      fail calls.invalid("That writer has this request already.")
+    }
+
+    letters.post(edit tx, replaced.writer_id, replaced.id, :replaced)
+    @end_assignment(replaced.id, :replaced)
+  }
+
+  @start_assignment(edit tx, place, writer_id, due)
+}
+
+fn State.start_assignment(edit self, edit tx: Tx, place: Place, writer_id: Str, due: Moment) {
+  (exchange_id, recipient_id) = place
   request = @request_at(place) else fail calls.not_found("That request has been withdrawn.")
   @check_undelivered(place)
   if @assignments.has(place) { fail calls.invalid("That request has a writer already.") }
@@ -147,14 +155,14 @@ pub fn State.fill_vacancy(
   }
 
   if writer_id == recipient_id { fail calls.invalid("Nobody can write their own story.") }
-  if not (@entries.get((desk.exchange_id, writer_id)) is some(entry)
+  if not (@entries.get((exchange_id, writer_id)) is some(entry)
       and entry.willing.has(request.topic)) {
     fail calls.invalid("That writer hasn't ticked “{request.topic}”.")
   }
 
   if @has_handed_back(writer_id, place) { fail calls.invalid("That writer has handed it back.") }
   if @is_barred(writer_id, place) { fail calls.invalid("That writer's story was sent back.") }
-  check_deadline(desk.exchange, due, tx.now)
+  check_deadline(@exchange(exchange_id), due, tx.now)
 
   id = tx.new_id()
   if @handovers.has(id) { panic("a new id has never been used") }
@@ -217,6 +225,18 @@ pub fn State.withdraw_call(edit self, tx: Tx, desk: Desk, id: Str) {
   (place, call) = @latest_calls.find(it => it.id, id) else fail call_has_closed()
   if place.0 != desk.exchange_id or not call.is_open(tx.now) { fail call_has_closed() }
   @close_call(place, tx.now)
+}
+
+pub fn State.take_call(edit self, edit tx: Tx, id: Str) {
+  member_id = copy tx.user_id
+  (place, call) = @latest_calls.find(it => it.id, id) else fail call_has_closed()
+  if not @may_see_call(member_id, place, tx.now) { fail call_has_closed() }
+  obstacles = @readiness(member_id, place.0, tx.now).obstacles(@called_request(place).topic)
+  if not obstacles.is_empty() {
+    fail calls.invalid(obstacles.map(it => it.message).join(" "))
+  }
+
+  @make_writer(edit tx, place, member_id, call.due)
 }
 
 fn State.close_call(edit self, place: Place, now: Moment) {

@@ -11,6 +11,7 @@ import ./exchanges { Setup }
 import ./gifts { Gift, Version }
 import ./people { invited }
 import ./roles { Role }
+import ./volunteers { Notice }
 import ./writing { Commission, Manuscript }
 
 // Noon in UTC on that day of March 2027. Each scene starts on the morning of the 1st.
@@ -126,6 +127,10 @@ pub fn Circle.call_for(self, recipient: Player, due: Moment = march(15)) -> Text
   some(:open(id, _)) = @case_of(recipient).call else panic("it was just posted")
   id
 }
+
+pub fn Player.notices(self) -> List<Notice> { @client.send(Server.volunteers.open_calls(@exchange_id)) }
+
+pub fn Player.take_call(self, id: Str) { @client.send(Server.volunteers.take_call(id)) }
 
 pub fn tale(title: Title) -> Manuscript {
   Manuscript { title, body: "This is {title}.\n\nThe end." }

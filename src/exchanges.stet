@@ -22,6 +22,7 @@ pub data Overview {
   desk: DeskAccess,
   gift: GiftStatus,
   has_writer: Bool,
+  open_calls: Int,  // those that the caller may see
 }
 
 // Those that open soonest come first, and then those that have opened, from the latest.
@@ -44,6 +45,7 @@ pub fn overview(user: User, db: State, now: Moment, id: Str, exchange: Exchange)
     desk: db.desk_access(user, id),
     gift: gifts.status(user, db, now, id, exchange),
     has_writer: db.has_writer(user, id),
+    open_calls: db.open_call_count(user, id, now),
   }
 }
 

@@ -1,4 +1,5 @@
 // Who will be left without a story, and who could step in. These rules work on plain values.
+import ../share/obstacles { Obstacle }
 import ./rows { HandoverReason }
 
 // How a request is getting on. The most pressing come first.
@@ -74,4 +75,15 @@ pub fn suggest(writers: [Writer], need: Need) -> List<Writer> {
 
   willing = writers.filter(writer => writer.can_take(need))
   willing.sorted_by(writer => (writer.unfinished, writer.dropped, writer.delivered))
+}
+
+// A member's ticks and load in one exchange, which say whether they may take a call there.
+pub data Readiness { willing: List<Text>, unfinished: Int, is_overdue: Bool }
+
+pub fn Readiness.obstacles(self, topic: Str) -> List<Obstacle> {
+  var found = List<Obstacle>()
+  if not @willing.has(topic) { found.push(:unticked) }
+  if @is_overdue { found.push(:overdue) }
+  if @unfinished >= 2 { found.push(:too_busy) }
+  found
 }

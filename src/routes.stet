@@ -12,6 +12,7 @@ import ./letters
 import ./people
 import ./reset
 import ./state { database }
+import ./volunteers
 import ./writing
 
 // To keep one user from filling the server, add `calls_per_tenant` (`stet doc OVERLOAD`).
@@ -31,6 +32,7 @@ pub fn add(edit router: backend.Router) {
   gifts.add_routes(edit router)
   people.add_routes(edit router)
   reset.add_routes(edit router)
+  volunteers.add_routes(edit router)
   writing.add_routes(edit router)
   backend.add_sign_out(edit router, database)
   router.background(() => account_mail.send_codes(database))

@@ -79,11 +79,25 @@ pub State is saved_state.Stored {
       (is_moderator and seats.has((place.0, tx.user_id)))
         or (next is none and previous?.writer_id == tx.user_id)
         or (next is none and before.may_send_back(tx.user_id, place, tx.now))
+        or has_taken_call(before, after, tx, place)
     })
 
-    kept_by_desk =
-      tx.keeps_rule("only the desk assigns, though others may hand or send back", by_desk)
+    kept_by_desk = tx.keeps_rule(
+      "only the desk assigns, though others may hand or send back, or take a call",
+      by_desk,
+    )
     proved require kept_by_desk
+
+    have_room = assignments.all_changes(before.assignments, (place, _, next) => {
+      next is none
+        or (is_moderator and seats.has((place.0, tx.user_id)))
+        or (not before.readiness(tx.user_id, place.0, tx.now).is_overdue
+          and after.readiness(tx.user_id, place.0, tx.now).unfinished <= 2)
+    })
+
+    kept_room =
+      tx.keeps_rule("a volunteer isn't overdue, and has two unfinished at most", have_room)
+    proved require kept_room
 
     are_willing = assignments.all_changes(before.assignments, (place, previous, next) => {
       assignment = next else return true
@@ -361,6 +375,18 @@ fn State.has_copied(self, tx: Tx, id: Str) -> Bool {
 fn State.may_send_back(self, user_id: Str, place: Place, now: Moment) -> Bool {
   exchange = @exchanges.get(place.0) else return false
   user_id == place.1 and exchange.opens_at <= now and @stories.has(place)
+}
+
+// Taking a call closes it, so it can't be taken again. The rules on every new assignment see to
+// the taker's ticks, and keep out the recipient and those who handed back or were sent back.
+fn has_taken_call(before: State, after: State, tx: Tx, place: Place) -> Bool {
+  call = before.latest_calls.get(place) else return false
+  taken = after.assignments.get(place) else return false
+  call.is_open(tx.now)
+    and after.latest_calls.get(place) == Call { ..call, closed_at: tx.now }
+    and taken.writer_id == tx.user_id
+    and taken.due == call.due
+    and before.assignments.get(place)?.writer_id != tx.user_id
 }
 
 fn State.is_spoiled(self, place: Place) -> Bool {

@@ -15,6 +15,7 @@ import server/private_rows { Private }
 import server/saved_state { Tx }
 import server/store
 import ./letters
+import ./rescue { Readiness }
 import ./roles { Role }
 import ./rows {
   Account, Assignment, AssignmentIndexes, Call, CallIndexes, Entry, Exchange, Handover,

@@ -155,7 +155,7 @@ test "changing a request" {
 }
 
 test "who may change an assignment" {
-  rule = "only the desk assigns, though others may hand or send back"
+  rule = "only the desk assigns, though others may hand or send back, or take a call"
   expect broken_by("bo", db => end_bos(edit db, :handed_back)) is none
   expect broken_by(each("ann", "cy"), db => end_bos(edit db, :handed_back)) == rule
   expect broken_by("mo", db => replace_bo(edit db, written_by("cy"))) is none
@@ -205,7 +205,7 @@ fn return_anns(edit db: State) {
 
 test "who may send a story back, and when" {
   expect broken_by("cy", day: 20, db => return_anns(edit db)) is none
-  rule = "only the desk assigns, though others may hand or send back"
+  rule = "only the desk assigns, though others may hand or send back, or take a call"
   expect broken_by("cy", day: 19, db => return_anns(edit db)) == rule
   expect broken_by(each("bo", "max"), day: 20, db => return_anns(edit db)) == rule
   expect broken_by("ann", day: 20, db => end_bos(edit db, :sent_back)) == rule
@@ -422,4 +422,48 @@ test "closing a call for no reason" {
   rule = "only the desk closes a call that's still needed"
   expect broken_in_call(each("ann", "bo", "max", "ex"), db => close_anns(edit db)) == rule
   expect broken_in_call("ann", db => db.latest_calls.remove(anns)) == rule
+}
+
+fn volunteer(edit db: State, writer_id: Str, day: Int = 15) {
+  replace_bo(edit db, Assignment { id: "taken", writer_id, due: march(day) })
+}
+
+fn take_anns(edit db: State, writer_id: Str, day: Int = 15) {
+  volunteer(edit db, writer_id, day: day)
+  close_anns(edit db)
+}
+
+test "who may take a call, and on what terms" {
+  rule = "only the desk assigns, though others may hand or send back, or take a call"
+  expect broken_in_call("cy", db => take_anns(edit db, "cy")) is none
+  expect broken_in_call("cy", db => take_anns(edit db, "cy", day: 16)) == rule
+  expect broken_in_call("cy", db => volunteer(edit db, "cy")) == rule
+  expect broken_in_call("max", db => take_anns(edit db, "cy")) == rule
+  expect broken_in_call("bo", db => take_anns(edit db, "bo")) == rule
+  expect broken_in_call("eve", db => take_anns(edit db, "eve"))
+    == "nobody is given a request that they've handed back"
+  unfit = each("ann", "max")
+  expect broken_in_call(unfit, db => take_anns(edit db, unfit))
+    == "nobody is given their own request or an unticked topic"
+
+  var before = called_state()
+  close_anns(edit before)
+  expect broken_in(before, "cy", 11, db => take_anns(edit db, "cy")) == rule
+}
+
+test "taking a call with too much to write" {
+  rule = "a volunteer isn't overdue, and has two unfinished at most"
+  var before = called_state()
+  before.assignments.put(("spring", "bo"), Assignment { ..written_by("cy"), due: march(11) })
+  expect broken_in(before, "cy", 11, db => take_anns(edit db, "cy")) == rule
+  before.assignments.put(("spring", "bo"), Assignment { ..written_by("cy"), due: march(12) })
+  expect broken_in(before, "cy", 11, db => take_anns(edit db, "cy")) is none
+  before.assignments.put(("spring", "eve"), Assignment {
+    id: "2nd",
+    writer_id: "cy",
+    due: march(12),
+  })
+
+  expect broken_in(before, "cy", 11, db => take_anns(edit db, "cy")) == rule
+  expect broken_in(before, "mo", 11, db => take_anns(edit db, "cy")) is none
 }

@@ -1,8 +1,9 @@
 // The desk calls for volunteers, and members answer.
 import calls { Edit, Seen }
-import server/scenarios { move_clock }
+import tasks
+import server/scenarios { kill, move_clock, start }
 import ./account { signed_in }
-import ./circle { Circle, Player, asking, gather, march, offering, spring }
+import ./circle { Circle, Player, asking, gather, march, newcomer, offering, spring }
 import ./desk
 import ./entries { Entry, Request }
 import ./exchanges { Setup }
@@ -46,6 +47,17 @@ fn hand_back(writer: Player) {
   writer.client.send(Server.writing.hand_back(writer.commission().id))
 }
 
+// The call is in neither their list nor their count, and is refused like one that never existed.
+fn finds_closed(member: Player, id: Str) -> Bool {
+  notices = member.notices()
+  refusal = member.client.post_call(Server.volunteers.take_call(id))
+  not notices.any(it => it.id == id)
+    and member.client.send(Server.exchanges.one(member.exchange_id)).open_calls == notices.size
+    and refusal.body.contains("That call has closed")
+    and refusal.status() == 404
+    and refusal.body == member.client.post_call(Server.volunteers.take_call("never")).body
+}
+
 // ## Posting
 
 test "a request has one open call, which is due in time and holds up opening day" {
@@ -65,6 +77,7 @@ test "a request has one open call, which is due in time and holds up opening day
     expect circle.case_of(circle.ann).call is none
     second = circle.call_for(circle.ann, due: march(13))
     expect withdraw(circle, first) fails e and e.message == "That call has closed"
+    expect finds_closed(circle.cy, first)
     expect circle.case_of(circle.ann).call == some(:open(second, march(13)))
     move_opening(circle, 13)
   })
@@ -78,6 +91,7 @@ test "a call that nobody takes by its deadline went unanswered, and another can 
     case = circle.case_of(circle.ann)
     expect case.standing is :overdue and case.call == some(:unanswered(march(13)))
     expect withdraw(circle, id) fails e and e.message == "That call has closed"
+    expect finds_closed(circle.cy, id)
     expect circle.call_for(circle.ann) != id
   })
 }
@@ -122,7 +136,7 @@ test "there's no call from an old screen, for a covered request, or for someone 
 test "a call closes for good once its request has a writer with time, or its recipient leaves" {
   play(() => {
     circle = bo_is_overdue()
-    _ = circle.call_for(circle.ann)
+    id = circle.call_for(circle.ann)
     match each("more time", "substitute", "leaves") {
       "more time" => give_time(circle, circle.ann, 12)
       "substitute" => circle.assign(circle.ann, circle.cy, due: march(12))
@@ -136,7 +150,7 @@ test "a call closes for good once its request has a writer with time, or its rec
     for _ in 0..2 {
       move_clock(48h)
       case = circle.case_of(circle.ann)
-      expect case.standing is :overdue and case.call is none
+      expect case.standing is :overdue and case.call is none and finds_closed(circle.di, id)
     }
   })
 }
@@ -205,5 +219,144 @@ test "the desk remembers an unanswered call until its recipient asks for another
     expect circle.case_of(circle.ann).call == some(:unanswered(march(12)))
     circle.ann.enter(asking("Heists", ["Ghosts"]))
     expect circle.case_of(circle.ann).call is none
+  })
+}
+
+test "a call closes when the overdue writer delivers, and stays closed if that's sent back" {
+  play(() => {
+    circle = bo_is_overdue()
+    id = circle.call_for(circle.ann)
+    circle.bo.deliver("The Attic")
+    expect circle.case_of(circle.ann).standing is :delivered and finds_closed(circle.cy, id)
+
+    move_opening(circle, 12)
+    move_clock(24h)
+    circle.ann.send_back()
+    expect circle.case_of(circle.ann).call is none and finds_closed(circle.cy, id)
+  })
+}
+
+// ## Seeing and taking
+
+test "members see a call that names nobody, and the first to take it replaces the writer" {
+  play(() => {
+    circle = bo_is_overdue()
+    (eve, idle) = (circle.add("Eve", offering(["Heists"])), newcomer(circle.id, "Idle"))
+    (from_old_screen, id) = (circle.bo.delivering("The Attic"), circle.call_for(circle.ann))
+    notice = Notice {
+      id,
+      topic: "Ghosts",
+      wishes: "Something with Ghosts, please.",
+      due: march(15),
+      obstacles: [],
+    }
+
+    for it in [copy circle.cy, copy circle.di] { expect it.notices() == [notice] }
+    for it in [copy eve, idle] {
+      expect it.notices() == [Notice { ..notice, obstacles: [:unticked] }]
+    }
+
+    expect eve.client.send(Server.exchanges.list())[0].open_calls == 1
+    expect finds_closed(circle.ann, id) and finds_closed(circle.bo, id)
+
+    circle.cy.take_call(id)
+    taken = circle.cy.commission()
+    expect taken.recipient == "Ann" and taken.stage is :to_write and taken.brief?.due == march(15)
+    expect circle.board().writers.map(it => (it.name, it.unfinished, it.dropped))[1..3]
+      == [("Bo", 0, 1), ("Cy", 1, 0)]
+    expect circle.bo.client.send(from_old_screen) fails e and e.message.contains("has ended")
+    expect finds_closed(circle.di, id) and finds_closed(eve, id)
+    hand_back(circle.cy)
+    expect finds_closed(circle.di, id)
+  })
+}
+
+test "of two who take a call at once after a restart, exactly one becomes its writer" {
+  play(() => {
+    circle = bo_is_overdue()
+    taking = Server.volunteers.take_call(circle.call_for(circle.ann))
+    kill()
+    start([])
+    rivals = [copy circle.cy.client, copy circle.di.client]
+    simulate(only: [], () => {
+      replies = tasks.map_index(2, i => rivals[i].post_call(taking))
+      expect replies.count(it => it.status() == 200) == 1
+      expect replies.count(it => it.body.contains("That call has closed")) == 1
+      case = circle.case_of(circle.ann)
+      expect case.writer == (if replies[0].status() == 200 { "Cy" } else { "Di" })
+      expect case.former_writers.map(it => it.name) == ["Bo"]
+    })
+  })
+}
+
+test "someone with one unfinished story who takes two calls at once gets one of them" {
+  play(() => {
+    circle = gather()
+    eve = circle.add("Eve", asking("Ghosts", ["Heists"]))
+    circle.assign(circle.bo, circle.cy)
+    takings = [copy circle.ann, eve].map(it => Server.volunteers.take_call(circle.call_for(it)))
+    simulate(only: [], () => {
+      replies = tasks.map_index(2, i => circle.cy.client.post_call(takings[i]))
+      expect replies.count(it => it.status() == 200) == 1
+      expect circle.cy.notices().map(it => it.obstacles) == [[:too_busy]]
+    })
+  })
+}
+
+test "a member has to tick a call's topic to take it" {
+  play(() => {
+    circle = bo_is_overdue()
+    (eve, id) = (circle.add("Eve", offering(["Heists"])), circle.call_for(circle.ann))
+    expect eve.take_call(id) fails e and e.message == "You haven't ticked this topic."
+    eve.enter(offering(["Ghosts"]))
+    eve.take_call(id)
+    expect circle.case_of(circle.ann).writer == "Eve"
+  })
+}
+
+test "a writer who hands a request back doesn't see its call until they offer again" {
+  play(() => {
+    circle = bo_is_overdue()
+    id = circle.call_for(circle.ann)
+    hand_back(circle.bo)
+    expect finds_closed(circle.bo, id) and circle.cy.notices().size == 1
+    circle.bo.client.send(Server.writing.offer_again(circle.bo.commission().id))
+    circle.bo.take_call(id)
+    expect circle.case_of(circle.ann).writer == "Bo"
+  })
+}
+
+test "an overdue story only stops a member in its own exchange" {
+  play(() => {
+    circle = bo_is_overdue()
+    other = Circle { ..circle, id: circle.mo.client.send(Server.exchanges.start(spring())) }
+    (ann, bo) = (
+      Player { ..circle.ann, exchange_id: other.id },
+      Player { ..circle.bo, exchange_id: other.id },
+    )
+    ann.enter(asking("Ghosts", ["Heists"]))
+    bo.enter(offering(["Ghosts"]))
+    id = other.call_for(ann)
+    expect circle.bo.notices().is_empty()
+    bo.take_call(id)
+  })
+}
+
+test "calls are listed by deadline and then by what they show, whoever asked first" {
+  play(() => {
+    circle = gather()
+    eve = circle.add("Eve", Entry {
+      request: Request { topic: "Ghosts", wishes: "Ash" },
+      willing: ["Ghosts"],
+    })
+
+    for it in [copy circle.bo, copy circle.ann, eve] { _ = circle.call_for(it) }
+    _ = circle.call_for(circle.cy, due: march(14))
+    expect circle.di.notices().map(it => it.wishes) == [
+      "Something with Romance, please.",
+      "Ash",
+      "Something with Ghosts, please.",
+      "Something with Heists, please.",
+    ]
   })
 }

@@ -37,7 +37,7 @@ pub data Case {
 }
 
 // The cases are in order of urgency, and the writers in order of name.
-pub data Board { cases: List<Case>, writers: List<Writer> }
+pub data Board { cases: List<Case>, writers: List<Writer>, uncalled: List<Slot> }
 
 pub fn Case.need(self) -> Need {
   claim every other: Text { result.passed_over.has(other) == passes_over(self, other) }
@@ -55,7 +55,18 @@ pub fn survey(db: State, desk: Desk, now: Moment) -> Board {
   claim is_roster(db, desk.exchange_id, result.writers)
 
   writers = roster(db, desk)
-  Board { cases: all_cases(db, desk, now).map(it => with_shortlist(it, writers)), writers }
+  cases = all_cases(db, desk, now)
+  Board { cases: cases.map(it => with_shortlist(it, writers)), writers, uncalled: uncalled(cases) }
+}
+
+// Those in need of rescue that have no open call. They go by id, so that a change of name doesn't
+// put a screen out of date.
+pub fn uncalled(cases: [Case]) -> List<Slot> {
+  cases
+    .filter(it => it.standing.is_uncovered() and it.standing is not :unassigned)
+    .filter(it => it.call is not some(:open(_, _)))
+    .map(it => it.slot)
+    .sorted_by(it => it.recipient_id[..])
 }
 
 pub fn roster(db: State, desk: Desk) -> List<Writer> {
@@ -68,7 +79,7 @@ pub fn roster(db: State, desk: Desk) -> List<Writer> {
   writers.sorted_by(it => unicode.name_key(it.name))
 }
 
-fn all_cases(db: State, desk: Desk, now: Moment) -> List<Case> {
+pub fn all_cases(db: State, desk: Desk, now: Moment) -> List<Case> {
   claim lists_everyone(db, desk.exchange_id, result)
   claim every it in result { has_true_standing(db, desk.exchange_id, now, it) }
   claim every it in result { has_true_need(db, desk.exchange_id, it) }

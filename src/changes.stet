@@ -205,7 +205,26 @@ fn State.check_undelivered(self, place: Place) {
 
 // ## Calls for volunteers
 
-pub fn State.post_call(edit self, tx: Tx, desk: Desk, recipient_id: Str, due: Moment) {
+// Posts a call for each of these requests, and mails each member who could take any of them, once.
+pub fn State.post_calls(edit self, edit tx: Tx, desk: Desk, recipient_ids: [Text], due: Moment) {
+  for id in recipient_ids { @post_call(tx, desk, id, due) }
+  for id in @able_to_take(desk.exchange_id, recipient_ids, tx.now) {
+    letters.post_appeal(edit tx, id, desk.exchange_id)
+  }
+}
+
+fn State.able_to_take(self, exchange_id: Text, recipient_ids: [Text], now: Moment) -> List<Text> {
+  places: List<Place> = recipient_ids.map(id => (exchange_id, id))
+  topics = places.map(place => (place, @called_request(place).topic))
+  @entries.keys_in(:under(exchange_id)).map(place => place.1).filter(id => {
+    readiness = @readiness(id, exchange_id, now)
+    not @departed.has(id) and topics.any(((place, topic)) => {
+      readiness.obstacles(topic).is_empty() and @may_see_call(id, place, now)
+    })
+  })
+}
+
+fn State.post_call(edit self, tx: Tx, desk: Desk, recipient_id: Str, due: Moment) {
   place: Place = (desk.exchange_id, recipient_id)
   if @request_at(place) is none { fail calls.not_found("That request has been withdrawn.") }
   if @departed.has(recipient_id) { fail calls.invalid("That member has left the circle.") }

@@ -124,8 +124,16 @@ pub fn Circle.calling_for(self, recipient: Player, due: Moment = march(15)) -> E
 // Posts a call for volunteers, and returns its id.
 pub fn Circle.call_for(self, recipient: Player, due: Moment = march(15)) -> Text {
   @mo.client.send(@calling_for(recipient, due: due))
-  some(:open(id, _)) = @case_of(recipient).call else panic("it was just posted")
+  @open_call(recipient)
+}
+
+pub fn Circle.open_call(self, recipient: Player) -> Text {
+  some(:open(id, _)) = @case_of(recipient).call else panic("it has no open call")
   id
+}
+
+pub fn Circle.calling_for_all(self, due: Moment = march(15)) -> ExportCall<()> {
+  Server.desk.call_for_all(@id, Seen.of(@board().uncalled), due)
 }
 
 pub fn Player.notices(self) -> List<Notice> { @client.send(Server.volunteers.open_calls(@exchange_id)) }

@@ -77,7 +77,22 @@ export mutation call_for(
 ) {
   desk = db.desk(user, exchange_id)
   case = unchanged_case(db, desk, seen, tx.now)
-  db.post_call(tx, desk, case.slot.recipient_id, due)
+  db.post_calls(edit tx, desk, [case.slot.recipient_id], due)
+}
+
+// `seen` is the board's `uncalled`.
+export mutation call_for_all(
+  user: User,
+  edit db: State,
+  edit tx: Tx,
+  exchange_id: Text,
+  seen: Seen<List<Slot>>,
+  due: Moment,
+) {
+  desk = db.desk(user, exchange_id)
+  slots = board.uncalled(board.all_cases(db, desk, tx.now))
+  seen.check_unchanged(slots)
+  db.post_calls(edit tx, desk, slots.map(it => it.recipient_id), due)
 }
 
 // A call never changes while it's open, so its id says all that the moderator saw.

@@ -1,5 +1,6 @@
 // Mail that tells a writer when their assignment changes, since a substitute may not otherwise look
-// until it's too late. A letter names nobody, so one that's seen over a shoulder spoils nothing.
+// until it's too late, and tells members of calls that they could take. A letter names nobody, so
+// one that's seen over a shoulder spoils nothing.
 import error
 import json { Json }
 import smtp
@@ -37,19 +38,47 @@ pub fn post(edit tx: Tx, writer_id: Str, assignment_id: Str, news: News) {
 
 // Sends letters until the server stops. One that fails is tried again later.
 pub fn send_all() {
-  Letters {}.run_calls(database, :one_peer, job => send(job.value, job.idempotency_key))
+  Letters {}.run_calls(database, :one_peer, job => {
+    Letter { email, assignment_id, news } = job.value
+    link: Href = "{mail_settings.site_url()}/assignments/{assignment_id}"
+    send(email, news.subject, link, job.idempotency_key)
+  })
 }
 
-fn send(letter: Letter, key: Str) {
+// News of calls for volunteers. It doesn't say which or how many, since one may be for its reader.
+data Appeal { email: Text, exchange_id: Text }
+
+Appeal is Json { is_saved = true }
+
+// These have their own queue, so that a large circle's don't hold up a writer's letter.
+data Appeals {}
+
+Appeals is jobs.Queue {
+  name = "appeals"
+  Value = Appeal
+}
+
+pub fn post_appeal(edit tx: Tx, member_id: Str, exchange_id: Str) {
+  member = tx.members.get(member_id) else return
+  Appeals {}.add(edit tx, member_id, Appeal { email: member.name, exchange_id })
+}
+
+pub fn send_appeals() {
+  Appeals {}.run_calls(database, :one_peer, job => {
+    link: Href = "{mail_settings.site_url()}/exchanges/{job.value.exchange_id}"
+    send(job.value.email, "The desk is calling for volunteers", link, job.idempotency_key)
+  })
+}
+
+fn send(email: Str, subject: Str, link: Href, key: Str) {
   mailer = mail_settings.mailer()
-  address = smtp.Address.parse_international(letter.email)
-    else fail jobs.give_up(error.other("bad address"))
-  link: Href = "{mail_settings.site_url()}/assignments/{letter.assignment_id}"
+  address =
+    smtp.Address.parse_international(email) else fail jobs.give_up(error.other("bad address"))
   message = smtp.Mail {
     sender: smtp.Mailbox { name: "Story Exchange", address: mailer.sender },
     to: [smtp.Mailbox { name: "", address }],
-    subject: letter.news.subject,
-    text: "{letter.news.subject}. The details are here:\n\n{link}\n",
+    subject,
+    text: "{subject}. The details are here:\n\n{link}\n",
   }
 
   with mail.Transport = mailer.relay { jobs.require_sent(mail.try_send(key, message)) }

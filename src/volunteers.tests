@@ -1,7 +1,7 @@
 // The desk calls for volunteers, and members answer.
 import calls { Edit, Seen }
 import tasks
-import server/scenarios { kill, move_clock, start }
+import server/scenarios { checkpoint, kill, last_as_reply, move_clock, start, wait }
 import ./account { signed_in }
 import ./circle { Circle, Player, asking, gather, march, newcomer, offering, spring }
 import ./desk
@@ -358,5 +358,148 @@ test "calls are listed by deadline and then by what they show, whoever asked fir
       "Something with Ghosts, please.",
       "Something with Heists, please.",
     ]
+  })
+}
+
+// ## Calling for all, and the letters
+
+// Who gets a letter for what `act` does, with a name for each letter.
+fn mailed_by(act: fn()) -> List<Text> {
+  wait(20s)
+  since = checkpoint()
+  act()
+  wait(20s)
+  var names = List<Text>()
+  for name in ["ann", "bo", "cy", "di", "eve", "flo", "gus"] {
+    for _ in since.outgoing_calls("MAIL {name}@example.com") { names.push(name) }
+  }
+
+  expect since.outgoing_calls("MAIL ").size == names.size
+  names
+}
+
+// They ask for Ghosts, with no wishes, and tick only Romance.
+fn add_reader(circle: Circle, name: Str) -> Player {
+  request = Request { topic: "Ghosts", wishes: "" }
+  circle.add(name, Entry { request, willing: ["Romance"] })
+}
+
+test "those who could take a call are mailed, and then both writers are when it's taken" {
+  play(() => {
+    circle = bo_is_overdue()
+    _ = circle.add("Eve", offering(["Heists"]))
+    set_disabled(circle, circle.add("Flo", offering(["Ghosts"])), true)
+    since = checkpoint()
+    expect mailed_by(() => { _ = circle.call_for(circle.ann) }) == ["cy", "di"]
+    expect last_as_reply(since.outgoing_calls("MAIL cy@")).body.words().list().join(" ")
+      == "The desk is calling for volunteers. The details are here: https://app.example/exchanges/{circle.id}"
+
+    expect mailed_by(() => circle.cy.take_call(circle.open_call(circle.ann))) == ["bo", "cy"]
+    expect last_as_reply(since.outgoing_calls("MAIL bo@")).body
+      .starts_with("Your assignment has gone to another writer.")
+  })
+}
+
+test "a call for all sends one letter each, and nobody takes a third unfinished story" {
+  play(() => {
+    circle = bo_is_overdue()
+    (flo, gus) = (add_reader(circle, "Flo"), add_reader(circle, "Gus"))
+    for it in [copy flo, copy gus] {
+      circle.assign(it, circle.bo, due: march(12))
+      id = circle.case_of(it).slot.assignment_id else panic("it was just assigned")
+      circle.bo.client.send(Server.writing.hand_back(id))
+    }
+
+    expect mailed_by(() => circle.mo.client.send(circle.calling_for_all())) == ["ann", "cy", "di"]
+    expect [copy circle.cy, copy circle.ann, copy circle.bo].map(it => it.notices().size)
+      == [3, 2, 0]
+    expect circle.board().uncalled.is_empty()
+
+    circle.cy.take_call(circle.open_call(flo))
+    delivering_flos = circle.cy.delivering("The Attic")
+    circle.cy.take_call(circle.open_call(circle.ann))
+    expect circle.cy.take_call(circle.open_call(gus)) fails e
+      and e.message == "You have two or more unfinished stories in this exchange."
+    withdraw(circle, circle.open_call(gus))
+    expect mailed_by(() => { _ = circle.call_for(gus) }) == ["ann", "di"]
+
+    _ = circle.cy.client.send(delivering_flos)
+    circle.cy.take_call(circle.open_call(gus))
+    circle.assign(add_reader(circle, "Eve"), circle.cy, due: march(15))
+    expect circle.board().writers.first_where(it => it.name == "Cy")?.unfinished == 3
+  })
+}
+
+test "a call for all leaves out a first writer, and an overdue member can't take another call" {
+  play(() => {
+    circle = bo_is_overdue()
+    flo = add_reader(circle, "Flo")
+    circle.mo.client.send(circle.calling_for_all())
+    expect circle.case_of(flo).call is none
+    anns = circle.open_call(circle.ann)
+
+    expect mailed_by(() => { _ = circle.call_for(flo) }) == ["ann", "cy", "di"]
+    flos = circle.open_call(flo)
+    expect circle.bo.notices().map(it => (it.id, it.obstacles)) == [(flos, [:overdue])]
+    expect circle.bo.take_call(flos) fails e
+      and e.message == "You have a story overdue in this exchange."
+
+    flo.enter(asking("Ghosts", ["Romance"]))
+    expect finds_closed(circle.cy, flos) and circle.cy.notices().map(it => it.id) == [anns]
+  })
+}
+
+test "a call for all from an old screen posts nothing, though a change of name is harmless" {
+  play(() => {
+    circle = bo_is_overdue()
+    (flo, gus) = (add_reader(circle, "Flo"), add_reader(circle, "Gus"))
+    for it in [copy flo, copy gus] { circle.assign(it, circle.di, due: march(12)) }
+    too_few = circle.calling_for_all()
+    move_clock(24h)
+    too_many = circle.calling_for_all()
+    _ = circle.call_for(circle.ann, due: march(13))
+    expect mailed_by(() => {
+      for it in [copy too_few, copy too_many] {
+        expect circle.mo.client.send(it) fails e and e.code == "changed_elsewhere"
+      }
+
+      expect circle.mo.client.send(circle.calling_for_all(due: march(21))) fails e
+        and e.kind is :invalid
+    }).is_empty()
+
+    expect circle.cy.notices().size == 1
+
+    up_to_date = circle.calling_for_all()
+    flo.rename("Zelda")
+    circle.mo.client.send(up_to_date)
+    expect circle.cy.notices().map(it => it.due) == [march(13), march(15), march(15)]
+  })
+}
+
+test "a writer whose story was sent back gets no call for it, and a replaced one does" {
+  play(() => {
+    circle = bo_is_overdue()
+    circle.cy.take_call(circle.call_for(circle.ann))
+    circle.cy.deliver("TBD")
+    move_clock(march(21) - Clock.now())
+    circle.ann.send_back()
+
+    expect mailed_by(() => { _ = circle.call_for(circle.ann, due: march(25)) }) == ["bo", "di"]
+    id = circle.open_call(circle.ann)
+    expect finds_closed(circle.cy, id) and finds_closed(circle.ann, id)
+    circle.di.take_call(id)
+    circle.di.deliver("The Lantern")
+    expect circle.ann.gift().title == "The Lantern" and circle.ann.gift().writer == "Di"
+  })
+}
+
+test "a posting that's sent again after a crash posts once" {
+  play(() => {
+    circle = bo_is_overdue()
+    (same_call, posting) =
+      (circle.mo.client.with_header("idempotency-key", "k1"), circle.calling_for_all())
+    _ = simulate(() => same_call.post_call(posting))
+    same_call.send(posting)
+    expect circle.cy.notices().map(it => it.id) == [circle.open_call(circle.ann)]
   })
 }

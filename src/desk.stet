@@ -96,7 +96,13 @@ export mutation call_for_all(
 }
 
 // A call never changes while it's open, so its id says all that the moderator saw.
-export mutation withdraw_call(user: User, edit db: State, edit tx: Tx, exchange_id: Text, id: Text) {
+export mutation withdraw_call(
+  user: User,
+  edit db: State,
+  edit tx: Tx,
+  exchange_id: Text,
+  id: Text,
+) {
   db.withdraw_call(tx, db.desk(user, exchange_id), id)
 }
 

@@ -1,6 +1,7 @@
 // The desk calls for volunteers, and members answer.
 import calls { Edit, Seen }
 import tasks
+import test_tabs { css }
 import server/scenarios { checkpoint, kill, last_as_reply, move_clock, start, wait }
 import ./account { signed_in }
 import ./circle { Circle, Player, asking, gather, march, newcomer, offering, spring }
@@ -501,5 +502,56 @@ test "a posting that's sent again after a crash posts once" {
     _ = simulate(() => same_call.post_call(posting))
     same_call.send(posting)
     expect circle.cy.notices().map(it => it.id) == [circle.open_call(circle.ann)]
+  })
+}
+
+// ## Through the page
+
+test "a moderator posts a call, withdraws it, and sees the next go unanswered" with test_tabs {
+  play(() => {
+    circle = bo_is_overdue()
+    tab = circle.mo.client.open_tab("/exchanges/{circle.id}/desk")
+    tab.click("Call for volunteers for Ann")
+    tab.type("Deadline", "2027-03-21T12:00")
+    tab.click("Post the call")
+    expect tab.is_visible("Choose a deadline no later than opening day.")
+    tab.type("Deadline", "2027-03-15T12:00")
+    tab.click("Post the call")
+    expect tab.texts(css(".case h3, .case .badge, .case .call"))
+      == ["Ann", "Ghosts", "Overdue", "A call for volunteers is open until Mar 15, 2027, 12:00 PM."]
+    expect tab.texts(css(".coverage dd")) == ["0 of 1", "0", "1"]
+    expect tab.is_disabled("Call for all") and tab.is_visible("Assign Cy to Ann")
+
+    tab.click("Withdraw the call for Ann")
+    expect tab.count(css(".case .call")) == 0 and circle.cy.notices().is_empty()
+    _ = circle.call_for(circle.ann, due: march(13))
+    move_clock(48h)
+    tab.reload()
+    expect tab.texts(css(".case .badge, .case .call")) == [
+      "Ghosts",
+      "Overdue",
+      "The last call went unanswered, and closed on Mar 13, 2027, 12:00 PM.",
+    ]
+    expect tab.is_visible("Call for volunteers for Ann") and not tab.is_disabled("Call for all")
+  })
+}
+
+test "a moderator calls for all, and is stopped once if the list changes meanwhile" with test_tabs {
+  play(() => {
+    circle = bo_is_overdue()
+    (flo, _) = (add_reader(circle, "Flo"), add_reader(circle, "Gus"))
+    circle.assign(flo, circle.di, due: march(12))
+    tab = circle.mo.client.open_tab("/exchanges/{circle.id}/desk")
+    tab.click("Call for all")
+    expect tab.is_visible("Call for volunteers for 1 request")
+    tab.type("Deadline", "2027-03-15T12:00")
+
+    hand_back(circle.di)
+    wait(5s)
+    tab.click("Post the calls")
+    expect circle.cy.notices().is_empty() and tab.is_visible("Call for volunteers for 2 requests")
+    tab.click("Post the calls")
+    expect circle.cy.notices().map(it => it.due) == [march(15), march(15)]
+    expect tab.count(css(".case .call")) == 2 and tab.is_visible("Call for volunteers for Gus")
   })
 }

@@ -1,6 +1,7 @@
 // An uncovered request, beside the writers who could take it.
 import locale
 import ../../src/board { Case }
+import ../../src/desk
 import ./assign_dialog { NobodyWilling }
 import ./case_dialogs { CaseDialogs, Question }
 import ./desk_parts { StandingBadge, WriterSummary }
@@ -18,11 +19,37 @@ pub view CaseCard(id: Text, opens_at: Moment, case: Case) {
       </div>
       <Wishes text={case.wishes}/>
       <History case={case}/>
-      if case.standing is :overdue and case.writer is some(name) {
-        <div>
-          <button class="small" on.click={@asking = :deadline}>"Give {name} more time"</button>
-        </div>
+      match case.call {
+        some(:open(_, due)) => <p class="status primary call">
+          "A call for volunteers is open until {locale.date_time(due)}."
+        </p>
+        some(:unanswered(due)) => <p class="status warning call">
+          "The last call went unanswered, and closed on {locale.date_time(due)}."
+        </p>
+        none => {}
       }
+      <div class="row">
+        if case.standing is :overdue and case.writer is some(name) {
+          <button class="small" on.click={@asking = :deadline}>"Give {name} more time"</button>
+        }
+        if case.call is some(:open(call_id, _)) {
+          <button
+            class="small"
+            aria-label="Withdraw the call for {case.recipient}"
+            on.click={await Server.desk.withdraw_call(id, call_id)}
+          >
+            "Withdraw the call"
+          </button>
+        } else {
+          <button
+            class="small"
+            aria-label="Call for volunteers for {case.recipient}"
+            on.click={@asking = :call}
+          >
+            "Call for volunteers"
+          </button>
+        }
+      </div>
     </div>
     <Shortlist case={case} on.propose={@asking = :writer(value)}/>
     <CaseDialogs id={id} opens_at={opens_at} case={case} asking={edit @asking}/>

@@ -1,13 +1,12 @@
-// The two decisions that a moderator makes about a request.
+// The decisions that a moderator makes about a request.
 import calls
-import widgets/dialog { Dialog }
 import widgets/toasts
 import ../../src/board { Case }
 import ../../src/desk
 import ./assign_dialog { AssignDialog }
-import ./deadline_field { DeadlineField }
+import ./deadline_field { DeadlineDialog }
 
-pub type Question = writer(proposed_id: Text) | deadline
+pub type Question = writer(proposed_id: Text) | deadline | call
 
 // Draw this for as long as the case is shown, and not just while it's `asking`. It then knows if
 // the case has changed under the moderator's eyes.
@@ -29,8 +28,10 @@ pub view CaseDialogs(id: Text, opens_at: Moment, case: Case, edit asking: Questi
       on.close={@asking = none}
     />
     some(:deadline) => <DeadlineDialog
+      label="Move a deadline"
+      title="When should {case.writer else "the writer"} deliver to {case.recipient}?"
+      accept="Set the deadline"
       opens_at={opens_at}
-      case={case}
       on.choose={
         await Server.desk.move_deadline(id, @decision.seen, value)
         toasts.show("The deadline has been moved.", kind: :success)
@@ -38,21 +39,18 @@ pub view CaseDialogs(id: Text, opens_at: Moment, case: Case, edit asking: Questi
       }
       on.close={@asking = none}
     />
+    some(:call) => <DeadlineDialog
+      label="Call for volunteers"
+      title="Call for a volunteer to write for {case.recipient}"
+      detail="Members will see the topic, the wishes and this deadline, but no names."
+      accept="Post the call"
+      opens_at={opens_at}
+      on.choose={
+        await Server.desk.call_for(id, @decision.seen, value)
+        toasts.show("The call has been posted.", kind: :success)
+        @asking = none
+      }
+      on.close={@asking = none}
+    />
   }
-}
-
-view DeadlineDialog(opens_at: Moment, case: Case, on.choose: Moment, on.close) {
-  fn choose(due: Moment) { await on.choose(due) }
-
-  <Dialog aria-label="Move a deadline" on.close={on.close()}>
-    // allow(unchecked-edit): its values are only suggestions, and the call checks what was seen.
-    <form on.submit={await choose(form)}>
-      <h2>"When should {case.writer else "the writer"} deliver to {case.recipient}?"</h2>
-      <DeadlineField opens_at={opens_at}/>
-      <footer>
-        <button type="button" on.click={on.close()}>"Cancel"</button>
-        <button class="primary">"Set the deadline"</button>
-      </footer>
-    </form>
-  </Dialog>
 }

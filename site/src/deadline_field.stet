@@ -1,5 +1,6 @@
-// The field in which a moderator sets a deadline.
+// The field in which a moderator sets a deadline, and a dialog that asks for just that.
 import locale
+import widgets/dialog { Dialog }
 import ./layout { Field }
 
 pub view DeadlineField(opens_at: Moment) {
@@ -17,6 +18,23 @@ pub view DeadlineField(opens_at: Moment) {
       <small>"Opening day is {locale.date_time(opens_at)}."</small>
     }
   </div>
+}
+
+pub view DeadlineDialog(label: Str, title: Str, detail: Str = "", accept: Str, opens_at: Moment, on.choose: Moment, on.close) {
+  fn choose(due: Moment) { await on.choose(due) }
+
+  <Dialog aria-label={label} on.close={on.close()}>
+    // allow(unchecked-edit): its values are only suggestions, and the call checks what was seen.
+    <form on.submit={await choose(form)}>
+      <h2>{title}</h2>
+      if not detail.is_empty() { <p class="muted">{detail}</p> }
+      <DeadlineField opens_at={opens_at}/>
+      <footer>
+        <button type="button" on.click={on.close()}>"Cancel"</button>
+        <button class="primary">{accept}</button>
+      </footer>
+    </form>
+  </Dialog>
 }
 
 // This is at the same time of day as the opening. It leaves a third of the days before that for a

@@ -1,8 +1,11 @@
 // The rescue desk, which lists everyone who will be left without a story as things stand.
-import ../../src/board { Case }
+import calls
+import widgets/toasts
+import ../../src/board { Case, Slot }
 import ../../src/desk
 import ../../src/exchanges
 import ./case_card { CaseCard }
+import ./deadline_field { DeadlineDialog }
 import ./exchange_layout { ExchangeLayout }
 import ./match_dialog { MatchDialog }
 
@@ -25,12 +28,37 @@ view RescueDesk(id: Text) at "/exchanges/{id}/desk" in ExchangeLayout {
     <p class="empty">"Everyone is covered. If a deadline passes, that request will appear here."</p>
   }
   if not @stranded.is_empty() {
-    <h2>"In need of rescue"</h2>
+    <RescueHeading id={id} opens_at={@opens_at} uncalled={@survey.uncalled}/>
     <CaseCards id={id} opens_at={@opens_at} cases={@stranded}/>
   }
   if not @unassigned.is_empty() {
     <FirstRoundHeading id={id} opens_at={@opens_at} waiting={@unassigned.size}/>
     <CaseCards id={id} opens_at={@opens_at} cases={@unassigned}/>
+  }
+}
+
+view RescueHeading(id: Text, opens_at: Moment, uncalled: List<Slot>) {
+  var is_calling = false
+  live decision = calls.deciding_on(uncalled)
+
+  <div class="row">
+    <h2>"In need of rescue"</h2>
+    <button class="end" disabled={uncalled.is_empty()} on.click={@is_calling = true}>"Call for all"</button>
+  </div>
+  if @is_calling {
+    <DeadlineDialog
+      label="Call for all"
+      title="Call for volunteers for {uncalled.size.with_noun("request", "requests")}"
+      detail="Members will see each topic, its wishes and this deadline, but no names."
+      accept="Post the calls"
+      opens_at={opens_at}
+      on.choose={
+        await Server.desk.call_for_all(id, @decision.seen, value)
+        toasts.show("The calls have been posted.", kind: :success)
+        @is_calling = false
+      }
+      on.close={@is_calling = false}
+    />
   }
 }
 

@@ -62,6 +62,8 @@ fieldset[name=code] { display: contents }
 .ticks { display: flex; flex-wrap: wrap; gap: .5rem }
 .ticks label { padding: .45rem .8rem; border: 1px solid var(--border); border-radius: 2rem; cursor: pointer }
 .ticks label:has(:checked) { border-color: var(--primary); background: color-mix(in srgb, var(--primary) 10%, transparent) }
+.notice { display: flex; flex-direction: column; gap: .75rem }
+.notice .answer { margin-top: auto }
 
 /* Reading */
 .story { width: 100%; max-width: 46rem; margin-inline: auto; padding: clamp(1.25rem, 6vw, 4rem); border: 1px solid var(--border); border-radius: 3px; background: var(--card); box-shadow: 0 8px 30px #0000000f }

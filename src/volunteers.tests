@@ -555,3 +555,78 @@ test "a moderator calls for all, and is stopped once if the list changes meanwhi
     expect tab.count(css(".case .call")) == 2 and tab.is_visible("Call for volunteers for Gus")
   })
 }
+
+test "a member finds a call from the first screen, and takes it after confirming" with test_tabs {
+  play(() => {
+    circle = bo_is_overdue()
+    _ = circle.call_for(circle.ann)
+    _ = circle.call_for(circle.add("Flo", asking("Romance", ["Romance"])), due: march(13))
+    tab = circle.cy.client.open_tab("/")
+    expect tab.texts(css(".exchange-card .calls")) == ["2 calls for volunteers"]
+    tab.click(css(".exchange-card"))
+    expect tab.texts(css(".notice :is(span, blockquote, p, button)")) == [
+      "Romance",
+      "Due Mar 13, 2027, 12:00 PM",
+      "Something with Romance, please.",
+      "You haven't ticked this topic. Change your ticks",
+      "Ghosts",
+      "Due Mar 15, 2027, 12:00 PM",
+      "Something with Ghosts, please.",
+      "Take this call",
+    ]
+
+    expect not ["Ann", "Bo", "Flo"].any(name => tab.screen().contains(name))
+    expect circle.bo.client.open_tab("/exchanges/{circle.id}").texts(css(".notice :is(p, button)"))
+      == [
+        "You haven't ticked this topic. Change your ticks",
+        "You have a story overdue in this exchange.",
+      ]
+
+    tab.click("Take this call")
+    tab.click("Cancel")
+    expect circle.case_of(circle.ann).writer == "Bo"
+    tab.click("Take this call")
+    tab.click("Take the call")
+    expect tab.texts(css(".commission h3")) == ["For Ann"] and tab.count(css(".notice")) == 1
+    expect tab.is_visible("It's yours. You'll find it under your assignments.")
+    tab.click("Exchanges")
+    expect tab.texts(css(".exchange-card .calls")) == ["1 call for volunteers"]
+  })
+}
+
+test "a member who is confirming while another takes the call is told that it has closed"
+    with test_tabs {
+  play(() => {
+    circle = bo_is_overdue()
+    id = circle.call_for(circle.ann)
+    tab = circle.cy.client.open_tab("/exchanges/{circle.id}")
+    tab.click("Take this call")
+    circle.di.take_call(id)
+    wait(5s)
+    tab.click("Take the call")
+    expect tab.screen().contains("That call has closed") and tab.count(css(".notice")) == 0
+    expect circle.case_of(circle.ann).writer == "Di"
+  })
+}
+
+test "a recipient's screens and mail are the same whatever becomes of a call" with test_tabs {
+  play(() => {
+    (circle, since) = (bo_is_overdue(), checkpoint())
+    addresses = ["/", "/exchanges/{circle.id}", "/exchanges/{circle.id}/entry"]
+    before = addresses.map(it => circle.ann.client.open_tab(it).screen())
+    id = circle.call_for(circle.ann)
+    if each(false, true) { circle.cy.take_call(id) }
+    wait(20s)
+    expect addresses.map(it => circle.ann.client.open_tab(it).screen()) == before
+    expect finds_closed(circle.ann, id) and since.outgoing_calls("MAIL ann@").is_empty()
+  })
+}
+
+test "the entry form warns that wishes may be shown in a call" with test_tabs {
+  play(() => {
+    circle = gather()
+    expect circle.ann.client.open_tab("/exchanges/{circle.id}/entry")
+      .screen()
+      .contains("other members will see your topic and this note, without your name")
+  })
+}

@@ -92,7 +92,7 @@ view RequestFields(edit entry: Draft<Entry>, topics: [Text]) {
         </select>
       </label>
     </div>
-    <div>
+    <div class="hinted">
       <label>
         "A note for your writer"
         <textarea
@@ -101,6 +101,9 @@ view RequestFields(edit entry: Draft<Entry>, topics: [Text]) {
           value={edit @entry.request.wishes}
         ></textarea>
       </label>
+      <small>
+        "If the moderators call for a volunteer, other members will see your topic and this note, without your name."
+      </small>
     </div>
   } else {
     <p class="muted">"You'll be in reserve, to step in if someone's writer can't finish."</p>

@@ -3,7 +3,9 @@ import calls
 import widgets/dialog
 import ../../src/entries { Entry }
 import ../../src/exchanges
+import ../../src/volunteers
 import ../../src/writing
+import ./call_cards { CallCards }
 import ./commission_cards { CommissionCards }
 import ./exchange_layout { ExchangeLayout }
 import ./gift_banner { GiftBanner }
@@ -13,6 +15,7 @@ view YourPart(id: Text) at "/exchanges/{id}" in ExchangeLayout {
   live exchange = await Server.exchanges.one(id)
   live entry = await Server.entries.mine(id)
   live commissions = await Server.writing.mine()
+  live notices = await Server.volunteers.open_calls(id)
   live has_entered = not @entry.willing.is_empty()
 
   if not @exchange.setup.guidelines.is_blank() {
@@ -23,6 +26,7 @@ view YourPart(id: Text) at "/exchanges/{id}" in ExchangeLayout {
     title="Your assignments"
     commissions={@commissions.filter(it => it.exchange_id == id)}
   />
+  <CallCards exchange_id={id} notices={@notices}/>
   if @has_entered {
     <EntryCard id={id} entry={@entry} may_withdraw={not @exchange.has_writer}/>
   }

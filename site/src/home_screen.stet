@@ -53,6 +53,13 @@ view ExchangeCard(exchange: Overview) {
     <p class="muted"><OpeningDay exchange={exchange}/></p>
     if exchange.moderators.is_empty() { <p><NobodyRunning/></p> }
     <TopicBadges topics={exchange.setup.topics}/>
+    if exchange.open_calls > 0 {
+      <p>
+        <span class="badge warning calls">
+          {exchange.open_calls.with_noun("call for volunteers", "calls for volunteers")}
+        </span>
+      </p>
+    }
     match exchange.gift {
       :not_asked => if exchange.desk is :seated {
         <p class="status primary">"You run this exchange"</p>

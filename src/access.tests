@@ -11,6 +11,7 @@ import ./exchanges
 import ./desk
 import ./writing
 import ./first_round
+import ./volunteers
 
 // This fails if a user can see or change what's another's, or use what's only for staff. It finds
 // each export by itself. If the app is meant to share
@@ -21,6 +22,7 @@ test "each route keeps users apart" with scenarios {
     :shared("/_calls/account/join"),
     :shared("/_calls/reset/*"),
     :shared("/_calls/exchanges/list /_calls/exchanges/one"),
+    :shared("/_calls/volunteers/open_calls"),  // volunteers.tests has whom a call is hidden from.
     :shared_input("/_calls/*", "exchange_id"),  // Every member may take part in every exchange.
   ])
 }
@@ -59,8 +61,9 @@ fn set_up_users(name: Str) -> Customer {
   // The pair have stories to read, and the user has one assignment that has ended and one to write.
   // Last, the user sends a story back.
   _ = trade_stories(name, admin, pair)
-  _ = pair_up(name, admin, pair, march(20))
+  handed_back_in = pair_up(name, admin, pair, march(20))
   user.send(Server.writing.hand_back(next_assignment(user)))
+  take_a_call(admin, user, handed_back_in)
   _ = pair_up(name, admin, pair, march(20))
   Player { client: user, id: "", exchange_id: trade_stories(name, admin, pair) }.send_back()
   Customer {
@@ -104,6 +107,18 @@ fn pair_up(name: Str, admin: TestClient, pair: [TestClient], opens_at: Moment) -
   pairs = admin.send(Server.first_round.proposal(id, 1))
   admin.send(Server.first_round.accept(id, 1, Seen.of(pairs), opens_at))
   id
+}
+
+// The user offers again, and takes the second of two calls for the request that they handed back.
+fn take_a_call(admin: TestClient, user: TestClient, id: Text) {
+  ended = user.send(Server.writing.mine()).first_where(it => it.stage is :handed_back)
+    else panic("they handed it back")
+  user.send(Server.writing.offer_again(ended.id))
+  slots = admin.send(Server.desk.survey(id)).uncalled
+  admin.send(Server.desk.call_for(id, Seen.of(slots[0]), march(15)))
+  admin.send(Server.desk.withdraw_call(id, user.send(Server.volunteers.open_calls(id))[0].id))
+  admin.send(Server.desk.call_for_all(id, Seen.of(slots), march(15)))
+  user.send(Server.volunteers.take_call(user.send(Server.volunteers.open_calls(id))[0].id))
 }
 
 fn next_assignment(member: TestClient) -> Text { member.send(Server.writing.mine())[0].id }

@@ -7,6 +7,7 @@ import ./main { play }
 import ./exchanges
 import ./first_round
 import ./people
+import ./writing
 
 with scenarios
 
@@ -109,7 +110,7 @@ test "the desk is closed to visitors, to members, and to an admin who hasn't joi
   })
 }
 
-// access.tests can't try `assign` and `accept` as everyone, since each only works once.
+// access.tests can't try most of these as everyone, since each only works once.
 test "a desk's decisions are refused from anyone else, even one who used to sit there" {
   play(() => {
     (circle, admin) = (gather(), signed_in("admin"))
@@ -123,11 +124,17 @@ test "a desk's decisions are refused from anyone else, even one who used to sit 
     admin.send(Server.people.set_role(demoted.id, :member))
     admin.send(Server.people.set_disabled(disabled.id, true))
 
+    circle.assign(circle.add("Eve", asking("Ghosts", ["Heists"])), circle.di)
+    circle.di.client.send(Server.writing.hand_back(circle.di.commission().id))
+    call_id = circle.call_for(circle.cy)
     pairs = circle.mo.client.send(Server.first_round.proposal(circle.id, 1))
     decision = each(
       circle.assigning(circle.ann, circle.di),
       Server.desk.move_deadline(circle.id, Seen.of(circle.case_of(circle.ann).slot), march(9)),
       Server.first_round.accept(circle.id, 1, Seen.of(pairs), march(10)),
+      circle.calling_for(circle.bo),
+      circle.calling_for_all(),
+      Server.desk.withdraw_call(circle.id, call_id),
     )
 
     before = circle.board()

@@ -9,6 +9,7 @@ import ./exchanges
 import ./first_round
 import ./main { play }
 import ./people
+import ./volunteers
 import ./writing
 
 with scenarios
@@ -157,6 +158,33 @@ test "no call tells a recipient that their writer has been replaced" {
       () => circle.mo.client.post_call(replacing),
     )
     pry(circle, circle.ann, outsiders)
+  })
+}
+
+test "no call tells a recipient of a call for volunteers, or that it was taken or ran out" {
+  set_time_limit(10m)
+  ending = each("stays open", "is taken", "runs out")
+  two_worlds.run(play, worlds => {
+    circle = gather()
+    max = add_max(circle)
+    circle.assign(max, circle.cy, due: march(1))
+    wait(3h)
+
+    // He does see the calls that are posted before and after his own.
+    _ = circle.call_for(circle.ann)
+    var id = "none"
+    _ = worlds.secretly(owner: circle.mo.client, outsiders: [copy max.client], () => {
+      reply = circle.mo.client.post_call(circle.calling_for(max, due: march(1) + 1h))
+      id = circle.open_call(max)
+      if ending == "is taken" { circle.di.take_call(id) }
+      reply
+    })
+
+    _ = circle.call_for(circle.cy)
+    if ending == "runs out" { wait(1h) }
+    _ = max.client.post_call(Server.volunteers.take_call(id))
+    _ = max.client.post_call(Server.desk.withdraw_call(circle.id, id))
+    pry(circle, max, [copy max.client])
   })
 }
 

@@ -2,8 +2,9 @@
 // must be refused, so this is what shows that every fair request is accepted.
 import calls { Edit, Seen }
 import server/scenarios { TestClient, move_clock }
+import ../share/obstacles { Obstacle }
 import ./account { signed_in }
-import ./board { Slot }
+import ./board { LastCall, Slot }
 import ./circle { Circle, Player, asking, gather, march, spring, tale }
 import ./desk
 import ./entries
@@ -12,6 +13,7 @@ import ./gifts { Version }
 import ./main { play }
 import ./people
 import ./rescue { Standing }
+import ./volunteers
 import ./writing
 
 // These are the entries that `gather` makes.
@@ -27,7 +29,7 @@ type Hour = Int where 0 <= it <= 5
 
 fn at(hour: Int) -> Moment { march(1) + 1h * (hour - 3) }
 
-// A number picks one of the assignments so far, which may well have ended.
+// A number picks one of the assignments or calls so far, which may well have ended.
 type Step =
   | assign(recipient: Member, writer: Member, due: Hour)
   | move_deadline(recipient: Member, due: Hour)
@@ -37,6 +39,10 @@ type Step =
   | hand_back(u8)
   | offer_again(u8)
   | send_back(u8)
+  | call_for(recipient: Member, due: Hour)
+  | call_for_all(due: Hour)
+  | withdraw_call(u8)
+  | take_call(Member, u8)
   | leave_or_return(Member)
   | pass_an_hour
 
@@ -53,7 +59,20 @@ data Job {
   status: Status = :active,
 }
 
+type CallStatus = open | closed | unanswered
+
+// It's `forgotten` once its recipient has asked for another topic.
+data Posting {
+  id: Text,
+  recipient: Member,
+  topic: Text,
+  due: Int,
+  status: CallStatus = :open,
+  is_forgotten: Bool = false,
+}
+
 data Model {
+  postings: List<Posting> = [],
   jobs: List<Job> = [],
   topics: List<Text> = Member.all.map(it => Text(it.asks)),
   gone: Set<Member> = Set(),
@@ -108,6 +127,57 @@ fn Model.load(self, writer: Member) -> (Int, Int, Int) {
   (active, own.size - active - delivered, delivered)
 }
 
+fn Model.is_uncovered(self, recipient: Member) -> Bool {
+  recipient is not :di
+    and not @gone.has(recipient)
+    and @standing(recipient) is not :writing | :delivered
+}
+
+fn Model.may_call_for(self, recipient: Member) -> Bool {
+  @is_uncovered(recipient)
+    and not @postings.any(it => it.recipient == recipient and it.status is :open)
+}
+
+// This runs after every step, so it doesn't depend on which ones could close a call.
+fn Model.close_calls(edit self) {
+  for i in 0..@postings.size {
+    Posting { recipient, topic, due, status, .. } = copy @postings[i]
+    if topic != @topic(recipient) { @postings[i].is_forgotten = true }
+    if status is not :open { continue }
+    if due <= @hour {
+      @postings[i].status = :unanswered
+    } else if topic != @topic(recipient) or not @is_uncovered(recipient) {
+      @postings[i].status = :closed
+    }
+  }
+}
+
+fn Model.last_call(self, recipient: Member) -> LastCall? {
+  last = try @postings.last_where(it => it.recipient == recipient and not it.is_forgotten)
+  match last.status {
+    :open => some(:open(last.id, at(last.due)))
+    :unanswered => some(:unanswered(at(last.due)))
+    :closed => none
+  }
+}
+
+fn Model.sees(self, member: Member, posting: Posting) -> Bool {
+  posting.status is :open
+    and member != posting.recipient
+    and not @jobs_for(posting.recipient)
+      .any(it => it.writer == member and it.status is :active | :handed_back)
+    and not @is_barred(member, posting.recipient)
+}
+
+fn Model.obstacles(self, member: Member, posting: Posting) -> List<Obstacle> {
+  unfinished = @jobs.filter(it => it.writer == member and it.status is :active)
+  Obstacle.all.filter(obstacle => match obstacle {
+    :unticked => not member.ticks.contains(posting.topic)
+    :overdue => unfinished.any(it => it.due <= @hour)
+    :too_busy => unfinished.size > 1
+  })
+}
+
 fn player(circle: Circle, member: Member) -> Player {
   match member {
     :ann => circle.ann
@@ -142,18 +212,8 @@ fn Run.take_step(edit self, step: Step) {
     :assign(recipient, writer, due) => {
       is_open = @model.standing(recipient) is not :delivered and not @model.gone.has(recipient)
       call = Server.desk.assign(id, @slot(recipient), player(@circle, writer).id, at(due))
-      if not tries(
-        mo,
-        call,
-        is_open and @model.could_write(writer, recipient) and @model.allows(due),
-      ) {
-        return
-      }
-
-      if @model.current(recipient) is some(i) { @model.jobs[i].status = :replaced }
-      new_id = @circle.case_of(player(@circle, recipient)).slot.assignment_id
-        else panic("it was just assigned")
-      @model.jobs.push(Job { id: new_id, recipient, topic: @model.topic(recipient), writer, due })
+      is_fair = is_open and @model.could_write(writer, recipient) and @model.allows(due)
+      if tries(mo, call, is_fair) { @add_job(recipient, writer, due) }
     }
     :move_deadline(recipient, due) => {
       i = @model.current(recipient) else return
@@ -169,6 +229,7 @@ fn Run.take_step(edit self, step: Step) {
       )
       is_fair = @model.hour < min(hour, @model.opening)
         and not @model.jobs.any(it => it.status is :active and it.due > hour)
+        and not @model.postings.any(it => it.status is :open and it.due > hour)
       if tries(mo, Server.exchanges.update(id, change), is_fair) { @model.opening = hour }
     }
     :ask_like(recipient, other) => if recipient is not :di and other is not :di {
@@ -178,6 +239,26 @@ fn Run.take_step(edit self, step: Step) {
       @act_as_writer(step, Int(pick) % @model.jobs.size)
     }
     :send_back(pick) => @send_back(Int(pick) % @model.jobs.size)
+    :call_for(recipient, due) => {
+      is_fair = @model.may_call_for(recipient) and @model.allows(due)
+      if tries(mo, Server.desk.call_for(id, @slot(recipient), at(due)), is_fair) {
+        @add_posting(recipient, due)
+      }
+    }
+    :call_for_all(due) => {
+      stranded =
+        Member.all.filter(it => @model.may_call_for(it) and @model.standing(it) is not :unassigned)
+      if tries(
+        mo,
+        @circle.calling_for_all(due: at(due)),
+        @model.allows(due) or stranded.is_empty(),
+      ) {
+        for it in stranded { @add_posting(it, due) }
+      }
+    }
+    :withdraw_call(pick) | :take_call(_, pick) => if not @model.postings.is_empty() {
+      @answer_call(step, Int(pick) % @model.postings.size)
+    }
     :leave_or_return(member) => {
       is_leaving = @model.gone.add(member)
       mo.send(Server.people.set_disabled(player(@circle, member).id, is_leaving))
@@ -190,6 +271,34 @@ fn Run.take_step(edit self, step: Step) {
       @model.hour += 1
     }
   }
+}
+
+fn Run.add_job(edit self, recipient: Member, writer: Member, due: Int) {
+  if @model.current(recipient) is some(i) { @model.jobs[i].status = :replaced }
+  id = @circle.case_of(player(@circle, recipient)).slot.assignment_id
+    else panic("it was just assigned")
+  @model.jobs.push(Job { id, recipient, topic: @model.topic(recipient), writer, due })
+}
+
+fn Run.add_posting(edit self, recipient: Member, due: Int) {
+  id = @circle.open_call(player(@circle, recipient))
+  @model.postings.push(Posting { id, recipient, topic: @model.topic(recipient), due })
+}
+
+fn Run.answer_call(edit self, step: Step, i: Int) {
+  posting = copy @model.postings[i]
+  if step is :take_call(member, _) {
+    is_fair = not @model.gone.has(member)
+      and @model.sees(member, posting)
+      and @model.obstacles(member, posting).is_empty()
+    if not tries(@clients[Int(member)], Server.volunteers.take_call(posting.id), is_fair) { return }
+    @add_job(posting.recipient, member, posting.due)
+  } else {
+    withdrawing = Server.desk.withdraw_call(@circle.id, posting.id)
+    if not tries(@circle.mo.client, withdrawing, posting.status is :open) { return }
+  }
+
+  @model.postings[i].status = :closed
 }
 
 fn Run.change_topic(edit self, recipient: Member, topic: Str) {
@@ -252,12 +361,24 @@ fn Run.compare_desks(self) {
   expect board.cases.size == present.count(it => it is not :di)
   for case in board.cases {
     recipient = present.first_where(it => it.label == case.recipient) else panic("they've left")
-    expect case.standing == @model.standing(recipient)
+    expect case.standing == @model.standing(recipient) and case.call == @model.last_call(recipient)
     if case.standing is :writing | :delivered { continue }
     ranked =
       present.filter(it => @model.could_write(it, recipient)).sorted_by(it => @model.load(it))
     expect case.shortlist.map(it => it.name) == ranked.map(it => Text(it.label))
     expect case.willing_count == ranked.size
+  }
+}
+
+fn Run.compare_calls(self) {
+  if @model.postings.is_empty() { return }
+  for member in Member.all.filter(it => not @model.gone.has(it)) {
+    seen = @model.postings
+      .filter(it => @model.sees(member, it))
+      .sorted_by(it => (it.due, it.topic[..], it.id[..]))
+    expect @clients[Int(member)].send(Server.volunteers.open_calls(@circle.id))
+        .map(it => (it.id, it.topic, it.due, it.obstacles))
+      == seen.map(it => (it.id, it.topic, at(it.due), @model.obstacles(member, it)))
   }
 }
 
@@ -292,7 +413,9 @@ fn play_history(steps: List<Step>) {
     first: List<Step> = [:assign(:ann, :bo, 2), :assign(:bo, :cy, 1)]
     for step in first + steps {
       run.take_step(step)
+      run.model.close_calls()
       run.compare_desks()
+      run.compare_calls()
     }
 
     run.compare_gifts()
@@ -311,5 +434,18 @@ test "the server agrees with a plain model" (steps: Steps) with scenarios {
 test "it agrees once there are stories to read and to send back" (steps: Steps) with scenarios {
   set_time_limit(10m)
   opening: List<Step> = [:deliver(0), :deliver(1), :move_opening(1), :pass_an_hour]
+  play_history(opening + steps)
+}
+
+test "it agrees once every request has a call" (steps: Steps) with scenarios {
+  set_time_limit(10m)
+  opening: List<Step> = [
+    :pass_an_hour,
+    :hand_back(0),
+    :ask_like(:cy, :ann),
+    :call_for(:cy, 2),
+    :call_for_all(3),
+  ]
+
   play_history(opening + steps)
 }

@@ -1,7 +1,8 @@
 import assert from "node:assert/strict";
+import { setTimeout as sleep } from "node:timers/promises";
 import { invite, play } from "../test/server.mjs";
 
-const size = 2_500;
+const size = 2_500, rescues = 500;
 const topics = Array.from({ length: 20 }, (_, i) => `Topic ${i}`);
 
 // Maps the items, twenty at a time.
@@ -34,18 +35,39 @@ await play(async mo => {
       return member("entries/save", { exchange_id, change: { was: {}, now: { request, willing } } });
     });
 
-    async function timed(name, args = {}) {
-      const began = Date.now(), result = await mo(name, { exchange_id, ...args });
+    async function timed(name, args = { exchange_id }, caller = mo) {
+      const began = Date.now(), result = await caller(name, args);
       console.log(`${title}: ${name} took ${Date.now() - began} ms`);
       return result;
     }
 
     const { cases } = await timed("desk/survey");
     assert.equal(new Set(cases.map(it => it.recipient)).size, size);
-    const suggested = await timed("desk/suggestions", { recipient_id: cases[0].slot.recipient_id });
+    const suggested = await timed("desk/suggestions", { exchange_id, recipient_id: cases[0].slot.recipient_id });
     assert.equal(suggested.length, cases[0].willing_count);
-    const seen = await timed("first_round/proposal", { shuffle: 1 });
-    await timed("first_round/accept", { shuffle: 1, seen, due: setup.opens_at });
+    const seen = await timed("first_round/proposal", { exchange_id, shuffle: 1 });
+    const due = new Date(Date.now() + 15_000);
+    await timed("first_round/accept", { exchange_id, shuffle: 1, seen, due });
     assert.equal((await timed("desk/survey")).cases.filter(it => it.standing === "writing").length, matchable);
+
+    // All but 500 of the writers deliver, and the desk calls for the rest.
+    const own = await inBatches(members, async member => (await member("writing/mine")).find(it => it.exchange_id === exchange_id));
+    const punctual = members.map((member, i) => [member, own[i]]).filter(([, it]) => it).slice(rescues);
+    await inBatches(punctual, ([member, { id }]) => member("writing/deliver", { id, change: { was: null, now: { title: "Boo", body: "Boo!" } } }));
+    await sleep(Math.max(0, due - Date.now()) + 100);
+    const { uncalled } = await timed("desk/survey");
+    await timed("desk/call_for_all", { exchange_id, seen: uncalled, due: setup.opens_at });
+    const called = (await timed("desk/survey")).cases.filter(it => it.call);
+    assert.equal(called.length, rescues);
+
+    const [volunteer] = punctual.at(-1);
+    await timed("exchanges/list", {}, volunteer);
+    const notices = await timed("volunteers/open_calls", { exchange_id }, volunteer);
+    assert(notices.length >= rescues - 1);
+    await timed("desk/withdraw_call", { exchange_id, id: notices[0].id });
+    await timed("desk/call_for", { exchange_id, seen: (await mo("desk/survey", { exchange_id })).uncalled[0], due: setup.opens_at });
+    const free = (await volunteer("volunteers/open_calls", { exchange_id })).find(it => !it.obstacles.length);
+    await timed("volunteers/take_call", { id: free.id }, volunteer);
+    await timed("people/set_disabled", { id: called[1].slot.recipient_id, is_disabled: false });
   }
 });

@@ -27,4 +27,11 @@ await play(async mo => {
   assert.deepEqual([after.cases, after.writers], [before.cases, before.writers]);
   assert.equal(after.cases[0].recipient, "Ann (ann@example.com)");
   assert.deepEqual((await ann("exchanges/one", { id: exchange_id })).moderators, ["Admin", "Max"]);
+
+  await mo("desk/call_for_all", { exchange_id, seen: after.uncalled, due: setup.opens_at });
+  const [call] = await namesake("volunteers/open_calls", { exchange_id });
+  await namesake("volunteers/take_call", { id: call.id });
+  await stop();
+  await start(process.argv[2]);
+  assert.equal((await mo("desk/survey", { exchange_id })).cases[0].writer, "Ann (ann2@example.com)");
 });

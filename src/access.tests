@@ -22,7 +22,7 @@ test "each route keeps users apart" with scenarios {
     :shared("/_calls/account/join"),
     :shared("/_calls/reset/*"),
     :shared("/_calls/exchanges/list /_calls/exchanges/one"),
-    :shared("/_calls/volunteers/open_calls"),  // volunteers.tests has whom a call is hidden from.
+    :shared("/_calls/volunteers/open_calls"),   // volunteers.tests has whom a call is hidden from.
     :shared_input("/_calls/*", "exchange_id"),  // Every member may take part in every exchange.
   ])
 }

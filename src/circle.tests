@@ -136,7 +136,9 @@ pub fn Circle.calling_for_all(self, due: Moment = march(15)) -> ExportCall<()> {
   Server.desk.call_for_all(@id, Seen.of(@board().uncalled), due)
 }
 
-pub fn Player.notices(self) -> List<Notice> { @client.send(Server.volunteers.open_calls(@exchange_id)) }
+pub fn Player.notices(self) -> List<Notice> {
+  @client.send(Server.volunteers.open_calls(@exchange_id))
+}
 
 pub fn Player.take_call(self, id: Str) { @client.send(Server.volunteers.take_call(id)) }
 

@@ -15,14 +15,19 @@ pub view CallCards(exchange_id: Str, notices: [Notice]) {
     <h2>"Calls for volunteers"</h2>
     <p class="muted">"These requests need a writer. The first to take one writes it."</p>
     <ul class="tiles">
-      for notice in notices { <CallCard exchange_id={exchange_id} notice={notice} on.choose={@chosen = notice}/> }
+      for notice in notices {
+        <CallCard exchange_id={exchange_id} notice={notice} on.choose={@chosen = notice}/>
+      }
     </ul>
   </div>
 }
 
 view CallCard(exchange_id: Str, notice: Notice, on.choose) {
   <li class="card notice">
-    <div class="row"><TopicBadge topic={notice.topic}/><span class="end">"Due {locale.date_time(notice.due)}"</span></div>
+    <div class="row">
+      <TopicBadge topic={notice.topic}/>
+      <span class="end">"Due {locale.date_time(notice.due)}"</span>
+    </div>
     <Wishes text={notice.wishes}/>
     <div class="answer">
       for obstacle in notice.obstacles {

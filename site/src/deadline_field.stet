@@ -20,7 +20,15 @@ pub view DeadlineField(opens_at: Moment) {
   </div>
 }
 
-pub view DeadlineDialog(label: Str, title: Str, detail: Str = "", accept: Str, opens_at: Moment, on.choose: Moment, on.close) {
+pub view DeadlineDialog(
+  label: Str,
+  title: Str,
+  detail: Str = "",
+  accept: Str,
+  opens_at: Moment,
+  on.choose: Moment,
+  on.close,
+) {
   fn choose(due: Moment) { await on.choose(due) }
 
   <Dialog aria-label={label} on.close={on.close()}>

@@ -43,7 +43,9 @@ view RescueHeading(id: Text, opens_at: Moment, uncalled: List<Slot>) {
 
   <div class="row">
     <h2>"In need of rescue"</h2>
-    <button class="end" disabled={uncalled.is_empty()} on.click={@is_calling = true}>"Call for all"</button>
+    <button class="end" disabled={uncalled.is_empty()} on.click={@is_calling = true}>
+      "Call for all"
+    </button>
   </div>
   if @is_calling {
     <DeadlineDialog

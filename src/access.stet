@@ -305,11 +305,23 @@ fn State.active_place(self, writer_id: Str, assignment_id: Str) -> Place? {
 
 // ## What a volunteer sees
 
-// Each comes with its request, and not with whose that is.
-pub fn State.open_calls(self, user: User, exchange_id: Str, now: Moment) -> List<(Call, Request)> {
-  @called_places(user.id, exchange_id, now).map(place => {
-    (@latest_calls.get(place) else panic("it was just found"), @called_request(place))
-  })
+// An open call. It has nothing that says whose request it is, or who had it.
+pub data Notice { key id: Text, topic: Text, wishes: Text, due: Moment, obstacles: List<Obstacle> }
+
+pub fn State.notices(self, user: User, exchange_id: Str, now: Moment) -> List<Notice> {
+  claim lists_calls(self, user.id, exchange_id, now, result)
+
+  readiness = @readiness(user.id, exchange_id, now)
+  places = @called_places(user.id, exchange_id, now)
+  notices = places.map(place => @notice_at(place, readiness))
+  prove every i, place in places { is_notice_of(self, user.id, place, now, notices[i]) }
+  notices
+}
+
+fn State.notice_at(self, place: Place, readiness: Readiness) -> Notice {
+  call = @latest_calls.get(place) else panic("it was just found")
+  Request { topic, wishes } = @called_request(place)
+  Notice { id: call.id, topic, wishes, due: call.due, obstacles: readiness.obstacles(topic) }
 }
 
 pub fn State.open_call_count(self, user: User, exchange_id: Str, now: Moment) -> Int {
@@ -317,10 +329,35 @@ pub fn State.open_call_count(self, user: User, exchange_id: Str, now: Moment) ->
 }
 
 fn State.called_places(self, member_id: Str, exchange_id: Str, now: Moment) -> List<Place> {
+  claim every place: Place {
+    result.has(place) == (place.0 == exchange_id and sees_call(self, member_id, place, now))
+  }
+
+  claim result.strictly_sorted((x, y) => x < y)
+
   @latest_calls.keys_in(:under(exchange_id)).filter(place => @may_see_call(member_id, place, now))
 }
 
+fn State.visible_call(self, member_id: Str, id: Str, now: Moment) -> (Place, Call)? {
+  claim if result is some((found, call)) {
+    identical(@call_row(found), some(call))
+      and call.id == id
+      and sees_call(self, member_id, found, now)
+  }
+
+  claim every other: Place {
+    if @call_row(other)?.id == id {
+      if sees_call(self, member_id, other, now) { result?.0 == other } else { result is none }
+    }
+  }
+
+  (place, call) = try @latest_calls.find(it => it.id, id)
+  if @may_see_call(member_id, place, now) { (place, call) } else { none }
+}
+
 fn State.may_see_call(self, member_id: Str, place: Place, now: Moment) -> Bool {
+  claim result == sees_call(self, member_id, place, now)
+
   member_id != place.1
     and @has_open_call(place, now)
     and @assignments.get(place)?.writer_id != member_id
@@ -332,18 +369,19 @@ fn State.called_request(self, place: Place) -> Request {
   @request_at(place) else panic("a request stays while it has an open call")
 }
 
-pub fn State.own_readiness(self, user: User, exchange_id: Str, now: Moment) -> Readiness {
-  @readiness(user.id, exchange_id, now)
-}
-
 fn State.readiness(self, member_id: Str, exchange_id: Str, now: Moment) -> Readiness {
+  claim result.willing == (@entry_row((exchange_id, member_id))?.willing else [])
+  claim result.unfinished == @unfinished_count(exchange_id, member_id)
+  claim result.is_overdue == has_overdue(self, exchange_id, member_id, now)
+
   entry = @entries.get((exchange_id, member_id)) else Entry {}
-  unfinished = @assigned_to(member_id)
-    .filter(((place, _)) => place.0 == exchange_id and not @stories.has(place))
+  held = @assigned_to(member_id)
   Readiness {
     willing: entry.willing.map(topic => Text(topic)),
-    unfinished: unfinished.size,
-    is_overdue: unfinished.any(((_, it)) => it.due <= now),
+    unfinished: held.count(((place, _)) => place.0 == exchange_id and not @stories.has(place)),
+    is_overdue: held.any(
+      ((place, it)) => place.0 == exchange_id and not @stories.has(place) and it.due <= now
+    ),
   }
 }
 
@@ -360,6 +398,7 @@ pub spec fn State.holds_story(self, place: Place, story: Story) -> Bool {
 
 pub spec fn State.entry_row(self, place: Place) -> Entry? { @entries.row(place) }
 pub spec fn State.assignment_row(self, place: Place) -> Assignment? { @assignments.row(place) }
+pub spec fn State.call_row(self, place: Place) -> Call? { @latest_calls.row(place) }
 pub spec fn State.has_story(self, place: Place) -> Bool { @stories.row(place) is not none }
 
 pub spec fn State.unfinished_count(self, exchange_id: Str, writer_id: Str) -> Int {

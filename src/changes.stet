@@ -18,10 +18,20 @@ pub fn State.copy_missing_accounts(edit self, originals: Members) {
 
 // Leaving ends the need for a member's story, and coming back may cover those that they're writing.
 pub fn State.set_departed(edit self, tx: Tx, id: Str, has_left: Bool) {
+  claim every place: Place { not @has_settled_call(place, tx.now) }
+
   if has_left { @departed.put(id, tx.now) } else { @departed.remove(id) }
-  for place in @latest_calls.keys_in(:all) {
-    if @departed.has(place.1) or @is_covered(place, tx.now) { @close_call(place, tx.now) }
+  places = @latest_calls.keys_in(:all)
+  for done, place in places {
+    invariant every i in 0..done { not @has_settled_call(places[i], tx.now) }
+    invariant every other: Place { @call_row(other) is none or places.has(other) }
+
+    if @has_settled_call(place, tx.now) { @close_call(place, tx.now) }
   }
+}
+
+fn State.has_settled_call(self, place: Place, now: Moment) -> Bool {
+  @has_open_call(place, now) and (@departed.has(place.1) or @is_covered(place, now))
 }
 
 fn account_in(originals: Members, id: Str) -> Account? {
@@ -96,6 +106,10 @@ pub fn State.set_exchange(edit self, desk: Desk, take changed: Exchange) {
 
 // A new opening day is still to come, so a call that's due after it hasn't run out of time.
 fn State.has_call_due_after(self, exchange_id: Str, moment: Moment) -> Bool {
+  claim result == any place: Place {
+    place.0 == exchange_id and @call_row(place)?.is_open(moment) == true
+  }
+
   @latest_calls.keys_in(:under(exchange_id))
     .any(place => { @latest_calls.get(place) is some(it) and it.is_open(moment) })
 }
@@ -128,16 +142,16 @@ pub fn State.fill_vacancy(
   writer_id: Str,
   due: Moment,
 ) {
-  @start_assignment(edit tx, (desk.exchange_id, recipient_id), writer_id, due)
+  place: Place = (desk.exchange_id, recipient_id)
+  @check_writer(place, writer_id, due, tx.now)
+  if @assignments.has(place) { fail calls.invalid("That request has a writer already.") }
+  @start_assignment(edit tx, place, writer_id, due)
 }
 
 // Makes this the request's only writer, in place of any that it had.
 fn State.make_writer(edit self, edit tx: Tx, place: Place, writer_id: Str, due: Moment) {
+  @check_writer(place, writer_id, due, tx.now)
   if @assignments.get(place) is some(replaced) {
-    if replaced.writer_id == writer_id {
-      fail calls.invalid("That writer has this request already.")
-    }
-
     letters.post(edit tx, replaced.writer_id, replaced.id, :replaced)
     @end_assignment(replaced.id, :replaced)
   }
@@ -145,11 +159,14 @@ fn State.make_writer(edit self, edit tx: Tx, place: Place, writer_id: Str, due: 
   @start_assignment(edit tx, place, writer_id, due)
 }
 
-fn State.start_assignment(edit self, edit tx: Tx, place: Place, writer_id: Str, due: Moment) {
+fn State.check_writer(self, place: Place, writer_id: Str, due: Moment, now: Moment) {
   (exchange_id, recipient_id) = place
+  if @assignments.get(place)?.writer_id == writer_id {
+    fail calls.invalid("That writer has this request already.")
+  }
+
   request = @request_at(place) else fail calls.not_found("That request has been withdrawn.")
   @check_undelivered(place)
-  if @assignments.has(place) { fail calls.invalid("That request has a writer already.") }
   if @departed.has(writer_id) or @departed.has(recipient_id) {
     fail calls.invalid("One of those two has left the circle.")
   }
@@ -162,8 +179,10 @@ fn State.start_assignment(edit self, edit tx: Tx, place: Place, writer_id: Str, 
 
   if @has_handed_back(writer_id, place) { fail calls.invalid("That writer has handed it back.") }
   if @is_barred(writer_id, place) { fail calls.invalid("That writer's story was sent back.") }
-  check_deadline(@exchange(exchange_id), due, tx.now)
+  check_deadline(@exchange(exchange_id), due, now)
+}
 
+fn State.start_assignment(edit self, edit tx: Tx, place: Place, writer_id: Str, due: Moment) {
   id = tx.new_id()
   if @handovers.has(id) { panic("a new id has never been used") }
   @assignments.insert(place, Assignment { id, writer_id, due })
@@ -207,21 +226,66 @@ fn State.check_undelivered(self, place: Place) {
 
 // Posts a call for each of these requests, and mails each member who could take any of them, once.
 pub fn State.post_calls(edit self, edit tx: Tx, desk: Desk, recipient_ids: [Text], due: Moment) {
-  for id in recipient_ids { @post_call(tx, desk, id, due) }
+  for id in recipient_ids {
+    // A call that this has posted is open, so it can't be posted over.
+    invariant every place: Place {
+      identical(@call_row(place), (old self).call_row(place))
+        or @call_row(place)?.is_open(tx.now) == true
+    }
+
+    @post_call(tx, desk, id, due)
+  }
+
   for id in @able_to_take(desk.exchange_id, recipient_ids, tx.now) {
     letters.post_appeal(edit tx, id, desk.exchange_id)
   }
 }
 
 fn State.able_to_take(self, exchange_id: Text, recipient_ids: [Text], now: Moment) -> List<Text> {
-  places: List<Place> = recipient_ids.map(id => (exchange_id, id))
-  topics = places.map(place => (place, @called_request(place).topic))
-  @entries.keys_in(:under(exchange_id)).map(place => place.1).filter(id => {
-    readiness = @readiness(id, exchange_id, now)
-    not @departed.has(id) and topics.any(((place, topic)) => {
-      readiness.obstacles(topic).is_empty() and @may_see_call(id, place, now)
-    })
-  })
+  claim result.all_distinct(it => it)
+  claim every id: Text {
+    result.has(id)
+      == (@departed.row(id) is none
+        and any it in recipient_ids { may_take(self, id, (exchange_id, it), now) })
+  }
+
+  topics = recipient_ids.map(id => @called_request((exchange_id, id)).topic)
+  members = @entries.keys_in(:under(exchange_id)).map(place => place.1)
+  prove members.all_distinct(it => it)
+  prove every id: Text {
+    members.has(id) == (@entry_row((exchange_id, id)) is not none)
+  }
+
+  members.filter(
+    id => not @departed.has(id) and @may_take_any(id, exchange_id, recipient_ids, topics, now)
+  )
+}
+
+// `topics` are those recipients', which are looked up once for the whole circle.
+fn State.may_take_any(
+  self,
+  member_id: Str,
+  exchange_id: Str,
+  recipient_ids: [Text],
+  topics: [Topic],
+  now: Moment,
+) -> Bool {
+  require topics.size == recipient_ids.size
+  claim if every i, id in recipient_ids {
+    @entry_row((exchange_id, id))?.request?.topic == topics[i]
+  } {
+    result == any id in recipient_ids { may_take(self, member_id, (exchange_id, id), now) }
+  }
+
+  readiness = @readiness(member_id, exchange_id, now)
+  for i, id in recipient_ids {
+    if readiness.obstacles(topics[i]).is_empty()
+        and @may_see_call(member_id, (exchange_id, id), now) {
+      return true
+    }
+  }
+
+  false
 }
 
 fn State.post_call(edit self, tx: Tx, desk: Desk, recipient_id: Str, due: Moment) {
@@ -248,14 +312,15 @@ pub fn State.withdraw_call(edit self, tx: Tx, desk: Desk, id: Str) {
 
 pub fn State.take_call(edit self, edit tx: Tx, id: Str) {
   member_id = copy tx.user_id
-  (place, call) = @latest_calls.find(it => it.id, id) else fail call_has_closed()
-  if not @may_see_call(member_id, place, tx.now) { fail call_has_closed() }
+  (place, call) = @visible_call(member_id, id, tx.now) else fail call_has_closed()
   obstacles = @readiness(member_id, place.0, tx.now).obstacles(@called_request(place).topic)
   if not obstacles.is_empty() {
     fail calls.invalid(obstacles.map(it => it.message).join(" "))
   }
 
+  spec before = self
   @make_writer(edit tx, place, member_id, call.due)
+  proof one_more_at_most(before, self, place, member_id)
 }
 
 fn State.close_call(edit self, place: Place, now: Moment) {
@@ -265,6 +330,8 @@ fn State.close_call(edit self, place: Place, now: Moment) {
 }
 
 fn State.is_covered(self, place: Place, now: Moment) -> Bool {
+  claim result == (@has_story(place) or board_spec.is_covered(self, place, now))
+
   @stories.has(place)
     or (@assignments.get(place) is some(it) and now < it.due and not @departed.has(it.writer_id))
 }

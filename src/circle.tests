@@ -11,7 +11,8 @@ import ./exchanges { Setup }
 import ./gifts { Gift, Version }
 import ./people { invited }
 import ./roles { Role }
-import ./volunteers { Notice }
+import ./state { Notice }
+import ./volunteers
 import ./writing { Commission, Manuscript }
 
 // Noon in UTC on that day of March 2027. Each scene starts on the morning of the 1st.

@@ -8,10 +8,12 @@ pub spec fn look_alike(a: State, b: State, user_id: Text, now: Moment) -> Bool {
     ..a,
     assignments: b.assignments,
     handovers: b.handovers,
+    latest_calls: b.latest_calls,
     stories: b.stories,
     returned_stories: b.returned_stories,
   })
     and (every place: Place { requests_look_alike(a, b, user_id, now, place) })
+    and (every place: Place { calls_look_alike(a, b, user_id, now, place) })
     and (every id: Text {
       if a.knows_handover(user_id, now, id) or b.knows_handover(user_id, now, id) {
         identical(a.handovers.row(id), b.handovers.row(id))
@@ -38,6 +40,20 @@ spec fn requests_look_alike(a: State, b: State, user_id: Text, now: Moment, plac
     identical(in_a, in_b) and a.has_story(place) == b.has_story(place)
   } else {
     not is_recipient or (in_a is none) == (in_b is none)
+  }
+}
+
+// The desk knows every call, and a recipient knows nothing of their own. Anyone else may know an
+// open call, and so that its story hasn't come. Hiding it from some of them keeps no secret, since
+// a writer can hand back and offer again.
+spec fn calls_look_alike(a: State, b: State, user_id: Text, now: Moment, place: Place) -> Bool {
+  (in_a, in_b) = (a.latest_calls.row(place), b.latest_calls.row(place))
+  is_open = (in_a is some(it) and it.closed_at is none and now < it.due)
+    or (in_b is some(it) and it.closed_at is none and now < it.due)
+  if a.seats.row((place.0, user_id)) is not none or (is_open and place.1 != user_id) {
+    identical(in_a, in_b) and a.has_story(place) == b.has_story(place)
+  } else {
+    true
   }
 }
 

@@ -81,6 +81,8 @@ pub fn suggest(writers: [Writer], need: Need) -> List<Writer> {
 pub data Readiness { willing: List<Text>, unfinished: Int, is_overdue: Bool }
 
 pub fn Readiness.obstacles(self, topic: Str) -> List<Obstacle> {
+  claim result.is_empty() == (@willing.has(topic) and not @is_overdue and @unfinished < 2)
+
   var found = List<Obstacle>()
   if not @willing.has(topic) { found.push(:unticked) }
   if @is_overdue { found.push(:overdue) }

@@ -10,6 +10,7 @@ import ./exchanges
 import ./first_round
 import ./gifts
 import ./state { State, look_alike }
+import ./volunteers
 import ./writing
 
 pub type Proof = ProofOnly<Bool>
@@ -46,6 +47,7 @@ pub fn overview(a: State, b: State, user: User, now: Now, id: Text) -> Proof fai
   proved require look_alike(a, b, user.id, now)
   claim result
 
+  proof state.same_calls(a, b, user, id, now)
   agree(a, b, db => exchanges.one(user, db, now, id))
 }
 
@@ -58,6 +60,8 @@ pub fn overviews(a: State, b: State, user: User, now: Now) -> Proof fails nothin
     if exchanges.overview(user, a, now, id, exchange) returns first {
       if exchanges.overview(user, b, now, id, exchange) returns second { identical(first, second) }
     }
+  } by {
+    state.same_calls(a, b, user, id, now)
   }
 
   agree(a, b, db => exchanges.list(user, db, now))
@@ -120,6 +124,14 @@ pub fn proposal(a: State, b: State, user: User, now: Now, id: Text, shuffle: Int
   }
 
   agree(a, b, db => first_round.proposal(user, db, now, id, shuffle))
+}
+
+pub fn open_calls(a: State, b: State, user: User, now: Now, id: Text) -> Proof fails nothing {
+  proved require look_alike(a, b, user.id, now)
+  claim result
+
+  proof state.same_notices(a, b, user, id, now)
+  agree(a, b, db => volunteers.open_calls(user, db, now, id))
 }
 
 // ## Mutations
@@ -237,6 +249,25 @@ pub fn moving_deadline(
   )
 }
 
+pub fn withdrawing_call(
+  a: State,
+  b: State,
+  user: User,
+  tx: Tx,
+  exchange_id: Text,
+  id: Text,
+) -> Proof fails nothing {
+  proved require tx.user_id == user.id, look_alike(a, b, user.id, tx.now)
+  claim result
+
+  stay_alike(
+    a,
+    b,
+    tx,
+    (db, own_tx) => desk.withdraw_call(user, edit db, edit own_tx, exchange_id, id),
+  )
+}
+
 // `now` is the time of the change, so it's never before `tx.now`.
 pub fn updating(
   a: State,
@@ -258,7 +289,7 @@ pub fn updating(
 }
 
 // For the rest, only the replies are compared. A seat rightly shows its holder more, and a new
-// assignment has a random id.
+// assignment or call has a random id.
 fn reply_alike<T, E>(a: State, b: State, tx: Tx, write: Write<T, E>) -> Proof {
   ((first, _), (second, _)) = (run(copy a, copy tx, write), run(copy b, copy tx, write))
   proof_only(identical(first, second))
@@ -311,7 +342,34 @@ pub fn assigning(
   )
 }
 
-// This leaves out a caller who is at that exchange's desk.
+pub fn taking_call(a: State, b: State, user: User, tx: Tx, id: Text) -> Proof fails nothing {
+  proved require tx.user_id == user.id, look_alike(a, b, user.id, tx.now)
+  claim result
+
+  proof state.same_taking(a, b, user, id, tx.now)
+  reply_alike(a, b, tx, (db, own_tx) => volunteers.take_call(edit db, edit own_tx, id))
+}
+
+pub fn calling_for(
+  a: State,
+  b: State,
+  user: User,
+  tx: Tx,
+  id: Text,
+  seen: Seen<board.Slot>,
+  due: Moment,
+) -> Proof fails nothing {
+  proved require tx.user_id == user.id, look_alike(a, b, user.id, tx.now)
+  claim result
+
+  if outcome(() => a.desk(user, id)) is :replied(seat) {
+    proof board.same_case(a, b, seat, seen.value.recipient_id, tx.now)
+  }
+
+  reply_alike(a, b, tx, (db, own_tx) => desk.call_for(user, edit db, edit own_tx, id, seen, due))
+}
+
+// These leave out a caller who is at that exchange's desk.
 pub fn accepting(
   a: State,
   b: State,
@@ -331,5 +389,26 @@ pub fn accepting(
     b,
     tx,
     (db, own_tx) => first_round.accept(user, edit db, edit own_tx, id, shuffle, seen, due),
+  )
+}
+
+pub fn calling_for_all(
+  a: State,
+  b: State,
+  user: User,
+  tx: Tx,
+  id: Text,
+  seen: Seen<List<board.Slot>>,
+  due: Moment,
+) -> Proof fails nothing {
+  proved require tx.user_id == user.id, look_alike(a, b, user.id, tx.now)
+  claim result
+
+  if a.seats.has((id, user.id)) { return proof_only(true) }
+  reply_alike(
+    a,
+    b,
+    tx,
+    (db, own_tx) => desk.call_for_all(user, edit db, edit own_tx, id, seen, due),
   )
 }

@@ -1,4 +1,4 @@
-// Lemmas for secrecy.stet: a walk finds the same rows in two states that look alike.
+// Lemmas, mostly for secrecy.stet: a walk finds the same rows in two states that look alike.
 part of state
 
 // If two states agree on the rows that a test picks, they list and count them alike.
@@ -52,6 +52,70 @@ pub proof fn same_own_rows(a: State, b: State, user: User, now: Moment) {
   same_handovers(a, b, row => row.1.writer_id == user.id)
 }
 
+pub proof fn same_calls(a: State, b: State, user: User, exchange_id: Text, now: Moment) {
+  require look_alike(a, b, user.id, now)
+  claim identical(
+    a.called_places(user.id, exchange_id, now),
+    b.called_places(user.id, exchange_id, now),
+  )
+
+  prove every place: Place {
+    sees_call(a, user.id, place, now) == sees_call(b, user.id, place, now)
+  }
+
+  same_members_sorted(
+    a.called_places(user.id, exchange_id, now),
+    b.called_places(user.id, exchange_id, now),
+    (x, y) => x < y,
+  )
+}
+
+proof fn same_readiness(a: State, b: State, user: User, exchange_id: Text, now: Moment) {
+  require look_alike(a, b, user.id, now)
+  claim identical(a.readiness(user.id, exchange_id, now), b.readiness(user.id, exchange_id, now))
+
+  same_assignments(a, b, row => row.1.writer_id == user.id)
+  count_same(
+    a.assigned_to(user.id),
+    ((place, _)) => place.0 == exchange_id and not a.stories.has(place),
+    ((place, _)) => place.0 == exchange_id and not b.stories.has(place),
+  )
+}
+
+pub proof fn same_notices(a: State, b: State, user: User, exchange_id: Text, now: Moment) {
+  require look_alike(a, b, user.id, now)
+  claim if a.notices(user, exchange_id, now) returns first {
+    if b.notices(user, exchange_id, now) returns second { identical(first, second) }
+  }
+
+  same_calls(a, b, user, exchange_id, now)
+  same_readiness(a, b, user, exchange_id, now)
+  prove every place in a.called_places(user.id, exchange_id, now) {
+    identical(a.call_row(place), b.call_row(place))
+  }
+}
+
+pub proof fn same_taking(a: State, b: State, user: User, id: Text, now: Moment) {
+  require look_alike(a, b, user.id, now)
+  claim if a.visible_call(user.id, id, now) returns first {
+    if b.visible_call(user.id, id, now) returns second { identical(first, second) }
+  }
+
+  claim if a.visible_call(user.id, id, now) returns some((place, _)) {
+    a.has_story(place) == b.has_story(place)
+      and sees_call(b, user.id, place, now)
+      and identical(a.readiness(user.id, place.0, now), b.readiness(user.id, place.0, now))
+  }
+
+  prove every place: Place {
+    sees_call(a, user.id, place, now) == sees_call(b, user.id, place, now)
+  }
+
+  if a.visible_call(user.id, id, now) is some((place, _)) {
+    same_readiness(a, b, user, place.0, now)
+  }
+}
+
 // Whether two states have the same rows, as far as this exchange's desk is concerned.
 pub spec fn desks_look_alike(a: State, b: State, exchange_id: Text) -> Bool {
   identical(a.entries, b.entries)
@@ -61,6 +125,7 @@ pub spec fn desks_look_alike(a: State, b: State, exchange_id: Text) -> Bool {
     and (every place: Place {
       if place.0 == exchange_id {
         identical(a.assignments.row(place), b.assignments.row(place))
+          and identical(a.latest_calls.row(place), b.latest_calls.row(place))
           and a.has_story(place) == b.has_story(place)
       }
     })
@@ -113,6 +178,10 @@ pub proof fn same_deadlines(a: State, b: State, exchange_id: Text) {
   } by {
     same_deadline(a, b, exchange_id, moment)
   }
+
+  claim every moment: Moment {
+    a.has_call_due_after(exchange_id, moment) == b.has_call_due_after(exchange_id, moment)
+  }
 }
 
 proof fn same_deadline(a: State, b: State, exchange_id: Text, moment: Moment) {
@@ -139,4 +208,43 @@ proof fn same_deadline(a: State, b: State, exchange_id: Text, moment: Moment) {
   }
 
   filter_same(places, it => a.is_due_after(it, moment), it => b.is_due_after(it, moment))
+}
+
+// A change to one request's writer adds one unfinished story at most.
+proof fn one_more_at_most(a: State, b: State, changed: Place, writer_id: Text) {
+  require identical(a.stories, b.stories)
+  require every place: Place {
+    place == changed or identical(a.assignments.row(place), b.assignments.row(place))
+  }
+
+  claim b.unfinished_count(changed.0, writer_id) <= a.unfinished_count(changed.0, writer_id) + 1
+
+  same_assignments(a, b, row => row.0 != changed and is_unfinished(a, changed.0, writer_id, row))
+  count_without(a, changed, row => is_unfinished(a, changed.0, writer_id, row))
+  count_without(b, changed, row => is_unfinished(a, changed.0, writer_id, row))
+  count_same(
+    b.assignments.entries(),
+    row => is_unfinished(a, changed.0, writer_id, row),
+    row => is_unfinished(b, changed.0, writer_id, row),
+  )
+}
+
+spec fn is_unfinished(
+  db: State,
+  exchange_id: Text,
+  writer_id: Text,
+  row: (Place, Assignment),
+) -> Bool {
+  row.0.0 == exchange_id and row.1.writer_id == writer_id and not db.has_story(row.0)
+}
+
+proof fn count_without(db: State, left_out: Place, picks: fn((Place, Assignment)) -> Bool) {
+  spec rows = db.assignments.entries()
+  claim 0 <= rows.count(picks) - rows.count(row => row.0 != left_out and picks(row)) <= 1
+
+  if rows.find_where(row => row.0 == left_out) is some(at) {
+    count_differs_at(rows, at, picks, row => row.0 != left_out and picks(row))
+  } else {
+    count_same(rows, picks, row => row.0 != left_out and picks(row))
+  }
 }

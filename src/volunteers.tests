@@ -11,6 +11,7 @@ import ./exchanges { Setup }
 import ./first_round
 import ./main { play }
 import ./people
+import ./state { Notice }
 import ./writing
 
 with scenarios
@@ -415,6 +416,9 @@ test "a call for all sends one letter each, and nobody takes a third unfinished 
     expect [copy circle.cy, copy circle.ann, copy circle.bo].map(it => it.notices().size)
       == [3, 2, 0]
     expect circle.board().uncalled.is_empty()
+
+    // Ids that counted up would begin alike, and Ann could see the gap where hers is.
+    expect Set.of(circle.cy.notices().map(it => Text(it.id.first_bytes(8)))).size == 3
 
     circle.cy.take_call(circle.open_call(flo))
     delivering_flos = circle.cy.delivering("The Attic")

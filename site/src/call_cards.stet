@@ -2,7 +2,8 @@
 import locale
 import widgets/dialog { Dialog }
 import widgets/toasts
-import ../../src/volunteers { Notice }
+import ../../src/state { Notice }
+import ../../src/volunteers
 import ./parts { TopicBadge, Wishes }
 
 pub view CallCards(exchange_id: Str, notices: [Notice]) {

@@ -1,0 +1,74 @@
+// Who may see and take a call for volunteers, in terms of the saved rows. Claims use these, and
+// they share no helper with the code that they judge.
+import ./board_spec { is_passed_over }
+import ./rows { Call, Place }
+import ./state { Notice, State }
+
+pub spec fn sees_call(db: State, member_id: Text, place: Place, now: Moment) -> Bool {
+  db.call_row(place) is some(call)
+    and call.closed_at is none
+    and now < call.due
+    and member_id != place.1
+    and not is_passed_over(db, place, member_id)
+}
+
+pub spec fn may_take(db: State, member_id: Text, place: Place, now: Moment) -> Bool {
+  sees_call(db, member_id, place, now)
+    and db.entry_row(place)?.request is some(request)
+    and db.entry_row((place.0, member_id)) is some(entry)
+    and entry.willing.has(request.topic)
+    and not has_overdue(db, place.0, member_id, now)
+    and db.unfinished_count(place.0, member_id) < 2
+}
+
+pub spec fn has_overdue(db: State, exchange_id: Text, member_id: Text, now: Moment) -> Bool {
+  any place: Place {
+    db.assignment_row(place) is some(it)
+      and place.0 == exchange_id
+      and it.writer_id == member_id
+      and it.due <= now
+      and not db.has_story(place)
+  }
+}
+
+// These are just the calls that the member may see.
+pub spec fn lists_calls(
+  db: State,
+  member_id: Text,
+  exchange_id: Text,
+  now: Moment,
+  notices: [Notice],
+) -> Bool {
+  (every it in notices {
+    any place: Place {
+      place.0 == exchange_id
+        and sees_call(db, member_id, place, now)
+        and is_notice_of(db, member_id, place, now, it)
+    }
+  })
+    and every place: Place {
+      if place.0 == exchange_id and sees_call(db, member_id, place, now) {
+        any it in notices { db.call_row(place)?.id == it.id }
+      }
+    }
+}
+
+// It has that request's call, topic and wishes, and nothing is in the way just if they may take it.
+pub spec fn is_notice_of(
+  db: State,
+  member_id: Text,
+  place: Place,
+  now: Moment,
+  notice: Notice,
+) -> Bool {
+  db.call_row(place) is some(call)
+    and db.entry_row(place)?.request is some(request)
+    and notice == Notice {
+      id: call.id,
+      topic: request.topic,
+      wishes: request.wishes,
+      due: call.due,
+      obstacles: notice.obstacles,
+    }
+    and notice.obstacles.is_empty() == may_take(db, member_id, place, now)
+}

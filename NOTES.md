@@ -1,13 +1,14 @@
 # Notes
 
 ## Open questions about the spec
-None.
+- Should a call show wishes that were written before the entry form warned of it? It does, so a moderator should read them for a name before posting.
+- Should anyone who joins be able to take a call at once? They can. That replaces an overdue writer and shows them the recipient's name, even if they then hand it back.
 
 ## Rules that always hold
 Who may see and do what:
 - A **visitor** can only join, sign in or reset a password. Anyone may join, even though an idle stranger is then suggested ahead of busier members.
 - A **member** sees every exchange, their own entry, their own assignments, the open calls that they may see, and from opening day the story that was written for them.
-- A **moderator** can also start an exchange, join the desk of one in which they have no request, and invite or disable members. Only those at an exchange's desk see its requests and who writes for whom, and only they change it, assign writers, set deadlines, and post or withdraw calls.
+- A **moderator** can also start an exchange, join the desk of one in which they have no request, and invite or disable members. Only those at an exchange's desk see its requests, apart from what a call shows, and who writes for whom. Only they change it, assign writers, set deadlines, and post or withdraw calls.
 - An **admin** is a moderator who also gives out roles. That shows them no more of any exchange.
 - Only its writer and its recipient may read a story, even after opening day. Once it's sent back, only its writer may.
 - Only moderators and admins are shown email addresses.

@@ -1,6 +1,6 @@
 # Story Exchange Rescue Desk
 
-A writing circle's gift exchange. Members ask for a story on a topic, and tick the topics that they'd write. A moderator assigns writers and deadlines, one by one or all at once, writers paste in their stories, and recipients read them on opening day. When a deadline passes, a writer hands a request back or a recipient sends a story back, the rescue desk lists who is uncovered, beside the willing substitutes, with the least busy first.
+A writing circle's gift exchange. Members ask for a story on a topic, and tick the topics that they'd write. A moderator assigns writers and deadlines, one by one or all at once, writers paste in their stories, and recipients read them on opening day. When a deadline passes, a writer hands a request back or a recipient sends a story back, the rescue desk lists who is uncovered, beside the willing substitutes, with the least busy first. The desk can draft one, or post a call for volunteers, which the first willing member takes.
 
 ## Starting it
 
@@ -18,14 +18,17 @@ The proofs take the store's word for its tables, and trust sign-in to say who is
 - A delivered story stays, and so does its writer, unless its recipient sends it back from opening day on. That ends its assignment, and its text is kept unchanged.
 - A writer whose story was sent back is never again assigned to that recipient in that exchange, and never again saves a story for them there.
 - Nobody is assigned their own request, a topic that they haven't ticked at the time, or a request that they've handed back and not offered to take again. A request with a different topic counts as a new one. Nobody who has left is assigned, or given a writer.
-- Only those at an exchange's desk change it, assign writers or set deadlines, and only while they're moderators. Only its own writer hands a request back, or offers again.
+- Only those at an exchange's desk change it, assign writers, set deadlines or post calls, and only while they're moderators. Only its own writer hands a request back, or offers again.
+- Anyone else only becomes a writer by taking an open call for themselves, with its deadline, which closes it. They can't be its present writer or have a story overdue in that exchange, and are left with two unfinished there at most.
+- A call only changes by closing, and isn't opened again. A new one has another id than the one that it follows, which is checked on every call.
+- No change leaves a call open once it has covered, changed or withdrawn its request, or disabled its recipient. Otherwise only the desk closes one early.
 - An assignment that ends leaves a record of its request and writer, which is never removed or made up, and its id is never active again. That a new id is unused is checked on every call.
-- A new deadline or opening day is in the future. No change puts an unfinished story's deadline after an opening day that's still to come, whichever of the two it moves.
+- A new deadline or opening day is in the future. No change puts the deadline of an unfinished story or an open call after an opening day that's still to come, whichever of the two it moves.
 - Only a moderator joins a desk, nobody leaves one, and nobody there has a request in that exchange.
 - Only a member changes their own entry, and a request doesn't change while it has a writer.
 - An exchange that has opened stays open.
 
-A recipient can't have two active writers, because assignments are stored by recipient.
+A recipient can't have two active writers or two open calls, because both are stored by recipient.
 
 **Stories reach the right person** (src/access.stet, changes.stet, writing.stet and gifts.stet):
 - A delivery is accepted only when it names an assignment that's still active and is the caller's. The text that was sent is then saved for that assignment's recipient.
@@ -38,9 +41,14 @@ A recipient can't have two active writers, because assignments are stored by rec
 - A request's suggestions are all the present members who ticked its topic, except its recipient, its writer, any whose story for it was sent back, and any who handed it back and haven't offered again. Each has their true count of unfinished assignments, and the fewest come first.
 - An uncovered request's shortlist follows the same rules, and only leaves someone out for three who are no busier.
 
-**Replies don't give away a story or its writer** (src/secrecy.stet). src/knowledge.stet says what each person may know. Before opening day, a recipient only knows whether they have a writer, and a desk never knows what's in a story. Nor does a recipient who has sent it back.
-- No reply or refusal from the exports in desk, entries, exchanges, first_round, gifts and writing depends on anything else about assignments, former writers or stories, even a refusal to send one back. That leaves out accepting a match at one's own desk.
-- Nor does a write move such a secret to where its caller could read it. That leaves out starting an exchange, joining a desk, assigning and accepting a match.
+**Calls reach the right members** (src/volunteers.stet and changes.stet, in the terms of src/call_spec.stet):
+- A member's list has just the open calls that they may see. Each has its request's topic and wishes, its deadline and its id, and shows something in the way just if they can't take it. The soonest come first, and ties go by what's shown.
+- A call is only taken by someone who may take it, even if they sit at the desk. It's then theirs, and closed, and they have two unfinished stories there at most. One that's closed, hidden or unknown gets "That call has closed".
+- The members who are picked for a posting's letter are just those who could take one of its calls, each once, so nobody is picked for their own. Sending the letters is only tested.
+
+**Replies don't give away a story, its writer or a call for it** (src/secrecy.stet). src/knowledge.stet says what each person may know. Before opening day, a recipient only knows whether they have a writer, and a desk never knows what's in a story. Nor does a recipient who has sent it back. A recipient never knows of a call for their own request.
+- No reply or refusal from the exports in desk, entries, exchanges, first_round, gifts, volunteers and writing depends on anything else about assignments, former writers, calls or stories, even a count or a refusal. That leaves out accepting a match or calling for all at one's own desk.
+- Nor does a write move such a secret to where its caller could read it. That leaves out starting an exchange, joining a desk, assigning, accepting a match, and posting or taking a call.
 - An export that's added later needs its own lines there. Timing and mail aren't covered, and nor is what someone can work out for themselves, as in a circle of two.
 
 ## What's checked at run time
@@ -49,22 +57,22 @@ A recipient can't have two active writers, because assignments are stored by rec
 - A new release tests the rows that it finds for three things: no ended assignment is active, each story has its recipient's name and a writer, and nobody is writing for a recipient who sent their story back. The other rules only judge new changes.
 
 ## What's only tested
-- That any other fair request is accepted. src/model.tests plays generated histories on the server and on a plain model. It also compares why each request is uncovered, how ties are broken, and the other counts.
-- That the whole running server keeps the secrets, on every route. src/gifts.tests plays scenes twice with different secrets, and compares the replies. They include a writer who steps in, is replaced, hands back, leaves or is matched, and a recipient who runs another exchange.
-- That other members can't read a request unless they're at its desk or writing it.
+- That any other fair request is accepted, such as taking a call. src/model.tests plays generated histories on the server and on a plain model. It also compares why each request is uncovered, how ties are broken, the other counts, what "Call for all" posts, what the desk says of a call, and what's in a volunteer's way.
+- That the whole running server keeps the secrets, on every route. src/gifts.tests plays scenes twice with different secrets, and compares the replies. They include a writer who steps in, is replaced, hands back, leaves or is matched, a call that's posted, taken or unanswered, and a recipient who runs another exchange.
+- That other members can't read a request unless they're at its desk or writing it, apart from what a call shows. That a call's id is random, and that a card counts the calls that its member sees.
 - That the desk shows an address beside just the shared names, and that members are shown none. src/namesakes.tests draws names, and reads each of the desk's screens and dialogs.
 - That "Run by" names just those who can open the desk, through generated changes of role and account.
 - That matching everyone at once covers as many requests as can be. It's compared with a search of every pairing, in small circles.
-- That the desk and matching stay within the server's limits for 2,500 members. Their time still grows with the square of the circle.
+- That the desk, matching and calls stay within the server's limits for 2,500 members and 500 calls. Their time still grows with the square of the circle.
 - That a decision or a revision from an out-of-date screen is refused. Also races, lost replies, crashes, restarts, and the largest story.
 - Accounts, mail, the rules on topics and withdrawing, and everything that the page shows.
 
 The rules are about accounts, so someone who has two can ask for a story with one, and sit at the desk with the other. Whoever can read the server's disk can read everything.
 
 ## Reading the code
-Start with src/rows.stet and src/state.stet, which are what's saved. The State's main parts are rules.stet, access.stet for who sees what, and changes.stet. src/board.stet works out what the desk shows, and src/rescue.stet ranks substitutes. The State has a copy of each account's address and role, so that a query needs nothing else. The files that src/routes.stet lists export what the screens in site/src/ call. board_spec.stet, knowledge.stet, secrecy.stet and the two files of lemmas are only for proofs.
+Start with src/rows.stet and src/state.stet, which are what's saved. The State's main parts are rules.stet, access.stet for who sees what, and changes.stet. src/board.stet works out what the desk shows, and src/rescue.stet ranks substitutes. The State has a copy of each account's address and role, so that a query needs nothing else. The files that src/routes.stet lists export what the screens in site/src/ call. board_spec.stet, call_spec.stet, knowledge.stet, secrecy.stet and the two files of lemmas are only for proofs.
 
-The page uses Stet's look, data tables, dialogs, menus, toasts, MultiSelect, avatars and icons. It leaves out widgets/tabs, since each of the desk's sections has an address and so is a link. Members tick topics with checkboxes and not a MultiSelect, and substitutes are radio buttons and not a combobox, so that every choice and its rank is in view.
+The page uses Stet's look, data tables, dialogs, menus, toasts, MultiSelect, avatars and icons. It leaves out widgets/tabs, since each of the desk's sections has an address and so is a link. Members tick topics with checkboxes and not a MultiSelect, and substitutes are radio buttons and not a combobox, so that every choice and its rank is in view. Calls are cards and not a data table, since their wishes are paragraphs to read.
 
 ## Putting it online
 Stet's pages are experimental, and `stet doc KNOWN.pages` lists their known bugs.

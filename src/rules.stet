@@ -88,9 +88,12 @@ pub State is saved_state.Stored {
     )
     proved require kept_by_desk
 
-    have_room = assignments.all_changes(before.assignments, (place, _, next) => {
+    are_drafted = assignments.all_changes(before.assignments, (place, _, next) => {
+      next is none or (is_moderator and seats.has((place.0, tx.user_id)))
+    })
+
+    have_room = are_drafted or assignments.all_changes(before.assignments, (place, _, next) => {
       next is none
-        or (is_moderator and seats.has((place.0, tx.user_id)))
         or (not before.readiness(tx.user_id, place.0, tx.now).is_overdue
           and after.readiness(tx.user_id, place.0, tx.now).unfinished <= 2)
     })

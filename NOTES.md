@@ -1,8 +1,7 @@
 # Notes
 
 ## Open questions about the spec
-- Should a call show wishes that were written before the entry form warned of it? It does, so a moderator should read them for a name before posting.
-- Should anyone who joins be able to take a call at once? They can. That replaces an overdue writer and shows them the recipient's name, even if they then hand it back.
+None.
 
 ## Rules that always hold
 Who may see and do what:
@@ -43,12 +42,20 @@ Requests:
 - Only a member can change their own request and ticks.
 - A request doesn't change, and isn't withdrawn, while it has a writer.
 
+Topics:
+- Only a moderator at its desk renames an exchange's topic, and only before opening day.
+- A renamed topic is the same topic, so nobody has to enter again. Every request, tick, hand-back and call stays with it, and none passes to a topic that later takes its old name.
+- No two topics in an exchange share a name, capitals aside.
+
 ## Other rules that a user would notice
 - Opening day begins at a date and time that the moderator picks. It's the same instant for everyone, and is shown in each person's time zone. So are deadlines.
 - An unfinished story for someone who has left still holds up an earlier opening day. A moderator has to enable them, move its deadline, and disable them again. If they're a moderator or an admin, only an admin can.
 - "Run by" names those at the desk who are enabled and are still moderators or admins. If there are none, the exchange's page and its card say "Nobody is running this exchange". Any moderator with no request in it may join the desk, and if there's no such moderator, an admin has to appoint one.
 - Names needn't be unique. The desk shows an address beside a name that any other account has, capitals aside, even an account that's disabled, only invited or not in that exchange. It does so too for a name with both "(" and "@" in it, which could pass for another's name and address. "Run by" is for everyone, so it never has addresses.
-- An exchange has 1 to 40 topics. One that someone has asked for or ticked can't be removed.
+- An exchange has 1 to 40 topics. One that someone has asked for or ticked can't be removed. Adding a removed topic's last name again brings that topic back, with any hand-backs on it.
+- Any topic can be renamed in Settings, to 1 to 40 characters once trimmed. It keeps its place, and its new name shows wherever the old one did, in that exchange only. Wishes, guidelines and stories keep their own words, and nobody is mailed.
+- A rename is refused if that topic has been renamed or removed since the moderator began, even if it has its name back by then. A change to any other topic doesn't stop it.
+- An entry form that's open during a rename keeps its choices, under the new name.
 - Each entry has at least one tick and at most one request. Someone with no request is in reserve.
 - If a request is locked or a topic is removed while a member's entry form is open, their changes to that part are dropped, and the rest can still be saved.
 - Unticking a topic doesn't end an assignment on it. A writer can't withdraw while they have an unfinished one.
@@ -65,8 +72,9 @@ Requests:
 - A disabled member isn't listed or suggested, and their undelivered assignments are uncovered at once. Enabling them undoes that.
 - "Match them up" proposes one request for each member who has asked for a story and has never had an assignment, covering as many as it can. It leaves the reserve alone, and nothing is saved until a moderator accepts.
 - "Call for all" posts a call for each request under "In need of rescue" that has none, with one deadline. It's refused, and posts nothing, if those aren't the requests that the screen showed. A request that has never had a writer only gets a call by itself.
-- A call shows its topic, wishes and deadline, and the entry form warns of that. Calls are listed by deadline, and then by topic and wishes, since the order of posting would hint at whose they are. Members with no entry see them too, and so does the desk.
+- A call shows its topic, wishes and deadline, and the entry form warns of that. It shows the wishes whenever they were written, even before there was a warning. Calls are listed by deadline, and then by topic and wishes, since the order of posting would hint at whose they are. Members with no entry see them too, and so does the desk.
 - To take a call, a member has to have ticked its topic, and confirms first. The page lists all that's in the way. They become its writer with the call's deadline, and both writers are mailed as if the desk had done it.
+- A newcomer may take a call at once, though that replaces an overdue writer and shows them the recipient's name. A circle that minds can allow only invitations.
 - An unfinished or overdue story for someone who has left still counts against taking a call.
 - Enabling a writer who still has time covers their request, and so closes its call. Moving the deadline of a writer who has left doesn't.
 - The desk says that a request's last call went unanswered if its deadline came while it was open. It says so whenever that request is uncovered, until there's a new call or its recipient asks for another topic.

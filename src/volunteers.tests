@@ -634,3 +634,20 @@ test "the entry form warns that wishes may be shown in a call" with test_tabs {
       .contains("other members will see your topic and this note, without your name")
   })
 }
+
+test "the desk fits a phone, with a call that's open and one that went unanswered" with test_tabs {
+  play(() => {
+    circle = bo_is_overdue()
+    _ = circle.call_for(circle.ann)
+    tab = circle.mo.client.open_tab("/exchanges/{circle.id}/desk")
+    tab.resize(390, 800)
+    for (day, line) in [(11, "is open until"), (16, "went unanswered")] {
+      move_clock(march(day) + 1h - Clock.now())
+      tab.reload()
+      expect tab.has_text(css(".case .call"), line)
+      expect not tab.overflows_horizontally(css("html, .case"))
+      button = tab.bounding_box("Assign Cy to Ann")
+      expect 0.0 <= button.x and button.x + button.width <= 390.0
+    }
+  })
+}

@@ -5,8 +5,11 @@ pub type Title = Text
 
 pub type Note = Text where it.char_count() <= 2_000, "Keep this to 2,000 characters."
 
-pub type Topic = Text
+pub type TopicName = Text
   where not it.is_blank() and it.char_count() <= 40, "Keep each topic to 40 characters."
+
+// This often reads like the topic's name, but stays when that changes, so never show it.
+pub type TopicId = Text where not it.is_blank(), "Choose a topic."
 
 pub type Prose = Text
   where not it.is_blank() and it.char_count() <= 150_000,

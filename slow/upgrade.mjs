@@ -24,7 +24,7 @@ await play(async mo => {
   await stop();
   await start(process.argv[2]);
   const after = await mo("desk/survey", { exchange_id });
-  assert.deepEqual([after.cases, after.writers], [before.cases, before.writers]);
+  assert.deepEqual([after.cases, after.writers], [before.cases.map(it => ({ ...it, topic_name: "Ghosts" })), before.writers]);
   assert.equal(after.cases[0].recipient, "Ann (ann@example.com)");
   assert.deepEqual((await ann("exchanges/one", { id: exchange_id })).moderators, ["Admin", "Max"]);
 

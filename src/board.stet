@@ -3,6 +3,7 @@
 part board_lemmas
 
 import unicode
+import ../share/texts { TopicId }
 import ./board_spec {
   could_step_in, has_true_need, has_true_shortlist, has_true_standing, is_full_ranking, is_ranked,
   is_roster, lists_everyone, passes_over,
@@ -15,7 +16,7 @@ const shortlist_size = 3
 
 // All that a moderator's decision about a request depends on. The page passes it back, and the
 // decision is refused if any of it has changed.
-pub data Slot { recipient_id: Text, topic: Text, assignment_id: Text?, due: Moment? }
+pub data Slot { recipient_id: Text, topic: TopicId, assignment_id: Text?, due: Moment? }
 
 pub data FormerWriter { id: Text, name: Text, reason: HandoverReason }
 
@@ -26,6 +27,7 @@ pub type LastCall = open(id: Text, due: Moment) | unanswered(due: Moment)
 pub data Case {
   slot: Slot,
   recipient: Text,
+  topic_name: Text,
   wishes: Text,
   standing: Standing,
   writer_id: Text?,
@@ -166,6 +168,7 @@ pub fn case_of(db: State, desk: Desk, recipient_id: Str, now: Moment) -> Case? {
       due: assignment?.due,
     },
     recipient: db.desk_name(desk, recipient_id),
+    topic_name: desk.exchange.topic_name(file.request.topic),
     wishes: file.request.wishes,
     standing: rescue.standing(progress, file.handovers.last()?.reason, now),
     writer_id: assignment?.writer_id,

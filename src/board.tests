@@ -5,6 +5,7 @@ test "a desk's shortlists take no more memory when many writers are willing" {
   cases = writers.map(it => Case {
     slot: Slot { recipient_id: it.id, topic: "Ghosts", assignment_id: none, due: none },
     recipient: "",
+    topic_name: "Ghosts",
     wishes: "",
     standing: :unassigned,
     writer_id: none,

@@ -63,12 +63,19 @@ pub spec fn is_notice_of(
 ) -> Bool {
   db.call_row(place) is some(call)
     and db.entry_row(place)?.request is some(request)
+    and is_topic_name(db, place.0, request.topic, notice.topic)
     and notice == Notice {
       id: call.id,
-      topic: request.topic,
+      topic: notice.topic,
       wishes: request.wishes,
       due: call.due,
       obstacles: notice.obstacles,
     }
     and notice.obstacles.is_empty() == may_take(db, member_id, place, now)
+}
+
+pub spec fn is_topic_name(db: State, exchange_id: Text, id: Text, name: Text) -> Bool {
+  db.exchanges.row(exchange_id) is some(exchange)
+    and ((any it in exchange.topics.listed { it.id == id and it.name == name })
+      or any it in exchange.topics.removed { it.id == id and it.name == name })
 }

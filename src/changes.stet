@@ -174,7 +174,7 @@ fn State.check_writer(self, place: Place, writer_id: Str, due: Moment, now: Mome
   if writer_id == recipient_id { fail calls.invalid("Nobody can write their own story.") }
   if not (@entries.get((exchange_id, writer_id)) is some(entry)
       and entry.willing.has(request.topic)) {
-    fail calls.invalid("That writer hasn't ticked “{request.topic}”.")
+    fail calls.invalid("That writer hasn't ticked “{@topic_name(exchange_id, request.topic)}”.")
   }
 
   if @has_handed_back(writer_id, place) { fail calls.invalid("That writer has handed it back.") }
@@ -267,7 +267,7 @@ fn State.may_take_any(
   member_id: Str,
   exchange_id: Str,
   recipient_ids: [Text],
-  topics: [Topic],
+  topics: [TopicId],
   now: Moment,
 ) -> Bool {
   require topics.size == recipient_ids.size

@@ -2,7 +2,7 @@
 import calls { Edit, ExportCall, Seen }
 import time
 import server/scenarios { TestClient }
-import ../share/texts { Title, Topic }
+import ../share/texts { Title, TopicId }
 import ./account { UserName }
 import ./board { Board, Case }
 import ./desk
@@ -29,11 +29,11 @@ pub fn spring() -> Setup {
   }
 }
 
-pub fn asking(topic: Topic, willing: List<Topic>) -> Entry {
+pub fn asking(topic: TopicId, willing: List<TopicId>) -> Entry {
   Entry { request: Request { topic, wishes: "Something with {topic}, please." }, willing }
 }
 
-pub fn offering(willing: List<Topic>) -> Entry { Entry { willing } }
+pub fn offering(willing: List<TopicId>) -> Entry { Entry { willing } }
 
 // Someone who is signed in, and the exchange that they act in.
 pub data Player { client: TestClient, id: Text, exchange_id: Text }

@@ -1,14 +1,14 @@
 // A member's entry: the story that they ask for, and the topics that they're willing to write.
 import calls { Edit, Seen }
 import server/backend { Tx, User }
-import ../share/texts { Note, Topic }
+import ../share/texts { Note, TopicId }
 import ./rows { Exchange }
 import ./state { State }
 
 // These are what a member fills in. The saved rows have types of their own, so that a field that's
 // added to one of those can't be set from a browser.
-pub data Request { topic: Topic, wishes: Note }
-pub data Entry { request: Request? = none, willing: List<Topic> = [] }
+pub data Request { topic: TopicId, wishes: Note }
+pub data Entry { request: Request? = none, willing: List<TopicId> = [] }
 
 // This is blank for someone who hasn't entered.
 export query mine(user: User, db: State, exchange_id: Text) -> Entry {
@@ -49,12 +49,14 @@ fn checked(entry: Entry, exchange: Exchange) -> rows.Entry {
   request = entry.request.map(it => rows.Request { topic: it.topic, wishes: it.wishes })
   sent = rows.Entry { request, willing: entry.willing }
   if sent.topics().first_where(topic => not exchange.topics.has(topic)) is some(unknown) {
-    fail calls.invalid("“{unknown}” isn't one of this exchange's topics.")
+    name = exchange.topics.name_of(unknown) else unknown
+    fail calls.invalid("“{name}” isn't one of this exchange's topics.")
   }
 
   if sent.willing.is_empty() {
     fail calls.invalid("Tick at least one topic that you're willing to write.")
   }
 
-  rows.Entry { request, willing: exchange.topics.filter(it => sent.willing.has(it)) }
+  willing = exchange.topics.listed.map(it => it.id).filter(id => sent.willing.has(id))
+  rows.Entry { request, willing }
 }

@@ -6,6 +6,7 @@ import ./desk
 import ./exchanges { Setup }
 import ./main { play }
 import ./people { invited }
+import ./topics { Topics }
 import ./writing
 
 with scenarios
@@ -14,7 +15,7 @@ test "an entry needs a tick, and may only use the exchange's topics" {
   exchange = Exchange {
     title: "A",
     guidelines: "",
-    topics: ["Ghosts", "Heists"],
+    topics: Topics {}.relisted(["Ghosts", "Heists"]),
     opens_at: march(2),
   }
 
@@ -241,7 +242,7 @@ fn make_happen(event: Event, tab: BrowserTab, mo: TestClient, ann: Player, bo: P
 // A request that the form has no fields for stays as it was saved.
 fn shown_entry(tab: BrowserTab, saved: Entry) -> Entry {
   ticked = tab.texts(css(".ticks label")).filter(it => tab.is_checked(it))
-  willing = ticked.filter_map(it => Topic.of(it))
+  willing = ticked.filter_map(it => TopicId.of(it))
   if not tab.is_visible("I'd like a story") { return Entry { ..saved, willing } }
   if not tab.is_checked("I'd like a story") { return Entry { willing } }
   request = Request { topic: tab.value("Topic"), wishes: tab.value("A note for your writer") }

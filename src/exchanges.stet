@@ -2,21 +2,25 @@
 import calls { Edit }
 import unicode
 import server/backend { Now, Staff, Tx, User }
-import ../share/texts { Note, Title, Topic }
+import ../share/texts { Note, Title, TopicId, TopicName }
 import ./account
 import ./gifts { GiftStatus }
 import ./rows { Exchange }
 import ./state { Desk, DeskAccess, State }
+import ./topics { Topics }
 
 const max_topics = 40
 
-// What a moderator fills in.
+// What a moderator fills in. `topics` are names.
 pub data Setup { title: Title, guidelines: Note, topics: List<Text>, opens_at: Moment }
+
+pub data Topic { key id: TopicId, name: Text }
 
 // An exchange, and how things stand in it for the caller.
 pub data Overview {
   key id: Text,
   setup: Setup,
+  topics: List<Topic>,
   has_opened: Bool,
   moderators: List<Text>,  // those who can run it today, who may be nobody
   desk: DeskAccess,
@@ -40,6 +44,7 @@ pub fn overview(user: User, db: State, now: Moment, id: Str, exchange: Exchange)
   Overview {
     id,
     setup: setup_of(exchange),
+    topics: exchange.topics.listed.map(it => Topic { id: it.id, name: it.name }),
     has_opened: exchange.has_opened(now),
     moderators: db.runner_ids(id).map(it => account.name_of(db, it)),
     desk: db.desk_access(user, id),
@@ -52,7 +57,7 @@ pub fn overview(user: User, db: State, now: Moment, id: Str, exchange: Exchange)
 // Whoever starts an exchange runs it. Returns its id.
 export mutation start(_: Staff, edit db: State, edit tx: Tx, setup: Setup) -> Text {
   id = tx.new_id()
-  db.exchanges.insert(id, checked(setup, tx.now))
+  db.exchanges.insert(id, checked(setup, Topics {}, tx.now))
   db.take_seat(tx, id)
   id
 }
@@ -69,7 +74,7 @@ export mutation update(
     fail calls.invalid("This exchange has opened, so it can't be changed.")
   }
 
-  changed = checked(change.over(setup_of(desk.exchange)), now)
+  changed = checked(change.over(setup_of(desk.exchange)), desk.exchange.topics, now)
   check_topics_in_use(db, desk, changed)
   db.set_exchange(desk, changed)
   setup_of(changed)
@@ -82,19 +87,19 @@ export mutation join_desk(_: Staff, edit db: State, edit tx: Tx, id: Text) {
 
 fn setup_of(exchange: Exchange) -> Setup {
   Exchange { title, guidelines, topics, opens_at } = exchange
-  Setup { title, guidelines, topics: topics.map(topic => Text(topic)), opens_at }
+  Setup { title, guidelines, topics: topics.listed.map(it => Text(it.name)), opens_at }
 }
 
-fn checked(setup: Setup, now: Moment) -> Exchange {
+fn checked(setup: Setup, so_far: Topics, now: Moment) -> Exchange {
   Setup { title, guidelines, topics, opens_at } = setup
   if opens_at <= now {
     fail calls.invalid("Choose an opening day that's still to come.", field: "opens_at")
   }
 
-  Exchange { title, guidelines, topics: checked_topics(topics), opens_at }
+  Exchange { title, guidelines, topics: so_far.relisted(checked_topics(topics)), opens_at }
 }
 
-fn checked_topics(topics: [Text]) -> List<Topic> {
+fn checked_topics(topics: [Text]) -> List<TopicName> {
   if topics.is_empty() or topics.size > max_topics {
     fail calls.invalid("List from 1 to {max_topics} topics.", field: "topics")
   }
@@ -107,7 +112,7 @@ fn checked_topics(topics: [Text]) -> List<Topic> {
   }
 
   topics.map(topic => {
-    Topic.of(unicode.trim(topic))
+    TopicName.of(unicode.trim(topic))
       else fail calls.invalid("Give each topic 1 to 40 characters.", field: "topics")
   })
 }
@@ -115,7 +120,8 @@ fn checked_topics(topics: [Text]) -> List<Topic> {
 fn check_topics_in_use(db: State, desk: Desk, changed: Exchange) {
   for topic in db.all_entries(desk).flat_map(((_, entry)) => entry.topics()) {
     if not changed.topics.has(topic) {
-      fail calls.invalid("Someone has chosen “{topic}”, so it has to stay.", field: "topics")
+      name = desk.exchange.topic_name(topic)
+      fail calls.invalid("Someone has chosen “{name}”, so it has to stay.", field: "topics")
     }
   }
 }

@@ -18,7 +18,7 @@ test "only a moderator can start an exchange, and only members see it" with scen
 }
 
 test "an exchange needs an opening day that's still to come, and topics that differ" {
-  expect checked(spring(), march(20)) fails e and e.message.contains("still to come")
+  expect checked(spring(), Topics {}, march(20)) fails e and e.message.contains("still to come")
   expect checked_topics([]) fails e and e.message == "List from 1 to 40 topics."
   expect checked_topics(["Ghosts", "ghosts "]) fails e and e.message.contains("is listed twice")
   expect checked_topics(["a".repeat(41)]) fails e and e.message.contains("1 to 40 characters")

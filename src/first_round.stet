@@ -6,7 +6,7 @@ import ./board { Board, Slot }
 import ./matching
 import ./state { State }
 
-pub data Pair { slot: Slot, recipient: Text, writer_id: Text, writer: Text }
+pub data Pair { slot: Slot, recipient: Text, topic_name: Text, writer_id: Text, writer: Text }
 
 // Pairs the requests that have never had a writer with the members who have never had an
 // assignment. The page picks `shuffle` at random, so that nobody can work out their writer from the
@@ -35,6 +35,7 @@ fn pair_off(survey: Board, shuffle: Int) -> List<Pair> {
     pairs.push(Pair {
       slot: case.slot,
       recipient: case.recipient,
+      topic_name: case.topic_name,
       writer_id: writer.id,
       writer: writer.name,
     })

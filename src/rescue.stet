@@ -1,4 +1,5 @@
-// Who will be left without a story, and who could step in. These rules work on plain values.
+// Who will be left without a story, and who could step in. These rules work on plain values,
+// and know topics by their ids.
 import ../share/obstacles { Obstacle }
 import ./rows { HandoverReason }
 

@@ -1,6 +1,7 @@
 // The rows that the server saves. state.stet has their tables.
 import server/store
-import ../share/texts { Note, Prose, Title, Topic }
+import ../share/texts { Note, Prose, Title, TopicId }
+import ./topics { Topics }
 
 // An exchange's id, and then a member's.
 pub type Place = (Text, Text)
@@ -8,20 +9,25 @@ pub type Place = (Text, Text)
 // A copy of what the screens need from someone's account. `role` is a rank.
 pub data Account { email: Text, role: Int }
 
-pub data Exchange { title: Title, guidelines: Note, topics: List<Topic>, opens_at: Moment }
+pub data Exchange { title: Title, guidelines: Note, topics: Topics, opens_at: Moment }
 
 pub fn Exchange.has_opened(self, now: Moment) -> Bool { @opens_at <= now }
+
+// The name of a topic that someone has asked for or ticked.
+pub fn Exchange.topic_name(self, id: Str) -> Text {
+  @topics.name_of(id) else panic("a topic that has been chosen stays")
+}
 
 // A moderator's place at an exchange's desk, from which they see who writes for whom.
 pub data Seat { taken_at: Moment }
 
-pub data Request { topic: Topic, wishes: Note }
+pub data Request { topic: TopicId, wishes: Note }
 
 // Someone with no request only offers to write.
-pub data Entry { request: Request? = none, willing: List<Topic> = [] }
+pub data Entry { request: Request? = none, willing: List<TopicId> = [] }
 
 // Every topic that the entry names.
-pub fn Entry.topics(self) -> List<Topic> {
+pub fn Entry.topics(self) -> List<TopicId> {
   var named = @willing
   if @request is some(request) { named.push(request.topic) }
   named
@@ -46,7 +52,7 @@ pub type HandoverReason = replaced | handed_back | offered_again | sent_back
 
 // What's left of an assignment that ended. Its recipient may then ask for another topic, which
 // makes a new request. A row with no topic is from an earlier release, and stands for any.
-pub data Handover { place: Place, writer_id: Text, reason: HandoverReason, topic: Topic? = none }
+pub data Handover { place: Place, writer_id: Text, reason: HandoverReason, topic: TopicId? = none }
 
 pub data HandoverIndexes { place: store.Index<Place>, writer: store.Index<Text> }
 

@@ -15,7 +15,7 @@ import server/private_rows { Private }
 import server/saved_state { Tx }
 import server/store
 import ../share/obstacles { Obstacle }
-import ../share/texts { Topic }
+import ../share/texts { TopicId }
 import ./board_spec
 import ./call_spec { has_overdue, is_notice_of, lists_calls, may_take, sees_call }
 import ./letters

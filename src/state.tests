@@ -1,8 +1,8 @@
 // These tests break each rule in rules.stet on purpose. The mutations never do, so nothing else
 // would notice if a rule were weakened or removed. Each names the rule that it expects, so that
 // another can't stand in for it.
-import ../share/texts { Topic }
 import ./circle { march }
+import ./topics { Topics }
 
 const anns: Place = ("spring", "ann")
 const cys: Place = ("spring", "cy")
@@ -12,13 +12,13 @@ fn sample_exchange(opening_day: Int = 20) -> Exchange {
   Exchange {
     title: "Spring",
     guidelines: "",
-    topics: ["Ghosts", "Heists"],
+    topics: Topics {}.relisted(["Ghosts", "Heists"]),
     opens_at: march(opening_day),
   }
 }
 
 // The entry of someone who asks for this topic, and ticks no other.
-fn fan_of(topic: Topic) -> Entry {
+fn fan_of(topic: TopicId) -> Entry {
   Entry { request: Request { topic, wishes: "" }, willing: [topic] }
 }
 

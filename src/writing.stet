@@ -50,10 +50,11 @@ export query mine(user: User, db: State, now: Now) -> List<Commission> {
       :to_write
     }
 
+    exchange = db.exchange(own.place.0)
     brief = Brief {
-      topic: own.request.topic,
+      topic: exchange.topic_name(own.request.topic),
       wishes: own.request.wishes,
-      guidelines: db.exchange(own.place.0).guidelines,
+      guidelines: exchange.guidelines,
       due,
       has_recipient_left: db.departed.has(own.place.1),
     }

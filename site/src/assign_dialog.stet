@@ -23,7 +23,7 @@ pub view AssignDialog(
     <form on.submit={await on.choose(form)}>
       <h2>"A writer for {case.recipient}"</h2>
       if @suggestions is some(writers) {
-        if writers.is_empty() { <NobodyWilling topic={case.slot.topic}/> }
+        if writers.is_empty() { <NobodyWilling topic={case.topic_name}/> }
         <fieldset name="writer_id" class="candidates" aria-label="Willing writers">
           for writer in writers {
             <label>

@@ -14,7 +14,7 @@ pub view CaseCard(id: Text, opens_at: Moment, case: Case) {
     <div class="stack">
       <div class="row">
         <h3>{case.recipient}</h3>
-        <TopicBadge topic={case.slot.topic}/>
+        <TopicBadge topic={case.topic_name}/>
         <StandingBadge standing={case.standing}/>
       </div>
       <Wishes text={case.wishes}/>
@@ -100,7 +100,7 @@ view Shortlist(case: Case, on.propose: Text) {
         </button>
       }
     } else {
-      <NobodyWilling topic={case.slot.topic}/>
+      <NobodyWilling topic={case.topic_name}/>
     }
   </div>
 }

@@ -2,7 +2,7 @@
 import editing { Draft }
 import router
 import ../../src/entries { Entry }
-import ../../src/exchanges
+import ../../src/exchanges { Topic }
 import ./exchange_layout { ExchangeLayout }
 
 view EntryScreen(id: Text) at "/exchanges/{id}/entry" in ExchangeLayout {
@@ -18,9 +18,9 @@ view EntryScreen(id: Text) at "/exchanges/{id}/entry" in ExchangeLayout {
   // A draft keeps what was entered in a field that has since gone. The server would refuse that,
   // and the member would have no way to take it back.
   task drop_what_is_not_shown {
-    restart on @lock, @exchange.setup.topics
+    restart on @lock, @exchange.topics
 
-    topics = @exchange.setup.topics
+    topics = @exchange.topics.map(it => Text(it.id))
     @draft.willing.retain(tick => topics.has(tick.text()))
     if @lock is not none {
       @draft.request.set(@entry.request)
@@ -42,13 +42,15 @@ view EntryScreen(id: Text) at "/exchanges/{id}/entry" in ExchangeLayout {
     if @lock is some(reason) {
       <p class="muted">{reason}</p>
     } else {
-      <RequestFields entry={edit @draft} topics={@exchange.setup.topics}/>
+      <RequestFields entry={edit @draft} topics={@exchange.topics}/>
     }
     <h2 id="willing">"What are you willing to write?"</h2>
     <div class="hinted">
       <div class="ticks" role="group" aria-labelledby="willing">
-        for topic in @exchange.setup.topics {
-          <label><input type="checkbox" value={topic} checked={edit @draft.willing}/>{topic}</label>
+        for topic in @exchange.topics {
+          <label>
+            <input type="checkbox" value={topic.id} checked={edit @draft.willing}/>{topic.name}
+          </label>
         }
       </div>
       <small>"You'll only be given topics that you tick. More ticks make a rescue easier."</small>
@@ -77,7 +79,7 @@ fn why_locked(exchange: exchanges.Overview) -> Text? {
   none
 }
 
-view RequestFields(edit entry: Draft<Entry>, topics: [Text]) {
+view RequestFields(edit entry: Draft<Entry>, topics: [Topic]) {
   <label>
     <input type="checkbox" role="switch" checked={edit @entry.request}/>
     "I'd like a story"
@@ -88,7 +90,7 @@ view RequestFields(edit entry: Draft<Entry>, topics: [Text]) {
         "Topic"
         <select value={edit @entry.request.topic} required>
           <option value="">"Choose one"</option>
-          for topic in topics { <option value={topic}>{topic}</option> }
+          for topic in topics { <option value={topic.id}>{topic.name}</option> }
         </select>
       </label>
     </div>

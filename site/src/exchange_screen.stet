@@ -2,14 +2,14 @@
 import calls
 import widgets/dialog
 import ../../src/entries { Entry }
-import ../../src/exchanges
+import ../../src/exchanges { Topic }
 import ../../src/volunteers
 import ../../src/writing
 import ./call_cards { CallCards }
 import ./commission_cards { CommissionCards }
 import ./exchange_layout { ExchangeLayout }
 import ./gift_banner { GiftBanner }
-import ./parts { TopicBadge, TopicBadges, Wishes }
+import ./parts { TopicBadge, TopicBadges, Wishes, topic_names }
 
 view YourPart(id: Text) at "/exchanges/{id}" in ExchangeLayout {
   live exchange = await Server.exchanges.one(id)
@@ -28,24 +28,31 @@ view YourPart(id: Text) at "/exchanges/{id}" in ExchangeLayout {
   />
   <CallCards exchange_id={id} notices={@notices}/>
   if @has_entered {
-    <EntryCard id={id} entry={@entry} may_withdraw={not @exchange.has_writer}/>
+    <EntryCard
+      id={id}
+      entry={@entry}
+      topics={@exchange.topics}
+      may_withdraw={not @exchange.has_writer}
+    />
   }
 }
 
-view EntryCard(id: Str, entry: Entry, may_withdraw: Bool) {
+view EntryCard(id: Str, entry: Entry, topics: [Topic], may_withdraw: Bool) {
   live decision = calls.deciding_on(entry)
 
   <section class="card stack entry">
     <h2>"Your entry"</h2>
     if entry.request is some(request) {
-      <p><span class="muted">"You asked for "</span><TopicBadge topic={request.topic}/></p>
+      if topics.first_where(it => it.id == request.topic) is some(topic) {
+        <p><span class="muted">"You asked for "</span><TopicBadge topic={topic.name}/></p>
+      }
       <Wishes text={request.wishes}/>
     } else {
       <p class="muted">"You haven't asked for a story, and are in reserve for rescues."</p>
     }
     <div class="hinted">
       <p class="muted">"You're willing to write"</p>
-      <TopicBadges topics={entry.willing.map(topic => Text(topic))}/>
+      <TopicBadges topics={topic_names(topics, entry.willing.map(topic => Text(topic)))}/>
     </div>
     <div class="row">
       <a class="button" href="/exchanges/{id}/entry">"Change my entry"</a>

@@ -40,7 +40,7 @@ view Proposal(id: Text, opens_at: Moment, shuffle: Int, pairs: List<Pair>, on.sh
       for pair in pairs key pair.writer_id {
         <li>
           <p><strong>{pair.writer}</strong> " writes for {pair.recipient}"</p>
-          <TopicBadge topic={pair.slot.topic}/>
+          <TopicBadge topic={pair.topic_name}/>
         </li>
       }
     </ul>

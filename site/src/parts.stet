@@ -1,7 +1,7 @@
 // Small views that several screens share.
 import locale
 import widgets/relative_time { RelativeTime }
-import ../../src/exchanges { Overview }
+import ../../src/exchanges { Overview, Topic }
 
 pub view OpeningDay(exchange: Overview) {
   live opens_at = exchange.setup.opens_at
@@ -15,6 +15,10 @@ pub view OpeningDay(exchange: Overview) {
 
 pub view NobodyRunning() {
   <strong class="danger">"Nobody is running this exchange"</strong>
+}
+
+pub fn topic_names(topics: [Topic], ids: [Text]) -> List<Text> {
+  ids.filter_map(id => topics.first_where(it => it.id == id)?.name)
 }
 
 pub view TopicBadge(topic: Str) { <span class="badge topic">{topic}</span> }

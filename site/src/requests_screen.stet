@@ -18,8 +18,8 @@ data Row { id: Text, recipient: Text, topic: Text, writer: Text?, due: Moment?, 
 Row is fields.Fields
 
 fn row_of(case: Case) -> Row {
-  Case { slot, recipient, writer, standing, .. } = case
-  Row { id: slot.recipient_id, recipient, topic: slot.topic, writer, due: slot.due, standing }
+  Case { slot, recipient, topic_name, writer, standing, .. } = case
+  Row { id: slot.recipient_id, recipient, topic: topic_name, writer, due: slot.due, standing }
 }
 
 view AllRequests(id: Text) at "/exchanges/{id}/requests" in ExchangeLayout {

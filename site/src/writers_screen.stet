@@ -2,8 +2,10 @@
 import fields
 import extra/data_table { DataTable }
 import ../../src/desk
+import ../../src/exchanges { Topic }
 import ../../src/rescue { Writer }
 import ./exchange_layout { ExchangeLayout }
+import ./parts { topic_names }
 
 data Row {
   id: Text,
@@ -17,12 +19,14 @@ data Row {
 
 Row is fields.Fields
 
-fn row_of(writer: Writer) -> Row {
+fn row_of(writer: Writer, topics: [Topic]) -> Row {
   Writer { id, name, has_request, willing, unfinished, delivered, dropped } = writer
-  Row { id, name, has_request, topics: willing.join(", "), unfinished, delivered, dropped }
+  ticked = topic_names(topics, willing).join(", ")
+  Row { id, name, has_request, topics: ticked, unfinished, delivered, dropped }
 }
 
 view AllWriters(id: Text) at "/exchanges/{id}/writers" in ExchangeLayout {
+  live exchange = await Server.exchanges.one(id)
   live survey = await Server.desk.survey(id)
   live columns = [
     data_table.column("name", "Writer"),
@@ -31,7 +35,8 @@ view AllWriters(id: Text) at "/exchanges/{id}/writers" in ExchangeLayout {
     data_table.column("delivered", "Delivered"),
     data_table.column("dropped", "Dropped"),
   ]
-  live table = data_table.table(@survey.writers.map(row_of), row => row.id, @columns)
+  live rows = @survey.writers.map(it => row_of(it, @exchange.topics))
+  live table = data_table.table(@rows, row => row.id, @columns)
 
   <DataTable table={@table} label="Writers" empty="Nobody has offered to write yet.">
     view cell(row, field) {

@@ -1,0 +1,53 @@
+// An exchange's topics. Requests, ticks and handovers hold a topic's id, and its name is only here.
+import server/store
+import ../share/texts { TopicId, TopicName }
+
+// `revision` goes up each time that it's renamed or removed, so that a screen which showed it
+// earlier is known to be out of date, even if it has its name back.
+pub data Topic { id: TopicId, name: TopicName, revision: Int = 0 }
+
+// A handover can outlast its topic, so those that were `removed` keep their ids. The latest is
+// first.
+pub data Topics { listed: List<Topic> = [], removed: List<Topic> = [] }
+
+// Earlier releases saved just the names, and used them as ids.
+pub Topics is store.Row {
+  version = 2
+  fn upgrade(take names: List<TopicName>) -> Topics {
+    Topics { listed: names.map(name => Topic { id: name, name }) }
+  }
+}
+
+pub fn Topics.has(self, id: Str) -> Bool { @listed.any(it => it.id == id) }
+
+// Returns none if this exchange has never had that topic.
+pub fn Topics.name_of(self, id: Str) -> Text? {
+  if @listed.first_where(it => it.id == id) is some(topic) { return topic.name }
+  @removed.first_where(it => it.id == id)?.name
+}
+
+// Lists just these names, in this order. One that a topic has, or had when it was removed, means
+// that topic, and any other makes a new one.
+pub fn Topics.relisted(self, names: [TopicName]) -> Topics {
+  var known = @listed + @removed, listed = List<Topic>()
+  for name in names {
+    if known.first_where(it => it.name == name) is some(topic) {
+      listed.push(topic)
+    } else {
+      added = Topic { id: unused_id(name, known), name }
+      known.push(added)
+      listed.push(added)
+    }
+  }
+
+  dropped = @listed.map(it => Topic { ..it, revision: it.revision + 1 }) + @removed
+  Topics { listed, removed: dropped.filter(it => not listed.any(kept => kept.id == it.id)) }
+}
+
+// The id is the name if that's free, since a handover from an earlier release may hold the name of
+// a topic that was removed then.
+fn unused_id(name: TopicName, taken: [Topic]) -> TopicId {
+  var id: TopicId = name
+  while taken.any(it => it.id == id) { id = "{id}+" }
+  id
+}

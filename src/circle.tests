@@ -7,7 +7,7 @@ import ./account { UserName }
 import ./board { Board, Case }
 import ./desk
 import ./entries { Entry, Request }
-import ./exchanges { Setup }
+import ./exchanges { Setup, Topic }
 import ./gifts { Gift, Version }
 import ./people { invited }
 import ./roles { Role }
@@ -94,6 +94,27 @@ pub fn Player.enter(self, entry: Entry) {
 
 pub fn Player.withdraw(self) {
   @client.send(Server.entries.withdraw(@exchange_id, Seen.of(@entry())))
+}
+
+pub fn Circle.topics(self) -> List<Topic> { @mo.client.send(Server.exchanges.one(@id)).topics }
+
+pub fn Circle.topic(self, name: Str) -> Topic {
+  @topics().first_where(it => it.name == name) else panic("no such topic")
+}
+
+// The call that a moderator's screen would make, if it were drawn now.
+pub fn Circle.renaming(self, name: Str, new_name: Str) -> ExportCall<()> {
+  Server.exchanges.rename_topic(@id, Seen.of(@topic(name)), new_name)
+}
+
+pub fn Circle.rename_topic(self, name: Str, new_name: Str) {
+  @mo.client.send(@renaming(name, new_name))
+}
+
+// Adds and removes topics, as the form in Settings does.
+pub fn Circle.list_topics(self, topics: List<Text>) {
+  setup = @mo.client.send(Server.exchanges.one(@id)).setup
+  _ = @mo.client.send(Server.exchanges.update(@id, Edit.of(setup, Setup { ..setup, topics })))
 }
 
 pub fn Circle.board(self) -> Board { @mo.client.send(Server.desk.survey(@id)) }

@@ -1,5 +1,5 @@
 // The circle's exchanges, which every member may see, and how a moderator sets one up.
-import calls { Edit }
+import calls { Edit, Seen }
 import unicode
 import server/backend { Now, Staff, Tx, User }
 import ../share/texts { Note, Title, TopicId, TopicName }
@@ -14,7 +14,8 @@ const max_topics = 40
 // What a moderator fills in. `topics` are names.
 pub data Setup { title: Title, guidelines: Note, topics: List<Text>, opens_at: Moment }
 
-pub data Topic { key id: TopicId, name: Text }
+// The page passes this back with a rename, which is refused if any of it has changed.
+pub data Topic { key id: TopicId, name: Text, revision: Int }
 
 // An exchange, and how things stand in it for the caller.
 pub data Overview {
@@ -44,7 +45,7 @@ pub fn overview(user: User, db: State, now: Moment, id: Str, exchange: Exchange)
   Overview {
     id,
     setup: setup_of(exchange),
-    topics: exchange.topics.listed.map(it => Topic { id: it.id, name: it.name }),
+    topics: exchange.topics.listed.map(shown_topic),
     has_opened: exchange.has_opened(now),
     moderators: db.runner_ids(id).map(it => account.name_of(db, it)),
     desk: db.desk_access(user, id),
@@ -69,20 +70,57 @@ export mutation update(
   id: Text,
   change: Edit<Setup>,
 ) -> Setup {
-  desk = db.desk(user, id)
-  if desk.exchange.has_opened(now) {
-    fail calls.invalid("This exchange has opened, so it can't be changed.")
-  }
-
+  desk = unopened_desk(user, db, now, id)
   changed = checked(change.over(setup_of(desk.exchange)), desk.exchange.topics, now)
   check_topics_in_use(db, desk, changed)
   db.set_exchange(desk, changed)
   setup_of(changed)
 }
 
+export mutation rename_topic(
+  user: User,
+  edit db: State,
+  now: Now,
+  id: Text,
+  seen: Seen<Topic>,
+  name: Text,
+) {
+  desk = unopened_desk(user, db, now, id)
+  listed = desk.exchange.topics.listed
+  topic = listed.first_where(it => it.id == seen.value.id)
+    else fail calls.not_found("That topic has been removed.")
+  seen.check_unchanged(
+    shown_topic(topic),
+    message: "That topic has been changed since you began, and is now “{topic.name}”.",
+  )
+
+  new_name = TopicName.of(unicode.trim(name))
+    else fail calls.invalid("Give the topic 1 to 40 characters.", field: "name")
+  new_key = unicode.name_key(new_name)
+  if listed.first_where(it => it.id != topic.id and unicode.name_key(it.name) == new_key) is some(other) {
+    fail calls.invalid("Another topic is called “{other.name}” already.", field: "name")
+  }
+
+  renamed = desk.exchange.topics.renamed(topic.id, new_name)
+  db.set_exchange(desk, Exchange { ..desk.exchange, topics: renamed })
+}
+
 export mutation join_desk(_: Staff, edit db: State, edit tx: Tx, id: Text) {
   _ = db.exchange(id)
   db.take_seat(tx, id)
+}
+
+fn unopened_desk(user: User, db: State, now: Moment, id: Str) -> Desk {
+  desk = db.desk(user, id)
+  if desk.exchange.has_opened(now) {
+    fail calls.invalid("This exchange has opened, so it can't be changed.")
+  }
+
+  desk
+}
+
+fn shown_topic(topic: topics.Topic) -> Topic {
+  Topic { id: topic.id, name: topic.name, revision: topic.revision }
 }
 
 fn setup_of(exchange: Exchange) -> Setup {

@@ -44,6 +44,14 @@ pub fn Topics.relisted(self, names: [TopicName]) -> Topics {
   Topics { listed, removed: dropped.filter(it => not listed.any(kept => kept.id == it.id)) }
 }
 
+pub fn Topics.renamed(self, id: Str, name: TopicName) -> Topics {
+  listed = @listed.map(it => {
+    if it.id == id and it.name != name { Topic { ..it, name, revision: it.revision + 1 } } else { it }
+  })
+
+  Topics { ..self, listed }
+}
+
 // The id is the name if that's free, since a handover from an earlier release may hold the name of
 // a topic that was removed then.
 fn unused_id(name: TopicName, taken: [Topic]) -> TopicId {

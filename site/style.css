@@ -97,7 +97,7 @@ fieldset[name=code] { display: contents }
 .cases { display: grid; gap: 1rem; padding: 0; list-style: none }
 .case { display: flex; flex-wrap: wrap; align-items: start; gap: 1rem 3rem }
 .case > .stack { flex: 3 1 20rem; --gap: .75rem }
-.case .call { white-space: normal }
+.case :is(.call, .topic) { max-width: 100%; white-space: normal }
 .shortlist { flex: 2 1 19rem }
 .shortlist h4 { color: var(--muted-foreground); font-size: .8rem; font-weight: 500 }
 .shortlist ol { display: grid; gap: .5rem; margin-block: .6rem; padding: 0 }

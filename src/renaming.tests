@@ -1,6 +1,7 @@
 // A moderator mends a topic's name.
 import calls { Edit, Seen }
 import tasks
+import test_tabs { BrowserTab, css }
 import server/scenarios { checkpoint, kill, move_clock, start, wait }
 import ./account { signed_in }
 import ./circle { Circle, Player, asking, march, newcomer, offering, spring }
@@ -11,6 +12,7 @@ import ./main { play }
 import ./people { invited }
 import ./volunteers
 import ./writing
+import ./gifts
 
 with scenarios
 
@@ -238,5 +240,178 @@ test "a rename that's sent again after a crash renames once" {
     _ = simulate(() => same_call.post_call(renaming))
     same_call.send(renaming)
     expect circle.topic("Ghosts").revision == 1 and suggested_for_ann(circle) == ["Bo", "Cy"]
+  })
+}
+
+// ## Through the page
+
+fn Player.open(self, section: Str = "") -> BrowserTab {
+  @client.open_tab("/exchanges/{@exchange_id}{section}")
+}
+
+fn begin_rename(settings: BrowserTab, name: Str, new_name: Str) {
+  settings.click("Rename {name}")
+  settings.type("New name", new_name)
+}
+
+test "a moderator renames a topic in Settings, and every screen has its new name" with test_tabs {
+  play(() => {
+    circle = misspelled()
+    mo = circle.mo.open("/settings")
+    begin_rename(mo, "Gosts", "heists")
+    mo.click("Rename the topic")
+    expect mo.is_visible("Another topic is called “Heists” already.")
+    mo.type("New name", " Ghosts  ")
+    mo.click("Rename the topic")
+    expect mo.texts(css(".renaming li p")) == spring().topics and not mo.screen().contains("Gosts")
+
+    mo.click("Rescue desk")
+    expect mo.texts(css(".case h3, .case .topic")) == ["Ann", "Ghosts"]
+    expect mo.is_visible("Assign Bo to Ann") and mo.is_visible("Assign Cy to Ann")
+    mo.click("Requests")
+    expect mo.texts(css("td .topic")) == ["Ghosts"]
+    mo.click("Writers")
+    expect mo.texts(css("td.wrap")) == ["Heists", "Ghosts", "Ghosts", "Heists"]
+
+    expect circle.ann.client.open_tab("/").texts(css(".exchange-card .topic")) == spring().topics
+    expect newcomer(circle.id, "Eve").open().texts(css(".topic")) == spring().topics
+    ann = circle.ann.open()
+    expect ann.is_visible("You asked for Ghosts") and ann.is_visible("Gosts in a lighthouse")
+    ann.click("Change my entry")
+    expect ann.texts(css("option")) == ["Choose one", "Ghosts", "Heists", "Romance"]
+    for writer in [copy circle.bo, copy circle.cy] {
+      tab = writer.open()
+      expect tab.texts(css(".entry .topic")) == ["Ghosts"]
+      tab.click("Change my entry")
+      expect tab.texts(css(".ticks label")) == spring().topics and tab.is_checked("Ghosts")
+    }
+  })
+}
+
+test "the desk's dialogs and warnings have the new name too" with test_tabs {
+  play(() => {
+    circle = misspelled()
+    circle.bo.enter(asking("Romance", ["Gosts"]))
+    circle.rename_topic("Gosts", "Ghosts")
+    circle.rename_topic("Romance", "Love")
+    mo = circle.mo.open("/desk")
+    expect mo.has_text(css(".shortlist .alert"), "Nobody else is willing to write “Love”.")
+    mo.click("Match them up")
+    expect mo.texts(css(".pairs .topic")) == ["Ghosts"]
+    mo.click("Cancel")
+    mo.click("Requests")
+    mo.click("Actions for Bo")
+    mo.click("Assign a writer")
+    expect mo.has_text(css("dialog .alert"), "Nobody else is willing to write “Love”.")
+  })
+}
+
+test "a writer delivers from the screen that they had open before the rename" with test_tabs {
+  play(() => {
+    circle = misspelled()
+    circle.assign(circle.ann, circle.bo)
+    bo = circle.bo.client.open_tab("/assignments/{circle.bo.commission().id}")
+    bo.type("Title", "Gosts at Sea")
+    bo.type("Story", "The Gosts kept the light.")
+    circle.rename_topic("Gosts", "Ghosts")
+    wait(5s)
+    expect bo.texts(css(".brief .topic")) == ["Ghosts"]
+    expect circle.bo.commission().brief?.due == march(10)
+    bo.click("Deliver the story")
+    bo.close()
+
+    move_clock(march(20) - Clock.now())
+    gift = signed_in("Ann").send(Server.gifts.open(circle.id))
+    expect (gift.title, gift.body) == ("Gosts at Sea", "The Gosts kept the light.")
+  })
+}
+
+test "a moderator who had begun is refused when another renames the topic first" with test_tabs {
+  play(() => {
+    circle = misspelled()
+    max = seat_max(circle).open("/settings")
+    begin_rename(max, "Gosts", "Spirits")
+    circle.rename_topic("Gosts", "Ghosts")
+    wait(5s)
+    for _ in 0..2 {
+      max.click("Rename the topic")
+      expect max.is_visible("That topic has been changed since you began, and is now “Ghosts”.")
+      expect names(circle) == spring().topics
+    }
+
+    max.reload()
+    max.click("Rename Heists")
+    expect max.value("New name") == "Heists"
+    max.click("Cancel")
+    begin_rename(max, "Ghosts", "Spirits")
+    max.click("Rename the topic")
+    expect names(circle) == ["Spirits", "Heists", "Romance"]
+  })
+}
+
+test "an open entry form keeps its choices through a rename" with test_tabs {
+  play(() => {
+    circle = misspelled()
+    di = circle.di.open("/entry")
+    di.click("I'd like a story")
+    di.type("Topic", "Gosts")
+    di.click("Gosts")
+    circle.rename_topic("Gosts", "Ghosts")
+    circle.list_topics(["Ghosts", "Heists", "Romance", "Gosts"])
+    wait(5s)
+    expect di.is_checked("Ghosts") and not di.is_checked("Gosts")
+    di.click("Save my entry")
+    expect di.is_visible("You asked for Ghosts")
+    expect di.texts(css(".entry .badges .topic")) == ["Ghosts", "Heists"]
+
+    di.click("Change my entry")
+    di.type("Topic", "Gosts")
+    di.click("Ghosts")
+    di.click("Gosts")
+    di.click("Save my entry")
+    expect di.is_visible("You asked for Gosts") and suggested_for_ann(circle) == ["Bo", "Cy"]
+    expect di.texts(css(".entry .badges .topic")) == ["Heists", "Gosts"]
+  })
+}
+
+test "saving Settings that were begun before a rename doesn't undo it" with test_tabs {
+  play(() => {
+    circle = misspelled()
+    mo = circle.mo.open("/settings")
+    mo.type("Guidelines", "No Gosts in sheets.")
+    begin_rename(mo, "Romance", "Love, requited")
+    mo.click("Rename the topic")
+
+    // As with any change under a form that has been begun, the first press only points it out.
+    mo.click("Save changes")
+    expect mo.is_visible("This changed while you were editing.")
+    mo.click("Save changes")
+    setup = circle.mo.client.send(Server.exchanges.one(circle.id)).setup
+    expect setup.guidelines == "No Gosts in sheets."
+    expect setup.topics == ["Gosts", "Heists", "Love, requited"]
+  })
+}
+
+test "a volunteer who is confirming sees the new name, and gets the call" with test_tabs {
+  play(() => {
+    circle = misspelled()
+    _ = circle.call_for(circle.ann)
+    cy = circle.cy.open()
+    cy.click("Take this call")
+    circle.rename_topic("Gosts", "Ghosts")
+    wait(5s)
+    expect cy.is_visible("Write this story on “Ghosts”?")
+    cy.click("Take the call")
+    expect circle.case_of(circle.ann).writer == "Cy"
+  })
+}
+
+test "Settings and the desk fit a phone, even with the widest name" with test_tabs {
+  play(() => {
+    circle = misspelled()
+    circle.rename_topic("Gosts", "W".repeat(40))
+    mo = circle.mo.open(each("/settings", "/desk"))
+    mo.resize(390, 800)
+    expect not mo.overflows_horizontally(css("html"))
   })
 }

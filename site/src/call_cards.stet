@@ -10,7 +10,10 @@ pub view CallCards(exchange_id: Str, notices: [Notice]) {
   var chosen: Notice? = none
 
   // This outlasts its card, so someone whose call closes while they confirm is told so.
-  if @chosen is some(notice) { <TakeDialog notice={notice} on.close={@chosen = none}/> }
+  if @chosen is some(notice) {
+    latest = notices.first_where(it => it.id == notice.id) else notice  // Its topic may be renamed.
+    <TakeDialog notice={latest} on.close={@chosen = none}/>
+  }
   if notices.is_empty() { return }
   <div class="stack">
     <h2>"Calls for volunteers"</h2>

@@ -6,6 +6,7 @@ import widgets/toasts
 import ../../src/exchanges { Setup }
 import ./exchange_layout { ExchangeLayout }
 import ./layout { Field, Shell }
+import ./rename_card { RenameCard }
 
 view NewExchange() at "/new" in Shell {
   var draft = Draft<Setup>.blank()
@@ -45,6 +46,7 @@ view Settings(id: Text) at "/exchanges/{id}/settings" in ExchangeLayout {
     <SetupFields setup={edit @draft}/>
     <footer><button class="primary">"Save changes"</button></footer>
   </form>
+  <RenameCard id={id} topics={@exchange.topics}/>
 }
 
 view SetupFields(edit setup: Draft<Setup>) {

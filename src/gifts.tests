@@ -89,9 +89,11 @@ fn pry(circle: Circle, recipient: Player, outsiders: [TestClient]) {
   slot = circle.case_of(recipient).slot
   id = slot.assignment_id else "none"
   guess = Version { assignment_id: id, title: "The Attic", body: tale("The Attic").body }
+  renaming = circle.renaming("Ghosts", "GHOSTS")
   for outsider in outsiders {
     name = outsider.send(Server.account.my_name()) catch _ { "Nobody" }
     _ = outsider.post_call(Server.account.rename(Edit.of(name, "Cy")))
+    _ = outsider.post_call(renaming)
     _ = outsider.post_call(Server.desk.suggestions(circle.id, recipient.id))
     _ = outsider.post_call(Server.desk.move_deadline(circle.id, Seen.of(slot), march(9)))
     _ = outsider.post_call(Server.desk.assign(circle.id, Seen.of(slot), circle.cy.id, march(9)))
@@ -264,6 +266,7 @@ test "no call shows the desk what's in a story, even after opening day or once i
   is_sent_back = each(false, true)
   two_worlds.run(play, worlds => {
     circle = gather(opening_day: 1)
+    circle.rename_topic("Romance", "Love")
     wait(3h)
     circle.assign(circle.ann, circle.bo)
     (attic, cellar) = (circle.bo.delivering("The Attic"), circle.bo.delivering("The Cellar"))

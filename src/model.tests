@@ -24,6 +24,10 @@ table Member | label: Str | asks: Str | ticks: Str {
   di         | "Di"       | "nothing" | "Ghosts"
 }
 
+// Each topic is known here by the name that it began with, and may be renamed to any of these.
+const first_names: List<Text> = ["Ghosts", "Heists", "Romance"]
+const new_names: List<Text> = ["Ghosts", "HEISTS", "romance", "Apples", "Zombies"]
+
 // Hours since the scene began.
 type Hour = Int where 0 <= it <= 5
 
@@ -34,6 +38,7 @@ type Step =
   | assign(recipient: Member, writer: Member, due: Hour)
   | move_deadline(recipient: Member, due: Hour)
   | move_opening(Hour)
+  | rename_topic(topic: u8, name: u8)
   | ask_like(recipient: Member, other: Member)
   | deliver(u8)
   | hand_back(u8)
@@ -75,12 +80,17 @@ data Model {
   postings: List<Posting> = [],
   jobs: List<Job> = [],
   topics: List<Text> = Member.all.map(it => Text(it.asks)),
+  names: List<Text> = first_names,
   gone: Set<Member> = Set(),
   hour: Int = 0,
   opening: Int = 3,
 }
 
 fn Model.topic(self, recipient: Member) -> Text { @topics[Int(recipient)] }
+
+fn Model.name_of(self, topic: Text) -> Text {
+  @names[first_names.find(topic) else panic("no such topic")]
+}
 
 // The jobs for what they ask for now.
 fn Model.jobs_for(self, recipient: Member) -> List<Job> {
@@ -223,14 +233,15 @@ fn Run.take_step(edit self, step: Step) {
       }
     }
     :move_opening(hour) => {
-      change = Edit.of(
-        Setup { ..spring(), opens_at: at(@model.opening) },
-        Setup { ..spring(), opens_at: at(hour) },
-      )
+      was = Setup { ..spring(), topics: @model.names, opens_at: at(@model.opening) }
+      change = Edit.of(was, Setup { ..was, opens_at: at(hour) })
       is_fair = @model.hour < min(hour, @model.opening)
         and not @model.jobs.any(it => it.status is :active and it.due > hour)
         and not @model.postings.any(it => it.status is :open and it.due > hour)
       if tries(mo, Server.exchanges.update(id, change), is_fair) { @model.opening = hour }
+    }
+    :rename_topic(topic, name) => {
+      @rename_topic(Int(topic) % first_names.size, new_names[Int(name) % new_names.size])
     }
     :ask_like(recipient, other) => if recipient is not :di and other is not :di {
       @change_topic(recipient, other.asks)
@@ -271,6 +282,16 @@ fn Run.take_step(edit self, step: Step) {
       @model.hour += 1
     }
   }
+}
+
+fn Run.rename_topic(edit self, i: Int, name: Str) {
+  holder = @model.names.find_where(it => it.lower_ascii() == name.lower_ascii()) else i
+  is_fair = holder == i and @model.hour < @model.opening
+  if tries(@circle.mo.client, @circle.renaming(@model.names[i], name), is_fair) {
+    @model.names[i] = name
+  }
+
+  expect @circle.topics().map(it => it.name) == @model.names
 }
 
 fn Run.add_job(edit self, recipient: Member, writer: Member, due: Int) {
@@ -362,6 +383,7 @@ fn Run.compare_desks(self) {
   for case in board.cases {
     recipient = present.first_where(it => it.label == case.recipient) else panic("they've left")
     expect case.standing == @model.standing(recipient) and case.call == @model.last_call(recipient)
+    expect case.topic_name == @model.name_of(@model.topic(recipient))
     if case.standing is :writing | :delivered { continue }
     ranked =
       present.filter(it => @model.could_write(it, recipient)).sorted_by(it => @model.load(it))
@@ -375,10 +397,10 @@ fn Run.compare_calls(self) {
   for member in Member.all.filter(it => not @model.gone.has(it)) {
     seen = @model.postings
       .filter(it => @model.sees(member, it))
-      .sorted_by(it => (it.due, it.topic[..], it.id[..]))
+      .sorted_by(it => (it.due, @model.name_of(it.topic), it.id[..]))
     expect @clients[Int(member)].send(Server.volunteers.open_calls(@circle.id))
         .map(it => (it.id, it.topic, it.due, it.obstacles))
-      == seen.map(it => (it.id, it.topic, at(it.due), @model.obstacles(member, it)))
+      == seen.map(it => (it.id, @model.name_of(it.topic), at(it.due), @model.obstacles(member, it)))
   }
 }
 
@@ -445,6 +467,21 @@ test "it agrees once every request has a call" (steps: Steps) with scenarios {
     :ask_like(:cy, :ann),
     :call_for(:cy, 2),
     :call_for_all(3),
+  ]
+
+  play_history(opening + steps)
+}
+
+test "it agrees once two topics have swapped names, under a hand-back and calls" (steps: Steps)
+    with scenarios {
+  set_time_limit(10m)
+  opening: List<Step> = [
+    :hand_back(0),
+    :call_for(:ann, 2),
+    :call_for(:cy, 2),
+    :rename_topic(0, 4),
+    :rename_topic(2, 0),
+    :rename_topic(0, 2),
   ]
 
   play_history(opening + steps)

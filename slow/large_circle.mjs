@@ -60,6 +60,14 @@ await play(async mo => {
     const called = (await timed("desk/survey")).cases.filter(it => it.call);
     assert.equal(called.length, rescues);
 
+    // The longest name, and then as many topics as there can be.
+    const [first] = (await mo("exchanges/one", { id: exchange_id })).topics, name = "é".repeat(40);
+    await timed("exchanges/rename_topic", { id: exchange_id, seen: first, name });
+    const was = (await mo("exchanges/one", { id: exchange_id })).setup;
+    const now = { ...was, topics: [...was.topics, ...topics.map(it => it === first.name ? it : `New ${it}`)] };
+    await timed("exchanges/update", { id: exchange_id, change: { was, now } });
+    assert((await timed("desk/survey")).cases.every(it => (it.topic_name === name) === (it.slot.topic === first.id)));
+
     const [volunteer] = punctual.at(-1);
     await timed("exchanges/list", {}, volunteer);
     const notices = await timed("volunteers/open_calls", { exchange_id }, volunteer);

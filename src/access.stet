@@ -407,6 +407,11 @@ pub spec fn State.holds_story(self, place: Place, story: Story) -> Bool {
   @stories.row(place) == Private(place.1, story)
 }
 
+pub spec fn State.differs_only_in_exchange(self, other: State, id: Text) -> Bool {
+  identical(self, State { ..other, exchanges: @exchanges })
+    and @exchanges.differs_only_at(other.exchanges, id)
+}
+
 pub spec fn State.entry_row(self, place: Place) -> Entry? { @entries.row(place) }
 pub spec fn State.assignment_row(self, place: Place) -> Assignment? { @assignments.row(place) }
 pub spec fn State.call_row(self, place: Place) -> Call? { @latest_calls.row(place) }

@@ -85,6 +85,15 @@ export mutation rename_topic(
   seen: Seen<Topic>,
   name: Text,
 ) {
+  // Every request, tick, assignment, call and story is as it was, and so is every other exchange.
+  claim db.differs_only_in_exchange(old db, id)
+
+  claim if succeeds {
+    (old db).exchanges.row(id) is some(was)
+      and db.exchanges.row(id) is some(saved)
+      and is_renaming(was, saved, seen.value, unicode.trim(name))
+  }
+
   desk = unopened_desk(user, db, now, id)
   listed = desk.exchange.topics.listed
   topic = listed.first_where(it => it.id == seen.value.id)
@@ -97,7 +106,8 @@ export mutation rename_topic(
   new_name = TopicName.of(unicode.trim(name))
     else fail calls.invalid("Give the topic 1 to 40 characters.", field: "name")
   new_key = unicode.name_key(new_name)
-  if listed.first_where(it => it.id != topic.id and unicode.name_key(it.name) == new_key) is some(other) {
+  if listed.first_where(it => it.id != topic.id and unicode.name_key(it.name) == new_key)
+      is some(other) {
     fail calls.invalid("Another topic is called “{other.name}” already.", field: "name")
   }
 
@@ -108,6 +118,24 @@ export mutation rename_topic(
 export mutation join_desk(_: Staff, edit db: State, edit tx: Tx, id: Text) {
   _ = db.exchange(id)
   db.take_seat(tx, id)
+}
+
+// The topic that was seen, if it was still as it was seen, has this name, and a later revision if
+// that's new. Each topic has the id and the place that it had, and nothing else has changed.
+spec fn is_renaming(was: Exchange, saved: Exchange, seen: Topic, name: Str) -> Bool {
+  (before, after) = (was.topics.listed, saved.topics.listed)
+  saved == Exchange { ..was, topics: Topics { ..was.topics, listed: after } }
+    and (any it in before {
+      it.id == seen.id and it.name == seen.name and it.revision == seen.revision
+    })
+    and after.size == before.size
+    and every i, it in before {
+      if it.id == seen.id and it.name != name {
+        after[i].id == it.id and after[i].name == name and after[i].revision > it.revision
+      } else {
+        after[i] == it
+      }
+    }
 }
 
 fn unopened_desk(user: User, db: State, now: Moment, id: Str) -> Desk {
@@ -138,17 +166,20 @@ fn checked(setup: Setup, so_far: Topics, now: Moment) -> Exchange {
 }
 
 fn checked_topics(topics: [Text]) -> List<TopicName> {
+  claim if succeeds { result.all_distinct(it => unicode.name_key(it)) }
+
   if topics.is_empty() or topics.size > max_topics {
     fail calls.invalid("List from 1 to {max_topics} topics.", field: "topics")
   }
 
   var listed = Set<Text>()
   for topic in topics {
-    if not listed.add(unicode.name_key(topic)) {
+    if not listed.add(unicode.name_key(unicode.trim(topic))) {
       fail calls.invalid("“{topic}” is listed twice.", field: "topics")
     }
   }
 
+  prove topics.all_distinct(it => unicode.name_key(unicode.trim(it)))
   topics.map(topic => {
     TopicName.of(unicode.trim(topic))
       else fail calls.invalid("Give each topic 1 to 40 characters.", field: "topics")
@@ -156,6 +187,15 @@ fn checked_topics(topics: [Text]) -> List<TopicName> {
 }
 
 fn check_topics_in_use(db: State, desk: Desk, changed: Exchange) {
+  claim if succeeds {
+    every id: Text {
+      if db.entry_row((desk.exchange_id, id)) is some(entry) {
+        (if entry.request is some(request) { changed.topics.has(request.topic) })
+          and every topic in entry.willing { changed.topics.has(topic) }
+      }
+    }
+  }
+
   for topic in db.all_entries(desk).flat_map(((_, entry)) => entry.topics()) {
     if not changed.topics.has(topic) {
       name = desk.exchange.topic_name(topic)

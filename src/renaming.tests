@@ -5,12 +5,10 @@ import test_tabs { BrowserTab, css }
 import server/scenarios { checkpoint, kill, move_clock, start, wait }
 import ./account { signed_in }
 import ./circle { Circle, Player, asking, march, newcomer, offering, spring }
-import ./desk
 import ./entries { Entry, Request }
 import ./exchanges { Setup }
 import ./main { play }
 import ./people { invited }
-import ./volunteers
 import ./writing
 import ./gifts
 

@@ -28,6 +28,10 @@ pub data Entry { request: Request? = none, willing: List<TopicId> = [] }
 
 // Every topic that the entry names.
 pub fn Entry.topics(self) -> List<TopicId> {
+  claim every id: TopicId {
+    result.has(id) == (@request?.topic == id or @willing.has(id))
+  }
+
   var named = @willing
   if @request is some(request) { named.push(request.topic) }
   named

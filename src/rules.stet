@@ -316,6 +316,30 @@ pub State is saved_state.Stored {
 
     kept_cause = tx.keeps_rule("only the desk closes a call that's still needed", have_cause)
     proved require kept_cause
+
+    stay_distinct = exchanges.all_changes(before.exchanges, (_, previous, next) => {
+      exchange = next else return true
+      are_distinct(exchange.topics) or (previous is some(was) and not are_distinct(was.topics))
+    })
+
+    kept_distinct = tx.keeps_rule("no two topics come to share a name or an id", stay_distinct)
+    proved require kept_distinct
+
+    are_listed = entries.all_changes(before.entries, (place, _, next) => {
+      entry = next else return true
+      entry.topics().all(topic => after.lists_topic(place.0, topic))
+    })
+
+    kept_listed = tx.keeps_rule("an entry only has its exchange's topics", are_listed)
+    proved require kept_listed
+
+    stay_listed = exchanges.all_changes(before.exchanges, (id, previous, _) => {
+      was = previous else return true
+      was.topics.listed.all(it => after.lists_topic(id, it.id) or not after.is_chosen(id, it.id))
+    })
+
+    kept_chosen = tx.keeps_rule("a topic stays while it's asked for or ticked", stay_listed)
+    proved require kept_chosen
   }
 
   // These are true of the rows whoever saved them, so a new release also tests the ones it finds.
@@ -390,6 +414,40 @@ fn has_taken_call(before: State, after: State, tx: Tx, place: Place) -> Bool {
     and taken.writer_id == tx.user_id
     and taken.due == call.due
     and before.assignments.get(place)?.writer_id != tx.user_id
+}
+
+fn are_distinct(topics: Topics) -> Bool {
+  claim result == topics.are_distinct()
+
+  all_differ(topics.listed.map(it => unicode.name_key(it.name)))
+    and all_differ((topics.listed + topics.removed).map(it => Text(it.id)))
+}
+
+fn all_differ(texts: [Text]) -> Bool {
+  claim result == texts.all_distinct(it => it)
+
+  var found = Set<Text>()
+  for text in texts {
+    if not found.add(text) { return false }
+  }
+
+  true
+}
+
+fn State.lists_topic(self, exchange_id: Str, topic: Str) -> Bool {
+  @exchanges.get(exchange_id) is some(it) and it.topics.has(topic)
+}
+
+fn State.is_chosen(self, exchange_id: Str, topic: TopicId) -> Bool {
+  claim result == any place: Place {
+    place.0 == exchange_id
+      and @entry_row(place) is some(it)
+      and (it.request?.topic == topic or it.willing.has(topic))
+  }
+
+  @entries.keys_in(:under(exchange_id)).any(place => {
+    @entries.get(place) is some(it) and (it.request?.topic == topic or it.willing.has(topic))
+  })
 }
 
 fn State.is_spoiled(self, place: Place) -> Bool {

@@ -288,6 +288,26 @@ pub fn updating(
   stay_alike(a, b, tx, (db, _) => exchanges.update(user, edit db, now, id, change))
 }
 
+pub fn renaming_topic(
+  a: State,
+  b: State,
+  user: User,
+  tx: Tx,
+  now: Now,
+  id: Text,
+  seen: Seen<exchanges.Topic>,
+  name: Text,
+) -> Proof fails nothing {
+  proved require tx.user_id == user.id, tx.now <= now, look_alike(a, b, user.id, tx.now)
+  claim result
+
+  if outcome(() => a.desk(user, id)) is :replied(seat) {
+    proof state.same_deadlines(a, b, seat.exchange_id)
+  }
+
+  stay_alike(a, b, tx, (db, _) => exchanges.rename_topic(user, edit db, now, id, seen, name))
+}
+
 // For the rest, only the replies are compared. A seat rightly shows its holder more, and a new
 // assignment or call has a random id.
 fn reply_alike<T, E>(a: State, b: State, tx: Tx, write: Write<T, E>) -> Proof {

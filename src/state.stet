@@ -25,6 +25,7 @@ import ./rows {
   Account, Assignment, AssignmentIndexes, Call, CallIndexes, Entry, Exchange, Handover,
   HandoverIndexes, HandoverReason, Place, Request, Seat, Story,
 }
+import ./topics { Topics }
 
 // A form shows the message that follows each `where`.
 pub type UserName = Text

@@ -1,8 +1,9 @@
 // These tests break each rule in rules.stet on purpose. The mutations never do, so nothing else
 // would notice if a rule were weakened or removed. Each names the rule that it expects, so that
 // another can't stand in for it.
+import ../share/texts { TopicName }
 import ./circle { march }
-import ./topics { Topics }
+import ./topics { Topic }
 
 const anns: Place = ("spring", "ann")
 const cys: Place = ("spring", "cy")
@@ -466,4 +467,45 @@ test "taking a call with too much to write" {
 
   expect broken_in(before, "cy", 11, db => take_anns(edit db, "cy")) == rule
   expect broken_in(before, "mo", 11, db => take_anns(edit db, "cy")) is none
+}
+
+// ## Topics
+
+fn set_topics(edit db: State, topics: Topics) {
+  db.exchanges.put("spring", Exchange { ..sample_exchange(), topics })
+}
+
+fn rename_ghosts(edit db: State, name: TopicName) {
+  set_topics(edit db, sample_exchange().topics.renamed("Ghosts", name))
+}
+
+test "who may rename a topic, and when" {
+  expect broken_by("mo", day: 19, db => rename_ghosts(edit db, "Spirits")) is none
+  expect broken_by(each("ann", "max", "ex"), db => rename_ghosts(edit db, "Spirits"))
+    == "only those at its desk can change an exchange"
+  expect broken_by("mo", day: 20, db => rename_ghosts(edit db, "Spirits"))
+    == "an exchange that has opened stays open"
+}
+
+test "giving two topics the same name or id" {
+  rule = "no two topics come to share a name or an id"
+  expect broken_by("mo", db => rename_ghosts(edit db, "heists")) == rule
+
+  (listed, twin) = (sample_exchange().topics.listed, Topic { id: "Ghosts", name: "Spirits" })
+  expect broken_by("mo", db => set_topics(edit db, Topics { listed: listed + [twin] })) == rule
+  expect broken_by("mo", db => set_topics(edit db, Topics { listed, removed: [twin] })) == rule
+}
+
+test "choosing a topic that isn't listed, and removing one that's chosen" {
+  expect broken_by("di", db => db.entries.put(("spring", "di"), fan_of("Cats")))
+    == "an entry only has its exchange's topics"
+
+  var before = sample_state()
+  choice = each(Entry { willing: ["Heists"] }, Entry { ..fan_of("Heists"), willing: ["Ghosts"] })
+  before.entries.put(("spring", "max"), choice)
+  fewer = sample_exchange().topics.relisted(["Ghosts"])
+  expect broken_in(before, "mo", 1, db => set_topics(edit db, fewer))
+    == "a topic stays while it's asked for or ticked"
+  before.entries.remove(("spring", "max"))
+  expect broken_in(before, "mo", 1, db => set_topics(edit db, fewer)) is none
 }

@@ -1,4 +1,5 @@
 // An exchange's topics. Requests, ticks and handovers hold a topic's id, and its name is only here.
+import unicode
 import server/store
 import ../share/texts { TopicId, TopicName }
 
@@ -18,6 +19,11 @@ pub Topics is store.Row {
   }
 }
 
+pub spec fn Topics.are_distinct(self) -> Bool {
+  @listed.all_distinct(it => unicode.name_key(it.name))
+    and (@listed + @removed).all_distinct(it => it.id)
+}
+
 pub fn Topics.has(self, id: Str) -> Bool { @listed.any(it => it.id == id) }
 
 // Returns none if this exchange has never had that topic.
@@ -29,8 +35,16 @@ pub fn Topics.name_of(self, id: Str) -> Text? {
 // Lists just these names, in this order. One that a topic has, or had when it was removed, means
 // that topic, and any other makes a new one.
 pub fn Topics.relisted(self, names: [TopicName]) -> Topics {
+  claim result.listed.map(it => it.name) == names
+  claim if @are_distinct() and names.all_distinct(it => unicode.name_key(it)) {
+    result.are_distinct()
+  }
+
   var known = @listed + @removed, listed = List<Topic>()
   for name in names {
+    invariant every it in listed { known.has(it) }
+    invariant if @are_distinct() { known.all_distinct(it => it.id) }
+
     if known.first_where(it => it.name == name) is some(topic) {
       listed.push(topic)
     } else {
@@ -40,13 +54,22 @@ pub fn Topics.relisted(self, names: [TopicName]) -> Topics {
     }
   }
 
+  prove if @are_distinct() and names.all_distinct(it => unicode.name_key(it)) {
+    listed.all_distinct(it => it.id)
+  }
+
   dropped = @listed.map(it => Topic { ..it, revision: it.revision + 1 }) + @removed
+  prove if @are_distinct() { dropped.all_distinct(it => it.id) }
   Topics { listed, removed: dropped.filter(it => not listed.any(kept => kept.id == it.id)) }
 }
 
 pub fn Topics.renamed(self, id: Str, name: TopicName) -> Topics {
   listed = @listed.map(it => {
-    if it.id == id and it.name != name { Topic { ..it, name, revision: it.revision + 1 } } else { it }
+    if it.id == id and it.name != name {
+      Topic { ..it, name, revision: it.revision + 1 }
+    } else {
+      it
+    }
   })
 
   Topics { ..self, listed }
@@ -55,6 +78,8 @@ pub fn Topics.renamed(self, id: Str, name: TopicName) -> Topics {
 // The id is the name if that's free, since a handover from an earlier release may hold the name of
 // a topic that was removed then.
 fn unused_id(name: TopicName, taken: [Topic]) -> TopicId {
+  claim every it in taken { it.id != result }
+
   var id: TopicId = name
   while taken.any(it => it.id == id) { id = "{id}+" }
   id

@@ -23,13 +23,16 @@ pub view RenameCard(id: Text, topics: [Topic]) {
       }
     </ul>
   </section>
-  if @chosen is some(topic) { <RenameDialog id={id} topic={topic} on.close={@chosen = none}/> }
+  if @chosen is some(topic) {
+    <RenameDialog id={id} topic={topic} on.close={@chosen = none}/>
+  }
 }
 
 view RenameDialog(id: Text, topic: Topic, on.close) {
   <Dialog aria-label="Rename a topic" on.close={on.close()}>
     <form
       on.submit={
+        // allow(unchecked-edit): `topic` is the one that they began with, and no refresh changes it.
         await Server.exchanges.rename_topic(id, Seen.of(topic), form)
         toasts.show("The topic has been renamed.", kind: :success)
         await on.close()

@@ -1,6 +1,6 @@
 # Story Exchange Rescue Desk
 
-A writing circle's gift exchange. Members ask for a story on a topic, and tick the topics that they'd write. A moderator assigns writers and deadlines, one by one or all at once, writers paste in their stories, and recipients read them on opening day. When a deadline passes, a writer hands a request back or a recipient sends a story back, the rescue desk lists who is uncovered, beside the willing substitutes, with the least busy first. The desk can draft one, or post a call for volunteers, which the first willing member takes.
+A writing circle's gift exchange. Members ask for a story on a topic, and tick the topics that they'd write. A moderator assigns writers and deadlines, one by one or all at once, writers paste in their stories, and recipients read them on opening day. When a deadline passes, a writer hands a request back or a recipient sends a story back, the rescue desk lists who is uncovered, beside the willing substitutes, with the least busy first. The desk can draft one, or post a call for volunteers, which the first willing member takes. Until opening day, it can rename a topic in Settings.
 
 ## Starting it
 
@@ -8,7 +8,7 @@ A writing circle's gift exchange. Members ask for a story on a topic, and tick t
 
 Sign in as that admin and start an exchange. Others join with a code that's mailed to them, which `stet run` prints, or you can invite them from People. To allow only invitations, edit share/joining.stet. Admins give out roles, and can demote or disable each other. Whoever runs an exchange can't receive a story in it, so let moderators take turns. NOTES.md has the rules.
 
-`stet prove` proves the claims, `stet test --scripts` runs the tests, slow/large_circle.sh tries circles of 2,500, and slow/upgrade.sh opens an earlier release's data. Those and `stet run --watch` need Node 22.15 or later.
+`stet prove` proves the claims, `stet test --scripts` runs the tests, slow/large_circle.sh tries circles of 2,500, and slow/upgrade.sh opens earlier releases' data. Those and `stet run --watch` need Node 22.15 or later.
 
 ## What's proved
 The proofs take the store's word for its tables, and trust sign-in to say who is calling. They say nothing of a call that panics, or of the page.
@@ -26,7 +26,8 @@ The proofs take the store's word for its tables, and trust sign-in to say who is
 - A new deadline or opening day is in the future. No change puts the deadline of an unfinished story or an open call after an opening day that's still to come, whichever of the two it moves.
 - Only a moderator joins a desk, nobody leaves one, and nobody there has a request in that exchange.
 - Only a member changes their own entry, and a request doesn't change while it has a writer.
-- An exchange that has opened stays open.
+- An exchange that has opened stays open, and doesn't change, so its topics aren't renamed.
+- No two topics in an exchange come to share a name, capitals aside, or an id. An entry only asks for and ticks its exchange's topics, and one that's asked for or ticked isn't removed.
 
 A recipient can't have two active writers or two open calls, because both are stored by recipient.
 
@@ -42,9 +43,14 @@ A recipient can't have two active writers or two open calls, because both are st
 - An uncovered request's shortlist follows the same rules, and only leaves someone out for three who are no busier.
 
 **Calls reach the right members** (src/volunteers.stet and changes.stet, in the terms of src/call_spec.stet):
-- A member's list has just the open calls that they may see. Each has its request's topic and wishes, its deadline and its id, and shows something in the way just if they can't take it. The soonest come first, and ties go by what's shown.
+- A member's list has just the open calls that they may see. Each has the name of its request's topic, its wishes, its deadline and its id, and shows something in the way just if they can't take it. The soonest come first, and ties go by what's shown.
 - A call is only taken by someone who may take it, even if they sit at the desk. It's then theirs, and closed, and they have two unfinished stories there at most. One that's closed, hidden or unknown gets "That call has closed".
 - The members who are picked for a posting's letter are just those who could take one of its calls, each once, so nobody is picked for their own. Sending the letters is only tested.
+
+**A rename changes only a name** (src/exchanges.stet):
+- It's only accepted if the topic has the name and the revision that the moderator saw. That topic then has the name that was typed, trimmed, and every topic has the id and the place that it had.
+- Every request, tick, assignment, hand-back, call and story is as it was, and so is every other exchange. They hold a topic's id, so they stay with it.
+- That removing a topic raises its revision, and that adding one keeps or brings back the right id, is only tested. So is showing the new name, apart from on a call.
 
 **Replies don't give away a story, its writer or a call for it** (src/secrecy.stet). src/knowledge.stet says what each person may know. Before opening day, a recipient only knows whether they have a writer, and a desk never knows what's in a story. Nor does a recipient who has sent it back. A recipient never knows of a call for their own request.
 - No reply or refusal from the exports in desk, entries, exchanges, first_round, gifts, volunteers and writing depends on anything else about assignments, former writers, calls or stories, even a count or a refusal. That leaves out accepting a match or calling for all at one's own desk.
@@ -57,7 +63,7 @@ A recipient can't have two active writers or two open calls, because both are st
 - A new release tests the rows that it finds for three things: no ended assignment is active, each story has its recipient's name and a writer, and nobody is writing for a recipient who sent their story back. The other rules only judge new changes.
 
 ## What's only tested
-- That any other fair request is accepted, such as taking a call. src/model.tests plays generated histories on the server and on a plain model. It also compares why each request is uncovered, how ties are broken, the other counts, what "Call for all" posts, what the desk says of a call, and what's in a volunteer's way.
+- That any other fair request is accepted, such as taking a call or renaming a topic. src/model.tests plays generated histories on the server and on a plain model. It also compares why each request is uncovered, how ties are broken, the other counts, what "Call for all" posts, what the desk says of a call, and what's in a volunteer's way.
 - That the whole running server keeps the secrets, on every route. src/gifts.tests plays scenes twice with different secrets, and compares the replies. They include a writer who steps in, is replaced, hands back, leaves or is matched, a call that's posted, taken or unanswered, and a recipient who runs another exchange.
 - That other members can't read a request unless they're at its desk or writing it, apart from what a call shows. That a call's id is random, and that a card counts the calls that its member sees.
 - That the desk shows an address beside just the shared names, and that members are shown none. src/namesakes.tests draws names, and reads each of the desk's screens and dialogs.
@@ -65,14 +71,14 @@ A recipient can't have two active writers or two open calls, because both are st
 - That matching everyone at once covers as many requests as can be. It's compared with a search of every pairing, in small circles.
 - That the desk, matching and calls stay within the server's limits for 2,500 members and 500 calls. Their time still grows with the square of the circle.
 - That a decision or a revision from an out-of-date screen is refused. Also races, lost replies, crashes, restarts, and the largest story.
-- Accounts, mail, the rules on topics and withdrawing, and everything that the page shows.
+- Accounts, mail, the other rules on topics, withdrawing, and everything that the page shows, including that the desk fits a phone.
 
 The rules are about accounts, so someone who has two can ask for a story with one, and sit at the desk with the other. Whoever can read the server's disk can read everything.
 
 ## Reading the code
-Start with src/rows.stet and src/state.stet, which are what's saved. The State's main parts are rules.stet, access.stet for who sees what, and changes.stet. src/board.stet works out what the desk shows, and src/rescue.stet ranks substitutes. The State has a copy of each account's address and role, so that a query needs nothing else. The files that src/routes.stet lists export what the screens in site/src/ call. board_spec.stet, call_spec.stet, knowledge.stet, secrecy.stet and the two files of lemmas are only for proofs.
+Start with src/rows.stet and src/state.stet, which are what's saved. The State's main parts are rules.stet, access.stet for who sees what, and changes.stet. src/topics.stet has an exchange's topics, which other rows know by id. src/board.stet works out what the desk shows, and src/rescue.stet ranks substitutes. The State has a copy of each account's address and role, so that a query needs nothing else. The files that src/routes.stet lists export what the screens in site/src/ call. board_spec.stet, call_spec.stet, knowledge.stet, secrecy.stet and the two files of lemmas are only for proofs.
 
-The page uses Stet's look, data tables, dialogs, menus, toasts, MultiSelect, avatars and icons. It leaves out widgets/tabs, since each of the desk's sections has an address and so is a link. Members tick topics with checkboxes and not a MultiSelect, and substitutes are radio buttons and not a combobox, so that every choice and its rank is in view. Calls are cards and not a data table, since their wishes are paragraphs to read.
+The page uses Stet's look, data tables, dialogs, menus, toasts, MultiSelect, avatars and icons. It leaves out widgets/tabs, since each of the desk's sections has an address and so is a link. Members tick topics with checkboxes and not a MultiSelect, and substitutes are radio buttons and not a combobox, so that every choice and its rank is in view. Calls are cards and not a data table, since their wishes are paragraphs to read. The topics to rename are a plain list too, since each is just a name.
 
 ## Putting it online
 Stet's pages are experimental, and `stet doc KNOWN.pages` lists their known bugs.

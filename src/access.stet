@@ -27,11 +27,6 @@ pub fn State.exchange(self, id: Str) -> Exchange {
   @exchanges.get(id) else fail calls.not_found("There's no such exchange.")
 }
 
-fn State.topic_name(self, exchange_id: Str, topic: Str) -> Text {
-  exchange = @exchanges.get(exchange_id) else panic("a chosen topic is in an exchange")
-  exchange.topic_name(topic)
-}
-
 // Where someone stands with an exchange's desk. A seat is `retired` once its holder has been
 // demoted.
 pub type DeskAccess = outside | may_join | seated | retired
@@ -325,10 +320,11 @@ pub fn State.notices(self, user: User, exchange_id: Str, now: Moment) -> List<No
 
 fn State.notice_at(self, place: Place, readiness: Readiness) -> Notice {
   call = @latest_calls.get(place) else panic("it was just found")
+  exchange = @exchanges.get(place.0) else panic("a call is in an exchange")
   Request { topic, wishes } = @called_request(place)
   Notice {
     id: call.id,
-    topic: @topic_name(place.0, topic),
+    topic: exchange.topic_name(topic),
     wishes,
     due: call.due,
     obstacles: readiness.obstacles(topic),

@@ -172,14 +172,15 @@ fn State.check_writer(self, place: Place, writer_id: Str, due: Moment, now: Mome
   }
 
   if writer_id == recipient_id { fail calls.invalid("Nobody can write their own story.") }
+  exchange = @exchange(exchange_id)
   if not (@entries.get((exchange_id, writer_id)) is some(entry)
       and entry.willing.has(request.topic)) {
-    fail calls.invalid("That writer hasn't ticked “{@topic_name(exchange_id, request.topic)}”.")
+    fail calls.invalid("That writer hasn't ticked “{exchange.topic_name(request.topic)}”.")
   }
 
   if @has_handed_back(writer_id, place) { fail calls.invalid("That writer has handed it back.") }
   if @is_barred(writer_id, place) { fail calls.invalid("That writer's story was sent back.") }
-  check_deadline(@exchange(exchange_id), due, now)
+  check_deadline(exchange, due, now)
 }
 
 fn State.start_assignment(edit self, edit tx: Tx, place: Place, writer_id: Str, due: Moment) {

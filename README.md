@@ -49,7 +49,7 @@ A recipient can't have two active writers or two open calls, because both are st
 
 **A rename changes only a name** (src/exchanges.stet):
 - It's only accepted if the topic has the name and the revision that the moderator saw. That topic then has the name that was typed, trimmed, and every topic has the id and the place that it had.
-- Every request, tick, assignment, hand-back, call and story is as it was, and so is every other exchange. They hold a topic's id, so they stay with it.
+- Every request, tick, assignment, hand-back, call and story is as it was, and so is every other exchange. Requests, ticks and hand-backs hold a topic's id, so they stay with it.
 - That removing a topic raises its revision, and that adding one keeps or brings back the right id, is only tested. So is showing the new name, apart from on a call.
 
 **Replies don't give away a story, its writer or a call for it** (src/secrecy.stet). src/knowledge.stet says what each person may know. Before opening day, a recipient only knows whether they have a writer, and a desk never knows what's in a story. Nor does a recipient who has sent it back. A recipient never knows of a call for their own request.

@@ -11,53 +11,59 @@ Sign in as that admin and start an exchange. Others join with a code that's mail
 `stet prove` proves the claims, `stet test --scripts` runs the tests, slow/large_circle.sh tries circles of 2,500, and slow/upgrade.sh opens earlier releases' data. Those and `stet run --watch` need Node 22.15 or later.
 
 ## What's proved
-The proofs take the store's word for its tables, and trust sign-in to say who is calling. They say nothing of a call that panics, or of the page.
+The proofs are about the server. They trust the store to keep its rows and sign-in to say who is asking, and say nothing of the page or of a request that panics. Most of them say what can't happen, and it's left to tests to show that fair requests are accepted. It's also only tested that disabling a member marks them as having left.
 
-**Every mutation keeps these rules,** including any that's added later (src/rules.stet):
-- Only a request's active writer can save its story, which is saved in its recipient's name.
-- A delivered story stays, and so does its writer, unless its recipient sends it back from opening day on. That ends its assignment, and its text is kept unchanged.
+**Every change keeps these rules,** including any that's added later (src/rules.stet):
+- Only a request's active writer can save its story, which is saved for its recipient.
+- A delivered story isn't removed, and its writer isn't replaced, unless its recipient sends it back from opening day on. That ends the assignment, and the text is kept. Until then its writer can rewrite it, even after it has been read.
 - A writer whose story was sent back is never again assigned to that recipient in that exchange, and never again saves a story for them there.
 - Nobody is assigned their own request, a topic that they haven't ticked at the time, or a request that they've handed back and not offered to take again. A request with a different topic counts as a new one. Nobody who has left is assigned, or given a writer.
-- Only those at an exchange's desk change it, assign writers, set deadlines or post calls, and only while they're moderators. Only its own writer hands a request back, or offers again.
-- Anyone else only becomes a writer by taking an open call for themselves, with its deadline, which closes it. They can't be its present writer or have a story overdue in that exchange, and are left with two unfinished there at most.
-- A call only changes by closing, and isn't opened again. A new one has another id than the one that it follows, which is checked on every call.
-- No change leaves a call open once it has covered, changed or withdrawn its request, or disabled its recipient. Otherwise only the desk closes one early.
-- An assignment that ends leaves a record of its request and writer, which is never removed or made up, and its id is never active again. That a new id is unused is checked on every call.
-- A new deadline or opening day is in the future. No change puts the deadline of an unfinished story or an open call after an opening day that's still to come, whichever of the two it moves.
+- Only those at an exchange's desk change its settings, assign writers, set deadlines or post calls for volunteers, and only while they're moderators. Only its own writer hands a request back, or offers again.
+- Anyone else only becomes a writer by taking an open call. They get its deadline, and it closes. They can't be that request's present writer or have a story overdue in that exchange, and are left with two unfinished there at most.
+- A call only changes by closing, and isn't opened again.
+- A call closes when its request is covered, changed or withdrawn, or when any moderator disables its recipient. Otherwise only the desk closes one early.
+- An assignment that has ended is never active again. It leaves a record of its request and writer, which is never removed or made up.
+- A new deadline or opening day is in the future. Before opening day, no change leaves an unfinished story or an open call due after that day.
 - Only a moderator joins a desk, nobody leaves one, and nobody there has a request in that exchange.
-- Only a member changes their own entry, and a request doesn't change while it has a writer.
-- An exchange that has opened stays open, and doesn't change, so its topics aren't renamed.
-- No two topics in an exchange come to share a name, capitals aside, or an id. An entry only asks for and ticks its exchange's topics, and one that's asked for or ticked isn't removed.
+- Nobody changes someone else's entry, and a request doesn't change while it has a writer.
+- An exchange that has opened stays open, and its settings and topics no longer change.
+- No change gives two topics in an exchange the same name, capitals aside. Names that only look alike, as with a doubled space, count as different.
+- An entry only asks for and ticks its exchange's topics, and a topic that's asked for or ticked isn't removed.
 
 A recipient can't have two active writers or two open calls, because both are stored by recipient.
 
 **Stories reach the right person** (src/access.stet, changes.stet, writing.stet and gifts.stet):
-- A delivery is accepted only when it names an assignment that's still active and is the caller's. The text that was sent is then saved for that assignment's recipient.
-- From opening day and not before, a recipient can open the story that was saved for them in that exchange, and is told that request's writer. Looking up the writer's name is only tested.
-- Sending back is accepted just when the caller can open a story, and it's the text and the assignment that they name. Their request then has no story and no writer.
-- The two functions that read a story for its writer give just the story of the assignment that they name, which is theirs, and is active or was sent back. No other code can look inside one, apart from opening it for its recipient.
+- A writer can only deliver to an assignment that's theirs and is still active, so a replaced writer's old screen is refused. The text that they sent is what's saved for its recipient.
+- From opening day and not before, a recipient can open the story that was saved for them in that exchange, and is told its writer. Looking up the writer's name is only tested.
+- A recipient can send back any story that they can open, but only if its writer, title and text are the ones that they saw. Their request then has no story and no writer.
+- A writer can only read back the story of an assignment of their own, which is active or was sent back. No code looks inside a saved story, apart from that and opening it for its recipient.
 
-**The desk is true to the saved rows** (src/desk.stet, in the terms of src/board_spec.stet):
+**The desk shows who is uncovered, and who could step in** (src/desk.stet, in the terms of src/board_spec.stet):
 - It lists every request once, apart from those of members who have left. One is shown as covered just when it has a story, or a writer who is still here and still has time, and as delivered just when it has the story.
 - A request's suggestions are all the present members who ticked its topic, except its recipient, its writer, any whose story for it was sent back, and any who handed it back and haven't offered again. Each has their true count of unfinished assignments, and the fewest come first.
-- An uncovered request's shortlist follows the same rules, and only leaves someone out for three who are no busier.
+- The shortlist beside an uncovered request follows the same rules, and only leaves someone out for three who are no busier.
+- The names, topic, wishes and deadline that it shows for a request are only tested. It's also only tested that assigning saves the chosen writer and deadline.
 
 **Calls reach the right members** (src/volunteers.stet and changes.stet, in the terms of src/call_spec.stet):
-- A member's list has just the open calls that they may see. Each has the name of its request's topic, its wishes, its deadline and its id, and shows something in the way just if they can't take it. The soonest come first, and ties go by what's shown.
-- A call is only taken by someone who may take it, even if they sit at the desk. It's then theirs, and closed, and they have two unfinished stories there at most. One that's closed, hidden or unknown gets "That call has closed".
-- The members who are picked for a posting's letter are just those who could take one of its calls, each once, so nobody is picked for their own. Sending the letters is only tested.
+- A member sees every open call in an exchange, unless the request is their own, they're its writer, they've handed it back and not offered again, or its recipient sent their story back.
+- Each call has its request's topic and wishes and its own deadline, and shows something in the way just if that member can't take it. The soonest come first, and ties go by what's shown.
+- A member can only take a call that they see, on a topic that they've ticked, with no story overdue and at most one unfinished in that exchange. That goes for the desk too. The request is then theirs, and the call is closed. One that's closed, hidden or unknown gets "That call has closed".
+- The members who are picked to be mailed about new calls are just those who could take one, each once, so nobody is picked for their own. Sending the letters is only tested.
 
 **A rename changes only a name** (src/exchanges.stet):
-- It's only accepted if the topic has the name and the revision that the moderator saw. That topic then has the name that was typed, trimmed, and every topic has the id and the place that it had.
-- Every request, tick, assignment, hand-back, call and story is as it was, and so is every other exchange. Requests, ticks and hand-backs hold a topic's id, so they stay with it.
-- That removing a topic raises its revision, and that adding one keeps or brings back the right id, is only tested. So is showing the new name, apart from on a call.
+- It's only accepted if the topic hasn't been renamed since the moderator saw it. That topic then has the name that was typed, trimmed. Every topic keeps its place, and the others keep their names.
+- Every request, tick, assignment, hand-back, call and story is as it was, and stays with its topic. No other exchange changes.
+- What "Save changes" in Settings does to topics is only tested, beyond the rules above: that each keeps its own requests and ticks, and what happens when one is removed and added again. So is showing the new name, apart from on a call.
 
-**Replies don't give away a story, its writer or a call for it** (src/secrecy.stet). src/knowledge.stet says what each person may know. Before opening day, a recipient only knows whether they have a writer, and a desk never knows what's in a story. Nor does a recipient who has sent it back. A recipient never knows of a call for their own request.
-- No reply or refusal from the exports in desk, entries, exchanges, first_round, gifts, volunteers and writing depends on anything else about assignments, former writers, calls or stories, even a count or a refusal. That leaves out accepting a match or calling for all at one's own desk.
-- Nor does a write move such a secret to where its caller could read it. That leaves out starting an exchange, joining a desk, assigning, accepting a match, and posting or taking a call.
-- An export that's added later needs its own lines there. Timing and mail aren't covered, and nor is what someone can work out for themselves, as in a circle of two.
+**Replies don't give away a story, its writer or a call for it** (src/secrecy.stet, in the terms of src/knowledge.stet):
+- Before opening day, a recipient only learns whether they have a writer. They never learn of a call for their own request, and can't read a story again once they've sent it back.
+- The desk never learns what's in someone else's story. Other members learn nothing of an assignment that isn't theirs, beyond an open call.
+- That holds for every reply and refusal, even a count, about exchanges, entries, the desk, calls and stories. It leaves out accepting a match and "Call for all" at one's own desk, the exports for accounts and People, and any export that's added later.
+- Nor can someone make a change that moves such a secret to where they could read it. That leaves out starting an exchange, joining a desk, assigning, accepting a match, and posting or taking a call.
+- Timing and mail aren't covered, and nor is what someone can work out for themselves, as in a circle of two.
 
 ## What's checked at run time
+- A new assignment doesn't have the id of one that has ended, and a new call doesn't have the id of the one that it follows. The rules above count on that.
 - Only a moderator sets someone else's name, or says who has left.
 - An address and a role are truly copied from their account, whenever that copy or its name changes.
 - A new release tests the rows that it finds for three things: no ended assignment is active, each story has its recipient's name and a writer, and nobody is writing for a recipient who sent their story back. The other rules only judge new changes.
@@ -71,7 +77,7 @@ A recipient can't have two active writers or two open calls, because both are st
 - That matching everyone at once covers as many requests as can be. It's compared with a search of every pairing, in small circles.
 - That the desk, matching and calls stay within the server's limits for 2,500 members and 500 calls. Their time still grows with the square of the circle.
 - That a decision or a revision from an out-of-date screen is refused. Also races, lost replies, crashes, restarts, and the largest story.
-- Accounts, mail, the other rules on topics, withdrawing, and everything that the page shows, including that the desk fits a phone.
+- Accounts, mail, the other rules on topics, withdrawing, and everything that the page shows, including that the desk fits a phone when members' names are short.
 
 The rules are about accounts, so someone who has two can ask for a story with one, and sit at the desk with the other. Whoever can read the server's disk can read everything.
 

@@ -54,6 +54,15 @@ pub fn gather(opening_day: Int = 20) -> Circle {
   }
 }
 
+// The same, but there's a fourth topic, Wetserns, which nobody has chosen. Cy ticks only Ghosts, so
+// there's just one way to match everyone.
+pub fn gather_with_typo() -> Circle {
+  circle = gather()
+  circle.list_topics(["Ghosts", "Heists", "Romance", "Wetserns"])
+  circle.cy.enter(asking("Romance", ["Ghosts"]))
+  circle
+}
+
 // Ann's is the only request, for Ghosts. Only Bo and Cy have ticked that, and Bo is writing it.
 // Opening day is three hours away.
 pub fn gather_for_ann() -> Circle {

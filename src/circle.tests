@@ -126,6 +126,11 @@ pub fn Circle.list_topics(self, topics: List<Text>) {
   _ = @mo.client.send(Server.exchanges.update(@id, Edit.of(setup, Setup { ..setup, topics })))
 }
 
+pub fn Circle.move_opening(self, opens_at: Moment) {
+  setup = @mo.client.send(Server.exchanges.one(@id)).setup
+  _ = @mo.client.send(Server.exchanges.update(@id, Edit.of(setup, Setup { ..setup, opens_at })))
+}
+
 pub fn Circle.board(self) -> Board { @mo.client.send(Server.desk.survey(@id)) }
 
 pub fn Circle.case_of(self, recipient: Player) -> Case {

@@ -1,7 +1,8 @@
 // A deadline that's saved is the one that the moderator typed, or saw and accepted.
 import test_tabs { BrowserTab, css }
-import server/scenarios
-import ./circle { gather_with_typo, march }
+import time
+import server/scenarios { move_clock, wait }
+import ./circle { Circle, Player, asking, gather_with_typo, march }
 import ./main { play }
 
 with scenarios, test_tabs
@@ -17,4 +18,95 @@ test "a deadline stays as it was typed while the writers are shuffled" {
     tab.click("Assign 3 writers")
     expect circle.board().cases.map(it => it.slot.due) == List.filled(3, some(march(8) + 6h))
   })
+}
+
+// Each dialog that asks for a deadline. It sets one for Cy's request if it's `match_up`, and
+// otherwise for Ann's. `menu` is opened first, if there is one.
+table Asker   | section: Str | menu: Str         | opener: Str                   | accept: Str {
+  match_up    | "desk"       | ""                | "Match them up"               | "Assign 1 writer"
+  substitute  | "desk"       | ""                | "Assign Di to Ann"            | "Assign this writer"
+  more_time   | "desk"       | ""                | "Give Cy more time"           | "Set the deadline"
+  call        | "desk"       | ""                | "Call for volunteers for Ann" | "Post the call"
+  call_all    | "desk"       | ""                | "Call for all"                | "Post the calls"
+  replacement | "requests"   | "Actions for Ann" | "Replace the writer"          | "Assign this writer"
+  move        | "requests"   | "Actions for Ann" | "Move the deadline"           | "Set the deadline"
+}
+
+type Day = Int where 5 <= it <= 12
+
+// What the moderator does in the dialog, and what happens elsewhere while it's open.
+type Event =
+  | types(Day)
+  | looks_around
+  | looks_around_offline
+  | opening_day_moves(Day)
+  | topic_is_renamed
+  | writer_is_renamed
+  | an_hour_passes
+
+type Events = List<Event> where it.size <= 6
+
+// It's the afternoon of the 1st. Cy is overdue for Ann, and only Bo can be matched, with Cy.
+fn cy_is_overdue() -> Circle {
+  circle = gather_with_typo()
+  circle.assign(circle.ann, circle.cy, due: march(1))
+  circle.assign(circle.bo, circle.ann, due: march(5))
+  move_clock(4h)
+  circle
+}
+
+// Presses the controls that neither accept nor close the dialog.
+fn look_around(tab: BrowserTab) {
+  if tab.is_visible("Shuffle") { tab.click("Shuffle") }
+  if tab.is_visible(css(".candidates")) { tab.click(css(".candidates strong", text: "Di")) }
+}
+
+fn saved_deadline(circle: Circle, asker: Asker) -> Moment? {
+  case = circle.case_of(if asker is :match_up { circle.cy } else { circle.ann })
+  if case.call is some(:open(_, due)) { due } else { case.slot.due }
+}
+
+fn play_dialog(asker: Asker, events: [Event]) {
+  play(() => {
+    circle = cy_is_overdue()
+    tab = circle.mo.client.open_tab("/exchanges/{circle.id}/{asker.section}")
+    if not asker.menu.is_empty() { tab.click(asker.menu) }
+    tab.click(asker.opener)
+    var meant = tab.value("Deadline")
+    for i, event in events {
+      match event {
+        :types(day) => {
+          meant = "2027-03-{day.zero_pad(2)}T18:00"
+          tab.type("Deadline", meant)
+        }
+        :looks_around => look_around(tab)
+        :looks_around_offline => {
+          tab.set_network(:offline)
+          look_around(tab)
+          tab.set_network(:ok)
+        }
+        :opening_day_moves(day) => circle.move_opening(march(day + 10))
+        :topic_is_renamed => circle.rename_topic(circle.topics()[2].name, "Love {i}")
+        :writer_is_renamed => circle.bo.rename("Bo {i}")
+        :an_hour_passes => move_clock(1h)
+      }
+
+      wait(10s)
+      expect tab.value("Deadline") == meant
+    }
+
+    // If what's being decided has changed, the first press only points that out.
+    look_around(tab)
+    tab.click(asker.accept)
+    if tab.is_visible("Deadline") { tab.click(asker.accept) }
+    expect saved_deadline(circle, asker) == time.parse("{meant}:00Z")
+  })
+}
+
+test "whatever happens while a dialog is open, it saves the deadline that was typed or first shown" (
+  asker: Asker,
+  events: Events,
+) {
+  set_time_limit(5m)
+  play_dialog(asker, events)
 }

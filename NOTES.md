@@ -26,6 +26,7 @@ Writers:
 - Nobody is suggested for, or assigned to, their own request or a topic that they didn't tick.
 - Substitutes with the fewest unfinished assignments are suggested first.
 - A new deadline is in the future. Until opening day, no unfinished story or open call is due after it, whichever of the two is moved.
+- A deadline that's saved is the one that the moderator typed, or saw and accepted.
 - Once a deadline passes with no story, the recipient is listed as uncovered.
 - A delivered story stays with its recipient, and its writer isn't replaced, unless that recipient sends it back from opening day on. Nobody else can send it back, and that can't be undone.
 - A writer whose story was sent back can never again put a story in front of that recipient in that exchange. They aren't suggested or assigned, and can't deliver, revise or offer again.
@@ -49,6 +50,7 @@ Topics:
 
 ## Other rules that a user would notice
 - Opening day begins at a date and time that the moderator picks. It's the same instant for everyone, and is shown in each person's time zone. So are deadlines.
+- A deadline stays as it was typed, or as it was first suggested, for as long as its dialog is open, even through a shuffle or a change of opening day.
 - An unfinished story for someone who has left still holds up an earlier opening day. A moderator has to enable them, move its deadline, and disable them again. If they're a moderator or an admin, only an admin can.
 - "Run by" names those at the desk who are enabled and are still moderators or admins. If there are none, the exchange's page and its card say "Nobody is running this exchange". Any moderator with no request in it may join the desk, and if there's no such moderator, an admin has to appoint one.
 - Names needn't be unique. The desk shows an address beside a name that any other account has, capitals aside, even an account that's disabled, only invited or not in that exchange. It does so too for a name with both "(" and "@" in it, which could pass for another's name and address. "Run by" is for everyone, so it never has addresses.

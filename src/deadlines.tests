@@ -98,7 +98,7 @@ fn play_dialog(asker: Asker, events: [Event]) {
     // If what's being decided has changed, the first press only points that out.
     look_around(tab)
     tab.click(asker.accept)
-    if tab.is_visible("Deadline") { tab.click(asker.accept) }
+    if tab.is_visible(css("dialog")) { tab.click(asker.accept) }
     expect saved_deadline(circle, asker) == time.parse("{meant}:00Z")
   })
 }
@@ -109,4 +109,8 @@ test "whatever happens while a dialog is open, it saves the deadline that was ty
 ) {
   set_time_limit(5m)
   play_dialog(asker, events)
+}
+
+test "the suggested deadline stays when opening day moves" {
+  play_dialog(:substitute, [:opening_day_moves(5)])
 }

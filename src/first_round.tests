@@ -1,5 +1,5 @@
 import test_tabs { css }
-import server/scenarios
+import server/scenarios { wait }
 import ./circle { asking, gather, march }
 import ./main { play }
 
@@ -50,6 +50,28 @@ test "the dialog says how many requests would be left over" with test_tabs {
     expect tab.has_text(css("dialog"), "This covers 1 of 2 requests")
     tab.click("Assign 1 writer")
     expect tab.texts(css(".case h3")) == ["Cy"]
+  })
+}
+
+test "a shuffle on its way can't be accepted, and someone else's change stops a press once"
+    with test_tabs {
+  play(() => {
+    circle = gather()
+    tab = circle.mo.client.open_tab("/exchanges/{circle.id}/desk")
+    tab.click("Match them up")
+    tab.set_network(:offline)
+    tab.click("Shuffle")
+    expect tab.is_disabled(css("dialog .primary")) and tab.count(css(".pairs li")) == 0
+    tab.set_network(:ok)
+    wait(10s)
+
+    is_renamed = each(false, true)
+    if is_renamed { circle.rename_topic("Ghosts", "Spirits") }
+    wait(5s)
+    tab.click("Assign 3 writers")
+    expect tab.is_visible(css("dialog")) == is_renamed
+    if is_renamed { tab.click("Assign 3 writers") }
+    expect circle.board().cases.all(it => it.standing is :writing)
   })
 }
 

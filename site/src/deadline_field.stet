@@ -6,12 +6,15 @@ import ./layout { Field }
 pub view DeadlineField(opens_at: Moment) {
   var now = Clock.now()
 
+  // This doesn't follow opening day, or it could change unseen just before they accept.
+  var suggestion = suggested_deadline(opens_at, @now)
+
   <div class="hinted">
     <Field
       label="Deadline"
       name="due"
       type="datetime-local"
-      value={suggested_deadline(opens_at, @now)}
+      value={@suggestion}
       required
     />
     if @now < opens_at {

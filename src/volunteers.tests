@@ -4,7 +4,9 @@ import tasks
 import test_tabs { css }
 import server/scenarios { checkpoint, kill, last_as_reply, move_clock, start, wait }
 import ./account { signed_in }
-import ./circle { Circle, Player, asking, gather, march, newcomer, offering, spring }
+import ./circle {
+  Circle, Player, asking, gather, gather_with_typo, march, newcomer, offering, spring,
+}
 import ./desk
 import ./entries { Entry, Request }
 import ./exchanges { Setup }
@@ -506,6 +508,34 @@ test "a posting that's sent again after a crash posts once" {
     _ = simulate(() => same_call.post_call(posting))
     same_call.send(posting)
     expect circle.cy.notices().map(it => it.id) == [circle.open_call(circle.ann)]
+  })
+}
+
+// ## Hand-backs
+
+// Bo is overdue for Ann, Eve and Flo, who all asked for Ghosts, and each has a call. Returns the
+// circle, and then those three.
+fn three_calls() -> (Circle, List<Player>) {
+  circle = gather_with_typo()
+  readers: List<Player> = [copy circle.ann, add_reader(circle, "Eve"), add_reader(circle, "Flo")]
+  for it in readers { circle.assign(it, circle.bo) }
+  move_clock(march(11) - Clock.now())
+  circle.mo.client.send(circle.calling_for_all())
+  (circle, readers)
+}
+
+fn take_and_hand_back(circle: Circle, volunteer: Player, recipient: Player) {
+  volunteer.take_call(circle.open_call(recipient))
+  hand_back(volunteer)
+}
+
+test "nobody empties the list of calls by taking each and handing it back" {
+  play(() => {
+    (circle, readers) = three_calls()
+    for it in readers[..2] { take_and_hand_back(circle, circle.di, it) }
+    third = circle.open_call(readers[2])
+    expect circle.di.take_call(third) fails e and e.message.contains("hand-backs")
+    expect circle.open_call(readers[2]) == third and circle.case_of(readers[2]).writer == "Bo"
   })
 }
 

@@ -392,6 +392,13 @@ fn State.readiness(self, member_id: Str, exchange_id: Str, now: Moment) -> Readi
   }
 }
 
+fn State.hand_backs(self, member_id: Str, exchange_id: Str) -> Int {
+  claim result == @hand_back_count(exchange_id, member_id)
+
+  @dropped_by(member_id)
+    .count(((_, it)) => it.place.0 == exchange_id and it.reason is :handed_back | :offered_again)
+}
+
 // ## For claims
 
 pub spec fn State.is_active(self, place: Place, writer_id: Str, assignment_id: Str) -> Bool {
@@ -427,6 +434,15 @@ pub spec fn State.delivered_count(self, exchange_id: Str, writer_id: Str) -> Int
 
 pub spec fn State.dropped_count(self, exchange_id: Str, writer_id: Str) -> Int {
   @handovers.entries().count(((_, it)) => it.place.0 == exchange_id and it.writer_id == writer_id)
+}
+
+// All that this writer has ever handed back in the exchange, even if they've offered again.
+pub spec fn State.hand_back_count(self, exchange_id: Str, writer_id: Str) -> Int {
+  @handovers.entries().count(((_, it)) => {
+    it.place.0 == exchange_id
+      and it.writer_id == writer_id
+      and it.reason is not :replaced | :sent_back
+  })
 }
 
 // Whether this writer has handed back the request that's there now, and hasn't offered again.

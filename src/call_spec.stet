@@ -18,7 +18,7 @@ pub spec fn may_take(db: State, member_id: Text, place: Place, now: Moment) -> B
     and db.entry_row((place.0, member_id)) is some(entry)
     and entry.willing.has(request.topic)
     and not has_overdue(db, place.0, member_id, now)
-    and db.unfinished_count(place.0, member_id) < 2
+    and db.unfinished_count(place.0, member_id) + db.hand_back_count(place.0, member_id) < 2
 }
 
 pub spec fn has_overdue(db: State, exchange_id: Text, member_id: Text, now: Moment) -> Bool {

@@ -95,11 +95,15 @@ pub State is saved_state.Stored {
     have_room = are_drafted or assignments.all_changes(before.assignments, (place, _, next) => {
       next is none
         or (not before.readiness(tx.user_id, place.0, tx.now).is_overdue
-          and after.readiness(tx.user_id, place.0, tx.now).unfinished <= 2)
+          and after.readiness(tx.user_id, place.0, tx.now).unfinished
+              + after.hand_backs(tx.user_id, place.0)
+            <= 2)
     })
 
-    kept_room =
-      tx.keeps_rule("a volunteer isn't overdue, and has two unfinished at most", have_room)
+    kept_room = tx.keeps_rule(
+      "a volunteer isn't overdue, and has two unfinished or handed back at most",
+      have_room,
+    )
     proved require kept_room
 
     are_willing = assignments.all_changes(before.assignments, (place, previous, next) => {

@@ -453,7 +453,7 @@ test "who may take a call, and on what terms" {
 }
 
 test "taking a call with too much to write" {
-  rule = "a volunteer isn't overdue, and has two unfinished at most"
+  rule = "a volunteer isn't overdue, and has two unfinished or handed back at most"
   var before = called_state()
   before.assignments.put(("spring", "bo"), Assignment { ..written_by("cy"), due: march(11) })
   expect broken_in(before, "cy", 11, db => take_anns(edit db, "cy")) == rule
@@ -464,6 +464,36 @@ test "taking a call with too much to write" {
     writer_id: "cy",
     due: march(12),
   })
+
+  expect broken_in(before, "cy", 11, db => take_anns(edit db, "cy")) == rule
+  expect broken_in(before, "mo", 11, db => take_anns(edit db, "cy")) is none
+}
+
+test "taking a call after handing others back" {
+  rule = "a volunteer isn't overdue, and has two unfinished or handed back at most"
+  earlier = Handover {
+    place: ("spring", "bo"),
+    writer_id: "cy",
+    reason: each(:handed_back, :offered_again),
+  }
+
+  var before = called_state()
+  before.handovers.put("1st", earlier)
+  for id, it in [
+    Handover { ..earlier, reason: :replaced },
+    Handover { ..earlier, reason: :sent_back },
+    Handover { ..earlier, place: ("fall", "bo") },
+    Handover { ..earlier, writer_id: "eve" },
+  ] {
+    before.handovers.put("harmless {id}", it)
+  }
+
+  expect broken_in(before, "cy", 11, db => take_anns(edit db, "cy")) is none
+  if each(true, false) {
+    before.handovers.put("2nd", earlier)
+  } else {
+    before.assignments.put(("spring", "bo"), Assignment { ..written_by("cy"), due: march(12) })
+  }
 
   expect broken_in(before, "cy", 11, db => take_anns(edit db, "cy")) == rule
   expect broken_in(before, "mo", 11, db => take_anns(edit db, "cy")) is none

@@ -10,13 +10,7 @@ pub view DeadlineField(opens_at: Moment) {
   var suggestion = suggested_deadline(opens_at, @now)
 
   <div class="hinted">
-    <Field
-      label="Deadline"
-      name="due"
-      type="datetime-local"
-      value={@suggestion}
-      required
-    />
+    <Field label="Deadline" name="due" type="datetime-local" value={@suggestion} required/>
     if @now < opens_at {
       <small>"Opening day is {locale.date_time(opens_at)}."</small>
     }

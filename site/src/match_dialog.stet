@@ -23,7 +23,9 @@ pub view MatchDialog(id: Text, opens_at: Moment, waiting: Int, on.close) {
       if @proposal is not none { <Proposal pairs={@pairs} waiting={waiting}/> }
       <DeadlineField opens_at={opens_at}/>
       <footer>
-        <button type="button" class="ghost" on.click={@shuffle = Random.below(1 << 50)}>"Shuffle"</button>
+        <button type="button" class="ghost" on.click={@shuffle = Random.below(1 << 50)}>
+          "Shuffle"
+        </button>
         <button type="button" on.click={on.close()}>"Cancel"</button>
         <button class="primary" disabled={@pairs.is_empty()}>
           "Assign {@pairs.size.with_noun("writer", "writers")}"

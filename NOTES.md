@@ -33,7 +33,8 @@ Writers:
 
 Calls for volunteers:
 - Nobody becomes a writer except by the desk, or by taking an open call that they may take. A call is taken once at most.
-- Nobody comes by a third unfinished story in an exchange by taking a call, or takes one while they have a story overdue there. The desk's own assigning has no such limit.
+- Nobody takes a call once their unfinished stories and hand-backs in that exchange come to two, or while they have a story overdue there. The desk's own assigning has no such limit.
+- A hand-back counts for good, even if its writer offers again or enters afresh, and whether the desk or a call gave them the request. Being replaced or having a story sent back doesn't count.
 - A recipient is never told of a call for their own request, by any list, count, letter or refusal, and a call never says whose request it is, or who had it.
 - A call is also hidden from its request's present writer, from anyone who handed it back and hasn't offered again, and from anyone whose story that recipient sent back in that exchange. Taking one that's closed, hidden or unknown gets the same refusal, "That call has closed".
 - Only an uncovered request has an open call, and it has one at most. A call isn't cover.

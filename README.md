@@ -19,7 +19,7 @@ The proofs are about the server. They trust the store to keep its rows and sign-
 - A writer whose story was sent back is never again assigned to that recipient in that exchange, and never again saves a story for them there.
 - Nobody is assigned their own request, a topic that they haven't ticked at the time, or a request that they've handed back and not offered to take again. A request with a different topic counts as a new one. Nobody who has left is assigned, or given a writer.
 - Only those at an exchange's desk change its settings, assign writers, set deadlines or post calls for volunteers, and only while they're moderators. Only its own writer hands a request back, or offers again.
-- Anyone else only becomes a writer by taking an open call. They get its deadline, and it closes. They can't be that request's present writer or have a story overdue in that exchange, and are left with two unfinished there at most.
+- Anyone else only becomes a writer by taking an open call. They get its deadline, and it closes. They can't be that request's present writer or have a story overdue in that exchange, and their unfinished stories and hand-backs there then come to two at most.
 - A call only changes by closing, and isn't opened again.
 - A call closes when its request is covered, changed or withdrawn, or when any moderator disables its recipient. Otherwise only the desk closes one early.
 - An assignment that has ended is never active again. It leaves a record of its request and writer, which is never removed or made up.
@@ -47,7 +47,7 @@ A recipient can't have two active writers or two open calls, because both are st
 **Calls reach the right members** (src/volunteers.stet and changes.stet, in the terms of src/call_spec.stet):
 - A member sees every open call in an exchange, unless the request is their own, they're its writer, they've handed it back and not offered again, or its recipient sent their story back.
 - Each call has its request's topic and wishes and its own deadline, and shows something in the way just if that member can't take it. The soonest come first, and ties go by what's shown.
-- A member can only take a call that they see, on a topic that they've ticked, with no story overdue and at most one unfinished in that exchange. That goes for the desk too. The request is then theirs, and the call is closed. One that's closed, hidden or unknown gets "That call has closed".
+- A member can only take a call that they see, on a topic that they've ticked, with no story overdue in that exchange, and while their unfinished stories and hand-backs there come to less than two. A hand-back still counts once they've offered again. That goes for the desk too. The request is then theirs, and the call is closed. One that's closed, hidden or unknown gets "That call has closed".
 - The members who are picked to be mailed about new calls are just those who could take one, each once, so nobody is picked for their own. Sending the letters is only tested.
 
 **A rename changes only a name** (src/exchanges.stet):

@@ -379,6 +379,7 @@ fn State.called_request(self, place: Place) -> Request {
 fn State.readiness(self, member_id: Str, exchange_id: Str, now: Moment) -> Readiness {
   claim result.willing == (@entry_row((exchange_id, member_id))?.willing else [])
   claim result.unfinished == @unfinished_count(exchange_id, member_id)
+  claim result.hand_backs == @hand_back_count(exchange_id, member_id)
   claim result.is_overdue == has_overdue(self, exchange_id, member_id, now)
 
   entry = @entries.get((exchange_id, member_id)) else Entry {}
@@ -386,13 +387,14 @@ fn State.readiness(self, member_id: Str, exchange_id: Str, now: Moment) -> Readi
   Readiness {
     willing: entry.willing.map(topic => Text(topic)),
     unfinished: held.count(((place, _)) => place.0 == exchange_id and not @stories.has(place)),
+    hand_backs: @hand_backs(member_id, exchange_id),
     is_overdue: held.any(
       ((place, it)) => place.0 == exchange_id and not @stories.has(place) and it.due <= now
     ),
   }
 }
 
-fn State.hand_backs(self, member_id: Str, exchange_id: Str) -> Int {
+fn State.hand_backs(self, member_id: Str, exchange_id: Str) -> Size {
   claim result == @hand_back_count(exchange_id, member_id)
 
   @dropped_by(member_id)
@@ -436,13 +438,15 @@ pub spec fn State.dropped_count(self, exchange_id: Str, writer_id: Str) -> Int {
   @handovers.entries().count(((_, it)) => it.place.0 == exchange_id and it.writer_id == writer_id)
 }
 
-// All that this writer has ever handed back in the exchange, even if they've offered again.
 pub spec fn State.hand_back_count(self, exchange_id: Str, writer_id: Str) -> Int {
-  @handovers.entries().count(((_, it)) => {
-    it.place.0 == exchange_id
-      and it.writer_id == writer_id
-      and it.reason is not :replaced | :sent_back
-  })
+  @handovers.entries().count(row => is_hand_back(exchange_id, writer_id, row.1))
+}
+
+// It's still one once its writer has offered again.
+spec fn is_hand_back(exchange_id: Str, writer_id: Str, it: Handover) -> Bool {
+  it.place.0 == exchange_id
+    and it.writer_id == writer_id
+    and it.reason is not :replaced | :sent_back
 }
 
 // Whether this writer has handed back the request that's there now, and hasn't offered again.

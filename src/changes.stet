@@ -322,6 +322,7 @@ pub fn State.take_call(edit self, edit tx: Tx, id: Str) {
   spec before = self
   @make_writer(edit tx, place, member_id, call.due)
   proof one_more_at_most(before, self, place, member_id)
+  proof same_handovers(before, self, row => is_hand_back(place.0, member_id, row.1))
 }
 
 fn State.close_call(edit self, place: Place, now: Moment) {

@@ -181,10 +181,12 @@ fn Model.sees(self, member: Member, posting: Posting) -> Bool {
 
 fn Model.obstacles(self, member: Member, posting: Posting) -> List<Obstacle> {
   unfinished = @jobs.filter(it => it.writer == member and it.status is :active)
+  hand_backs = @jobs.count(it => it.writer == member and it.status is :handed_back | :offered_again)
   Obstacle.all.filter(obstacle => match obstacle {
     :unticked => not member.ticks.contains(posting.topic)
     :overdue => unfinished.any(it => it.due <= @hour)
     :too_busy => unfinished.size > 1
+    :hand_backs => hand_backs > 1 or (hand_backs == 1 and not unfinished.is_empty())
   })
 }
 
@@ -466,6 +468,23 @@ test "it agrees once every request has a call" (steps: Steps) with scenarios {
     :hand_back(0),
     :ask_like(:cy, :ann),
     :call_for(:cy, 2),
+    :call_for_all(3),
+  ]
+
+  play_history(opening + steps)
+}
+
+test "it agrees once a volunteer has handed back a call, and there are more" (steps: Steps)
+    with scenarios {
+  set_time_limit(10m)
+  opening: List<Step> = [
+    :pass_an_hour,
+    :hand_back(0),
+    :ask_like(:cy, :ann),
+    :call_for(:cy, 3),
+    :take_call(:di, 0),
+    :hand_back(2),
+    :offer_again(2),
     :call_for_all(3),
   ]
 

@@ -79,14 +79,16 @@ pub fn suggest(writers: [Writer], need: Need) -> List<Writer> {
 }
 
 // A member's ticks and load in one exchange, which say whether they may take a call there.
-pub data Readiness { willing: List<Text>, unfinished: Int, is_overdue: Bool }
+pub data Readiness { willing: List<Text>, unfinished: Int, hand_backs: Size, is_overdue: Bool }
 
 pub fn Readiness.obstacles(self, topic: Str) -> List<Obstacle> {
-  claim result.is_empty() == (@willing.has(topic) and not @is_overdue and @unfinished < 2)
+  claim result.is_empty()
+    == (@willing.has(topic) and not @is_overdue and @unfinished + @hand_backs < 2)
 
   var found = List<Obstacle>()
   if not @willing.has(topic) { found.push(:unticked) }
   if @is_overdue { found.push(:overdue) }
   if @unfinished >= 2 { found.push(:too_busy) }
+  if @hand_backs > 0 and @unfinished + @hand_backs >= 2 { found.push(:hand_backs) }
   found
 }

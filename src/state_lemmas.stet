@@ -75,6 +75,7 @@ proof fn same_readiness(a: State, b: State, user: User, exchange_id: Text, now: 
   claim identical(a.readiness(user.id, exchange_id, now), b.readiness(user.id, exchange_id, now))
 
   same_assignments(a, b, row => row.1.writer_id == user.id)
+  same_handovers(a, b, row => is_hand_back(exchange_id, user.id, row.1))
   count_same(
     a.assigned_to(user.id),
     ((place, _)) => place.0 == exchange_id and not a.stories.has(place),

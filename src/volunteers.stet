@@ -44,7 +44,9 @@ export mutation take_call(edit db: State, edit tx: Tx, id: Text) {
 
   // Nobody empties the list. Someone who has handed back two gets no more, whatever else they do.
   claim every place: Place {
-    if (old db).call_row(place)?.id == id and (old db).hand_back_count(place.0, member_id) >= 2 { fails }
+    if (old db).call_row(place)?.id == id and (old db).hand_back_count(place.0, member_id) >= 2 {
+      fails
+    }
   }
 
   // A call that's closed, hidden or unknown gets the same refusal.

@@ -539,6 +539,100 @@ test "nobody empties the list of calls by taking each and handing it back" {
   })
 }
 
+test "hand-backs count for good, and make no difference to the desk" with test_tabs {
+  play(() => {
+    (circle, readers) = three_calls()
+    (di, third) = (copy circle.di, circle.open_call(circle.ann))
+    old_screen = di.client.open_tab("/exchanges/{circle.id}")
+    old_screen.click(css(".notice:has(.wishes) button"))
+    for it in readers[1..] { take_and_hand_back(circle, di, it) }
+
+    match each("nothing", "offers again", "enters afresh", "restart") {
+      "offers again" => for it in di.client.send(Server.writing.mine()) {
+        di.client.send(Server.writing.offer_again(it.id))
+      }
+      "enters afresh" => {
+        di.withdraw()
+        di.enter(offering(["Ghosts"]))
+      }
+      "restart" => {
+        kill()
+        start([])
+      }
+      else => {}
+    }
+
+    reason = "Your hand-backs are in the way. With any unfinished stories, they come to two or more in this exchange."
+    expect di.client.open_tab("/exchanges/{circle.id}").texts(css(".notice :is(p, button)"))
+      == [reason]
+    old_screen.click("Take the call")
+    expect old_screen.has_text(css("dialog"), reason)
+    expect circle.open_call(circle.ann) == third and circle.case_of(circle.ann).writer == "Bo"
+
+    withdraw(circle, third)
+    expect mailed_by(() => { _ = circle.call_for(circle.ann) }) == ["cy"]
+    expect circle.case_of(circle.ann).shortlist.map(it => (it.name, it.unfinished, it.dropped))
+      == [("Cy", 0, 0), ("Di", 0, 2)]
+    circle.assign(circle.ann, di, due: march(15))
+    expect circle.case_of(circle.ann).writer == "Di"
+  })
+}
+
+test "a hand-back and an unfinished story come to two, but only in their own exchange" {
+  play(() => {
+    (circle, readers) = three_calls()
+    if each(false, true) {
+      other = Circle { ..circle, id: circle.mo.client.send(Server.exchanges.start(spring())) }
+      di = Player { ..circle.di, exchange_id: other.id }
+      di.enter(offering(["Ghosts"]))
+      for it in readers[..2] {
+        Player { ..it, exchange_id: other.id }.enter(asking("Ghosts", ["Romance"]))
+        other.assign(it, di, due: march(15))
+        hand_back(di)
+      }
+    }
+
+    take_and_hand_back(circle, circle.di, readers[0])
+    circle.di.take_call(circle.open_call(readers[1]))
+    third = circle.open_call(readers[2])
+    expect circle.di.notices().map(it => (it.id, it.obstacles)) == [(third, [:hand_backs])]
+    expect circle.di.take_call(third) fails e and e.message.contains("hand-backs")
+    circle.di.deliver("The Attic")
+    circle.di.take_call(third)
+    expect circle.case_of(readers[2]).writer == "Di"
+  })
+}
+
+test "being replaced or having a story sent back doesn't count as a hand-back" {
+  play(() => {
+    (circle, readers) = three_calls()
+    for it in readers[..2] {
+      circle.di.take_call(circle.open_call(it))
+      circle.di.deliver("TBD")
+    }
+
+    move_clock(march(21) - Clock.now())
+    for it in readers[..2] { it.send_back() }
+    circle.di.take_call(circle.call_for(readers[2], due: march(25)))
+
+    // Bo has now been replaced three times.
+    circle.bo.take_call(circle.call_for(readers[0], due: march(25)))
+  })
+}
+
+test "someone with one hand-back who takes two calls at once gets one of them" {
+  play(() => {
+    (circle, readers) = three_calls()
+    take_and_hand_back(circle, circle.di, readers[0])
+    takings = readers[1..].map(it => Server.volunteers.take_call(circle.open_call(it)))
+    simulate(only: [], () => {
+      replies = tasks.map_index(2, i => circle.di.client.post_call(takings[i]))
+      expect replies.count(it => it.status() == 200) == 1
+      expect circle.di.notices().map(it => it.obstacles) == [[:hand_backs]]
+    })
+  })
+}
+
 // ## Through the page
 
 test "a moderator posts a call, withdraws it, and sees the next go unanswered" with test_tabs {

@@ -1,7 +1,7 @@
 // A deadline that's saved is the one that the moderator typed, or saw and accepted.
 import test_tabs { BrowserTab, css }
 import time
-import server/scenarios { move_clock, wait }
+import server/scenarios { checkpoint, move_clock, wait }
 import ./circle { Circle, Player, asking, gather_with_typo, march }
 import ./main { play }
 
@@ -17,6 +17,46 @@ test "a deadline stays as it was typed while the writers are shuffled" {
     expect tab.value("Deadline") == "2027-03-08T18:00"
     tab.click("Assign 3 writers")
     expect circle.board().cases.map(it => it.slot.due) == List.filled(3, some(march(8) + 6h))
+  })
+}
+
+// Opens the dialog that moves the deadline of Ann's story.
+fn begin_move(circle: Circle) -> BrowserTab {
+  tab = circle.mo.client.open_tab("/exchanges/{circle.id}/requests")
+  tab.click("Actions for Ann")
+  tab.click("Move the deadline")
+  tab
+}
+
+// How many letters Bo gets for setting the deadline that the dialog shows.
+fn letters_for_accepting(tab: BrowserTab) -> Int {
+  wait(20s)
+  since = checkpoint()
+  tab.click("Set the deadline")
+  expect not tab.is_visible(css("dialog"))
+  wait(20s)
+  since.outgoing_calls("MAIL bo@").size
+}
+
+test "moving a deadline starts from the present one, and accepting that changes nothing" {
+  play(() => {
+    circle = gather_with_typo()
+    circle.assign(circle.ann, circle.bo, due: march(19))
+    tab = begin_move(circle)
+    expect tab.value("Deadline") == "2027-03-19T12:00"
+    expect tab.has_text(css("dialog"), "It's due on Mar 19, 2027, 12:00 PM.")
+    expect letters_for_accepting(tab) == 0 and circle.case_of(circle.ann).slot.due == march(19)
+
+    tab.click("Actions for Ann")
+    tab.click("Move the deadline")
+    tab.type("Deadline", "2027-03-10T12:00")
+    expect letters_for_accepting(tab) == 1 and circle.case_of(circle.ann).slot.due == march(10)
+
+    move_clock(march(11) - Clock.now())
+    tab.click("Rescue desk")
+    tab.click("Give Bo more time")
+    expect tab.has_text(css("dialog"), "It was due on Mar 10, 2027, 12:00 PM.")
+    expect tab.value("Deadline") == "2027-03-18T12:00"
   })
 }
 

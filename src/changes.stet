@@ -192,6 +192,18 @@ fn State.start_assignment(edit self, edit tx: Tx, place: Place, writer_id: Str, 
 }
 
 pub fn State.move_deadline(edit self, edit tx: Tx, desk: Desk, recipient_id: Str, due: Moment) {
+  spec at = (desk.exchange_id, Text(recipient_id))
+
+  // The assignment gets just the deadline that was asked for.
+  claim if succeeds {
+    (old self).assignment_row(at) is some(was) and @assignment_row(at) == Assignment { ..was, due }
+  }
+
+  // If it has that one already, nothing changes, and no letter is added to `tx`.
+  claim if (old self).assignment_row(at)?.due == due {
+    identical(self, old self) and identical(tx, old tx)
+  }
+
   place: Place = (desk.exchange_id, recipient_id)
   assignment = @assignments.get(place) else fail calls.invalid("That request has no writer.")
   @check_undelivered(place)

@@ -1,7 +1,8 @@
 // A deadline that's saved is the one that the moderator typed, or saw and accepted.
-import test_tabs { BrowserTab, css }
+import test_tabs { BrowserTab, css, open_blank_tab }
 import time
 import server/scenarios { checkpoint, move_clock, wait }
+import ./account { sign_in_by_form }
 import ./circle { Circle, Player, asking, gather_with_typo, march }
 import ./main { play }
 
@@ -21,8 +22,11 @@ test "a deadline stays as it was typed while the writers are shuffled" {
 }
 
 // Opens the dialog that moves the deadline of Ann's story.
-fn begin_move(circle: Circle) -> BrowserTab {
-  tab = circle.mo.client.open_tab("/exchanges/{circle.id}/requests")
+fn begin_move(circle: Circle, zone: Zone = :utc) -> BrowserTab {
+  tab = open_blank_tab()
+  tab.set_time_zone(zone.id)
+  tab.visit("/exchanges/{circle.id}/requests")
+  sign_in_by_form(tab, "mo", "a-password")
   tab.click("Actions for Ann")
   tab.click("Move the deadline")
   tab
@@ -58,6 +62,37 @@ test "moving a deadline starts from the present one, and accepting that changes 
     expect tab.has_text(css("dialog"), "It was due on Mar 10, 2027, 12:00 PM.")
     expect tab.value("Deadline") == "2027-03-18T12:00"
   })
+}
+
+table Zone  | id: Str {
+  utc       | "UTC"
+  new_york  | "America/New_York"
+  kathmandu | "Asia/Kathmandu"
+}
+
+type Seconds = Int where 0 <= it <= 365 * 86_400
+
+fn check_accepting_changes_nothing(due: Moment, zone: Zone) {
+  play(() => {
+    circle = gather_with_typo()
+    circle.move_opening(due)
+    circle.assign(circle.ann, circle.bo, due: due)
+    before = circle.board()
+    expect letters_for_accepting(begin_move(circle, zone: zone)) == 0 and circle.board() == before
+  })
+}
+
+test "accepting the offer never moves a deadline that's still to come" (
+  later: Seconds,
+  zone: Zone,
+) {
+  set_time_limit(5m)
+  check_accepting_changes_nothing(march(1) + 1s * later, zone)
+}
+
+test "nor does it move one in the hour that comes twice, when the clocks go back" {
+  due = time.parse(each("2027-11-07T05:30:00Z", "2027-11-07T06:30:00Z")) else panic("it's a time")
+  check_accepting_changes_nothing(due, :new_york)
 }
 
 // Each dialog that asks for a deadline. It sets one for Cy's request if it's `match_up`, and

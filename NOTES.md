@@ -52,6 +52,7 @@ Topics:
 ## Other rules that a user would notice
 - Opening day begins at a date and time that the moderator picks. It's the same instant for everyone, and is shown in each person's time zone. So are deadlines.
 - A deadline stays as it was typed, or as it was first suggested, for as long as its dialog is open, even through a shuffle or a change of opening day.
+- "Move the deadline" and "Give more time" say what the present deadline is. They start from it if it's still to come, and follow someone else's move until something is typed. Setting the deadline that a story already has changes nothing and mails nobody, and is refused if it has passed.
 - An unfinished story for someone who has left still holds up an earlier opening day. A moderator has to enable them, move its deadline, and disable them again. If they're a moderator or an admin, only an admin can.
 - "Run by" names those at the desk who are enabled and are still moderators or admins. If there are none, the exchange's page and its card say "Nobody is running this exchange". Any moderator with no request in it may join the desk, and if there's no such moderator, an admin has to appoint one.
 - Names needn't be unique. The desk shows an address beside a name that any other account has, capitals aside, even an account that's disabled, only invited or not in that exchange. It does so too for a name with both "(" and "@" in it, which could pass for another's name and address. "Run by" is for everyone, so it never has addresses.

@@ -44,6 +44,8 @@ A recipient can't have two active writers or two open calls, because both are st
 - The shortlist beside an uncovered request follows the same rules, and only leaves someone out for three who are no busier.
 - The names, topic, wishes and deadline that it shows for a request are only tested. It's also only tested that assigning saves the chosen writer and deadline.
 
+**Moving a deadline** (src/changes.stet) saves just the one that was asked for, and keeps the writer. If the story has that deadline already, no row changes and no letter is queued. That the page sends the one that was typed or shown is only tested.
+
 **Calls reach the right members** (src/volunteers.stet and changes.stet, in the terms of src/call_spec.stet):
 - A member sees every open call in an exchange, unless the request is their own, they're its writer, they've handed it back and not offered again, or its recipient sent their story back.
 - Each call has its request's topic and wishes and its own deadline, and shows something in the way just if that member can't take it. The soonest come first, and ties go by what's shown.

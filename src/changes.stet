@@ -208,6 +208,7 @@ pub fn State.move_deadline(edit self, edit tx: Tx, desk: Desk, recipient_id: Str
   assignment = @assignments.get(place) else fail calls.invalid("That request has no writer.")
   @check_undelivered(place)
   check_deadline(desk.exchange, due, tx.now)
+  if due == assignment.due { return }
   @assignments.put(place, Assignment { ..assignment, due })
   if @is_covered(place, tx.now) { @close_call(place, tx.now) }
   letters.post(edit tx, assignment.writer_id, assignment.id, :deadline_moved)

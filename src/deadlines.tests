@@ -1,9 +1,11 @@
 // A deadline that's saved is the one that the moderator typed, or saw and accepted.
+import calls { Seen }
 import test_tabs { BrowserTab, css, open_blank_tab }
 import time
 import server/scenarios { checkpoint, move_clock, wait }
 import ./account { sign_in_by_form }
 import ./circle { Circle, Player, asking, gather_with_typo, march }
+import ./desk
 import ./main { play }
 
 with scenarios, test_tabs
@@ -32,14 +34,19 @@ fn begin_move(circle: Circle, zone: Zone = :utc) -> BrowserTab {
   tab
 }
 
-// How many letters Bo gets for setting the deadline that the dialog shows.
+// How many letters Bo gets for setting the deadline that the dialog shows. The page has to say
+// that it moved just if he gets one.
 fn letters_for_accepting(tab: BrowserTab) -> Int {
   wait(20s)
   since = checkpoint()
   tab.click("Set the deadline")
   expect not tab.is_visible(css("dialog"))
+  is_moved = tab.is_visible("The deadline has been moved.")
+  expect is_moved != tab.is_visible("The deadline stays as it was.")
   wait(20s)
-  since.outgoing_calls("MAIL bo@").size
+  letters = since.outgoing_calls("MAIL bo@").size
+  expect is_moved == (letters > 0)
+  letters
 }
 
 test "moving a deadline starts from the present one, and accepting that changes nothing" {
@@ -61,6 +68,21 @@ test "moving a deadline starts from the present one, and accepting that changes 
     tab.click("Give Bo more time")
     expect tab.has_text(css("dialog"), "It was due on Mar 10, 2027, 12:00 PM.")
     expect tab.value("Deadline") == "2027-03-18T12:00"
+  })
+}
+
+test "an untouched offer follows someone else's move, which stops the press once" {
+  play(() => {
+    circle = gather_with_typo()
+    circle.assign(circle.ann, circle.bo, due: march(10))
+    tab = begin_move(circle)
+    circle.mo.client.send(
+      Server.desk.move_deadline(circle.id, Seen.of(circle.case_of(circle.ann).slot), march(19))
+    )
+    wait(5s)
+    tab.click("Set the deadline")
+    expect tab.has_text(css("dialog"), "It's due on Mar 19, 2027, 12:00 PM.")
+    expect letters_for_accepting(tab) == 0 and circle.case_of(circle.ann).slot.due == march(19)
   })
 }
 

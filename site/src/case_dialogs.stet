@@ -32,9 +32,15 @@ pub view CaseDialogs(id: Text, opens_at: Moment, case: Case, edit asking: Questi
       title="When should {case.writer else "the writer"} deliver to {case.recipient}?"
       accept="Set the deadline"
       opens_at={opens_at}
+      present={case.slot.due}
       on.choose={
+        news = if case.slot.due == value {
+          "The deadline stays as it was."
+        } else {
+          "The deadline has been moved."
+        }
         await Server.desk.move_deadline(id, @decision.seen, value)
-        toasts.show("The deadline has been moved.", kind: :success)
+        toasts.show(news, kind: :success)
         @asking = none
       }
       on.close={@asking = none}

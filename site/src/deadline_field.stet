@@ -3,14 +3,19 @@ import locale
 import widgets/dialog { Dialog }
 import ./layout { Field }
 
-pub view DeadlineField(opens_at: Moment) {
+// `present` is the deadline that's being moved, if one is.
+pub view DeadlineField(opens_at: Moment, present: Moment? = none) {
   var now = Clock.now()
 
   // This doesn't follow opening day, or it could change unseen just before they accept.
   var suggestion = suggested_deadline(opens_at, @now)
+  live start = if present is some(due) and @now < due { due } else { @suggestion }
 
+  if present is some(due) {
+    <p>"{if @now < due { "It's" } else { "It was" }} due on {locale.date_time(due)}."</p>
+  }
   <div class="hinted">
-    <Field label="Deadline" name="due" type="datetime-local" value={@suggestion} required/>
+    <Field label="Deadline" name="due" type="datetime-local" value={@start} required/>
     if @now < opens_at {
       <small>"Opening day is {locale.date_time(opens_at)}."</small>
     }
@@ -23,6 +28,7 @@ pub view DeadlineDialog(
   detail: Str = "",
   accept: Str,
   opens_at: Moment,
+  present: Moment? = none,
   on.choose: Moment,
   on.close,
 ) {
@@ -33,7 +39,7 @@ pub view DeadlineDialog(
     <form on.submit={await choose(form)}>
       <h2>{title}</h2>
       if not detail.is_empty() { <p class="muted">{detail}</p> }
-      <DeadlineField opens_at={opens_at}/>
+      <DeadlineField opens_at={opens_at} present={present}/>
       <footer>
         <button type="button" on.click={on.close()}>"Cancel"</button>
         <button class="primary">{accept}</button>

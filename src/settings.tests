@@ -2,7 +2,7 @@
 import test_tabs { BrowserTab, css }
 import server/scenarios { wait }
 import ./circle { Circle, Player, gather_with_typo, newcomer }
-import ./exchanges
+import ./exchanges { Topic }
 import ./main { play }
 
 with scenarios, test_tabs
@@ -35,6 +35,8 @@ fn save(settings: BrowserTab) {
   expect settings.is_visible("Your changes are saved.") and not settings.is_visible("Keep mine")
 }
 
+fn chips(settings: BrowserTab) -> List<Text> { settings.texts(css(".chip > :first-child")) }
+
 fn names(circle: Circle) -> List<Text> { circle.topics().map(it => it.name) }
 
 test "a moderator adds one topic and renames another before saving, and both are kept" {
@@ -61,4 +63,99 @@ test "an unsaved addition and removal outlast another moderator's rename" {
     expect circle.case_of(circle.ann).topic_name == "Spirits"
     expect circle.di.entry().willing == [circle.topic("Spirits").id]
   })
+}
+
+// There are few, so that a name often passes from one topic to another.
+type Name = apples | bears | comets | dragons
+
+// Mo adds and removes topics in his form, and Max saves his own changes at once. A number picks one
+// of the topics.
+type Step =
+  | adds(Name)
+  | removes(u8)
+  | renames(u8, Name)
+  | saves
+  | max_adds(Name)
+  | max_removes(u8)
+  | max_renames(u8, Name)
+
+type Steps = List<Step> where it.size <= 12
+
+// What Mo has done since he last saved: the names that he added, and the ids that he removed.
+data Unsaved { added: List<Text> = [], removed: List<Text> = [] }
+
+fn Unsaved.kept(self, saved: [Topic]) -> List<Topic> { saved.filter(it => not @removed.has(it.id)) }
+
+fn Unsaved.names(self, saved: [Topic]) -> List<Text> {
+  kept = @kept(saved).map(it => it.name)
+  (kept + @added.filter(it => not kept.has(it))).sorted()
+}
+
+// Adding a topic that he has just removed takes that back.
+fn Unsaved.add(edit self, saved: [Topic], name: Text) {
+  if @names(saved).has(name) { return }
+  if saved.first_where(it => it.name == name) is some(topic) {
+    @removed.retain(it => it != topic.id)
+  } else {
+    @added.push(name)
+  }
+}
+
+fn Unsaved.remove(edit self, saved: [Topic], name: Text) {
+  @added.retain(it => it != name)
+  if saved.first_where(it => it.name == name) is some(topic) { @removed.push(topic.id) }
+}
+
+fn pick(names: [Text], number: u8) -> Text { names[Int(number) % names.size] }
+
+// Nobody has entered, and nobody removes the topic Poems, so every save is a fair one.
+fn play_steps(steps: [Step]) {
+  play(() => {
+    circle = gather_with_typo()
+    for it in [copy circle.ann, copy circle.bo, copy circle.cy, copy circle.di] { it.withdraw() }
+    circle.list_topics(["Poems", "apples", "bears"])
+    (mo, max) = (open_settings(circle.mo), Circle { ..circle, mo: seat_max(circle) })
+    var unsaved = Unsaved {}
+    for step in steps + [:saves] {
+      saved = circle.topics()
+      (others, shown) = (
+        names(circle).filter(it => it != "Poems"),
+        unsaved.names(saved).filter(it => it != "Poems"),
+      )
+      match step {
+        :adds(it) => {
+          add_topic(mo, it.name)
+          unsaved.add(saved, it.name)
+        }
+        :removes(i) if not shown.is_empty() => {
+          mo.click("Remove: {pick(shown, i)}")
+          unsaved.remove(saved, pick(shown, i))
+        }
+        :renames(i, it) if not (others.is_empty() or others.has(it.name)) =>
+          rename_topic(mo, pick(others, i), it.name)
+        :max_renames(i, it) if not (others.is_empty() or others.has(it.name)) =>
+          max.rename_topic(pick(others, i), it.name)
+        :max_adds(it) if not others.has(it.name) => max.list_topics(names(circle) + [it.name])
+        :max_removes(i) if not others.is_empty() =>
+          max.list_topics(names(circle).filter(it => it != pick(others, i)))
+        :saves => {
+          save(mo)
+          expect names(circle).sorted() == unsaved.names(saved)
+          expect unsaved.kept(saved).all(it => circle.topics().has(it))
+          unsaved = Unsaved {}
+        }
+        else => {}
+      }
+
+      wait(20s)
+      expect chips(mo).sorted() == unsaved.names(circle.topics())
+    }
+  })
+}
+
+test "whoever changes the topics meanwhile, a save adds and removes just what was asked" (
+  steps: Steps,
+) {
+  set_time_limit(5m)
+  play_steps(steps)
 }

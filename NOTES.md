@@ -47,6 +47,7 @@ Requests:
 Topics:
 - Only a moderator at its desk renames an exchange's topic, and only before opening day.
 - A renamed topic is the same topic, so nobody has to enter again. Every request, tick, hand-back and call stays with it, and none passes to a topic that later takes its old name.
+- Saving Settings only adds and removes the topics that the moderator added and removed, so it never undoes a rename.
 - No two topics in an exchange share a name, capitals aside.
 
 ## Other rules that a user would notice
@@ -59,7 +60,8 @@ Topics:
 - An exchange has 1 to 40 topics. One that someone has asked for or ticked can't be removed. Adding a removed topic's last name again brings that topic back, with any hand-backs on it.
 - Any topic can be renamed in Settings, to 1 to 40 characters once trimmed. It keeps its place, and its new name shows wherever the old one did, in that exchange only. Wishes, guidelines and stories keep their own words, and nobody is mailed.
 - A rename is refused if that topic has been renamed or removed since the moderator began, even if it has its name back by then. A change to any other topic doesn't stop it.
-- An entry form that's open during a rename keeps its choices, under the new name. Unsaved Settings, or an open "Match them up" that shows that topic, stop the next press once to point out the change.
+- An entry form that's open during a rename keeps its choices, under the new name. An open "Match them up" that shows that topic stops the next press once to point out the change.
+- Unsaved Settings show any change to the topics beside the moderator's own, and it doesn't stop their save. A topic that they removed goes even if it has been renamed since, and a name that they added counts once even if a topic has taken it since. If they've edited the list, their order stands, and topics that others have added come last.
 - Each entry has at least one tick and at most one request. Someone with no request is in reserve.
 - If a request is locked or a topic is removed while a member's entry form is open, their changes to that part are dropped, and the rest can still be saved.
 - Unticking a topic doesn't end an assignment on it. A writer can't withdraw while they have an unfinished one.

@@ -63,9 +63,10 @@ await play(async mo => {
     // The longest name, and then as many topics as there can be.
     const [first] = (await mo("exchanges/one", { id: exchange_id })).topics, name = "é".repeat(40);
     await timed("exchanges/rename_topic", { id: exchange_id, seen: first, name });
-    const was = (await mo("exchanges/one", { id: exchange_id })).setup;
-    const now = { ...was, topics: [...was.topics, ...topics.map(it => it === first.name ? it : `New ${it}`)] };
+    const was = { title, guidelines: "", opens_at: setup.opens_at };
+    const now = { ...was, topics: { chosen: topics.map(it => ({ new: it === first.name ? it : `New ${it}` })) } };
     await timed("exchanges/update", { id: exchange_id, change: { was, now } });
+    assert.equal((await mo("exchanges/one", { id: exchange_id })).topics.length, 40);
     assert((await timed("desk/survey")).cases.every(it => (it.topic_name === name) === (it.slot.topic === first.id)));
 
     const [volunteer] = punctual.at(-1);

@@ -3,7 +3,7 @@ import server/access_test { Customer }
 import server/scenarios { TestClient, anonymous, wait }
 import server/two_worlds
 import ./account { joined, signed_in }
-import ./circle { Player, march, spring, tale }
+import ./circle { Player, listing_topics, march, spring, tale }
 import ./main { play }
 import ./people { invited }
 import ./entries
@@ -64,7 +64,8 @@ fn set_up_users(name: Str) -> Customer {
   handed_back_in = pair_up(name, admin, pair, march(20))
   user.send(Server.writing.hand_back(next_assignment(user)))
   take_a_call(admin, user, handed_back_in)
-  _ = pair_up(name, admin, pair, march(20))
+  last_id = pair_up(name, admin, pair, march(20))
+  _ = admin.send(listing_topics(admin, last_id, spring().topics + ["Mystery"]))
   Player { client: user, id: "", exchange_id: trade_stories(name, admin, pair) }.send_back()
   Customer {
     people: [user],

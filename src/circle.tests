@@ -3,11 +3,12 @@ import calls { Edit, ExportCall, Seen }
 import time
 import server/scenarios { TestClient }
 import ../share/texts { Title, TopicId }
+import ../share/topic_changes { Topic, TopicChanges }
 import ./account { UserName }
 import ./board { Board, Case }
 import ./desk
 import ./entries { Entry, Request }
-import ./exchanges { Setup, Topic }
+import ./exchanges { Settings, Setup }
 import ./gifts { Gift, Version }
 import ./people { invited }
 import ./roles { Role }
@@ -27,6 +28,15 @@ pub fn spring() -> Setup {
     topics: ["Ghosts", "Heists", "Romance"],
     opens_at: march(20),
   }
+}
+
+fn spring_settings(opens_at: Moment) -> Settings {
+  Settings { title: spring().title, guidelines: spring().guidelines, opens_at }
+}
+
+// An edit of the spring exchange's Settings, which changes only its opening day.
+pub fn opening_moved(opens_at: Moment, was: Moment = spring().opens_at) -> Edit<Settings> {
+  Edit.of(spring_settings(was), spring_settings(opens_at))
 }
 
 pub fn asking(topic: TopicId, willing: List<TopicId>) -> Entry {
@@ -120,15 +130,21 @@ pub fn Circle.rename_topic(self, name: Str, new_name: Str) {
   @mo.client.send(@renaming(name, new_name))
 }
 
-// Adds and removes topics, as the form in Settings does.
-pub fn Circle.list_topics(self, topics: List<Text>) {
-  setup = @mo.client.send(Server.exchanges.one(@id)).setup
-  _ = @mo.client.send(Server.exchanges.update(@id, Edit.of(setup, Setup { ..setup, topics })))
+// The call that Settings would make, if it were drawn now and its topics were edited to be these.
+pub fn listing_topics(moderator: TestClient, id: Str, names: [Text]) -> ExportCall<Settings> {
+  exchange = moderator.send(Server.exchanges.one(id))
+  was = spring_settings(exchange.setup.opens_at)
+  topics = TopicChanges {}.edited(exchange.topics, names)
+  Server.exchanges.update(id, Edit.of(was, Settings { ..was, topics }))
+}
+
+pub fn Circle.list_topics(self, names: List<Text>) {
+  _ = @mo.client.send(listing_topics(@mo.client, @id, names))
 }
 
 pub fn Circle.move_opening(self, opens_at: Moment) {
-  setup = @mo.client.send(Server.exchanges.one(@id)).setup
-  _ = @mo.client.send(Server.exchanges.update(@id, Edit.of(setup, Setup { ..setup, opens_at })))
+  was = @mo.client.send(Server.exchanges.one(@id)).setup.opens_at
+  _ = @mo.client.send(Server.exchanges.update(@id, opening_moved(opens_at, was: was)))
 }
 
 pub fn Circle.board(self) -> Board { @mo.client.send(Server.desk.survey(@id)) }

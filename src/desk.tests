@@ -2,7 +2,7 @@ import tasks
 import test_tabs { BrowserTab, css }
 import server/scenarios { anonymous, becomes_true, wait }
 import ./account { signed_in }
-import ./circle { asking, gather, march, newcomer, offering, spring }
+import ./circle { asking, gather, march, newcomer, offering, opening_moved, spring }
 import ./main { play }
 import ./exchanges
 import ./first_round
@@ -156,10 +156,7 @@ test "opening day can't be moved ahead of a deadline, and only the desk moves de
   play(() => {
     circle = gather()
     circle.assign(circle.ann, circle.bo, due: march(10))
-    sooner = Server.exchanges.update(circle.id, calls.Edit.of(spring(), exchanges.Setup {
-      ..spring(),
-      opens_at: march(9),
-    }))
+    sooner = Server.exchanges.update(circle.id, opening_moved(march(9)))
 
     expect circle.mo.client.send(sooner) fails e and e.message.contains("Ann is due after that")
 
@@ -176,7 +173,7 @@ test "opening day can't be moved ahead of a deadline that the desk doesn't list"
     circle = gather()
     circle.assign(circle.ann, circle.bo, due: march(10))
     circle.mo.client.send(Server.people.set_disabled(circle.ann.id, true))
-    sooner = calls.Edit.of(spring(), exchanges.Setup { ..spring(), opens_at: march(9) })
+    sooner = opening_moved(march(9))
     expect circle.mo.client.send(Server.exchanges.update(circle.id, sooner)) fails e
       and e.message.contains("Ann, who has left the circle, is due after that")
   })
@@ -186,7 +183,7 @@ test "a delivered story's deadline doesn't hold up opening day, and nor does ano
   play(() => {
     circle = gather()
     circle.assign(circle.ann, circle.bo, due: march(10))
-    sooner = calls.Edit.of(spring(), exchanges.Setup { ..spring(), opens_at: march(9) })
+    sooner = opening_moved(march(9))
     other_id = circle.mo.client.send(Server.exchanges.start(spring()))
     _ = circle.mo.client.send(Server.exchanges.update(other_id, sooner))
     circle.bo.deliver("The Attic")

@@ -1,7 +1,7 @@
 import test_tabs { BrowserTab, css }
 import server/scenarios { TestClient, wait }
 import ./account { joined }
-import ./circle { Player, asking, gather, march, newcomer, offering, spring }
+import ./circle { Player, asking, gather, listing_topics, march, newcomer, offering, spring }
 import ./desk
 import ./exchanges { Setup }
 import ./main { play }
@@ -72,8 +72,7 @@ test "a topic can't be removed while someone has asked for it or ticked it" {
     id = mo.send(Server.exchanges.start(spring()))
     _ = joined("ann").send(Server.entries.save(id, Edit.of(Entry {}, asking("Ghosts", ["Heists"]))))
     for topic in ["Ghosts", "Heists", "Romance"] {
-      without = Setup { ..spring(), topics: spring().topics.filter(it => it != topic) }
-      reply = mo.post_call(Server.exchanges.update(id, Edit.of(spring(), without)))
+      reply = mo.post_call(listing_topics(mo, id, spring().topics.filter(it => it != topic)))
       expect if topic == "Romance" { reply.status() == 200 } else { reply.contains("has to stay") }
     }
   })
@@ -156,8 +155,7 @@ test "a tick on a topic that's then removed doesn't stop the form" with test_tab
     tab.type("Topic", "Heists")
     tab.click("Ghosts")
     tab.click("Romance")
-    fewer = Setup { ..spring(), topics: ["Ghosts", "Heists"] }
-    _ = mo.send(Server.exchanges.update(id, Edit.of(spring(), fewer)))
+    _ = mo.send(listing_topics(mo, id, ["Ghosts", "Heists"]))
     wait(5s)
     tab.click("Save my entry")
     expect ann.send(Server.entries.mine(id)).willing == ["Ghosts"]
@@ -232,7 +230,7 @@ fn make_happen(event: Event, tab: BrowserTab, mo: TestClient, ann: Player, bo: P
     }
     :set_last_topic(genre) => {
       topics = spring().topics[..Int(genre) + 1].map(it => Text(it))
-      _ = mo.post_call(Server.exchanges.update(id, Edit.of(setup, Setup { ..setup, topics })))
+      _ = mo.post_call(listing_topics(mo, id, topics))
     }
     :join_desk => _ = ann.client.post_call(Server.exchanges.join_desk(id))
     :reach_opening_day => wait(1m)

@@ -2,7 +2,8 @@
 import calls { Edit, Seen }
 import unicode
 import server/backend { Now, Staff, Tx, User }
-import ../share/texts { Note, Title, TopicId, TopicName }
+import ../share/texts { Note, Title, TopicName }
+import ../share/topic_changes { Topic, TopicChanges }
 import ./account
 import ./gifts { GiftStatus }
 import ./rows { Exchange }
@@ -14,8 +15,14 @@ const max_topics = 40
 // What a moderator fills in. `topics` are names.
 pub data Setup { title: Title, guidelines: Note, topics: List<Text>, opens_at: Moment }
 
-// The page passes this back with a rename, which is refused if any of it has changed.
-pub data Topic { key id: TopicId, name: Text, revision: Int }
+// What a moderator edits in Settings. As it's saved, it has no changes to the topics, so nobody
+// else's change to them clashes with it.
+pub data Settings {
+  title: Title,
+  guidelines: Note,
+  topics: TopicChanges = TopicChanges {},
+  opens_at: Moment,
+}
 
 // An exchange, and how things stand in it for the caller.
 pub data Overview {
@@ -68,13 +75,15 @@ export mutation update(
   edit db: State,
   now: Now,
   id: Text,
-  change: Edit<Setup>,
-) -> Setup {
+  change: Edit<Settings>,
+) -> Settings {
   desk = unopened_desk(user, db, now, id)
-  changed = checked(change.over(setup_of(desk.exchange)), desk.exchange.topics, now)
+  Settings { title, guidelines, topics, opens_at } = change.over(settings_of(desk.exchange))
+  names = topics.names(desk.exchange.topics.listed.map(shown_topic))
+  changed = checked(Setup { title, guidelines, topics: names, opens_at }, desk.exchange.topics, now)
   check_topics_in_use(db, desk, changed)
   db.set_exchange(desk, changed)
-  setup_of(changed)
+  settings_of(changed)
 }
 
 export mutation rename_topic(
@@ -154,6 +163,11 @@ fn shown_topic(topic: topics.Topic) -> Topic {
 fn setup_of(exchange: Exchange) -> Setup {
   Exchange { title, guidelines, topics, opens_at } = exchange
   Setup { title, guidelines, topics: topics.listed.map(it => Text(it.name)), opens_at }
+}
+
+fn settings_of(exchange: Exchange) -> Settings {
+  Exchange { title, guidelines, opens_at, .. } = exchange
+  Settings { title, guidelines, opens_at }
 }
 
 fn checked(setup: Setup, so_far: Topics, now: Moment) -> Exchange {

@@ -1,7 +1,7 @@
 import test_tabs { css, open_blank_tab, open_tab }
 import server/scenarios { anonymous, wait }
 import ./account { join_by_form, joined, sign_in_by_form, signed_in }
-import ./circle { asking, gather, march, newcomer, spring }
+import ./circle { asking, gather, march, newcomer, opening_moved, spring }
 import ./desk
 import ./main { play }
 import ./people { invited }
@@ -54,8 +54,7 @@ test "a second moderator can change an exchange once they've joined its desk" wi
   play(() => {
     (admin, (mo, mo_id)) = (signed_in("admin"), invited("mo", :moderator))
     id = admin.send(Server.exchanges.start(spring()))
-    postpone =
-      Server.exchanges.update(id, Edit.of(spring(), Setup { ..spring(), opens_at: march(25) }))
+    postpone = Server.exchanges.update(id, opening_moved(march(25)))
     expect mo.send(postpone) fails e and e.message.contains("who run this exchange")
     expect joined("ann").send(Server.exchanges.join_desk(id)) fails e and e.kind is :forbidden
 
@@ -75,8 +74,9 @@ test "an exchange that has opened can't be closed again" with scenarios {
     (admin, soon) = (signed_in("admin"), Setup { ..spring(), opens_at: march(1) })
     id = admin.send(Server.exchanges.start(soon))
     wait(3h)
-    expect admin.send(Server.exchanges.update(id, Edit.of(soon, spring()))) fails e
-      and e.message == "This exchange has opened, so it can't be changed."
+    expect admin.send(
+      Server.exchanges.update(id, opening_moved(march(20), was: soon.opens_at))
+    ) fails e and e.message == "This exchange has opened, so it can't be changed."
   })
 }
 

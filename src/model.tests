@@ -5,10 +5,10 @@ import server/scenarios { TestClient, move_clock }
 import ../share/obstacles { Obstacle }
 import ./account { signed_in }
 import ./board { LastCall, Slot }
-import ./circle { Circle, Player, asking, gather, march, spring, tale }
+import ./circle { Circle, Player, asking, gather, march, opening_moved, tale }
 import ./desk
 import ./entries
-import ./exchanges { Setup }
+import ./exchanges
 import ./gifts { Version }
 import ./main { play }
 import ./people
@@ -235,8 +235,7 @@ fn Run.take_step(edit self, step: Step) {
       }
     }
     :move_opening(hour) => {
-      was = Setup { ..spring(), topics: @model.names, opens_at: at(@model.opening) }
-      change = Edit.of(was, Setup { ..was, opens_at: at(hour) })
+      change = opening_moved(at(hour), was: at(@model.opening))
       is_fair = @model.hour < min(hour, @model.opening)
         and not @model.jobs.any(it => it.status is :active and it.due > hour)
         and not @model.postings.any(it => it.status is :open and it.due > hour)

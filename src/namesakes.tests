@@ -1,9 +1,8 @@
 // The desk can tell people apart, whatever they call themselves.
-import calls { Edit }
 import test_tabs { css }
 import server/scenarios { checkpoint, last_as_reply, wait }
-import ./circle { gather, gather_for_ann, march, newcomer, offering, spring }
-import ./exchanges { Setup }
+import ./circle { gather, gather_for_ann, march, newcomer, offering, opening_moved }
+import ./exchanges
 import ./main { play }
 import ./people
 import ./writing
@@ -100,7 +99,7 @@ test "every part of the desk shows an address beside just the shared names" (nam
     expect names_just(tab.screen(), [ann, bo, cy])
     tab.click("Writers")
     expect names_just(tab.screen(), everyone)
-    sooner = Edit.of(spring(), Setup { ..spring(), opens_at: march(9) })
+    sooner = opening_moved(march(9))
     expect circle.mo.client.send(Server.exchanges.update(circle.id, sooner)) fails e
       and names_just(e.message, [ann])
 

@@ -379,10 +379,6 @@ test "saving Settings that were begun before a rename doesn't undo it" with test
     mo.type("Guidelines", "No Gosts in sheets.")
     begin_rename(mo, "Romance", "Love, requited")
     mo.click("Rename the topic")
-
-    // As with any change under a form that has been begun, the first press only points it out.
-    mo.click("Save changes")
-    expect mo.is_visible("This changed while you were editing.")
     mo.click("Save changes")
     setup = circle.mo.client.send(Server.exchanges.one(circle.id)).setup
     expect setup.guidelines == "No Gosts in sheets."

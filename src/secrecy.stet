@@ -3,6 +3,7 @@
 // Nothing calls this code. Add a function for each new export that reads the private tables.
 import calls { Edit, Seen }
 import server/backend { Now, Staff, Tx, User }
+import ../share/topic_changes { Topic }
 import ./board
 import ./desk
 import ./entries
@@ -276,7 +277,7 @@ pub fn updating(
   tx: Tx,
   now: Now,
   id: Text,
-  change: Edit<exchanges.Setup>,
+  change: Edit<exchanges.Settings>,
 ) -> Proof fails nothing {
   proved require tx.user_id == user.id, tx.now <= now, look_alike(a, b, user.id, tx.now)
   claim result
@@ -295,7 +296,7 @@ pub fn renaming_topic(
   tx: Tx,
   now: Now,
   id: Text,
-  seen: Seen<exchanges.Topic>,
+  seen: Seen<Topic>,
   name: Text,
 ) -> Proof fails nothing {
   proved require tx.user_id == user.id, tx.now <= now, look_alike(a, b, user.id, tx.now)

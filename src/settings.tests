@@ -1,8 +1,10 @@
 // Saving Settings only adds and removes the topics that the moderator added and removed.
+import tasks
 import test_tabs { BrowserTab, css }
 import server/scenarios { wait }
-import ./circle { Circle, Player, gather_with_typo, newcomer }
-import ./exchanges { Topic }
+import ../share/topic_changes { Topic }
+import ./circle { Circle, Player, gather_with_typo, listing_topics, newcomer }
+import ./exchanges
 import ./main { play }
 
 with scenarios, test_tabs
@@ -62,6 +64,83 @@ test "an unsaved addition and removal outlast another moderator's rename" {
     expect names(circle) == ["Spirits", "Heists", "Romance", "Mystery"]
     expect circle.case_of(circle.ann).topic_name == "Spirits"
     expect circle.di.entry().willing == [circle.topic("Spirits").id]
+  })
+}
+
+test "a topic that's renamed is still removed, or still the one that was moved to the end" {
+  play(() => {
+    circle = gather_with_typo()
+    mo = open_settings(circle.mo)
+    for name in ["Wetserns", "Ghosts"] { mo.click("Remove: {name}") }
+    add_topic(mo, "Ghosts")
+    circle.rename_topic("Ghosts", "Spirits")
+    circle.rename_topic("Wetserns", "Ghosts")
+    if each(false, true) { wait(5s) }
+    save(mo)
+    expect names(circle) == ["Heists", "Romance", "Spirits"] and chips(mo) == names(circle)
+    expect circle.case_of(circle.ann).topic_name == "Spirits"
+  })
+}
+
+test "a topic that's retyped keeps its place, and one that someone else adds comes last" {
+  play(() => {
+    circle = gather_with_typo()
+    circle.list_topics(["Ghosts", "Wetserns", "Heists", "Romance"])
+    mo = open_settings(circle.mo)
+    mo.click(css(".chip > *", text: "Wetserns"))
+    add_topic(mo, "Westerns")
+    circle.list_topics(["Poems"] + names(circle))
+    save(mo)
+    expect names(circle) == ["Ghosts", "Westerns", "Heists", "Romance", "Poems"]
+  })
+}
+
+test "a refusal is shown by its field, and what hasn't been saved stays" {
+  play(() => {
+    circle = gather_with_typo()
+    mo = open_settings(circle.mo)
+    mo.click("Remove: Ghosts")
+    add_topic(mo, "westerns")
+    rename_topic(mo, "Wetserns", "Westerns")
+    mo.type("Title", " ")
+    refusals = [
+      "Enter a title of up to 100 characters.",
+      "“westerns” is listed twice.",
+      "Someone has chosen “Ghosts”, so it has to stay.",
+    ]
+
+    for i, refusal in refusals {
+      mo.click("Save changes")
+      expect mo.texts(css(".field-error")) == [refusal]
+      match i {
+        0 => mo.type("Title", "Spring")
+        1 => mo.click("Remove: westerns")
+        else => add_topic(mo, "Ghosts")
+      }
+    }
+
+    save(mo)
+    expect names(circle) == ["Heists", "Romance", "Westerns", "Ghosts"]
+  })
+}
+
+test "two saves and a rename at once all take effect" {
+  play(() => {
+    circle = gather_with_typo()
+    (mo, max) = (copy circle.mo.client, seat_max(circle).client)
+    adding = listing_topics(mo, circle.id, names(circle) + ["Mystery"])
+    removing = listing_topics(max, circle.id, ["Ghosts", "Heists", "Romance"])
+    renaming = circle.renaming("Ghosts", "Spirits")
+    simulate(only: [], () => {
+      replies = tasks.map_index(3, i => match i {
+        0 => mo.post_call(adding)
+        1 => max.post_call(removing)
+        else => max.post_call(renaming)
+      })
+
+      expect replies.all(it => it.status() / 100 == 2)
+      expect names(circle) == ["Spirits", "Heists", "Romance", "Mystery"]
+    })
   })
 }
 

@@ -1,5 +1,5 @@
 // The desk calls for volunteers, and members answer.
-import calls { Edit, Seen }
+import calls { Seen }
 import tasks
 import test_tabs { css }
 import server/scenarios { checkpoint, kill, last_as_reply, move_clock, start, wait }
@@ -9,7 +9,7 @@ import ./circle {
 }
 import ./desk
 import ./entries { Entry, Request }
-import ./exchanges { Setup }
+import ./exchanges
 import ./first_round
 import ./main { play }
 import ./people
@@ -27,11 +27,6 @@ fn bo_is_overdue() -> Circle {
   circle.assign(circle.ann, circle.bo)
   move_clock(march(11) - Clock.now())
   circle
-}
-
-fn move_opening(circle: Circle, day: Int) {
-  change = Edit.of(spring(), Setup { ..spring(), opens_at: march(day) })
-  _ = circle.mo.client.send(Server.exchanges.update(circle.id, change))
 }
 
 fn withdraw(circle: Circle, call_id: Str) {
@@ -75,7 +70,8 @@ test "a request has one open call, which is due in time and holds up opening day
     first = circle.call_for(circle.ann)
     expect circle.case_of(circle.ann).standing is :overdue
     expect circle.call_for(circle.ann) fails e and e.message.contains("has an open call")
-    expect move_opening(circle, 14) fails e and e.message.contains("A call for volunteers is due")
+    expect circle.move_opening(march(14)) fails e
+      and e.message.contains("A call for volunteers is due")
 
     withdraw(circle, first)
     expect circle.case_of(circle.ann).call is none
@@ -83,7 +79,7 @@ test "a request has one open call, which is due in time and holds up opening day
     expect withdraw(circle, first) fails e and e.message == "That call has closed"
     expect finds_closed(circle.cy, first)
     expect circle.case_of(circle.ann).call == some(:open(second, march(13)))
-    move_opening(circle, 13)
+    circle.move_opening(march(13))
   })
 }
 
@@ -233,7 +229,7 @@ test "a call closes when the overdue writer delivers, and stays closed if that's
     circle.bo.deliver("The Attic")
     expect circle.case_of(circle.ann).standing is :delivered and finds_closed(circle.cy, id)
 
-    move_opening(circle, 12)
+    circle.move_opening(march(12))
     move_clock(24h)
     circle.ann.send_back()
     expect circle.case_of(circle.ann).call is none and finds_closed(circle.cy, id)

@@ -29,7 +29,7 @@ await play(async mo => {
   await start();
   assert((await mo("writing/manuscript", { id })).body === second.body, "The story didn't come back whole.");
 
-  const { setup: was } = await mo("exchanges/one", { id: exchange_id });
+  const { setup: { topics, ...was } } = await mo("exchanges/one", { id: exchange_id });
   await mo("exchanges/update", { id: exchange_id, change: { was, now: { ...was, opens_at: new Date(Date.now() + 5_000) } } });
   await sleep(5_100);
   const { writer, ...seen } = await ann("gifts/open", { exchange_id });

@@ -1,8 +1,9 @@
 // Where a member asks for a story, and ticks what they'd write.
 import editing { Draft }
 import router
+import ../../share/topic_changes { Topic }
 import ../../src/entries { Entry }
-import ../../src/exchanges { Topic }
+import ../../src/exchanges
 import ./exchange_layout { ExchangeLayout }
 
 view EntryScreen(id: Text) at "/exchanges/{id}/entry" in ExchangeLayout {

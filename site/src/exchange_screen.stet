@@ -1,8 +1,9 @@
 // A member's own part in an exchange.
 import calls
 import widgets/dialog
+import ../../share/topic_changes { Topic }
 import ../../src/entries { Entry }
-import ../../src/exchanges { Topic }
+import ../../src/exchanges
 import ../../src/volunteers
 import ../../src/writing
 import ./call_cards { CallCards }

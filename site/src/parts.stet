@@ -1,7 +1,8 @@
 // Small views that several screens share.
 import locale
 import widgets/relative_time { RelativeTime }
-import ../../src/exchanges { Overview, Topic }
+import ../../share/topic_changes { Topic }
+import ../../src/exchanges { Overview }
 
 pub view OpeningDay(exchange: Overview) {
   live opens_at = exchange.setup.opens_at

@@ -2,7 +2,8 @@
 import calls { Seen }
 import widgets/dialog { Dialog }
 import widgets/toasts
-import ../../src/exchanges { Topic }
+import ../../share/topic_changes { Topic }
+import ../../src/exchanges
 import ./layout { Field }
 
 pub view RenameCard(id: Text, topics: [Topic]) {

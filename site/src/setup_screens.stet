@@ -3,6 +3,7 @@ import editing { Draft }
 import router
 import widgets/combobox { MultiSelect, Option }
 import widgets/toasts
+import ../../share/texts { Note, Title }
 import ../../src/exchanges { Setup }
 import ./exchange_layout { ExchangeLayout }
 import ./layout { Field, Shell }
@@ -25,14 +26,29 @@ view NewExchange() at "/new" in Shell {
       router.push("/exchanges/{id}/desk")
     }
   >
-    <SetupFields setup={edit @draft}/>
+    <SetupFields
+      title={edit @draft.title}
+      opens_at={edit @draft.opens_at}
+      guidelines={edit @draft.guidelines}
+    >
+      <div form-part={edit @draft.topics}>
+        <TopicsField names={@draft.topics.value() else []} on.change={@draft.topics.set(value)}/>
+      </div>
+    </SetupFields>
     <footer><button class="primary">"Start the exchange"</button></footer>
   </form>
 }
 
 view Settings(id: Text) at "/exchanges/{id}/settings" in ExchangeLayout {
   live exchange = await Server.exchanges.one(id)
-  var draft = Draft.of(@exchange.setup)
+  live saved = exchanges.Settings {
+    title: @exchange.setup.title,
+    guidelines: @exchange.setup.guidelines,
+    opens_at: @exchange.setup.opens_at,
+  }
+
+  var draft = Draft.of(@saved)
+  live changes = @draft.topics.value() else panic("it's only ever set whole")
 
   <form
     class="card setup"
@@ -43,32 +59,38 @@ view Settings(id: Text) at "/exchanges/{id}/settings" in ExchangeLayout {
       toasts.show("Your changes are saved.", kind: :success)
     }
   >
-    <SetupFields setup={edit @draft}/>
+    <SetupFields
+      title={edit @draft.title}
+      opens_at={edit @draft.opens_at}
+      guidelines={edit @draft.guidelines}
+    >
+      <div form-part={edit @draft.topics}>
+        <TopicsField
+          names={@changes.names(@exchange.topics)}
+          on.change={@draft.topics.set(@changes.edited(@exchange.topics, value))}
+        />
+      </div>
+    </SetupFields>
     <footer><button class="primary">"Save changes"</button></footer>
   </form>
   <RenameCard id={id} topics={@exchange.topics}/>
 }
 
-view SetupFields(edit setup: Draft<Setup>) {
-  live topics = (@setup.topics.value() else []).map(topic => Option { value: topic, label: topic })
-
-  <Field label="Title" value={edit @setup.title} required/>
+// The field for the topics goes between the tags.
+view SetupFields(
+  edit title: Draft<Title>,
+  edit opens_at: Draft<Moment>,
+  edit guidelines: Draft<Note>,
+  children: view(),
+) {
+  <Field label="Title" value={edit @title} required/>
   <div class="hinted">
-    <Field label="Opening day" type="datetime-local" value={edit @setup.opens_at} required/>
+    <Field label="Opening day" type="datetime-local" value={edit @opens_at} required/>
     <small>"Stories are unsealed at this time, in your time zone."</small>
   </div>
   <div class="hinted">
     <label for="topics">"Topics"</label>
-    <div form-part={edit @setup.topics}>
-      <MultiSelect
-        id="topics"
-        allows_custom={true}
-        options={[]}
-        no_options=""
-        chosen={@topics}
-        on.change={@setup.topics.set(value.map(option => option.value))}
-      />
-    </div>
+    children()
     <small>"Press Enter after each. Members ask for one, and tick those that they'd write."</small>
   </div>
   <div>
@@ -77,8 +99,19 @@ view SetupFields(edit setup: Draft<Setup>) {
       <textarea
         rows="4"
         placeholder="Length, tone, anything to avoid…"
-        value={edit @setup.guidelines}
+        value={edit @guidelines}
       ></textarea>
     </label>
   </div>
+}
+
+view TopicsField(names: [Text], on.change: List<Text>) {
+  <MultiSelect
+    id="topics"
+    allows_custom={true}
+    options={[]}
+    no_options=""
+    chosen={names.map(name => Option { value: name, label: name })}
+    on.change={on.change(value.map(option => option.value))}
+  />
 }

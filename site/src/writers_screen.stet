@@ -1,8 +1,9 @@
 // Everyone who has offered to write in an exchange, with how busy they are.
 import fields
 import extra/data_table { DataTable }
+import ../../share/topic_changes { Topic }
 import ../../src/desk
-import ../../src/exchanges { Topic }
+import ../../src/exchanges
 import ../../src/rescue { Writer }
 import ./exchange_layout { ExchangeLayout }
 import ./parts { topic_names }

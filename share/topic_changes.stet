@@ -1,0 +1,57 @@
+// What a moderator has done to an exchange's topics in Settings. The page shows the outcome, and
+// the server saves it, each from the topics as they are by then.
+import unicode
+import ./texts { TopicId }
+
+// A topic as the page has it. A rename passes this back, and is refused if any of it has changed.
+pub data Topic { key id: TopicId, name: Text, revision: Int }
+
+// A topic that's there already goes by its id, so that a rename can't be undone by naming it.
+pub type Choice = existing(TopicId) | new(Text)
+
+// `chosen` is the list as they left it, or is empty if they haven't touched it.
+pub data TopicChanges { chosen: List<Choice> = [], removed: List<TopicId> = [] }
+
+// The topics' names once these changes are made. A name that they added counts once, even if a
+// topic has taken it since.
+pub fn TopicChanges.names(self, listed: [Topic]) -> List<Text> {
+  var names = List<Text>(), found = Set<Text>()
+  for name in @choices(listed).filter_map(it => it.name(listed)) {
+    if found.add(name) { names.push(name) }
+  }
+
+  names
+}
+
+// The changes once the moderator has edited the list of `names` to read like this.
+pub fn TopicChanges.edited(self, listed: [Topic], names: [Text]) -> TopicChanges {
+  so_far = @choices(listed)
+  chosen = names.flat_map(name => {
+    same = so_far.filter(it => it.name(listed) == name)
+    if same.is_empty() { [choice_of(name, listed)] } else { same }
+  })
+
+  known = @removed + listed.map(it => it.id).filter(id => not @removed.has(id))
+  TopicChanges { chosen, removed: known.filter(id => not chosen.has(:existing(id))) }
+}
+
+// Any topics that someone else has added come last.
+fn TopicChanges.choices(self, listed: [Topic]) -> List<Choice> {
+  kept = listed.filter(it => not @removed.has(it.id)).map(it => Choice.existing(it.id))
+  @chosen.filter(it => it is :new(_) or kept.has(it)) + kept.filter(it => not @chosen.has(it))
+}
+
+fn choice_of(name: Str, listed: [Topic]) -> Choice {
+  if listed.first_where(it => it.name == name) is some(topic) {
+    :existing(topic.id)
+  } else {
+    :new(name)
+  }
+}
+
+fn Choice.name(self, listed: [Topic]) -> Text? {
+  match self {
+    :existing(id) => listed.first_where(it => it.id == id)?.name
+    :new(name) => Text(unicode.trim(name))
+  }
+}

@@ -55,7 +55,12 @@ A recipient can't have two active writers or two open calls, because both are st
 **A rename changes only a name** (src/exchanges.stet):
 - It's only accepted if the topic hasn't been renamed since the moderator saw it. That topic then has the name that was typed, trimmed. Every topic keeps its place, and the others keep their names.
 - Every request, tick, assignment, hand-back, call and story is as it was, and stays with its topic. No other exchange changes.
-- What "Save changes" in Settings does to topics is only tested, beyond the rules above: that each keeps its own requests and ticks, and what happens when one is removed and added again. So is showing the new name, apart from on a call.
+- Showing the new name is only tested, apart from on a call.
+
+**Saving Settings only adds and removes the topics that it's told to** (src/exchanges.stet):
+- If the save is accepted, each topic that it doesn't remove stays, with its present name, whatever has been renamed meanwhile. Each name that it adds is listed, trimmed, and no other topic is. That takes the topics to be distinct beforehand, which every change keeps so.
+- Every request, tick, assignment, hand-back, call and story is as it was. No other exchange changes.
+- It's only tested that the form sends just what the moderator added and removed. So is the topics' order, and that one which is removed and added again is the same topic.
 
 **Replies don't give away a story, its writer or a call for it** (src/secrecy.stet, in the terms of src/knowledge.stet):
 - Before opening day, a recipient only learns whether they have a writer. They never learn of a call for their own request, and can't read a story again once they've sent it back.
@@ -84,7 +89,7 @@ A recipient can't have two active writers or two open calls, because both are st
 The rules are about accounts, so someone who has two can ask for a story with one, and sit at the desk with the other. Whoever can read the server's disk can read everything.
 
 ## Reading the code
-Start with src/rows.stet and src/state.stet, which are what's saved. The State's main parts are rules.stet, access.stet for who sees what, and changes.stet. src/topics.stet has an exchange's topics, which other rows know by id. src/board.stet works out what the desk shows, and src/rescue.stet ranks substitutes. The State has a copy of each account's address and role, so that a query needs nothing else. The files that src/routes.stet lists export what the screens in site/src/ call. board_spec.stet, call_spec.stet, knowledge.stet, secrecy.stet and the two files of lemmas are only for proofs.
+Start with src/rows.stet and src/state.stet, which are what's saved. The State's main parts are rules.stet, access.stet for who sees what, and changes.stet. src/topics.stet has an exchange's topics, which other rows know by id, and share/topic_changes.stet has what Settings does to them. src/board.stet works out what the desk shows, and src/rescue.stet ranks substitutes. The State has a copy of each account's address and role, so that a query needs nothing else. The files that src/routes.stet lists export what the screens in site/src/ call. board_spec.stet, call_spec.stet, knowledge.stet, secrecy.stet and the two files of lemmas are only for proofs.
 
 The page uses Stet's look, data tables, dialogs, menus, toasts, MultiSelect, avatars and icons. It leaves out widgets/tabs, since each of the desk's sections has an address and so is a link. Members tick topics with checkboxes and not a MultiSelect, and substitutes are radio buttons and not a combobox, so that every choice and its rank is in view. Calls are cards and not a data table, since their wishes are paragraphs to read. The topics to rename are a plain list too, since each is just a name.
 

@@ -15,12 +15,17 @@ pub data TopicChanges { chosen: List<Choice> = [], removed: List<TopicId> = [] }
 // The topics' names once these changes are made. A name that they added counts once, even if a
 // topic has taken it since.
 pub fn TopicChanges.names(self, listed: [Topic]) -> List<Text> {
-  var names = List<Text>(), found = Set<Text>()
-  for name in @choices(listed).filter_map(it => it.name(listed)) {
-    if found.add(name) { names.push(name) }
+  claim if listed.all_distinct(it => it.id) {
+    every name: Text {
+      result.has(name)
+        == ((any it in listed { it.name == name and not @removed.has(it.id) })
+          or any choice in @chosen { choice is :new(typed) and unicode.trim(typed) == name })
+    }
   }
 
-  names
+  choices = @choices(listed)
+  prove every it in listed { @removed.has(it.id) or choices.has(:existing(it.id)) }
+  without_repeats(choices.filter_map(it => it.name(listed)))
 }
 
 // The changes once the moderator has edited the list of `names` to read like this.
@@ -37,6 +42,13 @@ pub fn TopicChanges.edited(self, listed: [Topic], names: [Text]) -> TopicChanges
 
 // Any topics that someone else has added come last.
 fn TopicChanges.choices(self, listed: [Topic]) -> List<Choice> {
+  claim every choice: Choice {
+    result.has(choice) == match choice {
+      :existing(id) => not @removed.has(id) and any it in listed { it.id == id }
+      :new(_) => @chosen.has(choice)
+    }
+  }
+
   kept = listed.filter(it => not @removed.has(it.id)).map(it => Choice.existing(it.id))
   @chosen.filter(it => it is :new(_) or kept.has(it)) + kept.filter(it => not @chosen.has(it))
 }
@@ -50,8 +62,29 @@ fn choice_of(name: Str, listed: [Topic]) -> Choice {
 }
 
 fn Choice.name(self, listed: [Topic]) -> Text? {
+  claim if listed.all_distinct(it => it.id) {
+    every it in listed {
+      if self == :existing(it.id) { result == it.name }
+    }
+  }
+
   match self {
     :existing(id) => listed.first_where(it => it.id == id)?.name
     :new(name) => Text(unicode.trim(name))
   }
+}
+
+fn without_repeats(names: [Text]) -> List<Text> {
+  claim every name: Text { result.has(name) == names.has(name) }
+
+  var firsts = List<Text>(), found = Set<Text>()
+  for done, name in names {
+    invariant every other: Text {
+      found.has(other) == names[..done].has(other) and firsts.has(other) == found.has(other)
+    }
+
+    if found.add(name) { firsts.push(name) }
+  }
+
+  firsts
 }

@@ -65,7 +65,8 @@ pub fn overview(user: User, db: State, now: Moment, id: Str, exchange: Exchange)
 // Whoever starts an exchange runs it. Returns its id.
 export mutation start(_: Staff, edit db: State, edit tx: Tx, setup: Setup) -> Text {
   id = tx.new_id()
-  db.exchanges.insert(id, checked(setup, Topics {}, tx.now))
+  names = setup.topics.map(it => Text(unicode.trim(it)))
+  db.exchanges.insert(id, checked(Setup { ..setup, topics: names }, Topics {}, tx.now))
   db.take_seat(tx, id)
   id
 }
@@ -77,10 +78,17 @@ export mutation update(
   id: Text,
   change: Edit<Settings>,
 ) -> Settings {
+  claim db.differs_only_in_exchange(old db, id)
+
+  claim if succeeds {
+    (old db).exchanges.row(id) is some(was)
+      and db.exchanges.row(id) is some(saved)
+      and change.over(settings_of(was)) returns typed
+      and if was.topics.are_distinct() { has_just_changes(was.topics, saved.topics, typed.topics) }
+  }
+
   desk = unopened_desk(user, db, now, id)
-  Settings { title, guidelines, topics, opens_at } = change.over(settings_of(desk.exchange))
-  names = topics.names(desk.exchange.topics.listed.map(shown_topic))
-  changed = checked(Setup { title, guidelines, topics: names, opens_at }, desk.exchange.topics, now)
+  changed = with_settings(desk.exchange, change.over(settings_of(desk.exchange)), now)
   check_topics_in_use(db, desk, changed)
   db.set_exchange(desk, changed)
   settings_of(changed)
@@ -129,6 +137,21 @@ export mutation join_desk(_: Staff, edit db: State, edit tx: Tx, id: Text) {
   db.take_seat(tx, id)
 }
 
+// Each topic that wasn't removed is as it was, with its name. Each name that was added is listed,
+// and nothing else is.
+spec fn has_just_changes(was: Topics, saved: Topics, changes: TopicChanges) -> Bool {
+  (every it in was.listed { changes.removed.has(it.id) or saved.listed.has(it) })
+    and (every choice in changes.chosen {
+      if choice is :new(name) {
+        any it in saved.listed { it.name == unicode.trim(name) }
+      }
+    })
+    and every it in saved.listed {
+      (was.listed.has(it) and not changes.removed.has(it.id))
+        or any choice in changes.chosen { choice is :new(name) and it.name == unicode.trim(name) }
+    }
+}
+
 // The topic that was seen, if it was still as it was seen, has this name, and a later revision if
 // that's new. Each topic has the id and the place that it had, and nothing else has changed.
 spec fn is_renaming(was: Exchange, saved: Exchange, seen: Topic, name: Str) -> Bool {
@@ -170,7 +193,38 @@ fn settings_of(exchange: Exchange) -> Settings {
   Settings { title, guidelines, opens_at }
 }
 
+fn with_settings(exchange: Exchange, settings: Settings, now: Moment) -> Exchange {
+  claim if succeeds and exchange.topics.are_distinct() {
+    result.topics.are_distinct()
+      and has_just_changes(exchange.topics, result.topics, settings.topics)
+  }
+
+  Settings { title, guidelines, topics, opens_at } = settings
+  shown = exchange.topics.listed.map(shown_topic)
+  prove if exchange.topics.are_distinct() { shown.all_distinct(it => it.id) }
+  names = topics.names(shown)
+  prove if exchange.topics.are_distinct() {
+    every choice in topics.chosen {
+      if choice is :new(name) { names.has(Text(unicode.trim(name))) }
+    }
+  }
+
+  checked(Setup { title, guidelines, topics: names, opens_at }, exchange.topics, now)
+}
+
 fn checked(setup: Setup, so_far: Topics, now: Moment) -> Exchange {
+  claim if succeeds {
+    every name: Text {
+      setup.topics.has(name) == any it in result.topics.listed { it.name == name }
+    }
+  }
+
+  claim if succeeds and so_far.are_distinct() {
+    result.topics.are_distinct() and every it in so_far.listed {
+      if setup.topics.has(it.name) { result.topics.listed.has(it) }
+    }
+  }
+
   Setup { title, guidelines, topics, opens_at } = setup
   if opens_at <= now {
     fail calls.invalid("Choose an opening day that's still to come.", field: "opens_at")
@@ -180,7 +234,9 @@ fn checked(setup: Setup, so_far: Topics, now: Moment) -> Exchange {
 }
 
 fn checked_topics(topics: [Text]) -> List<TopicName> {
-  claim if succeeds { result.all_distinct(it => unicode.name_key(it)) }
+  claim if succeeds {
+    result == topics and result.all_distinct(it => unicode.name_key(it))
+  }
 
   if topics.is_empty() or topics.size > max_topics {
     fail calls.invalid("List from 1 to {max_topics} topics.", field: "topics")
@@ -188,14 +244,14 @@ fn checked_topics(topics: [Text]) -> List<TopicName> {
 
   var listed = Set<Text>()
   for topic in topics {
-    if not listed.add(unicode.name_key(unicode.trim(topic))) {
+    if not listed.add(unicode.name_key(topic)) {
       fail calls.invalid("“{topic}” is listed twice.", field: "topics")
     }
   }
 
-  prove topics.all_distinct(it => unicode.name_key(unicode.trim(it)))
+  prove topics.all_distinct(it => unicode.name_key(it))
   topics.map(topic => {
-    TopicName.of(unicode.trim(topic))
+    TopicName.of(topic)
       else fail calls.invalid("Give each topic 1 to 40 characters.", field: "topics")
   })
 }

@@ -11,7 +11,8 @@ test "only a moderator can start an exchange, and only members see it" with scen
   play(() => {
     ann = joined("ann")
     expect ann.send(Server.exchanges.start(spring())) fails e and e.kind is :forbidden
-    _ = signed_in("admin").send(Server.exchanges.start(spring()))
+    padded = Setup { ..spring(), topics: [" Ghosts", "Heists\u{a0}", "Romance"] }
+    _ = signed_in("admin").send(Server.exchanges.start(each(spring(), padded)))
     expect ann.send(Server.exchanges.list()).map(it => it.setup) == [spring()]
     expect anonymous().send(Server.exchanges.list()) fails e and e.kind is :signed_out
   })

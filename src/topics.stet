@@ -36,6 +36,14 @@ pub fn Topics.name_of(self, id: Str) -> Text? {
 // that topic, and any other makes a new one.
 pub fn Topics.relisted(self, names: [TopicName]) -> Topics {
   claim result.listed.map(it => it.name) == names
+  claim if @are_distinct() {
+    every it in @listed {
+      every kept in result.listed {
+        if kept.name == it.name { kept == it }
+      }
+    }
+  }
+
   claim if @are_distinct() and names.all_distinct(it => unicode.name_key(it)) {
     result.are_distinct()
   }

@@ -57,6 +57,7 @@ Topics:
 - An unfinished story for someone who has left still holds up an earlier opening day. A moderator has to enable them, move its deadline, and disable them again. If they're a moderator or an admin, only an admin can.
 - "Run by" names those at the desk who are enabled and are still moderators or admins. If there are none, the exchange's page and its card say "Nobody is running this exchange". Any moderator with no request in it may join the desk, and if there's no such moderator, an admin has to appoint one.
 - Names needn't be unique. The desk shows an address beside a name that any other account has, capitals aside, even an account that's disabled, only invited or not in that exchange. It does so too for a name with both "(" and "@" in it, which could pass for another's name and address. "Run by" is for everyone, so it never has addresses.
+- The desk and its dialogs fit a screen 390 pixels wide, whatever the names and addresses. Long ones wrap, and one that can't, such as a chain of joined emoji, is cut off.
 - An exchange has 1 to 40 topics. One that someone has asked for or ticked can't be removed. Adding a removed topic's last name again brings that topic back, with any hand-backs on it.
 - Any topic can be renamed in Settings, to 1 to 40 characters once trimmed. It keeps its place, and its new name shows wherever the old one did, in that exchange only. Wishes, guidelines and stories keep their own words, and nobody is mailed.
 - A rename is refused if that topic has been renamed or removed since the moderator began, even if it has its name back by then. A change to any other topic doesn't stop it.

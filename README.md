@@ -84,7 +84,7 @@ A recipient can't have two active writers or two open calls, because both are st
 - That matching everyone at once covers as many requests as can be. It's compared with a search of every pairing, in small circles.
 - That the desk, matching and calls stay within the server's limits for 2,500 members and 500 calls. Their time still grows with the square of the circle.
 - That a decision or a revision from an out-of-date screen is refused. Also races, lost replies, crashes, restarts, and the largest story.
-- Accounts, mail, the other rules on topics, withdrawing, and everything that the page shows, including that the desk fits a phone when members' names are short.
+- Accounts, mail, the other rules on topics, withdrawing, and everything that the page shows, including that the desk and its dialogs fit a phone, which src/phones.tests tries in Chromium with the longest names and address.
 
 The rules are about accounts, so someone who has two can ask for a story with one, and sit at the desk with the other. Whoever can read the server's disk can read everything.
 

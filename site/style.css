@@ -12,8 +12,9 @@
   --parchment: light-dark(#f6eedb, #2b2530);
 }
 
-main { overflow-wrap: anywhere }
+main, .toast { overflow-wrap: anywhere }
 .brand { font-family: var(--font-serif); font-size: 1.15rem }
+.shell > header .wide-only { max-width: 20vw; overflow: hidden; text-overflow: ellipsis }
 h1 { font-size: clamp(1.6rem, 4vw, 2.1rem) }
 h2 { font-family: var(--font-serif); font-size: 1.35rem }
 h3 { font-family: var(--font-serif); font-size: 1.2rem }
@@ -98,11 +99,13 @@ fieldset[name=code] { display: contents }
 .case { display: flex; flex-wrap: wrap; align-items: start; gap: 1rem 3rem }
 .case > .stack { flex: 3 1 20rem; --gap: .75rem }
 .case :is(.call, .topic) { max-width: 100%; white-space: normal }
+.more-time { height: auto; max-width: 100%; padding-block: .2rem; white-space: normal; text-align: start }
 .shortlist { flex: 2 1 19rem }
 .shortlist h4 { color: var(--muted-foreground); font-size: .8rem; font-weight: 500 }
 .shortlist ol { display: grid; gap: .5rem; margin-block: .6rem; padding: 0 }
 .shortlist li, .candidates label { display: flex; align-items: center; gap: .6rem; margin: 0 }
 .badge.reserve { margin-inline-start: .25rem }
+@media (width < 30rem) { td .topic { max-width: 100%; white-space: normal } }
 td dialog { text-align: start; white-space: normal }
 .writer { display: grid; flex: 1; line-height: 1.3 }
 .writer small { color: var(--muted-foreground); font-weight: 400 }
@@ -110,3 +113,9 @@ td dialog { text-align: start; white-space: normal }
 .candidates label { width: 100%; padding: .4rem .6rem; border-radius: var(--radius); cursor: pointer }
 .candidates label:has(:checked) { background: var(--parchment) }
 .pairs { max-height: 17rem; overflow-y: auto }
+.pairs .topic { max-width: 45%; white-space: normal }
+
+/* Some names can't wrap at all, such as a chain of joined emoji. They're cut off, and what holds them may shrink. */
+.name { display: inline-block; max-width: 100% }
+.name, hgroup p, .case :is(h3, .history), .writer > *, dialog :is(h2, p), .field-error, .toast > * { min-width: 0; overflow-x: clip }
+hgroup, .hinted > *, .case, .case > *, .shortlist li, .writer, dialog :is(form, form > *, label), tr > :has(> .name) { min-width: 0 }

@@ -11,13 +11,13 @@ with scenarios, test_tabs
 
 const phone_width = 390
 
-// Nothing scrolls sideways or is cut off, and each button is on the screen.
+// Nothing scrolls sideways, and each button and cell is on the screen.
 fn expect_fit(tab: BrowserTab) {
   expect not tab.overflows_horizontally(
-    css("html, dialog, main :is(button, div, fieldset, ul, td), .toast")
+    css("html, dialog, td:not(:has(button)), main button, .case, .candidates, .pairs, .toast")
   )
-  for button in tab.bounding_boxes(css("main button")) {
-    expect 0.0 <= button.x and button.x + button.width <= F64(phone_width)
+  for box in tab.bounding_boxes(css("main button, td")) {
+    expect 0.0 <= box.x and box.x + box.width <= F64(phone_width)
   }
 }
 
@@ -46,7 +46,7 @@ test "an overdue writer's long name leaves the desk's buttons whole" {
 }
 
 // Each is repeated to make the longest name. The last two can't be broken between their characters.
-const widest: [Str] = ["W", "Wm ", "﷽", "ᄀ", "👩\u{200d}"]
+const widest: [Str] = ["W", "Wm W", "﷽", "ᄀ", "👩\u{200d}"]
 
 // Their address has 254 characters, which is the most that's accepted.
 fn add_longest_address(circle: Circle) -> Player {
@@ -80,6 +80,8 @@ test "every part of the desk fits, when everyone has the widest name and so show
       it.rename(piece.repeat(100 / piece.char_count()))
     }
 
+    circle.rename_topic("Ghosts", "W".repeat(40))
+
     // Wu is overdue for Ann, whose first writer was replaced, and is waiting for a writer too.
     for writer in [copy circle.di, copy wu] { circle.assign(circle.ann, writer) }
     move_clock(march(11) - Clock.now())
@@ -102,6 +104,7 @@ test "every part of the desk fits, when everyone has the widest name and so show
     tab.click("Assign this writer")
     expect tab.is_visible("{wus.recipient} has a writer.")
     expect_fit(tab)
+    tab.reload()  // The toast is tall enough to cover a button.
 
     tab.click("Requests")
     expect_fit(tab)
@@ -119,5 +122,9 @@ test "every part of the desk fits, when everyone has the widest name and so show
     tab.click("Save changes")
     expect tab.has_text(css(".field-error"), wus.recipient)
     expect_fit(tab)
+
+    // On its side, a phone has room to show the moderator's own name.
+    tab.resize(844, phone_width)
+    expect not tab.overflows_horizontally(css("html"))
   })
 }

@@ -30,7 +30,9 @@ pub view CaseCard(id: Text, opens_at: Moment, case: Case) {
       }
       <div class="row">
         if case.standing is :overdue and case.writer is some(name) {
-          <button class="small" on.click={@asking = :deadline}>"Give {name} more time"</button>
+          <button class="small more-time" on.click={@asking = :deadline}>
+            <span class="name">"Give {name} more time"</span>
+          </button>
         }
         if case.call is some(:open(call_id, _)) {
           <button

@@ -40,6 +40,8 @@ view AllRequests(id: Text) at "/exchanges/{id}/requests" in ExchangeLayout {
   <DataTable table={@table} label="Requests" empty="Nobody has asked for a story yet.">
     view cell(row, field) {
       match field {
+        "recipient" => <span class="name">{row.recipient}</span>
+        "writer" => if row.writer is some(name) { <span class="name">{name}</span> }
         "topic" => <TopicBadge topic={row.topic}/>
         "due" => if row.due is some(due) { {locale.date_time(due)} }
         "standing" => <StandingBadge standing={row.standing}/>
@@ -47,7 +49,7 @@ view AllRequests(id: Text) at "/exchanges/{id}/requests" in ExchangeLayout {
             is some(case) {
           <CaseMenu id={id} opens_at={@exchange.setup.opens_at} case={case}/>
         }
-        else => "{@table.cell_text(row, field)}"
+        else => {}
       }
     }
   </DataTable>

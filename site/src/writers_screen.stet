@@ -41,9 +41,11 @@ view AllWriters(id: Text) at "/exchanges/{id}/writers" in ExchangeLayout {
 
   <DataTable table={@table} label="Writers" empty="Nobody has offered to write yet.">
     view cell(row, field) {
-      "{@table.cell_text(row, field)}"
-      if field == "name" and not row.has_request {
-        " " <span class="badge reserve">"In reserve"</span>
+      if field == "name" {
+        <span class="name">{row.name}</span>
+        if not row.has_request { " " <span class="badge reserve">"In reserve"</span> }
+      } else {
+        "{@table.cell_text(row, field)}"
       }
     }
   </DataTable>

@@ -53,6 +53,20 @@ test "the dialog says how many requests would be left over" with test_tabs {
   })
 }
 
+test "a shuffle that changes the pairs doesn't stop the next press" with test_tabs {
+  play(() => {
+    circle = gather()
+    circle.assign(circle.ann, circle.bo)
+    tab = circle.mo.client.open_tab("/exchanges/{circle.id}/desk")
+    tab.click("Match them up")
+    first = tab.texts(css(".pairs strong"))
+    while tab.texts(css(".pairs strong")) == first { tab.click("Shuffle") }
+    shown = tab.texts(css(".pairs strong"))
+    tab.click("Assign 1 writer")
+    expect circle.case_of(circle.bo).writer == shown[0]
+  })
+}
+
 test "a shuffle on its way can't be accepted, and someone else's change stops a press once"
     with test_tabs {
   play(() => {
@@ -61,7 +75,7 @@ test "a shuffle on its way can't be accepted, and someone else's change stops a 
     tab.click("Match them up")
     tab.set_network(:offline)
     tab.click("Shuffle")
-    expect tab.is_disabled(css("dialog .primary")) and tab.count(css(".pairs li")) == 0
+    expect tab.is_disabled(css("dialog .primary")) and tab.count(css(".pairs li")) == 3
     tab.set_network(:ok)
     wait(10s)
 

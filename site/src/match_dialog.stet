@@ -8,8 +8,12 @@ import ./parts { TopicBadge }
 pub view MatchDialog(id: Text, opens_at: Moment, waiting: Int, on.close) {
   var shuffle = Random.below(1 << 50)
   live proposal = Server.first_round.proposal(id, @shuffle)
-  live pairs = @proposal else []
-  live decision = calls.deciding_on(@pairs)
+  live decision = calls.deciding_on(@proposal else List<Pair>())
+
+  // The last pairs stay until a shuffle's come. Otherwise the dialog would shrink, and a second
+  // click could land outside it and close it.
+  live shown = calls.keep_previous(@proposal)
+  live pairs = @shown.value else []
 
   <Dialog aria-label="Match writers to requests" on.close={on.close()}>
     // The form is drawn even while a shuffle is on its way, or it would lose its deadline.
@@ -20,14 +24,14 @@ pub view MatchDialog(id: Text, opens_at: Moment, waiting: Int, on.close) {
       }
     >
       <h2>"One story each"</h2>
-      if @proposal is not none { <Proposal pairs={@pairs} waiting={waiting}/> }
+      if @shown.value is not none { <Proposal pairs={@pairs} waiting={waiting}/> }
       <DeadlineField opens_at={opens_at}/>
       <footer>
         <button type="button" class="ghost" on.click={@shuffle = Random.below(1 << 50)}>
           "Shuffle"
         </button>
         <button type="button" on.click={on.close()}>"Cancel"</button>
-        <button class="primary" disabled={@pairs.is_empty()}>
+        <button class="primary" disabled={@proposal?.is_empty() else true}>
           "Assign {@pairs.size.with_noun("writer", "writers")}"
         </button>
       </footer>

@@ -77,6 +77,11 @@ await play(async mo => {
     await timed("desk/call_for", { exchange_id, seen: (await mo("desk/survey", { exchange_id })).uncalled[0], due: setup.opens_at });
     const free = (await volunteer("volunteers/open_calls", { exchange_id })).find(it => !it.obstacles.length);
     await timed("volunteers/take_call", { id: free.id }, volunteer);
+    const [taken] = await volunteer("writing/mine");
+    await timed("writing/hand_back", { id: taken.id }, volunteer);
+    await timed("volunteers/open_calls", { exchange_id }, volunteer);
+    const moved = (await mo("desk/survey", { exchange_id })).cases.find(it => it.standing === "overdue");
+    await timed("desk/move_deadline", { exchange_id, seen: moved.slot, due: setup.opens_at });
     await timed("people/set_disabled", { id: called[1].slot.recipient_id, is_disabled: false });
   }
 });

@@ -56,9 +56,10 @@ Topics:
 - "Move the deadline" and "Give more time" say what the present deadline is. They start from it if it's still to come, and follow someone else's move until something is typed. Setting the deadline that a story already has changes nothing and mails nobody, and is refused if it has passed.
 - An unfinished story for someone who has left still holds up an earlier opening day. A moderator has to enable them, move its deadline, and disable them again. If they're a moderator or an admin, only an admin can.
 - "Run by" names those at the desk who are enabled and are still moderators or admins. If there are none, the exchange's page and its card say "Nobody is running this exchange". Any moderator with no request in it may join the desk, and if there's no such moderator, an admin has to appoint one.
-- Names needn't be unique. The desk shows an address beside a name that any other account has, capitals aside, even an account that's disabled, only invited or not in that exchange. It does so too for a name with both "(" and "@" in it, which could pass for another's name and address. "Run by" is for everyone, so it never has addresses.
+- Names needn't be unique. The desk shows an address beside a name that any other account has, capitals aside, even an account that's disabled, only invited or not in that exchange. It does so too for a name with both "(" and "@" in it, which could pass for another's name and address. "Run by" is for everyone, so it never has addresses. Names that only look alike, as with a doubled space, count as different, and get no address.
 - The desk and its dialogs fit a screen 390 pixels wide, whatever the names and addresses. Long ones wrap, and one that can't, such as a chain of joined emoji, is cut off.
 - An exchange has 1 to 40 topics. One that someone has asked for or ticked can't be removed. Adding a removed topic's last name again brings that topic back, with any hand-backs on it.
+- A comma or a semicolon in the Topics field ends a topic, as Enter does. Topics that haven't been saved are lost on a reload or on leaving the screen, with no notice.
 - Any topic can be renamed in Settings, to 1 to 40 characters once trimmed. It keeps its place, and its new name shows wherever the old one did, in that exchange only. Wishes, guidelines and stories keep their own words, and nobody is mailed.
 - A rename is refused if that topic has been renamed or removed since the moderator began, even if it has its name back by then. A change to any other topic doesn't stop it.
 - An entry form that's open during a rename keeps its choices, under the new name. An open "Match them up" that shows that topic stops the next press once to point out the change.
@@ -66,17 +67,21 @@ Topics:
 - Each entry has at least one tick and at most one request. Someone with no request is in reserve.
 - If a request is locked or a topic is removed while a member's entry form is open, their changes to that part are dropped, and the rest can still be saved.
 - Unticking a topic doesn't end an assignment on it. A writer can't withdraw while they have an unfinished one.
+- Withdrawing a request from opening day on is final, since there are no new requests then. The page doesn't warn of that.
 - Before opening day a recipient is told whether their request has a writer, but not whether the story has come.
 - A writer can hand back an undelivered request, which is uncovered at once. If its recipient then asks for another topic, that's a new request, which the same writer can be given. A new note on the same topic isn't one.
 - A writer may deliver after the deadline, until they're replaced.
-- A recipient confirms before they send a story back. That's refused if its title or text is no longer what their screen shows, or if it's now another writer's.
+- A recipient confirms before they send a story back. That's refused if its title or text is no longer what their screen shows, or if it's now another writer's. So a writer who keeps revising can stop it, until they're disabled.
 - Sending a story back ends its assignment, and the request is uncovered at once. The desk lists it as "Sent back" until it has another writer. The recipient is told that it's with the moderators until a substitute's story comes, which they may send back too.
 - A replaced writer can be suggested again. That's a new assignment, and their old screen still can't deliver.
 - A writer's counts are of their assignments in the same exchange, even for a recipient who has left. Counting other exchanges would give a moderator clues about who is writing for them there.
 - Among substitutes with equally few unfinished assignments, those who have dropped fewest come first, then those who have delivered fewest, and then it goes by name. Each assignment that was handed back, replaced or sent back counts as dropped and not as delivered, even if its request has since gone.
 - After opening day there are no new requests, but people can still offer to write, and rescues go on with later deadlines. A late story can be read as soon as it comes.
-- A story is plain text of up to 150,000 characters. Its writer can revise it until it's sent back, even after opening day and after it has been read.
+- A story is plain text of up to 150,000 characters. Its writer can revise it until it's sent back, even after opening day and after it has been read, and the earlier text isn't kept.
+- Any text counts as a delivered story, so a placeholder covers a request until its recipient sends it back.
+- A story carries its writer's present name, with no address. So a writer who takes another member's name seems to be that member.
 - A disabled member isn't listed or suggested, and their undelivered assignments are uncovered at once. Enabling them undoes that.
+- A dialog in Requests closes, and its choices are lost, if its row moves to another page of the table.
 - "Match them up" proposes one request for each member who has asked for a story and has never had an assignment, covering as many as it can. It leaves the reserve alone, and nothing is saved until a moderator accepts.
 - "Call for all" posts a call for each request under "In need of rescue" that has none, with one deadline. It's refused, and posts nothing, if those aren't the requests that the screen showed. A request that has never had a writer only gets a call by itself.
 - A call shows its topic, wishes and deadline, and the entry form warns of that. It shows the wishes whenever they were written, even before there was a warning. Calls are listed by deadline, and then by topic and wishes, since the order of posting would hint at whose they are. Members with no entry see them too, and so does the desk.
@@ -84,6 +89,8 @@ Topics:
 - A newcomer may take a call at once, though that replaces an overdue writer and shows them the recipient's name. A circle that minds can allow only invitations.
 - An unfinished or overdue story for someone who has left still counts against taking a call.
 - Enabling a writer who still has time covers their request, and so closes its call. Moving the deadline of a writer who has left doesn't.
+- Any moderator can close a call by disabling its recipient and enabling them again, and so learn whose it was. The desk shows no sign of that.
 - The desk says that a request's last call went unanswered if its deadline came while it was open. It says so whenever that request is uncovered, until there's a new call or its recipient asks for another topic.
 - Each member who could take any of a posting's calls at that moment gets one letter, which doesn't say how many there are. Nobody is mailed if they can only take a call later, or when one closes.
 - A writer is mailed when they're assigned or replaced, when their deadline moves, and when their story is sent back, unless they're disabled. A letter names nobody. Moderators aren't mailed when a deadline passes or a story is sent back, so they have to look at the desk.
+- A letter that can't be sent is tried for three days, and is then given up. The desk shows no sign of that.

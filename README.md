@@ -44,7 +44,7 @@ A recipient can't have two active writers or two open calls, because both are st
 - The shortlist beside an uncovered request follows the same rules, and only leaves someone out for three who are no busier.
 - The names, topic, wishes and deadline that it shows for a request are only tested. It's also only tested that assigning saves the chosen writer and deadline.
 
-**Moving a deadline** (src/changes.stet) saves just the one that was asked for, and keeps the writer. If the story has that deadline already, no row changes and no letter is queued. That the page sends the one that was typed or shown is only tested.
+**Moving a deadline** (src/changes.stet) saves just the one that was asked for, and keeps the writer. If the story has that deadline already, no row changes and no letter is queued.
 
 **Calls reach the right members** (src/volunteers.stet and changes.stet, in the terms of src/call_spec.stet):
 - A member sees every open call in an exchange, unless the request is their own, they're its writer, they've handed it back and not offered again, or its recipient sent their story back.
@@ -82,7 +82,8 @@ A recipient can't have two active writers or two open calls, because both are st
 - That the desk shows an address beside just the shared names, and that members are shown none. src/namesakes.tests draws names, and reads each of the desk's screens and dialogs.
 - That "Run by" names just those who can open the desk, through generated changes of role and account.
 - That matching everyone at once covers as many requests as can be. It's compared with a search of every pairing, in small circles.
-- That the desk, matching and calls stay within the server's limits for 2,500 members and 500 calls. Their time still grows with the square of the circle.
+- That the desk, matching and calls stay within the server's limits for 2,500 members and 500 calls. Their time still grows with the square of the circle. The desk's page slows down well before the server does: each "Assign" freezes it for about 3 seconds with 1,000 requests waiting for a writer, and for 20 to 30 with 2,500.
+- That each of the desk's dialogs keeps the deadline that was typed or first shown, and saves that one. src/deadlines.tests draws shuffles, outages and other people's changes while one is open.
 - That a decision or a revision from an out-of-date screen is refused. Also races, lost replies, crashes, restarts, and the largest story.
 - Accounts, mail, the other rules on topics, withdrawing, and everything that the page shows, including that the desk and its dialogs fit a phone, which src/phones.tests tries in Chromium with the longest names and address.
 
@@ -102,4 +103,4 @@ For a hosting service, run `stet release --verify --target x86_64-linux-gnu` and
 - DATA is the folder that it saves in, which has to be on a disk that lasts. After the first start, set DATA_THERE=1, so that it won't start empty if that disk is missing. Back it up with `out/backup --from FOLDER --to NEW_FOLDER`, and never with cp.
 - An account's use of the disk has no limit. Each revision of a story is written to it, and a story that's sent back is kept, so watch the free space.
 - ADMIN_EMAIL and ADMIN_PASSWORD add an admin. Use an address that's yours, since its mail can reset the password. If no admin can sign in, a new address adds another.
-- SMTP is the mail relay's HOST:PORT, and SMTP_LOGIN is user:password@HOST if it needs a login. MAIL_FROM is the sender's address, and SITE_URL is where a mail's links lead.
+- SMTP is the mail relay's HOST:PORT, and SMTP_LOGIN is user:password@HOST if it needs a login. MAIL_FROM is the sender's address, and SITE_URL is where a mail's links lead. Letters that can't be sent for three days are given up, so mend a relay that's down before then.

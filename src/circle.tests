@@ -1,5 +1,8 @@
-// What the scenes share: a calendar, and a circle of people to play them with.
+// What the scenes share: a calendar, and a circle of people to play them with. A helper such as
+// `assign` acts at once. One such as `assigning` returns what a screen that was drawn now would
+// send, so that a test can send it later, or as someone else.
 import calls { Edit, ExportCall, Seen }
+import test_tabs { BrowserTab }
 import time
 import server/scenarios { TestClient }
 import ../share/texts { Title, TopicId }
@@ -39,11 +42,15 @@ pub fn opening_moved(opens_at: Moment, was: Moment = spring().opens_at) -> Edit<
   Edit.of(spring_settings(was), spring_settings(opens_at))
 }
 
+// These two take topics' ids. A new topic's id is its name, unless another topic has that id, and a
+// rename doesn't change it. So pass the name that it began with, or else `circle.topic(name).id`.
 pub fn asking(topic: TopicId, willing: List<TopicId>) -> Entry {
   Entry { request: Request { topic, wishes: "Something with {topic}, please." }, willing }
 }
 
 pub fn offering(willing: List<TopicId>) -> Entry { Entry { willing } }
+
+// ## People
 
 // Someone who is signed in, and the exchange that they act in.
 pub data Player { client: TestClient, id: Text, exchange_id: Text }
@@ -80,7 +87,7 @@ pub fn gather_for_ann() -> Circle {
   circle.ann.enter(asking("Ghosts", ["Heists"]))
   circle.bo.enter(offering(["Ghosts"]))
   circle.cy.enter(offering(["Ghosts"]))
-  circle.di.withdraw()
+  circle.di.withdraw_entry()
   circle.assign(circle.ann, circle.bo, due: march(1))
   circle
 }
@@ -101,9 +108,22 @@ pub fn newcomer(exchange_id: Str, name: Str, role: Role = :member) -> Player {
   Player { client, id, exchange_id }
 }
 
+// Returns a new moderator, who has joined the desk.
+pub fn Circle.seat(self, name: Str) -> Player {
+  moderator = newcomer(@id, name, role: :moderator)
+  moderator.client.send(Server.exchanges.join_desk(@id))
+  moderator
+}
+
+pub fn Circle.set_disabled(self, member: Player, is_disabled: Bool) {
+  @mo.client.send(Server.people.set_disabled(member.id, is_disabled))
+}
+
 pub fn Player.rename(self, name: UserName) {
   _ = @client.send(Server.account.rename(Edit.of(@client.send(Server.account.my_name()), name)))
 }
+
+// ## Entries
 
 pub fn Player.entry(self) -> Entry { @client.send(Server.entries.mine(@exchange_id)) }
 
@@ -111,17 +131,20 @@ pub fn Player.enter(self, entry: Entry) {
   _ = @client.send(Server.entries.save(@exchange_id, Edit.of(@entry(), entry)))
 }
 
-pub fn Player.withdraw(self) {
+pub fn Player.withdraw_entry(self) {
   @client.send(Server.entries.withdraw(@exchange_id, Seen.of(@entry())))
 }
 
+// ## Topics and Settings
+
 pub fn Circle.topics(self) -> List<Topic> { @mo.client.send(Server.exchanges.one(@id)).topics }
+
+pub fn Circle.topic_names(self) -> List<Text> { @topics().map(it => Text(it.name)) }
 
 pub fn Circle.topic(self, name: Str) -> Topic {
   @topics().first_where(it => it.name == name) else panic("no such topic")
 }
 
-// The call that a moderator's screen would make, if it were drawn now.
 pub fn Circle.renaming(self, name: Str, new_name: Str) -> ExportCall<()> {
   Server.exchanges.rename_topic(@id, Seen.of(@topic(name)), new_name)
 }
@@ -130,7 +153,7 @@ pub fn Circle.rename_topic(self, name: Str, new_name: Str) {
   @mo.client.send(@renaming(name, new_name))
 }
 
-// The call that Settings would make, if it were drawn now and its topics were edited to be these.
+// What Settings would send if its topics were edited to be these.
 pub fn listing_topics(moderator: TestClient, id: Str, names: [Text]) -> ExportCall<Settings> {
   exchange = moderator.send(Server.exchanges.one(id))
   was = spring_settings(exchange.setup.opens_at)
@@ -147,6 +170,8 @@ pub fn Circle.move_opening(self, opens_at: Moment) {
   _ = @mo.client.send(Server.exchanges.update(@id, opening_moved(opens_at, was: was)))
 }
 
+// ## The desk
+
 pub fn Circle.board(self) -> Board { @mo.client.send(Server.desk.survey(@id)) }
 
 pub fn Circle.case_of(self, recipient: Player) -> Case {
@@ -154,7 +179,6 @@ pub fn Circle.case_of(self, recipient: Player) -> Case {
     else panic("no such request")
 }
 
-// The call that a moderator's screen would make, if it were drawn now.
 pub fn Circle.assigning(
   self,
   recipient: Player,
@@ -168,7 +192,16 @@ pub fn Circle.assign(self, recipient: Player, writer: Player, due: Moment = marc
   @mo.client.send(@assigning(recipient, writer, due: due))
 }
 
-// The call that a moderator's screen would make, if it were drawn now.
+pub fn Circle.moving_deadline(self, recipient: Player, due: Moment) -> ExportCall<()> {
+  Server.desk.move_deadline(@id, Seen.of(@case_of(recipient).slot), due)
+}
+
+pub fn Circle.move_deadline(self, recipient: Player, due: Moment) {
+  @mo.client.send(@moving_deadline(recipient, due))
+}
+
+// ## Calls for volunteers
+
 pub fn Circle.calling_for(self, recipient: Player, due: Moment = march(15)) -> ExportCall<()> {
   Server.desk.call_for(@id, Seen.of(@case_of(recipient).slot), due)
 }
@@ -188,36 +221,63 @@ pub fn Circle.calling_for_all(self, due: Moment = march(15)) -> ExportCall<()> {
   Server.desk.call_for_all(@id, Seen.of(@board().uncalled), due)
 }
 
+pub fn Circle.withdraw_call(self, id: Str) { @mo.client.send(Server.desk.withdraw_call(@id, id)) }
+
 pub fn Player.notices(self) -> List<Notice> {
   @client.send(Server.volunteers.open_calls(@exchange_id))
 }
 
 pub fn Player.take_call(self, id: Str) { @client.send(Server.volunteers.take_call(id)) }
 
+// ## Stories
+
 pub fn tale(title: Title) -> Manuscript {
   Manuscript { title, body: "This is {title}.\n\nThe end." }
 }
 
-// Their most pressing assignment, which the helpers below act on.
+// Their most pressing assignment, which a writer's other helpers act on.
 pub fn Player.commission(self) -> Commission { copy @client.send(Server.writing.mine())[0] }
 
 pub fn Player.manuscript(self) -> Manuscript? {
   @client.send(Server.writing.manuscript(@commission().id))
 }
 
-// The call that the writer's screen would make, if it were drawn now.
 pub fn Player.delivering(self, title: Title) -> ExportCall<Manuscript?> {
   Server.writing.deliver(@commission().id, Edit.of(@manuscript(), some(tale(title))))
 }
 
 pub fn Player.deliver(self, title: Title) { _ = @client.send(@delivering(title)) }
 
+pub fn Player.hand_back(self) { @client.send(Server.writing.hand_back(@commission().id)) }
+
+pub fn Player.offer_again(self) { @client.send(Server.writing.offer_again(@commission().id)) }
+
 pub fn Player.gift(self) -> Gift { @client.send(Server.gifts.open(@exchange_id)) }
 
-// The call that the recipient's screen would make, if it were drawn now.
 pub fn Player.sending_back(self) -> ExportCall<()> {
   Gift { assignment_id, title, body, .. } = @gift()
   Server.gifts.send_back(@exchange_id, Seen.of(Version { assignment_id, title, body }))
 }
 
 pub fn Player.send_back(self) { @client.send(@sending_back()) }
+
+// ## The page
+
+// Opens their own part in the exchange, or another section of it, such as "/desk".
+pub fn Player.open(self, section: Str = "") -> BrowserTab {
+  @client.open_tab("/exchanges/{@exchange_id}{section}")
+}
+
+pub fn Player.open_assignment(self) -> BrowserTab {
+  @client.open_tab("/assignments/{@commission().id}")
+}
+
+pub fn begin_rename(settings: BrowserTab, name: Str, new_name: Str) {
+  settings.click("Rename {name}")
+  settings.type("New name", new_name)
+}
+
+pub fn rename_by_form(settings: BrowserTab, name: Str, new_name: Str) {
+  begin_rename(settings, name, new_name)
+  settings.click("Rename the topic")
+}

@@ -1,11 +1,9 @@
 // A deadline that's saved is the one that the moderator typed, or saw and accepted.
-import calls { Seen }
 import test_tabs { BrowserTab, css, open_blank_tab }
 import time
 import server/scenarios { checkpoint, move_clock, wait }
 import ./account { sign_in_by_form }
 import ./circle { Circle, Player, asking, gather_with_typo, march }
-import ./desk
 import ./main { play }
 
 with scenarios, test_tabs
@@ -13,7 +11,7 @@ with scenarios, test_tabs
 test "a deadline stays as it was typed while the writers are shuffled" {
   play(() => {
     circle = gather_with_typo()
-    tab = circle.mo.client.open_tab("/exchanges/{circle.id}/desk")
+    tab = circle.mo.open("/desk")
     tab.click("Match them up")
     tab.type("Deadline", "2027-03-08T18:00")
     for _ in 0..2 { tab.click("Shuffle") }
@@ -76,9 +74,7 @@ test "an untouched offer follows someone else's move, which stops the press once
     circle = gather_with_typo()
     circle.assign(circle.ann, circle.bo, due: march(10))
     tab = begin_move(circle)
-    circle.mo.client.send(
-      Server.desk.move_deadline(circle.id, Seen.of(circle.case_of(circle.ann).slot), march(19))
-    )
+    circle.move_deadline(circle.ann, march(19))
     wait(5s)
     tab.click("Set the deadline")
     expect tab.has_text(css("dialog"), "It's due on Mar 19, 2027, 12:00 PM.")
@@ -166,7 +162,7 @@ fn saved_deadline(circle: Circle, asker: Asker) -> Moment? {
 fn play_dialog(asker: Asker, events: [Event]) {
   play(() => {
     circle = cy_is_overdue()
-    tab = circle.mo.client.open_tab("/exchanges/{circle.id}/{asker.section}")
+    tab = circle.mo.open("/{asker.section}")
     if not asker.menu.is_empty() { tab.click(asker.menu) }
     tab.click(asker.opener)
     var meant = tab.value("Deadline")

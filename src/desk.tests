@@ -7,7 +7,6 @@ import ./main { play }
 import ./exchanges
 import ./first_round
 import ./people
-import ./writing
 
 with scenarios
 
@@ -63,7 +62,7 @@ test "a writer isn't assigned to a request that has changed or gone since the mo
     stale = circle.assigning(circle.ann, circle.cy)
     circle.ann.enter(asking("Heists", ["Ghosts"]))
     expect circle.mo.client.send(stale) fails e and e.code == "changed_elsewhere"
-    circle.ann.withdraw()
+    circle.ann.withdraw_entry()
     expect circle.mo.client.send(stale) fails e and e.message == "That request has been withdrawn."
   })
 }
@@ -74,7 +73,7 @@ test "a request that has a writer can't be changed or withdrawn, but its member'
     circle.assign(circle.ann, circle.bo)
     expect circle.ann.enter(asking("Heists", ["Ghosts"])) fails e
       and e.message.contains("has a writer")
-    expect circle.ann.withdraw() fails e and e.message.contains("has a writer")
+    expect circle.ann.withdraw_entry() fails e and e.message.contains("has a writer")
     circle.ann.enter(asking("Ghosts", ["Romance"]))
   })
 }
@@ -115,22 +114,17 @@ test "a desk's decisions are refused from anyone else, even one who used to sit 
   play(() => {
     (circle, admin) = (gather(), signed_in("admin"))
     circle.assign(circle.ann, circle.bo)
-    (demoted, disabled) =
-      (newcomer(circle.id, "Ex", role: :moderator), newcomer(circle.id, "Gone", role: :moderator))
-    for it in [copy demoted, copy disabled] {
-      it.client.send(Server.exchanges.join_desk(circle.id))
-    }
-
+    (demoted, disabled) = (circle.seat("Ex"), circle.seat("Gone"))
     admin.send(Server.people.set_role(demoted.id, :member))
     admin.send(Server.people.set_disabled(disabled.id, true))
 
     circle.assign(circle.add("Eve", asking("Ghosts", ["Heists"])), circle.di)
-    circle.di.client.send(Server.writing.hand_back(circle.di.commission().id))
+    circle.di.hand_back()
     call_id = circle.call_for(circle.cy)
     pairs = circle.mo.client.send(Server.first_round.proposal(circle.id, 1))
     decision = each(
       circle.assigning(circle.ann, circle.di),
-      Server.desk.move_deadline(circle.id, Seen.of(circle.case_of(circle.ann).slot), march(9)),
+      circle.moving_deadline(circle.ann, march(9)),
       Server.first_round.accept(circle.id, 1, Seen.of(pairs), march(10)),
       circle.calling_for(circle.bo),
       circle.calling_for_all(),
@@ -160,8 +154,7 @@ test "opening day can't be moved ahead of a deadline, and only the desk moves de
 
     expect circle.mo.client.send(sooner) fails e and e.message.contains("Ann is due after that")
 
-    moving =
-      Server.desk.move_deadline(circle.id, Seen.of(circle.case_of(circle.ann).slot), march(9))
+    moving = circle.moving_deadline(circle.ann, march(9))
     expect circle.bo.client.send(moving) fails e and e.kind is :forbidden
     circle.mo.client.send(moving)
     _ = circle.mo.client.send(sooner)
@@ -172,7 +165,7 @@ test "opening day can't be moved ahead of a deadline that the desk doesn't list"
   play(() => {
     circle = gather()
     circle.assign(circle.ann, circle.bo, due: march(10))
-    circle.mo.client.send(Server.people.set_disabled(circle.ann.id, true))
+    circle.set_disabled(circle.ann, true)
     sooner = opening_moved(march(9))
     expect circle.mo.client.send(Server.exchanges.update(circle.id, sooner)) fails e
       and e.message.contains("Ann, who has left the circle, is due after that")
@@ -199,7 +192,7 @@ test "a writer's assignments count even when the desk doesn't list their recipie
       circle.assign(circle.ann, writer)
     }
 
-    circle.mo.client.send(Server.people.set_disabled(circle.ann.id, true))
+    circle.set_disabled(circle.ann, true)
     expect circle.bo.commission().stage is :to_write
     expect circle.case_of(eve).shortlist.map(it => (it.name, it.unfinished, it.dropped))
       == [("Di", 0, 1), ("Cy", 0, 2), ("Bo", 1, 0)]
@@ -274,7 +267,7 @@ test "a writer who is given more time keeps their assignment, whatever an old sc
     (replacing, delivering) =
       (circle.assigning(circle.ann, circle.di), circle.bo.delivering("The Attic"))
 
-    tab = circle.mo.client.open_tab("/exchanges/{circle.id}/desk")
+    tab = circle.mo.open("/desk")
     tab.click("Give Bo more time")
     tab.type("Deadline", "2027-03-04T12:00")
     tab.click("Set the deadline")
@@ -291,7 +284,7 @@ test "the tables show who writes for whom and how busy each is, and a writer is 
     circle.assign(circle.bo, circle.cy, due: march(8))
     circle.cy.deliver("The Vault")
     circle.assign(circle.ann, circle.bo)
-    tab = circle.mo.client.open_tab("/exchanges/{circle.id}/requests")
+    tab = circle.mo.open("/requests")
     expect not tab.is_visible("Actions for Bo")
     tab.click("Actions for Ann")
     tab.click("Replace the writer")
@@ -328,17 +321,16 @@ test "someone who has left isn't suggested, and what they were writing needs a r
     circle.assign(circle.ann, circle.bo)
     circle.assign(circle.bo, circle.cy)
     from_old_screen = circle.assigning(circle.cy, circle.bo)
-    circle.mo.client.send(Server.people.set_disabled(circle.bo.id, true))
+    circle.set_disabled(circle.bo, true)
     expect circle.board().cases.map(it => (it.recipient, it.standing, it.willing_count))
       == [("Ann", :writer_left, 2), ("Cy", :unassigned, 0)]
     expect circle.mo.client.send(from_old_screen) fails e
       and e.message.contains("has left the circle")
-    expect circle.mo.client.open_tab("/exchanges/{circle.id}/desk")
-      .is_visible("Bo has left the circle.")
-    tab = circle.cy.client.open_tab("/assignments/{circle.cy.commission().id}")
+    expect circle.mo.open("/desk").is_visible("Bo has left the circle.")
+    tab = circle.cy.open_assignment()
     expect tab.is_visible("Bo has left the circle, and may never read this.")
 
-    circle.mo.client.send(Server.people.set_disabled(circle.bo.id, false))
+    circle.set_disabled(circle.bo, false)
     expect circle.case_of(circle.ann).standing is :writing
     signed_in("admin").send(Server.people.set_disabled(circle.mo.id, true))
     expect circle.mo.client.send(from_old_screen) fails e and e.kind is :signed_out

@@ -37,7 +37,7 @@ test "each member has their own entry, and an old screen can't overwrite or with
       and e.code == "changed_elsewhere"
     expect circle.ann.entry() == second
 
-    circle.ann.withdraw()
+    circle.ann.withdraw_entry()
     expect circle.ann.entry() == Entry {} and circle.bo.entry().request?.topic == "Heists"
   })
 }
@@ -123,7 +123,7 @@ test "a member who is given a writer while changing their entry can still save t
     with test_tabs {
   play(() => {
     circle = gather()
-    tab = circle.ann.client.open_tab("/exchanges/{circle.id}/entry")
+    tab = circle.ann.open("/entry")
     tab.type("A note for your writer", "No clowns.")
     tab.click("Romance")
     circle.assign(circle.ann, circle.bo)
@@ -193,7 +193,7 @@ test "whatever happens while an entry form is open, it saves just what it shows"
     (ann, bo) = (newcomer(id, "Ann", role: :moderator), newcomer(id, "Bo"))
     bo.enter(offering(["Ghosts"]))
     if has_entered { ann.enter(asking("Ghosts", ["Ghosts"])) }
-    tab = ann.client.open_tab("/exchanges/{id}/entry")
+    tab = ann.open("/entry")
     for event in events {
       make_happen(event, tab, mo, ann, bo)
       wait(3s)

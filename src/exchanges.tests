@@ -108,10 +108,8 @@ test "a moderator starts an exchange in their own time zone, and then edits it"
 test "an exchange names those who can run it, or says that nobody does" with scenarios, test_tabs {
   play(() => {
     (circle, admin) = (gather(), signed_in("admin"))
-    max = newcomer(circle.id, "Max", role: :moderator)
-    max.client.send(Server.exchanges.join_desk(circle.id))
-    (page, home) =
-      (circle.ann.client.open_tab("/exchanges/{circle.id}"), circle.ann.client.open_tab("/"))
+    max = circle.seat("Max")
+    (page, home) = (circle.ann.open(), circle.ann.client.open_tab("/"))
     expect page.has_text(css("hgroup"), "Run by Mo and Max")
 
     admin.send(Server.people.set_role(circle.mo.id, :member))

@@ -9,7 +9,7 @@ test "a moderator matches everyone at once, and the reserve is kept for rescues"
   play(() => {
     circle = gather()
     circle.cy.enter(asking("Romance", ["Ghosts"]))
-    tab = circle.mo.client.open_tab("/exchanges/{circle.id}/desk")
+    tab = circle.mo.open("/desk")
     tab.click("Match them up")
     expect tab.texts(css(".pairs p"))
       == ["Cy writes for Ann", "Ann writes for Bo", "Bo writes for Cy"]
@@ -44,7 +44,7 @@ test "the dialog says how many requests would be left over" with test_tabs {
   play(() => {
     circle = gather()
     circle.assign(circle.ann, circle.bo)
-    tab = circle.mo.client.open_tab("/exchanges/{circle.id}/desk")
+    tab = circle.mo.open("/desk")
     tab.click("Match them up")
     tab.click("Shuffle")
     expect tab.has_text(css("dialog"), "This covers 1 of 2 requests")
@@ -57,7 +57,7 @@ test "a shuffle that changes the pairs doesn't stop the next press" with test_ta
   play(() => {
     circle = gather()
     circle.assign(circle.ann, circle.bo)
-    tab = circle.mo.client.open_tab("/exchanges/{circle.id}/desk")
+    tab = circle.mo.open("/desk")
     tab.click("Match them up")
     first = tab.texts(css(".pairs strong"))
     while tab.texts(css(".pairs strong")) == first { tab.click("Shuffle") }
@@ -71,7 +71,7 @@ test "a shuffle on its way can't be accepted, and someone else's change stops a 
     with test_tabs {
   play(() => {
     circle = gather()
-    tab = circle.mo.client.open_tab("/exchanges/{circle.id}/desk")
+    tab = circle.mo.open("/desk")
     tab.click("Match them up")
     tab.set_network(:offline)
     tab.click("Shuffle")

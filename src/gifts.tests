@@ -60,7 +60,7 @@ test "a recipient's envelope opens by itself on opening day" with test_tabs {
     circle.bo.deliver("The Attic")
     wait(march(1) - Clock.now() - 20s)
 
-    tab = circle.ann.client.open_tab("/exchanges/{circle.id}/story")
+    tab = circle.ann.open("/story")
     expect tab.is_visible("There's no story for you to open yet.")
     tab.visit("/exchanges/{circle.id}/entry")
     expect tab.is_visible("Your request has a writer now, so it can't be changed.")
@@ -75,8 +75,7 @@ test "a recipient's envelope opens by itself on opening day" with test_tabs {
     expect tab.has_text(css(".story-text"), "This is The Attic.")
     tab.click("Exchanges")
     expect tab.texts(css(".exchange-card .status")) == ["Your story is ready to read"]
-    expect circle.cy.client.open_tab("/exchanges/{circle.id}")
-      .is_visible("Your story is running late")
+    expect circle.cy.open().is_visible("Your story is running late")
   })
 }
 
@@ -138,7 +137,7 @@ test "no call tells a recipient who their writer is or was, even if the recipien
       :is_replaced => circle.assign(max, circle.ann)
       :hands_back => {
         writer = if circle.case_of(max).writer == "Cy" { circle.cy } else { circle.di }
-        writer.client.send(Server.writing.hand_back(writer.commission().id))
+        writer.hand_back()
       }
       :leaves => max.client.send(Server.people.set_disabled(circle.cy.id, true))
     }

@@ -1,7 +1,5 @@
-import calls { Seen }
 import server/scenarios { Checkpoint, checkpoint, kill, last_as_reply, start, wait }
 import ./circle { gather, march }
-import ./desk
 import ./main { play }
 
 fn last_letter(name: Str, since: Checkpoint) -> Text {
@@ -17,9 +15,7 @@ test "writers are mailed about each change, even across a restart, and recipient
     expect last_letter("bo", since)
       .contains("https://app.example/assignments/{circle.bo.commission().id}")
 
-    circle.mo.client.send(
-      Server.desk.move_deadline(circle.id, Seen.of(circle.case_of(circle.ann).slot), march(9))
-    )
+    circle.move_deadline(circle.ann, march(9))
     expect last_letter("bo", since).starts_with("Your story's deadline has moved.")
 
     circle.assign(circle.ann, circle.di)

@@ -292,7 +292,7 @@ fn Run.rename_topic(edit self, i: Int, name: Str) {
     @model.names[i] = name
   }
 
-  expect @circle.topics().map(it => it.name) == @model.names
+  expect @circle.topic_names() == @model.names
 }
 
 fn Run.add_job(edit self, recipient: Member, writer: Member, due: Int) {

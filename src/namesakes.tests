@@ -4,7 +4,6 @@ import server/scenarios { checkpoint, last_as_reply, wait }
 import ./circle { gather, gather_for_ann, march, newcomer, offering, opening_moved }
 import ./exchanges
 import ./main { play }
-import ./people
 import ./writing
 
 with scenarios, test_tabs
@@ -15,7 +14,7 @@ test "the desk sees the addresses of two Anns, and their writer sees neither" {
     circle = gather_for_ann()
     circle.add("ann2", offering(["Ghosts"])).rename("ann")
     wait(3h)
-    tab = circle.mo.client.open_tab("/exchanges/{circle.id}/desk")
+    tab = circle.mo.open("/desk")
     expect tab.texts(css(".case h3")) == ["Ann (ann@example.com)"]
     expect tab.texts(css(".shortlist strong")) == ["ann (ann2@example.com)", "Cy"]
     expect tab.texts(css(".shortlist .avatar")) == ["a", "C"]
@@ -70,12 +69,12 @@ test "every part of the desk shows an address beside just the shared names" (nam
       it.rename(names[i].typed)
     }
 
-    circle.mo.client.send(Server.people.set_disabled(eve.id, true))
+    circle.set_disabled(eve, true)
     (ann, bo, cy, di) =
       (label_of(names, 0), label_of(names, 1), label_of(names, 2), label_of(names, 3))
     everyone: List<Text> = [ann, bo, cy, di]
 
-    tab = circle.mo.client.open_tab("/exchanges/{circle.id}/desk")
+    tab = circle.mo.open("/desk")
     tab.click("Match them up")
     expect names_just(tab.texts(css("dialog"))[0], [ann, bo, cy])
     tab.click("Cancel")

@@ -37,7 +37,7 @@ test "an overdue writer's long name leaves the desk's buttons whole" {
     circle.assign(circle.ann, annabel)
     move_clock(march(11) - Clock.now())
 
-    tab = circle.mo.client.open_tab("/exchanges/{circle.id}/desk")
+    tab = circle.mo.open("/desk")
     tab.resize(phone_width, 800)
     expect_fit(tab)
     shown = if name == "Annabel Lee" { "Annabel Lee (annabel.lee1987@example.com)" } else { name }
@@ -85,7 +85,7 @@ test "every part of the desk fits, when everyone has the widest name and so show
     // Wu is overdue for Ann, whose first writer was replaced, and is waiting for a writer too.
     for writer in [copy circle.di, copy wu] { circle.assign(circle.ann, writer) }
     move_clock(march(11) - Clock.now())
-    tab = circle.mo.client.open_tab("/exchanges/{circle.id}/desk")
+    tab = circle.mo.open("/desk")
     tab.resize(phone_width, 800)
     expect_fit(tab)
     (anns, bos, wus) = (circle.case_of(circle.ann), circle.case_of(circle.bo), circle.case_of(wu))

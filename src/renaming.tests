@@ -4,12 +4,13 @@ import tasks
 import test_tabs { BrowserTab, css }
 import server/scenarios { checkpoint, kill, move_clock, start, wait }
 import ./account { signed_in }
-import ./circle { Circle, Player, asking, march, newcomer, offering, spring }
+import ./circle {
+  Circle, Player, asking, begin_rename, march, newcomer, offering, rename_by_form, spring,
+}
 import ./entries { Entry, Request }
 import ./exchanges { Setup }
 import ./main { play }
 import ./people { invited }
-import ./writing
 import ./gifts
 
 with scenarios
@@ -41,16 +42,8 @@ fn misspelled() -> Circle {
   circle
 }
 
-fn names(circle: Circle) -> List<Text> { circle.topics().map(it => it.name) }
-
 fn suggested_for_ann(circle: Circle) -> List<Text> {
   circle.case_of(circle.ann).shortlist.map(it => it.name)
-}
-
-fn seat_max(circle: Circle) -> Player {
-  max = newcomer(circle.id, "Max", role: :moderator)
-  max.client.send(Server.exchanges.join_desk(circle.id))
-  max
 }
 
 test "a renamed topic keeps its place, its request and its ticks, and nobody is mailed" {
@@ -94,14 +87,14 @@ test "a new name has 1 to 40 characters once it's trimmed, and isn't another top
 
     circle.rename_topic("Gosts", "GOSTS")
     circle.rename_topic("GOSTS", " {"é".repeat(40)} ")
-    expect names(circle) == ["é".repeat(40), "Heists", "Romance"]
+    expect circle.topic_names() == ["é".repeat(40), "Heists", "Romance"]
   })
 }
 
 test "only a moderator at its desk renames a topic, and only before opening day" {
   play(() => {
     (circle, admin) = (misspelled(), signed_in("admin"))
-    (demoted, renaming) = (seat_max(circle), circle.renaming("Gosts", "Ghosts"))
+    (demoted, renaming) = (circle.seat("Max"), circle.renaming("Gosts", "Ghosts"))
     admin.send(Server.people.set_role(demoted.id, :member))
     for outsider in [copy circle.bo.client, copy admin, copy demoted.client] {
       expect outsider.send(renaming) fails e and e.kind is :forbidden
@@ -117,7 +110,7 @@ test "only a moderator at its desk renames a topic, and only before opening day"
 test "a rename is refused once its topic has been renamed or removed, even if that's undone" {
   play(() => {
     circle = misspelled()
-    max = seat_max(circle).client
+    max = circle.seat("Max").client
     (spirits, capers, love) = (
       circle.renaming("Gosts", "Spirits"),
       circle.renaming("Heists", "Capers"),
@@ -136,7 +129,7 @@ test "a rename is refused once its topic has been renamed or removed, even if th
     expect max.send(spirits) fails e and e.code == "changed_elsewhere"
     expect max.send(love) fails e and e.code == "changed_elsewhere"
     max.send(capers)
-    expect names(circle) == ["Gosts", "Capers", "Romance"]
+    expect circle.topic_names() == ["Gosts", "Capers", "Romance"]
   })
 }
 
@@ -164,7 +157,7 @@ test "a hand-back and an open call stay with their topic" {
   play(() => {
     circle = misspelled()
     circle.assign(circle.ann, circle.bo)
-    circle.bo.client.send(Server.writing.hand_back(circle.bo.commission().id))
+    circle.bo.hand_back()
     call_id = circle.call_for(circle.ann)
     circle.rename_topic("Gosts", "Ghosts")
     expect suggested_for_ann(circle) == ["Cy"] and circle.bo.notices().is_empty()
@@ -179,11 +172,11 @@ test "a hand-back doesn't pass to another topic with its name, and comes back wi
   play(() => {
     circle = misspelled()
     circle.assign(circle.ann, circle.bo)
-    circle.bo.client.send(Server.writing.hand_back(circle.bo.commission().id))
+    circle.bo.hand_back()
     circle.rename_topic("Gosts", "Ghosts")
     circle.ann.enter(asking("Heists", ["Heists"]))
     circle.bo.enter(offering(["Heists"]))
-    circle.cy.withdraw()
+    circle.cy.withdraw_entry()
     circle.list_topics(["Heists", "Gosts"])
     expect circle.cy.enter(offering(["Gosts"])) fails e
       and e.message == "“Ghosts” isn't one of this exchange's topics."
@@ -214,7 +207,7 @@ test "an entry and an assignment that were begun before a rename go to the same 
 test "of two renames at once of one topic, or to one name, just one is accepted" {
   play(() => {
     circle = misspelled()
-    clients = [copy circle.mo.client, seat_max(circle).client]
+    clients = [copy circle.mo.client, circle.seat("Max").client]
     (topic, name, if_max_wins) = each(
       ("Gosts", "Spirits", "Spirits, Heists, Romance"),
       ("Heists", "ghosts", "Gosts, ghosts, Romance"),
@@ -224,7 +217,7 @@ test "of two renames at once of one topic, or to one name, just one is accepted"
     simulate(only: [], () => {
       statuses = tasks.map_index(2, i => clients[i].post_call(renames[i]).status() / 100)
       expect statuses.sorted() == [2, 4]
-      expect names(circle).join(", ")
+      expect circle.topic_names().join(", ")
         == (if statuses[0] == 2 { "Ghosts, Heists, Romance" } else { if_max_wins })
     })
   })
@@ -243,21 +236,11 @@ test "a rename that's sent again after a crash renames once" {
 
 // ## Through the page
 
-fn Player.open(self, section: Str = "") -> BrowserTab {
-  @client.open_tab("/exchanges/{@exchange_id}{section}")
-}
-
-fn begin_rename(settings: BrowserTab, name: Str, new_name: Str) {
-  settings.click("Rename {name}")
-  settings.type("New name", new_name)
-}
-
 test "a moderator renames a topic in Settings, and every screen has its new name" with test_tabs {
   play(() => {
     circle = misspelled()
     mo = circle.mo.open("/settings")
-    begin_rename(mo, "Gosts", "heists")
-    mo.click("Rename the topic")
+    rename_by_form(mo, "Gosts", "heists")
     expect mo.is_visible("Another topic is called “Heists” already.")
     mo.type("New name", " Ghosts  ")
     mo.click("Rename the topic")
@@ -308,7 +291,7 @@ test "a writer delivers from the screen that they had open before the rename" wi
   play(() => {
     circle = misspelled()
     circle.assign(circle.ann, circle.bo)
-    bo = circle.bo.client.open_tab("/assignments/{circle.bo.commission().id}")
+    bo = circle.bo.open_assignment()
     bo.type("Title", "Gosts at Sea")
     bo.type("Story", "The Gosts kept the light.")
     circle.rename_topic("Gosts", "Ghosts")
@@ -327,23 +310,22 @@ test "a writer delivers from the screen that they had open before the rename" wi
 test "a moderator who had begun is refused when another renames the topic first" with test_tabs {
   play(() => {
     circle = misspelled()
-    max = seat_max(circle).open("/settings")
+    max = circle.seat("Max").open("/settings")
     begin_rename(max, "Gosts", "Spirits")
     circle.rename_topic("Gosts", "Ghosts")
     wait(5s)
     for _ in 0..2 {
       max.click("Rename the topic")
       expect max.is_visible("That topic has been changed since you began, and is now “Ghosts”.")
-      expect names(circle) == spring().topics
+      expect circle.topic_names() == spring().topics
     }
 
     max.reload()
     max.click("Rename Heists")
     expect max.value("New name") == "Heists"
     max.click("Cancel")
-    begin_rename(max, "Ghosts", "Spirits")
-    max.click("Rename the topic")
-    expect names(circle) == ["Spirits", "Heists", "Romance"]
+    rename_by_form(max, "Ghosts", "Spirits")
+    expect circle.topic_names() == ["Spirits", "Heists", "Romance"]
   })
 }
 
@@ -377,8 +359,7 @@ test "saving Settings that were begun before a rename doesn't undo it" with test
     circle = misspelled()
     mo = circle.mo.open("/settings")
     mo.type("Guidelines", "No Gosts in sheets.")
-    begin_rename(mo, "Romance", "Love, requited")
-    mo.click("Rename the topic")
+    rename_by_form(mo, "Romance", "Love, requited")
     mo.click("Save changes")
     setup = circle.mo.client.send(Server.exchanges.one(circle.id)).setup
     expect setup.guidelines == "No Gosts in sheets."

@@ -8,7 +8,6 @@ import ./circle { Circle, Player, asking, gather_for_ann, march, offering, sprin
 import ./exchanges
 import ./gifts { Version }
 import ./main { play }
-import ./people
 import ./writing
 
 with scenarios
@@ -24,9 +23,9 @@ fn open_placeholder() -> Circle {
 test "a story that's sent back is uncovered at once, even if its writer has left" {
   play(() => {
     circle = open_placeholder()
-    circle.mo.client.send(Server.people.set_disabled(circle.bo.id, each(false, true)))
+    circle.set_disabled(circle.bo, each(false, true))
     circle.ann.send_back()
-    circle.mo.client.send(Server.people.set_disabled(circle.bo.id, false))
+    circle.set_disabled(circle.bo, false)
     case = circle.case_of(circle.ann)
     expect case.standing is :sent_back and case.shortlist.map(it => it.name) == ["Cy"]
     expect circle.board().writers.map(it => (it.name, it.unfinished, it.delivered, it.dropped))
@@ -137,11 +136,10 @@ test "a request is only listed as sent back until it has had another writer" {
     circle = open_placeholder()
     circle.ann.send_back()
     circle.assign(circle.ann, circle.cy)
-    id = circle.cy.commission().id
-    circle.cy.client.send(Server.writing.hand_back(id))
+    circle.cy.hand_back()
     expect circle.case_of(circle.ann).standing is :handed_back
 
-    circle.cy.client.send(Server.writing.offer_again(id))
+    circle.cy.offer_again()
     expect circle.case_of(circle.ann).shortlist.map(it => it.name) == ["Cy"]
     circle.assign(circle.ann, circle.cy)
     circle.cy.deliver("TBD")
@@ -207,7 +205,7 @@ test "a story that's sent back again after a crash is dropped once, and its text
 test "a recipient sends a placeholder back, and reads a substitute's story" with test_tabs {
   play(() => {
     circle = open_placeholder()
-    tab = circle.ann.client.open_tab("/exchanges/{circle.id}/story")
+    tab = circle.ann.open("/story")
     tab.click("Send this story back")
     tab.click("Cancel")
     expect circle.case_of(circle.ann).standing is :delivered
@@ -217,10 +215,10 @@ test "a recipient sends a placeholder back, and reads a substitute's story" with
     expect not tab.is_visible("Read your story")
     expect circle.ann.client.open_tab("/").texts(css(".exchange-card .status"))
       == ["Your request is back with the moderators"]
-    expect circle.ann.client.open_tab("/exchanges/{circle.id}/story")
+    expect circle.ann.open("/story")
       .is_visible("You sent your story back, and your request is with the moderators.")
 
-    desk = circle.mo.client.open_tab("/exchanges/{circle.id}/desk")
+    desk = circle.mo.open("/desk")
     expect desk.texts(css("h2, .case h3, .case .badge"))
       == ["In need of rescue", "Ann", "Ghosts", "Sent back"]
     expect desk.texts(css(".coverage dd")) == ["0 of 1", "0", "1"]
@@ -240,7 +238,7 @@ test "a recipient sends a placeholder back, and reads a substitute's story" with
 test "a story that's revised while its recipient is confirming isn't sent back" with test_tabs {
   play(() => {
     circle = open_placeholder()
-    tab = circle.ann.client.open_tab("/exchanges/{circle.id}/story")
+    tab = circle.ann.open("/story")
     tab.click("Send this story back")
     circle.bo.deliver("The Attic")
     wait(5s)
@@ -253,7 +251,7 @@ test "a story that's revised while its recipient is confirming isn't sent back" 
 test "a writer sees that their story was sent back, and can only read it" with test_tabs {
   play(() => {
     circle = open_placeholder()
-    tab = circle.bo.client.open_tab("/assignments/{circle.bo.commission().id}")
+    tab = circle.bo.open_assignment()
     circle.ann.send_back()
     wait(5s)
     expect tab.texts(css("header .badge, .story h2")) == ["Sent back", "TBD"]
@@ -265,8 +263,8 @@ test "a writer whose story was sent back can't offer again by an earlier hand-ba
   play(() => {
     circle = gather_for_ann()
     earlier = circle.bo.commission().id
-    circle.bo.client.send(Server.writing.hand_back(earlier))
-    if each(false, true) { circle.bo.client.send(Server.writing.offer_again(earlier)) }
+    circle.bo.hand_back()
+    if each(false, true) { circle.bo.offer_again() }
     circle.ann.enter(asking("Romance", ["Heists"]))
     circle.bo.enter(offering(["Ghosts", "Romance"]))
     circle.assign(circle.ann, circle.bo, due: march(1))

@@ -3,31 +3,14 @@ import tasks
 import test_tabs { BrowserTab, css }
 import server/scenarios { wait }
 import ../share/topic_changes { Topic }
-import ./circle { Circle, Player, gather_with_typo, listing_topics, newcomer }
-import ./exchanges
+import ./circle { Circle, Player, gather_with_typo, listing_topics, rename_by_form }
 import ./main { play }
 
 with scenarios, test_tabs
 
-fn open_settings(moderator: Player) -> BrowserTab {
-  moderator.client.open_tab("/exchanges/{moderator.exchange_id}/settings")
-}
-
-fn seat_max(circle: Circle) -> Player {
-  max = newcomer(circle.id, "Max", role: :moderator)
-  max.client.send(Server.exchanges.join_desk(circle.id))
-  max
-}
-
 fn add_topic(settings: BrowserTab, name: Str) {
   settings.type("Topics", name)
   settings.press("enter")
-}
-
-fn rename_topic(settings: BrowserTab, name: Str, new_name: Str) {
-  settings.click("Rename {name}")
-  settings.type("New name", new_name)
-  settings.click("Rename the topic")
 }
 
 // The first press may be stopped to point out a change, but there's never a choice to make.
@@ -39,29 +22,27 @@ fn save(settings: BrowserTab) {
 
 fn chips(settings: BrowserTab) -> List<Text> { settings.texts(css(".chip > :first-child")) }
 
-fn names(circle: Circle) -> List<Text> { circle.topics().map(it => it.name) }
-
 test "a moderator adds one topic and renames another before saving, and both are kept" {
   play(() => {
     circle = gather_with_typo()
-    mo = open_settings(circle.mo)
+    mo = circle.mo.open("/settings")
     add_topic(mo, "Mystery")
-    rename_topic(mo, "Wetserns", "Westerns")
+    rename_by_form(mo, "Wetserns", "Westerns")
     save(mo)
-    expect names(circle) == ["Ghosts", "Heists", "Romance", "Westerns", "Mystery"]
+    expect circle.topic_names() == ["Ghosts", "Heists", "Romance", "Westerns", "Mystery"]
   })
 }
 
 test "an unsaved addition and removal outlast another moderator's rename" {
   play(() => {
     circle = gather_with_typo()
-    mo = open_settings(circle.mo)
+    mo = circle.mo.open("/settings")
     mo.click("Remove: Wetserns")
     add_topic(mo, "Mystery")
-    rename_topic(open_settings(seat_max(circle)), "Ghosts", "Spirits")
+    rename_by_form(circle.seat("Max").open("/settings"), "Ghosts", "Spirits")
     wait(5s)
     save(mo)
-    expect names(circle) == ["Spirits", "Heists", "Romance", "Mystery"]
+    expect circle.topic_names() == ["Spirits", "Heists", "Romance", "Mystery"]
     expect circle.case_of(circle.ann).topic_name == "Spirits"
     expect circle.di.entry().willing == [circle.topic("Spirits").id]
   })
@@ -70,14 +51,15 @@ test "an unsaved addition and removal outlast another moderator's rename" {
 test "a topic that's renamed is still removed, or still the one that was moved to the end" {
   play(() => {
     circle = gather_with_typo()
-    mo = open_settings(circle.mo)
+    mo = circle.mo.open("/settings")
     for name in ["Wetserns", "Ghosts"] { mo.click("Remove: {name}") }
     add_topic(mo, "Ghosts")
     circle.rename_topic("Ghosts", "Spirits")
     circle.rename_topic("Wetserns", "Ghosts")
     if each(false, true) { wait(5s) }
     save(mo)
-    expect names(circle) == ["Heists", "Romance", "Spirits"] and chips(mo) == names(circle)
+    expect circle.topic_names() == ["Heists", "Romance", "Spirits"]
+      and chips(mo) == circle.topic_names()
     expect circle.case_of(circle.ann).topic_name == "Spirits"
   })
 }
@@ -86,22 +68,22 @@ test "a topic that's retyped keeps its place, and one that someone else adds com
   play(() => {
     circle = gather_with_typo()
     circle.list_topics(["Ghosts", "Wetserns", "Heists", "Romance"])
-    mo = open_settings(circle.mo)
+    mo = circle.mo.open("/settings")
     mo.click(css(".chip > *", text: "Wetserns"))
     add_topic(mo, "Westerns")
-    circle.list_topics(["Poems"] + names(circle))
+    circle.list_topics(["Poems"] + circle.topic_names())
     save(mo)
-    expect names(circle) == ["Ghosts", "Westerns", "Heists", "Romance", "Poems"]
+    expect circle.topic_names() == ["Ghosts", "Westerns", "Heists", "Romance", "Poems"]
   })
 }
 
 test "a refusal is shown by its field, and what hasn't been saved stays" {
   play(() => {
     circle = gather_with_typo()
-    mo = open_settings(circle.mo)
+    mo = circle.mo.open("/settings")
     mo.click("Remove: Ghosts")
     add_topic(mo, "westerns")
-    rename_topic(mo, "Wetserns", "Westerns")
+    rename_by_form(mo, "Wetserns", "Westerns")
     mo.type("Title", " ")
     refusals = [
       "Enter a title of up to 100 characters.",
@@ -120,15 +102,15 @@ test "a refusal is shown by its field, and what hasn't been saved stays" {
     }
 
     save(mo)
-    expect names(circle) == ["Heists", "Romance", "Westerns", "Ghosts"]
+    expect circle.topic_names() == ["Heists", "Romance", "Westerns", "Ghosts"]
   })
 }
 
 test "two saves and a rename at once all take effect" {
   play(() => {
     circle = gather_with_typo()
-    (mo, max) = (copy circle.mo.client, seat_max(circle).client)
-    adding = listing_topics(mo, circle.id, names(circle) + ["Mystery"])
+    (mo, max) = (copy circle.mo.client, circle.seat("Max").client)
+    adding = listing_topics(mo, circle.id, circle.topic_names() + ["Mystery"])
     removing = listing_topics(max, circle.id, ["Ghosts", "Heists", "Romance"])
     renaming = circle.renaming("Ghosts", "Spirits")
     simulate(only: [], () => {
@@ -139,7 +121,7 @@ test "two saves and a rename at once all take effect" {
       })
 
       expect replies.all(it => it.status() / 100 == 2)
-      expect names(circle) == ["Spirits", "Heists", "Romance", "Mystery"]
+      expect circle.topic_names() == ["Spirits", "Heists", "Romance", "Mystery"]
     })
   })
 }
@@ -191,14 +173,17 @@ fn pick(names: [Text], number: u8) -> Text { names[Int(number) % names.size] }
 fn play_steps(steps: [Step]) {
   play(() => {
     circle = gather_with_typo()
-    for it in [copy circle.ann, copy circle.bo, copy circle.cy, copy circle.di] { it.withdraw() }
+    for it in [copy circle.ann, copy circle.bo, copy circle.cy, copy circle.di] {
+      it.withdraw_entry()
+    }
+
     circle.list_topics(["Poems", "apples", "bears"])
-    (mo, max) = (open_settings(circle.mo), Circle { ..circle, mo: seat_max(circle) })
+    (mo, max) = (circle.mo.open("/settings"), Circle { ..circle, mo: circle.seat("Max") })
     var unsaved = Unsaved {}
     for step in steps + [:saves] {
       saved = circle.topics()
       (others, shown) = (
-        names(circle).filter(it => it != "Poems"),
+        circle.topic_names().filter(it => it != "Poems"),
         unsaved.names(saved).filter(it => it != "Poems"),
       )
       match step {
@@ -211,15 +196,16 @@ fn play_steps(steps: [Step]) {
           unsaved.remove(saved, pick(shown, i))
         }
         :renames(i, it) if not (others.is_empty() or others.has(it.name)) =>
-          rename_topic(mo, pick(others, i), it.name)
+          rename_by_form(mo, pick(others, i), it.name)
         :max_renames(i, it) if not (others.is_empty() or others.has(it.name)) =>
           max.rename_topic(pick(others, i), it.name)
-        :max_adds(it) if not others.has(it.name) => max.list_topics(names(circle) + [it.name])
+        :max_adds(it) if not others.has(it.name) =>
+          max.list_topics(circle.topic_names() + [it.name])
         :max_removes(i) if not others.is_empty() =>
-          max.list_topics(names(circle).filter(it => it != pick(others, i)))
+          max.list_topics(circle.topic_names().filter(it => it != pick(others, i)))
         :saves => {
           save(mo)
-          expect names(circle).sorted() == unsaved.names(saved)
+          expect circle.topic_names().sorted() == unsaved.names(saved)
           expect unsaved.kept(saved).all(it => circle.topics().has(it))
           unsaved = Unsaved {}
         }

@@ -12,7 +12,6 @@ import ./entries { Entry, Request }
 import ./exchanges
 import ./first_round
 import ./main { play }
-import ./people
 import ./state { Notice }
 import ./writing
 
@@ -27,23 +26,6 @@ fn bo_is_overdue() -> Circle {
   circle.assign(circle.ann, circle.bo)
   move_clock(march(11) - Clock.now())
   circle
-}
-
-fn withdraw(circle: Circle, call_id: Str) {
-  circle.mo.client.send(Server.desk.withdraw_call(circle.id, call_id))
-}
-
-fn give_time(circle: Circle, recipient: Player, day: Int) {
-  seen = Seen.of(circle.case_of(recipient).slot)
-  circle.mo.client.send(Server.desk.move_deadline(circle.id, seen, march(day)))
-}
-
-fn set_disabled(circle: Circle, member: Player, is_disabled: Bool) {
-  circle.mo.client.send(Server.people.set_disabled(member.id, is_disabled))
-}
-
-fn hand_back(writer: Player) {
-  writer.client.send(Server.writing.hand_back(writer.commission().id))
 }
 
 // The call is in neither their list nor their count, and is refused like one that never existed.
@@ -73,10 +55,10 @@ test "a request has one open call, which is due in time and holds up opening day
     expect circle.move_opening(march(14)) fails e
       and e.message.contains("A call for volunteers is due")
 
-    withdraw(circle, first)
+    circle.withdraw_call(first)
     expect circle.case_of(circle.ann).call is none
     second = circle.call_for(circle.ann, due: march(13))
-    expect withdraw(circle, first) fails e and e.message == "That call has closed"
+    expect circle.withdraw_call(first) fails e and e.message == "That call has closed"
     expect finds_closed(circle.cy, first)
     expect circle.case_of(circle.ann).call == some(:open(second, march(13)))
     circle.move_opening(march(13))
@@ -90,7 +72,7 @@ test "a call that nobody takes by its deadline went unanswered, and another can 
     move_clock(48h)
     case = circle.case_of(circle.ann)
     expect case.standing is :overdue and case.call == some(:unanswered(march(13)))
-    expect withdraw(circle, id) fails e and e.message == "That call has closed"
+    expect circle.withdraw_call(id) fails e and e.message == "That call has closed"
     expect finds_closed(circle.cy, id)
     expect circle.call_for(circle.ann) != id
   })
@@ -117,9 +99,9 @@ test "there's no call from an old screen, for a covered request, or for someone 
   play(() => {
     circle = bo_is_overdue()
     from_old_screen = circle.calling_for(circle.ann)
-    set_disabled(circle, circle.ann, true)
+    circle.set_disabled(circle.ann, true)
     expect circle.mo.client.send(from_old_screen) fails e and e.message.contains("has left")
-    set_disabled(circle, circle.ann, false)
+    circle.set_disabled(circle.ann, false)
 
     circle.assign(circle.ann, circle.cy, due: march(12))
     expect circle.call_for(circle.ann) fails e and e.message.contains("is covered")
@@ -138,11 +120,11 @@ test "a call closes for good once its request has a writer with time, or its rec
     circle = bo_is_overdue()
     id = circle.call_for(circle.ann)
     match each("more time", "substitute", "leaves") {
-      "more time" => give_time(circle, circle.ann, 12)
+      "more time" => circle.move_deadline(circle.ann, march(12))
       "substitute" => circle.assign(circle.ann, circle.cy, due: march(12))
       else => {
-        set_disabled(circle, circle.ann, true)
-        set_disabled(circle, circle.ann, false)
+        circle.set_disabled(circle.ann, true)
+        circle.set_disabled(circle.ann, false)
       }
     }
 
@@ -159,13 +141,13 @@ test "a call for a writer who has left stays open until they come back with time
   play(() => {
     circle = bo_is_overdue()
     id = circle.call_for(circle.ann)
-    for is_disabled in [true, false, true] { set_disabled(circle, circle.bo, is_disabled) }
-    give_time(circle, circle.ann, 12)
+    for is_disabled in [true, false, true] { circle.set_disabled(circle.bo, is_disabled) }
+    circle.move_deadline(circle.ann, march(12))
     expect circle.case_of(circle.ann).call == some(:open(id, march(15)))
 
-    set_disabled(circle, circle.bo, false)
+    circle.set_disabled(circle.bo, false)
     expect circle.case_of(circle.ann).standing is :writing
-    set_disabled(circle, circle.bo, true)
+    circle.set_disabled(circle.bo, true)
     expect circle.case_of(circle.ann).call is none
   })
 }
@@ -186,7 +168,7 @@ test "a call outlasts a hand-back and new ticks, but not a change to its request
   play(() => {
     circle = bo_is_overdue()
     id = circle.call_for(circle.ann)
-    hand_back(circle.bo)
+    circle.bo.hand_back()
     entry = asking("Ghosts", ["Romance"])
     circle.ann.enter(entry)
     expect circle.case_of(circle.ann).call == some(:open(id, march(15)))
@@ -196,7 +178,7 @@ test "a call outlasts a hand-back and new ticks, but not a change to its request
         circle.ann.enter(Entry { ..entry, request: Request { topic: "Ghosts", wishes: "" } })
       "topic" => circle.ann.enter(asking("Heists", ["Romance"]))
       "reserve" => circle.ann.enter(offering(["Romance"]))
-      else => circle.ann.withdraw()
+      else => circle.ann.withdraw_entry()
     }
 
     circle.ann.enter(entry)
@@ -209,8 +191,8 @@ test "the desk remembers an unanswered call until its recipient asks for another
     circle = bo_is_overdue()
     _ = circle.call_for(circle.ann, due: march(12))
     move_clock(24h)
-    give_time(circle, circle.ann, 15)
-    hand_back(circle.bo)
+    circle.move_deadline(circle.ann, march(15))
+    circle.bo.hand_back()
     circle.ann.enter(Entry {
       request: Request { topic: "Ghosts", wishes: "" },
       willing: ["Ghosts"],
@@ -266,7 +248,7 @@ test "members see a call that names nobody, and the first to take it replaces th
       == [("Bo", 0, 1), ("Cy", 1, 0)]
     expect circle.bo.client.send(from_old_screen) fails e and e.message.contains("has ended")
     expect finds_closed(circle.di, id) and finds_closed(eve, id)
-    hand_back(circle.cy)
+    circle.cy.hand_back()
     expect finds_closed(circle.di, id)
   })
 }
@@ -318,9 +300,9 @@ test "a writer who hands a request back doesn't see its call until they offer ag
   play(() => {
     circle = bo_is_overdue()
     id = circle.call_for(circle.ann)
-    hand_back(circle.bo)
+    circle.bo.hand_back()
     expect finds_closed(circle.bo, id) and circle.cy.notices().size == 1
-    circle.bo.client.send(Server.writing.offer_again(circle.bo.commission().id))
+    circle.bo.offer_again()
     circle.bo.take_call(id)
     expect circle.case_of(circle.ann).writer == "Bo"
   })
@@ -388,7 +370,7 @@ test "those who could take a call are mailed, and then both writers are when it'
   play(() => {
     circle = bo_is_overdue()
     _ = circle.add("Eve", offering(["Heists"]))
-    set_disabled(circle, circle.add("Flo", offering(["Ghosts"])), true)
+    circle.set_disabled(circle.add("Flo", offering(["Ghosts"])), true)
     since = checkpoint()
     expect mailed_by(() => { _ = circle.call_for(circle.ann) }) == ["cy", "di"]
     expect last_as_reply(since.outgoing_calls("MAIL cy@")).body.words().list().join(" ")
@@ -423,7 +405,7 @@ test "a call for all sends one letter each, and nobody takes a third unfinished 
     circle.cy.take_call(circle.open_call(circle.ann))
     expect circle.cy.take_call(circle.open_call(gus)) fails e
       and e.message == "You have two or more unfinished stories in this exchange."
-    withdraw(circle, circle.open_call(gus))
+    circle.withdraw_call(circle.open_call(gus))
     expect mailed_by(() => { _ = circle.call_for(gus) }) == ["ann", "di"]
 
     _ = circle.cy.client.send(delivering_flos)
@@ -522,7 +504,7 @@ fn three_calls() -> (Circle, List<Player>) {
 
 fn take_and_hand_back(circle: Circle, volunteer: Player, recipient: Player) {
   volunteer.take_call(circle.open_call(recipient))
-  hand_back(volunteer)
+  volunteer.hand_back()
 }
 
 test "nobody empties the list of calls by taking each and handing it back" {
@@ -539,7 +521,7 @@ test "hand-backs count for good, and make no difference to the desk" with test_t
   play(() => {
     (circle, readers) = three_calls()
     (di, third) = (copy circle.di, circle.open_call(circle.ann))
-    old_screen = di.client.open_tab("/exchanges/{circle.id}")
+    old_screen = di.open()
     old_screen.click(css(".notice:has(.wishes) button"))
     for it in readers[1..] { take_and_hand_back(circle, di, it) }
 
@@ -548,7 +530,7 @@ test "hand-backs count for good, and make no difference to the desk" with test_t
         di.client.send(Server.writing.offer_again(it.id))
       }
       "enters afresh" => {
-        di.withdraw()
+        di.withdraw_entry()
         di.enter(offering(["Ghosts"]))
       }
       "restart" => {
@@ -559,13 +541,12 @@ test "hand-backs count for good, and make no difference to the desk" with test_t
     }
 
     reason = "Your hand-backs are in the way. With any unfinished stories, they come to two or more in this exchange."
-    expect di.client.open_tab("/exchanges/{circle.id}").texts(css(".notice :is(p, button)"))
-      == [reason]
+    expect di.open().texts(css(".notice :is(p, button)")) == [reason]
     old_screen.click("Take the call")
     expect old_screen.has_text(css("dialog"), reason)
     expect circle.open_call(circle.ann) == third and circle.case_of(circle.ann).writer == "Bo"
 
-    withdraw(circle, third)
+    circle.withdraw_call(third)
     expect mailed_by(() => { _ = circle.call_for(circle.ann) }) == ["cy"]
     expect circle.case_of(circle.ann).shortlist.map(it => (it.name, it.unfinished, it.dropped))
       == [("Cy", 0, 0), ("Di", 0, 2)]
@@ -584,7 +565,7 @@ test "a hand-back and an unfinished story come to two, but only in their own exc
       for it in readers[..2] {
         Player { ..it, exchange_id: other.id }.enter(asking("Ghosts", ["Romance"]))
         other.assign(it, di, due: march(15))
-        hand_back(di)
+        di.hand_back()
       }
     }
 
@@ -634,7 +615,7 @@ test "someone with one hand-back who takes two calls at once gets one of them" {
 test "a moderator posts a call, withdraws it, and sees the next go unanswered" with test_tabs {
   play(() => {
     circle = bo_is_overdue()
-    tab = circle.mo.client.open_tab("/exchanges/{circle.id}/desk")
+    tab = circle.mo.open("/desk")
     tab.click("Call for volunteers for Ann")
     tab.type("Deadline", "2027-03-21T12:00")
     tab.click("Post the call")
@@ -665,12 +646,12 @@ test "a moderator calls for all, and is stopped once if the list changes meanwhi
     circle = bo_is_overdue()
     (flo, _) = (add_reader(circle, "Flo"), add_reader(circle, "Gus"))
     circle.assign(flo, circle.di, due: march(12))
-    tab = circle.mo.client.open_tab("/exchanges/{circle.id}/desk")
+    tab = circle.mo.open("/desk")
     tab.click("Call for all")
     expect tab.is_visible("Call for volunteers for 1 request")
     tab.type("Deadline", "2027-03-15T12:00")
 
-    hand_back(circle.di)
+    circle.di.hand_back()
     wait(5s)
     tab.click("Post the calls")
     expect circle.cy.notices().is_empty() and tab.is_visible("Call for volunteers for 2 requests")
@@ -700,11 +681,10 @@ test "a member finds a call from the first screen, and takes it after confirming
     ]
 
     expect not ["Ann", "Bo", "Flo"].any(name => tab.screen().contains(name))
-    expect circle.bo.client.open_tab("/exchanges/{circle.id}").texts(css(".notice :is(p, button)"))
-      == [
-        "You haven't ticked this topic. Change your ticks",
-        "You have a story overdue in this exchange.",
-      ]
+    expect circle.bo.open().texts(css(".notice :is(p, button)")) == [
+      "You haven't ticked this topic. Change your ticks",
+      "You have a story overdue in this exchange.",
+    ]
 
     tab.click("Take this call")
     tab.click("Cancel")
@@ -723,7 +703,7 @@ test "a member who is confirming while another takes the call is told that it ha
   play(() => {
     circle = bo_is_overdue()
     id = circle.call_for(circle.ann)
-    tab = circle.cy.client.open_tab("/exchanges/{circle.id}")
+    tab = circle.cy.open()
     tab.click("Take this call")
     circle.di.take_call(id)
     wait(5s)
@@ -749,7 +729,7 @@ test "a recipient's screens and mail are the same whatever becomes of a call" wi
 test "the entry form warns that wishes may be shown in a call" with test_tabs {
   play(() => {
     circle = gather()
-    expect circle.ann.client.open_tab("/exchanges/{circle.id}/entry")
+    expect circle.ann.open("/entry")
       .screen()
       .contains("other members will see your topic and this note, without your name")
   })
@@ -759,7 +739,7 @@ test "the desk fits a phone, with a call that's open and one that went unanswere
   play(() => {
     circle = bo_is_overdue()
     _ = circle.call_for(circle.ann)
-    tab = circle.mo.client.open_tab("/exchanges/{circle.id}/desk")
+    tab = circle.mo.open("/desk")
     tab.resize(390, 800)
     for (day, line) in [(11, "is open until"), (16, "went unanswered")] {
       move_clock(march(day) + 1h - Clock.now())

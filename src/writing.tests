@@ -110,18 +110,17 @@ test "only its writer can hand a request back, which they must do before they wi
     circle = gather()
     circle.assign(circle.ann, circle.di)
     (id, from_old_screen) = (circle.di.commission().id, circle.di.delivering("Too Late"))
-    expect circle.di.withdraw() fails e and e.message.contains("You have a story to write.")
+    expect circle.di.withdraw_entry() fails e and e.message.contains("You have a story to write.")
     expect circle.ann.client.send(Server.writing.hand_back(id)) fails e and e.kind is :not_found
-    circle.di.client.send(Server.writing.hand_back(id))
+    circle.di.hand_back()
     expect circle.mo.client.send(Server.writing.offer_again(id)) fails e and e.kind is :not_found
     expect circle.assign(circle.ann, circle.di) fails e and e.message.contains("has handed it back")
     expect circle.di.client.send(from_old_screen) fails e and e.message.contains("has ended")
-    circle.di.withdraw()
+    circle.di.withdraw_entry()
 
     circle.assign(circle.ann, circle.bo)
     circle.bo.deliver("The Attic")
-    expect circle.bo.client.send(Server.writing.hand_back(circle.bo.commission().id)) fails e
-      and e.message == "That story has been delivered already."
+    expect circle.bo.hand_back() fails e and e.message == "That story has been delivered already."
   })
 }
 
@@ -129,7 +128,7 @@ test "a writer who handed back one topic is suggested if its recipient asks for 
   play(() => {
     circle = gather()
     circle.assign(circle.ann, circle.bo)
-    circle.bo.client.send(Server.writing.hand_back(circle.bo.commission().id))
+    circle.bo.hand_back()
 
     // Only Bo has ticked Romance.
     circle.ann.enter(asking("Romance", ["Ghosts"]))
@@ -202,7 +201,7 @@ test "a writer who is replaced as they press Deliver is told, and keeps their wo
   play(() => {
     circle = gather()
     circle.assign(circle.ann, circle.bo)
-    tab = circle.bo.client.open_tab("/assignments/{circle.bo.commission().id}")
+    tab = circle.bo.open_assignment()
     tab.type("Title", "The Attic")
     tab.type("Story", "Three weeks of work.")
     tab.set_network(:late_request(2s))
@@ -220,14 +219,14 @@ test "a writer who hands a request back isn't suggested for it until they offer 
   play(() => {
     circle = gather()
     circle.assign(circle.ann, circle.bo)
-    tab = circle.bo.client.open_tab("/assignments/{circle.bo.commission().id}")
+    tab = circle.bo.open_assignment()
     tab.click("I can't finish this")
     tab.click("Hand it back")
     case = circle.case_of(circle.ann)
     expect case.standing is :handed_back and case.shortlist.map(it => it.name) == ["Cy", "Di"]
 
     tab.click("I could write it after all")
-    desk = circle.mo.client.open_tab("/exchanges/{circle.id}/desk")
+    desk = circle.mo.open("/desk")
     expect desk.is_visible("Bo handed it back.")
     expect desk.texts(css(".shortlist .writer"))[2] == "Bo 0 unfinished · 1 dropped"
   })

@@ -4,7 +4,7 @@
 import calls { Edit, ExportCall, Seen }
 import test_tabs { BrowserTab }
 import time
-import server/scenarios { TestClient }
+import server/scenarios { TestClient, move_clock }
 import ../share/texts { Title, TopicId }
 import ../share/topic_changes { Topic, TopicChanges }
 import ./account { UserName }
@@ -57,25 +57,33 @@ pub data Player { client: TestClient, id: Text, exchange_id: Text }
 
 pub data Circle { id: Text, mo: Player, ann: Player, bo: Player, cy: Player, di: Player }
 
-// Mo runs the spring exchange. Ann, Bo and Cy ask for a story each, and Di only offers to write.
-pub fn gather(opening_day: Int = 20) -> Circle {
+// Mo has started this exchange, and nobody has entered it yet.
+pub fn convene(setup: Setup) -> Circle {
   (client, mo_id) = invited("Mo", :moderator)
-  id = client.send(Server.exchanges.start(Setup { ..spring(), opens_at: march(opening_day) }))
+  id = client.send(Server.exchanges.start(setup))
   Circle {
     id,
     mo: Player { client, id: mo_id, exchange_id: id },
-    ann: entrant(id, "Ann", asking("Ghosts", ["Ghosts", "Heists"])),
-    bo: entrant(id, "Bo", asking("Heists", ["Ghosts", "Romance"])),
-    cy: entrant(id, "Cy", asking("Romance", ["Ghosts", "Heists"])),
-    di: entrant(id, "Di", offering(["Ghosts"])),
+    ann: newcomer(id, "Ann"),
+    bo: newcomer(id, "Bo"),
+    cy: newcomer(id, "Cy"),
+    di: newcomer(id, "Di"),
   }
 }
 
-// The same, but there's a fourth topic, Wetserns, which nobody has chosen. Cy ticks only Ghosts, so
-// there's just one way to match everyone.
-pub fn gather_with_typo() -> Circle {
+// Mo runs the spring exchange. Ann, Bo and Cy ask for a story each, and Di only offers to write.
+pub fn gather(opening_day: Int = 20) -> Circle {
+  circle = convene(Setup { ..spring(), opens_at: march(opening_day) })
+  circle.ann.enter(asking("Ghosts", ["Ghosts", "Heists"]))
+  circle.bo.enter(asking("Heists", ["Ghosts", "Romance"]))
+  circle.cy.enter(asking("Romance", ["Ghosts", "Heists"]))
+  circle.di.enter(offering(["Ghosts"]))
+  circle
+}
+
+// The same, but Cy ticks only Ghosts, so there's just one way to match everyone.
+pub fn gather_with_one_match() -> Circle {
   circle = gather()
-  circle.list_topics(["Ghosts", "Heists", "Romance", "Wetserns"])
   circle.cy.enter(asking("Romance", ["Ghosts"]))
   circle
 }
@@ -92,12 +100,19 @@ pub fn gather_for_ann() -> Circle {
   circle
 }
 
-pub fn Circle.add(self, name: Str, entry: Entry, role: Role = :member) -> Player {
-  entrant(@id, name, entry, role: role)
+// Ann's is the only request, for Ghosts, which Ann, Bo, Cy and Di have ticked. Bo was due on the
+// 10th, and it's noon on the 11th.
+pub fn bo_is_overdue() -> Circle {
+  circle = gather()
+  circle.bo.enter(offering(["Ghosts"]))
+  circle.cy.enter(offering(["Ghosts"]))
+  circle.assign(circle.ann, circle.bo)
+  move_clock(march(11) - Clock.now())
+  circle
 }
 
-fn entrant(exchange_id: Str, name: Str, entry: Entry, role: Role = :member) -> Player {
-  player = newcomer(exchange_id, name, role: role)
+pub fn Circle.add(self, name: Str, entry: Entry, role: Role = :member) -> Player {
+  player = newcomer(@id, name, role: role)
   player.enter(entry)
   player
 }

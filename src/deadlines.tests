@@ -3,14 +3,14 @@ import test_tabs { BrowserTab, css, open_blank_tab }
 import time
 import server/scenarios { checkpoint, move_clock, wait }
 import ./account { sign_in_by_form }
-import ./circle { Circle, Player, asking, gather_with_typo, march }
+import ./circle { Circle, Player, asking, gather_with_one_match, march }
 import ./main { play }
 
 with scenarios, test_tabs
 
 test "a deadline stays as it was typed while the writers are shuffled" {
   play(() => {
-    circle = gather_with_typo()
+    circle = gather_with_one_match()
     tab = circle.mo.open("/desk")
     tab.click("Match them up")
     tab.type("Deadline", "2027-03-08T18:00")
@@ -49,7 +49,7 @@ fn letters_for_accepting(tab: BrowserTab) -> Int {
 
 test "moving a deadline starts from the present one, and accepting that changes nothing" {
   play(() => {
-    circle = gather_with_typo()
+    circle = gather_with_one_match()
     circle.assign(circle.ann, circle.bo, due: march(19))
     tab = begin_move(circle)
     expect tab.value("Deadline") == "2027-03-19T12:00"
@@ -71,7 +71,7 @@ test "moving a deadline starts from the present one, and accepting that changes 
 
 test "an untouched offer follows someone else's move, which stops the press once" {
   play(() => {
-    circle = gather_with_typo()
+    circle = gather_with_one_match()
     circle.assign(circle.ann, circle.bo, due: march(10))
     tab = begin_move(circle)
     circle.move_deadline(circle.ann, march(19))
@@ -92,7 +92,7 @@ type Seconds = Int where 0 <= it <= 365 * 86_400
 
 fn check_accepting_changes_nothing(due: Moment, zone: Zone) {
   play(() => {
-    circle = gather_with_typo()
+    circle = gather_with_one_match()
     circle.move_opening(due)
     circle.assign(circle.ann, circle.bo, due: due)
     before = circle.board()
@@ -141,7 +141,7 @@ type Events = List<Event> where it.size <= 6
 
 // It's the afternoon of the 1st. Cy is overdue for Ann, and only Bo can be matched, with Cy.
 fn cy_is_overdue() -> Circle {
-  circle = gather_with_typo()
+  circle = gather_with_one_match()
   circle.assign(circle.ann, circle.cy, due: march(1))
   circle.assign(circle.bo, circle.ann, due: march(5))
   move_clock(4h)

@@ -1,14 +1,13 @@
 import test_tabs { css }
 import server/scenarios { wait }
-import ./circle { asking, gather, march }
+import ./circle { asking, gather, gather_with_one_match, march }
 import ./main { play }
 
 with scenarios
 
 test "a moderator matches everyone at once, and the reserve is kept for rescues" with test_tabs {
   play(() => {
-    circle = gather()
-    circle.cy.enter(asking("Romance", ["Ghosts"]))
+    circle = gather_with_one_match()
     tab = circle.mo.open("/desk")
     tab.click("Match them up")
     expect tab.texts(css(".pairs p"))

@@ -1,8 +1,8 @@
-// The desk and its dialogs fit a phone, whatever people are called.
+// The desk and its dialogs fit a phone, whatever people and topics are called.
 import test_tabs { BrowserTab, css }
 import server/scenarios { anonymous, as_user, checkpoint, last_as_reply, move_clock, wait }
 import ./account { UserName }
-import ./circle { Circle, Player, asking, gather_with_typo, march, offering }
+import ./circle { Circle, Player, asking, bo_is_overdue, gather, march, offering }
 import ./main { play }
 import ./people
 import ./reset
@@ -10,6 +10,12 @@ import ./reset
 with scenarios, test_tabs
 
 const phone_width = 390
+
+fn open_on_phone(player: Player, section: Str) -> BrowserTab {
+  tab = player.open(section)
+  tab.resize(phone_width, 800)
+  tab
+}
 
 // Nothing scrolls sideways, and each button and cell is on the screen.
 fn expect_fit(tab: BrowserTab) {
@@ -29,7 +35,7 @@ fn expect_dialog_fit(tab: BrowserTab, opener: Str) {
 
 test "an overdue writer's long name leaves the desk's buttons whole" {
   play(() => {
-    circle = gather_with_typo()
+    circle = gather()
     annabel = circle.add("annabel.lee1987", offering(["Ghosts"]))
     circle.cy.rename("Annabel Lee")
     name: UserName = each("Annabel Lee", "Maria Fernanda Rodriguez Gutierrez", "W".repeat(100))
@@ -37,11 +43,32 @@ test "an overdue writer's long name leaves the desk's buttons whole" {
     circle.assign(circle.ann, annabel)
     move_clock(march(11) - Clock.now())
 
-    tab = circle.mo.open("/desk")
-    tab.resize(phone_width, 800)
+    tab = open_on_phone(circle.mo, "/desk")
     expect_fit(tab)
     shown = if name == "Annabel Lee" { "Annabel Lee (annabel.lee1987@example.com)" } else { name }
     for opener in ["Give {shown} more time", "Assign Di to Ann"] { expect_dialog_fit(tab, opener) }
+  })
+}
+
+test "Settings and the desk fit, even with the widest topic" {
+  play(() => {
+    circle = gather()
+    circle.rename_topic("Ghosts", "W".repeat(40))
+    expect_fit(open_on_phone(circle.mo, each("/settings", "/desk")))
+  })
+}
+
+test "the desk fits, with a call that's open and one that went unanswered" {
+  play(() => {
+    circle = bo_is_overdue()
+    _ = circle.call_for(circle.ann)
+    tab = open_on_phone(circle.mo, "/desk")
+    for (day, line) in [(11, "is open until"), (16, "went unanswered")] {
+      move_clock(march(day) + 1h - Clock.now())
+      tab.reload()
+      expect tab.has_text(css(".case .call"), line) and tab.is_visible("Assign Cy to Ann")
+      expect_fit(tab)
+    }
   })
 }
 
@@ -66,7 +93,7 @@ fn add_longest_address(circle: Circle) -> Player {
 test "every part of the desk fits, when everyone has the widest name and so shows an address" {
   set_time_limit(5m)
   play(() => {
-    circle = gather_with_typo()
+    circle = gather()
     (wu, piece) = (add_longest_address(circle), widest[each(0..widest.size)])
     wu.enter(asking("Ghosts", ["Ghosts", "Heists"]))
     for it in [
@@ -85,8 +112,7 @@ test "every part of the desk fits, when everyone has the widest name and so show
     // Wu is overdue for Ann, whose first writer was replaced, and is waiting for a writer too.
     for writer in [copy circle.di, copy wu] { circle.assign(circle.ann, writer) }
     move_clock(march(11) - Clock.now())
-    tab = circle.mo.open("/desk")
-    tab.resize(phone_width, 800)
+    tab = open_on_phone(circle.mo, "/desk")
     expect_fit(tab)
     (anns, bos, wus) = (circle.case_of(circle.ann), circle.case_of(circle.bo), circle.case_of(wu))
     for opener in [

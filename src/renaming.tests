@@ -5,12 +5,12 @@ import test_tabs { BrowserTab, css }
 import server/scenarios { checkpoint, kill, move_clock, start, wait }
 import ./account { signed_in }
 import ./circle {
-  Circle, Player, asking, begin_rename, march, newcomer, offering, rename_by_form, spring,
+  Circle, asking, begin_rename, convene, march, newcomer, offering, rename_by_form, spring,
 }
 import ./entries { Entry, Request }
 import ./exchanges { Setup }
 import ./main { play }
-import ./people { invited }
+import ./people
 import ./gifts
 
 with scenarios
@@ -24,17 +24,7 @@ fn misspelled_setup() -> Setup { Setup { ..spring(), topics: ["Gosts", "Heists",
 
 // Ann's is the only request, for Gosts, which only Bo and Cy have ticked.
 fn misspelled() -> Circle {
-  (client, mo_id) = invited("Mo", :moderator)
-  id = client.send(Server.exchanges.start(misspelled_setup()))
-  circle = Circle {
-    id,
-    mo: Player { client, id: mo_id, exchange_id: id },
-    ann: newcomer(id, "Ann"),
-    bo: newcomer(id, "Bo"),
-    cy: newcomer(id, "Cy"),
-    di: newcomer(id, "Di"),
-  }
-
+  circle = convene(misspelled_setup())
   circle.ann.enter(anns_entry)
   circle.bo.enter(offering(["Gosts"]))
   circle.cy.enter(offering(["Gosts"]))
@@ -378,15 +368,5 @@ test "a volunteer who is confirming sees the new name, and gets the call" with t
     expect cy.is_visible("Write this story on “Ghosts”?")
     cy.click("Take the call")
     expect circle.case_of(circle.ann).writer == "Cy"
-  })
-}
-
-test "Settings and the desk fit a phone, even with the widest name" with test_tabs {
-  play(() => {
-    circle = misspelled()
-    circle.rename_topic("Gosts", "W".repeat(40))
-    mo = circle.mo.open(each("/settings", "/desk"))
-    mo.resize(390, 800)
-    expect not mo.overflows_horizontally(css("html"))
   })
 }

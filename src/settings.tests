@@ -3,10 +3,17 @@ import tasks
 import test_tabs { BrowserTab, css }
 import server/scenarios { wait }
 import ../share/topic_changes { Topic }
-import ./circle { Circle, Player, gather_with_typo, listing_topics, rename_by_form }
+import ./circle { Circle, Player, convene, gather, listing_topics, rename_by_form, spring }
 import ./main { play }
 
 with scenarios, test_tabs
+
+// There's a fourth topic, Wetserns, which nobody has chosen.
+fn gather_with_typo() -> Circle {
+  circle = gather()
+  circle.list_topics(["Ghosts", "Heists", "Romance", "Wetserns"])
+  circle
+}
 
 fn add_topic(settings: BrowserTab, name: Str) {
   settings.type("Topics", name)
@@ -172,11 +179,7 @@ fn pick(names: [Text], number: u8) -> Text { names[Int(number) % names.size] }
 // Nobody has entered, and nobody removes the topic Poems, so every save is a fair one.
 fn play_steps(steps: [Step]) {
   play(() => {
-    circle = gather_with_typo()
-    for it in [copy circle.ann, copy circle.bo, copy circle.cy, copy circle.di] {
-      it.withdraw_entry()
-    }
-
+    circle = convene(spring())
     circle.list_topics(["Poems", "apples", "bears"])
     (mo, max) = (circle.mo.open("/settings"), Circle { ..circle, mo: circle.seat("Max") })
     var unsaved = Unsaved {}

@@ -4,9 +4,7 @@ import tasks
 import test_tabs { css }
 import server/scenarios { checkpoint, kill, last_as_reply, move_clock, start, wait }
 import ./account { signed_in }
-import ./circle {
-  Circle, Player, asking, gather, gather_with_typo, march, newcomer, offering, spring,
-}
+import ./circle { Circle, Player, asking, bo_is_overdue, gather, march, newcomer, offering, spring }
 import ./desk
 import ./entries { Entry, Request }
 import ./exchanges
@@ -16,17 +14,6 @@ import ./state { Notice }
 import ./writing
 
 with scenarios
-
-// Ann's is the only request, for Ghosts, which Ann, Bo, Cy and Di have ticked. Bo was due on the
-// 10th, and it's noon on the 11th.
-fn bo_is_overdue() -> Circle {
-  circle = gather()
-  circle.bo.enter(offering(["Ghosts"]))
-  circle.cy.enter(offering(["Ghosts"]))
-  circle.assign(circle.ann, circle.bo)
-  move_clock(march(11) - Clock.now())
-  circle
-}
 
 // The call is in neither their list nor their count, and is refused like one that never existed.
 fn finds_closed(member: Player, id: Str) -> Bool {
@@ -494,7 +481,7 @@ test "a posting that's sent again after a crash posts once" {
 // Bo is overdue for Ann, Eve and Flo, who all asked for Ghosts, and each has a call. Returns the
 // circle, and then those three.
 fn three_calls() -> (Circle, List<Player>) {
-  circle = gather_with_typo()
+  circle = gather()
   readers: List<Player> = [copy circle.ann, add_reader(circle, "Eve"), add_reader(circle, "Flo")]
   for it in readers { circle.assign(it, circle.bo) }
   move_clock(march(11) - Clock.now())
@@ -732,22 +719,5 @@ test "the entry form warns that wishes may be shown in a call" with test_tabs {
     expect circle.ann.open("/entry")
       .screen()
       .contains("other members will see your topic and this note, without your name")
-  })
-}
-
-test "the desk fits a phone, with a call that's open and one that went unanswered" with test_tabs {
-  play(() => {
-    circle = bo_is_overdue()
-    _ = circle.call_for(circle.ann)
-    tab = circle.mo.open("/desk")
-    tab.resize(390, 800)
-    for (day, line) in [(11, "is open until"), (16, "went unanswered")] {
-      move_clock(march(day) + 1h - Clock.now())
-      tab.reload()
-      expect tab.has_text(css(".case .call"), line)
-      expect not tab.overflows_horizontally(css("html, .case"))
-      button = tab.bounding_box("Assign Cy to Ann")
-      expect 0.0 <= button.x and button.x + button.width <= 390.0
-    }
   })
 }

@@ -3,7 +3,7 @@ import test_tabs { BrowserTab, css, open_blank_tab }
 import time
 import server/scenarios { checkpoint, move_clock, wait }
 import ./account { sign_in_by_form }
-import ./circle { Circle, Player, asking, gather_with_one_match, march }
+import ./circle { Circle, Player, asking, gather, gather_with_one_match, march }
 import ./main { play }
 
 with scenarios, test_tabs
@@ -18,6 +18,23 @@ test "a deadline stays as it was typed while the writers are shuffled" {
     expect tab.value("Deadline") == "2027-03-08T18:00"
     tab.click("Assign 3 writers")
     expect circle.board().cases.map(it => it.slot.due) == List.filled(3, some(march(8) + 6h))
+  })
+}
+
+test "more time is refused if it's the deadline that has passed, and nobody is mailed" {
+  play(() => {
+    circle = gather()
+    circle.assign(circle.ann, circle.bo)
+    wait(20s)
+    move_clock(march(11) - Clock.now())
+    (tab, since) = (circle.mo.open("/desk"), checkpoint())
+    tab.click("Give Bo more time")
+    tab.type("Deadline", "2027-03-10T12:00")
+    tab.click("Set the deadline")
+    expect tab.texts(css(".field-error")) == ["Choose a deadline that's still to come."]
+    wait(20s)
+    expect circle.case_of(circle.ann).standing is :overdue
+    expect since.outgoing_calls("MAIL ").is_empty()
   })
 }
 

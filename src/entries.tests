@@ -1,5 +1,5 @@
 import test_tabs { BrowserTab, css }
-import server/scenarios { TestClient, wait }
+import server/scenarios { TestClient, move_clock, wait }
 import ./account { joined }
 import ./circle { Player, asking, gather, listing_topics, march, newcomer, offering, spring }
 import ./desk
@@ -63,6 +63,20 @@ test "after opening day a member can still offer to write, but can't make a requ
     expect circle.di.enter(asking("Ghosts", ["Heists"])) fails e
       and e.message.contains("isn't taking requests")
     circle.ann.enter(Entry { ..circle.ann.entry(), willing: ["Romance"] })
+  })
+}
+
+test "someone who withdraws after opening day can join the reserve, but can't ask again" {
+  play(() => {
+    circle = gather(opening_day: 2)
+    move_clock(march(3) - Clock.now())
+    circle.ann.withdraw_entry()
+    circle.ann.enter(offering(["Ghosts"]))
+    expect circle.board().cases.map(it => it.recipient) == ["Bo", "Cy"]
+    expect circle.board().writers.filter(it => not it.has_request).map(it => it.name)
+      == ["Ann", "Di"]
+    expect circle.ann.enter(asking("Ghosts", ["Ghosts"])) fails e
+      and e.message == "This exchange has opened, so it isn't taking requests."
   })
 }
 

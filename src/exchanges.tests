@@ -25,6 +25,17 @@ test "an exchange needs an opening day that's still to come, and topics that dif
   expect checked_topics(["a".repeat(41)]) fails e and e.message.contains("1 to 40 characters")
 }
 
+test "a new exchange can't list a name twice, though Settings counts it once" with scenarios {
+  play(() => {
+    circle = gather()
+    twice = Setup { ..spring(), topics: ["Ghosts", " Ghosts"] }
+    expect circle.mo.client.send(Server.exchanges.start(twice)) fails e
+      and e.message == "“Ghosts” is listed twice."
+    circle.list_topics(spring().topics + [" Ghosts", "Poems", "Poems"])
+    expect circle.topic_names() == spring().topics + ["Poems"]
+  })
+}
+
 test "coming exchanges are listed from the soonest, and opened ones from the latest"
     with scenarios, test_tabs {
   play(() => {
@@ -102,6 +113,18 @@ test "a moderator starts an exchange in their own time zone, and then edits it"
     tab.click("Save changes")
     expect admin.send(Server.exchanges.list()).map(it => it.setup) == [spring()]
     expect tab.has_text(css("hgroup"), "Opens March 20, 2027")
+  })
+}
+
+test "pasted topics end at commas and semicolons, and lose their spaces" with scenarios, test_tabs {
+  play(() => {
+    (mo, _) = invited("Mo", :moderator)
+    tab = mo.open_tab("/new")
+    tab.type("Title", "Pets")
+    tab.type("Opening day", "2027-03-20T12:00")
+    tab.paste("Topics", " Cats ,Dogs;Owls,")
+    tab.click("Start the exchange")
+    expect mo.send(Server.exchanges.list()).map(it => it.setup.topics) == [["Cats", "Dogs", "Owls"]]
   })
 }
 

@@ -1,6 +1,6 @@
 import calls { Edit, Seen }
 import test_tabs { css }
-import server/scenarios { TestClient, anonymous, becomes_true, wait }
+import server/scenarios { TestClient, anonymous, becomes_true, move_clock, wait }
 import server/two_worlds
 import ./account
 import ./circle { Circle, Player, asking, gather, march, spring, tale }
@@ -76,6 +76,25 @@ test "a recipient's envelope opens by itself on opening day" with test_tabs {
     tab.click("Exchanges")
     expect tab.texts(css(".exchange-card .status")) == ["Your story is ready to read"]
     expect circle.cy.open().is_visible("Your story is running late")
+  })
+}
+
+test "a story outlasts its writer's tick and entry, and has their present name" with test_tabs {
+  play(() => {
+    circle = gather()
+    circle.assign(circle.ann, circle.bo)
+    circle.bo.enter(asking("Heists", ["Romance"]))
+    expect circle.case_of(circle.ann).writer == "Bo"
+    circle.bo.deliver("The Attic")
+    circle.bo.withdraw_entry()
+    expect circle.board().cases.map(it => (it.recipient, it.standing, it.writer))
+      == [("Cy", :unassigned, none), ("Ann", :delivered, some("Bo"))]
+    expect circle.board().writers.map(it => it.name) == ["Ann", "Cy", "Di"]
+
+    circle.bo.rename("Robert")
+    move_clock(march(21) - Clock.now())
+    tab = account.signed_in("Ann").open_tab("/exchanges/{circle.id}/story")
+    expect tab.texts(css(".story h1, .byline")) == ["The Attic", "Written for you by Robert"]
   })
 }
 

@@ -113,6 +113,24 @@ test "a refusal is shown by its field, and what hasn't been saved stays" {
   })
 }
 
+test "a 41st topic is refused, until another is removed" {
+  play(() => {
+    circle = gather()
+    mo = circle.mo.open("/settings")
+    numbered = List.filled_by(37, i => "T{i + 1}")
+    mo.paste("Topics", "{numbered.join(",")},")
+    save(mo)
+    add_topic(mo, "Extra")
+    mo.click("Save changes")
+    expect mo.texts(css(".field-error")) == ["List from 1 to 40 topics."]
+    expect circle.topic_names() == spring().topics + numbered
+
+    mo.click("Remove: T1")
+    mo.click("Save changes")
+    expect circle.topic_names() == spring().topics + numbered[1..] + ["Extra"]
+  })
+}
+
 test "two saves and a rename at once all take effect" {
   play(() => {
     circle = gather_with_typo()

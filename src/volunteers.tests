@@ -567,6 +567,20 @@ test "a hand-back and an unfinished story come to two, but only in their own exc
   })
 }
 
+test "a member with a hand-back and two unfinished stories is told of both" with test_tabs {
+  play(() => {
+    circle = gather()
+    circle.assign(add_reader(circle, "Eve"), circle.di)
+    circle.di.hand_back()
+    for name in ["Flo", "Gus"] { circle.assign(add_reader(circle, name), circle.di) }
+    _ = circle.call_for(circle.ann)
+    expect circle.di.open().texts(css(".notice :is(p, button)")) == [
+      "You have two or more unfinished stories in this exchange.",
+      "Your hand-backs are in the way. With any unfinished stories, they come to two or more in this exchange.",
+    ]
+  })
+}
+
 test "being replaced or having a story sent back doesn't count as a hand-back" {
   play(() => {
     (circle, readers) = three_calls()

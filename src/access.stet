@@ -89,14 +89,14 @@ pub fn State.case_file(self, desk: Desk, recipient_id: Str) -> CaseFile? {
 
   claim if result is some(file) {
     every id: Text {
-      @was_handed_back(at, id)
+      board_spec.was_handed_back(self, at, id)
         == any it in file.handovers { it.writer_id == id and it.reason is :handed_back }
     }
   }
 
   claim if result is some(file) {
     every id: Text {
-      @was_sent_back(at, id)
+      board_spec.was_sent_back(self, at, id)
         == any it in file.handovers { it.writer_id == id and it.reason is :sent_back }
     }
   }
@@ -111,76 +111,11 @@ pub fn State.case_file(self, desk: Desk, recipient_id: Str) -> CaseFile? {
   }
 }
 
-// The handovers of the request that's there now, from the oldest, and not those of another topic
-// that it once had. A story that was sent back counts whatever the topic.
-fn State.request_handovers(self, place: Place) -> List<Handover> {
-  claim every id: Text {
-    @was_handed_back(place, id)
-      == any it in result { it.writer_id == id and it.reason is :handed_back }
-  }
-
-  claim every id: Text {
-    @was_sent_back(place, id) == any it in result { it.writer_id == id and it.reason is :sent_back }
-  }
-
-  topic = @request_at(place)?.topic
-  @handovers_at(place).map(row => row.1).filter(it => {
-    it.topic is none or it.topic == topic or it.reason is :sent_back
-  })
-}
-
-// Counts of a writer's assignments in one exchange, including any whose recipient has left.
-pub data Workload { unfinished: Int, delivered: Int, dropped: Int }
-
-pub fn State.workload(self, desk: Desk, writer_id: Str) -> Workload {
-  claim result.unfinished == @unfinished_count(desk.exchange_id, writer_id)
-  claim result.delivered == @delivered_count(desk.exchange_id, writer_id)
-  claim result.dropped == @dropped_count(desk.exchange_id, writer_id)
-
-  held = @assigned_to(writer_id)
-  Workload {
-    unfinished: held.count(((place, _)) => place.0 == desk.exchange_id and not @stories.has(place)),
-    delivered: held.count(((place, _)) => place.0 == desk.exchange_id and @stories.has(place)),
-    dropped: @dropped_by(writer_id).count(((_, it)) => it.place.0 == desk.exchange_id),
-  }
-}
-
-// ## Walks by index, each with a claim that says which rows it finds
-
-fn State.assigned_to(self, writer_id: Str) -> List<(Place, Assignment)> {
-  claim identical(result, @assignments.entries().filter(row => row.1.writer_id == writer_id))
-
-  found = @assignments.all_with_key(it => it.writer, writer_id).to_list()
-  spec wanted = @assignments.entries().filter(row => row.1.writer_id == writer_id)
-  proof same_members_sorted(found, wanted, (a, b) => a.0 < b.0)
-  found
-}
-
-fn State.dropped_by(self, writer_id: Str) -> List<(Text, Handover)> {
-  claim identical(result, @handovers.entries().filter(row => row.1.writer_id == writer_id))
-
-  found = @handovers.all_with_key(it => it.writer, writer_id).to_list()
-  spec wanted = @handovers.entries().filter(row => row.1.writer_id == writer_id)
-  proof same_members_sorted(found, wanted, (a, b) => a.0 < b.0)
-  found
-}
-
-fn State.handovers_at(self, place: Place) -> List<(Text, Handover)> {
-  claim identical(result, @handovers.entries().filter(row => row.1.place == place))
-
-  found = @handovers.all_with_key(it => it.place, place).to_list()
-  spec wanted = @handovers.entries().filter(row => row.1.place == place)
-  proof same_members_sorted(found, wanted, (a, b) => a.0 < b.0)
-  found
-}
-
 // ## A member's own rows
 
 pub fn State.own_entry(self, user: User, exchange_id: Str) -> Entry? {
   @entries.get((exchange_id, user.id))
 }
-
-fn State.request_at(self, place: Place) -> Request? { @entries.get(place)?.request }
 
 // ## What a recipient sees
 
@@ -368,104 +303,6 @@ fn State.may_see_call(self, member_id: Str, place: Place, now: Moment) -> Bool {
   member_id != place.1
     and @has_open_call(place, now)
     and @assignments.get(place)?.writer_id != member_id
-    and not @has_handed_back(member_id, place)
-    and not @is_barred(member_id, place)
-}
-
-fn State.called_request(self, place: Place) -> Request {
-  @request_at(place) else panic("a request stays while it has an open call")
-}
-
-fn State.readiness(self, member_id: Str, exchange_id: Str, now: Moment) -> Readiness {
-  claim result.willing == (@entry_row((exchange_id, member_id))?.willing else [])
-  claim result.unfinished == @unfinished_count(exchange_id, member_id)
-  claim result.hand_backs == @hand_back_count(exchange_id, member_id)
-  claim result.is_overdue == has_overdue(self, exchange_id, member_id, now)
-
-  entry = @entries.get((exchange_id, member_id)) else Entry {}
-  held = @assigned_to(member_id)
-  Readiness {
-    willing: entry.willing.map(topic => Text(topic)),
-    unfinished: held.count(((place, _)) => place.0 == exchange_id and not @stories.has(place)),
-    hand_backs: @hand_backs(member_id, exchange_id),
-    is_overdue: held.any(
-      ((place, it)) => place.0 == exchange_id and not @stories.has(place) and it.due <= now
-    ),
-  }
-}
-
-fn State.hand_backs(self, member_id: Str, exchange_id: Str) -> Size {
-  claim result == @hand_back_count(exchange_id, member_id)
-
-  @dropped_by(member_id)
-    .count(((_, it)) => it.place.0 == exchange_id and it.reason is :handed_back | :offered_again)
-}
-
-// ## For claims
-
-pub spec fn State.is_active(self, place: Place, writer_id: Str, assignment_id: Str) -> Bool {
-  @assignments.row(place) is some(it) and it.id == assignment_id and it.writer_id == writer_id
-}
-
-// Whether this is the story that's saved for that request, in its recipient's name.
-pub spec fn State.holds_story(self, place: Place, story: Story) -> Bool {
-  @stories.row(place) == Private(place.1, story)
-}
-
-pub spec fn State.differs_only_in_exchange(self, other: State, id: Text) -> Bool {
-  identical(self, State { ..other, exchanges: @exchanges })
-    and @exchanges.differs_only_at(other.exchanges, id)
-}
-
-pub spec fn State.entry_row(self, place: Place) -> Entry? { @entries.row(place) }
-pub spec fn State.assignment_row(self, place: Place) -> Assignment? { @assignments.row(place) }
-pub spec fn State.call_row(self, place: Place) -> Call? { @latest_calls.row(place) }
-pub spec fn State.has_story(self, place: Place) -> Bool { @stories.row(place) is not none }
-
-pub spec fn State.unfinished_count(self, exchange_id: Str, writer_id: Str) -> Int {
-  @assignments.entries().count(((place, it)) => {
-    place.0 == exchange_id and it.writer_id == writer_id and not @has_story(place)
-  })
-}
-
-pub spec fn State.delivered_count(self, exchange_id: Str, writer_id: Str) -> Int {
-  @assignments.entries().count(((place, it)) => {
-    place.0 == exchange_id and it.writer_id == writer_id and @has_story(place)
-  })
-}
-
-pub spec fn State.dropped_count(self, exchange_id: Str, writer_id: Str) -> Int {
-  @handovers.entries().count(((_, it)) => it.place.0 == exchange_id and it.writer_id == writer_id)
-}
-
-pub spec fn State.hand_back_count(self, exchange_id: Str, writer_id: Str) -> Int {
-  @handovers.entries().count(row => is_hand_back(exchange_id, writer_id, row.1))
-}
-
-// It's still one once its writer has offered again.
-spec fn is_hand_back(exchange_id: Str, writer_id: Str, it: Handover) -> Bool {
-  it.place.0 == exchange_id
-    and it.writer_id == writer_id
-    and it.reason is not :replaced | :sent_back
-}
-
-// Whether this writer has handed back the request that's there now, and hasn't offered again.
-pub spec fn State.was_handed_back(self, place: Place, writer_id: Str) -> Bool {
-  any id: Text {
-    @handovers.row(id) is some(it)
-      and it.place == place
-      and (it.topic is none or it.topic == @entry_row(place)?.request?.topic)
-      and it.writer_id == writer_id
-      and it.reason is :handed_back
-  }
-}
-
-// Whether this recipient has ever sent back a story of this writer's, in this exchange.
-pub spec fn State.was_sent_back(self, place: Place, writer_id: Str) -> Bool {
-  any id: Text {
-    @handovers.row(id) is some(it)
-      and it.place == place
-      and it.writer_id == writer_id
-      and it.reason is :sent_back
-  }
+    and not @was_handed_back(place, member_id)
+    and not @was_sent_back(place, member_id)
 }

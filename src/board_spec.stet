@@ -42,8 +42,29 @@ pub spec fn could_step_in(db: State, place: Place, writer_id: Text) -> Bool {
 
 pub spec fn is_passed_over(db: State, place: Place, writer_id: Text) -> Bool {
   db.assignment_row(place)?.writer_id == writer_id
-    or db.was_handed_back(place, writer_id)
-    or db.was_sent_back(place, writer_id)
+    or was_handed_back(db, place, writer_id)
+    or was_sent_back(db, place, writer_id)
+}
+
+// Whether this writer has handed back the request that's there now, and hasn't offered again.
+pub spec fn was_handed_back(db: State, place: Place, writer_id: Text) -> Bool {
+  any id: Text {
+    db.handover_row(id) is some(it)
+      and it.place == place
+      and (it.topic is none or it.topic == db.entry_row(place)?.request?.topic)
+      and it.writer_id == writer_id
+      and it.reason is :handed_back
+  }
+}
+
+// Whether this recipient has ever sent back a story of this writer's, in this exchange.
+pub spec fn was_sent_back(db: State, place: Place, writer_id: Text) -> Bool {
+  any id: Text {
+    db.handover_row(id) is some(it)
+      and it.place == place
+      and it.writer_id == writer_id
+      and it.reason is :sent_back
+  }
 }
 
 // They could all step in, and come in order of how many unfinished assignments they really have.

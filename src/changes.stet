@@ -178,8 +178,8 @@ fn State.check_writer(self, place: Place, writer_id: Str, due: Moment, now: Mome
     fail calls.invalid("That writer hasn't ticked “{exchange.topic_name(request.topic)}”.")
   }
 
-  if @has_handed_back(writer_id, place) { fail calls.invalid("That writer has handed it back.") }
-  if @is_barred(writer_id, place) { fail calls.invalid("That writer's story was sent back.") }
+  if @was_handed_back(place, writer_id) { fail calls.invalid("That writer has handed it back.") }
+  if @was_sent_back(place, writer_id) { fail calls.invalid("That writer's story was sent back.") }
   check_deadline(exchange, due, now)
 }
 
@@ -344,13 +344,6 @@ fn State.close_call(edit self, place: Place, now: Moment) {
   }
 }
 
-fn State.is_covered(self, place: Place, now: Moment) -> Bool {
-  claim result == (@has_story(place) or board_spec.is_covered(self, place, now))
-
-  @stories.has(place)
-    or (@assignments.get(place) is some(it) and now < it.due and not @departed.has(it.writer_id))
-}
-
 pub fn call_has_closed() -> calls.CallError { calls.not_found("That call has closed") }
 
 // ## Recipients
@@ -400,7 +393,7 @@ pub fn State.hand_back(edit self, tx: Tx, assignment_id: Str) {
 pub fn State.offer_again(edit self, tx: Tx, assignment_id: Str) {
   var handover = @handovers.get(assignment_id) else fail no_such_assignment()
   if handover.writer_id != tx.user_id { fail no_such_assignment() }
-  if @is_barred(tx.user_id, handover.place) { fail story_was_sent_back() }
+  if @was_sent_back(handover.place, tx.user_id) { fail story_was_sent_back() }
   if handover.reason is :handed_back { handover.reason = :offered_again }
   @handovers.put(assignment_id, handover)
 }

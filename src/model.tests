@@ -114,7 +114,7 @@ fn Model.standing(self, recipient: Member) -> Standing {
   }
 }
 
-fn Model.is_barred(self, writer: Member, recipient: Member) -> Bool {
+fn Model.was_sent_back(self, recipient: Member, writer: Member) -> Bool {
   @jobs.any(it => it.writer == writer and it.recipient == recipient and it.status is :sent_back)
 }
 
@@ -126,7 +126,7 @@ fn Model.could_write(self, writer: Member, recipient: Member) -> Bool {
     and writer.ticks.contains(@topic(recipient))
     and not @gone.has(writer)
     and not is_passed_over
-    and not @is_barred(writer, recipient)
+    and not @was_sent_back(recipient, writer)
 }
 
 // Their unfinished, dropped and delivered assignments.
@@ -176,7 +176,7 @@ fn Model.sees(self, member: Member, posting: Posting) -> Bool {
     and member != posting.recipient
     and not @jobs_for(posting.recipient)
       .any(it => it.writer == member and it.status is :active | :handed_back)
-    and not @is_barred(member, posting.recipient)
+    and not @was_sent_back(posting.recipient, member)
 }
 
 fn Model.obstacles(self, member: Member, posting: Posting) -> List<Obstacle> {
@@ -366,8 +366,9 @@ fn Run.act_as_writer(edit self, step: Step, i: Int) {
       @model.jobs[i].status = :handed_back
     }
     else => {
-      is_fair =
-        is_here and status is not :active | :delivered and not @model.is_barred(writer, recipient)
+      is_fair = is_here
+        and status is not :active | :delivered
+        and not @model.was_sent_back(recipient, writer)
       if tries(client, Server.writing.offer_again(id), is_fair) and status is :handed_back {
         @model.jobs[i].status = :offered_again
       }

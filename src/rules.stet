@@ -230,7 +230,7 @@ pub State is saved_state.Stored {
 
     are_spared = assignments.all_changes(before.assignments, (place, previous, next) => {
       assignment = next else return true
-      previous?.id == assignment.id or not after.has_handed_back(assignment.writer_id, place)
+      previous?.id == assignment.id or not after.was_handed_back(place, assignment.writer_id)
     })
 
     kept_spared = tx.keeps_rule("nobody is given a request that they've handed back", are_spared)
@@ -238,7 +238,7 @@ pub State is saved_state.Stored {
 
     // This follows from the last of the invariants, and says what that is for.
     are_welcome = stories.all_changes(before.stories, (place, _, story) => {
-      story is none or not before.is_barred(tx.user_id, place)
+      story is none or not before.was_sent_back(place, tx.user_id)
     })
 
     tx.guard_rule("nobody delivers to a recipient who sent their story back", are_welcome)
@@ -373,7 +373,7 @@ pub State is saved_state.Stored {
     stay_barred = assignments.all_changes(before.assignments, (place, previous, next) => {
       assignment = next else return true
       previous?.writer_id == assignment.writer_id
-        or not after.is_barred(assignment.writer_id, place)
+        or not after.was_sent_back(place, assignment.writer_id)
     })
       and handovers.all_changes(before.handovers, (_, _, next) => {
         added = next else return true
@@ -471,10 +471,6 @@ fn State.is_in_time(self, place: Place, now: Moment) -> Bool {
   assignment.due <= exchange.opens_at or exchange.opens_at <= now or @stories.has(place)
 }
 
-fn State.has_open_call(self, place: Place, now: Moment) -> Bool {
-  @latest_calls.get(place) is some(it) and it.is_open(now)
-}
-
 fn State.is_covered_and_called(self, place: Place, now: Moment) -> Bool {
   @has_open_call(place, now) and @is_covered(place, now)
 }
@@ -491,18 +487,6 @@ fn State.is_call_in_time(self, place: Place, now: Moment) -> Bool {
   if not call.is_open(now) { return true }
   exchange = @exchanges.get(place.0) else return false
   call.due <= exchange.opens_at or exchange.opens_at <= now
-}
-
-fn State.has_handed_back(self, writer_id: Str, place: Place) -> Bool {
-  claim result == @was_handed_back(place, writer_id)
-
-  @request_handovers(place).any(it => it.writer_id == writer_id and it.reason is :handed_back)
-}
-
-fn State.is_barred(self, writer_id: Str, place: Place) -> Bool {
-  claim result == @was_sent_back(place, writer_id)
-
-  @handovers_at(place).any(((_, it)) => it.writer_id == writer_id and it.reason is :sent_back)
 }
 
 fn State.is_addressed(self, place: Place) -> Bool {

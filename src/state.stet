@@ -2,9 +2,12 @@
 // the reply is sent.
 part access
 part changes
+part counts
 part knowledge
+part lookups
 part rules
 part state_lemmas
+part state_spec
 
 import calls
 import codec

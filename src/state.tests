@@ -317,9 +317,9 @@ test "assigning someone who handed the request back" {
 test "a hand-back is about its own topic, or about any if an earlier release saved it" {
   var sample = sample_state()
   sample.entries.put(anns, fan_of("Heists"))
-  expect not sample.has_handed_back("eve", anns)
+  expect not sample.was_handed_back(anns, "eve")
   sample.handovers.put("by eve", Handover { place: anns, writer_id: "eve", reason: :handed_back })
-  expect sample.has_handed_back("eve", anns)
+  expect sample.was_handed_back(anns, "eve")
 }
 
 test "an id that's both ended and active" {

@@ -63,9 +63,9 @@ export query mine(user: User, db: State, now: Now) -> List<Commission> {
   })
 
   handovers = db.own_handovers(user)
-  barred = handovers.filter(row => row.1.reason is :sent_back).map(row => row.1.place)
+  sent_back = handovers.filter(row => row.1.reason is :sent_back).map(row => row.1.place)
   ended = handovers.map(((id, it)) => {
-    commission(db, id, it.place, stage_after(it.reason, barred.has(it.place)))
+    commission(db, id, it.place, stage_after(it.reason, sent_back.has(it.place)))
   })
 
   (active + ended).sorted_by(it => (Int(it.stage), it.brief?.due else now))
@@ -112,7 +112,7 @@ export mutation hand_back(edit db: State, edit tx: Tx, id: Text) { db.hand_back(
 
 export mutation offer_again(edit db: State, edit tx: Tx, id: Text) { db.offer_again(tx, id) }
 
-table stage_after(reason: HandoverReason, is_barred: Bool) -> Stage {
+table stage_after(reason: HandoverReason, was_sent_back: Bool) -> Stage {
   :sent_back     | _     => :sent_back
   :replaced      | _     => :replaced
   :handed_back   | false => :handed_back

@@ -6,6 +6,8 @@ part counts
 part knowledge
 part lookups
 part rules
+part rules/accounts, rules/assignments, rules/calls, rules/entries, rules/exchanges
+part rules/handovers, rules/stories, rules/topics
 part state_lemmas
 part state_spec
 

@@ -2,9 +2,7 @@
 // the server saves it, each from the topics as they are by then.
 import unicode
 import ./texts { TopicId }
-
-// A topic as the page has it. A rename passes this back, and is refused if any of it has changed.
-pub data Topic { key id: TopicId, name: Text, revision: Int }
+import ./topic { Topic }
 
 // A topic that's there already goes by its id, so that a rename can't be undone by naming it.
 pub type Choice = existing(TopicId) | new(Text)

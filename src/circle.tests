@@ -6,12 +6,13 @@ import test_tabs { BrowserTab }
 import time
 import server/scenarios { TestClient, move_clock }
 import ../share/texts { Title, TopicId }
-import ../share/topic_changes { Topic, TopicChanges }
+import ../share/topic { Topic }
+import ../share/topic_changes { TopicChanges }
 import ./account { UserName }
 import ./board { Board, Case }
 import ./desk
 import ./entries { Entry, Request }
-import ./exchanges { Settings, Setup }
+import ./exchanges { Settings, Setup, TopicVersion }
 import ./gifts { Gift, Version }
 import ./people { invited }
 import ./roles { Role }
@@ -161,7 +162,8 @@ pub fn Circle.topic(self, name: Str) -> Topic {
 }
 
 pub fn Circle.renaming(self, name: Str, new_name: Str) -> ExportCall<()> {
-  Server.exchanges.rename_topic(@id, Seen.of(@topic(name)), new_name)
+  Topic { id, revision, .. } = @topic(name)
+  Server.exchanges.rename_topic(@id, Seen.of(TopicVersion { id, name, revision }), new_name)
 }
 
 pub fn Circle.rename_topic(self, name: Str, new_name: Str) {

@@ -2,8 +2,9 @@
 import calls { Edit, Seen }
 import unicode
 import server/backend { Now, Staff, Tx, User }
-import ../share/texts { Note, Title, TopicName }
-import ../share/topic_changes { Topic, TopicChanges }
+import ../share/texts { Note, Title, TopicId, TopicName }
+import ../share/topic { Topic }
+import ../share/topic_changes { TopicChanges }
 import ./account
 import ./gifts { GiftStatus }
 import ./rows { Exchange }
@@ -23,6 +24,10 @@ pub data Settings {
   topics: TopicChanges = TopicChanges {},
   opens_at: Moment,
 }
+
+// What a moderator saw of a topic when they began to rename it. Unlike a saved topic, it has to
+// give its revision, and may have any name, since a wrong one is just out of date.
+pub data TopicVersion { id: TopicId, name: Text, revision: Int }
 
 // An exchange, and how things stand in it for the caller.
 pub data Overview {
@@ -52,7 +57,7 @@ pub fn overview(user: User, db: State, now: Moment, id: Str, exchange: Exchange)
   Overview {
     id,
     setup: setup_of(exchange),
-    topics: exchange.topics.listed.map(shown_topic),
+    topics: exchange.topics.listed,
     has_opened: exchange.has_opened(now),
     moderators: db.runner_ids(id).map(it => account.name_of(db, it)),
     desk: db.desk_access(user, id),
@@ -99,7 +104,7 @@ export mutation rename_topic(
   edit db: State,
   now: Now,
   id: Text,
-  seen: Seen<Topic>,
+  seen: Seen<TopicVersion>,
   name: Text,
 ) {
   // Every request, tick, assignment, call and story is as it was, and so is every other exchange.
@@ -116,7 +121,7 @@ export mutation rename_topic(
   topic = listed.first_where(it => it.id == seen.value.id)
     else fail calls.not_found("That topic has been removed.")
   seen.check_unchanged(
-    shown_topic(topic),
+    TopicVersion { id: topic.id, name: topic.name, revision: topic.revision },
     message: "That topic has been changed since you began, and is now “{topic.name}”.",
   )
 
@@ -154,7 +159,7 @@ spec fn has_just_changes(was: Topics, saved: Topics, changes: TopicChanges) -> B
 
 // The topic that was seen, if it was still as it was seen, has this name, and a later revision if
 // that's new. Each topic has the id and the place that it had, and nothing else has changed.
-spec fn is_renaming(was: Exchange, saved: Exchange, seen: Topic, name: Str) -> Bool {
+spec fn is_renaming(was: Exchange, saved: Exchange, seen: TopicVersion, name: Str) -> Bool {
   (before, after) = (was.topics.listed, saved.topics.listed)
   saved == Exchange { ..was, topics: Topics { ..was.topics, listed: after } }
     and (any it in before {
@@ -179,10 +184,6 @@ fn unopened_desk(user: User, db: State, now: Moment, id: Str) -> Desk {
   desk
 }
 
-fn shown_topic(topic: topics.Topic) -> Topic {
-  Topic { id: topic.id, name: topic.name, revision: topic.revision }
-}
-
 fn setup_of(exchange: Exchange) -> Setup {
   Exchange { title, guidelines, topics, opens_at } = exchange
   Setup { title, guidelines, topics: topics.listed.map(it => Text(it.name)), opens_at }
@@ -200,7 +201,7 @@ fn with_settings(exchange: Exchange, settings: Settings, now: Moment) -> Exchang
   }
 
   Settings { title, guidelines, topics, opens_at } = settings
-  shown = exchange.topics.listed.map(shown_topic)
+  shown = exchange.topics.listed
   prove if exchange.topics.are_distinct() { shown.all_distinct(it => it.id) }
   names = topics.names(shown)
   prove if exchange.topics.are_distinct() {

@@ -3,7 +3,6 @@
 // Nothing calls this code. Add a function for each new export that reads the private tables.
 import calls { Edit, Seen }
 import server/backend { Now, Staff, Tx, User }
-import ../share/topic_changes { Topic }
 import ./board
 import ./desk
 import ./entries
@@ -296,7 +295,7 @@ pub fn renaming_topic(
   tx: Tx,
   now: Now,
   id: Text,
-  seen: Seen<Topic>,
+  seen: Seen<exchanges.TopicVersion>,
   name: Text,
 ) -> Proof fails nothing {
   proved require tx.user_id == user.id, tx.now <= now, look_alike(a, b, user.id, tx.now)

@@ -2,7 +2,7 @@
 import tasks
 import test_tabs { BrowserTab, css }
 import server/scenarios { wait }
-import ../share/topic_changes { Topic }
+import ../share/topic { Topic }
 import ./circle { Circle, Player, convene, gather, listing_topics, rename_by_form, spring }
 import ./main { play }
 
@@ -173,7 +173,7 @@ data Unsaved { added: List<Text> = [], removed: List<Text> = [] }
 fn Unsaved.kept(self, saved: [Topic]) -> List<Topic> { saved.filter(it => not @removed.has(it.id)) }
 
 fn Unsaved.names(self, saved: [Topic]) -> List<Text> {
-  kept = @kept(saved).map(it => it.name)
+  kept = @kept(saved).map(it => Text(it.name))
   (kept + @added.filter(it => not kept.has(it))).sorted()
 }
 

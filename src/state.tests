@@ -2,8 +2,8 @@
 // would notice if a rule were weakened or removed. Each names the rule that it expects, so that
 // another can't stand in for it.
 import ../share/texts { TopicName }
+import ../share/topic { Topic }
 import ./circle { march }
-import ./topics { Topic }
 
 const anns: Place = ("spring", "ann")
 const cys: Place = ("spring", "cy")

@@ -2,10 +2,7 @@
 import unicode
 import server/store
 import ../share/texts { TopicId, TopicName }
-
-// `revision` goes up each time that it's renamed or removed, so that a screen which showed it
-// earlier is known to be out of date, even if it has its name back.
-pub data Topic { id: TopicId, name: TopicName, revision: Int = 0 }
+import ../share/topic { Topic }
 
 // A handover can outlast its topic, so those that were `removed` keep their ids. The latest is
 // first.

@@ -1,7 +1,7 @@
 // Where a member asks for a story, and ticks what they'd write.
 import editing { Draft }
 import router
-import ../../share/topic_changes { Topic }
+import ../../share/topic { Topic }
 import ../../src/entries { Entry }
 import ../../src/exchanges
 import ./exchange_layout { ExchangeLayout }

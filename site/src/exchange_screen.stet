@@ -1,7 +1,7 @@
 // A member's own part in an exchange.
 import calls
 import widgets/dialog
-import ../../share/topic_changes { Topic }
+import ../../share/topic { Topic }
 import ../../src/entries { Entry }
 import ../../src/exchanges
 import ../../src/volunteers

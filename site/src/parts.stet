@@ -1,7 +1,7 @@
 // Small views that several screens share.
 import locale
 import widgets/relative_time { RelativeTime }
-import ../../share/topic_changes { Topic }
+import ../../share/topic { Topic }
 import ../../src/exchanges { Overview }
 
 pub view OpeningDay(exchange: Overview) {

@@ -2,13 +2,13 @@
 import calls { Seen }
 import widgets/dialog { Dialog }
 import widgets/toasts
-import ../../share/topic_changes { Topic }
-import ../../src/exchanges
+import ../../share/topic { Topic }
+import ../../src/exchanges { TopicVersion }
 import ./layout { Field }
 
 pub view RenameCard(id: Text, topics: [Topic]) {
   // This stays as it was when they began, so the server can tell if someone else got there first.
-  var chosen: Topic? = none
+  var chosen: TopicVersion? = none
 
   <section class="card stack setup renaming">
     <h2>"Rename a topic"</h2>
@@ -17,7 +17,15 @@ pub view RenameCard(id: Text, topics: [Topic]) {
       for topic in topics {
         <li>
           <p>{topic.name}</p>
-          <button class="small" aria-label="Rename {topic.name}" on.click={@chosen = topic}>
+          <button
+            class="small"
+            aria-label="Rename {topic.name}"
+            on.click={@chosen = TopicVersion {
+              id: topic.id,
+              name: topic.name,
+              revision: topic.revision,
+            }}
+          >
             "Rename"
           </button>
         </li>
@@ -29,7 +37,7 @@ pub view RenameCard(id: Text, topics: [Topic]) {
   }
 }
 
-view RenameDialog(id: Text, topic: Topic, on.close) {
+view RenameDialog(id: Text, topic: TopicVersion, on.close) {
   <Dialog aria-label="Rename a topic" on.close={on.close()}>
     <form
       on.submit={

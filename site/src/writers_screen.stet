@@ -1,7 +1,7 @@
 // Everyone who has offered to write in an exchange, with how busy they are.
 import fields
 import extra/data_table { DataTable }
-import ../../share/topic_changes { Topic }
+import ../../share/topic { Topic }
 import ../../src/desk
 import ../../src/exchanges
 import ../../src/rescue { Writer }

@@ -2,7 +2,7 @@
 // the server saves it, each from the topics as they are by then.
 import unicode
 import ./texts { TopicId }
-import ./topic { Topic }
+import ./topic { Topic, typed_name }
 
 // A topic that's there already goes by its id, so that a rename can't be undone by naming it.
 pub type Choice = existing(TopicId) | new(Text)
@@ -10,8 +10,13 @@ pub type Choice = existing(TopicId) | new(Text)
 // `chosen` is the list as they left it, or is empty if they haven't touched it.
 pub data TopicChanges { chosen: List<Choice> = [], removed: List<TopicId> = [] }
 
-// The topics' names once these changes are made. A name that they added counts once, even if a
-// topic has taken it since.
+// The list once these changes are made. A name that they added counts once, and if a topic has that
+// name by now, it means that topic.
+pub fn TopicChanges.outcome(self, listed: [Topic]) -> List<Choice> {
+  without_repeats(@choices(listed)
+    .map(it => if it is :new(name) { choice_of(name, listed) } else { it }))
+}
+
 pub fn TopicChanges.names(self, listed: [Topic]) -> List<Text> {
   claim if listed.all_distinct(it => it.id) {
     every name: Text {
@@ -21,9 +26,7 @@ pub fn TopicChanges.names(self, listed: [Topic]) -> List<Text> {
     }
   }
 
-  choices = @choices(listed)
-  prove every it in listed { @removed.has(it.id) or choices.has(:existing(it.id)) }
-  without_repeats(choices.filter_map(it => it.name(listed)))
+  @outcome(listed).filter_map(it => it.name(listed))
 }
 
 // The changes once the moderator has edited the list of `names` to read like this.
@@ -43,12 +46,13 @@ fn TopicChanges.choices(self, listed: [Topic]) -> List<Choice> {
   claim every choice: Choice {
     result.has(choice) == match choice {
       :existing(id) => not @removed.has(id) and any it in listed { it.id == id }
-      :new(_) => @chosen.has(choice)
+      :new(name) => any it in @chosen { it is :new(typed) and unicode.trim(typed) == name }
     }
   }
 
   kept = listed.filter(it => not @removed.has(it.id)).map(it => Choice.existing(it.id))
-  @chosen.filter(it => it is :new(_) or kept.has(it)) + kept.filter(it => not @chosen.has(it))
+  chosen = @chosen.map(it => if it is :new(typed) { Choice.new(typed_name(typed)) } else { it })
+  chosen.filter(it => it is :new(_) or kept.has(it)) + kept.filter(it => not @chosen.has(it))
 }
 
 fn choice_of(name: Str, listed: [Topic]) -> Choice {
@@ -59,7 +63,7 @@ fn choice_of(name: Str, listed: [Topic]) -> Choice {
   }
 }
 
-fn Choice.name(self, listed: [Topic]) -> Text? {
+pub fn Choice.name(self, listed: [Topic]) -> Text? {
   claim if listed.all_distinct(it => it.id) {
     every it in listed {
       if self == :existing(it.id) { result == it.name }
@@ -68,20 +72,20 @@ fn Choice.name(self, listed: [Topic]) -> Text? {
 
   match self {
     :existing(id) => listed.first_where(it => it.id == id)?.name
-    :new(name) => Text(unicode.trim(name))
+    :new(name) => name
   }
 }
 
-fn without_repeats(names: [Text]) -> List<Text> {
-  claim every name: Text { result.has(name) == names.has(name) }
+fn without_repeats(choices: [Choice]) -> List<Choice> {
+  claim every choice: Choice { result.has(choice) == choices.has(choice) }
 
-  var firsts = List<Text>(), found = Set<Text>()
-  for done, name in names {
-    invariant every other: Text {
-      found.has(other) == names[..done].has(other) and firsts.has(other) == found.has(other)
+  var firsts = List<Choice>(), found = Set<Choice>()
+  for done, choice in choices {
+    invariant every other: Choice {
+      found.has(other) == choices[..done].has(other) and firsts.has(other) == found.has(other)
     }
 
-    if found.add(name) { firsts.push(name) }
+    if found.add(choice) { firsts.push(choice) }
   }
 
   firsts

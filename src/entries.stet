@@ -24,7 +24,7 @@ export mutation save(
   exchange_id: Text,
   change: Edit<Entry>,
 ) -> Entry {
-  entry = checked(change.over(mine(user, db, exchange_id)), db.exchange(exchange_id))
+  entry = entry_to_save(change.over(mine(user, db, exchange_id)), db.exchange(exchange_id))
   db.set_entry(tx, exchange_id, entry)
   mine(user, db, exchange_id)
 }
@@ -44,8 +44,9 @@ export mutation withdraw(
   db.set_entry(tx, exchange_id, none)
 }
 
-// Returns the row to save, which has each tick once, in the order of the exchange's topics.
-fn checked(entry: Entry, exchange: Exchange) -> rows.Entry {
+// Refuses an entry with an unknown topic or no tick. The row has each tick once, in the order of
+// the exchange's topics.
+fn entry_to_save(entry: Entry, exchange: Exchange) -> rows.Entry {
   request = entry.request.map(it => rows.Request { topic: it.topic, wishes: it.wishes })
   sent = rows.Entry { request, willing: entry.willing }
   if sent.topics().first_where(topic => not exchange.topics.has(topic)) is some(unknown) {

@@ -6,7 +6,7 @@ import ./desk
 import ./exchanges { Setup }
 import ./main { play }
 import ./people { invited }
-import ./topics { Topics }
+import ./topics
 import ./writing
 
 with scenarios
@@ -15,14 +15,16 @@ test "an entry needs a tick, and may only use the exchange's topics" {
   exchange = Exchange {
     title: "A",
     guidelines: "",
-    topics: Topics {}.relisted(["Ghosts", "Heists"]),
+    topics: topics.named(["Ghosts", "Heists"]),
     opens_at: march(2),
   }
 
-  expect checked(asking("Ghosts", []), exchange) fails e and e.message.contains("Tick at least one")
-  expect checked(each(asking("Cats", ["Ghosts"]), offering(["Cats"])), exchange) fails e
+  expect entry_to_save(asking("Ghosts", []), exchange) fails e
+    and e.message.contains("Tick at least one")
+  expect entry_to_save(each(asking("Cats", ["Ghosts"]), offering(["Cats"])), exchange) fails e
     and e.message == "“Cats” isn't one of this exchange's topics."
-  expect checked(offering(["Heists", "Ghosts", "Heists"]), exchange).willing == ["Ghosts", "Heists"]
+  expect entry_to_save(offering(["Heists", "Ghosts", "Heists"]), exchange).willing
+    == ["Ghosts", "Heists"]
 }
 
 test "each member has their own entry, and an old screen can't overwrite or withdraw it" {

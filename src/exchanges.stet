@@ -3,15 +3,13 @@ import calls { Edit, Seen }
 import unicode
 import server/backend { Now, Staff, Tx, User }
 import ../share/texts { Note, Title, TopicId, TopicName }
-import ../share/topic { Topic }
+import ../share/topic { Topic, typed_name }
 import ../share/topic_changes { TopicChanges }
 import ./account
 import ./gifts { GiftStatus }
 import ./rows { Exchange }
 import ./state { Desk, DeskAccess, State }
-import ./topics { Topics }
-
-const max_topics = 40
+import ./topics { Topics, has_just_changes }
 
 // What a moderator fills in. `topics` are names.
 pub data Setup { title: Title, guidelines: Note, topics: List<Text>, opens_at: Moment }
@@ -70,8 +68,9 @@ pub fn overview(user: User, db: State, now: Moment, id: Str, exchange: Exchange)
 // Whoever starts an exchange runs it. Returns its id.
 export mutation start(_: Staff, edit db: State, edit tx: Tx, setup: Setup) -> Text {
   id = tx.new_id()
-  names = setup.topics.map(it => Text(unicode.trim(it)))
-  db.exchanges.insert(id, checked(Setup { ..setup, topics: names }, Topics {}, tx.now))
+  Setup { title, guidelines, topics: names, opens_at } = setup
+  check_opening_day(opens_at, tx.now)
+  db.exchanges.insert(id, Exchange { title, guidelines, topics: topics.named(names), opens_at })
   db.take_seat(tx, id)
   id
 }
@@ -93,7 +92,10 @@ export mutation update(
   }
 
   desk = unopened_desk(user, db, now, id)
-  changed = with_settings(desk.exchange, change.over(settings_of(desk.exchange)), now)
+  Settings { title, guidelines, topics: changes, opens_at } =
+    change.over(settings_of(desk.exchange))
+  check_opening_day(opens_at, now)
+  changed = Exchange { title, guidelines, topics: desk.exchange.topics.changed(changes), opens_at }
   check_topics_in_use(db, desk, changed)
   db.set_exchange(desk, changed)
   settings_of(changed)
@@ -125,7 +127,7 @@ export mutation rename_topic(
     message: "That topic has been changed since you began, and is now “{topic.name}”.",
   )
 
-  new_name = TopicName.of(unicode.trim(name))
+  new_name = TopicName.of(typed_name(name))
     else fail calls.invalid("Give the topic 1 to 40 characters.", field: "name")
   new_key = unicode.name_key(new_name)
   if listed.first_where(it => it.id != topic.id and unicode.name_key(it.name) == new_key)
@@ -140,21 +142,6 @@ export mutation rename_topic(
 export mutation join_desk(_: Staff, edit db: State, edit tx: Tx, id: Text) {
   _ = db.exchange(id)
   db.take_seat(tx, id)
-}
-
-// Each topic that wasn't removed is as it was, with its name. Each name that was added is listed,
-// and nothing else is.
-spec fn has_just_changes(was: Topics, saved: Topics, changes: TopicChanges) -> Bool {
-  (every it in was.listed { changes.removed.has(it.id) or saved.listed.has(it) })
-    and (every choice in changes.chosen {
-      if choice is :new(name) {
-        any it in saved.listed { it.name == unicode.trim(name) }
-      }
-    })
-    and every it in saved.listed {
-      (was.listed.has(it) and not changes.removed.has(it.id))
-        or any choice in changes.chosen { choice is :new(name) and it.name == unicode.trim(name) }
-    }
 }
 
 // The topic that was seen, if it was still as it was seen, has this name, and a later revision if
@@ -194,67 +181,10 @@ fn settings_of(exchange: Exchange) -> Settings {
   Settings { title, guidelines, opens_at }
 }
 
-fn with_settings(exchange: Exchange, settings: Settings, now: Moment) -> Exchange {
-  claim if succeeds and exchange.topics.are_distinct() {
-    result.topics.are_distinct()
-      and has_just_changes(exchange.topics, result.topics, settings.topics)
-  }
-
-  Settings { title, guidelines, topics, opens_at } = settings
-  shown = exchange.topics.listed
-  prove if exchange.topics.are_distinct() { shown.all_distinct(it => it.id) }
-  names = topics.names(shown)
-  prove if exchange.topics.are_distinct() {
-    every choice in topics.chosen {
-      if choice is :new(name) { names.has(Text(unicode.trim(name))) }
-    }
-  }
-
-  checked(Setup { title, guidelines, topics: names, opens_at }, exchange.topics, now)
-}
-
-fn checked(setup: Setup, so_far: Topics, now: Moment) -> Exchange {
-  claim if succeeds {
-    every name: Text {
-      setup.topics.has(name) == any it in result.topics.listed { it.name == name }
-    }
-  }
-
-  claim if succeeds and so_far.are_distinct() {
-    result.topics.are_distinct() and every it in so_far.listed {
-      if setup.topics.has(it.name) { result.topics.listed.has(it) }
-    }
-  }
-
-  Setup { title, guidelines, topics, opens_at } = setup
+fn check_opening_day(opens_at: Moment, now: Moment) {
   if opens_at <= now {
     fail calls.invalid("Choose an opening day that's still to come.", field: "opens_at")
   }
-
-  Exchange { title, guidelines, topics: so_far.relisted(checked_topics(topics)), opens_at }
-}
-
-fn checked_topics(topics: [Text]) -> List<TopicName> {
-  claim if succeeds {
-    result == topics and result.all_distinct(it => unicode.name_key(it))
-  }
-
-  if topics.is_empty() or topics.size > max_topics {
-    fail calls.invalid("List from 1 to {max_topics} topics.", field: "topics")
-  }
-
-  var listed = Set<Text>()
-  for topic in topics {
-    if not listed.add(unicode.name_key(topic)) {
-      fail calls.invalid("“{topic}” is listed twice.", field: "topics")
-    }
-  }
-
-  prove topics.all_distinct(it => unicode.name_key(it))
-  topics.map(topic => {
-    TopicName.of(topic)
-      else fail calls.invalid("Give each topic 1 to 40 characters.", field: "topics")
-  })
 }
 
 fn check_topics_in_use(db: State, desk: Desk, changed: Exchange) {

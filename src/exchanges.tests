@@ -18,11 +18,13 @@ test "only a moderator can start an exchange, and only members see it" with scen
   })
 }
 
-test "an exchange needs an opening day that's still to come, and topics that differ" {
-  expect checked(spring(), Topics {}, march(20)) fails e and e.message.contains("still to come")
-  expect checked_topics([]) fails e and e.message == "List from 1 to 40 topics."
-  expect checked_topics(["Ghosts", "ghosts "]) fails e and e.message.contains("is listed twice")
-  expect checked_topics(["a".repeat(41)]) fails e and e.message.contains("1 to 40 characters")
+test "an exchange needs an opening day that's still to come" with scenarios {
+  play(() => {
+    (admin, setup) = (signed_in("admin"), Setup { ..spring(), opens_at: march(1) })
+    expect check_opening_day(march(20), march(20)) fails e and e.message.contains("still to come")
+    wait(3h)
+    expect admin.send(Server.exchanges.start(setup)) fails e and e.message.contains("still to come")
+  })
 }
 
 test "a new exchange can't list a name twice, though Settings counts it once" with scenarios {

@@ -3,6 +3,7 @@
 // another can't stand in for it.
 import ../share/texts { TopicName }
 import ../share/topic { Topic }
+import ../share/topic_changes { TopicChanges }
 import ./circle { march }
 
 const anns: Place = ("spring", "ann")
@@ -13,7 +14,7 @@ fn sample_exchange(opening_day: Int = 20) -> Exchange {
   Exchange {
     title: "Spring",
     guidelines: "",
-    topics: Topics {}.relisted(["Ghosts", "Heists"]),
+    topics: topics.named(["Ghosts", "Heists"]),
     opens_at: march(opening_day),
   }
 }
@@ -533,7 +534,7 @@ test "choosing a topic that isn't listed, and removing one that's chosen" {
   var before = sample_state()
   choice = each(Entry { willing: ["Heists"] }, Entry { ..fan_of("Heists"), willing: ["Ghosts"] })
   before.entries.put(("spring", "max"), choice)
-  fewer = sample_exchange().topics.relisted(["Ghosts"])
+  fewer = sample_exchange().topics.changed(TopicChanges { removed: ["Heists"] })
   expect broken_in(before, "mo", 1, db => set_topics(edit db, fewer))
     == "a topic stays while it's asked for or ticked"
   before.entries.remove(("spring", "max"))

@@ -27,17 +27,26 @@ pub State is saved_state.Stored {
     account_rules(before, after, edit tx)
     exchange_rules(before, after, edit tx)
     entry_rules(before, after, edit tx)
-    assignment_rules(before, after, edit tx)
+    assigner_rules(before, after, edit tx)
+    writer_rules(before, after, edit tx)
+    deadline_rules(before, after, edit tx)
     story_rules(before, after, edit tx)
     handover_rules(before, after, edit tx)
     call_rules(before, after, edit tx)
     topic_rules(before, after, edit tx)
+
+    // A function only passes its helpers' `proved require` lines on to its callers, which here are
+    // the changes, if it has such a line itself.
+    proved require true
   }
 
   // These are true of the rows whoever saved them, so a new release also tests the ones it finds.
   fn invariants(before: State, after: State, edit checks: saved_state.Checks) {
     handover_invariants(before, after, edit checks)
     story_invariants(before, after, edit checks)
+    proved require if before.has_no_sent_back_writer() and checks.have_passed() {
+      after.has_no_sent_back_writer()
+    }
   }
 }
 

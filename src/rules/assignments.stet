@@ -2,12 +2,6 @@
 // it ends is in handovers.stet.
 part of state
 
-fn assignment_rules(before: State, after: State, edit tx: Tx) {
-  assigner_rules(before, after, edit tx)
-  writer_rules(before, after, edit tx)
-  deadline_rules(before, after, edit tx)
-}
-
 // Who may change an assignment.
 fn assigner_rules(before: State, after: State, edit tx: Tx) {
   State { assignments, .. } = after

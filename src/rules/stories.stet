@@ -87,9 +87,6 @@ fn story_invariants(before: State, after: State, edit checks: saved_state.Checks
   kept_never_writes_again =
     checks.keeps_rule("nobody writes for a recipient who sent their story back", never_writes_again)
   proved require kept_never_writes_again
-  proved require if before.has_no_sent_back_writer() and checks.have_passed() {
-    after.has_no_sent_back_writer()
-  }
 }
 
 // Nobody is writing for a recipient who has sent their story back.

@@ -71,9 +71,9 @@ await play(async mo => {
 
     const [volunteer] = punctual.at(-1);
     await timed("exchanges/list", {}, volunteer);
-    const notices = await timed("volunteers/open_calls", { exchange_id }, volunteer);
-    assert(notices.length >= rescues - 1);
-    await timed("desk/withdraw_call", { exchange_id, id: notices[0].id });
+    const shown = await timed("volunteers/open_calls", { exchange_id }, volunteer);
+    assert(shown.length >= rescues - 1);
+    await timed("desk/withdraw_call", { exchange_id, id: shown[0].id });
     await timed("desk/call_for", { exchange_id, seen: (await mo("desk/survey", { exchange_id })).uncalled[0], due: setup.opens_at });
     const free = (await volunteer("volunteers/open_calls", { exchange_id })).find(it => !it.obstacles.length);
     await timed("volunteers/take_call", { id: free.id }, volunteer);

@@ -166,15 +166,16 @@ pub fn State.story_for(self, user: User, exchange_id: Str, now: Moment) -> (Stor
 
 // ## What a writer sees
 
-pub data OwnAssignment {
+// What a writer may know about an assignment that's theirs and is active.
+pub data AssignmentFile {
   place: Place,
   assignment: Assignment,
   request: Request,
   is_delivered: Bool,
 }
 
-pub fn State.own_assignments(self, user: User) -> List<OwnAssignment> {
-  @assigned_to(user.id).map(((place, assignment)) => OwnAssignment {
+pub fn State.own_assignments(self, user: User) -> List<AssignmentFile> {
+  @assigned_to(user.id).map(((place, assignment)) => AssignmentFile {
     place,
     assignment,
     request: @request_at(place) else panic("a request stays while it has a writer"),
@@ -240,24 +241,30 @@ fn State.active_place(self, writer_id: Str, assignment_id: Str) -> Place? {
 
 // ## What a volunteer sees
 
-// An open call. It has nothing that says whose request it is, or who had it.
-pub data Notice { key id: Text, topic: Text, wishes: Text, due: Moment, obstacles: List<Obstacle> }
+// An open call as a member sees it. It has nothing that says whose request it is, or who had it.
+pub data ShownCall {
+  key id: Text,
+  topic: Text,
+  wishes: Text,
+  due: Moment,
+  obstacles: List<Obstacle>,
+}
 
-pub fn State.notices(self, user: User, exchange_id: Str, now: Moment) -> List<Notice> {
+pub fn State.shown_calls(self, user: User, exchange_id: Str, now: Moment) -> List<ShownCall> {
   claim lists_calls(self, user.id, exchange_id, now, result)
 
   readiness = @readiness(user.id, exchange_id, now)
   places = @called_places(user.id, exchange_id, now)
-  notices = places.map(place => @notice_at(place, readiness))
-  prove every i, place in places { is_notice_of(self, user.id, place, now, notices[i]) }
-  notices
+  shown = places.map(place => @shown_call(place, readiness))
+  prove every i, place in places { shows_call(self, user.id, place, now, shown[i]) }
+  shown
 }
 
-fn State.notice_at(self, place: Place, readiness: Readiness) -> Notice {
+fn State.shown_call(self, place: Place, readiness: Readiness) -> ShownCall {
   call = @latest_calls.get(place) else panic("it was just found")
   exchange = @exchanges.get(place.0) else panic("a call is in an exchange")
   Request { topic, wishes } = @called_request(place)
-  Notice {
+  ShownCall {
     id: call.id,
     topic: exchange.topic_name(topic),
     wishes,

@@ -2,7 +2,7 @@
 // they share no helper with the code that they judge.
 import ./board_spec { is_passed_over }
 import ./rows { Call, Place }
-import ./state { Notice, State }
+import ./state { ShownCall, State }
 
 pub spec fn sees_call(db: State, member_id: Text, place: Place, now: Moment) -> Bool {
   db.call_row(place) is some(call)
@@ -37,41 +37,41 @@ pub spec fn lists_calls(
   member_id: Text,
   exchange_id: Text,
   now: Moment,
-  notices: [Notice],
+  shown: [ShownCall],
 ) -> Bool {
-  (every it in notices {
+  (every it in shown {
     any place: Place {
       place.0 == exchange_id
         and sees_call(db, member_id, place, now)
-        and is_notice_of(db, member_id, place, now, it)
+        and shows_call(db, member_id, place, now, it)
     }
   })
     and every place: Place {
       if place.0 == exchange_id and sees_call(db, member_id, place, now) {
-        any it in notices { db.call_row(place)?.id == it.id }
+        any it in shown { db.call_row(place)?.id == it.id }
       }
     }
 }
 
 // It has that request's call, topic and wishes, and nothing is in the way just if they may take it.
-pub spec fn is_notice_of(
+pub spec fn shows_call(
   db: State,
   member_id: Text,
   place: Place,
   now: Moment,
-  notice: Notice,
+  shown: ShownCall,
 ) -> Bool {
   db.call_row(place) is some(call)
     and db.entry_row(place)?.request is some(request)
-    and is_topic_name(db, place.0, request.topic, notice.topic)
-    and notice == Notice {
+    and is_topic_name(db, place.0, request.topic, shown.topic)
+    and shown == ShownCall {
       id: call.id,
-      topic: notice.topic,
+      topic: shown.topic,
       wishes: request.wishes,
       due: call.due,
-      obstacles: notice.obstacles,
+      obstacles: shown.obstacles,
     }
-    and notice.obstacles.is_empty() == may_take(db, member_id, place, now)
+    and shown.obstacles.is_empty() == may_take(db, member_id, place, now)
 }
 
 pub spec fn is_topic_name(db: State, exchange_id: Text, id: Text, name: Text) -> Bool {

@@ -152,7 +152,7 @@ pub fn State.fill_vacancy(
 fn State.make_writer(edit self, edit tx: Tx, place: Place, writer_id: Str, due: Moment) {
   @check_writer(place, writer_id, due, tx.now)
   if @assignments.get(place) is some(replaced) {
-    letters.post(edit tx, replaced.writer_id, replaced.id, :replaced)
+    letters.post_assignment_letter(edit tx, replaced.writer_id, replaced.id, :replaced)
     @end_assignment(replaced.id, :replaced)
   }
 
@@ -188,7 +188,7 @@ fn State.start_assignment(edit self, edit tx: Tx, place: Place, writer_id: Str, 
   if @handovers.has(id) { panic("a new id has never been used") }
   @assignments.insert(place, Assignment { id, writer_id, due })
   @close_call(place, tx.now)
-  letters.post(edit tx, writer_id, id, :assigned)
+  letters.post_assignment_letter(edit tx, writer_id, id, :assigned)
 }
 
 pub fn State.move_deadline(edit self, edit tx: Tx, desk: Desk, recipient_id: Str, due: Moment) {
@@ -211,7 +211,7 @@ pub fn State.move_deadline(edit self, edit tx: Tx, desk: Desk, recipient_id: Str
   if due == assignment.due { return }
   @assignments.put(place, Assignment { ..assignment, due })
   if @is_covered(place, tx.now) { @close_call(place, tx.now) }
-  letters.post(edit tx, assignment.writer_id, assignment.id, :deadline_moved)
+  letters.post_assignment_letter(edit tx, assignment.writer_id, assignment.id, :deadline_moved)
 }
 
 // A rescue may go on after opening day, and its deadline is then later.
@@ -251,7 +251,7 @@ pub fn State.post_calls(edit self, edit tx: Tx, desk: Desk, recipient_ids: [Text
   }
 
   for id in @able_to_take(desk.exchange_id, recipient_ids, tx.now) {
-    letters.post_appeal(edit tx, id, desk.exchange_id)
+    letters.post_call_letter(edit tx, id, desk.exchange_id)
   }
 }
 
@@ -355,7 +355,7 @@ pub fn State.send_back(edit self, user: User, edit tx: Tx, exchange_id: Str) {
   @returned_stories.insert(ended.id, @stories.get(place) else panic("it was just read"))
   @stories.remove(place)
   @end_assignment(ended.id, :sent_back)
-  letters.post(edit tx, ended.writer_id, ended.id, :sent_back)
+  letters.post_assignment_letter(edit tx, ended.writer_id, ended.id, :sent_back)
 }
 
 pub fn no_story_yet() -> calls.CallError {

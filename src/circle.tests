@@ -16,9 +16,9 @@ import ./exchanges { Settings, Setup, TopicVersion }
 import ./gifts { Gift, Version }
 import ./people { invited }
 import ./roles { Role }
-import ./state { Notice }
+import ./state { ShownCall }
 import ./volunteers
-import ./writing { Commission, Manuscript }
+import ./writing { ShownAssignment, Manuscript }
 
 // Noon in UTC on that day of March 2027. Each scene starts on the morning of the 1st.
 pub fn march(day: Int) -> Moment {
@@ -240,7 +240,7 @@ pub fn Circle.calling_for_all(self, due: Moment = march(15)) -> ExportCall<()> {
 
 pub fn Circle.withdraw_call(self, id: Str) { @mo.client.send(Server.desk.withdraw_call(@id, id)) }
 
-pub fn Player.notices(self) -> List<Notice> {
+pub fn Player.shown_calls(self) -> List<ShownCall> {
   @client.send(Server.volunteers.open_calls(@exchange_id))
 }
 
@@ -253,21 +253,21 @@ pub fn tale(title: Title) -> Manuscript {
 }
 
 // Their most pressing assignment, which a writer's other helpers act on.
-pub fn Player.commission(self) -> Commission { copy @client.send(Server.writing.mine())[0] }
+pub fn Player.assignment(self) -> ShownAssignment { copy @client.send(Server.writing.mine())[0] }
 
 pub fn Player.manuscript(self) -> Manuscript? {
-  @client.send(Server.writing.manuscript(@commission().id))
+  @client.send(Server.writing.manuscript(@assignment().id))
 }
 
 pub fn Player.delivering(self, title: Title) -> ExportCall<Manuscript?> {
-  Server.writing.deliver(@commission().id, Edit.of(@manuscript(), some(tale(title))))
+  Server.writing.deliver(@assignment().id, Edit.of(@manuscript(), some(tale(title))))
 }
 
 pub fn Player.deliver(self, title: Title) { _ = @client.send(@delivering(title)) }
 
-pub fn Player.hand_back(self) { @client.send(Server.writing.hand_back(@commission().id)) }
+pub fn Player.hand_back(self) { @client.send(Server.writing.hand_back(@assignment().id)) }
 
-pub fn Player.offer_again(self) { @client.send(Server.writing.offer_again(@commission().id)) }
+pub fn Player.offer_again(self) { @client.send(Server.writing.offer_again(@assignment().id)) }
 
 pub fn Player.gift(self) -> Gift { @client.send(Server.gifts.open(@exchange_id)) }
 
@@ -286,7 +286,7 @@ pub fn Player.open(self, section: Str = "") -> BrowserTab {
 }
 
 pub fn Player.open_assignment(self) -> BrowserTab {
-  @client.open_tab("/assignments/{@commission().id}")
+  @client.open_tab("/assignments/{@assignment().id}")
 }
 
 pub fn begin_rename(settings: BrowserTab, name: Str, new_name: Str) {

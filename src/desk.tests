@@ -193,7 +193,7 @@ test "a writer's assignments count even when the desk doesn't list their recipie
     }
 
     circle.set_disabled(circle.ann, true)
-    expect circle.bo.commission().stage is :to_write
+    expect circle.bo.assignment().stage is :to_write
     expect circle.case_of(eve).shortlist.map(it => (it.name, it.unfinished, it.dropped))
       == [("Di", 0, 1), ("Cy", 0, 2), ("Bo", 1, 0)]
   })
@@ -271,7 +271,7 @@ test "a writer who is given more time keeps their assignment, whatever an old sc
     tab.click("Give Bo more time")
     tab.type("Deadline", "2027-03-04T12:00")
     tab.click("Set the deadline")
-    expect not tab.is_visible("In need of rescue") and circle.bo.commission().brief?.due == march(4)
+    expect not tab.is_visible("In need of rescue") and circle.bo.assignment().brief?.due == march(4)
     expect circle.mo.client.send(replacing) fails e and e.code == "changed_elsewhere"
     _ = circle.bo.client.send(delivering)
   })

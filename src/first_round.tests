@@ -16,8 +16,8 @@ test "a moderator matches everyone at once, and the reserve is kept for rescues"
     tab.type("Deadline", "2027-03-12T12:00")
     tab.click("Assign 3 writers")
     expect tab.has_text(css(".empty"), "Everyone is covered.")
-    expect circle.ann.commission().recipient == "Bo"
-      and circle.ann.commission().brief?.due == march(12)
+    expect circle.ann.assignment().recipient == "Bo"
+      and circle.ann.assignment().brief?.due == march(12)
   })
 }
 

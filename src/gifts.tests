@@ -31,7 +31,7 @@ test "a story is sealed until opening day, and then only its recipient can open 
     wait(1s)
     expect ann.send(checking).gift is :ready
     expect ann.send(opening) == Gift {
-      assignment_id: circle.bo.commission().id,
+      assignment_id: circle.bo.assignment().id,
       title: "The Attic",
       body: tale("The Attic").body,
       writer: "Bo",

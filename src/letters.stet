@@ -17,54 +17,58 @@ pub table News   | subject: Str {
   sent_back      | "Your story has been sent back"
 }
 
-data Letter { email: Text, assignment_id: Text, news: News }
+data AssignmentLetter { email: Text, assignment_id: Text, news: News }
 
 News is Json { is_saved = true }
-Letter is Json { is_saved = true }
+AssignmentLetter is Json { is_saved = true }
 
-data Letters {}
+data AssignmentLetters {}
 
-Letters is jobs.Queue {
+AssignmentLetters is jobs.Queue {
   name = "letters"
-  Value = Letter
+  Value = AssignmentLetter
 }
 
 // The letter is saved with the change that it's about, and is sent afterward.
-pub fn post(edit tx: Tx, writer_id: Str, assignment_id: Str, news: News) {
+pub fn post_assignment_letter(edit tx: Tx, writer_id: Str, assignment_id: Str, news: News) {
   writer = tx.members.get(writer_id) else return
   if writer.disabled { return }
-  Letters {}.add(edit tx, writer_id, Letter { email: writer.name, assignment_id, news })
+  AssignmentLetters {}.add(edit tx, writer_id, AssignmentLetter {
+    email: writer.name,
+    assignment_id,
+    news,
+  })
 }
 
-// Sends letters until the server stops. One that fails is tried again later.
-pub fn send_all() {
-  Letters {}.run_calls(database, :one_peer, job => {
-    Letter { email, assignment_id, news } = job.value
+// Sends them until the server stops. One that fails is tried again later.
+pub fn send_assignment_letters() {
+  AssignmentLetters {}.run_calls(database, :one_peer, job => {
+    AssignmentLetter { email, assignment_id, news } = job.value
     link: Href = "{mail_settings.site_url()}/assignments/{assignment_id}"
     send(email, news.subject, link, job.idempotency_key)
   })
 }
 
 // News of calls for volunteers. It doesn't say which or how many, since one may be for its reader.
-data Appeal { email: Text, exchange_id: Text }
+data CallLetter { email: Text, exchange_id: Text }
 
-Appeal is Json { is_saved = true }
+CallLetter is Json { is_saved = true }
 
 // These have their own queue, so that a large circle's don't hold up a writer's letter.
-data Appeals {}
+data CallLetters {}
 
-Appeals is jobs.Queue {
-  name = "appeals"
-  Value = Appeal
+CallLetters is jobs.Queue {
+  name = "appeals"  // Waiting letters are saved under this name, so it stays.
+  Value = CallLetter
 }
 
-pub fn post_appeal(edit tx: Tx, member_id: Str, exchange_id: Str) {
+pub fn post_call_letter(edit tx: Tx, member_id: Str, exchange_id: Str) {
   member = tx.members.get(member_id) else return
-  Appeals {}.add(edit tx, member_id, Appeal { email: member.name, exchange_id })
+  CallLetters {}.add(edit tx, member_id, CallLetter { email: member.name, exchange_id })
 }
 
-pub fn send_appeals() {
-  Appeals {}.run_calls(database, :one_peer, job => {
+pub fn send_call_letters() {
+  CallLetters {}.run_calls(database, :one_peer, job => {
     link: Href = "{mail_settings.site_url()}/exchanges/{job.value.exchange_id}"
     send(job.value.email, "The desk is calling for volunteers", link, job.idempotency_key)
   })

@@ -13,7 +13,7 @@ test "writers are mailed about each change, even across a restart, and recipient
     (circle, since) = (gather(), checkpoint())
     circle.assign(circle.ann, circle.bo)
     expect last_letter("bo", since)
-      .contains("https://app.example/assignments/{circle.bo.commission().id}")
+      .contains("https://app.example/assignments/{circle.bo.assignment().id}")
 
     circle.move_deadline(circle.ann, march(9))
     expect last_letter("bo", since).starts_with("Your story's deadline has moved.")

@@ -23,7 +23,7 @@ test "the desk sees the addresses of two Anns, and their writer sees neither" {
     bo = circle.bo.client
     for sent in [
       copy bo.post_call(Server.writing.mine()).body,
-      copy bo.post_call(Server.writing.one(circle.bo.commission().id)).body,
+      copy bo.post_call(Server.writing.one(circle.bo.assignment().id)).body,
       copy bo.post_call(Server.exchanges.one(circle.id)).body,
       copy last_as_reply(since.outgoing_calls("MAIL bo@example.com")).body,
     ] {
@@ -92,7 +92,7 @@ test "every part of the desk shows an address beside just the shared names" (nam
     expect names_just(tab.texts(css("dialog"))[0], everyone)
     tab.type("Deadline", "2027-03-15T12:00")
     tab.click("Assign this writer")
-    expect tab.is_visible("{ann} has a writer.") and circle.cy.commission().stage is :to_write
+    expect tab.is_visible("{ann} has a writer.") and circle.cy.assignment().stage is :to_write
 
     tab.click("Requests")
     expect names_just(tab.screen(), [ann, bo, cy])

@@ -150,9 +150,9 @@ test "a hand-back and an open call stay with their topic" {
     circle.bo.hand_back()
     call_id = circle.call_for(circle.ann)
     circle.rename_topic("Gosts", "Ghosts")
-    expect suggested_for_ann(circle) == ["Cy"] and circle.bo.notices().is_empty()
+    expect suggested_for_ann(circle) == ["Cy"] and circle.bo.shown_calls().is_empty()
     expect circle.case_of(circle.ann).standing is :handed_back
-    expect circle.cy.notices().map(it => (it.id, it.topic, it.wishes))
+    expect circle.cy.shown_calls().map(it => (it.id, it.topic, it.wishes))
       == [(call_id, "Ghosts", "Gosts in a lighthouse")]
     circle.cy.take_call(call_id)
   })
@@ -190,7 +190,7 @@ test "an entry and an assignment that were begun before a rename go to the same 
     circle.rename_topic("Romance", "Gosts")
     _ = circle.di.client.send(ticking)
     circle.mo.client.send(assigning)
-    expect circle.di.commission().brief?.topic == "Ghosts"
+    expect circle.di.assignment().brief?.topic == "Ghosts"
   })
 }
 
@@ -287,7 +287,7 @@ test "a writer delivers from the screen that they had open before the rename" wi
     circle.rename_topic("Gosts", "Ghosts")
     wait(5s)
     expect bo.texts(css(".brief .topic")) == ["Ghosts"]
-    expect circle.bo.commission().brief?.due == march(10)
+    expect circle.bo.assignment().brief?.due == march(10)
     bo.click("Deliver the story")
     bo.close()
 

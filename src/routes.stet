@@ -37,8 +37,8 @@ pub fn add(edit router: backend.Router) {
   backend.add_sign_out(edit router, database)
   router.background(() => account_mail.send_codes(database))
   router.background(() => account_mail.send_links(database))
-  router.background(() => letters.send_all())
-  router.background(() => letters.send_appeals())
+  router.background(() => letters.send_assignment_letters())
+  router.background(() => letters.send_call_letters())
 }
 
 // Says who sent each request.

@@ -67,7 +67,7 @@ pub fn overviews(a: State, b: State, user: User, now: Now) -> Proof fails nothin
   agree(a, b, db => exchanges.list(user, db, now))
 }
 
-pub fn commissions(a: State, b: State, user: User, now: Now) -> Proof fails nothing {
+pub fn assignments(a: State, b: State, user: User, now: Now) -> Proof fails nothing {
   proved require look_alike(a, b, user.id, now)
   claim result
 
@@ -75,7 +75,7 @@ pub fn commissions(a: State, b: State, user: User, now: Now) -> Proof fails noth
   agree(a, b, db => writing.mine(user, db, now))
 }
 
-pub fn commission(a: State, b: State, user: User, now: Now, id: Text) -> Proof fails nothing {
+pub fn assignment(a: State, b: State, user: User, now: Now, id: Text) -> Proof fails nothing {
   proved require look_alike(a, b, user.id, now)
   claim result
 
@@ -130,7 +130,7 @@ pub fn open_calls(a: State, b: State, user: User, now: Now, id: Text) -> Proof f
   proved require look_alike(a, b, user.id, now)
   claim result
 
-  proof state.same_notices(a, b, user, id, now)
+  proof state.same_shown_calls(a, b, user, id, now)
   agree(a, b, db => volunteers.open_calls(user, db, now, id))
 }
 

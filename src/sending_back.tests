@@ -43,7 +43,7 @@ test "its writer is mailed once and can read it, but can't write again, even aft
   play(() => {
     circle = open_placeholder()
     (id, from_old_screen, since) =
-      (circle.bo.commission().id, circle.bo.delivering("Sorry"), checkpoint())
+      (circle.bo.assignment().id, circle.bo.delivering("Sorry"), checkpoint())
     circle.ann.send_back()
     for _ in 0..2 {
       wait(20s)
@@ -51,7 +51,7 @@ test "its writer is mailed once and can read it, but can't write again, even aft
       expect letters.size == 1 and since.outgoing_calls("MAIL ").size == 1
       expect last_as_reply(letters).body.words().list().join(" ")
         == "Your story has been sent back. The details are here: https://app.example/assignments/{id}"
-      expect circle.bo.commission().stage is :sent_back and circle.bo.manuscript() == tale("TBD")
+      expect circle.bo.assignment().stage is :sent_back and circle.bo.manuscript() == tale("TBD")
       expect circle.bo.client.send(from_old_screen) fails e and e.message.contains("was sent back")
       expect circle.bo.client.send(Server.writing.offer_again(id)) fails e
         and e.message.contains("was sent back")
@@ -78,7 +78,7 @@ test "an old screen can't send a substitute's story back, even if its words are 
     expect case.standing is :sent_back and case.willing_count == 0
     expect circle.bo.manuscript() == tale("TBD") and circle.cy.manuscript() == tale(title)
     for writer in [copy circle.bo, copy circle.cy] {
-      reading = Server.writing.manuscript(writer.commission().id)
+      reading = Server.writing.manuscript(writer.assignment().id)
       for other in [copy circle.ann, copy circle.bo, copy circle.cy, copy circle.mo] {
         if other.id != writer.id { expect other.client.send(reading) is none }
       }
@@ -92,7 +92,7 @@ test "a revision stops an old screen, and a change of its writer's name doesn't"
     from_old_screen = circle.ann.sending_back()
     revised = writing.Manuscript { title: "TBD", body: "A full story." }
     change = Edit.of(circle.bo.manuscript(), some(revised))
-    _ = circle.bo.client.send(Server.writing.deliver(circle.bo.commission().id, change))
+    _ = circle.bo.client.send(Server.writing.deliver(circle.bo.assignment().id, change))
     expect circle.ann.client.send(from_old_screen) fails e and e.code == "changed_elsewhere"
     expect circle.case_of(circle.ann).standing is :delivered
     expect circle.ann.gift().body == "A full story."
@@ -107,7 +107,7 @@ test "nobody can send a story back before opening day, and nobody else can after
   play(() => {
     (circle, admin) = (gather_for_ann(), signed_in("admin"))
     guess = Version {
-      assignment_id: circle.bo.commission().id,
+      assignment_id: circle.bo.assignment().id,
       title: "TBD",
       body: tale("TBD").body,
     }
@@ -262,7 +262,7 @@ test "a writer sees that their story was sent back, and can only read it" with t
 test "a writer whose story was sent back can't offer again by an earlier hand-back" with test_tabs {
   play(() => {
     circle = gather_for_ann()
-    earlier = circle.bo.commission().id
+    earlier = circle.bo.assignment().id
     circle.bo.hand_back()
     if each(false, true) { circle.bo.offer_again() }
     circle.ann.enter(asking("Romance", ["Heists"]))

@@ -22,7 +22,7 @@ import server/store
 import ../share/obstacles { Obstacle }
 import ../share/texts { TopicId }
 import ./board_spec
-import ./call_spec { has_overdue, is_notice_of, lists_calls, may_take, sees_call }
+import ./call_spec { has_overdue, shows_call, lists_calls, may_take, sees_call }
 import ./letters
 import ./rescue { Readiness }
 import ./roles { Role }

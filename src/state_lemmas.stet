@@ -83,10 +83,10 @@ proof fn same_readiness(a: State, b: State, user: User, exchange_id: Text, now: 
   )
 }
 
-pub proof fn same_notices(a: State, b: State, user: User, exchange_id: Text, now: Moment) {
+pub proof fn same_shown_calls(a: State, b: State, user: User, exchange_id: Text, now: Moment) {
   require look_alike(a, b, user.id, now)
-  claim if a.notices(user, exchange_id, now) returns first {
-    if b.notices(user, exchange_id, now) returns second { identical(first, second) }
+  claim if a.shown_calls(user, exchange_id, now) returns first {
+    if b.shown_calls(user, exchange_id, now) returns second { identical(first, second) }
   }
 
   same_calls(a, b, user, exchange_id, now)

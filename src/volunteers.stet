@@ -3,20 +3,22 @@ import calls
 import server/backend { Now, Tx, User }
 import ./call_spec { lists_calls, may_take, sees_call }
 import ./rows { Place }
-import ./state { Notice, State }
+import ./state { ShownCall, State }
 
 // The soonest deadline comes first. Ties go by what's shown, so the order gives nothing away.
-export query open_calls(user: User, db: State, now: Now, exchange_id: Text) -> List<Notice> {
+export query open_calls(user: User, db: State, now: Now, exchange_id: Text) -> List<ShownCall> {
   claim if succeeds { lists_calls(db, user.id, exchange_id, now, result) }
   claim if succeeds {
     every i in 1..result.size { order_of(result[i - 1]) <= order_of(result[i]) }
   }
 
-  db.notices(user, exchange_id, now)
+  db.shown_calls(user, exchange_id, now)
     .sorted_by(it => (it.due, it.topic[..], it.wishes[..], it.id[..]))
 }
 
-spec fn order_of(it: Notice) -> (Moment, Text, Text, Text) { (it.due, it.topic, it.wishes, it.id) }
+spec fn order_of(it: ShownCall) -> (Moment, Text, Text, Text) {
+  (it.due, it.topic, it.wishes, it.id)
+}
 
 // A call never changes while it's open, so its id says all that the member saw.
 export mutation take_call(edit db: State, edit tx: Tx, id: Text) {

@@ -10,17 +10,17 @@ import ./entries { Entry, Request }
 import ./exchanges
 import ./first_round
 import ./main { play }
-import ./state { Notice }
+import ./state { ShownCall }
 import ./writing
 
 with scenarios
 
 // The call is in neither their list nor their count, and is refused like one that never existed.
 fn finds_closed(member: Player, id: Str) -> Bool {
-  notices = member.notices()
+  shown = member.shown_calls()
   refusal = member.client.post_call(Server.volunteers.take_call(id))
-  not notices.any(it => it.id == id)
-    and member.client.send(Server.exchanges.one(member.exchange_id)).open_calls == notices.size
+  not shown.any(it => it.id == id)
+    and member.client.send(Server.exchanges.one(member.exchange_id)).open_calls == shown.size
     and refusal.body.contains("That call has closed")
     and refusal.status() == 404
     and refusal.body == member.client.post_call(Server.volunteers.take_call("never")).body
@@ -212,7 +212,7 @@ test "members see a call that names nobody, and the first to take it replaces th
     circle = bo_is_overdue()
     (eve, idle) = (circle.add("Eve", offering(["Heists"])), newcomer(circle.id, "Idle"))
     (from_old_screen, id) = (circle.bo.delivering("The Attic"), circle.call_for(circle.ann))
-    notice = Notice {
+    shown = ShownCall {
       id,
       topic: "Ghosts",
       wishes: "Something with Ghosts, please.",
@@ -220,16 +220,16 @@ test "members see a call that names nobody, and the first to take it replaces th
       obstacles: [],
     }
 
-    for it in [copy circle.cy, copy circle.di] { expect it.notices() == [notice] }
+    for it in [copy circle.cy, copy circle.di] { expect it.shown_calls() == [shown] }
     for it in [copy eve, idle] {
-      expect it.notices() == [Notice { ..notice, obstacles: [:unticked] }]
+      expect it.shown_calls() == [ShownCall { ..shown, obstacles: [:unticked] }]
     }
 
     expect eve.client.send(Server.exchanges.list())[0].open_calls == 1
     expect finds_closed(circle.ann, id) and finds_closed(circle.bo, id)
 
     circle.cy.take_call(id)
-    taken = circle.cy.commission()
+    taken = circle.cy.assignment()
     expect taken.recipient == "Ann" and taken.stage is :to_write and taken.brief?.due == march(15)
     expect circle.board().writers.map(it => (it.name, it.unfinished, it.dropped))[1..3]
       == [("Bo", 0, 1), ("Cy", 1, 0)]
@@ -267,7 +267,7 @@ test "someone with one unfinished story who takes two calls at once gets one of 
     simulate(only: [], () => {
       replies = tasks.map_index(2, i => circle.cy.client.post_call(takings[i]))
       expect replies.count(it => it.status() == 200) == 1
-      expect circle.cy.notices().map(it => it.obstacles) == [[:too_busy]]
+      expect circle.cy.shown_calls().map(it => it.obstacles) == [[:too_busy]]
     })
   })
 }
@@ -288,7 +288,7 @@ test "a writer who hands a request back doesn't see its call until they offer ag
     circle = bo_is_overdue()
     id = circle.call_for(circle.ann)
     circle.bo.hand_back()
-    expect finds_closed(circle.bo, id) and circle.cy.notices().size == 1
+    expect finds_closed(circle.bo, id) and circle.cy.shown_calls().size == 1
     circle.bo.offer_again()
     circle.bo.take_call(id)
     expect circle.case_of(circle.ann).writer == "Bo"
@@ -306,7 +306,7 @@ test "an overdue story only stops a member in its own exchange" {
     ann.enter(asking("Ghosts", ["Heists"]))
     bo.enter(offering(["Ghosts"]))
     id = other.call_for(ann)
-    expect circle.bo.notices().is_empty()
+    expect circle.bo.shown_calls().is_empty()
     bo.take_call(id)
   })
 }
@@ -321,7 +321,7 @@ test "calls are listed by deadline and then by what they show, whoever asked fir
 
     for it in [copy circle.bo, copy circle.ann, eve] { _ = circle.call_for(it) }
     _ = circle.call_for(circle.cy, due: march(14))
-    expect circle.di.notices().map(it => it.wishes) == [
+    expect circle.di.shown_calls().map(it => it.wishes) == [
       "Something with Romance, please.",
       "Ash",
       "Something with Ghosts, please.",
@@ -380,12 +380,12 @@ test "a call for all sends one letter each, and nobody takes a third unfinished 
     }
 
     expect mailed_by(() => circle.mo.client.send(circle.calling_for_all())) == ["ann", "cy", "di"]
-    expect [copy circle.cy, copy circle.ann, copy circle.bo].map(it => it.notices().size)
+    expect [copy circle.cy, copy circle.ann, copy circle.bo].map(it => it.shown_calls().size)
       == [3, 2, 0]
     expect circle.board().uncalled.is_empty()
 
     // Ids that counted up would begin alike, and Ann could see the gap where hers is.
-    expect Set.of(circle.cy.notices().map(it => Text(it.id.first_bytes(8)))).size == 3
+    expect Set.of(circle.cy.shown_calls().map(it => Text(it.id.first_bytes(8)))).size == 3
 
     circle.cy.take_call(circle.open_call(flo))
     delivering_flos = circle.cy.delivering("The Attic")
@@ -412,12 +412,12 @@ test "a call for all leaves out a first writer, and an overdue member can't take
 
     expect mailed_by(() => { _ = circle.call_for(flo) }) == ["ann", "cy", "di"]
     flos = circle.open_call(flo)
-    expect circle.bo.notices().map(it => (it.id, it.obstacles)) == [(flos, [:overdue])]
+    expect circle.bo.shown_calls().map(it => (it.id, it.obstacles)) == [(flos, [:overdue])]
     expect circle.bo.take_call(flos) fails e
       and e.message == "You have a story overdue in this exchange."
 
     flo.enter(asking("Ghosts", ["Romance"]))
-    expect finds_closed(circle.cy, flos) and circle.cy.notices().map(it => it.id) == [anns]
+    expect finds_closed(circle.cy, flos) and circle.cy.shown_calls().map(it => it.id) == [anns]
   })
 }
 
@@ -439,12 +439,12 @@ test "a call for all from an old screen posts nothing, though a change of name i
         and e.kind is :invalid
     }).is_empty()
 
-    expect circle.cy.notices().size == 1
+    expect circle.cy.shown_calls().size == 1
 
     up_to_date = circle.calling_for_all()
     flo.rename("Zelda")
     circle.mo.client.send(up_to_date)
-    expect circle.cy.notices().map(it => it.due) == [march(13), march(15), march(15)]
+    expect circle.cy.shown_calls().map(it => it.due) == [march(13), march(15), march(15)]
   })
 }
 
@@ -472,7 +472,7 @@ test "a posting that's sent again after a crash posts once" {
       (circle.mo.client.with_header("idempotency-key", "k1"), circle.calling_for_all())
     _ = simulate(() => same_call.post_call(posting))
     same_call.send(posting)
-    expect circle.cy.notices().map(it => it.id) == [circle.open_call(circle.ann)]
+    expect circle.cy.shown_calls().map(it => it.id) == [circle.open_call(circle.ann)]
   })
 }
 
@@ -559,7 +559,7 @@ test "a hand-back and an unfinished story come to two, but only in their own exc
     take_and_hand_back(circle, circle.di, readers[0])
     circle.di.take_call(circle.open_call(readers[1]))
     third = circle.open_call(readers[2])
-    expect circle.di.notices().map(it => (it.id, it.obstacles)) == [(third, [:hand_backs])]
+    expect circle.di.shown_calls().map(it => (it.id, it.obstacles)) == [(third, [:hand_backs])]
     expect circle.di.take_call(third) fails e and e.message.contains("hand-backs")
     circle.di.deliver("The Attic")
     circle.di.take_call(third)
@@ -606,7 +606,7 @@ test "someone with one hand-back who takes two calls at once gets one of them" {
     simulate(only: [], () => {
       replies = tasks.map_index(2, i => circle.di.client.post_call(takings[i]))
       expect replies.count(it => it.status() == 200) == 1
-      expect circle.di.notices().map(it => it.obstacles) == [[:hand_backs]]
+      expect circle.di.shown_calls().map(it => it.obstacles) == [[:hand_backs]]
     })
   })
 }
@@ -629,7 +629,7 @@ test "a moderator posts a call, withdraws it, and sees the next go unanswered" w
     expect tab.is_disabled("Call for all") and tab.is_visible("Assign Cy to Ann")
 
     tab.click("Withdraw the call for Ann")
-    expect tab.count(css(".case .call")) == 0 and circle.cy.notices().is_empty()
+    expect tab.count(css(".case .call")) == 0 and circle.cy.shown_calls().is_empty()
     _ = circle.call_for(circle.ann, due: march(13))
     move_clock(48h)
     tab.reload()
@@ -655,9 +655,10 @@ test "a moderator calls for all, and is stopped once if the list changes meanwhi
     circle.di.hand_back()
     wait(5s)
     tab.click("Post the calls")
-    expect circle.cy.notices().is_empty() and tab.is_visible("Call for volunteers for 2 requests")
+    expect circle.cy.shown_calls().is_empty()
+      and tab.is_visible("Call for volunteers for 2 requests")
     tab.click("Post the calls")
-    expect circle.cy.notices().map(it => it.due) == [march(15), march(15)]
+    expect circle.cy.shown_calls().map(it => it.due) == [march(15), march(15)]
     expect tab.count(css(".case .call")) == 2 and tab.is_visible("Call for volunteers for Gus")
   })
 }

@@ -27,7 +27,7 @@ pub data Brief {
 }
 
 // An assignment as its writer sees it. Once it has ended, they no longer get its `brief`.
-pub data Commission {
+pub data ShownAssignment {
   key id: Text,
   exchange_id: Text,
   exchange_title: Text,
@@ -39,7 +39,7 @@ pub data Commission {
 pub data Manuscript { title: Title, body: Prose }
 
 // The caller's assignments in every exchange, with the most pressing first.
-export query mine(user: User, db: State, now: Now) -> List<Commission> {
+export query mine(user: User, db: State, now: Now) -> List<ShownAssignment> {
   active = db.own_assignments(user).map(own => {
     due = own.assignment.due
     stage: Stage = if own.is_delivered {
@@ -59,19 +59,19 @@ export query mine(user: User, db: State, now: Now) -> List<Commission> {
       has_recipient_left: db.departed.has(own.place.1),
     }
 
-    Commission { ..commission(db, own.assignment.id, own.place, stage), brief }
+    ShownAssignment { ..without_brief(db, own.assignment.id, own.place, stage), brief }
   })
 
   handovers = db.own_handovers(user)
   sent_back = handovers.filter(row => row.1.reason is :sent_back).map(row => row.1.place)
   ended = handovers.map(((id, it)) => {
-    commission(db, id, it.place, stage_after(it.reason, sent_back.has(it.place)))
+    without_brief(db, id, it.place, stage_after(it.reason, sent_back.has(it.place)))
   })
 
   (active + ended).sorted_by(it => (Int(it.stage), it.brief?.due else now))
 }
 
-export query one(user: User, db: State, now: Now, id: Text) -> Commission {
+export query one(user: User, db: State, now: Now, id: Text) -> ShownAssignment {
   mine(user, db, now).first_where(it => it.id == id) else fail state.no_such_assignment()
 }
 
@@ -120,8 +120,8 @@ table stage_after(reason: HandoverReason, was_sent_back: Bool) -> Stage {
   _              | true  => :closed
 }
 
-fn commission(db: State, id: Str, place: Place, stage: Stage) -> Commission {
+fn without_brief(db: State, id: Str, place: Place, stage: Stage) -> ShownAssignment {
   (exchange_id, recipient_id) = place
   exchange_title = db.exchange(exchange_id).title
-  Commission { id, exchange_id, exchange_title, recipient: name_of(db, recipient_id), stage }
+  ShownAssignment { id, exchange_id, exchange_title, recipient: name_of(db, recipient_id), stage }
 }

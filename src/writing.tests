@@ -28,9 +28,9 @@ test "a late writer can deliver for as long as they haven't been replaced" {
     circle = gather()
     circle.assign(circle.ann, circle.bo, due: march(1))
     wait(3h)
-    expect circle.bo.commission().stage is :overdue
+    expect circle.bo.assignment().stage is :overdue
     circle.bo.deliver("Better Late")
-    expect circle.bo.commission().stage is :delivered
+    expect circle.bo.assignment().stage is :delivered
   })
 }
 
@@ -45,7 +45,7 @@ test "a replaced writer's old screen can't deliver, even if they're given the re
       expect circle.case_of(circle.ann).standing is :writing
     }
 
-    expect circle.di.commission().stage is :replaced and circle.di.commission().brief is none
+    expect circle.di.assignment().stage is :replaced and circle.di.assignment().brief is none
     circle.bo.deliver("Second Chance")
   })
 }
@@ -55,7 +55,7 @@ test "nobody else can open an assignment, read its story or deliver to it" {
     circle = gather()
     circle.assign(circle.ann, circle.di)
     circle.assign(circle.ann, circle.bo)
-    (id, forged) = (circle.bo.commission().id, circle.bo.delivering("Forged"))
+    (id, forged) = (circle.bo.assignment().id, circle.bo.delivering("Forged"))
     circle.bo.deliver("Real")
     for other in [copy circle.ann, copy circle.di, copy circle.mo] {
       expect other.client.send(Server.writing.one(id)) fails e and e.kind is :not_found
@@ -109,7 +109,7 @@ test "only its writer can hand a request back, which they must do before they wi
   play(() => {
     circle = gather()
     circle.assign(circle.ann, circle.di)
-    (id, from_old_screen) = (circle.di.commission().id, circle.di.delivering("Too Late"))
+    (id, from_old_screen) = (circle.di.assignment().id, circle.di.delivering("Too Late"))
     expect circle.di.withdraw_entry() fails e and e.message.contains("You have a story to write.")
     expect circle.ann.client.send(Server.writing.hand_back(id)) fails e and e.kind is :not_found
     circle.di.hand_back()

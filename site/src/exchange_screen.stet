@@ -7,7 +7,7 @@ import ../../src/exchanges
 import ../../src/volunteers
 import ../../src/writing
 import ./call_cards { CallCards }
-import ./commission_cards { CommissionCards }
+import ./assignment_cards { AssignmentCards }
 import ./exchange_layout { ExchangeLayout }
 import ./gift_banner { GiftBanner }
 import ./parts { TopicBadge, TopicBadges, Wishes, topic_names }
@@ -15,19 +15,19 @@ import ./parts { TopicBadge, TopicBadges, Wishes, topic_names }
 view YourPart(id: Text) at "/exchanges/{id}" in ExchangeLayout {
   live exchange = await Server.exchanges.one(id)
   live entry = await Server.entries.mine(id)
-  live commissions = await Server.writing.mine()
-  live notices = await Server.volunteers.open_calls(id)
+  live assignments = await Server.writing.mine()
+  live open_calls = await Server.volunteers.open_calls(id)
   live has_entered = not @entry.willing.is_empty()
 
   if not @exchange.setup.guidelines.is_blank() {
     <p class="guidelines">{@exchange.setup.guidelines}</p>
   }
   <GiftBanner exchange={@exchange} has_entered={@has_entered}/>
-  <CommissionCards
+  <AssignmentCards
     title="Your assignments"
-    commissions={@commissions.filter(it => it.exchange_id == id)}
+    assignments={@assignments.filter(it => it.exchange_id == id)}
   />
-  <CallCards exchange_id={id} notices={@notices}/>
+  <CallCards exchange_id={id} open_calls={@open_calls}/>
   if @has_entered {
     <EntryCard
       id={id}

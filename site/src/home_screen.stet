@@ -2,15 +2,15 @@
 import icons { Icon }
 import ../../src/exchanges { Overview }
 import ../../src/writing
-import ./commission_cards { CommissionCards }
+import ./assignment_cards { AssignmentCards }
 import ./layout { Shell }
 import ./parts { NobodyRunning, OpeningDay, TopicBadges }
 import ../../src/account
 
 view Home() at "/" in Shell {
   live overviews = await Server.exchanges.list()
-  live commissions = await Server.writing.mine()
-  live unfinished = @commissions.filter(it => it.stage is :overdue | :to_write)
+  live assignments = await Server.writing.mine()
+  live unfinished = @assignments.filter(it => it.stage is :overdue | :to_write)
   live is_moderator = await Server.account.is_moderator()
 
   <header>
@@ -22,7 +22,7 @@ view Home() at "/" in Shell {
   if @overviews.is_empty() {
     <p class="empty">"There are no exchanges yet. Once a moderator starts one, it will be here."</p>
   }
-  <CommissionCards title="Stories for you to write" commissions={@unfinished}/>
+  <AssignmentCards title="Stories for you to write" assignments={@unfinished}/>
   <ExchangeCards title="Coming up" overviews={@overviews.filter(it => not it.has_opened)}/>
   <ExchangeCards title="Opened" overviews={@overviews.filter(it => it.has_opened)}/>
 }

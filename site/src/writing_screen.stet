@@ -6,31 +6,31 @@ import widgets/dialog
 import widgets/relative_time { RelativeTime }
 import widgets/toasts
 import ../../share/prose
-import ../../src/writing { Brief, Commission, Manuscript, Stage }
-import ./commission_cards { StageBadge }
+import ../../src/writing { Brief, ShownAssignment, Manuscript, Stage }
+import ./assignment_cards { StageBadge }
 import ./layout { Field, Shell }
 import ./parts { TopicBadge, Wishes }
 
 view WritingScreen(id: Text) at "/assignments/{id}" in Shell {
-  live commission = await Server.writing.one(id)
+  live assignment = await Server.writing.one(id)
   live manuscript = await Server.writing.manuscript(id)
 
   <title>"Your assignment"</title>
   <nav aria-label="Back">
-    <a href="/exchanges/{@commission.exchange_id}">"← {@commission.exchange_title}"</a>
+    <a href="/exchanges/{@assignment.exchange_id}">"← {@assignment.exchange_title}"</a>
   </nav>
   <header>
-    <h1>"A story for {@commission.recipient}"</h1><StageBadge stage={@commission.stage}/>
+    <h1>"A story for {@assignment.recipient}"</h1><StageBadge stage={@assignment.stage}/>
   </header>
-  <StageNotice id={id} stage={@commission.stage}/>
-  if @commission.brief is some(brief) {
+  <StageAlert id={id} stage={@assignment.stage}/>
+  if @assignment.brief is some(brief) {
     if brief.has_recipient_left {
       <p class="alert warning">
-        "{@commission.recipient} has left the circle, and may never read this."
+        "{@assignment.recipient} has left the circle, and may never read this."
       </p>
     }
     <div class="writing">
-      <BriefCard commission={@commission} brief={brief}/>
+      <BriefCard assignment={@assignment} brief={brief}/>
       <ManuscriptForm id={id} saved={@manuscript}/>
     </div>
   } else if @manuscript is some(returned) {
@@ -44,7 +44,7 @@ view WritingScreen(id: Text) at "/assignments/{id}" in Shell {
   <drafts.UnsavedDrafts/>
 }
 
-view StageNotice(id: Text, stage: Stage) {
+view StageAlert(id: Text, stage: Stage) {
   match stage {
     :to_write => {}
     :overdue => <p class="alert warning">
@@ -72,16 +72,16 @@ view StageNotice(id: Text, stage: Stage) {
   }
 }
 
-view BriefCard(commission: Commission, brief: Brief) {
+view BriefCard(assignment: ShownAssignment, brief: Brief) {
   <aside class="stack brief">
     <h2>"The request"</h2>
     <p><TopicBadge topic={brief.topic}/></p>
     <Wishes text={brief.wishes}/>
-    if commission.stage is not :delivered {
+    if assignment.stage is not :delivered {
       <p>"Due {locale.date_time(brief.due)} (" <RelativeTime at={brief.due}/> ")"</p>
     }
     if not brief.guidelines.is_blank() { <p class="muted lines">{brief.guidelines}</p> }
-    if commission.stage is not :delivered { <HandBackButton id={commission.id}/> }
+    if assignment.stage is not :delivered { <HandBackButton id={assignment.id}/> }
   </aside>
 }
 

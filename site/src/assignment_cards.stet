@@ -1,29 +1,29 @@
 // A writer's assignments, as they're listed on the first screen and in an exchange.
 import locale
-import ../../src/writing { Commission, Stage }
+import ../../src/writing { ShownAssignment, Stage }
 import ./parts { TopicBadge }
 
-pub view CommissionCards(title: Str, commissions: [Commission]) {
-  if commissions.is_empty() { return }
+pub view AssignmentCards(title: Str, assignments: [ShownAssignment]) {
+  if assignments.is_empty() { return }
   <div class="stack">
     <h2>{title}</h2>
     <ul class="tiles">
-      for commission in commissions { <li><CommissionCard commission={commission}/></li> }
+      for assignment in assignments { <li><AssignmentCard assignment={assignment}/></li> }
     </ul>
   </div>
 }
 
-view CommissionCard(commission: Commission) {
-  <a class="card commission" href="/assignments/{commission.id}">
+view AssignmentCard(assignment: ShownAssignment) {
+  <a class="card commission" href="/assignments/{assignment.id}">
     <div class="row">
-      <h3>"For {commission.recipient}"</h3><StageBadge stage={commission.stage}/>
+      <h3>"For {assignment.recipient}"</h3><StageBadge stage={assignment.stage}/>
     </div>
-    if commission.brief is some(brief) {
+    if assignment.brief is some(brief) {
       <p>
         <TopicBadge topic={brief.topic}/>
-        <span class="muted">" in {commission.exchange_title}"</span>
+        <span class="muted">" in {assignment.exchange_title}"</span>
       </p>
-      if commission.stage is not :delivered { <p>"Due {locale.date_time(brief.due)}"</p> }
+      if assignment.stage is not :delivered { <p>"Due {locale.date_time(brief.due)}"</p> }
     } else {
       <p class="muted">"You don't need to write this one any more."</p>
     }

@@ -122,6 +122,7 @@ fn State.is_due_after(self, place: Place, moment: Moment) -> Bool {
   @assignments.get(place) is some(it) and it.due > moment and not @stories.has(place)
 }
 
+// Gives a request its first writer, or a substitute.
 pub fn State.assign(
   edit self,
   edit tx: Tx,
@@ -130,11 +131,12 @@ pub fn State.assign(
   writer_id: Str,
   due: Moment,
 ) {
-  @make_writer(edit tx, (desk.exchange_id, recipient_id), writer_id, due)
+  @set_writer(edit tx, (desk.exchange_id, recipient_id), writer_id, due)
 }
 
-// Gives a writer to a request that has none.
-pub fn State.fill_vacancy(
+// The same, for a change that assigns many at once. The rules only see where a change ends, so it
+// mustn't replace a writer whom it has just assigned.
+pub fn State.assign_first_writer(
   edit self,
   edit tx: Tx,
   desk: Desk,
@@ -142,21 +144,27 @@ pub fn State.fill_vacancy(
   writer_id: Str,
   due: Moment,
 ) {
-  place: Place = (desk.exchange_id, recipient_id)
-  @check_writer(place, writer_id, due, tx.now)
-  if @assignments.has(place) { fail calls.invalid("That request has a writer already.") }
-  @start_assignment(edit tx, place, writer_id, due)
+  if @assignments.has((desk.exchange_id, recipient_id)) {
+    fail calls.invalid("That request has a writer already.")
+  }
+
+  @assign(edit tx, desk, recipient_id, writer_id, due)
 }
 
-// Makes this the request's only writer, in place of any that it had.
-fn State.make_writer(edit self, edit tx: Tx, place: Place, writer_id: Str, due: Moment) {
+// Makes this the request's only writer, in place of any that it had. It's private, since its caller
+// has to have a Desk or an open call.
+fn State.set_writer(edit self, edit tx: Tx, place: Place, writer_id: Str, due: Moment) {
   @check_writer(place, writer_id, due, tx.now)
   if @assignments.get(place) is some(replaced) {
     letters.post_assignment_letter(edit tx, replaced.writer_id, replaced.id, :replaced)
     @end_assignment(replaced.id, :replaced)
   }
 
-  @start_assignment(edit tx, place, writer_id, due)
+  id = tx.new_id()
+  if @handovers.has(id) { panic("a new id has never been used") }
+  @assignments.insert(place, Assignment { id, writer_id, due })
+  @close_call(place, tx.now)
+  letters.post_assignment_letter(edit tx, writer_id, id, :assigned)
 }
 
 fn State.check_writer(self, place: Place, writer_id: Str, due: Moment, now: Moment) {
@@ -181,14 +189,6 @@ fn State.check_writer(self, place: Place, writer_id: Str, due: Moment, now: Mome
   if @was_handed_back(place, writer_id) { fail calls.invalid("That writer has handed it back.") }
   if @was_sent_back(place, writer_id) { fail calls.invalid("That writer's story was sent back.") }
   check_deadline(exchange, due, now)
-}
-
-fn State.start_assignment(edit self, edit tx: Tx, place: Place, writer_id: Str, due: Moment) {
-  id = tx.new_id()
-  if @handovers.has(id) { panic("a new id has never been used") }
-  @assignments.insert(place, Assignment { id, writer_id, due })
-  @close_call(place, tx.now)
-  letters.post_assignment_letter(edit tx, writer_id, id, :assigned)
 }
 
 pub fn State.move_deadline(edit self, edit tx: Tx, desk: Desk, recipient_id: Str, due: Moment) {
@@ -333,7 +333,7 @@ pub fn State.take_call(edit self, edit tx: Tx, id: Str) {
   }
 
   spec before = self
-  @make_writer(edit tx, place, member_id, call.due)
+  @set_writer(edit tx, place, member_id, call.due)
   proof one_more_at_most(before, self, place, member_id)
   proof same_handovers(before, self, row => is_hand_back(place.0, member_id, row.1))
 }

@@ -57,6 +57,6 @@ export mutation accept(
   pairs = proposal(user, db, tx.now, exchange_id, shuffle)
   seen.check_unchanged(pairs)
   for pair in pairs {
-    db.fill_vacancy(edit tx, desk, pair.slot.recipient_id, pair.writer_id, due)
+    db.assign_first_writer(edit tx, desk, pair.slot.recipient_id, pair.writer_id, due)
   }
 }

@@ -78,6 +78,10 @@ pub fn suggest(writers: [Writer], need: Need) -> List<Writer> {
   willing.sorted_by(writer => (writer.unfinished, writer.dropped, writer.delivered))
 }
 
+// Nobody takes a call once their unfinished stories and hand-backs come to this. An Obstacle says
+// it in words, and the claims and the rule have their own 2, so that they'd catch a slip here.
+const call_limit = 2
+
 // A member's ticks and load in one exchange, which say whether they may take a call there.
 pub data Readiness { willing: List<Text>, unfinished: Int, hand_backs: Size, is_overdue: Bool }
 
@@ -88,7 +92,7 @@ pub fn Readiness.obstacles(self, topic: Str) -> List<Obstacle> {
   var found = List<Obstacle>()
   if not @willing.has(topic) { found.push(:unticked) }
   if @is_overdue { found.push(:overdue) }
-  if @unfinished >= 2 { found.push(:too_busy) }
-  if @hand_backs > 0 and @unfinished + @hand_backs >= 2 { found.push(:hand_backs) }
+  if @unfinished >= call_limit { found.push(:too_busy) }
+  if @hand_backs > 0 and @unfinished + @hand_backs >= call_limit { found.push(:hand_backs) }
   found
 }

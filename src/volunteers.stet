@@ -37,17 +37,12 @@ export mutation take_call(edit db: State, edit tx: Tx, id: Text) {
     }
   }
 
-  // Nobody comes by a third unfinished story this way, even if they sit at the desk.
+  // Nobody ends up over the limit this way, even if they sit at the desk.
   claim if succeeds {
     every place: Place {
-      if (old db).call_row(place)?.id == id { db.unfinished_count(place.0, member_id) <= 2 }
-    }
-  }
-
-  // Nobody empties the list. Someone who has handed back two gets no more, whatever else they do.
-  claim every place: Place {
-    if (old db).call_row(place)?.id == id and (old db).hand_back_count(place.0, member_id) >= 2 {
-      fails
+      if (old db).call_row(place)?.id == id {
+        db.unfinished_count(place.0, member_id) + db.hand_back_count(place.0, member_id) <= 2
+      }
     }
   }
 

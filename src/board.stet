@@ -3,12 +3,13 @@
 part board_lemmas
 
 import unicode
+import ../share/standing { Standing }
 import ../share/texts { TopicId }
 import ./board_spec {
   could_step_in, has_true_need, has_true_shortlist, has_true_standing, is_full_ranking, is_ranked,
   is_roster, lists_everyone, passes_over,
 }
-import ./rescue { Need, Progress, Standing, Writer }
+import ./rescue { Need, Progress, Writer }
 import ./rows { Call, Entry, HandoverReason }
 import ./state { Desk, State, Workload }
 
@@ -65,7 +66,7 @@ pub fn survey(db: State, desk: Desk, now: Moment) -> Board {
 // put a screen out of date.
 pub fn uncalled(cases: [Case]) -> List<Slot> {
   cases
-    .filter(it => it.standing.is_uncovered() and it.standing is not :unassigned)
+    .filter(it => it.standing.needs_rescue())
     .filter(it => it.call is not some(:open(_, _)))
     .map(it => it.slot)
     .sorted_by(it => it.recipient_id[..])

@@ -288,6 +288,7 @@ test "the tables show who writes for whom and how busy each is, and a writer is 
     expect not tab.is_visible("Actions for Bo")
     tab.click("Actions for Ann")
     tab.click("Replace the writer")
+    expect tab.count(css(".candidates input")) == 2 and tab.count(css(".candidates :checked")) == 0
     tab.click(css(".candidates strong", text: "Di"))
     tab.type("Deadline", "2027-03-15T12:00")
     tab.click("Assign this writer")

@@ -3,6 +3,7 @@
 import calls { Edit, Seen }
 import server/scenarios { TestClient, move_clock }
 import ../share/obstacles { Obstacle }
+import ../share/standing { Standing }
 import ./account { signed_in }
 import ./board { LastCall, Slot }
 import ./circle { Circle, Player, asking, gather, march, opening_moved, tale }
@@ -12,7 +13,6 @@ import ./exchanges
 import ./gifts { Version }
 import ./main { play }
 import ./people
-import ./rescue { Standing }
 import ./volunteers
 import ./writing
 

@@ -1,19 +1,8 @@
 // Who will be left without a story, and who could step in. These rules work on plain values,
 // and know topics by their ids.
 import ../share/obstacles { Obstacle }
+import ../share/standing { Standing }
 import ./rows { HandoverReason }
-
-// How a request is getting on. The most pressing come first.
-pub type Standing =
-  | overdue
-  | writer_left
-  | sent_back
-  | handed_back
-  | unassigned
-  | writing
-  | delivered
-
-pub fn Standing.is_uncovered(self) -> Bool { self is not :writing | :delivered }
 
 // What's known about a request that has a writer.
 pub data Progress { due: Moment, is_delivered: Bool, has_writer_left: Bool }

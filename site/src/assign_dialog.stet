@@ -12,7 +12,7 @@ pub view AssignDialog(
   id: Text,
   opens_at: Moment,
   case: Case,
-  proposed_id: Str,
+  proposed_id: Text?,
   on.choose: Choice,
   on.close,
 ) {

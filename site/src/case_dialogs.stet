@@ -6,7 +6,7 @@ import ../../src/desk
 import ./assign_dialog { AssignDialog }
 import ./deadline_field { DeadlineDialog }
 
-pub type Question = writer(proposed_id: Text) | deadline | call
+pub type Question = writer(proposed_id: Text?) | deadline | call
 
 // Draw this for as long as the case is shown, and not just while it's `asking`. It then knows if
 // the case has changed under the moderator's eyes.

@@ -1,6 +1,7 @@
 // What the desk's screens share.
 import avatar { Avatar }
-import ../../src/rescue { Standing, Writer }
+import ../../share/standing { Standing }
+import ../../src/rescue { Writer }
 
 pub table standing_label(standing: Standing) -> Str {
   :overdue     => "Overdue"

@@ -4,10 +4,10 @@ import icons { Icon }
 import locale
 import extra/data_table { DataTable, FilterOption }
 import widgets/menus { Menu, MenuItem }
+import ../../share/standing { Standing }
 import ../../src/board { Case }
 import ../../src/desk
 import ../../src/exchanges
-import ../../src/rescue { Standing }
 import ./case_dialogs { CaseDialogs, Question }
 import ./desk_parts { StandingBadge, standing_label }
 import ./exchange_layout { ExchangeLayout }
@@ -61,7 +61,7 @@ view CaseMenu(id: Text, opens_at: Moment, case: Case) {
   if case.standing is :delivered { return }
   <Menu class="ghost icon small" aria-label="Actions for {case.recipient}">
     view label() { <Icon name={icons.ellipsis}/> }
-    <MenuItem on.click={@asking = :writer("")}>
+    <MenuItem on.click={@asking = :writer(none)}>
       if case.writer is none { "Assign a writer" } else { "Replace the writer" }
     </MenuItem>
     if case.writer is not none {

@@ -13,8 +13,7 @@ view RescueDesk(id: Text) at "/exchanges/{id}/desk" in ExchangeLayout {
   live exchange = await Server.exchanges.one(id)
   live survey = await Server.desk.survey(id)
   live opens_at = @exchange.setup.opens_at
-  live stranded =
-    @survey.cases.filter(it => it.standing is :overdue | :writer_left | :sent_back | :handed_back)
+  live in_need = @survey.cases.filter(it => it.standing.needs_rescue())
   live unassigned = @survey.cases.filter(it => it.standing is :unassigned)
 
   if @survey.cases.is_empty() {
@@ -24,12 +23,12 @@ view RescueDesk(id: Text) at "/exchanges/{id}/desk" in ExchangeLayout {
     return
   }
   <Coverage cases={@survey.cases}/>
-  if @stranded.is_empty() and @unassigned.is_empty() {
+  if @in_need.is_empty() and @unassigned.is_empty() {
     <p class="empty">"Everyone is covered. If a deadline passes, that request will appear here."</p>
   }
-  if not @stranded.is_empty() {
+  if not @in_need.is_empty() {
     <RescueHeading id={id} opens_at={@opens_at} uncalled={@survey.uncalled}/>
-    <CaseCards id={id} opens_at={@opens_at} cases={@stranded}/>
+    <CaseCards id={id} opens_at={@opens_at} cases={@in_need}/>
   }
   if not @unassigned.is_empty() {
     <FirstRoundHeading id={id} opens_at={@opens_at} waiting={@unassigned.size}/>

@@ -13,6 +13,6 @@ upgrade_from() {
   PROGRAM="$earlier/$1/tmp/main" node "$2" tmp/main
 }
 
-upgrade_from 1abbe96 slow/upgrade.mjs             # the last before calls for volunteers
+upgrade_from 1abbe96 slow/upgrade_calls.mjs       # the last before calls for volunteers
 upgrade_from 8f51769 slow/upgrade_topics.mjs      # the last before topics had ids
 upgrade_from 4023c42 slow/upgrade_hand_backs.mjs  # the last before hand-backs counted

@@ -13,8 +13,25 @@ pub data TopicChanges { chosen: List<Choice> = [], removed: List<TopicId> = [] }
 // The list once these changes are made. A name that they added counts once, and if a topic has that
 // name by now, it means that topic.
 pub fn TopicChanges.outcome(self, listed: [Topic]) -> List<Choice> {
-  without_repeats(@choices(listed)
-    .map(it => if it is :new(name) { choice_of(name, listed) } else { it }))
+  claim every it in listed { @removed.has(it.id) or result.has(:existing(it.id)) }
+  claim every choice in @chosen {
+    if choice is :new(typed) { result.has(choice_of(unicode.trim(typed), listed)) }
+  }
+
+  claim every it in result {
+    (any topic in listed { it == :existing(topic.id) and not @removed.has(topic.id) })
+      or any choice in @chosen {
+        choice is :new(typed) and it == choice_of(unicode.trim(typed), listed)
+      }
+  }
+
+  choices = @choices(listed)
+  prove every it in listed { @removed.has(it.id) or choices.has(:existing(it.id)) }
+  prove every choice in @chosen {
+    if choice is :new(typed) { choices.has(:new(Text(unicode.trim(typed)))) }
+  }
+
+  without_repeats(choices.map(it => if it is :new(name) { choice_of(name, listed) } else { it }))
 }
 
 pub fn TopicChanges.names(self, listed: [Topic]) -> List<Text> {
@@ -56,6 +73,11 @@ fn TopicChanges.choices(self, listed: [Topic]) -> List<Choice> {
 }
 
 fn choice_of(name: Str, listed: [Topic]) -> Choice {
+  claim match result {
+    :existing(id) => any it in listed { it.id == id and it.name == name }
+    :new(added) => added == name
+  }
+
   if listed.first_where(it => it.name == name) is some(topic) {
     :existing(topic.id)
   } else {

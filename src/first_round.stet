@@ -57,6 +57,9 @@ export mutation accept(
   pairs = proposal(user, db, tx.now, exchange_id, shuffle)
   seen.check_unchanged(pairs)
   for pair in pairs {
+    // Nobody is replaced.
+    invariant every id: Text { identical(db.handover_row(id), (old db).handover_row(id)) }
+
     db.assign_first_writer(edit tx, desk, pair.slot.recipient_id, pair.writer_id, due)
   }
 }

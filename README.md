@@ -1,96 +1,63 @@
 # Story Exchange Rescue Desk
 
-A writing circle's gift exchange. Members ask for a story on a topic, and tick the topics that they'd write. A moderator assigns writers and deadlines, one by one or all at once, writers paste in their stories, and recipients read them on opening day. When a deadline passes, a writer hands a request back or a recipient sends a story back, the rescue desk lists who is uncovered, beside the willing substitutes, with the least busy first. The desk can draft one, or post a call for volunteers, which the first willing member takes. Until opening day, it can rename a topic in Settings.
+This web app runs a writing circle's gift exchange, in which everyone writes a story for someone else and expects one back. Members ask for a story on a topic, and tick the topics that they'd write. A moderator assigns writers and deadlines, and recipients read their stories on opening day.
 
-## Starting it
+Its main job is to see that nobody is left without a story. When a deadline passes, a writer hands a request back or a recipient sends a story back, the rescue desk lists that request beside the willing substitutes, with the least busy first. The moderator can assign one of them, or post a call for volunteers. NOTES.md has the rules in full.
 
-    ADMIN_EMAIL=you@example.com ADMIN_PASSWORD=… stet run --watch    # http://127.0.0.1:8081
+## Trying a rescue
+You need Stet, and Node 22.15 or later. Start the server from this folder, and open http://127.0.0.1:8081.
 
-Sign in as that admin and start an exchange. Others join with a code that's mailed to them, which `stet run` prints, or you can invite them from People. To allow only invitations, edit share/joining.stet. Admins give out roles, and can demote or disable each other. Whoever runs an exchange can't receive a story in it, so let moderators take turns. NOTES.md has the rules.
+    ADMIN_EMAIL=mo@example.com ADMIN_PASSWORD=violet-ink-on-paper stet run --watch
 
-`stet prove` proves the claims, `stet test --scripts` runs the tests, slow/large_circle.sh tries circles of 2,500, and slow/upgrade.sh opens earlier releases' data. Those and `stet run --watch` need Node 22.15 or later.
+1. Sign in with that address and password, and press "Start an exchange". Call it Spring Exchange, choose an opening day next month, add the topics Ghosts and Heists, and press "Start the exchange".
+2. In a private window, press "Create an account", and join as Ann, with ann@example.com and the same password. No mail is sent, so copy her code from the server's terminal. Open Spring Exchange and press "Take part". Choose Ghosts as her topic, tick Heists, and press "Save my entry".
+3. Sign Ann out under "Account", and join as Bo in the same way. Under "Exchanges", take part as she did, but switch off "I'd like a story" and tick Ghosts. Then do the same for Di.
+4. In the first window, the desk lists Ann under "Waiting for a first writer". Press "Assign" beside Bo, set the deadline two minutes from now, and press "Assign this writer".
+5. Wait for that deadline to pass. Ann appears under "In need of rescue", with Di suggested. Press "Assign" beside Di, and then "Assign this writer". Di is now Ann's writer, and Bo can no longer deliver.
+
+The server saves all this in data/, so delete that folder to start afresh.
+
+In a real circle, an admin gives out roles and invites members from "People". Anyone can also join, unless you allow only invitations in share/joining.stet. Admins can demote or disable each other. Whoever runs an exchange can't receive a story in it, so let moderators take turns.
 
 ## What's proved
-The proofs are about the server. They trust the store to keep its rows and sign-in to say who is asking, and say nothing of the page or of a request that panics. Most of them say what can't happen, and it's left to tests to show that fair requests are accepted. It's also only tested that disabling a member marks them as having left.
+The proofs are about the server. They trust the store to keep its rows, and sign-in to say who is asking. They say nothing of the page, of a request that panics, or of the rows that an earlier release saved. Most of them say what can't happen, and it's left to tests to show that fair requests are accepted.
 
-**Every change keeps these rules,** including any that's added later (src/rules.stet):
-- Only a request's active writer can save its story, which is saved for its recipient.
-- A delivered story isn't removed, and its writer isn't replaced, unless its recipient sends it back from opening day on. That ends the assignment, and the text is kept. Until then its writer can rewrite it, even after it has been read.
-- A writer whose story was sent back is never again assigned to that recipient in that exchange, and never again saves a story for them there.
-- Nobody is assigned their own request, a topic that they haven't ticked at the time, or a request that they've handed back and not offered to take again. A request with a different topic counts as a new one. Nobody who has left is assigned, or given a writer.
-- Only those at an exchange's desk change its settings, assign writers, set deadlines or post calls for volunteers, and only while they're moderators. Only its own writer hands a request back, or offers again.
-- Anyone else only becomes a writer by taking an open call. They get its deadline, and it closes. They can't be that request's present writer or have a story overdue in that exchange, and their unfinished stories and hand-backs there then come to two at most.
-- A call only changes by closing, and isn't opened again.
-- A call closes when its request is covered, changed or withdrawn, or when any moderator disables its recipient. Otherwise only the desk closes one early.
-- An assignment that has ended is never active again. It leaves a record of its request and writer, which is never removed or made up.
-- A new deadline or opening day is in the future. Before opening day, no change leaves an unfinished story or an open call due after that day.
-- Only a moderator joins a desk, nobody leaves one, and nobody there has a request in that exchange.
-- Nobody changes someone else's entry, and a request doesn't change while it has a writer.
-- An exchange that has opened stays open, and its settings and topics no longer change.
-- No change gives two topics in an exchange the same name, capitals aside. Names that only look alike, as with a doubled space, count as different.
-- An entry only asks for and ticks its exchange's topics, and a topic that's asked for or ticked isn't removed.
+- **Assignments.** Only the moderators at an exchange's desk assign writers, though a member can take an open call. Nobody is assigned their own request, a topic that they haven't ticked, a request that they've handed back and not offered to take again, or a recipient who sent their story back in that exchange. A recipient has one active writer at most, and an assignment that has ended is never active again.
+- **Stories.** Only a request's active writer can deliver, so a replaced writer's old screen is refused. Its recipient can open the story from opening day, and not before. A delivered story keeps its writer unless that recipient sends it back.
+- **The desk.** It lists each present member's request once, and shows it as covered just when it has a story, or a writer who is still here and still has time. It suggests just those who could step in, with the fewest unfinished assignments first.
+- **Deadlines.** A new deadline or opening day is in the future. Before opening day, no change leaves an unfinished story or an open call due after it.
+- **Calls.** A call is only posted for an uncovered request, and closes for good when a change covers that. A member only takes one that they may see, with no story overdue in that exchange, and while their unfinished stories and hand-backs there come to less than two.
+- **Entries and topics.** Nobody changes someone else's entry, and a request doesn't change while it has a writer. A rename changes only a topic's name, and saving Settings only adds and removes the topics that it's told to.
+- **The surprise.** Nobody at a desk has a request in its exchange. Before opening day, a reply only tells a recipient whether they have a writer, and never of a call for their own request. No reply shows the desk someone else's story. That covers replies and refusals about exchanges, entries, the desk, calls and stories, apart from accepting a match and "Call for all" at one's own desk. It leaves out accounts and People, any export that's added later, timing, mail, and what someone can work out for themselves, as in a circle of two.
 
-A recipient can't have two active writers or two open calls, because both are stored by recipient.
+The claims themselves say more. They're in src/rules/ and src/secrecy.stet, and at the top of the functions that they're about.
 
-**Stories reach the right person** (src/access.stet, changes.stet, writing.stet and gifts.stet):
-- A writer can only deliver to an assignment that's theirs and is still active, so a replaced writer's old screen is refused. The text that they sent is what's saved for its recipient.
-- From opening day and not before, a recipient can open the story that was saved for them in that exchange, and is told its writer. Looking up the writer's name is only tested.
-- A recipient can send back any story that they can open, but only if its writer, title and text are the ones that they saw. Their request then has no story and no writer.
-- A writer can only read back the story of an assignment of their own, which is active or was sent back. No code looks inside a saved story, apart from that and opening it for its recipient.
-
-**The desk shows who is uncovered, and who could step in** (src/desk.stet, in the terms of src/board_spec.stet):
-- It lists every request once, apart from those of members who have left. One is shown as covered just when it has a story, or a writer who is still here and still has time, and as delivered just when it has the story.
-- A request's suggestions are all the present members who ticked its topic, except its recipient, its writer, any whose story for it was sent back, and any who handed it back and haven't offered again. Each has their true count of unfinished assignments, and the fewest come first.
-- The shortlist beside an uncovered request follows the same rules, and only leaves someone out for three who are no busier.
-- The names, topic, wishes and deadline that it shows for a request are only tested. It's also only tested that assigning saves the chosen writer and deadline.
-
-**Moving a deadline** (src/changes.stet) saves just the one that was asked for, and keeps the writer. If the story has that deadline already, no row changes and no letter is queued.
-
-**Calls reach the right members** (src/volunteers.stet and changes.stet, in the terms of src/call_spec.stet):
-- A member sees every open call in an exchange, unless the request is their own, they're its writer, they've handed it back and not offered again, or its recipient sent their story back.
-- Each call has its request's topic and wishes and its own deadline, and shows something in the way just if that member can't take it. The soonest come first, and ties go by what's shown.
-- A member can only take a call that they see, on a topic that they've ticked, with no story overdue in that exchange, and while their unfinished stories and hand-backs there come to less than two. A hand-back still counts once they've offered again. That goes for the desk too. The request is then theirs, and the call is closed. One that's closed, hidden or unknown gets "That call has closed".
-- The members who are picked to be mailed about new calls are just those who could take one, each once, so nobody is picked for their own. Sending the letters is only tested.
-
-**A rename changes only a name** (src/exchanges.stet):
-- It's only accepted if the topic hasn't been renamed since the moderator saw it. That topic then has the name that was typed, trimmed. Every topic keeps its place, and the others keep their names.
-- Every request, tick, assignment, hand-back, call and story is as it was, and stays with its topic. No other exchange changes.
-- Showing the new name is only tested, apart from on a call.
-
-**Saving Settings only adds and removes the topics that it's told to** (src/exchanges.stet):
-- If the save is accepted, each topic that it doesn't remove stays, with its present name, whatever has been renamed meanwhile. Each name that it adds is listed, trimmed, and no other topic is. That takes the topics to be distinct beforehand, which every change keeps so.
-- Every request, tick, assignment, hand-back, call and story is as it was. No other exchange changes.
-- It's only tested that the form sends just what the moderator added and removed. So is the topics' order, and that one which is removed and added again is the same topic.
-
-**Replies don't give away a story, its writer or a call for it** (src/secrecy.stet, in the terms of src/knowledge.stet):
-- Before opening day, a recipient only learns whether they have a writer. They never learn of a call for their own request, and can't read a story again once they've sent it back.
-- The desk never learns what's in someone else's story. Other members learn nothing of an assignment that isn't theirs, beyond an open call.
-- That holds for every reply and refusal, even a count, about exchanges, entries, the desk, calls and stories. It leaves out accepting a match and "Call for all" at one's own desk, the exports for accounts and People, and any export that's added later.
-- Nor can someone make a change that moves such a secret to where they could read it. That leaves out starting an exchange, joining a desk, assigning, accepting a match, and posting or taking a call.
-- Timing and mail aren't covered, and nor is what someone can work out for themselves, as in a circle of two.
-
-## What's checked at run time
-- A new assignment doesn't have the id of one that has ended, and a new call doesn't have the id of the one that it follows. The rules above count on that.
-- Only a moderator sets someone else's name, or says who has left.
-- An address and a role are truly copied from their account, whenever that copy or its name changes.
-- A new release tests the rows that it finds for three things: no ended assignment is active, each story has its recipient's name and a writer, and nobody is writing for a recipient who sent their story back. The other rules only judge new changes.
+A few rules aren't proved, but are checked on every change. Only a moderator sets someone else's name or says who has left, an account's address and role are truly copied, and a new assignment or call doesn't have the id of an ended assignment or of the call that it follows. The proofs count on that last check.
 
 ## What's only tested
-- That any other fair request is accepted, such as taking a call or renaming a topic. src/model.tests plays generated histories on the server and on a plain model. It also compares why each request is uncovered, how ties are broken, the other counts, what "Call for all" posts, what the desk says of a call, and what's in a volunteer's way.
-- That the whole running server keeps the secrets, on every route. src/gifts.tests plays scenes twice with different secrets, and compares the replies. They include a writer who steps in, is replaced, hands back, leaves or is matched, a call that's posted, taken or unanswered, and a recipient who runs another exchange.
-- That other members can't read a request unless they're at its desk or writing it, apart from what a call shows. That a call's id is random, and that a card counts the calls that its member sees.
-- That the desk shows an address beside just the shared names, and that members are shown none. src/namesakes.tests draws names, and reads each of the desk's screens and dialogs.
-- That "Run by" names just those who can open the desk, through generated changes of role and account.
-- That matching everyone at once covers as many requests as can be. It's compared with a search of every pairing, in small circles.
-- That the desk, matching and calls stay within the server's limits for 2,500 members and 500 calls. Their time still grows with the square of the circle. The desk's page slows down well before the server does: each "Assign" freezes it for about 3 seconds with 1,000 requests waiting for a writer, and for 20 to 30 with 2,500.
-- That each of the desk's dialogs keeps the deadline that was typed or first shown, and saves that one. src/deadlines.tests draws shuffles, outages and other people's changes while one is open.
-- That a decision or a revision from an out-of-date screen is refused. Also races, lost replies, crashes, restarts, and the largest story.
-- Accounts, mail, the other rules on topics, withdrawing, and everything that the page shows, including that the desk and its dialogs fit a phone, which src/phones.tests tries in Chromium with the longest names and address.
+Tests check these things, and nothing proves them.
+- Fair requests are accepted. src/model.tests plays generated histories on the server and on a plain model, and also compares how ties are broken, and why a request is uncovered.
+- Assigning saves the writer and the deadline that were chosen, and disabling a member marks them as having left.
+- The desk shows the right names, topics, wishes and deadlines, and a story has its writer's name. Only the desk and its writer can read someone's request, apart from what a call shows.
+- The whole running server keeps the secrets. src/gifts.tests plays scenes twice with different secrets, and compares the replies on every route.
+- "Match them up" covers as many requests as can be covered.
+- A decision from an out-of-date screen is refused. Some scenes also have races, lost replies, crashes and restarts.
+- Accounts, mail, withdrawing and the other rules on topics work as NOTES.md says. So does all that the page shows and sends, and the desk fits a phone.
+
+`stet prove` proves the claims, and `stet test --scripts` runs the tests. slow/upgrade.sh opens earlier releases' data, and slow/large_circle.sh tries circles of 2,500 members with 500 calls.
+
+## Limits
+The server copes with 2,500 members, though the time for the desk, matching and calls grows with the square of the circle. The desk's page slows down sooner. Each "Assign" freezes it for about 3 seconds with 1,000 requests waiting for a writer, and for 20 to 30 with 2,500.
 
 The rules are about accounts, so someone who has two can ask for a story with one, and sit at the desk with the other. Whoever can read the server's disk can read everything.
 
 ## Reading the code
-Start with src/rows.stet and src/state.stet, which are what's saved. The State's main parts are rules.stet, access.stet for who sees what, and changes.stet. src/topics.stet has an exchange's topics, which other rows know by id, and share/topic_changes.stet has what Settings does to them. src/board.stet works out what the desk shows, and src/rescue.stet ranks substitutes. The State has a copy of each account's address and role, so that a query needs nothing else. The files that src/routes.stet lists export what the screens in site/src/ call. board_spec.stet, call_spec.stet, knowledge.stet, secrecy.stet and the two files of lemmas are only for proofs.
+Start with src/rows.stet and src/state.stet, which are what's saved. These are the State's parts:
+- src/access.stet says who sees what, and src/changes.stet makes each change to the private tables.
+- src/rules.stet tests every change against the rules in src/rules/, which has a file for each subject.
+- src/lookups.stet finds rows for those, and src/counts.stet counts what a writer has on hand.
+
+src/topics.stet has an exchange's topics, which other rows know by id. src/board.stet works out what the desk shows, and src/rescue.stet ranks substitutes. The files that src/routes.stet lists export what the screens in site/src/ call. share/ has what both sides need, such as a topic, and what Settings does to the list of them. The files whose names end in `_spec` or `_lemmas` are only for proofs, and so are knowledge.stet and secrecy.stet.
 
 The page uses Stet's look, data tables, dialogs, menus, toasts, MultiSelect, avatars and icons. It leaves out widgets/tabs, since each of the desk's sections has an address and so is a link. Members tick topics with checkboxes and not a MultiSelect, and substitutes are radio buttons and not a combobox, so that every choice and its rank is in view. Calls are cards and not a data table, since their wishes are paragraphs to read. The topics to rename are a plain list too, since each is just a name.
 

@@ -32,7 +32,7 @@ The proofs are about the server. They trust the store to keep its rows, and sign
 
 The claims themselves say more. They're in src/rules/ and src/secrecy.stet, and at the top of the functions that they're about.
 
-A few rules aren't proved, but are checked on every change. Only a moderator sets someone else's name or says who has left, an account's address and role are truly copied, and a new assignment or call doesn't have the id of an ended assignment or of the call that it follows. The proofs count on that last check.
+A few rules aren't proved, but are checked on every change. Only a moderator sets someone else's name or says who has left, an account's address and role are truly copied, and a new assignment or call doesn't have the id of an ended assignment or of the call that it follows. The proofs count on that last check. A new release also checks the rows that it finds, for an ended assignment that's active, a story without its recipient's name or a writer, and someone writing for a recipient who sent their story back.
 
 ## What's only tested
 Tests check these things, and nothing proves them.
